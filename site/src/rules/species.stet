@@ -1,0 +1,42 @@
+// The four kinds of animal that share the pasture.
+import json { Json }
+
+pub table Species | title: Str | one: Str | many: Str | fiber: Str {
+  goats           | "Goats"    | "goat"   | "goats"   | "Cashmere"
+  sheep           | "Sheep"    | "sheep"  | "sheep"   | "Wool"
+  cattle          | "Cattle"   | "cow"    | "cattle"  | "Hair"
+  horses          | "Horses"   | "horse"  | "horses"  | "Hair"
+}
+
+// One value for each species.
+pub data BySpecies<T> { goats: T, sheep: T, cattle: T, horses: T }
+pub BySpecies<T: Json> is Json
+
+pub fn by_species<T>(make: fn(Species) -> T) -> BySpecies<T> {
+  BySpecies {
+    goats: make(:goats),
+    sheep: make(:sheep),
+    cattle: make(:cattle),
+    horses: make(:horses),
+  }
+}
+
+pub fn BySpecies.at(self, species: Species) -> edit T {
+  match species {
+    :goats => @goats
+    :sheep => @sheep
+    :cattle => @cattle
+    :horses => @horses
+  }
+}
+
+pub fn BySpecies.sum(self, amount: fn(T) -> Int) -> Int {
+  amount(@goats) + amount(@sheep) + amount(@cattle) + amount(@horses)
+}
+
+test "each species has its own value" {
+  var letters = by_species(species => species.title.size)
+  letters.at(:sheep) = 100
+  expect Species.all.map(species => letters.at(species)) == [5, 100, 6, 6]
+  expect letters.sum(count => count) == 117
+}
