@@ -38,6 +38,11 @@ pub spec fn Flock.includes(self, part: Flock) -> Bool {
 
 pub fn Flock.without(self, part: Flock) -> Flock {
   proved require @includes(part)
+  claim every age in 0..age_count {
+    result.females[age] == @females[age] - part.females[age]
+      and result.males[age] == @males[age] - part.males[age]
+  }
+
   claim result.heads() == @heads() - part.heads()
 
   Flock { females: minus(@females, part.females), males: minus(@males, part.males) }

@@ -1,0 +1,141 @@
+// Which animals leave the flock in autumn, for the household's table or for the market.
+import ./flocks { BreedingAge, Cohorts, Flock, Heads, age_count, grown, young }
+
+// How many animals of each sex the family keeps to breed from, whatever happens.
+pub data Protected { females: Heads, males: Heads }
+
+// A number of animals in each of four groups, in the order in which they're let go.
+pub data Groups {
+  grown_males: Heads,
+  grown_females: Heads,
+  young_males: Heads,
+  young_females: Heads,
+}
+
+spec fn Groups.weight(self, weights: Weights) -> Int {
+  (@grown_males + @grown_females) * weights.grown + (@young_males + @young_females) * weights.young
+}
+
+spec fn Groups.is_empty(self) -> Bool {
+  @grown_males + @grown_females + @young_males + @young_females == 0
+}
+
+// What one animal counts for toward an amount that has to go, such as the grass that it eats.
+pub data Weights { grown: Int, young: Int } where grown >= 1 and young >= 1
+
+pub fn Weights.of(self, flock: Flock, breeding_age: BreedingAge) -> Int {
+  flock.grown(breeding_age) * @grown + flock.young(breeding_age) * @young
+}
+
+// The protected number of grown animals is left, or all of them if there were fewer. Where there
+// were fewer, young ones are left to make up the number.
+pub spec fn keeps_stock(
+  before: Flock,
+  after: Flock,
+  protected: Protected,
+  age: BreedingAge,
+) -> Bool {
+  keeps(before.females, after.females, protected.females, age)
+    and keeps(before.males, after.males, protected.males, age)
+}
+
+spec fn keeps(before: Cohorts, after: Cohorts, protected: Int, age: BreedingAge) -> Bool {
+  after[age..].sum() >= min(protected, before[age..].sum())
+    and after.sum() >= min(protected, before.sum())
+}
+
+// Nothing is left but the protected stock.
+pub spec fn has_none_to_spare(flock: Flock, protected: Protected) -> Bool {
+  flock.females.sum() <= protected.females and flock.males.sum() <= protected.males
+}
+
+// Takes animals out of the flock until their weights come to `amount`, or until only the protected
+// stock is left, and returns them.
+pub fn let_go(
+  edit flock: Flock,
+  amount: Int,
+  weights: Weights,
+  protected: Protected,
+  age: BreedingAge,
+) -> Flock {
+  claim every at in 0..age_count {
+    flock.females[at] == (old flock).females[at] - result.females[at]
+      and flock.males[at] == (old flock).males[at] - result.males[at]
+  }
+
+  claim flock.heads() == (old flock).heads() - result.heads()
+  claim keeps_stock(old flock, flock, protected, age)
+
+  // Enough go, and no more than it takes.
+  claim weights.of(result, age) >= amount or has_none_to_spare(flock, protected)
+  claim result.heads() == 0 or weights.of(result, age) - max(weights.grown, weights.young) < amount
+
+  chosen = choose(spare(flock, protected, age), amount, weights)
+  gone = Flock {
+    females: pick(flock.females, chosen.grown_females, chosen.young_females, age),
+    males: pick(flock.males, chosen.grown_males, chosen.young_males, age),
+  }
+
+  flock = flock.without(gone)
+  gone
+}
+
+fn spare(flock: Flock, protected: Protected, age: BreedingAge) -> Groups {
+  (grown_males, young_males) = spare_of_sex(flock.males, protected.males, age)
+  (grown_females, young_females) = spare_of_sex(flock.females, protected.females, age)
+  Groups { grown_males, grown_females, young_males, young_females }
+}
+
+fn spare_of_sex(cohorts: Cohorts, protected: Heads, age: BreedingAge) -> (Heads, Heads) {
+  missing = max(0, protected - grown(cohorts, age))
+  (max(0, grown(cohorts, age) - protected), max(0, young(cohorts, age) - missing))
+}
+
+fn choose(spare: Groups, amount: Int, weights: Weights) -> Groups {
+  claim result.grown_males <= spare.grown_males and result.grown_females <= spare.grown_females
+  claim result.young_males <= spare.young_males and result.young_females <= spare.young_females
+  claim result.weight(weights) >= amount or result == spare
+  claim result.is_empty() or result.weight(weights) - max(weights.grown, weights.young) < amount
+
+  var left = amount
+  grown_males = enough(edit left, spare.grown_males, weights.grown)
+  grown_females = enough(edit left, spare.grown_females, weights.grown)
+  young_males = enough(edit left, spare.young_males, weights.young)
+  young_females = enough(edit left, spare.young_females, weights.young)
+  Groups { grown_males, grown_females, young_males, young_females }
+}
+
+// Counts out as many of a group as `left` calls for, and takes their weight off it.
+fn enough(edit left: Int, available: Heads, weight: Int) -> Heads {
+  if left <= 0 { return 0 }
+  count = min(available, left.ceil_div(weight))
+  left -= count * weight
+  count
+}
+
+// The oldest of the grown animals go first. Of the young it's the youngest, since the others will
+// be the first to breed.
+fn pick(
+  cohorts: Cohorts,
+  grown_count: Heads,
+  young_count: Heads,
+  breeding_age: BreedingAge,
+) -> Cohorts {
+  proved require grown_count <= grown(cohorts, breeding_age)
+  proved require young_count <= young(cohorts, breeding_age)
+  claim every age in 0..age_count { result[age] <= cohorts[age] }
+  claim result[breeding_age..].sum() == grown_count and result[..breeding_age].sum() == young_count
+
+  var picked: Cohorts = [0; age_count]
+  for age in 0..age_count {
+    wanted = if age >= breeding_age {
+      grown_count - cohorts[age + 1..].sum()
+    } else {
+      young_count - cohorts[..age].sum()
+    }
+
+    picked[age] = wanted.clamp(0, cohorts[age])
+  }
+
+  picked
+}
