@@ -1,8 +1,9 @@
 // Which animals leave the flock in autumn, for the household's table or for the market.
-import ./flocks { BreedingAge, Cohorts, Flock, Heads, age_count, grown, young }
+import json { Json }
+import ./flocks { BreedingAge, Cohorts, Count, Flock, Heads, age_count, grown, young }
 
 // How many animals of each sex the family keeps to breed from, whatever happens.
-pub data Protected { females: Heads, males: Heads }
+pub data Protected is Json { females: Count, males: Count }
 
 // A number of animals in each of four groups, in the order in which they're let go.
 pub data Groups {
@@ -24,7 +25,14 @@ spec fn Groups.is_empty(self) -> Bool {
 pub data Weights { grown: Int, young: Int } where grown >= 1 and young >= 1
 
 pub fn Weights.of(self, flock: Flock, breeding_age: BreedingAge) -> Int {
+  claim result == @total(flock, breeding_age)
+
   flock.grown(breeding_age) * @grown + flock.young(breeding_age) * @young
+}
+
+pub spec fn Weights.total(self, flock: Flock, age: BreedingAge) -> Int {
+  (flock.females[age..].sum() + flock.males[age..].sum()) * @grown
+    + (flock.females[..age].sum() + flock.males[..age].sum()) * @young
 }
 
 // The protected number of grown animals is left, or all of them if there were fewer. Where there
@@ -64,11 +72,13 @@ pub fn let_go(
   }
 
   claim flock.heads() == (old flock).heads() - result.heads()
+  claim weights.total(flock, age) == weights.total(old flock, age) - weights.total(result, age)
   claim keeps_stock(old flock, flock, protected, age)
 
   // Enough go, and no more than it takes.
-  claim weights.of(result, age) >= amount or has_none_to_spare(flock, protected)
-  claim result.heads() == 0 or weights.of(result, age) - max(weights.grown, weights.young) < amount
+  claim weights.total(result, age) >= amount or has_none_to_spare(flock, protected)
+  claim result.heads() == 0
+    or weights.total(result, age) - max(weights.grown, weights.young) < amount
 
   chosen = choose(spare(flock, protected, age), amount, weights)
   gone = Flock {

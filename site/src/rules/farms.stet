@@ -1,0 +1,89 @@
+// Everything that the family enters: its animals, its land, and its own figures for both.
+import json { Json }
+import ./animals { BySpecies }
+import ./births { Breeding }
+import ./flocks { Count, Flock, age_count }
+import ./offtake { Protected, Weights }
+import ./plans { Tonnes }
+import ./rates { Percent }
+import ./winters { Losses }
+
+// Grazing is measured against what one grown sheep eats. The rules count it in tenths.
+pub type Tenths = Decimal(1)
+
+pub type SheepUnits = Tenths
+  where 0.1 <= it <= 20.0, "Enter a number from 0.1 to 20, with one decimal at most."
+
+pub type Pasture = Int where 1 <= it <= 100_000, "Enter a whole number from 1 to 100,000."
+
+pub type Multiple = Tenths
+  where 1.0 <= it <= 20.0, "Enter a number from 1 to 20, with one decimal at most."
+
+// Kilograms, grams or liters.
+pub type Quantity = Int where 0 <= it <= 10_000, "Enter a whole number from 0 to 10,000."
+pub type Price = Int where 0 <= it <= 1_000_000_000, "Enter a whole number from 0 to 1,000,000,000."
+
+pub data Census is Json { females: [Count; age_count], males: [Count; age_count] }
+
+pub data Feeding is Json {
+  grazing_grown: SheepUnits,
+  grazing_young: SheepUnits,
+  hay_kilograms: Quantity,
+}
+
+// Prices are in tögrög. Fiber is sold by the kilogram, milk by the liter and animals by the head.
+pub data Trade is Json {
+  fiber_grams: Quantity,
+  fiber_price: Price,
+  milk_liters: Quantity,
+  milk_price: Price,
+  grown_price: Price,
+  young_price: Price,
+  upkeep: Price,
+}
+
+// One species' animals and figures.
+pub data Stock is Json {
+  census: Census,
+  feeding: Feeding,
+  breeding: Breeding,
+  losses: Losses,
+  protected: Protected,
+  household_use: Count,
+  trade: Trade,
+}
+
+pub data Land is Json {
+  pasture: Pasture,
+  hay_cut: Tonnes,
+  hay_for_sale: Tonnes,
+  hay_price: Price,
+  hay_that_keeps: Percent,
+  dzud_hay_multiple: Multiple,
+}
+
+pub data Farm is Json { stocks: BySpecies<Stock>, land: Land, living_costs: Price }
+
+pub fn Census.flock(self) -> Flock {
+  claim every age in 0..age_count {
+    result.females[age] == @females[age] and result.males[age] == @males[age]
+  }
+
+  var flock = Flock {}
+  for age in 0..age_count {
+    flock.females[age] = @females[age]
+    flock.males[age] = @males[age]
+  }
+
+  flock
+}
+
+pub fn Stock.grazing_weights(self) -> Weights {
+  Weights { grown: @feeding.grazing_grown.units, young: @feeding.grazing_young.units }
+}
+
+// What a flock of this species grazes, in tenths of a sheep unit.
+pub fn Stock.grazing(self, flock: Flock) -> Int { @grazing_weights().of(flock, @breeding.age) }
+
+// What the pasture can feed, in tenths of a sheep unit.
+pub fn Land.capacity(self) -> Int { @pasture * 10 }

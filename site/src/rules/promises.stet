@@ -1,0 +1,87 @@
+// The rules that every species keeps in every year. They're written from the record that the page
+// shows and the figures that the family entered, and call none of the code that they judge.
+import ./farms { Stock }
+import ./flocks { Cohorts, Flock, age_count, oldest_age }
+import ./seasons { FlockYear }
+import ./winters { Winter }
+
+pub spec fn are_kept(year: FlockYear, stock: Stock, winter: Winter) -> Bool {
+  adds_up(year)
+    and adds_up_at_each_age(year)
+    and breeds_only_from_grown_females(year, stock, winter)
+    and spares_protected_stock(year.sold, year.closing, stock)
+    and spares_protected_stock(year.eaten, year.closing, stock)
+    and sells_what_it_takes(year.sold, year.closing, year.allowance, stock)
+}
+
+spec fn heads(flock: Flock) -> Int { flock.females.sum() + flock.males.sum() }
+
+// Each year's herd equals the last plus births, less deaths, sales and household use.
+spec fn adds_up(year: FlockYear) -> Bool {
+  heads(year.closing)
+    == heads(year.opening) + year.born - heads(year.died) - heads(year.sold) - heads(year.eaten)
+}
+
+// No animal dies or is sold that wasn't there, and none changes sex or skips a birthday.
+spec fn adds_up_at_each_age(year: FlockYear) -> Bool {
+  ages_by_a_year(
+    year.opening.females, year.died.females, year.eaten.females, year.sold.females,
+    year.closing.females,
+  )
+    and ages_by_a_year(
+      year.opening.males, year.died.males, year.eaten.males, year.sold.males, year.closing.males,
+    )
+}
+
+spec fn ages_by_a_year(
+  opening: Cohorts,
+  died: Cohorts,
+  eaten: Cohorts,
+  sold: Cohorts,
+  closing: Cohorts,
+) -> Bool {
+  already_oldest = opening[oldest_age] - died[oldest_age]
+  (every age in 0..age_count { died[age] <= opening[age] }) and every age in 1..age_count {
+    closing[age] + eaten[age] + sold[age]
+      == opening[age - 1] - died[age - 1] + (if age == oldest_age { already_oldest } else { 0 })
+  }
+}
+
+// If a grown animal is sold or eaten, the protected number of grown ones of its sex are left. If a
+// young one is, then there are enough left of all ages to make up that number.
+pub spec fn spares_protected_stock(gone: Flock, left: Flock, stock: Stock) -> Bool {
+  spares(gone.females, left.females, stock.protected.females, stock.breeding.age)
+    and spares(gone.males, left.males, stock.protected.males, stock.breeding.age)
+}
+
+spec fn spares(gone: Cohorts, left: Cohorts, protected: Int, breeding_age: Int) -> Bool {
+  require 0 <= breeding_age <= age_count
+
+  (gone[breeding_age..].sum() == 0 or left[breeding_age..].sum() >= protected)
+    and (gone.sum() == 0 or left.sum() >= protected)
+}
+
+// The mothers are the females who had reached the breeding age by last autumn and lived through
+// the winter, if there was a sire of that age. They bear at the entered rate, to within one animal.
+spec fn breeds_only_from_grown_females(year: FlockYear, stock: Stock, winter: Winter) -> Bool {
+  age = stock.breeding.age
+  has_sire = stock.breeding.borrows_sire or year.opening.males[age..].sum() > 0
+  of_age = year.opening.females[age..].sum() - year.died.females[age..].sum()
+  rate = if winter == :dzud { stock.breeding.rate_after_dzud } else { stock.breeding.rate }
+  year.mothers == (if has_sire { of_age } else { 0 })
+    and year.mothers * rate - 100 < year.born * 100 < year.mothers * rate + 100
+}
+
+// The flock ends within its allowance, unless only protected stock is left. If any are sold, it
+// ends less than one animal's grazing below the allowance.
+pub spec fn sells_what_it_takes(sold: Flock, left: Flock, allowance: Int, stock: Stock) -> Bool {
+  age = stock.breeding.age
+  (per_grown, per_young) = (stock.feeding.grazing_grown.units, stock.feeding.grazing_young.units)
+  grown = left.females[age..].sum() + left.males[age..].sum()
+  young = left.females[..age].sum() + left.males[..age].sum()
+  grazing = grown * per_grown + young * per_young
+  is_all_protected =
+    left.females.sum() <= stock.protected.females and left.males.sum() <= stock.protected.males
+  (grazing <= allowance or is_all_protected)
+    and (heads(sold) == 0 or grazing + max(per_grown, per_young) > allowance)
+}

@@ -1,0 +1,78 @@
+// One species' year: the winter's deaths, the spring's births, and the autumn's table and market.
+import ./births { Births }
+import ./farms { Stock }
+import ./flocks { Flock, Heads, age_count, grown }
+import ./offtake { Weights, keeps_stock, let_go }
+import ./promises
+import ./rates { Percent, Rounding }
+import ./winters { Winter, deaths }
+
+// `opening` and `died` have last autumn's ages, and the other flocks have this autumn's.
+pub data FlockYear {
+  opening: Flock,
+  died: Flock,
+  mothers: Heads,
+  born: Heads,
+  eaten: Flock,
+  sold: Flock,
+  closing: Flock,
+  allowance: Int,
+}
+
+// The parts of an animal that rounding has left over from earlier years.
+pub data Remainders { deaths: Rounding = Rounding {}, births: Births = Births {} }
+
+// `allowance` is the grazing that the flock has to fit by the end of the year.
+pub fn live_a_year(
+  opening: Flock,
+  stock: Stock,
+  winter: Winter,
+  fed: Percent,
+  allowance: Int,
+  edit remainders: Remainders,
+) -> FlockYear {
+  claim result.opening == opening and result.allowance == allowance
+  claim promises.are_kept(result, stock, winter)
+
+  breeding = stock.breeding
+  died = deaths(opening, stock.losses, winter, fed, edit remainders.deaths)
+  survivors = opening.without(died)
+
+  mothers = if breeding.has_sire(opening) { grown(survivors.females, breeding.age) } else { 0 }
+  litter = remainders.births.next(mothers, breeding.rate_after(winter))
+  summer = survivors.a_year_on(litter.daughters, litter.sons)
+
+  (eaten, sold, closing) = autumn(summer, stock, allowance)
+  FlockYear { opening, died, mothers, born: litter.heads(), eaten, sold, closing, allowance }
+}
+
+// Returns the animals that the household eats, those that are sold, and those that are left.
+fn autumn(summer: Flock, stock: Stock, allowance: Int) -> (Flock, Flock, Flock) {
+  claim every age in 0..age_count {
+    summer.females[age] == result.0.females[age] + result.1.females[age] + result.2.females[age]
+      and summer.males[age] == result.0.males[age] + result.1.males[age] + result.2.males[age]
+  }
+
+  claim promises.spares_protected_stock(result.0, result.2, stock)
+  claim promises.spares_protected_stock(result.1, result.2, stock)
+  claim promises.sells_what_it_takes(result.1, result.2, allowance, stock)
+
+  var flock = summer
+  by_head = Weights { grown: 1, young: 1 }
+  eaten = let_go(edit flock, stock.household_use, by_head, stock.protected, stock.breeding.age)
+  sold = sell(edit flock, stock, allowance)
+  (eaten, sold, flock)
+}
+
+fn sell(edit flock: Flock, stock: Stock, allowance: Int) -> Flock {
+  claim every age in 0..age_count {
+    flock.females[age] == (old flock).females[age] - result.females[age]
+      and flock.males[age] == (old flock).males[age] - result.males[age]
+  }
+
+  claim keeps_stock(old flock, flock, stock.protected, stock.breeding.age)
+  claim promises.sells_what_it_takes(result, flock, allowance, stock)
+
+  excess = stock.grazing(flock) - allowance
+  let_go(edit flock, excess, stock.grazing_weights(), stock.protected, stock.breeding.age)
+}
