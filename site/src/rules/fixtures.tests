@@ -1,7 +1,9 @@
 // Round figures, with which a year can be worked out by hand.
+import ./animals { BySpecies }
 import ./births { Breeding }
-import ./farms { Census, Feeding, Stock, Trade }
+import ./farms { Census, Farm, Feeding, Land, Stock, Trade }
 import ./offtake { Protected }
+import ./plans { Plan, Shares }
 import ./winters { Losses }
 
 pub const round_stock = Stock {
@@ -26,4 +28,36 @@ pub const round_stock = Stock {
     young_price: 40_000,
     upkeep: 5000,
   },
+}
+
+const no_animals = Stock {
+  ..round_stock,
+  census: Census { females: [0; 6], males: [0; 6] },
+  household_use: 0,
+}
+
+// 140 goats and nothing else. They graze 105 sheep units, and eat 1,400 kg in an ordinary winter.
+pub const goat_farm = Farm {
+  stocks: BySpecies {
+    goats: round_stock,
+    sheep: no_animals,
+    cattle: no_animals,
+    horses: no_animals,
+  },
+  land: Land {
+    pasture: 200,
+    hay_cut: 2,
+    hay_for_sale: 3,
+    hay_price: 300_000,
+    hay_that_keeps: 50,
+    dzud_hay_multiple: 4.0,
+  },
+  living_costs: 12_000_000,
+}
+
+// The goats get 110 sheep units, from the first year.
+pub const goat_plan = Plan {
+  shares: Shares { goats: 55, sheep: 0, cattle: 0, horses: 0 },
+  years_to_get_there: 1,
+  hay_bought: 0,
 }

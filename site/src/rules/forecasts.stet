@@ -1,0 +1,126 @@
+// Follows the whole herd through ten years under one plan.
+import ./animals { BySpecies, Species, by_species }
+import ./farms { Farm }
+import ./flocks { Flock }
+import ./plans { Plan, Tonnes, YearNumber, year_count }
+import ./promises
+import ./rates { Percent }
+import ./seasons { FlockYear, Remainders, live_a_year }
+import ./winters { Haystack, Kilograms, Winter, cover }
+
+pub type Herd = BySpecies<Flock>
+
+// `fed` is how well the herd comes through the winter, counting both its hay and last summer's
+// grass.
+pub data Year {
+  key number: YearNumber,
+  winter: Winter,
+  hay: Haystack,
+  hay_bought: Tonnes,
+  fed: Percent,
+  flocks: BySpecies<FlockYear>,
+}
+
+pub fn Year.closing(self) -> Herd { by_species(species => @flocks.at(species).closing) }
+
+pub fn counted_herd(farm: Farm) -> Herd {
+  by_species(species => farm.stocks.at(species).census.flock())
+}
+
+// What a herd grazes, in tenths of a sheep unit.
+pub fn grazing(farm: Farm, herd: Herd) -> Int {
+  Species.all.sum(species => farm.stocks.at(species).grazing(herd.at(species)))
+}
+
+// A species' allowance moves in even steps, from what it grazes today to its share of the pasture.
+pub fn allowance(farm: Farm, plan: Plan, species: Species, year: YearNumber) -> Int {
+  claim if year >= plan.years_to_get_there {
+    result == farm.land.pasture * 10 * plan.shares.at(species) / 100
+  }
+
+  stock = farm.stocks.at(species)
+  today = stock.grazing(stock.census.flock())
+  goal = farm.land.capacity() * plan.shares.at(species) / 100
+  years_left = max(0, plan.years_to_get_there - year)
+  goal + (today - goal) * years_left / plan.years_to_get_there
+}
+
+pub fn forecast(farm: Farm, plan: Plan, dzud_year: YearNumber?) -> List<Year> {
+  claim result.size == year_count
+  claim every at, year in result {
+    year.number == at + 1 and (year.winter == :dzud) == (dzud_year == at + 1)
+  }
+
+  claim every year in result { keeps_promises(year, farm, plan) }
+
+  // The first year opens with the animals that were entered, and each other where the last closed.
+  claim opens_with(result[0], counted_herd(farm))
+  claim every at in 1..year_count { opens_with(result[at], result[at - 1].closing()) }
+
+  var years = List<Year>()
+  var remainders = by_species(_ => Remainders {})
+  for number in 1..=year_count {
+    last = years.last()
+    herd = last?.closing() else counted_herd(farm)
+    old_hay = (last?.hay.left() else 0) * farm.land.hay_that_keeps / 100
+    winter: Winter = if dzud_year == number { :dzud } else { :ordinary }
+    years.push(next_year(farm, plan, number, winter, herd, old_hay, edit remainders))
+  }
+
+  years
+}
+
+spec fn keeps_promises(year: Year, farm: Farm, plan: Plan) -> Bool {
+  every species: Species {
+    promises.are_kept(year.flocks.at(species), farm.stocks.at(species), year.winter)
+      and year.flocks.at(species).allowance == allowance(farm, plan, species, year.number)
+  }
+}
+
+spec fn opens_with(year: Year, herd: Herd) -> Bool {
+  every species: Species { year.flocks.at(species).opening == herd.at(species) }
+}
+
+fn next_year(
+  farm: Farm,
+  plan: Plan,
+  number: YearNumber,
+  winter: Winter,
+  herd: Herd,
+  old_hay: Kilograms,
+  edit remainders: BySpecies<Remainders>,
+) -> Year {
+  claim result.number == number and result.winter == winter
+  claim opens_with(result, herd) and keeps_promises(result, farm, plan)
+
+  hay_bought = min(plan.hay_bought, farm.land.hay_for_sale)
+  hay = Haystack {
+    stored: old_hay + (farm.land.hay_cut + hay_bought) * 1000,
+    needed: hay_needed(farm, herd, winter),
+  }
+
+  // A herd that has outgrown its pasture goes into the winter thin, and hay can't make up for that.
+  fed = cover(hay.stored, hay.needed) * cover(farm.land.capacity(), grazing(farm, herd)) / 100
+
+  flocks = by_species(
+    species => live_a_year(
+      herd.at(species),
+      farm.stocks.at(species),
+      winter,
+      fed,
+      allowance(farm, plan, species, number),
+      edit remainders.at(species),
+    )
+  )
+  Year { number, winter, hay, hay_bought, fed, flocks }
+}
+
+fn hay_needed(farm: Farm, herd: Herd, winter: Winter) -> Kilograms {
+  ordinary = Species.all.sum(
+    species => herd.at(species).heads() * farm.stocks.at(species).feeding.hay_kilograms
+  )
+  match winter {
+    :ordinary => ordinary
+    :dzud => ordinary * farm.land.dzud_hay_multiple.units / 10
+  }
+}

@@ -1,0 +1,52 @@
+import ./fixtures { goat_farm, goat_plan }
+
+test "the allowance moves in even steps, and then stays" {
+  shares = goat_plan.shares.slide(:goats, 30).slide(:sheep, 15)
+  plan = Plan { ..goat_plan, shares, years_to_get_there: 3 }
+  years: List<YearNumber> = [1, 2, 3, 4]
+  expect years.map(year => allowance(goat_farm, plan, :goats, year)) == [900, 750, 600, 600]
+  expect years.map(year => allowance(goat_farm, plan, :sheep, year)) == [100, 200, 300, 300]
+}
+
+test "half of the hay that's left keeps until the next winter" {
+  years = forecast(goat_farm, goat_plan, none)
+  expect years[0].hay == Haystack { stored: 2000, needed: 1400 }
+  expect years[1].hay == Haystack { stored: 2300, needed: 1550 }
+}
+
+test "a dzud takes four winters' hay, and kills by how much is missing" {
+  year = forecast(goat_farm, goat_plan, 1)[0]
+  expect year.hay == Haystack { stored: 2000, needed: 5600 }
+
+  // 35% fed is 65% of the way from a loss of 30% to one of 70%, which is 56% of 140.
+  expect (year.fed, year.flocks.goats.died.heads()) == (35, 78)
+}
+
+test "no more hay is bought than is for sale" {
+  year = forecast(goat_farm, Plan { ..goat_plan, hay_bought: 50 }, 1)[0]
+  expect (year.hay_bought, year.hay.stored) == (3, 5000)
+}
+
+test "a herd that has outgrown the pasture winters badly, though it has hay" {
+  var farm = goat_farm
+  farm.land.pasture = 84
+  year = forecast(farm, goat_plan, none)[0]
+  expect (year.fed, year.flocks.goats.died.heads()) == (80, 17)
+}
+
+test "a dzud changes nothing in the years before it" {
+  dzud_year = each(1..=year_count)
+  calm = forecast(goat_farm, goat_plan, none)
+  struck = forecast(goat_farm, goat_plan, dzud_year)
+  expect struck[..dzud_year - 1] == calm[..dzud_year - 1]
+  expect struck[dzud_year - 1].flocks.goats.died.heads()
+    > calm[dzud_year - 1].flocks.goats.died.heads()
+}
+
+test "any figures that can be entered give ten years" (
+  farm: Farm,
+  plan: Plan,
+  dzud_year: YearNumber?,
+) {
+  expect forecast(farm, plan, dzud_year).size == 10
+}
