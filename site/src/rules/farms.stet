@@ -21,7 +21,13 @@ pub type Multiple = Tenths
 
 // Kilograms, grams or liters.
 pub type Quantity = Int where 0 <= it <= 10_000, "Enter a whole number from 0 to 10,000."
-pub type Price = Int where 0 <= it <= 1_000_000_000, "Enter a whole number from 0 to 1,000,000,000."
+
+// These limits are far above any real price, and keep ten years of sums from overflowing.
+pub type Price = Int where 0 <= it <= 100_000_000, "Enter a whole number from 0 to 100,000,000."
+pub type MilkPrice = Int where 0 <= it <= 100_000, "Enter a whole number from 0 to 100,000."
+
+pub type Budget = Int
+  where 0 <= it <= 1_000_000_000, "Enter a whole number from 0 to 1,000,000,000."
 
 pub data Census is Json { females: [Count; age_count], males: [Count; age_count] }
 
@@ -36,7 +42,7 @@ pub data Trade is Json {
   fiber_grams: Quantity,
   fiber_price: Price,
   milk_liters: Quantity,
-  milk_price: Price,
+  milk_price: MilkPrice,
   grown_price: Price,
   young_price: Price,
   upkeep: Price,
@@ -62,7 +68,7 @@ pub data Land is Json {
   dzud_hay_multiple: Multiple,
 }
 
-pub data Farm is Json { stocks: BySpecies<Stock>, land: Land, living_costs: Price }
+pub data Farm is Json { stocks: BySpecies<Stock>, land: Land, living_costs: Budget }
 
 pub fn Census.flock(self) -> Flock {
   claim every age in 0..age_count {

@@ -12,7 +12,7 @@ pub type BreedingAge = Int where 1 <= it <= oldest_age, "Enter an age from 1 to 
 pub type Heads = Int where it >= 0
 
 // A number of animals that a person enters. The limit keeps ten years of sums far from overflowing.
-pub type Count = Int where 0 <= it <= 99_999, "Enter a whole number from 0 to 99,999."
+pub type Count = Int where 0 <= it <= 9999, "Enter a whole number from 0 to 9,999."
 
 // How many animals of one sex there are at each age.
 pub type Cohorts = [Heads; age_count]

@@ -1,0 +1,54 @@
+// What a year earns and costs, in whole tögrög.
+import ./animals { BySpecies, Species, by_species }
+import ./farms { Farm, Stock }
+import ./flocks { Flock }
+import ./forecasts { Herd, Year }
+import ./seasons { FlockYear }
+
+pub data Earnings { fiber: Int, milk: Int, sales: Int }
+
+pub fn Earnings.total(self) -> Int { @fiber + @milk + @sales }
+
+// `meat` is the price of the animals that the household needed and couldn't take from the herd.
+// Without it, a plan that left the family hungry would look cheaper than one that fed it.
+pub data Cash { earnings: BySpecies<Earnings>, upkeep: Int, hay: Int, meat: Int }
+
+pub fn Cash.earned(self) -> Int { @earnings.sum(earnings => earnings.total()) }
+pub fn Cash.spent(self) -> Int { @upkeep + @hay + @meat }
+pub fn Cash.net(self) -> Int { @earned() - @spent() }
+
+pub fn cash_for(year: Year, farm: Farm) -> Cash {
+  Cash {
+    earnings: by_species(species => earnings(year.flocks.at(species), farm.stocks.at(species))),
+    upkeep: Species.all.sum(species => upkeep(year.flocks.at(species), farm.stocks.at(species))),
+    hay: year.hay_bought * farm.land.hay_price,
+    meat: Species.all.sum(species => meat(year.flocks.at(species), farm.stocks.at(species))),
+  }
+}
+
+// Combing and shearing are in spring, so every animal that lived through the winter gives fiber.
+// Only a mother that has given birth gives milk.
+fn earnings(year: FlockYear, stock: Stock) -> Earnings {
+  trade = stock.trade
+  survivors = year.opening.heads() - year.died.heads()
+  Earnings {
+    fiber: survivors * (trade.fiber_grams * trade.fiber_price / 1000),
+    milk: min(year.mothers, year.born) * trade.milk_liters * trade.milk_price,
+    sales: worth(year.sold, stock),
+  }
+}
+
+fn upkeep(year: FlockYear, stock: Stock) -> Int { year.opening.heads() * stock.trade.upkeep }
+
+fn meat(year: FlockYear, stock: Stock) -> Int {
+  (stock.household_use - year.eaten.heads()) * stock.trade.grown_price
+}
+
+pub fn worth(flock: Flock, stock: Stock) -> Int {
+  age = stock.breeding.age
+  flock.grown(age) * stock.trade.grown_price + flock.young(age) * stock.trade.young_price
+}
+
+pub fn herd_worth(herd: Herd, farm: Farm) -> Int {
+  Species.all.sum(species => worth(herd.at(species), farm.stocks.at(species)))
+}

@@ -1,0 +1,94 @@
+import ./animals { by_species }
+import ./births { Breeding }
+import ./farms { Census, Feeding, Land, Stock, Trade }
+import ./fixtures { goat_farm, goat_plan }
+import ./offtake { Protected }
+import ./plans { Shares }
+import ./winters { Losses }
+
+// Nothing is born, eaten or sold, and only a dzud kills, which halves the 140 goats.
+fn still_farm() -> Farm {
+  var farm = goat_farm
+  edit goats = farm.stocks.goats
+  goats.breeding = Breeding { age: 1, rate: 0, rate_after_dzud: 0, borrows_sire: false }
+  goats.losses = Losses {
+    ordinary_fed: 0,
+    ordinary_unfed: 0,
+    dzud_fed: 50,
+    dzud_unfed: 50,
+    first_winter: 0,
+  }
+
+  goats.protected = Protected { females: 100, males: 100 }
+  goats.household_use = 0
+  farm
+}
+
+test "ten years' totals, worked by hand" {
+  outlook = outlook_for(still_farm(), goat_plan, 8)
+
+  // Each goat earns 100,000 and costs 5,000. The dzud's dead are paid for in the year they die.
+  expect outlook.total_cash() == 7 * 13_300_000 + 6_300_000 + 2 * 6_650_000
+  expect outlook.leanest_year() == 8
+  expect outlook.short_years() == [8, 9, 10]
+  expect (outlook.final_heads(), outlook.final_worth()) == (70, 7_000_000)
+  expect outlook.cash_and_herd() == 119_700_000
+  expect outlook.herds().map(herd => herd.goats.heads())
+    == [140, 140, 140, 140, 140, 140, 140, 140, 70, 70, 70]
+}
+
+test "a year that just covers the living costs isn't short" {
+  outlook = outlook_for(Farm { ..still_farm(), living_costs: 13_300_000 }, goat_plan, none)
+  expect outlook.short_years() == []
+  expect outlook.leanest_year() == 1
+}
+
+test "any figures that can be entered give totals" (
+  farm: Farm,
+  plan: Plan,
+  dzud_year: YearNumber?,
+) {
+  outlook = outlook_for(farm, plan, dzud_year)
+  expect outlook.cash_and_herd() >= outlook.total_cash()
+}
+
+test "the largest figures don't overflow" {
+  top = 100_000_000
+  stock = Stock {
+    census: Census { females: [9999; 6], males: [9999; 6] },
+    feeding: Feeding {
+      grazing_grown: 0.1,
+      grazing_young: if each(true, false) { 20.0 } else { 0.1 },
+      hay_kilograms: 10_000,
+    },
+    breeding: Breeding { age: each(1..=5), rate: 200, rate_after_dzud: 200, borrows_sire: true },
+    losses: Losses {
+      ordinary_fed: 0,
+      ordinary_unfed: 0,
+      dzud_fed: 0,
+      dzud_unfed: 0,
+      first_winter: 0,
+    },
+    protected: Protected { females: 9999, males: 9999 },
+    household_use: 0,
+    trade: Trade {
+      fiber_grams: 10_000,
+      fiber_price: top,
+      milk_liters: 10_000,
+      milk_price: 100_000,
+      grown_price: top,
+      young_price: top,
+      upkeep: 0,
+    },
+  }
+
+  land = Land { ..goat_farm.land, pasture: 100_000, dzud_hay_multiple: 20.0 }
+  farm = Farm { stocks: by_species(_ => stock), land, living_costs: 0 }
+  plan = Plan {
+    ..goat_plan,
+    shares: Shares { goats: 100, sheep: 0, cattle: 0, horses: 0 },
+    years_to_get_there: 10,
+  }
+
+  expect outlook_for(farm, plan, 10).cash_and_herd() > 0
+}
