@@ -93,3 +93,6 @@ pub fn Stock.grazing(self, flock: Flock) -> Int { @grazing_weights().of(flock, @
 
 // What the pasture can feed, in tenths of a sheep unit.
 pub fn Land.capacity(self) -> Int { @pasture * 10 }
+
+// The nearest percent of the pasture that this much grazing takes. It can be over 100.
+pub fn Land.share_of(self, grazing: Int) -> Int { (grazing * 100 + @capacity() / 2) / @capacity() }

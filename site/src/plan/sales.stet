@@ -1,0 +1,59 @@
+// The sales that the plan calls for, in all ten years.
+import fields
+import extra/data_table { column }
+import ../rules/plans { YearNumber }
+import ../state
+import ../words
+
+data Row {
+  year: YearNumber,
+  is_dzud: Bool,
+  goats: Int,
+  sheep: Int,
+  cattle: Int,
+  horses: Int,
+  sales: Int,
+  cash: Int,
+}
+
+Row is fields.Fields
+
+live rows = state.outlook.years.map(year => Row {
+  year: year.number,
+  is_dzud: year.winter == :dzud,
+  goats: year.flocks.goats.sold.heads(),
+  sheep: year.flocks.sheep.sold.heads(),
+  cattle: year.flocks.cattle.sold.heads(),
+  horses: year.flocks.horses.sold.heads(),
+  sales: state.outlook.cash_in(year.number).earnings.sum(earnings => earnings.sales),
+  cash: state.outlook.cash_in(year.number).net(),
+})
+
+pub view SalesTable() {
+  live columns = [
+    column("year", "Year"),
+    column("goats", "Goats"),
+    column("sheep", "Sheep"),
+    column("cattle", "Cattle"),
+    column("horses", "Horses"),
+    column("sales", "They fetch"),
+    column("cash", "Year’s cash"),
+  ]
+  live table = data_table.table(@rows, row => "{row.year}", @columns)
+
+  <section id="sales" class="panel">
+    <header>
+      <h2>"What to sell each autumn"</h2>
+    </header>
+    <data_table.Table table={@table} label="Sales in each year" cards={false}>
+      view cell(row, field) {
+        match field {
+          "year" => "{row.year}{if row.is_dzud { " · dzud" } else { "" }}"
+          "sales" => "{words.millions(row.sales)}"
+          "cash" => "{words.millions(row.cash)}"
+          else => "{@table.cell_text(row, field)}"
+        }
+      }
+    </data_table.Table>
+  </section>
+}

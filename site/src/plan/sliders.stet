@@ -1,0 +1,96 @@
+// The controls that make a plan: the shares of the pasture, the pace and the hay.
+import ../rules/animals { Species }
+import ../rules/forecasts { counted_herd }
+import ../rules/plans { Plan, Shares, year_count }
+import ../rules/rates { Percent }
+import ../state
+import ../words
+
+pub view ShareSliders() {
+  // The shares as they were before the current slider began to move.
+  var before: Shares? = none
+
+  // Every step of one slider starts from the same shares, so sliding too far and back again gives
+  // the other species what they had. Any other change makes those shares stale.
+  fn slide(species: Species, percent: Percent) {
+    now = state.draft.shares
+    start = if @before is some(shares) and shares.slide(species, now.at(species)) == now {
+      shares
+    } else {
+      now
+    }
+
+    @before = start
+    state.set_draft(Plan { ..state.draft, shares: start.slide(species, percent) })
+  }
+
+  <section>
+    <h2>"Share the pasture"</h2>
+    <div class="bar" aria-hidden="true">
+      for species in Species.all {
+        <span class="species-{species.name}" style.width="{state.draft.shares.at(species)}%"></span>
+      }
+    </div>
+    for species in Species.all {
+      <ShareSlider species={species} on.slide={slide(species, value)}/>
+    }
+    <p class="rested"><span>"Left to rest"</span><b>"{state.draft.shares.rested()}%"</b></p>
+  </section>
+}
+
+view ShareSlider(species: Species, on.slide: Percent) {
+  live share = state.draft.shares.at(species)
+  live today = counted_herd(state.farm).at(species)
+  live share_today = state.farm.land.share_of(state.farm.stocks.at(species).grazing(@today))
+  live heads_at_end = state.outlook.year(year_count).flocks.at(species).closing.heads()
+
+  <div class="slider species-{species.name}">
+    <p><span class="name">{species.title}</span><b>"{@share}%"</b></p>
+    <input
+      type="range"
+      min="0"
+      max="100"
+      aria-label="Share for {species.many}"
+      value={@share}
+      on.input={on.slide(value)}
+    />
+    <small>
+      "Now {@share_today}% and {@today.heads().with_commas()} head → {@heads_at_end.with_commas()} in year {year_count}"
+    </small>
+  </div>
+}
+
+pub view PaceAndHay() {
+  live years = state.draft.years_to_get_there
+  live land = state.farm.land
+  live hay = min(state.draft.hay_bought, @land.hay_for_sale)
+
+  <section>
+    <div class="slider pace">
+      <p><span>"Get there in"</span><b>{@years.with_noun("year", "years")}</b></p>
+      <input
+        type="range"
+        min="1"
+        max={year_count}
+        aria-label="Years to get there"
+        value={@years}
+        on.input={state.set_draft(Plan { ..state.draft, years_to_get_there: value })}
+      />
+    </div>
+    <div class="slider hay">
+      <p><span>"Buy hay each year"</span><b>"{@hay} t"</b></p>
+      <input
+        type="range"
+        min="0"
+        max={@land.hay_for_sale}
+        disabled={@land.hay_for_sale == 0}
+        aria-label="Hay to buy each year"
+        value={@hay}
+        on.input={state.set_draft(Plan { ..state.draft, hay_bought: value })}
+      />
+      <small>
+        "{words.millions(@hay * @land.hay_price)} a year, on top of the {@land.hay_cut} t you cut"
+      </small>
+    </div>
+  </section>
+}

@@ -1,0 +1,41 @@
+import test_tabs { BrowserTab, css, open_tab }
+import ../helpers { goat_notebook, open_with, table_rows }
+
+with test_tabs
+
+fn shares(tab: BrowserTab) -> List<Text> { tab.texts(css(".slider:has(.name) b, .rested b")) }
+
+test "sliding too far and back gives the others what they had" {
+  tab = open_tab("/")
+  expect shares(tab) == ["34%", "40%", "12%", "14%", "0%"]
+  tab.type("Share for goats", "67")
+  expect shares(tab) == ["67%", "20%", "6%", "7%", "0%"]
+  tab.type("Share for goats", "100")
+  tab.type("Share for goats", "30")
+  expect shares(tab) == ["30%", "40%", "12%", "14%", "4%"]
+}
+
+test "a second slider starts from what the first left, and a reload keeps both" {
+  tab = open_tab("/")
+  tab.type("Share for goats", "67")
+  tab.type("Share for horses", "2")
+  tab.reload()
+  expect shares(tab) == ["67%", "20%", "6%", "2%", "5%"]
+}
+
+test "the sales follow the share, the pace and the hay" {
+  tab = open_with(goat_notebook())
+  expect table_rows(tab, "sales")[0] == "1 | 19 | 0 | 0 | 0 | ₮1.9m | ₮14.9m"
+
+  // The flock grazes 129 sheep units by autumn, and is now allowed 100.
+  tab.type("Share for goats", "50")
+  expect table_rows(tab, "sales")[0] == "1 | 29 | 0 | 0 | 0 | ₮2.9m | ₮15.9m"
+
+  // A fifth of the way from today's 105 is 104.
+  tab.type("Years to get there", "5")
+  expect table_rows(tab, "sales")[0] == "1 | 25 | 0 | 0 | 0 | ₮2.5m | ₮15.5m"
+
+  tab.type("Hay to buy each year", "2")
+  expect table_rows(tab, "sales")[0] == "1 | 25 | 0 | 0 | 0 | ₮2.5m | ₮14.9m"
+  expect tab.is_visible("₮0.6m a year, on top of the 2 t you cut")
+}
