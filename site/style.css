@@ -33,6 +33,8 @@ body { background: var(--felt) }
 h2 { margin: 0; font-family: var(--font-heading); font-size: 1.25rem }
 
 .panel {
+  --background: var(--card);
+
   display: grid;
   grid-template-columns: minmax(0, 1fr);
   align-content: start;
@@ -44,3 +46,5 @@ h2 { margin: 0; font-family: var(--font-heading); font-size: 1.25rem }
 }
 .panel > header { display: flex; flex-wrap: wrap; justify-content: space-between; align-items: center; gap: 0.2rem 1rem }
 .panel > header > p { flex-basis: 100%; margin: 0; color: var(--muted-foreground) }
+
+.animal { width: 1.5em; height: 1.5em; flex: none; color: var(--hue); vertical-align: middle }

@@ -1,4 +1,7 @@
 // The screen where a plan is made, with its controls beside what comes of it.
+import ../state
+import ../years { DzudPicker, YearPicker }
+import ./scene { Scene }
 import ./sales { SalesTable }
 import ./sliders { PaceAndHay, ShareSliders }
 
@@ -9,6 +12,18 @@ pub view PlanScreen() {
       <PaceAndHay/>
     </aside>
     <div class="results">
+      <section class="panel">
+        <Scene/>
+        <div class="pickers">
+          <YearPicker/>
+          <DzudPicker
+            on.pick={
+              state.set_dzud_year(value)
+              if value is some(year) { state.show_year(year) }
+            }
+          />
+        </div>
+      </section>
       <SalesTable/>
     </div>
   </div>

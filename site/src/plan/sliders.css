@@ -15,7 +15,8 @@ small { color: var(--muted-foreground) }
 .bar span { background: var(--hue) }
 
 .slider { display: grid; gap: 0.1rem }
-.slider input { width: 100%; margin: 0; accent-color: var(--hue, var(--primary)) }
-.name { font-weight: 600 }
+.slider input { --primary: var(--hue); --ring: var(--hue); width: 100%; margin: 0; accent-color: var(--hue) }
+.pace { --hue: var(--foreground) }
+.name { display: flex; align-items: center; gap: 0.4rem; font-weight: 600 }
 .hay { --hue: var(--hay) }
 .rested { color: var(--muted-foreground) }

@@ -3,6 +3,7 @@ import ../rules/animals { Species }
 import ../rules/forecasts { counted_herd }
 import ../rules/plans { Plan, Shares, year_count }
 import ../rules/rates { Percent }
+import ../silhouettes { Badge }
 import ../state
 import ../words
 
@@ -45,7 +46,7 @@ view ShareSlider(species: Species, on.slide: Percent) {
   live heads_at_end = state.outlook.year(year_count).flocks.at(species).closing.heads()
 
   <div class="slider species-{species.name}">
-    <p><span class="name">{species.title}</span><b>"{@share}%"</b></p>
+    <p><span class="name"><Badge species={species}/>{species.title}</span><b>"{@share}%"</b></p>
     <input
       type="range"
       min="0"

@@ -21,7 +21,10 @@ pub data Year {
   flocks: BySpecies<FlockYear>,
 }
 
+pub fn Year.opening(self) -> Herd { by_species(species => @flocks.at(species).opening) }
 pub fn Year.closing(self) -> Herd { by_species(species => @flocks.at(species).closing) }
+
+pub fn Year.heads_lost(self) -> Int { @flocks.sum(flock => flock.died.heads()) }
 
 pub fn counted_herd(farm: Farm) -> Herd {
   by_species(species => farm.stocks.at(species).census.flock())
@@ -100,7 +103,7 @@ fn next_year(
   }
 
   // A herd that has outgrown its pasture goes into the winter thin, and hay can't make up for that.
-  fed = cover(hay.stored, hay.needed) * cover(farm.land.capacity(), grazing(farm, herd)) / 100
+  fed = hay.cover() * cover(farm.land.capacity(), grazing(farm, herd)) / 100
 
   flocks = by_species(
     species => live_a_year(

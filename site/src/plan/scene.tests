@@ -1,0 +1,48 @@
+import test_tabs { css, open_tab, wait }
+import ../helpers { goat_notebook, open_with }
+
+with test_tabs
+
+test "the picture has the herd that's left after the autumn's sales" {
+  tab = open_with(goat_notebook())
+  tab.click("Year 1")
+  expect tab.texts(css("#scene figcaption span"))
+    == ["155 goats, 0 sheep, 0 cattle and 0 horses, on 55% of the pasture"]
+  expect tab.is_visible("One figure is about 2 animals")
+  expect tab.count(css(".grazer.species-goats")) == 78 and tab.count(css(".grazer")) == 78
+  expect tab.count(css(".haystack")) == 1
+}
+
+test "a dzud shows its dead, and can be taken away again" {
+  tab = open_with(goat_notebook())
+  tab.click("Year 7")
+  tab.click("Severe winter in year 1")
+  expect tab.is_visible("Year 1: the dzud")
+  expect tab.is_visible(
+    "The severe winter kills 78 of 140 animals. They have 35% of the hay they need."
+  )
+  expect (tab.count(css(".grazer")), tab.count(css(".grazer.lost"))) == (70, 39)
+  expect tab.count(css(".haystack")) == 0
+
+  tab.click("No severe winter")
+  expect not tab.is_visible("Year 1: the dzud") and tab.count(css(".grazer.lost")) == 0
+}
+
+test "Play goes through the years, until another year is picked" {
+  tab = open_tab("/")
+  tab.click("Play")
+  wait(1300ms)
+  expect tab.texts(css("#scene strong")) == ["Year 2"]
+  tab.click("Year 8")
+  wait(5s)
+  expect tab.texts(css("#scene strong")) == ["Year 8"]
+
+  tab.click("Play")
+  tab.click("Pause")
+  wait(5s)
+  expect tab.texts(css("#scene strong")) == ["Year 1"]
+
+  tab.click("Play")
+  wait(20s)
+  expect tab.texts(css("#scene strong")) == ["Year 10"] and tab.is_visible("Play")
+}
