@@ -13,7 +13,11 @@
   --horses: light-dark(#4d56a8, #949ce6);
   --grass: light-dark(#8fa653, #6d8240);
   --hay: light-dark(#b08a14, #d9b648);
-  --ice: light-dark(#dcebf7, #1f3447);
+  --goats-pale: light-dark(#edb985, #8f5e33);
+  --hay-pale: light-dark(#ebdba2, #655728);
+  --lacking: light-dark(#c9372c, #f0776c);
+  --costs: light-dark(#b3ada1, #69645b);
+  --ice: light-dark(#4a9be033, #6db4f033);
 }
 
 body { background: var(--felt) }

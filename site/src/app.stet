@@ -1,5 +1,6 @@
 // A planner for a Mongolian herding family, which trades goats against sheep, cattle and horses.
 import site
+import widgets/tooltips
 import ./plan/screen { PlanScreen }
 
 // The page works from any folder of a host.
@@ -14,5 +15,6 @@ view Page() {
       </hgroup>
     </header>
     <main><PlanScreen/></main>
+    <tooltips.Tooltips/>
   </div>
 }

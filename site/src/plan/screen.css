@@ -2,6 +2,12 @@
 .controls { position: sticky; top: 1rem }
 .pickers { display: grid; gap: 0.35rem }
 .results { display: grid; grid-template-columns: minmax(0, 1fr); gap: 1rem }
+.pair { display: grid; grid-template-columns: repeat(2, minmax(0, 1fr)); gap: 1rem }
+.pair.uneven { grid-template-columns: minmax(0, 8fr) minmax(0, 5fr) }
+
+@media (width < 76rem) {
+  .pair, .pair.uneven { grid-template-columns: minmax(0, 1fr) }
+}
 
 @media (width < 56rem) {
   .screen { grid-template-columns: minmax(0, 1fr) }

@@ -2,6 +2,7 @@
 import ../state
 import ../years { DzudPicker, YearPicker }
 import ./scene { Scene }
+import ./trends { CashChart, HayChart, HerdChart }
 import ./sales { SalesTable }
 import ./sliders { PaceAndHay, ShareSliders }
 
@@ -24,7 +25,8 @@ pub view PlanScreen() {
           />
         </div>
       </section>
-      <SalesTable/>
+      <div class="pair"><CashChart/><HerdChart/></div>
+      <div class="pair uneven"><SalesTable/><HayChart/></div>
     </div>
   </div>
 }

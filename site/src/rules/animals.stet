@@ -1,11 +1,11 @@
 // The four kinds of animal that share the pasture.
 import json { Json }
 
-pub table Species | title: Str | one: Str | many: Str | fiber: Str {
-  goats           | "Goats"    | "goat"   | "goats"   | "Cashmere"
-  sheep           | "Sheep"    | "sheep"  | "sheep"   | "Wool"
-  cattle          | "Cattle"   | "cow"    | "cattle"  | "Hair"
-  horses          | "Horses"   | "horse"  | "horses"  | "Hair"
+pub table Species | title: Str | one: Str | many: Str | fiber: Str | color: Literal {
+  goats           | "Goats"    | "goat"   | "goats"   | "Cashmere" | "var(--goats)"
+  sheep           | "Sheep"    | "sheep"  | "sheep"   | "Wool"     | "var(--sheep)"
+  cattle          | "Cattle"   | "cow"    | "cattle"  | "Hair"     | "var(--cattle)"
+  horses          | "Horses"   | "horse"  | "horses"  | "Hair"     | "var(--horses)"
 }
 
 // One value for each species.

@@ -22,6 +22,7 @@ pub data Haystack { stored: Kilograms, needed: Kilograms }
 
 pub fn Haystack.eaten(self) -> Kilograms { min(@stored, @needed) }
 pub fn Haystack.left(self) -> Kilograms { @stored - @eaten() }
+pub fn Haystack.lacking(self) -> Kilograms { @needed - @eaten() }
 pub fn Haystack.cover(self) -> Percent { cover(@stored, @needed) }
 
 // How much of what's needed there is, rounded down, so that 100% means that nothing is lacking.

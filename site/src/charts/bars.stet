@@ -1,0 +1,67 @@
+// A chart with a stacked bar for each year. Clicking a bar looks at its year.
+import ../rules/plans { YearNumber }
+import ../state
+import ./axes { Axis, axis_for }
+import ./frames { Frame, Unit }
+
+// A part whose amount is negative hangs below the zero line.
+pub data Part { color: Literal, amount: Int }
+
+// `dot` is a second figure, which is marked on the bar.
+pub data Bar { key year: YearNumber, parts: List<Part>, dot: Int? = none, description: Text }
+
+// Where a part starts and ends, once those before it have been stacked.
+fn Bar.span(self, index: Size) -> (Int, Int) {
+  amount = @parts[index].amount
+  start =
+    @parts[..index].sum(part => if (part.amount < 0) == (amount < 0) { part.amount } else { 0 })
+  (min(start, start + amount), max(start, start + amount))
+}
+
+fn axis_of(bars: [Bar], unit: Unit, living_costs: Int?) -> Axis {
+  var values: List<Int> = [living_costs else 0]
+  for bar in bars {
+    values.push(bar.parts.sum(part => max(0, part.amount)))
+    values.push(bar.parts.sum(part => min(0, part.amount)))
+    values.push(bar.dot else 0)
+  }
+
+  axis_for(values, unit.size)
+}
+
+pub view BarChart(bars: List<Bar>, unit: Unit, living_costs: Int? = none) {
+  live axis = axis_of(bars, unit, living_costs)
+
+  <Frame axis={@axis} unit={unit} living_costs={living_costs}>
+    <div class="bars">
+      for bar in bars { <Column bar={bar} axis={@axis}/> }
+    </div>
+  </Frame>
+}
+
+// The Tab key passes these by, since the row of years above the charts does the same job.
+view Column(bar: Bar, axis: Axis) {
+  <button
+    class="plain year"
+    class.dzud={state.dzud_year == bar.year}
+    class.shown={state.shown_year == bar.year}
+    tabindex="-1"
+    aria-label={bar.description}
+    data-tip={bar.description}
+    on.click={state.show_year(bar.year)}
+  >
+    for index, part in bar.parts key index {
+      (low, high) = bar.span(index)
+      <span
+        class="part"
+        style.background-color={part.color}
+        style.bottom="{axis.height_of(low)}%"
+        style.top="{100.0 - axis.height_of(high)}%"
+      ></span>
+    }
+    if bar.dot is some(value) {
+      <span class="dot" style.bottom="{axis.height_of(value)}%"></span>
+    }
+    <small>"{bar.year}"</small>
+  </button>
+}

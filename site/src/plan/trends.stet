@@ -1,0 +1,116 @@
+// The charts of cash, animals and hay. Each one's key gives the figures for the year that's shown.
+import ../charts/bars { Bar, BarChart, Part }
+import ../rules/animals { Species }
+import ../rules/forecasts { Year }
+import ../rules/money { Cash }
+import ../state
+import ../words { millions, tonnes }
+
+live year = state.outlook.year(state.shown_year)
+
+data Source { key label: Text, part: Part }
+
+fn source(label: Str, color: Literal, amount: Int) -> Source {
+  Source { label, part: Part { color, amount } }
+}
+
+fn cash_sources(cash: Cash) -> List<Source> {
+  goats = cash.earnings.goats
+  [
+    source("Cashmere", "var(--goats)", goats.fiber),
+    source("Goats, the rest", "var(--goats-pale)", goats.total() - goats.fiber),
+    source("Sheep", "var(--sheep)", cash.earnings.sheep.total()),
+    source("Cattle", "var(--cattle)", cash.earnings.cattle.total()),
+    source("Horses", "var(--horses)", cash.earnings.horses.total()),
+    source("Costs", "var(--costs)", -cash.spent()),
+  ]
+}
+
+fn cash_bar(year: Year, cash: Cash) -> Bar {
+  Bar {
+    year: year.number,
+    parts: cash_sources(cash).map(source => source.part),
+    dot: cash.net(),
+    description: "Year {year.number}: {millions(cash.earned())} earned, {millions(cash.net())} after costs",
+  }
+}
+
+pub view CashChart() {
+  live bars = state.outlook.years.map(year => cash_bar(year, state.outlook.cash_in(year.number)))
+  live cash = state.outlook.cash_in(state.shown_year)
+
+  <section id="cash" class="panel">
+    <h2>"Cash"</h2>
+    <BarChart bars={@bars} unit={:money} living_costs={state.farm.living_costs}/>
+    <Key>
+      for source in cash_sources(@cash) {
+        <Entry label={source.label} color={source.part.color} value={millions(source.part.amount)}/>
+      }
+      <li><span class="swatch dot"></span>"After costs " <b>{millions(@cash.net())}</b></li>
+      <li>
+        <span class="swatch dashes"></span>"To live on " <b>{millions(state.farm.living_costs)}</b>
+      </li>
+    </Key>
+  </section>
+}
+
+fn herd_bar(year: Year) -> Bar {
+  herd = year.closing()
+  counts = Species.all.map(species => words.animals(herd.at(species).heads(), species))
+  Bar {
+    year: year.number,
+    parts: Species.all.map(species => Part {
+      color: species.color,
+      amount: herd.at(species).heads(),
+    }),
+    description: "Year {year.number}: {words.listed(counts)}",
+  }
+}
+
+pub view HerdChart() {
+  <section id="herd" class="panel">
+    <h2>"Herd"</h2>
+    <BarChart bars={state.outlook.years.map(herd_bar)} unit={:heads}/>
+    <Key>
+      for species in Species.all {
+        heads = @year.flocks.at(species).closing.heads()
+        <Entry label={species.title} color={species.color} value={heads.with_commas()}/>
+      }
+    </Key>
+  </section>
+}
+
+fn hay_bar(year: Year) -> Bar {
+  Bar {
+    year: year.number,
+    parts: [
+      Part { color: "var(--hay)", amount: year.hay.eaten() },
+      Part { color: "var(--hay-pale)", amount: year.hay.left() },
+      Part { color: "var(--lacking)", amount: year.hay.lacking() },
+    ],
+    description: "Year {year.number}: {tonnes(year.hay.stored)} of hay, for a need of {tonnes(year.hay.needed)}",
+  }
+}
+
+pub view HayChart() {
+  <section id="hay" class="panel">
+    <h2>"Winter hay"</h2>
+    <BarChart bars={state.outlook.years.map(hay_bar)} unit={:hay}/>
+    <Key>
+      <Entry label="Eaten" color="var(--hay)" value={tonnes(@year.hay.eaten())}/>
+      <Entry label="Left over" color="var(--hay-pale)" value={tonnes(@year.hay.left())}/>
+      <Entry label="Lacking" color="var(--lacking)" value={tonnes(@year.hay.lacking())}/>
+    </Key>
+  </section>
+}
+
+view Key(children: view()) {
+  <div class="key">
+    <h3>"In year {state.shown_year}"</h3>
+    <ul>children()</ul>
+  </div>
+}
+
+view Entry(label: Str, color: Literal, value: Str) {
+  <li><span class="swatch" style.background-color={color}></span>"{label} " <b>{value}</b></li>
+}
