@@ -52,3 +52,7 @@ h2 { margin: 0; font-family: var(--font-heading); font-size: 1.25rem }
 .panel > header > p { flex-basis: 100%; margin: 0; color: var(--muted-foreground) }
 
 .animal { width: 1.5em; height: 1.5em; flex: none; color: var(--hue); vertical-align: middle }
+
+/* The tables are short and full of numbers, so they're set closer than the package's own. */
+.panel :is(td, th) { height: 2.1rem; padding: 0.2rem 0.5rem }
+.panel tr { --row-background: var(--card) }

@@ -1,5 +1,7 @@
 // How numbers are written on the page.
 import ./rules/animals { Species }
+import ./rules/flocks { oldest_age }
+import ./rules/plans { YearNumber }
 
 // Sums of money are in millions of tögrög, to one decimal.
 pub fn millions(amount: Int) -> Text {
@@ -20,6 +22,34 @@ pub fn listed(items: [Text]) -> Text {
   if items.size == 1 { last } else { "{items[..items.size - 1].join(", ")} and {last}" }
 }
 
+// Names years that are in order. A run of three or more is shortened, as in "years 1 and 5–8".
+pub fn years(numbers: [YearNumber]) -> Text {
+  var runs = List<Text>(), start = 0
+  for at, number in numbers {
+    if numbers.get(at + 1) is some(next) and next == number + 1 { continue }
+    run = numbers[start..at + 1]
+    if run.size >= 3 {
+      runs.push("{run[0]}–{number}")
+    } else {
+      runs.append(run.map(year => "{year}"))
+    }
+
+    start = at + 1
+  }
+
+  "{if numbers.size == 1 { "year" } else { "years" }} {listed(runs)}"
+}
+
+pub fn age(years_old: Int) -> Text {
+  if years_old == 0 {
+    "under 1"
+  } else if years_old == oldest_age {
+    "{oldest_age}+"
+  } else {
+    "{years_old}"
+  }
+}
+
 fn one_decimal(tenths: Int) -> Text { "{(tenths / 10).with_commas()}.{tenths % 10}" }
 
 expect millions(1_234_550_000) == "₮1,234.6m"
@@ -28,3 +58,8 @@ expect millions(-40_000) == "₮0.0m"
 expect tonnes(14_250) == "14.3 t"
 expect (animals(1, :goats), animals(1200, :cattle)) == ("1 goat", "1,200 cattle")
 expect (listed([]), listed(["a"]), listed(["a", "b", "c"])) == ("", "a", "a, b and c")
+
+expect (years([4]), years([4, 5]), years([1, 5, 6, 7, 8]))
+  == ("year 4", "years 4 and 5", "years 1 and 5–8")
+
+expect (age(0), age(1), age(5)) == ("under 1", "1", "5+")

@@ -1,5 +1,6 @@
 // The sales that the plan calls for, in all ten years.
 import fields
+import icons { Icon }
 import extra/data_table { column }
 import ../rules/plans { YearNumber }
 import ../state
@@ -48,7 +49,7 @@ pub view SalesTable() {
     <data_table.Table table={@table} label="Sales in each year" cards={false}>
       view cell(row, field) {
         match field {
-          "year" => "{row.year}{if row.is_dzud { " · dzud" } else { "" }}"
+          "year" => <YearButton row={row}/>
           "sales" => "{words.millions(row.sales)}"
           "cash" => "{words.millions(row.cash)}"
           else => "{@table.cell_text(row, field)}"
@@ -56,4 +57,20 @@ pub view SalesTable() {
       }
     </data_table.Table>
   </section>
+}
+
+view YearButton(row: Row) {
+  <button
+    class="link"
+    class.dzud={row.is_dzud}
+    aria-label="Show the count for year {row.year}"
+    aria-current={if row.year == state.shown_year { "true" }}
+    on.click={
+      state.show_year(row.year)
+      Window.scroll_into_view("ledger")
+    }
+  >
+    if row.is_dzud { <Icon name={icons.snowflake}/> }
+    "{row.year}"
+  </button>
 }

@@ -2,6 +2,8 @@
 import ../state
 import ../years { DzudPicker, YearPicker }
 import ./scene { Scene }
+import ./totals { Totals }
+import ./ledger { Ledger }
 import ./trends { CashChart, HayChart, HerdChart }
 import ./sales { SalesTable }
 import ./sliders { PaceAndHay, ShareSliders }
@@ -24,9 +26,11 @@ pub view PlanScreen() {
             }
           />
         </div>
+        <Totals/>
       </section>
       <div class="pair"><CashChart/><HerdChart/></div>
       <div class="pair uneven"><SalesTable/><HayChart/></div>
+      <Ledger/>
     </div>
   </div>
 }

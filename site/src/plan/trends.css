@@ -7,4 +7,4 @@ b { margin-inline-start: auto; font-variant-numeric: tabular-nums }
 .dot { border-radius: 50%; background: var(--foreground) }
 .dashes { height: 0; border-top: 2px dashed var(--foreground); border-radius: 0 }
 
-#hay { --chart-height: 20rem }
+#hay { --chart-height: 15.5rem }

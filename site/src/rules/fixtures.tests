@@ -61,3 +61,21 @@ pub const goat_plan = Plan {
   years_to_get_there: 1,
   hay_bought: 0,
 }
+
+// Nothing is born, eaten or sold, and only a dzud kills, which halves the 140 goats.
+pub fn still_farm() -> Farm {
+  var farm = goat_farm
+  edit goats = farm.stocks.goats
+  goats.breeding = Breeding { age: 1, rate: 0, rate_after_dzud: 0, borrows_sire: false }
+  goats.losses = Losses {
+    ordinary_fed: 0,
+    ordinary_unfed: 0,
+    dzud_fed: 50,
+    dzud_unfed: 50,
+    first_winter: 0,
+  }
+
+  goats.protected = Protected { females: 100, males: 100 }
+  goats.household_use = 0
+  farm
+}

@@ -1,28 +1,10 @@
 import ./animals { by_species }
 import ./births { Breeding }
 import ./farms { Census, Feeding, Land, Stock, Trade }
-import ./fixtures { goat_farm, goat_plan }
+import ./fixtures { goat_farm, goat_plan, still_farm }
 import ./offtake { Protected }
 import ./plans { Shares }
 import ./winters { Losses }
-
-// Nothing is born, eaten or sold, and only a dzud kills, which halves the 140 goats.
-fn still_farm() -> Farm {
-  var farm = goat_farm
-  edit goats = farm.stocks.goats
-  goats.breeding = Breeding { age: 1, rate: 0, rate_after_dzud: 0, borrows_sire: false }
-  goats.losses = Losses {
-    ordinary_fed: 0,
-    ordinary_unfed: 0,
-    dzud_fed: 50,
-    dzud_unfed: 50,
-    first_winter: 0,
-  }
-
-  goats.protected = Protected { females: 100, males: 100 }
-  goats.household_use = 0
-  farm
-}
 
 test "ten years' totals, worked by hand" {
   outlook = outlook_for(still_farm(), goat_plan, 8)
