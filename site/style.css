@@ -18,6 +18,16 @@
   --lacking: light-dark(#c9372c, #f0776c);
   --costs: light-dark(#b3ada1, #69645b);
   --ice: light-dark(#4a9be033, #6db4f033);
+
+  /* The picture of the pasture, which is at night in dark mode. */
+  --summer-sky: light-dark(#cfe6f5, #18263d);
+  --summer-mountains: light-dark(#a3bbd1, #2b3a55);
+  --summer-hills: light-dark(#bccb94, #2f3d30);
+  --summer-ground: light-dark(#e1e4b0, #333d27);
+  --winter-sky: light-dark(#b4c1cf, #1d2630);
+  --winter-mountains: light-dark(#d3dce6, #35424f);
+  --winter-hills: light-dark(#e4ecf4, #3c4a59);
+  --winter-ground: light-dark(#f1f6fb, #465666);
 }
 
 body { background: var(--felt) }

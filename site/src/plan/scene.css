@@ -1,8 +1,8 @@
 figure {
-  --sky: light-dark(#cfe6f5, #18263d);
-  --mountains: light-dark(#a3bbd1, #2b3a55);
-  --hills: light-dark(#bccb94, #2f3d30);
-  --ground: light-dark(#e1e4b0, #333d27);
+  --sky: var(--summer-sky);
+  --mountains: var(--summer-mountains);
+  --hills: var(--summer-hills);
+  --ground: var(--summer-ground);
 
   position: relative;
   margin: -1rem -1rem 0;
@@ -12,10 +12,10 @@ figure {
   transition: background 0.6s;
 }
 figure.dzud {
-  --sky: light-dark(#b4c1cf, #1d2630);
-  --mountains: light-dark(#d3dce6, #35424f);
-  --hills: light-dark(#e4ecf4, #3c4a59);
-  --ground: light-dark(#f1f6fb, #465666);
+  --sky: var(--winter-sky);
+  --mountains: var(--winter-mountains);
+  --hills: var(--winter-hills);
+  --ground: var(--winter-ground);
 }
 
 svg { display: block; width: 100% }
