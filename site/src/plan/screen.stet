@@ -3,6 +3,7 @@ import ../state
 import ../years { DzudPicker, YearPicker }
 import ./scene { Scene }
 import ./totals { Totals }
+import ./warnings { Warnings }
 import ./ledger { Ledger }
 import ./trends { CashChart, HayChart, HerdChart }
 import ./sales { SalesTable }
@@ -27,6 +28,7 @@ pub view PlanScreen() {
           />
         </div>
         <Totals/>
+        <Warnings/>
       </section>
       <div class="pair"><CashChart/><HerdChart/></div>
       <div class="pair uneven"><SalesTable/><HayChart/></div>

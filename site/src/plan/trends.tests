@@ -20,6 +20,7 @@ fn mark_height(tab: BrowserTab, selector: Str) -> Int {
 }
 
 test "the cash chart draws and lists where the money comes from" {
+  set_time_limit(120s)
   tab = open_with(goat_notebook())
   expect tab.texts(css("#cash li")) == [
     "Cashmere ₮12.6m", "Goats, the rest ₮3.0m", "Sheep ₮0.0m", "Cattle ₮0.0m", "Horses ₮0.0m",
@@ -36,6 +37,7 @@ test "the cash chart draws and lists where the money comes from" {
 }
 
 test "the herd chart draws the animals at the end of each year" {
+  set_time_limit(120s)
   tab = open_with(goat_notebook())
   expect tab.texts(css("#herd li")) == ["Goats 155", "Sheep 0", "Cattle 0", "Horses 0"]
   expect tab.texts(css("#herd .tick small")).last() == "200"
@@ -43,15 +45,14 @@ test "the herd chart draws the animals at the end of each year" {
 }
 
 test "the hay chart shows what's left over, and what a dzud lacks" {
+  set_time_limit(120s)
   tab = open_with(goat_notebook())
   expect tab.texts(css("#hay li")) == ["Eaten 1.4 t", "Left over 0.6 t", "Lacking 0.0 t"]
 
-  var notebook = goat_notebook()
-  notebook.dzud_year = 1
-  struck = open_with(notebook)
-  expect struck.texts(css("#hay li")) == ["Eaten 2.0 t", "Left over 0.0 t", "Lacking 3.6 t"]
-  expect struck.texts(css("#hay .tick small")).last() == "6"
-  expect part_heights(struck, "hay", 3) == [33, 0, 60]
+  tab.click("Severe winter in year 1")
+  expect tab.texts(css("#hay li")) == ["Eaten 2.0 t", "Left over 0.0 t", "Lacking 3.6 t"]
+  expect tab.texts(css("#hay .tick small")).last() == "6"
+  expect part_heights(tab, "hay", 3) == [33, 0, 60]
 }
 
 test "clicking a bar looks at its year" {

@@ -1,0 +1,30 @@
+// Says where the plan on the sliders doesn't work out, and why.
+import icons { Icon }
+import ../rules/cautions { Caution, cautions }
+import ../state
+import ../words
+
+pub view Warnings() {
+  live sentences = cautions(state.outlook).map(explain)
+
+  if not @sentences.is_empty() {
+    <ul id="warnings" aria-label="Warnings">
+      for sentence in @sentences { <li><Icon name={icons.triangle_alert}/>{sentence}</li> }
+    </ul>
+  }
+}
+
+fn explain(caution: Caution) -> Text {
+  match caution {
+    :overgrazed(years) => "The herd is too large for the pasture in {words.years(years)}, so it goes into the next winter thin."
+    :short_of_hay(years) => "The hay doesn’t last even an ordinary winter in {words.years(years)}."
+    :held_over_share(species, years) => "{species.title} stay above their share in {words.years(years)}, because only protected stock is left."
+    :without_sire(species, years) =>
+      "{species.title} have no male of breeding age, so none are born in {words.years(years)}."
+    :short_of_meat(species, years) => "Too few {species.many} can be spared for the household in {words.years(years)}. Buying the rest counts as a cost."
+    :none_to_graze(species) =>
+      "You have no {species.many}, so their share goes ungrazed. Plans don’t buy animals."
+    :never_fills_share(species) =>
+      "{species.title} don’t breed fast enough to fill their share in these ten years."
+  }
+}

@@ -1,0 +1,85 @@
+// The ways in which a plan can fail to do what the family set out to do.
+import ./animals { Species }
+import ./farms { Stock }
+import ./seasons { FlockYear }
+import ./flocks { grown }
+import ./forecasts { Year, grazing }
+import ./outlooks { Outlook }
+import ./plans { YearNumber, year_count }
+
+// A list has the years that it happens in.
+pub type Caution =
+  | overgrazed(List<YearNumber>)
+  | short_of_hay(List<YearNumber>)
+  | held_over_share(Species, List<YearNumber>)
+  | without_sire(Species, List<YearNumber>)
+  | short_of_meat(Species, List<YearNumber>)
+  | none_to_graze(Species)
+  | never_fills_share(Species)
+
+pub fn cautions(outlook: Outlook) -> List<Caution> {
+  farm = outlook.farm
+  var found = List<Caution>()
+  if years_when(outlook, year => grazing(farm, year.closing()) > farm.land.capacity())
+      is some(years) {
+    found.push(:overgrazed(years))
+  }
+
+  // Few families have hay for a dzud, and the chart of hay already shows that.
+  if years_when(outlook, year => year.winter == :ordinary and year.hay.lacking() > 0)
+      is some(years) {
+    found.push(:short_of_hay(years))
+  }
+
+  for species in Species.all { found.append(cautions_for(species, outlook)) }
+  found
+}
+
+fn cautions_for(species: Species, outlook: Outlook) -> List<Caution> {
+  stock = outlook.farm.stocks.at(species)
+  var found = List<Caution>()
+  if years_when(outlook, year => is_over(year.flocks.at(species), stock)) is some(years) {
+    found.push(:held_over_share(species, years))
+  }
+
+  if years_when(outlook, year => lacks_sire(year.flocks.at(species), stock)) is some(years) {
+    found.push(:without_sire(species, years))
+  }
+
+  if years_when(outlook, year => year.flocks.at(species).eaten.heads() < stock.household_use)
+      is some(years) {
+    found.push(:short_of_meat(species, years))
+  }
+
+  has_share = outlook.year(year_count).flocks.at(species).allowance > 0
+  if has_share and stock.census.flock().heads() == 0 {
+    found.push(:none_to_graze(species))
+  } else if has_share and not reaches_share(species, outlook) {
+    found.push(:never_fills_share(species))
+  }
+
+  found
+}
+
+// The years that a test holds in, or none if there aren't any.
+fn years_when(outlook: Outlook, holds: fn(Year) -> Bool) -> List<YearNumber>? {
+  years = outlook.years.filter(holds).map(year => year.number)
+  if years.is_empty() { none } else { years }
+}
+
+fn is_over(flock: FlockYear, stock: Stock) -> Bool {
+  stock.grazing(flock.closing) > flock.allowance
+}
+
+fn lacks_sire(flock: FlockYear, stock: Stock) -> Bool {
+  grown(flock.opening.females, stock.breeding.age) > 0
+    and not stock.breeding.has_sire(flock.opening)
+}
+
+// Whether, in any year, the flock is within one grown animal of its full share.
+fn reaches_share(species: Species, outlook: Outlook) -> Bool {
+  stock = outlook.farm.stocks.at(species)
+  share = outlook.year(year_count).flocks.at(species).allowance
+  one_more = stock.grazing_weights().grown
+  outlook.years.any(year => stock.grazing(year.flocks.at(species).closing) + one_more >= share)
+}
