@@ -1,10 +1,19 @@
 // A planner for a Mongolian herding family, which trades goats against sheep, cattle and horses.
 import site
+import widgets/tabs
 import widgets/tooltips
-import ./plan/screen { PlanScreen }
+import ./farm/farm_screen { FarmScreen }
+import ./plan/plan_screen { PlanScreen }
 
 // The page works from any folder of a host.
 const config = site.Config { base: "./" }
+
+table Screen | title: Str {
+  farm       | "Your herd"
+  plan       | "Plan"
+}
+
+var current = Screen.plan
 
 view Page() {
   <div class="page">
@@ -13,8 +22,24 @@ view Page() {
         <h1>"Goats, Sheep and Winter Hay"</h1>
         <p>"One pasture, ten years and a killing winter. What should the herd be?"</p>
       </hgroup>
+      <tabs.Tabs
+        id="screens"
+        aria-label="Screens"
+        items={Screen.all}
+        selected={@current}
+        on.select={@current = value}
+      >
+        view label(item) { {item.title} }
+      </tabs.Tabs>
     </header>
-    <main><PlanScreen/></main>
+    <main>
+      <tabs.Panel id="screens">
+        match @current {
+          :farm => <FarmScreen/>
+          :plan => <PlanScreen/>
+        }
+      </tabs.Panel>
+    </main>
     <tooltips.Tooltips/>
   </div>
 }

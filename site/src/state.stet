@@ -1,6 +1,8 @@
 // The family's notebook, which is saved in the browser, and what follows from it. Other files
 // change it only through the functions here.
 import storage
+import ./rules/animals { Species }
+import ./rules/entries
 import ./rules/notebooks { example_notebook }
 import ./rules/outlooks { outlook_for }
 import ./rules/plans { Plan, YearNumber, year_count }
@@ -30,4 +32,15 @@ pub action play() {
     @shown_year = year
     await sleep(if @dzud_year == year { 2400ms } else { 1200ms })
   }
+}
+
+pub live figures = entries.figure_texts(@farm)
+
+// Fails with the reason, and changes nothing, if the text isn't a value for that figure.
+pub fn enter_figure(name: Str, typed: Str) {
+  @notebook.change(it => entries.enter_figure(edit it.farm, name, typed))
+}
+
+pub fn set_borrows_sire(species: Species, borrows: Bool) {
+  @notebook.change(it => it.farm.stocks.at(species).breeding.borrows_sire = borrows)
 }

@@ -1,4 +1,5 @@
 // Everything that the family enters: its animals, its land, and its own figures for both.
+import fields
 import json { Json }
 import ./animals { BySpecies }
 import ./births { Breeding }
@@ -69,6 +70,7 @@ pub data Land is Json {
 }
 
 pub data Farm is Json { stocks: BySpecies<Stock>, land: Land, living_costs: Budget }
+pub Farm is fields.Fields
 
 pub fn Census.flock(self) -> Flock {
   claim every age in 0..age_count {

@@ -1,0 +1,118 @@
+import json
+import test_tabs { BrowserTab, css, open_tab, role }
+import ../helpers { goat_notebook, open_with, storage_key, table_rows }
+import ../rules/farms { Farm }
+import ../rules/notebooks { Notebook }
+
+with test_tabs
+
+fn open_figures() -> BrowserTab {
+  tab = open_with(goat_notebook())
+  tab.click("Your herd")
+  tab
+}
+
+fn enter(tab: BrowserTab, label: Str, text: Str) {
+  tab.type(label, text)
+  tab.press("enter")
+}
+
+fn saved_farm(tab: BrowserTab) -> Farm {
+  json.decode<Notebook>(tab.stored(:local, storage_key) else "").farm
+}
+
+test "animals that are entered are counted, and the plan uses them" {
+  tab = open_figures()
+  expect tab.is_visible("140 animals, on 53% of the pasture")
+  enter(tab, "Females aged 5+", "30")
+  enter(tab, "Males aged under 1", "")
+  expect tab.value("Males aged under 1") == "0"
+  expect tab.is_visible("Your 140 goats") and tab.is_visible("140 animals, on 58% of the pasture")
+
+  // This entry is never confirmed, but leaving the screen saves it.
+  tab.type("Breeding age", "5")
+  tab.click("Plan")
+  expect saved_farm(tab).stocks.goats.breeding.age == 5
+
+  // No male is five, so nothing is born.
+  expect table_rows(tab, "ledger")[0] == "Goats | 140 | 0 | 14 | 6 | 0 | 120"
+}
+
+test "a mistake stays in its field with the reason, and isn't saved" {
+  tab = open_figures()
+  enter(tab, "Females aged 2", "2.5")
+  expect tab.texts(role(:alert)) == ["Enter a whole number. It’s still 20."]
+  expect tab.value("Females aged 2") == "2.5" and saved_farm(tab) == goat_notebook().farm
+
+  enter(tab, "Females aged 2", "20")
+  expect tab.count(role(:alert)) == 0
+}
+
+test "a mistake about goats isn't shown among the sheep" {
+  tab = open_figures()
+  enter(tab, "Severe winter, no hay", "120")
+  expect tab.texts(role(:alert)) == ["Enter a whole number from 0 to 100. It’s still 70."]
+  tab.click("Sheep")
+  expect tab.count(role(:alert)) == 0 and tab.value("Severe winter, no hay") == "70"
+}
+
+test "each of a species' fields sets the figure that it names" {
+  tab = open_figures()
+  tab.click("Sheep")
+  labels = [
+    "Breeding age", "Protected females", "Protected males", "Household use each year",
+    "A grown animal grazes", "A young animal grazes", "Hay a head, ordinary winter",
+    "Young raised by 100 mothers", "The same, after a severe winter",
+    "Ordinary winter, full hay", "Ordinary winter, no hay", "Severe winter, full hay",
+    "Severe winter, no hay", "Further loss in a first winter", "Wool from each animal",
+    "Wool price",
+    "Milk from each mother", "Milk price", "A grown animal sells for", "A young animal sells for",
+    "Upkeep",
+  ]
+  for at, label in labels { enter(tab, label, "{at + 1}") }
+  tab.click("We borrow a sire when we have none")
+
+  sheep = saved_farm(tab).stocks.sheep
+  (feeding, breeding, losses, trade) = (sheep.feeding, sheep.breeding, sheep.losses, sheep.trade)
+  expect (breeding.age, sheep.protected.females, sheep.protected.males, sheep.household_use)
+    == (1, 2, 3, 4)
+  expect feeding.grazing_grown == 5.0
+    and feeding.grazing_young == 6.0
+    and feeding.hay_kilograms == 7
+  expect (breeding.rate, breeding.rate_after_dzud, breeding.borrows_sire) == (8, 9, true)
+  expect (losses.ordinary_fed, losses.ordinary_unfed, losses.dzud_fed, losses.dzud_unfed)
+    == (10, 11, 12, 13)
+  expect (losses.first_winter, trade.fiber_grams, trade.fiber_price, trade.milk_liters)
+    == (14, 15, 16, 17)
+  expect (trade.milk_price, trade.grown_price, trade.young_price, trade.upkeep) == (18, 19, 20, 21)
+  expect saved_farm(tab).stocks.goats == goat_notebook().farm.stocks.goats
+}
+
+test "each of the land's fields sets the figure that it names" {
+  tab = open_figures()
+  tab.click("Land and home")
+  labels = [
+    "The pasture feeds", "Hay you cut each year", "The most you can buy", "Hay price",
+    "Leftover hay that keeps a year", "A severe winter takes the hay of", "Living costs each year",
+  ]
+  for at, label in labels { enter(tab, label, "{at + 11}") }
+
+  farm = saved_farm(tab)
+  expect (farm.land.pasture, farm.land.hay_cut, farm.land.hay_for_sale, farm.land.hay_price)
+    == (11, 12, 13, 14)
+  expect farm.land.hay_that_keeps == 15
+    and farm.land.dzud_hay_multiple == 16.0
+    and farm.living_costs == 17
+}
+
+test "two tabs can enter figures in turn, and neither undoes the other" {
+  first = open_figures()
+  second = open_tab("/")
+  second.click("Your herd")
+  first.type("Females aged 1", "31")
+  enter(second, "Males aged 1", "32")
+  first.press("enter")
+  for tab in [first, second] {
+    expect (tab.value("Females aged 1"), tab.value("Males aged 1")) == ("31", "32")
+  }
+}

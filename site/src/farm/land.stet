@@ -1,0 +1,32 @@
+// The figures that all four species share: the pasture, the hay and the household.
+import ./inputs { Group, GroupPanel, figure }
+
+pub view LandFigures() {
+  <GroupPanel group={pasture}/>
+  <GroupPanel group={hay}/>
+  <GroupPanel group={household}/>
+}
+
+const pasture = Group {
+  title: "Pasture",
+  note: "How many grown sheep it could feed all year, if there were nothing else on it.",
+  figures: [figure("land.pasture", "The pasture feeds", "units")],
+}
+
+const hay = Group {
+  title: "Hay",
+  note: "What you cut and buy each autumn goes on the stack, with what has kept from last winter.",
+  figures: [
+    figure("land.hay_cut", "Hay you cut each year", "t"),
+    figure("land.hay_for_sale", "The most you can buy", "t"),
+    figure("land.hay_price", "Hay price", "₮/t"),
+    figure("land.hay_that_keeps", "Leftover hay that keeps a year", "%"),
+    figure("land.dzud_hay_multiple", "A severe winter takes the hay of", "winters"),
+  ],
+}
+
+const household = Group {
+  title: "Household",
+  note: "The cash that the family needs for flour, school, fuel and the rest. Years that fall short of it are marked.",
+  figures: [figure("living_costs", "Living costs each year", "₮")],
+}

@@ -1,0 +1,47 @@
+// Reads and writes any one of the farm's figures as text, by a name such as "land.pasture". The
+// figure's own type decides what may be entered.
+import fields
+import ./farms { Farm }
+
+pub data Refused { reason: Text }
+
+// Every figure by its name, as it's shown in its field.
+pub fn figure_texts(farm: Farm) -> Map<Text, Text> {
+  Map.of(
+    fields.values(farm),
+    field => (
+      field.name,
+      match field.value {
+        :int(number) => number.with_commas()
+        else => field.text
+      },
+    ),
+  )
+}
+
+pub fn enter_figure(edit farm: Farm, name: Str, typed: Str) {
+  var texts = Map.of(fields.values(farm), field => (field.name, field.text))
+  if not texts.has(name) { panic("the farm has no figure with this name") }
+  texts[name] = plain_number(typed)
+  farm = fields.read<Farm>(texts) else fail Refused { reason: reason_against(texts, name) }
+}
+
+// Commas before groups of three digits mark thousands, and any other comma is a decimal mark.
+fn plain_number(typed: Str) -> Text {
+  parts = typed.replace(" ", "").split(',').list().map(part => Text(part))
+  are_thousands = parts[0] != "0" and parts[1..].all(part => part.size == 3)
+  parts.join(if are_thousands { "" } else { "." })
+}
+
+fn reason_against(texts: Map<Text, Text>, name: Str) -> Text {
+  field = fields.inspect<Farm>(texts).first_where(field => field.name == name)
+    else panic("the figure was there a moment ago")
+  match field.problem {
+    some(:breaks(rule)) => "{rule.reason()}"
+    else => if field.kind is :int {
+      "Enter a whole number."
+    } else {
+      "Enter a number, with one decimal at most."
+    }
+  }
+}

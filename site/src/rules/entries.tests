@@ -1,0 +1,48 @@
+import ./fixtures { goat_farm }
+
+fn entered(name: Str, typed: Str) -> Farm {
+  var farm = goat_farm
+  enter_figure(edit farm, name, typed)
+  farm
+}
+
+test "an entry changes its own figure and no other" {
+  var expected = goat_farm
+  expected.stocks.sheep.census.males[2] = 7
+  expect entered("stocks.sheep.census.males.2", " 7 ") == expected
+}
+
+test "thousands may be marked, and a decimal may have a comma" {
+  expect entered("living_costs", each("1,200,000", "1 200 000", "1200000")).living_costs
+    == 1_200_000
+  expect entered("land.dzud_hay_multiple", each("2.5", "2,5")).land.dzud_hay_multiple == 2.5
+  expect figure_texts(goat_farm).get("living_costs") == "12,000,000"
+}
+
+test "what isn't a figure is refused, with the reason" {
+  expect entered(
+    "stocks.goats.household_use",
+    each("2.5", "2,5", "0,500", "many", ""),
+  ) fails Refused { reason: "Enter a whole number." }
+  expect entered("stocks.goats.household_use", each("-1", "10,000")) fails Refused {
+    reason: "Enter a whole number from 0 to 9,999.",
+  }
+
+  expect entered("stocks.goats.feeding.grazing_grown", "0.85") fails Refused {
+    reason: "Enter a number, with one decimal at most.",
+  }
+
+  expect entered("stocks.goats.breeding.age", "0") fails Refused {
+    reason: "Enter an age from 1 to 5.",
+  }
+}
+
+test "any farm's figures can be entered again as they're shown" (farm: Farm, pick: u8) {
+  texts = figure_texts(farm)
+  names = texts.keys()
+    .filter(key => not key.ends_with("census.males") and not key.ends_with("census.females"))
+  name = names[Int(pick) % names.size]
+  var again = farm
+  enter_figure(edit again, name, texts.get(name) else "")
+  expect again == farm
+}
