@@ -1,6 +1,7 @@
 // A planner for a Mongolian herding family, which trades goats against sheep, cattle and horses.
 import site
 import widgets/tabs
+import widgets/toasts
 import widgets/tooltips
 import ./farm/farm_screen { FarmScreen }
 import ./plan/plan_screen { PlanScreen }
@@ -40,6 +41,7 @@ view Page() {
         }
       </tabs.Panel>
     </main>
+    <toasts.ToastList/>
     <tooltips.Tooltips/>
   </div>
 }

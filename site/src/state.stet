@@ -1,9 +1,10 @@
 // The family's notebook, which is saved in the browser, and what follows from it. Other files
 // change it only through the functions here.
 import storage
+import widgets/toasts
 import ./rules/animals { Species }
 import ./rules/entries
-import ./rules/notebooks { example_notebook }
+import ./rules/notebooks { Refusal, example_notebook, longest_name }
 import ./rules/outlooks { outlook_for }
 import ./rules/plans { Plan, YearNumber, year_count }
 
@@ -43,4 +44,52 @@ pub fn enter_figure(name: Str, typed: Str) {
 
 pub fn set_borrows_sire(species: Species, borrows: Bool) {
   @notebook.change(it => it.farm.stocks.at(species).breeding.borrows_sire = borrows)
+}
+
+pub live plans = @notebook.value.plans
+pub live opened = @plans.first_where(saved => saved.name == @notebook.value.opened)
+pub live has_unsaved_draft = @notebook.value.has_unsaved_draft()
+
+pub fn save_plan_as(name: Str) { @notebook.change(it => it.save_as(name)) }
+pub fn rename_plan(name: Str, new_name: Str) { @notebook.change(it => it.rename(name, new_name)) }
+
+pub fn save_plan_over(name: Str) {
+  @notebook.change(it => it.save_over(name)) catch refusal { report(refusal) }
+}
+
+pub action open_plan(name: Text) {
+  overlap if running
+
+  before = @notebook.value
+  @notebook.change(it => it.open(name)) catch refusal { return report(refusal) }
+  if before.has_unsaved_draft()
+      and await toasts.show_with_button("Opened “{name}” in place of your unsaved plan.", "Undo") {
+    @notebook.change(it => {
+      it.draft = before.draft
+      it.opened = before.opened
+    })
+  }
+}
+
+pub action delete_plan(name: Text) {
+  overlap if running
+
+  (position, saved) = @notebook.change(it => it.delete(name)) catch refusal {
+    return report(refusal)
+  }
+
+  if await toasts.show_with_button("Deleted “{name}”.", "Undo") {
+    @notebook.change(it => it.put_back(position, saved)) catch refusal { report(refusal) }
+  }
+}
+
+fn report(refusal: Refusal) { toasts.show(explain(refusal), kind: :error) }
+
+pub fn explain(refusal: Refusal) -> Text {
+  match refusal {
+    :blank_name => "Give the plan a name."
+    :long_name => "Keep the name to {longest_name} characters."
+    :name_taken => "Another plan has that name."
+    :plan_gone => "That plan has been deleted or renamed."
+  }
 }

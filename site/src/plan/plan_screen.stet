@@ -6,11 +6,13 @@ import ./totals { Totals }
 import ./warnings { Warnings }
 import ./ledger { Ledger }
 import ./trends { CashChart, HayChart, HerdChart }
+import ./shelf { Shelf }
 import ./sales { SalesTable }
 import ./sliders { PaceAndHay, ShareSliders }
 
 pub view PlanScreen() {
   <div class="screen">
+    <Shelf/>
     <aside class="panel controls" aria-label="The plan">
       <ShareSliders/>
       <PaceAndHay/>

@@ -1,0 +1,31 @@
+fn names(notebook: Notebook) -> List<Text> { notebook.plans.map(saved => saved.name) }
+
+test "a plan needs a name of its own" {
+  var notebook = example_notebook()
+  expect notebook.save_as("  ") fails :blank_name
+  expect notebook.save_as("я".repeat(41)) fails :long_name
+  expect notebook.save_as(" more CASHMERE") fails :name_taken
+  expect notebook.rename("As we are", "Sheep and hay") fails :name_taken
+  expect notebook == example_notebook()
+}
+
+test "a plan can be renamed to another spelling of its own name, and stays open" {
+  var notebook = example_notebook()
+  notebook.rename("Sheep and hay", "Sheep and Hay ")
+  expect names(notebook)[2] == "Sheep and Hay" and notebook.opened == "Sheep and Hay"
+}
+
+test "a deleted plan goes back where it was, and only once" {
+  var notebook = example_notebook()
+  (position, saved) = notebook.delete(each("As we are", "Sheep and hay"))
+  expect notebook.open(saved.name) fails :plan_gone
+  notebook.put_back(position, saved)
+  expect notebook.put_back(position, saved) fails :name_taken
+  expect notebook == example_notebook()
+}
+
+test "a notebook with two plans of one name isn't read" {
+  text = json.encode(example_notebook())
+  expect json.try_decode<Notebook>(text) == example_notebook()
+  expect json.try_decode<Notebook>(text.replace("As we are", "More cashmere")) is none
+}
