@@ -19,6 +19,13 @@
   --costs: light-dark(#b3ada1, #69645b);
   --ice: light-dark(#4a9be033, #6db4f033);
 
+  --plan-1: light-dark(#7c766b, #aaa497);
+  --plan-2: light-dark(#cf3f8c, #f07fbb);
+  --plan-3: light-dark(#1679d1, #62b0f5);
+  --plan-4: light-dark(#4f9422, #8fcf5f);
+  --plan-5: light-dark(#b08a14, #d9b648);
+  --plan-6: light-dark(#8a45cf, #bf8ff2);
+
   /* The picture of the pasture, which is at night in dark mode. */
   --summer-sky: light-dark(#cfe6f5, #18263d);
   --summer-mountains: light-dark(#a3bbd1, #2b3a55);

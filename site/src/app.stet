@@ -3,6 +3,7 @@ import site
 import widgets/tabs
 import widgets/toasts
 import widgets/tooltips
+import ./compare/compare_screen { CompareScreen }
 import ./farm/farm_screen { FarmScreen }
 import ./plan/plan_screen { PlanScreen }
 
@@ -12,6 +13,7 @@ const config = site.Config { base: "./" }
 table Screen | title: Str {
   farm       | "Your herd"
   plan       | "Plan"
+  compare    | "Compare"
 }
 
 var current = Screen.plan
@@ -38,6 +40,7 @@ view Page() {
         match @current {
           :farm => <FarmScreen/>
           :plan => <PlanScreen/>
+          :compare => <CompareScreen/>
         }
       </tabs.Panel>
     </main>

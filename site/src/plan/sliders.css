@@ -4,16 +4,6 @@ p { display: flex; justify-content: space-between; align-items: center; margin: 
 b { font-variant-numeric: tabular-nums }
 small { color: var(--muted-foreground) }
 
-.bar {
-  display: flex;
-  height: 0.9rem;
-  overflow: hidden;
-  border-radius: 1rem;
-  background: repeating-linear-gradient(115deg, var(--grass) 0 3px, transparent 3px 7px);
-  box-shadow: inset 0 0 0 1px var(--border);
-}
-.bar span { background: var(--hue) }
-
 .slider { display: grid; gap: 0.1rem }
 .slider input { --primary: var(--hue); --ring: var(--hue); width: 100%; margin: 0; accent-color: var(--hue) }
 .pace { --hue: var(--foreground) }

@@ -3,6 +3,7 @@ import ../rules/animals { Species }
 import ../rules/forecasts { counted_herd }
 import ../rules/plans { Plan, Shares, year_count }
 import ../rules/rates { Percent }
+import ../share_bar { ShareBar }
 import ../silhouettes { Badge }
 import ../state
 import ../words
@@ -27,11 +28,7 @@ pub view ShareSliders() {
 
   <section>
     <h2>"Share the pasture"</h2>
-    <div class="bar" aria-hidden="true">
-      for species in Species.all {
-        <span class="species-{species.name}" style.width="{state.draft.shares.at(species)}%"></span>
-      }
-    </div>
+    <ShareBar shares={state.draft.shares}/>
     for species in Species.all {
       <ShareSlider species={species} on.slide={slide(species, value)}/>
     }

@@ -1,0 +1,49 @@
+// A chart with a line through the ten years for each plan.
+import ../rules/plans { year_count }
+import ../state
+import ./axes { Axis, axis_for }
+import ./frames { Frame, Unit }
+
+// `values` has one for each year.
+pub data Line { key id: Int, color: Literal, is_dashed: Bool, values: List<Int> }
+
+// The middle of a year's column, as a percentage of the width. `index` counts from 0.
+fn across(index: Int) -> F64 { (F64(index) + 0.5) * 100.0 / F64(year_count) }
+
+fn points(line: Line, axis: Axis) -> Text {
+  List
+    .filled_by(line.values.size, index => {
+      "{across(index).to_fixed(1)},{(100.0 - axis.height_of(line.values[index])).to_fixed(1)}"
+    })
+    .join(" ")
+}
+
+// `tips` has a sentence for each year, which gives its figures.
+pub view LineChart(lines: List<Line>, tips: List<Text>, unit: Unit, living_costs: Int? = none) {
+  live axis = axis_for(lines.flat_map(line => line.values) + [living_costs else 0], unit.size)
+
+  <Frame axis={@axis} unit={unit} living_costs={living_costs}>
+    <div class="years">
+      for index, tip in tips key index {
+        <div
+          class="year"
+          class.dzud={state.dzud_year == index + 1}
+          role="img"
+          aria-label={tip}
+          data-tip={tip}
+        >
+          <small>"{index + 1}"</small>
+        </div>
+      }
+    </div>
+    <svg viewBox="0 0 100 100" preserveAspectRatio="none" aria-hidden="true">
+      for line in lines {
+        <polyline
+          points={points(line, @axis)}
+          class.dashed={line.is_dashed}
+          style.stroke={line.color}
+        />
+      }
+    </svg>
+  </Frame>
+}

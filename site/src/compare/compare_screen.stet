@@ -1,0 +1,26 @@
+// The screen where the saved plans go through the same ten years.
+import ../state
+import ../years { DzudPicker }
+import ./curves { CashCurves, HerdCurves }
+import ./standings { Standings }
+
+pub view CompareScreen() {
+  <div class="screen">
+    <section class="panel whole">
+      <header>
+        <h2>"The same ten years, for every plan"</h2>
+        if state.plans.size < 2 {
+          <p>"Save two plans or more on the Plan screen, and they’ll be compared here."</p>
+        } else {
+          <p>
+            "The best in each column is marked. A year is short if its cash is less than your living costs."
+          </p>
+        }
+      </header>
+      <DzudPicker on.pick={state.set_dzud_year(value)}/>
+      <Standings/>
+    </section>
+    <CashCurves/>
+    <HerdCurves/>
+  </div>
+}

@@ -1,0 +1,75 @@
+import test_tabs { BrowserTab, css, role }
+import ../helpers { goat_notebook, open_with, table_rows }
+import ../rules/fixtures { goat_plan, still_farm }
+import ../rules/notebooks { Notebook, SavedPlan }
+import ../rules/plans { Plan }
+
+with test_tabs
+
+// 140 goats each earn 100,000 and cost 5,000 a year. A dzud takes 2,800 kg, and no hay keeps. With
+// none bought it kills half of them, and with 3 tonnes, at 900,000 a year, it kills a tenth.
+fn open_comparison() -> BrowserTab {
+  var farm = still_farm()
+  farm.stocks.goats.losses.dzud_fed = 10
+  (farm.land.hay_cut, farm.land.hay_that_keeps, farm.land.dzud_hay_multiple) = (0, 0, 2.0)
+  saved: List<SavedPlan> = [
+    SavedPlan { name: "Thrift", plan: goat_plan },
+    SavedPlan { name: "Hay", plan: Plan { ..goat_plan, hay_bought: 3 } },
+  ]
+  tab = open_with(Notebook { ..goat_notebook(), farm, plans: saved })
+  tab.click("Compare")
+  tab
+}
+
+test "with no severe winter, hay is only a cost" {
+  tab = open_comparison()
+  expect table_rows(tab, "standings") == [
+    "Thrift | Buys 0 t, gets there in 1 year | ₮133.0m | ₮13.3m | 0 | 0 | ₮14.0m | ₮147.0m",
+    "Hay | Buys 3 t, gets there in 1 year | ₮124.0m | ₮12.4m | 0 | 0 | ₮14.0m | ₮138.0m",
+  ]
+  expect tab.texts(css("#standings mark")) == ["₮133.0m", "₮13.3m", "₮147.0m"]
+}
+
+test "with one in year 8, it pays" {
+  tab = open_comparison()
+  tab.click("Severe winter in year 8")
+  expect table_rows(tab, "standings") == [
+    "Thrift | Buys 0 t, gets there in 1 year | ₮112.7m | ₮6.3m | 3 | 70 | ₮7.0m | ₮119.7m",
+    "Hay | Buys 3 t, gets there in 1 year | ₮119.9m | ₮11.0m | 3 | 14 | ₮12.6m | ₮132.5m",
+  ]
+  expect tab.texts(css("#standings mark")) == ["₮119.9m", "₮11.0m", "14", "₮12.6m", "₮132.5m"]
+}
+
+test "each plan's lines are drawn from its own years" {
+  tab = open_comparison()
+  tab.click("Severe winter in year 8")
+
+  // The scales end at 15 million and at 150 head, and the top of a chart is 0.
+  expect line(tab, "cash-curves", 1).ends_with("65.0,11.3 75.0,58.0 85.0,55.7 95.0,55.7")
+  expect line(tab, "herd-curves", 2).ends_with("65.0,6.7 75.0,16.0 85.0,16.0 95.0,16.0")
+  expect tab.attribute(css("#cash-curves .dzud"), "data-tip") == "Year 8: Thrift ₮6.3m · Hay ₮11.0m"
+  expect tab.attribute(css("#herd-curves .dzud"), "data-tip") == "Year 8: Thrift 70 · Hay 126"
+
+  tab.click("Sheep")
+  expect tab.attribute(css("#herd-curves .dzud"), "data-tip") == "Year 8: Thrift 0 · Hay 0"
+}
+
+fn line(tab: BrowserTab, chart: Str, number: Int) -> Text {
+  tab.attribute(css("#{chart} polyline:nth-of-type({number})"), "points") else panic("no such line")
+}
+
+test "a plan that isn't saved yet is compared too" {
+  tab = open_comparison()
+  tab.click(role(:tab, "Plan"))
+  tab.type("Hay to buy each year", "1")
+  tab.click("Compare")
+  expect table_rows(tab, "standings")[2]
+    .starts_with("On the sliders | Buys 1 t, gets there in 1 year | ₮130.0m")
+}
+
+test "with nothing saved, it says what to do" {
+  tab = open_with(goat_notebook())
+  tab.click("Compare")
+  expect tab.is_visible("Save two plans or more on the Plan screen, and they’ll be compared here.")
+  expect table_rows(tab, "standings").size == 1 and tab.count(css("mark")) == 0
+}

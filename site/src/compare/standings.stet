@@ -1,0 +1,86 @@
+// The plans' totals side by side, with the best of each marked.
+import fields
+import extra/data_table { column }
+import ../share_bar { ShareBar }
+import ../words { millions }
+import ./rivals { Rival, RivalName }
+
+data Row {
+  id: Size,
+  name: Text,
+  cash: Int,
+  leanest: Int,
+  short_years: Int,
+  lost: Int,
+  worth: Int,
+  both: Int,
+}
+
+Row is fields.Fields
+
+fn row_for(rival: Rival) -> Row {
+  outlook = rival.outlook
+  Row {
+    id: rival.id,
+    name: rival.name,
+    cash: outlook.total_cash(),
+    leanest: outlook.cash_in(outlook.leanest_year()).net(),
+    short_years: outlook.short_years().size,
+    lost: outlook.dzud()?.heads_lost() else 0,
+    worth: outlook.final_worth(),
+    both: outlook.cash_and_herd(),
+  }
+}
+
+live rows = rivals.rivals.map(row_for)
+
+// Nothing is marked in a column where all the plans tie.
+fn is_best(row: Row, score: fn(Row) -> Int) -> Bool {
+  @rows.all(other => score(other) <= score(row)) and @rows.any(other => score(other) < score(row))
+}
+
+pub view Standings() {
+  live columns = [
+    column("name", "Plan", cell_class: "wrap"),
+    column("shares", "Pasture, hay and pace", has_data: false),
+    column("cash", "Cash in ten years"),
+    column("leanest", "Leanest year"),
+    column("short_years", "Years short"),
+    column("lost", "Severe winter kills"),
+    column("worth", "Herd at the end"),
+    column("both", "Cash and herd"),
+  ]
+  live table = data_table.table(@rows, row => "{row.id}", @columns)
+
+  <data_table.Table id="standings" table={@table} label="The plans’ totals">
+    view cell(row, field) {
+      rival = rivals.rivals.get(row.id) else return
+      match field {
+        "name" => <RivalName rival={rival}/>
+        "shares" => <Recipe rival={rival}/>
+        "cash" => <Score text={millions(row.cash)} is_best={is_best(row, it => it.cash)}/>
+        "leanest" => <Score text={millions(row.leanest)} is_best={is_best(row, it => it.leanest)}/>
+        "short_years" => <Score
+          text="{row.short_years}"
+          is_best={is_best(row, it => -it.short_years)}
+        />
+        "lost" => <Score text={row.lost.with_commas()} is_best={is_best(row, it => -it.lost)}/>
+        "worth" => <Score text={millions(row.worth)} is_best={is_best(row, it => it.worth)}/>
+        else => <Score text={millions(row.both)} is_best={is_best(row, it => it.both)}/>
+      }
+    }
+  </data_table.Table>
+}
+
+view Recipe(rival: Rival) {
+  <div class="recipe">
+    <ShareBar shares={rival.plan.shares}/>
+    <small>
+      "Buys {rival.outlook.year(1).hay_bought} t, gets there in {rival.plan.years_to_get_there.with_noun("year", "years")}"
+    </small>
+  </div>
+}
+
+pub view Score(text: Str, is_best: Bool) {
+  if is_best { <mark>{text}</mark> } else { {text} }
+}
