@@ -1,6 +1,7 @@
 // The screen where the saved plans go through the same ten years.
 import ../state
 import ../years { DzudPicker }
+import ./any_year { AnyYear }
 import ./curves { CashCurves, HerdCurves }
 import ./standings { Standings }
 
@@ -22,5 +23,6 @@ pub view CompareScreen() {
     </section>
     <CashCurves/>
     <HerdCurves/>
+    <div class="whole"><AnyYear/></div>
   </div>
 }

@@ -73,3 +73,15 @@ test "with nothing saved, it says what to do" {
   expect tab.is_visible("Save two plans or more on the Plan screen, and they’ll be compared here.")
   expect table_rows(tab, "standings").size == 1 and tab.count(css("mark")) == 0
 }
+
+test "every plan is tried against a severe winter in every year" {
+  tab = open_comparison()
+
+  // Each year that the dzud holds off saves Thrift 6.65 million, and Hay 1.33 million.
+  expect table_rows(tab, "any-year") == [
+    "Thrift | ₮147.0m | ₮73.2m | ₮79.8m | ₮86.5m | ₮93.1m | ₮99.8m | ₮106.4m | ₮113.1m | ₮119.7m | ₮126.4m | ₮133.0m",
+    "Hay | ₮138.0m | ₮123.2m | ₮124.6m | ₮125.9m | ₮127.2m | ₮128.6m | ₮129.9m | ₮131.2m | ₮132.5m | ₮133.9m | ₮135.2m",
+  ]
+  expect tab.texts(css("#any-year mark"))[..2] == ["₮147.0m", "₮123.2m"]
+  expect tab.count(css("#any-year mark")) == 11
+}

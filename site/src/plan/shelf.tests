@@ -25,7 +25,7 @@ test "a new plan is kept, and the one that it came from is left alone" {
   expect shelf(tab) == ["As we are", "More cashmere", "Sheep and hay", "Few goats"]
 
   tab.click("Open Sheep and hay")
-  expect (tab.value("Share for goats"), tab.value("Hay to buy each year")) == ("32", "8")
+  expect (tab.value("Share for goats"), tab.value("Hay to buy each year")) == ("40", "8")
   tab.click("Open Few goats")
   expect (tab.value("Share for goats"), tab.value("Hay to buy each year")) == ("20", "15")
 }

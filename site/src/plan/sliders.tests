@@ -7,20 +7,20 @@ fn shares(tab: BrowserTab) -> List<Text> { tab.texts(css(".slider:has(.name) b, 
 
 test "sliding too far and back gives the others what they had" {
   tab = open_tab("/")
-  expect shares(tab) == ["32%", "38%", "12%", "14%", "4%"]
-  tab.type("Share for goats", "68")
-  expect shares(tab) == ["68%", "19%", "6%", "7%", "0%"]
+  expect shares(tab) == ["40%", "36%", "12%", "12%", "0%"]
+  tab.type("Share for goats", "70")
+  expect shares(tab) == ["70%", "18%", "6%", "6%", "0%"]
   tab.type("Share for goats", "100")
   tab.type("Share for goats", "30")
-  expect shares(tab) == ["30%", "38%", "12%", "14%", "6%"]
+  expect shares(tab) == ["30%", "36%", "12%", "12%", "10%"]
 }
 
 test "a second slider starts from what the first left, and a reload keeps both" {
   tab = open_tab("/")
-  tab.type("Share for goats", "68")
+  tab.type("Share for goats", "70")
   tab.type("Share for horses", "2")
   tab.reload()
-  expect shares(tab) == ["68%", "19%", "6%", "2%", "5%"]
+  expect shares(tab) == ["70%", "18%", "6%", "2%", "4%"]
 }
 
 test "the sales follow the share, the pace and the hay" {

@@ -28,7 +28,7 @@ pub fn example_notebook() -> Notebook {
   plans: List<SavedPlan> = [
     example_plan("As we are", Shares { goats: 46, sheep: 20, cattle: 15, horses: 19 }, 0),
     example_plan("More cashmere", Shares { goats: 62, sheep: 12, cattle: 12, horses: 14 }, 0),
-    example_plan("Sheep and hay", Shares { goats: 32, sheep: 38, cattle: 12, horses: 14 }, 8),
+    example_plan("Sheep and hay", Shares { goats: 40, sheep: 36, cattle: 12, horses: 12 }, 8),
   ]
   Notebook { farm: example_farm, draft: plans[2].plan, dzud_year: 5, opened: plans[2].name, plans }
 }

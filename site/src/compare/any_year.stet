@@ -1,0 +1,60 @@
+// Nobody gets to choose the year of a dzud, so this tries every plan against every year.
+import fields
+import extra/data_table { Column, column }
+import ../rules/outlooks { outlook_for }
+import ../rules/plans { Plan, year_count }
+import ../state
+import ../words
+import ./rivals { RivalName }
+import ./standings { Score }
+
+// `totals` has the cash and herd with no dzud, and then with one in each year from 1 on.
+data Row { id: Size, totals: List<Int> }
+Row is fields.Fields
+
+fn totals_for(plan: Plan) -> List<Int> {
+  List.filled_by(
+    year_count + 1,
+    year => outlook_for(state.farm, plan, if year == 0 { none } else { year }).cash_and_herd(),
+  )
+}
+
+// The column for each year is named by its number.
+fn year_column(year: Int) -> Column {
+  column("{year}", if year == 0 { "None" } else { "Year {year}" }, numeric: true, has_data: false)
+}
+
+fn is_best(row: Row, rows: [Row], year: Int) -> Bool {
+  rows.all(other => other.totals[year] <= row.totals[year])
+    and rows.any(other => other.totals[year] < row.totals[year])
+}
+
+pub view AnyYear() {
+  live rows = rivals.rivals.map(rival => Row { id: rival.id, totals: totals_for(rival.plan) })
+  live columns =
+    [column("name", "Plan", has_data: false)] + List.filled_by(year_count + 1, year_column)
+  live table = data_table.table(@rows, row => "{row.id}", @columns)
+
+  <section id="any-year" class="panel">
+    <header>
+      <h2>"Whichever year it strikes"</h2>
+      <p>
+        "Ten years’ cash, and the worth of the herd at the end, for each year that the severe winter could come in."
+      </p>
+    </header>
+    <data_table.Table
+      table={@table}
+      label="Cash and herd, by the year of the severe winter"
+      cards={false}
+      class="pin-first"
+    >
+      view cell(row, field) {
+        if field.to_int() is some(year) {
+          <Score text={words.millions(row.totals[year])} is_best={is_best(row, @rows, year)}/>
+        } else if rivals.rivals.get(row.id) is some(rival) {
+          <RivalName rival={rival}/>
+        }
+      }
+    </data_table.Table>
+  </section>
+}
