@@ -1,11 +1,13 @@
 // A planner for a Mongolian herding family, which trades goats against sheep, cattle and horses.
 import site
+import widgets/dialog
 import widgets/tabs
 import widgets/toasts
 import widgets/tooltips
 import ./compare/compare_screen { CompareScreen }
 import ./farm/farm_screen { FarmScreen }
 import ./plan/plan_screen { PlanScreen }
+import ./state
 
 // The page works from any folder of a host.
 const config = site.Config { base: "./" }
@@ -36,6 +38,11 @@ view Page() {
       </tabs.Tabs>
     </header>
     <main>
+      if state.is_unreadable {
+        <p class="alert warning" role="alert">
+          "What was saved in this browser can’t be read, so this is the example family."
+        </p>
+      }
       <tabs.Panel id="screens">
         match @current {
           :farm => <FarmScreen/>
@@ -44,6 +51,7 @@ view Page() {
         }
       </tabs.Panel>
     </main>
+    <dialog.ConfirmDialog/>
     <toasts.ToastList/>
     <tooltips.Tooltips/>
   </div>

@@ -4,7 +4,7 @@ import storage
 import widgets/toasts
 import ./rules/animals { Species }
 import ./rules/entries
-import ./rules/notebooks { Refusal, example_notebook, longest_name }
+import ./rules/notebooks { Notebook, Refusal, example_notebook, longest_name }
 import ./rules/outlooks { outlook_for }
 import ./rules/plans { Plan, YearNumber, year_count }
 
@@ -93,3 +93,9 @@ pub fn explain(refusal: Refusal) -> Text {
     :plan_gone => "That plan has been deleted or renamed."
   }
 }
+
+pub live whole_notebook = @notebook.value
+pub live is_unreadable = @notebook.is_unreadable
+
+pub fn replace_notebook(next: Notebook) { @notebook.set(next) }
+pub fn clear_animals() { @notebook.change(it => it.farm.clear_animals()) }

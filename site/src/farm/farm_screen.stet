@@ -5,6 +5,7 @@ import ../rules/animals { Species }
 import ../rules/forecasts { counted_herd, grazing }
 import ../silhouettes { Badge }
 import ../state
+import ./backups { BackupButtons }
 import ./land { LandFigures }
 import ./stock { StockFigures }
 
@@ -53,8 +54,9 @@ view Summary() {
       <h2 class.danger={@share > 100}>
         "{@herd.sum(flock => flock.heads()).with_noun("animal", "animals")}, on {@share}% of the pasture"
       </h2>
+      <BackupButtons/>
       <p>
-        "The page began with a made-up family. Type your own figures over theirs, and every plan will use them."
+        "The page began with a made-up family. Type your own figures over theirs, and every plan will use them. They’re kept only in this browser."
       </p>
     </header>
   </section>

@@ -1,8 +1,10 @@
 // The sales that the plan calls for, in all ten years.
+import browser
 import fields
 import icons { Icon }
 import extra/data_table { column }
 import ../rules/plans { YearNumber }
+import ../rules/sheets { spreadsheet }
 import ../state
 import ../words
 
@@ -45,6 +47,12 @@ pub view SalesTable() {
   <section id="sales" class="panel">
     <header>
       <h2>"What to sell each autumn"</h2>
+      <button
+        class="ghost small"
+        on.click={Files.download(File([spreadsheet(state.outlook)], "ten-years.csv"))}
+      >
+        <Icon name={icons.download}/>"Spreadsheet"
+      </button>
     </header>
     <data_table.Table table={@table} label="Sales in each year" cards={false}>
       view cell(row, field) {

@@ -1,7 +1,7 @@
 // Everything that the family enters: its animals, its land, and its own figures for both.
 import fields
 import json { Json }
-import ./animals { BySpecies }
+import ./animals { BySpecies, Species }
 import ./births { Breeding }
 import ./flocks { Count, Flock, age_count }
 import ./offtake { Protected, Weights }
@@ -98,3 +98,9 @@ pub fn Land.capacity(self) -> Int { @pasture * 10 }
 
 // The nearest percent of the pasture that this much grazing takes. It can be over 100.
 pub fn Land.share_of(self, grazing: Int) -> Int { (grazing * 100 + @capacity() / 2) / @capacity() }
+
+pub fn Farm.clear_animals(edit self) {
+  for species in Species.all {
+    @stocks.at(species).census = Census { females: [0; age_count], males: [0; age_count] }
+  }
+}

@@ -1,0 +1,58 @@
+import test_tabs { BrowserTab, css, open_tab, role }
+import ../helpers { goat_notebook, open_with, storage_key }
+
+with test_tabs
+
+fn summary(tab: BrowserTab) -> Text { tab.texts(css("#summary h2"))[0] }
+
+fn open_backup(tab: BrowserTab, bytes: [u8]) {
+  tab.add_file("backup.json", "application/json", bytes)
+  tab.type(css("input[type=file]"), "backup.json")
+}
+
+test "a backup carries the farm to another browser" {
+  home = open_with(goat_notebook())
+  home.click("Your herd")
+  home.click("Download a backup")
+
+  phone = open_tab("/", browser: "phone")
+  phone.click("Your herd")
+  open_backup(phone, home.downloads()[0].body)
+  expect summary(phone) == "604 animals, on 100% of the pasture"
+  phone.click("Replace")
+  expect summary(phone) == "140 animals, on 53% of the pasture"
+}
+
+test "a file that isn't a backup, or has a part of an animal, changes nothing" {
+  tab = open_with(goat_notebook())
+  saved = tab.stored(:local, storage_key) else ""
+  tab.click("Your herd")
+  open_backup(tab, each("hello", saved.replace("[20,20,", "[20.5,20,")).bytes)
+  expect tab.is_visible("That file isn’t a backup from this page, so nothing was changed.")
+  expect tab.stored(:local, storage_key) == saved
+}
+
+test "clearing the animals and going back to the example both ask first" {
+  tab = open_with(goat_notebook())
+  tab.click("Your herd")
+  tab.click("Clear the animals")
+  tab.press("escape")
+  expect summary(tab) == "140 animals, on 53% of the pasture"
+
+  tab.click("Clear the animals")
+  tab.click("Clear")
+  expect summary(tab) == "0 animals, on 0% of the pasture" and tab.value("Breeding age") == "2"
+
+  tab.click("Back to the example")
+  tab.click("Replace")
+  expect summary(tab) == "604 animals, on 100% of the pasture"
+}
+
+test "the page says so when what it saved can't be read" {
+  tab = open_tab("/")
+  expect tab.count(role(:alert)) == 0
+  tab.store(:local, storage_key, "damaged")
+  tab.reload()
+  expect tab.texts(role(:alert))
+    == ["What was saved in this browser can’t be read, so this is the example family."]
+}
