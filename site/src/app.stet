@@ -6,7 +6,9 @@ import widgets/toasts
 import widgets/tooltips
 import ./compare/compare_screen { CompareScreen }
 import ./farm/farm_screen { FarmScreen }
+import ./guide { GuideScreen }
 import ./plan/plan_screen { PlanScreen }
+import ./rules/example { example_farm }
 import ./state
 
 // The page works from any folder of a host.
@@ -16,6 +18,7 @@ table Screen | title: Str {
   farm       | "Your herd"
   plan       | "Plan"
   compare    | "Compare"
+  guide      | "How it works"
 }
 
 var current = Screen.plan
@@ -25,7 +28,14 @@ view Page() {
     <header class="masthead">
       <hgroup>
         <h1>"Goats, Sheep and Winter Hay"</h1>
-        <p>"One pasture, ten years and a killing winter. What should the herd be?"</p>
+        <p>
+          "One Mongolian pasture, ten years and a killing winter. "
+          if state.farm == example_farm and @current != :farm {
+            "This family is made up, so "
+            <button class="link" on.click={@current = :farm}>"enter your own herd"</button>
+            "."
+          }
+        </p>
       </hgroup>
       <tabs.Tabs
         id="screens"
@@ -48,6 +58,7 @@ view Page() {
           :farm => <FarmScreen/>
           :plan => <PlanScreen/>
           :compare => <CompareScreen/>
+          :guide => <GuideScreen/>
         }
       </tabs.Panel>
     </main>

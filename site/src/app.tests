@@ -1,9 +1,40 @@
-import test_tabs { css, open_tab }
+import test_tabs { css, open_tab, role }
+import ./helpers { goat_notebook, open_with }
 
 with test_tabs
 
-test "the page fits a phone" {
+test "the example says that it's made up, until a figure is changed" {
+  tab = open_tab("/")
+  tab.click("enter your own herd")
+  tab.type("Females aged 1", "5")
+  tab.click("How it works")
+  expect tab.is_visible("How a year is worked out") and not tab.is_visible("enter your own herd")
+}
+
+test "every screen fits a phone" {
+  set_time_limit(120s)
   tab = open_tab("/")
   tab.resize(360, 740)
-  expect not tab.overflows_horizontally(css("html"))
+  for screen in Screen.all {
+    tab.click(role(:tab, screen.title))
+    expect not tab.overflows_horizontally(css("html"))
+  }
+}
+
+test "every screen can be drawn with no animals at all" {
+  var notebook = goat_notebook()
+  notebook.farm.clear_animals()
+  notebook.dzud_year = 1
+  tab = open_with(notebook)
+  expect tab.is_visible(
+    "The severe winter kills 0 of 0 animals. They have 100% of the hay they need."
+  )
+  for screen in Screen.all { tab.click(role(:tab, screen.title)) }
+}
+
+test "clicking and typing at random breaks nothing" {
+  set_time_limit(120s)
+  tab = open_tab("/")
+  tab.click(role(:tab, each("Your herd", "Plan", "Compare")))
+  tab.run_random_steps(60)
 }

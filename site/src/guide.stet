@@ -1,0 +1,81 @@
+// How the page works out a year, for someone who wants to check it.
+import icons { Icon }
+
+pub view GuideScreen() {
+  <article class="panel">
+    <header>
+      <h2>"How a year is worked out"</h2>
+      <p>
+        "Cashmere brings the most cash for the grass, but goats are the first to die in a "
+        <i>"dzud"</i>
+        ", the severe winter when ice or deep snow keeps the herd from grazing. Each year here runs from one autumn count to the next."
+      </p>
+    </header>
+    <ol>
+      <li>
+        <h3><Icon name={icons.snowflake}/>"Winter"</h3>
+        <p>
+          "The hay is shared out by need. If there’s half enough, each species’ loss is halfway between your figures for full hay and for none."
+        </p>
+        <p>
+          "A herd that’s too large for the pasture starts the winter thin. At twice the size, it counts as half as well fed."
+        </p>
+      </li>
+      <li>
+        <h3><Icon name={icons.sprout}/>"Spring"</h3>
+        <p>
+          "The survivors are combed or shorn. Females who had reached the breeding age by autumn give birth, if there was a male of that age or you borrow one."
+        </p>
+        <p>"Half of the young are female."</p>
+      </li>
+      <li>
+        <h3><Icon name={icons.sun}/>"Summer"</h3>
+        <p>"Mothers that gave birth are milked, and hay is cut for the next winter."</p>
+        <p>
+          "Each species’ allowance of grass moves one even step, from what it grazes today toward the share that you chose."
+        </p>
+      </li>
+      <li>
+        <h3><Icon name={icons.leaf}/>"Autumn"</h3>
+        <p>
+          "The household takes its animals. Then each species is sold down until it fits its allowance."
+        </p>
+        <p>
+          "Grown males go first and then grown females, the oldest first. After them come young males, and young females last."
+        </p>
+      </li>
+    </ol>
+    <div class="columns">
+      <div>
+        <h2>"What always holds"</h2>
+        <ul>
+          <li>
+            "Animals are whole. A part of one that rounding leaves over is carried forward, so even a small herd has its losses."
+          </li>
+          <li>
+            "Each year’s herd is the last one plus births, less deaths, sales and household use."
+          </li>
+          <li>
+            "Protected stock is never sold or eaten. If a winter leaves too few grown animals, young ones are kept to make up the number."
+          </li>
+          <li>"No animal has young before its breeding age."</li>
+        </ul>
+      </div>
+      <div>
+        <h2>"What it leaves out"</h2>
+        <ul>
+          <li>
+            "Prices never change, though real ones swing, and fall when everyone sells at once."
+          </li>
+          <li>"Herds grow only by births. No animals are bought."</li>
+          <li>
+            "The pasture is the same every year, with no drought and no lasting harm from overgrazing."
+          </li>
+          <li>
+            "All animals of five or more are alike, and none dies of old age unless your losses count it."
+          </li>
+        </ul>
+      </div>
+    </div>
+  </article>
+}
