@@ -37,7 +37,7 @@
   --winter-ground: light-dark(#f1f6fb, #465666);
 }
 
-body { background: var(--felt) }
+html, body { background: var(--felt) }
 
 /* Whatever stands for a species takes its color from --hue. */
 .species-goats { --hue: var(--goats) }
@@ -72,4 +72,10 @@ h2 { margin: 0; font-family: var(--font-heading); font-size: 1.25rem }
 
 /* The tables are short and full of numbers, so they're set closer than the package's own. */
 .panel :is(td, th) { height: 2.1rem; padding: 0.2rem 0.5rem }
+.panel th { white-space: normal }
 .panel tr { --row-background: var(--card) }
+
+@media (width < 30rem) {
+  .panel table { font-size: 0.8rem }
+  .panel :is(td, th) { padding-inline: 0.2rem }
+}

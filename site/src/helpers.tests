@@ -1,6 +1,7 @@
 // What the page tests share.
 import json
 import test_tabs { BrowserTab, css, open_tab }
+import ./rules/animals { Species }
 import ./rules/fixtures { goat_farm, goat_plan }
 import ./rules/notebooks { Notebook }
 
@@ -23,4 +24,14 @@ pub fn table_rows(tab: BrowserTab, id: Str) -> List<Text> {
   cells = tab.texts(css("#{id} tbody :is(td, th)"))
   width = tab.count(css("#{id} thead th"))
   cells.chunks(width).map(row => row.join(" | "))
+}
+
+// One species' column of the count, from last autumn's animals down to this autumn's.
+pub fn ledger_of(tab: BrowserTab, species: Species) -> List<Int> {
+  table_rows(tab, "ledger").map(row => numbers_in(row)[Int(species)])
+}
+
+// The cells of a row that are whole numbers.
+pub fn numbers_in(row: Str) -> List<Int> {
+  row.split('|').list().filter_map(cell => cell.trim().to_int())
 }

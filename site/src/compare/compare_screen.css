@@ -4,3 +4,9 @@
 @media (width < 56rem) {
   .screen { grid-template-columns: minmax(0, 1fr) }
 }
+
+/* On a phone the plans' totals come right after their names, with no room for the shares. */
+@media (width < 44rem) {
+  .screen :global(#standings :is(td, th):nth-child(2)) { display: none }
+  .screen :global(td) { padding-inline: 0.5rem }
+}

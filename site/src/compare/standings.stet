@@ -52,7 +52,13 @@ pub view Standings() {
   ]
   live table = data_table.table(@rows, row => "{row.id}", @columns)
 
-  <data_table.Table id="standings" table={@table} label="The plans’ totals">
+  <data_table.Table
+    id="standings"
+    table={@table}
+    label="The plans’ totals"
+    cards={false}
+    class="pin-first"
+  >
     view cell(row, field) {
       rival = rivals.rivals.get(row.id) else return
       match field {

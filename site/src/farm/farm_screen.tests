@@ -1,6 +1,6 @@
 import json
 import test_tabs { BrowserTab, css, open_tab, role }
-import ../helpers { goat_notebook, open_with, storage_key, table_rows }
+import ../helpers { goat_notebook, ledger_of, open_with, storage_key }
 import ../rules/farms { Farm }
 import ../rules/notebooks { Notebook }
 
@@ -35,7 +35,7 @@ test "animals that are entered are counted, and the plan uses them" {
   expect saved_farm(tab).stocks.goats.breeding.age == 5
 
   // No male is five, so nothing is born.
-  expect table_rows(tab, "ledger")[0] == "Goats | 140 | 0 | 14 | 6 | 0 | 120"
+  expect ledger_of(tab, :goats) == [140, 0, 14, 6, 0, 120]
 }
 
 test "a mistake stays in its field with the reason, and isn't saved" {

@@ -31,16 +31,17 @@ pub fn lay_out(year: Year, farm: Farm, per_figure: Int) -> Layout {
     flock = herd.at(species)
     width = F64(farm.stocks.at(species).grazing(flock)) / full_width
     lost = if is_dzud { year.flocks.at(species).died.heads() } else { 0 }
-    standing = figures(flock.heads() - lost, per_figure)
-    for index in 0..figures(flock.heads(), per_figure) {
-      (across, depth) = scatter(index)
-      id = index * Species.all.size + Int(species)
+    count = figures(flock.heads(), per_figure)
+    lost_count = min(count, (lost + per_figure / 2) / per_figure)
+    for index in 0..count {
+      (across, depth) = scatter(index, count)
       grazers.push(Grazer {
-        id,
+        id: index * Species.all.size + Int(species),
         species,
         across: left + across * width,
         depth,
-        is_lost: index >= standing,
+        // This picks `lost_count` of them, evenly spaced.
+        is_lost: index * lost_count % count < lost_count,
       })
     }
 
@@ -57,8 +58,10 @@ fn figures(heads: Int, per_figure: Int) -> Int {
   if heads == 0 { 0 } else { max(1, (heads + per_figure / 2) / per_figure) }
 }
 
-// The R2 sequence, which fills a square evenly, and leaves each point in place as more are added.
-pub fn scatter(index: Int) -> (F64, F64) {
-  (across, depth) = (0.5 + F64(index) * 0.7548776662, 0.5 + F64(index) * 0.5698402910)
-  (across - across.floor(), depth - depth.floor())
+// One of `count` points that fill a strip of any shape evenly. They step across it, and the golden
+// ratio sets their depth. A little wobble keeps them from standing in rows.
+pub fn scatter(index: Int, count: Int) -> (F64, F64) {
+  turns = 0.3 + F64(index) * 0.618034
+  wobble = (F64(index) * 12.9898).sin() * 0.04
+  ((F64(index) + 0.5) / F64(count), 0.04 + (turns - turns.floor()) * 0.92 + wobble)
 }

@@ -3,59 +3,44 @@ import fields
 import extra/data_table { column }
 import ../rules/animals { Species }
 import ../rules/flocks { Cohorts, Flock, age_count, grown }
+import ../rules/seasons { FlockYear }
 import ../silhouettes { Badge }
 import ../state
 import ../words
 
-data Row {
-  species: Species,
-  opening: Int,
-  born: Int,
-  died: Int,
-  eaten: Int,
-  sold: Int,
-  closing: Int,
-}
-
+data Row { label: Text, goats: Int, sheep: Int, cattle: Int, horses: Int }
 Row is fields.Fields
 
 live year = state.outlook.year(state.shown_year)
 
-live rows = Species.all.map(species => {
-  flock = @year.flocks.at(species)
+fn row_of(label: Str, heads: fn(FlockYear) -> Int) -> Row {
+  flocks = @year.flocks
   Row {
-    species,
-    opening: flock.opening.heads(),
-    born: flock.born,
-    died: flock.died.heads(),
-    eaten: flock.eaten.heads(),
-    sold: flock.sold.heads(),
-    closing: flock.closing.heads(),
+    label,
+    goats: heads(flocks.goats),
+    sheep: heads(flocks.sheep),
+    cattle: heads(flocks.cattle),
+    horses: heads(flocks.horses),
   }
-})
+}
+
+live rows: List<Row> = [
+  row_of("Last autumn", flock => flock.opening.heads()),
+  row_of("+ Born", flock => flock.born),
+  row_of("− Died in winter", flock => flock.died.heads()),
+  row_of("− Household use", flock => flock.eaten.heads()),
+  row_of("− Sold", flock => flock.sold.heads()),
+  row_of("= This autumn", flock => flock.closing.heads()),
+]
 
 pub view Ledger() {
-  live columns = [
-    column("species", "Species"),
-    column("opening", "Last autumn"),
-    column("born", "+ Born"),
-    column("died", "− Died"),
-    column("eaten", "− Household"),
-    column("sold", "− Sold"),
-    column("closing", "= This autumn"),
-  ]
-  live table = data_table.table(@rows, row => row.species.name, @columns)
+  live columns = [column("label", "Animals", sortable: false)]
+    + Species.all.map(species => column(species.name, species.title, sortable: false))
+  live table = data_table.table(@rows, row => row.label, @columns)
 
   <section id="ledger" class="panel">
     <h2>"The count for year {@year.number}"</h2>
-    <data_table.Table table={@table} label="The count" cards={false} class="pin-first">
-      view cell(row, field) {
-        match field {
-          "species" => <span><Badge species={row.species}/>" {row.species.title}"</span>
-          else => "{@table.cell_text(row, field)}"
-        }
-      }
-    </data_table.Table>
+    <data_table.Table table={@table} label="The count" cards={false}/>
     <div class="sales">
       for species in Species.all { <SaleList species={species}/> }
     </div>
@@ -68,9 +53,9 @@ view SaleList(species: Species) {
 
   <div class="sale species-{species.name}">
     if @flock.sold.heads() == 0 {
-      <h3>"Sell no {species.many}"</h3>
+      <h3><Badge species={species}/>"Sell no {species.many}"</h3>
     } else {
-      <h3>"Sell {words.animals(@flock.sold.heads(), species)}"</h3>
+      <h3><Badge species={species}/>"Sell {words.animals(@flock.sold.heads(), species)}"</h3>
     }
     <ul>
       for line in sale_lines(@flock.sold) { <li>{line}</li> }

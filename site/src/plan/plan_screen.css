@@ -12,4 +12,12 @@
 @media (width < 56rem) {
   .screen { grid-template-columns: minmax(0, 1fr) }
   .controls { position: static }
+
+  /* The picture goes above the sliders, and whatever changes height as they move goes below. */
+  .results { display: contents }
+  .picture { grid-row: 2 }
+}
+
+@media (height < 38rem) {
+  .controls { position: static }
 }

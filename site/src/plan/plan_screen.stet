@@ -18,7 +18,7 @@ pub view PlanScreen() {
       <PaceAndHay/>
     </aside>
     <div class="results">
-      <section class="panel">
+      <section class="panel picture">
         <Scene/>
         <div class="pickers">
           <YearPicker/>
@@ -29,6 +29,8 @@ pub view PlanScreen() {
             }
           />
         </div>
+      </section>
+      <section class="panel">
         <Totals/>
         <Warnings/>
       </section>

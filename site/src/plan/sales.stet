@@ -34,13 +34,13 @@ live rows = state.outlook.years.map(year => Row {
 
 pub view SalesTable() {
   live columns = [
-    column("year", "Year"),
-    column("goats", "Goats"),
-    column("sheep", "Sheep"),
-    column("cattle", "Cattle"),
-    column("horses", "Horses"),
-    column("sales", "They fetch"),
-    column("cash", "Year’s cash"),
+    column("year", "Year", sortable: false),
+    column("goats", "Goats", sortable: false),
+    column("sheep", "Sheep", sortable: false),
+    column("cattle", "Cattle", sortable: false),
+    column("horses", "Horses", sortable: false),
+    column("sales", "They fetch", sortable: false),
+    column("cash", "Year’s cash", sortable: false),
   ]
   live table = data_table.table(@rows, row => "{row.year}", @columns)
 

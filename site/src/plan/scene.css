@@ -53,4 +53,5 @@ small { display: block; margin-top: -1px; position: relative; padding: 0 0.8rem 
 
 @media (width < 72rem) {
   figcaption { position: static; padding: 0.6rem 1rem 0 }
+  figcaption span { min-height: 2lh }
 }

@@ -76,9 +76,10 @@ view Camp(hay: Int) {
 // Grass grows long on the part of the pasture that isn't grazed.
 view LongGrass(from: F64) {
   live width = 1.0 - from
+  live count = (@width * 200.0).to_int_clamped(0, 200)
 
-  for index in 0..(@width * 200.0).to_int_clamped(0, 200) {
-    (across, depth) = scatter(index)
+  for index in 0..@count {
+    (across, depth) = scatter(index, @count)
     <path
       class="tuft"
       transform="translate({(from + across * @width) * 1000.0} {146.0 + depth * 140.0}) scale({0.6 + depth * 0.6})"
@@ -94,7 +95,7 @@ view Animal(grazer: Grazer) {
   <g
     class="grazer species-{grazer.species.name}"
     class.lost={grazer.is_lost}
-    style.translate="{22.0 + grazer.across * 950.0}px {152.0 + grazer.depth * 128.0}px"
+    style.translate="{22.0 + grazer.across * 950.0}px {160.0 + grazer.depth * 126.0}px"
     style.scale="{@size * @facing} {@size}"
   >
     <Silhouette species={grazer.species}/>
@@ -105,7 +106,7 @@ view Animal(grazer: Grazer) {
 view Snowfall() {
   <g class="snowfall">
     for index in 0..90 {
-      (across, depth) = scatter(index)
+      (across, depth) = scatter(index, 90)
       for sheet in 0..2 {
         <circle cx={across * 1000.0} cy={(depth - F64(sheet)) * 290.0} r={1 + index % 3}/>
       }

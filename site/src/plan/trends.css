@@ -1,5 +1,5 @@
 h3 { margin: 0 0 0.3rem; color: var(--muted-foreground); font: inherit; font-size: 0.8rem }
-ul { display: grid; grid-template-columns: repeat(auto-fill, minmax(10.5rem, 1fr)); gap: 0.15rem 1.2rem; margin: 0; padding: 0 }
+ul { display: grid; grid-template-columns: repeat(auto-fill, minmax(9.6rem, 1fr)); gap: 0.15rem 1.2rem; margin: 0; padding: 0 }
 li { display: flex; align-items: center; gap: 0.4rem; margin: 0; font-size: 0.85rem }
 b { margin-inline-start: auto; font-variant-numeric: tabular-nums }
 
