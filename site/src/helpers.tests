@@ -1,8 +1,9 @@
 // What the page tests share.
 import json
 import test_tabs { BrowserTab, css, open_tab }
-import ./rules/animals { Species }
-import ./rules/fixtures { goat_farm, goat_plan }
+import ./rules/animals { Species, by_species }
+import ./rules/fixtures { goat_farm, goat_plan, round_stock }
+import ./rules/plans { Shares }
 import ./rules/notebooks { Notebook }
 
 pub const storage_key = "goats-sheep-hay"
@@ -34,4 +35,15 @@ pub fn ledger_of(tab: BrowserTab, species: Species) -> List<Int> {
 // The cells of a row that are whole numbers.
 pub fn numbers_in(row: Str) -> List<Int> {
   row.split('|').list().filter_map(cell => cell.trim().to_int())
+}
+
+// Every species has the goats' animals and figures, so each grazes 129 sheep units by autumn. They
+// differ in their shares, so 19, 29 and 39 grown goats, sheep and cattle are sold. The horses
+// have only 42 grown ones to spare, so 14 young go as well.
+pub fn mixed_notebook() -> Notebook {
+  var notebook = goat_notebook()
+  notebook.farm.stocks = by_species(_ => round_stock)
+  (notebook.farm.land.pasture, notebook.farm.land.hay_cut) = (1000, 10)
+  notebook.draft.shares = Shares { goats: 11, sheep: 10, cattle: 9, horses: 8 }
+  notebook
 }

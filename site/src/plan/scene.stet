@@ -76,7 +76,7 @@ view Camp(hay: Int) {
 // Grass grows long on the part of the pasture that isn't grazed.
 view LongGrass(from: F64) {
   live width = 1.0 - from
-  live count = (@width * 200.0).to_int_clamped(0, 200)
+  live count = (@width * 200.0).round().to_int_clamped(0, 200)
 
   for index in 0..@count {
     (across, depth) = scatter(index, @count)

@@ -1,5 +1,5 @@
 import test_tabs { css, open_tab, wait }
-import ../helpers { goat_notebook, open_with }
+import ../helpers { goat_notebook, mixed_notebook, open_with }
 
 with test_tabs
 
@@ -45,4 +45,14 @@ test "Play goes through the years, until another year is picked" {
   tab.click("Play")
   wait(20s)
   expect tab.texts(css("#scene strong")) == ["Year 10"] and tab.is_visible("Play")
+}
+
+test "each species has its own figures, and grass grows where none graze" {
+  tab = open_with(mixed_notebook())
+  expect tab.is_visible("155 goats, 145 sheep, 135 cattle and 118 horses, on 38% of the pasture")
+  expect tab.is_visible("One figure is about 5 animals")
+  expect ["goats", "sheep", "cattle", "horses"].map(
+    name => tab.count(css(".grazer.species-{name}"))
+  ) == [31, 29, 27, 24]
+  expect tab.count(css(".tuft")) == 124
 }

@@ -1,5 +1,6 @@
 import test_tabs { BrowserTab, css, open_tab }
 import ../helpers { goat_notebook, open_with, table_rows }
+import ../rules/fixtures { still_farm }
 
 with test_tabs
 
@@ -38,4 +39,11 @@ test "the sales follow the share, the pace and the hay" {
   tab.type("Hay to buy each year", "2")
   expect table_rows(tab, "sales")[0] == "1 | 25 | 0 | 0 | 0 | ₮2.5m | ₮14.9m"
   expect tab.is_visible("₮0.6m a year, on top of the 2 t you cut")
+}
+
+test "each slider says where its species stands now, and where it ends" {
+  var notebook = goat_notebook()
+  (notebook.farm, notebook.dzud_year) = (still_farm(), 10)
+  expect open_with(notebook).texts(css(".slider small"))[..2]
+    == ["Now 60% and 140 head → 70 in year 10", "Now 0% and 0 head → 0 in year 10"]
 }

@@ -1,5 +1,5 @@
 import test_tabs { BrowserTab, css }
-import ../helpers { goat_notebook, open_with }
+import ../helpers { goat_notebook, mixed_notebook, open_with }
 
 with test_tabs
 
@@ -60,4 +60,13 @@ test "clicking a bar looks at its year" {
   tab.click("Year 2: 2.3 t of hay, for a need of 1.6 t")
   expect tab.texts(css("#scene strong")) == ["Year 2"]
   expect tab.texts(css("#hay li")) == ["Eaten 1.6 t", "Left over 0.8 t", "Lacking 0.0 t"]
+}
+
+test "each species has its own line in the keys" {
+  tab = open_with(mixed_notebook())
+  expect tab.texts(css("#herd li")) == ["Goats 155", "Sheep 145", "Cattle 135", "Horses 118"]
+  expect tab.texts(css("#cash li"))[..7] == [
+    "Cashmere ₮12.6m", "Goats, the rest ₮3.0m", "Sheep ₮16.6m", "Cattle ₮17.6m", "Horses ₮18.4m",
+    "Costs −₮2.8m", "After costs ₮65.4m",
+  ]
 }
