@@ -40,6 +40,16 @@ test "with one in year 8, it pays" {
   expect tab.texts(css("#standings mark")) == ["₮119.9m", "₮11.0m", "14", "₮12.6m", "₮132.5m"]
 }
 
+test "fewer short years is better" {
+  tab = open_comparison()
+  tab.click("Severe winter in year 8")
+  tab.click("Your herd")
+  tab.click("Land and home")
+  tab.type("Living costs each year", "10,000,000")
+  tab.click("Compare")
+  expect tab.texts(css("#standings mark"))[2] == "0"
+}
+
 test "each plan's lines are drawn from its own years" {
   tab = open_comparison()
   tab.click("Severe winter in year 8")
@@ -52,6 +62,8 @@ test "each plan's lines are drawn from its own years" {
 
   tab.click("Sheep")
   expect tab.attribute(css("#herd-curves .dzud"), "data-tip") == "Year 8: Thrift 0 · Hay 0"
+  tab.click("Goats")
+  expect tab.attribute(css("#herd-curves .dzud"), "data-tip") == "Year 8: Thrift 70 · Hay 126"
 }
 
 fn line(tab: BrowserTab, chart: Str, number: Int) -> Text {

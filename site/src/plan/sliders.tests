@@ -47,3 +47,12 @@ test "each slider says where its species stands now, and where it ends" {
   expect open_with(notebook).texts(css(".slider small"))[..2]
     == ["Now 60% and 140 head → 70 in year 10", "Now 0% and 0 head → 0 in year 10"]
 }
+
+test "the bar shows each species' share" {
+  tab = open_tab("/")
+  tab.type("Share for horses", "5")
+  for (name, percent) in [("goats", 40), ("sheep", 36), ("cattle", 12), ("horses", 5)] {
+    style = tab.attribute(css(".bar .species-{name}"), "style") else ""
+    expect style.replace(" ", "").contains("width:{percent}%")
+  }
+}
