@@ -22,7 +22,7 @@ With Node 22.15 or later:
 - **Winter losses** lie between the family's figures for full hay and for none. A herd that's too large for its pasture counts as that much less well fed.
 - **Rounding** carries the leftover part of an animal forward, so that a small herd still has its births and losses.
 - **A saved plan** is its shares, pace and hay. All plans use the same animals, figures and severe winter.
-- **Limits.** A count is at most 9,999 for each age and sex, and a price at most ₮100 million. Rates are whole percentages.
+- **Limits.** A count is at most 9,999 for each age and sex, and a price at most ₮100 million, or ₮100,000 for a liter of milk. Rates are whole percentages.
 
 ## What's proved
 

@@ -1,5 +1,8 @@
 import test_tabs { css, open_tab, role }
 import ./helpers { goat_notebook, open_with }
+import ./rules/farms { Farm }
+import ./rules/notebooks { Notebook }
+import ./rules/plans { Plan }
 
 with test_tabs
 
@@ -37,4 +40,12 @@ test "clicking and typing at random breaks nothing" {
   tab = open_tab("/")
   tab.click(role(:tab, each("Your herd", "Plan", "Compare")))
   tab.run_random_steps(60)
+}
+
+test "the plan and the comparison can be drawn for any figures" (farm: Farm, draft: Plan) {
+  set_time_limit(120s)
+  tab = open_with(Notebook { farm, draft, dzud_year: draft.years_to_get_there })
+  expect tab.count(css("#sales tbody button")) == 10
+  tab.click("Compare")
+  expect tab.count(css("polyline")) == 2
 }
