@@ -51,6 +51,8 @@ view Column(bar: Bar, axis: Axis) {
     on.click={state.show_year(bar.year)}
   >
     for index, part in bar.parts key index {
+      // The browser can round even a part of no height up to a line that shows.
+      if part.amount == 0 { continue }
       (low, high) = bar.span(index)
       <span
         class="part"

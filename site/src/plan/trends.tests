@@ -1,15 +1,13 @@
-import test_tabs { BrowserTab, css }
+import test_tabs { BrowserTab, css, open_tab }
 import ../helpers { goat_notebook, mixed_notebook, open_with }
 
 with test_tabs
 
 // How much of a chart's height each part of year 1's bar takes, in whole percent.
-fn part_heights(tab: BrowserTab, chart: Str, count: Int) -> List<Int> {
+fn part_heights(tab: BrowserTab, chart: Str) -> List<Int> {
   full = tab.bounding_box(css("#{chart} .plot")).height
-  List.filled_by(count, index => {
-    part = tab.bounding_box(css("#{chart} .year:first-child .part:nth-child({index + 1})"))
-    (part.height * 100.0 / full).round().to_int_clamped(0, 100)
-  })
+  tab.bounding_boxes(css("#{chart} .year:first-child .part"))
+    .map(part => (part.height * 100.0 / full).round().to_int_clamped(0, 100))
 }
 
 // How far up the cash chart the middle of a mark is, in whole percent.
@@ -29,9 +27,9 @@ test "the cash chart draws and lists where the money comes from" {
 
   // The scale spans 25 million, so each million is 4% of it.
   expect tab.texts(css("#cash .tick small")) == ["−5", "0", "5", "10", "15", "20"]
-  expect part_heights(tab, "cash", 2) == [50, 12]
+  expect part_heights(tab, "cash") == [50, 12, 3]
   expect mark_height(tab, ".year:first-child .part:nth-child(2)") == 76
-  expect mark_height(tab, ".year:first-child .part:nth-child(6)") == 19
+  expect mark_height(tab, ".year:first-child .part:nth-child(3)") == 19
   expect mark_height(tab, ".year:first-child .dot") == 80
   expect 68 <= mark_height(tab, ".living") <= 69
 }
@@ -41,7 +39,7 @@ test "the herd chart draws the animals at the end of each year" {
   tab = open_with(goat_notebook())
   expect tab.texts(css("#herd li")) == ["Goats 155", "Sheep 0", "Cattle 0", "Horses 0"]
   expect tab.texts(css("#herd .tick small")).last() == "200"
-  expect part_heights(tab, "herd", 1) == [78]
+  expect part_heights(tab, "herd") == [78]
 }
 
 test "the hay chart shows what's left over, and what a dzud lacks" {
@@ -52,7 +50,7 @@ test "the hay chart shows what's left over, and what a dzud lacks" {
   tab.click("Severe winter in year 1")
   expect tab.texts(css("#hay li")) == ["Eaten 2.0 t", "Left over 0.0 t", "Lacking 3.6 t"]
   expect tab.texts(css("#hay .tick small")).last() == "6"
-  expect part_heights(tab, "hay", 3) == [33, 0, 60]
+  expect part_heights(tab, "hay") == [33, 60]
 }
 
 test "clicking a bar looks at its year" {
@@ -69,4 +67,33 @@ test "each species has its own line in the keys" {
     "Cashmere ₮12.6m", "Goats, the rest ₮3.0m", "Sheep ₮16.6m", "Cattle ₮17.6m", "Horses ₮18.4m",
     "Costs −₮2.8m", "After costs ₮65.4m",
   ]
+}
+
+// The colors that a year's bar is drawn in, by their names in style.css.
+fn colors(tab: BrowserTab, chart: Str, year: Int) -> List<Text> {
+  parts = "#{chart} .year:nth-child({year}) .part"
+  List.filled_by(tab.count(css(parts)), index => {
+    style = tab.attribute(css("{parts}:nth-child({index + 1})"), "style") else ""
+    (_, some(name)) = style.cut_text("var(--") else panic("a part has a color")
+    Text(name.cut(')').0)
+  })
+}
+
+test "hay is drawn as lacking only in the year that lacks it" {
+  set_time_limit(120s)
+  tab = open_tab("/")
+  for year in 1..=10 {
+    expect colors(tab, "hay", year) == ["hay", if year == 5 { "lacking" } else { "hay-pale" }]
+  }
+}
+
+test "a species that isn't kept has no part in any bar" {
+  set_time_limit(120s)
+  tab = open_with(goat_notebook())
+  expect colors(tab, "cash", 1) == ["goats", "goats-pale", "costs"]
+  expect colors(tab, "herd", 1) == ["goats"]
+
+  mixed = open_with(mixed_notebook())
+  expect colors(mixed, "cash", 1) == ["goats", "goats-pale", "sheep", "cattle", "horses", "costs"]
+  expect colors(mixed, "herd", 1) == ["goats", "sheep", "cattle", "horses"]
 }
