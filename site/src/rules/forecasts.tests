@@ -1,4 +1,6 @@
-import ./fixtures { goat_farm, goat_plan }
+import ./example { example_farm }
+import ./farms { Census }
+import ./fixtures { goat_farm, goat_plan, still_farm }
 
 test "the allowance moves in even steps, and then stays" {
   shares = goat_plan.shares.slide(:goats, 30).slide(:sheep, 15)
@@ -32,6 +34,43 @@ test "a herd that has outgrown the pasture winters badly, though it has hay" {
   farm.land.pasture = 84
   year = forecast(farm, goat_plan, none)[0]
   expect (year.fed, year.flocks.goats.died.heads()) == (80, 17)
+}
+
+test "overgrazing is judged by the herd that goes into each winter" {
+  var farm = still_farm()
+  (farm.land.pasture, farm.land.hay_cut) = (70, 10)
+
+  // They graze 120 sheep units, then 140 once the young have grown, and 70 after the dzud.
+  expect forecast(farm, goat_plan, 2)[..3].map(year => year.fed) == [58, 50, 100]
+}
+
+test "each species needs its own hay" {
+  ordinary = 400 * 14 + 160 * 10 + 22 * 220 + 22 * 30
+  expect forecast(example_farm, goat_plan, none)[0].hay.needed == ordinary
+  expect forecast(example_farm, goat_plan, 1)[0].hay.needed == 4 * ordinary
+}
+
+test "a small flock has its losses over the years, whatever the other species lose" {
+  var farm = still_farm()
+  farm.stocks.goats.census = Census { females: [0, 0, 0, 0, 0, 20], males: [0; 6] }
+  farm.stocks.goats.losses.ordinary_fed = 2
+  farm.stocks.sheep = farm.stocks.goats
+
+  // No one winter takes as much as half an animal.
+  species = each(Species.goats, :sheep)
+  expect forecast(farm, goat_plan, none).map(year => year.flocks.at(species).died.heads())
+    == [0, 1, 0, 1, 0, 0, 1, 0, 0, 1]
+}
+
+test "one mother at 40% has her young over the years, and they take turns by sex" {
+  var farm = still_farm()
+  farm.stocks.goats.census = Census { females: [0, 0, 0, 0, 0, 1], males: [0, 0, 0, 0, 0, 1] }
+  (farm.stocks.goats.breeding.age, farm.stocks.goats.breeding.rate) = (5, 40)
+
+  years = forecast(farm, goat_plan, none)
+  expect years[..7].map(year => year.flocks.goats.born) == [0, 1, 0, 1, 0, 0, 1]
+  expect years[6].flocks.goats.closing
+    == Flock { females: [1, 0, 0, 0, 0, 2], males: [0, 0, 0, 1, 0, 1] }
 }
 
 test "a dzud changes nothing in the years before it" {

@@ -13,6 +13,13 @@ test "a year's cash, worked by hand" {
   expect cash.net() == 14_280_000
 }
 
+test "every tonne of hay that's bought is paid for, and none that wasn't for sale" {
+  var farm = goat_farm
+  farm.land.hay_for_sale = 900
+  (wanted, cost) = each((0, 0), (9, 2_700_000), (900, 270_000_000), (1000, 270_000_000))
+  expect first_cash(farm, Plan { ..goat_plan, hay_bought: wanted }).hay == cost
+}
+
 test "meat that the herd can't give is bought" {
   var farm = goat_farm
   farm.stocks.sheep.household_use = 3
