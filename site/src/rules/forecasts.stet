@@ -75,7 +75,7 @@ pub fn forecast(farm: Farm, plan: Plan, dzud_year: YearNumber?) -> List<Year> {
 
 spec fn keeps_promises(year: Year, farm: Farm, plan: Plan) -> Bool {
   every species: Species {
-    promises.are_kept(year.flocks.at(species), farm.stocks.at(species), year.winter)
+    promises.are_kept(year.flocks.at(species), farm.stocks.at(species), year.winter, year.fed)
       and year.flocks.at(species).allowance == allowance(farm, plan, species, year.number)
   }
 }

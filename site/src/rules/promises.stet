@@ -3,11 +3,12 @@
 import ./farms { Stock }
 import ./flocks { Cohorts, Flock, age_count, oldest_age }
 import ./seasons { FlockYear }
-import ./winters { Winter }
+import ./winters { Losses, Winter }
 
-pub spec fn are_kept(year: FlockYear, stock: Stock, winter: Winter) -> Bool {
+pub spec fn are_kept(year: FlockYear, stock: Stock, winter: Winter, fed: Int) -> Bool {
   adds_up(year)
     and adds_up_at_each_age(year)
+    and dies_at_the_entered_rate(year.opening, year.died, stock.losses, winter, fed)
     and breeds_only_from_grown_females(year, stock, winter)
     and spares_protected_stock(year.sold, year.closing, stock)
     and spares_protected_stock(year.eaten, year.closing, stock)
@@ -44,6 +45,30 @@ spec fn ages_by_a_year(
   (every age in 0..age_count { died[age] <= opening[age] }) and every age in 1..age_count {
     closing[age] + eaten[age] + sold[age]
       == opening[age - 1] - died[age - 1] + (if age == oldest_age { already_oldest } else { 0 })
+  }
+}
+
+// The chance of dying, in ten-thousandths. It runs in a straight line from the figure for full hay
+// to the one for none, and last spring's young lose a further share of those that this leaves.
+pub spec fn loss_rate(losses: Losses, winter: Winter, fed: Int, age: Int) -> Int {
+  with_hay = if winter == :dzud { losses.dzud_fed } else { losses.ordinary_fed }
+  without = if winter == :dzud { losses.dzud_unfed } else { losses.ordinary_unfed }
+  rate = with_hay * 100 + max(0, without - with_hay) * (100 - fed)
+  if age == 0 { rate + (10_000 - rate) * losses.first_winter / 100 } else { rate }
+}
+
+// At each age and sex, the winter kills at that rate, to within one animal.
+pub spec fn dies_at_the_entered_rate(
+  opening: Flock,
+  died: Flock,
+  losses: Losses,
+  winter: Winter,
+  fed: Int,
+) -> Bool {
+  every age in 0..age_count {
+    rate = loss_rate(losses, winter, fed, age)
+    (died.females[age] * 10_000 - opening.females[age] * rate).abs() < 10_000
+      and (died.males[age] * 10_000 - opening.males[age] * rate).abs() < 10_000
   }
 }
 

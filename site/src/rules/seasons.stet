@@ -32,7 +32,7 @@ pub fn live_a_year(
   edit remainders: Remainders,
 ) -> FlockYear {
   claim result.opening == opening and result.allowance == allowance
-  claim promises.are_kept(result, stock, winter)
+  claim promises.are_kept(result, stock, winter, fed)
 
   breeding = stock.breeding
   died = deaths(opening, stock.losses, winter, fed, edit remainders.deaths)

@@ -1,6 +1,7 @@
 // How far the hay goes, and who doesn't live to see the spring.
 import json { Json }
 import ./flocks { Cohorts, Flock, age_count }
+import ./promises
 import ./rates { Percent, Rate, Rounding, whole }
 
 // A dzud is the killing winter, when ice or deep snow keeps the animals from the grass.
@@ -65,6 +66,7 @@ pub fn deaths(
   edit rounding: Rounding,
 ) -> Flock {
   claim flock.includes(result)
+  claim promises.dies_at_the_entered_rate(flock, result, losses, winter, fed)
 
   rate = losses.rate(winter, fed)
   first_winter_rate = rate + (whole - rate) * losses.first_winter / 100
@@ -81,6 +83,10 @@ fn deaths_of_sex(
 ) -> Cohorts {
   proved require rate <= whole and first_winter_rate <= whole
   claim every age in 0..age_count { result[age] <= cohorts[age] }
+  claim every age in 0..age_count {
+    exact = cohorts[age] * (if age == 0 { first_winter_rate } else { rate })
+    (result[age] * whole - exact).abs() < whole
+  }
 
   var dead: Cohorts = [0; age_count]
   for age in 0..age_count {
