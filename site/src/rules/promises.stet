@@ -12,10 +12,11 @@ pub spec fn are_kept(year: FlockYear, stock: Stock, winter: Winter, fed: Int) ->
     and breeds_only_from_grown_females(year, stock, winter)
     and spares_protected_stock(year.sold, year.closing, stock)
     and spares_protected_stock(year.eaten, year.closing, stock)
+    and feeds_the_household(year.eaten, year.sold, year.closing, stock)
     and sells_what_it_takes(year.sold, year.closing, year.allowance, stock)
 }
 
-spec fn heads(flock: Flock) -> Int { flock.females.sum() + flock.males.sum() }
+pub spec fn heads(flock: Flock) -> Int { flock.females.sum() + flock.males.sum() }
 
 // Each year's herd equals the last plus births, less deaths, sales and household use.
 spec fn adds_up(year: FlockYear) -> Bool {
@@ -97,6 +98,17 @@ spec fn breeds_only_from_grown_females(year: FlockYear, stock: Stock, winter: Wi
     and year.mothers * rate - 100 < year.born * 100 < year.mothers * rate + 100
 }
 
+spec fn is_all_protected(flock: Flock, stock: Stock) -> Bool {
+  flock.females.sum() <= stock.protected.females and flock.males.sum() <= stock.protected.males
+}
+
+// The household takes the number that was entered. It only goes short if nothing is left but
+// protected stock, and then nothing is sold.
+pub spec fn feeds_the_household(eaten: Flock, sold: Flock, left: Flock, stock: Stock) -> Bool {
+  heads(eaten) == stock.household_use
+    or (heads(eaten) < stock.household_use and is_all_protected(left, stock) and heads(sold) == 0)
+}
+
 // The flock ends within its allowance, unless only protected stock is left. If any are sold, it
 // ends less than one animal's grazing below the allowance.
 pub spec fn sells_what_it_takes(sold: Flock, left: Flock, allowance: Int, stock: Stock) -> Bool {
@@ -105,8 +117,6 @@ pub spec fn sells_what_it_takes(sold: Flock, left: Flock, allowance: Int, stock:
   grown = left.females[age..].sum() + left.males[age..].sum()
   young = left.females[..age].sum() + left.males[..age].sum()
   grazing = grown * per_grown + young * per_young
-  is_all_protected =
-    left.females.sum() <= stock.protected.females and left.males.sum() <= stock.protected.males
-  (grazing <= allowance or is_all_protected)
+  (grazing <= allowance or is_all_protected(left, stock))
     and (heads(sold) == 0 or grazing + max(per_grown, per_young) > allowance)
 }

@@ -2,7 +2,7 @@
 import ./births { Births }
 import ./farms { Stock }
 import ./flocks { Flock, Heads, age_count, grown }
-import ./offtake { Weights, keeps_stock, let_go }
+import ./offtake { Weights, has_none_to_spare, keeps_stock, let_go }
 import ./promises
 import ./rates { Percent, Rounding }
 import ./winters { Winter, deaths }
@@ -55,11 +55,14 @@ fn autumn(summer: Flock, stock: Stock, allowance: Int) -> (Flock, Flock, Flock) 
 
   claim promises.spares_protected_stock(result.0, result.2, stock)
   claim promises.spares_protected_stock(result.1, result.2, stock)
+  claim promises.feeds_the_household(result.0, result.1, result.2, stock)
   claim promises.sells_what_it_takes(result.1, result.2, allowance, stock)
 
   var flock = summer
   by_head = Weights { grown: 1, young: 1 }
   eaten = let_go(edit flock, stock.household_use, by_head, stock.protected, stock.breeding.age)
+  prove promises.heads(eaten) == stock.household_use
+    or (promises.heads(eaten) < stock.household_use and has_none_to_spare(flock, stock.protected))
   sold = sell(edit flock, stock, allowance)
   (eaten, sold, flock)
 }
