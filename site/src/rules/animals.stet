@@ -30,6 +30,12 @@ pub fn BySpecies.at(self, species: Species) -> edit T {
   }
 }
 
+// The promises look up a species with `at` too, so they wouldn't notice a mix-up in it.
+pub proof fn each_species_has_its_own_field(values: BySpecies<Int>) {
+  claim values.at(:goats) == values.goats and values.at(:sheep) == values.sheep
+  claim values.at(:cattle) == values.cattle and values.at(:horses) == values.horses
+}
+
 pub fn BySpecies.sum(self, amount: fn(T) -> Int) -> Int {
   amount(@goats) + amount(@sheep) + amount(@cattle) + amount(@horses)
 }

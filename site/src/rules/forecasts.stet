@@ -2,8 +2,8 @@
 import ./animals { BySpecies, Species, by_species }
 import ./farms { Farm }
 import ./flocks { Flock }
+import ./herd_promises
 import ./plans { Plan, Tonnes, YearNumber, year_count }
-import ./promises
 import ./rates { Percent }
 import ./seasons { FlockYear, Remainders, live_a_year }
 import ./winters { Haystack, Kilograms, Winter, cover }
@@ -32,14 +32,14 @@ pub fn counted_herd(farm: Farm) -> Herd {
 
 // What a herd grazes, in tenths of a sheep unit.
 pub fn grazing(farm: Farm, herd: Herd) -> Int {
+  claim result == herd_promises.grass_for(herd, farm)
+
   Species.all.sum(species => farm.stocks.at(species).grazing(herd.at(species)))
 }
 
 // A species' allowance moves in even steps, from what it grazes today to its share of the pasture.
 pub fn allowance(farm: Farm, plan: Plan, species: Species, year: YearNumber) -> Int {
-  claim if year >= plan.years_to_get_there {
-    result == farm.land.pasture * 10 * plan.shares.at(species) / 100
-  }
+  claim herd_promises.moves_in_even_steps(result, farm, plan, species, year)
 
   stock = farm.stocks.at(species)
   today = stock.grazing(stock.census.flock())
@@ -54,15 +54,15 @@ pub fn forecast(farm: Farm, plan: Plan, dzud_year: YearNumber?) -> List<Year> {
     year.number == at + 1 and (year.winter == :dzud) == (dzud_year == at + 1)
   }
 
-  claim every year in result { keeps_promises(year, farm, plan) }
-
-  // The first year opens with the animals that were entered, and each other where the last closed.
-  claim opens_with(result[0], counted_herd(farm))
-  claim every at in 1..year_count { opens_with(result[at], result[at - 1].closing()) }
+  claim every year in result { herd_promises.are_kept(year, farm, plan) }
+  claim herd_promises.starts_from_the_count(result[0], farm)
+  claim every at in 1..year_count { herd_promises.follows(result[at], result[at - 1], farm) }
 
   var years = List<Year>()
   var remainders = by_species(_ => Remainders {})
   for number in 1..=year_count {
+    invariant every at in 1..years.size { herd_promises.follows(years[at], years[at - 1], farm) }
+
     last = years.last()
     herd = last?.closing() else counted_herd(farm)
     old_hay = (last?.hay.left() else 0) * farm.land.hay_that_keeps / 100
@@ -71,13 +71,6 @@ pub fn forecast(farm: Farm, plan: Plan, dzud_year: YearNumber?) -> List<Year> {
   }
 
   years
-}
-
-spec fn keeps_promises(year: Year, farm: Farm, plan: Plan) -> Bool {
-  every species: Species {
-    promises.are_kept(year.flocks.at(species), farm.stocks.at(species), year.winter, year.fed)
-      and year.flocks.at(species).allowance == allowance(farm, plan, species, year.number)
-  }
 }
 
 spec fn opens_with(year: Year, herd: Herd) -> Bool {
@@ -94,7 +87,8 @@ fn next_year(
   edit remainders: BySpecies<Remainders>,
 ) -> Year {
   claim result.number == number and result.winter == winter
-  claim opens_with(result, herd) and keeps_promises(result, farm, plan)
+  claim opens_with(result, herd) and herd_promises.are_kept(result, farm, plan)
+  claim result.hay.stored == old_hay + herd_promises.new_hay(result, farm)
 
   hay_bought = min(plan.hay_bought, farm.land.hay_for_sale)
   hay = Haystack {
@@ -119,6 +113,8 @@ fn next_year(
 }
 
 fn hay_needed(farm: Farm, herd: Herd, winter: Winter) -> Kilograms {
+  claim result == herd_promises.hay_for(herd, farm, winter)
+
   ordinary = Species.all.sum(
     species => herd.at(species).heads() * farm.stocks.at(species).feeding.hay_kilograms
   )

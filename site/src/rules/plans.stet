@@ -28,6 +28,13 @@ pub fn Shares.at(self, species: Species) -> Percent {
 
 pub fn Shares.rested(self) -> Percent { 100 - @goats - @sheep - @cattle - @horses }
 
+// Other claims read the shares through these two functions, so they wouldn't notice a slip in them.
+pub proof fn each_species_has_its_own_share(shares: Shares) {
+  claim shares.at(:goats) == shares.goats and shares.at(:sheep) == shares.sheep
+  claim shares.at(:cattle) == shares.cattle and shares.at(:horses) == shares.horses
+  claim shares.goats + shares.sheep + shares.cattle + shares.horses + shares.rested() == 100
+}
+
 // Gives one species a new share. It takes rested pasture first, and then takes from the other
 // species in proportion to what they have.
 pub fn Shares.slide(self, species: Species, percent: Percent) -> Shares {

@@ -18,6 +18,14 @@ pub spec fn are_kept(year: FlockYear, stock: Stock, winter: Winter, fed: Int) ->
 
 pub spec fn heads(flock: Flock) -> Int { flock.females.sum() + flock.males.sum() }
 
+// In tenths of a sheep unit.
+pub spec fn grazing(flock: Flock, stock: Stock) -> Int {
+  age = stock.breeding.age
+  grown = flock.females[age..].sum() + flock.males[age..].sum()
+  young = flock.females[..age].sum() + flock.males[..age].sum()
+  grown * stock.feeding.grazing_grown.units + young * stock.feeding.grazing_young.units
+}
+
 // Each year's herd equals the last plus births, less deaths, sales and household use.
 spec fn adds_up(year: FlockYear) -> Bool {
   heads(year.closing)
@@ -112,11 +120,7 @@ pub spec fn feeds_the_household(eaten: Flock, sold: Flock, left: Flock, stock: S
 // The flock ends within its allowance, unless only protected stock is left. If any are sold, it
 // ends less than one animal's grazing below the allowance.
 pub spec fn sells_what_it_takes(sold: Flock, left: Flock, allowance: Int, stock: Stock) -> Bool {
-  age = stock.breeding.age
-  (per_grown, per_young) = (stock.feeding.grazing_grown.units, stock.feeding.grazing_young.units)
-  grown = left.females[age..].sum() + left.males[age..].sum()
-  young = left.females[..age].sum() + left.males[..age].sum()
-  grazing = grown * per_grown + young * per_young
-  (grazing <= allowance or is_all_protected(left, stock))
-    and (heads(sold) == 0 or grazing + max(per_grown, per_young) > allowance)
+  hungrier = max(stock.feeding.grazing_grown.units, stock.feeding.grazing_young.units)
+  (grazing(left, stock) <= allowance or is_all_protected(left, stock))
+    and (heads(sold) == 0 or grazing(left, stock) + hungrier > allowance)
 }

@@ -1,0 +1,94 @@
+// The rules that tie the four species together, and each year to the one before. Like those in
+// promises.stet, they call none of the code that they judge.
+import ./animals { Species }
+import ./farms { Farm }
+import ./flocks { age_count }
+import ./forecasts { Herd, Year }
+import ./plans { Plan }
+import ./promises { grazing, heads }
+import ./winters { Winter }
+
+pub spec fn are_kept(year: Year, farm: Farm, plan: Plan) -> Bool {
+  year.hay_bought == min(plan.hay_bought, farm.land.hay_for_sale)
+    and is_fed_by_hay_and_grass(year, farm)
+    and every species: Species {
+      flock = year.flocks.at(species)
+      promises.are_kept(flock, farm.stocks.at(species), year.winter, year.fed)
+        and moves_in_even_steps(flock.allowance, farm, plan, species, year.number)
+    }
+}
+
+// The first year opens with the animals that were entered, and with no old hay.
+pub spec fn starts_from_the_count(year: Year, farm: Farm) -> Bool {
+  year.hay.stored == new_hay(year, farm) and every species: Species {
+    (opening, census) = (year.flocks.at(species).opening, farm.stocks.at(species).census)
+    every age in 0..age_count {
+      opening.females[age] == census.females[age] and opening.males[age] == census.males[age]
+    }
+  }
+}
+
+// Each other year opens where the last closed, with as much of its leftover hay as keeps.
+pub spec fn follows(year: Year, last: Year, farm: Farm) -> Bool {
+  kept = max(0, last.hay.stored - last.hay.needed) * farm.land.hay_that_keeps / 100
+  year.hay.stored == kept + new_hay(year, farm) and every species: Species {
+    year.flocks.at(species).opening == last.flocks.at(species).closing
+  }
+}
+
+pub spec fn new_hay(year: Year, farm: Farm) -> Int { (farm.land.hay_cut + year.hay_bought) * 1000 }
+
+// Every animal needs its own species' hay, and more in a dzud.
+pub spec fn hay_for(herd: Herd, farm: Farm, winter: Winter) -> Int {
+  ordinary = heads(herd.goats) * farm.stocks.goats.feeding.hay_kilograms
+    + heads(herd.sheep) * farm.stocks.sheep.feeding.hay_kilograms
+    + heads(herd.cattle) * farm.stocks.cattle.feeding.hay_kilograms
+    + heads(herd.horses) * farm.stocks.horses.feeding.hay_kilograms
+  if winter == :dzud { ordinary * farm.land.dzud_hay_multiple.units / 10 } else { ordinary }
+}
+
+pub spec fn grass_for(herd: Herd, farm: Farm) -> Int {
+  grazing(herd.goats, farm.stocks.goats)
+    + grazing(herd.sheep, farm.stocks.sheep)
+    + grazing(herd.cattle, farm.stocks.cattle)
+    + grazing(herd.horses, farm.stocks.horses)
+}
+
+// It's the herd that goes into this winter that has to be fed. How well it's fed is the share of
+// its hay that there is, times the share of its grass.
+spec fn is_fed_by_hay_and_grass(year: Year, farm: Farm) -> Bool {
+  herd = Herd {
+    goats: year.flocks.goats.opening,
+    sheep: year.flocks.sheep.opening,
+    cattle: year.flocks.cattle.opening,
+    horses: year.flocks.horses.opening,
+  }
+
+  hay = percent_met(year.hay.stored, year.hay.needed)
+  grass = percent_met(farm.land.pasture * 10, grass_for(herd, farm))
+  year.hay.needed == hay_for(herd, farm, year.winter) and year.fed == hay * grass / 100
+}
+
+pub spec fn percent_met(available: Int, needed: Int) -> Int {
+  if needed <= available or needed <= 0 { 100 } else { available * 100 / needed }
+}
+
+// A species' allowance lies on a straight line from what it grazes today to its share of the
+// pasture, to within a tenth of a sheep unit. From the plan's chosen year on, it is that share.
+pub spec fn moves_in_even_steps(
+  allowance: Int,
+  farm: Farm,
+  plan: Plan,
+  species: Species,
+  number: Int,
+) -> Bool {
+  stock = farm.stocks.at(species)
+  (census, age) = (stock.census, stock.breeding.age)
+  today = (census.females[age..].sum() + census.males[age..].sum())
+      * stock.feeding.grazing_grown.units
+    + (census.females[..age].sum() + census.males[..age].sum()) * stock.feeding.grazing_young.units
+  share = farm.land.pasture * 10 * plan.shares.at(species) / 100
+  steps = plan.years_to_get_there
+  if number >= steps { return allowance == share }
+  (allowance * steps - today * (steps - number) - share * number).abs() < steps
+}
