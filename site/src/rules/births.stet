@@ -35,9 +35,16 @@ pub fn Litter.heads(self) -> Heads { @daughters + @sons }
 // a year has as many heifers as bulls.
 pub data Births { rounding: Rounding = Rounding {}, is_daughter_next: Bool = true }
 
+pub spec fn Births.daughters_ahead(self) -> Int {
+  if @is_daughter_next { 0 } else { 1 }
+}
+
 pub fn Births.next(edit self, mothers: Heads, rate: BirthRate) -> Litter {
   // It's the family's rate, to within one animal.
   claim mothers * rate - 100 < result.heads() * 100 < mothers * rate + 100
+  claim @rounding.carry
+    == old @rounding.carry + (mothers * rate - (result.daughters + result.sons) * 100) * 100
+  claim @daughters_ahead() == old @daughters_ahead() + result.daughters - result.sons
 
   born = @rounding.count(mothers, rate * 100)
   daughters = if @is_daughter_next { (born + 1) / 2 } else { born / 2 }

@@ -57,20 +57,35 @@ pub fn forecast(farm: Farm, plan: Plan, dzud_year: YearNumber?) -> List<Year> {
   claim every year in result { herd_promises.are_kept(year, farm, plan) }
   claim herd_promises.starts_from_the_count(result[0], farm)
   claim every at in 1..year_count { herd_promises.follows(result[at], result[at - 1], farm) }
+  claim every count in 0..=year_count { herd_promises.round_fairly(result[..count], farm) }
 
   var years = List<Year>()
   var remainders = by_species(_ => Remainders {})
   for number in 1..=year_count {
+    invariant years.is_empty() or herd_promises.starts_from_the_count(years[0], farm)
     invariant every at in 1..years.size { herd_promises.follows(years[at], years[at - 1], farm) }
+    invariant hold_what_is_owed(remainders, years, farm)
+    invariant every count in 0..=years.size { herd_promises.round_fairly(years[..count], farm) }
 
     last = years.last()
     herd = last?.closing() else counted_herd(farm)
     old_hay = (last?.hay.left() else 0) * farm.land.hay_that_keeps / 100
     winter: Winter = if dzud_year == number { :dzud } else { :ordinary }
     years.push(next_year(farm, plan, number, winter, herd, old_hay, edit remainders))
+    prove hold_what_is_owed(remainders, years, farm)
+    prove herd_promises.round_fairly(years, farm)
   }
 
   years
+}
+
+spec fn hold_what_is_owed(remainders: BySpecies<Remainders>, years: [Year], farm: Farm) -> Bool {
+  every species: Species {
+    held = remainders.at(species)
+    held.deaths.carry == 5000 + herd_promises.deaths_owed(years, farm, species)
+      and held.births.rounding.carry == 5000 + herd_promises.births_owed(years, farm, species) * 100
+      and held.births.daughters_ahead() == herd_promises.daughters_ahead(years, species)
+  }
 }
 
 spec fn opens_with(year: Year, herd: Herd) -> Bool {
@@ -89,6 +104,15 @@ fn next_year(
   claim result.number == number and result.winter == winter
   claim opens_with(result, herd) and herd_promises.are_kept(result, farm, plan)
   claim result.hay.stored == old_hay + herd_promises.new_hay(result, farm)
+  claim every species: Species {
+    remainders.at(species).carry_on_from(
+      (old remainders).at(species),
+      result.flocks.at(species),
+      farm.stocks.at(species),
+      winter,
+      result.fed,
+    )
+  }
 
   hay_bought = min(plan.hay_bought, farm.land.hay_for_sale)
   hay = Haystack {

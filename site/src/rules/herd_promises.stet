@@ -92,3 +92,36 @@ pub spec fn moves_in_even_steps(
   if number >= steps { return allowance == share }
   (allowance * steps - today * (steps - number) - share * number).abs() < steps
 }
+
+// Rounding never builds up. Over these years, a species' deaths and its births are each the nearest
+// whole number to the exact total, and the young are half female, with an odd one a daughter.
+pub spec fn round_fairly(years: [Year], farm: Farm) -> Bool {
+  every species: Species {
+    -5000 <= deaths_owed(years, farm, species) < 5000
+      and -50 <= births_owed(years, farm, species) < 50
+      and 0 <= daughters_ahead(years, species) <= 1
+  }
+}
+
+pub spec fn deaths_owed(years: [Year], farm: Farm, species: Species) -> Int {
+  years.sum(year => {
+    flock = year.flocks.at(species)
+    promises.deaths_owed(
+      flock.opening,
+      flock.died,
+      farm.stocks.at(species).losses,
+      year.winter,
+      year.fed,
+    )
+  })
+}
+
+pub spec fn births_owed(years: [Year], farm: Farm, species: Species) -> Int {
+  years.sum(
+    year => promises.births_owed(year.flocks.at(species), farm.stocks.at(species), year.winter)
+  )
+}
+
+pub spec fn daughters_ahead(years: [Year], species: Species) -> Int {
+  years.sum(year => promises.daughters_ahead(year.flocks.at(species)))
+}

@@ -81,6 +81,12 @@ pub spec fn dies_at_the_entered_rate(
   }
 }
 
+// How many would die if parts of an animal could, in ten-thousandths.
+pub spec fn exact_deaths(cohorts: Cohorts, losses: Losses, winter: Winter, fed: Int) -> Int {
+  cohorts[0] * loss_rate(losses, winter, fed, 0)
+    + cohorts[1..].sum() * loss_rate(losses, winter, fed, 1)
+}
+
 // If a grown animal is sold or eaten, the protected number of grown ones of its sex are left. If a
 // young one is, then there are enough left of all ages to make up that number.
 pub spec fn spares_protected_stock(gone: Flock, left: Flock, stock: Stock) -> Bool {
@@ -101,9 +107,8 @@ spec fn breeds_only_from_grown_females(year: FlockYear, stock: Stock, winter: Wi
   age = stock.breeding.age
   has_sire = stock.breeding.borrows_sire or year.opening.males[age..].sum() > 0
   of_age = year.opening.females[age..].sum() - year.died.females[age..].sum()
-  rate = if winter == :dzud { stock.breeding.rate_after_dzud } else { stock.breeding.rate }
   year.mothers == (if has_sire { of_age } else { 0 })
-    and year.mothers * rate - 100 < year.born * 100 < year.mothers * rate + 100
+    and births_owed(year, stock, winter).abs() < 100
 }
 
 spec fn is_all_protected(flock: Flock, stock: Stock) -> Bool {
@@ -123,4 +128,30 @@ pub spec fn sells_what_it_takes(sold: Flock, left: Flock, allowance: Int, stock:
   hungrier = max(stock.feeding.grazing_grown.units, stock.feeding.grazing_young.units)
   (grazing(left, stock) <= allowance or is_all_protected(left, stock))
     and (heads(sold) == 0 or grazing(left, stock) + hungrier > allowance)
+}
+
+// What a year's rounding leaves over of a death, in ten-thousandths. It's negative if it rounded
+// up.
+pub spec fn deaths_owed(
+  opening: Flock,
+  died: Flock,
+  losses: Losses,
+  winter: Winter,
+  fed: Int,
+) -> Int {
+  exact_deaths(opening.females, losses, winter, fed)
+    + exact_deaths(opening.males, losses, winter, fed)
+    - heads(died) * 10_000
+}
+
+// The same for a birth, in hundredths.
+pub spec fn births_owed(year: FlockYear, stock: Stock, winter: Winter) -> Int {
+  rate = if winter == :dzud { stock.breeding.rate_after_dzud } else { stock.breeding.rate }
+  year.mothers * rate - year.born * 100
+}
+
+// How many more daughters than sons were born, whatever became of them in the autumn.
+pub spec fn daughters_ahead(year: FlockYear) -> Int {
+  (year.closing.females[0] + year.eaten.females[0] + year.sold.females[0])
+    - (year.closing.males[0] + year.eaten.males[0] + year.sold.males[0])
 }

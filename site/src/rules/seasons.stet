@@ -22,6 +22,24 @@ pub data FlockYear {
 // The parts of an animal that rounding has left over from earlier years.
 pub data Remainders { deaths: Rounding = Rounding {}, births: Births = Births {} }
 
+// Whatever this year's rounding left over has been added to what there was before.
+pub spec fn Remainders.carry_on_from(
+  self,
+  before: Remainders,
+  year: FlockYear,
+  stock: Stock,
+  winter: Winter,
+  fed: Int,
+) -> Bool {
+  @deaths.carry
+      == before.deaths.carry
+        + promises.deaths_owed(year.opening, year.died, stock.losses, winter, fed)
+    and @births.rounding.carry
+      == before.births.rounding.carry + promises.births_owed(year, stock, winter) * 100
+    and @births.daughters_ahead()
+      == before.births.daughters_ahead() + promises.daughters_ahead(year)
+}
+
 // `allowance` is the grazing that the flock has to fit by the end of the year.
 pub fn live_a_year(
   opening: Flock,
@@ -33,6 +51,7 @@ pub fn live_a_year(
 ) -> FlockYear {
   claim result.opening == opening and result.allowance == allowance
   claim promises.are_kept(result, stock, winter, fed)
+  claim remainders.carry_on_from(old remainders, result, stock, winter, fed)
 
   breeding = stock.breeding
   died = deaths(opening, stock.losses, winter, fed, edit remainders.deaths)

@@ -67,9 +67,13 @@ pub fn deaths(
 ) -> Flock {
   claim flock.includes(result)
   claim promises.dies_at_the_entered_rate(flock, result, losses, winter, fed)
+  claim rounding.carry
+    == old rounding.carry + promises.deaths_owed(flock, result, losses, winter, fed)
 
   rate = losses.rate(winter, fed)
   first_winter_rate = rate + (whole - rate) * losses.first_winter / 100
+  prove rate == promises.loss_rate(losses, winter, fed, 1)
+  prove first_winter_rate == promises.loss_rate(losses, winter, fed, 0)
   females = deaths_of_sex(flock.females, rate, first_winter_rate, edit rounding)
   males = deaths_of_sex(flock.males, rate, first_winter_rate, edit rounding)
   Flock { females, males }
@@ -87,6 +91,9 @@ fn deaths_of_sex(
     exact = cohorts[age] * (if age == 0 { first_winter_rate } else { rate })
     (result[age] * whole - exact).abs() < whole
   }
+
+  claim result.sum() * whole + rounding.carry
+    == cohorts[0] * first_winter_rate + cohorts[1..].sum() * rate + old rounding.carry
 
   var dead: Cohorts = [0; age_count]
   for age in 0..age_count {
