@@ -1,6 +1,7 @@
 // Which animals leave the flock in autumn, for the household's table or for the market.
 import json { Json }
 import ./flocks { BreedingAge, Cohorts, Count, Flock, Heads, age_count, grown, young }
+import ./promises { goes_before }
 
 // How many animals of each sex the family keeps to breed from, whatever happens.
 pub data Protected is Json { females: Count, males: Count }
@@ -74,6 +75,7 @@ pub fn let_go(
   claim flock.heads() == (old flock).heads() - result.heads()
   claim weights.total(flock, age) == weights.total(old flock, age) - weights.total(result, age)
   claim keeps_stock(old flock, flock, protected, age)
+  claim promises.go_in_order(result, flock, protected, age)
 
   // Enough go, and no more than it takes.
   claim weights.total(result, age) >= amount or has_none_to_spare(flock, protected)
@@ -87,6 +89,11 @@ pub fn let_go(
   }
 
   flock = flock.without(gone)
+  prove promises.go_by_age(gone.females, flock.females, age)
+  prove promises.go_by_age(gone.males, flock.males, age)
+  prove flock.males[age..].sum() == (old flock).males[age..].sum() - chosen.grown_males
+  prove flock.males[..age].sum() == (old flock).males[..age].sum() - chosen.young_males
+  prove flock.males.sum() == flock.males[age..].sum() + flock.males[..age].sum()
   gone
 }
 
@@ -106,6 +113,10 @@ fn choose(spare: Groups, amount: Int, weights: Weights) -> Groups {
   claim result.young_males <= spare.young_males and result.young_females <= spare.young_females
   claim result.weight(weights) >= amount or result == spare
   claim result.is_empty() or result.weight(weights) - max(weights.grown, weights.young) < amount
+  claim result.grown_females == 0 or result.grown_males == spare.grown_males
+  claim result.young_males + result.young_females == 0
+    or (result.grown_males == spare.grown_males and result.grown_females == spare.grown_females)
+  claim result.young_females == 0 or result.young_males == spare.young_males
 
   var left = amount
   grown_males = enough(edit left, spare.grown_males, weights.grown)
@@ -135,6 +146,13 @@ fn pick(
   proved require young_count <= young(cohorts, breeding_age)
   claim every age in 0..age_count { result[age] <= cohorts[age] }
   claim result[breeding_age..].sum() == grown_count and result[..breeding_age].sum() == young_count
+  claim every age in 0..age_count {
+    every other in 0..age_count {
+      result[age] == 0
+        or not goes_before(other, age, breeding_age)
+        or result[other] == cohorts[other]
+    }
+  }
 
   var picked: Cohorts = [0; age_count]
   for age in 0..age_count {

@@ -1,7 +1,8 @@
 // The rules that every species keeps in every year. They're written from the record that the page
 // shows and the figures that the family entered, and call none of the code that they judge.
 import ./farms { Stock }
-import ./flocks { Cohorts, Flock, age_count, oldest_age }
+import ./flocks { BreedingAge, Cohorts, Flock, age_count, oldest_age }
+import ./offtake { Protected }
 import ./seasons { FlockYear }
 import ./winters { Losses, Winter }
 
@@ -12,6 +13,8 @@ pub spec fn are_kept(year: FlockYear, stock: Stock, winter: Winter, fed: Int) ->
     and breeds_only_from_grown_females(year, stock, winter)
     and spares_protected_stock(year.sold, year.closing, stock)
     and spares_protected_stock(year.eaten, year.closing, stock)
+    and go_in_order(year.sold, year.closing, stock.protected, stock.breeding.age)
+    and go_in_order(year.eaten, year.closing, stock.protected, stock.breeding.age)
     and feeds_the_household(year.eaten, year.sold, year.closing, stock)
     and sells_what_it_takes(year.sold, year.closing, year.allowance, stock)
 }
@@ -99,6 +102,31 @@ spec fn spares(gone: Cohorts, left: Cohorts, protected: Int, breeding_age: Int) 
 
   (gone[breeding_age..].sum() == 0 or left[breeding_age..].sum() >= protected)
     and (gone.sum() == 0 or left.sum() >= protected)
+}
+
+// Grown males go first, then grown females, young males and young females. None of a group goes
+// while an earlier group has one to spare.
+pub spec fn go_in_order(gone: Flock, left: Flock, protected: Protected, age: BreedingAge) -> Bool {
+  no_grown_males = left.males[age..].sum() <= protected.males
+  no_grown = no_grown_males and left.females[age..].sum() <= protected.females
+  (gone.females[age..].sum() == 0 or no_grown_males)
+    and (gone.males[..age].sum() == 0 or no_grown)
+    and (gone.females[..age].sum() == 0 or (no_grown and left.males.sum() <= protected.males))
+    and go_by_age(gone.females, left.females, age)
+    and go_by_age(gone.males, left.males, age)
+}
+
+// No grown animal goes while an older one stays, and no young one while a younger one stays.
+pub spec fn go_by_age(gone: Cohorts, left: Cohorts, breeding_age: BreedingAge) -> Bool {
+  every age in 0..age_count {
+    every other in 0..age_count {
+      gone[age] == 0 or not goes_before(other, age, breeding_age) or left[other] == 0
+    }
+  }
+}
+
+pub spec fn goes_before(first: Int, second: Int, breeding_age: Int) -> Bool {
+  breeding_age <= second < first or first < second < breeding_age
 }
 
 // The mothers are the females who had reached the breeding age by last autumn and lived through

@@ -74,6 +74,8 @@ fn autumn(summer: Flock, stock: Stock, allowance: Int) -> (Flock, Flock, Flock) 
 
   claim promises.spares_protected_stock(result.0, result.2, stock)
   claim promises.spares_protected_stock(result.1, result.2, stock)
+  claim promises.go_in_order(result.0, result.2, stock.protected, stock.breeding.age)
+  claim promises.go_in_order(result.1, result.2, stock.protected, stock.breeding.age)
   claim promises.feeds_the_household(result.0, result.1, result.2, stock)
   claim promises.sells_what_it_takes(result.1, result.2, allowance, stock)
 
@@ -93,6 +95,7 @@ fn sell(edit flock: Flock, stock: Stock, allowance: Int) -> Flock {
   }
 
   claim keeps_stock(old flock, flock, stock.protected, stock.breeding.age)
+  claim promises.go_in_order(result, flock, stock.protected, stock.breeding.age)
   claim promises.sells_what_it_takes(result, flock, allowance, stock)
 
   excess = stock.grazing(flock) - allowance
