@@ -3,6 +3,7 @@ import ./animals { BySpecies, Species, by_species }
 import ./farms { Farm, Stock }
 import ./flocks { Flock }
 import ./forecasts { Herd, Year }
+import ./money_promises
 import ./seasons { FlockYear }
 
 pub data Earnings { fiber: Int, milk: Int, sales: Int }
@@ -15,9 +16,16 @@ pub data Cash { earnings: BySpecies<Earnings>, upkeep: Int, hay: Int, meat: Int 
 
 pub fn Cash.earned(self) -> Int { @earnings.sum(earnings => earnings.total()) }
 pub fn Cash.spent(self) -> Int { @upkeep + @hay + @meat }
-pub fn Cash.net(self) -> Int { @earned() - @spent() }
+
+pub fn Cash.net(self) -> Int {
+  claim result == money_promises.net(self)
+
+  @earned() - @spent()
+}
 
 pub fn cash_for(year: Year, farm: Farm) -> Cash {
+  claim money_promises.are_kept(result, year, farm)
+
   Cash {
     earnings: by_species(species => earnings(year.flocks.at(species), farm.stocks.at(species))),
     upkeep: Species.all.sum(species => upkeep(year.flocks.at(species), farm.stocks.at(species))),
@@ -29,6 +37,8 @@ pub fn cash_for(year: Year, farm: Farm) -> Cash {
 // Combing and shearing are in spring, so every animal that lived through the winter gives fiber.
 // Only a mother that has given birth gives milk.
 fn earnings(year: FlockYear, stock: Stock) -> Earnings {
+  claim money_promises.earns(result, year, stock)
+
   trade = stock.trade
   survivors = year.opening.heads() - year.died.heads()
   Earnings {
@@ -45,6 +55,8 @@ fn meat(year: FlockYear, stock: Stock) -> Int {
 }
 
 pub fn worth(flock: Flock, stock: Stock) -> Int {
+  claim result == money_promises.worth(flock, stock)
+
   age = stock.breeding.age
   flock.grown(age) * stock.trade.grown_price + flock.young(age) * stock.trade.young_price
 }

@@ -2,12 +2,16 @@
 import ./farms { Farm }
 import ./forecasts { Herd, Year, counted_herd, forecast }
 import ./money { Cash, cash_for, herd_worth }
+import ./money_promises
 import ./plans { Plan, YearNumber, year_count }
 
 pub data Outlook { farm: Farm, years: List<Year>, cash: List<Cash> }
   where years.size == year_count and cash.size == year_count
 
 pub fn outlook_for(farm: Farm, plan: Plan, dzud_year: YearNumber?) -> Outlook {
+  claim result.farm == farm and result.years == forecast(farm, plan, dzud_year)
+  claim every at, cash in result.cash { money_promises.are_kept(cash, result.years[at], farm) }
+
   years = forecast(farm, plan, dzud_year)
   cash = years.map(year => cash_for(year, farm))
   Outlook { farm, years, cash }
@@ -23,10 +27,23 @@ pub fn Outlook.herds(self) -> List<Herd> {
   herds
 }
 
-pub fn Outlook.total_cash(self) -> Int { @cash.sum(cash => cash.net()) }
+pub fn Outlook.total_cash(self) -> Int {
+  claim result == @cash.sum(money_promises.net)
+
+  @cash.sum(cash => cash.net())
+}
 
 // Of years that are equally lean, it's the first.
 pub fn Outlook.leanest_year(self) -> YearNumber {
+  claim every at, cash in @cash {
+    least = money_promises.net(@cash[result - 1])
+    if at < result - 1 {
+      money_promises.net(cash) > least
+    } else {
+      money_promises.net(cash) >= least
+    }
+  }
+
   var leanest: YearNumber = 1
   for number in 2..=year_count {
     if @cash_in(number).net() < @cash_in(leanest).net() { leanest = number }
@@ -46,7 +63,16 @@ pub fn Outlook.final_heads(self) -> Int {
   @year(year_count).flocks.sum(flock => flock.closing.heads())
 }
 
-pub fn Outlook.final_worth(self) -> Int { herd_worth(@year(year_count).closing(), @farm) }
+pub fn Outlook.final_worth(self) -> Int {
+  claim result == money_promises.closing_worth(@years[year_count - 1], @farm)
+
+  herd_worth(@year(year_count).closing(), @farm)
+}
 
 // Cash alone would flatter a plan that sells off the herd, so this adds what's left of it.
-pub fn Outlook.cash_and_herd(self) -> Int { @total_cash() + @final_worth() }
+pub fn Outlook.cash_and_herd(self) -> Int {
+  claim result
+    == @cash.sum(money_promises.net) + money_promises.closing_worth(@years[year_count - 1], @farm)
+
+  @total_cash() + @final_worth()
+}

@@ -1,0 +1,69 @@
+// What each sum of money is made of. Like the other promises, these call none of the code that they
+// judge.
+import ./animals { Species }
+import ./farms { Farm, Stock }
+import ./flocks { Flock }
+import ./forecasts { Year }
+import ./money { Cash, Earnings }
+import ./promises { heads }
+import ./seasons { FlockYear }
+
+pub spec fn are_kept(cash: Cash, year: Year, farm: Farm) -> Bool {
+  (flocks, stocks) = (year.flocks, farm.stocks)
+  cash.hay == year.hay_bought * farm.land.hay_price
+    and cash.upkeep
+      == upkeep(flocks.goats, stocks.goats)
+        + upkeep(flocks.sheep, stocks.sheep)
+        + upkeep(flocks.cattle, stocks.cattle)
+        + upkeep(flocks.horses, stocks.horses)
+    and cash.meat
+      == meat(flocks.goats, stocks.goats)
+        + meat(flocks.sheep, stocks.sheep)
+        + meat(flocks.cattle, stocks.cattle)
+        + meat(flocks.horses, stocks.horses)
+    and every species: Species {
+      earns(cash.earnings.at(species), flocks.at(species), stocks.at(species))
+    }
+}
+
+// Each survivor gives fiber, each mother with young gives milk, and each sale fetches its price.
+pub spec fn earns(earnings: Earnings, year: FlockYear, stock: Stock) -> Bool {
+  trade = stock.trade
+  earnings.fiber
+      == (heads(year.opening) - heads(year.died)) * (trade.fiber_grams * trade.fiber_price / 1000)
+    and earnings.milk == min(year.mothers, year.born) * trade.milk_liters * trade.milk_price
+    and earnings.sales == worth(year.sold, stock)
+}
+
+// Upkeep is paid for every animal that went into the winter.
+spec fn upkeep(year: FlockYear, stock: Stock) -> Int { heads(year.opening) * stock.trade.upkeep }
+
+// Each animal that the household goes without is bought at a grown one's price.
+spec fn meat(year: FlockYear, stock: Stock) -> Int {
+  (stock.household_use - heads(year.eaten)) * stock.trade.grown_price
+}
+
+pub spec fn worth(flock: Flock, stock: Stock) -> Int {
+  age = stock.breeding.age
+  (flock.females[age..].sum() + flock.males[age..].sum()) * stock.trade.grown_price
+    + (flock.females[..age].sum() + flock.males[..age].sum()) * stock.trade.young_price
+}
+
+pub spec fn closing_worth(year: Year, farm: Farm) -> Int {
+  worth(year.flocks.goats.closing, farm.stocks.goats)
+    + worth(year.flocks.sheep.closing, farm.stocks.sheep)
+    + worth(year.flocks.cattle.closing, farm.stocks.cattle)
+    + worth(year.flocks.horses.closing, farm.stocks.horses)
+}
+
+// Every kind of earning from every species, less every cost.
+pub spec fn net(cash: Cash) -> Int {
+  all = cash.earnings
+  total(all.goats)
+    + total(all.sheep)
+    + total(all.cattle)
+    + total(all.horses)
+    - (cash.upkeep + cash.hay + cash.meat)
+}
+
+spec fn total(earnings: Earnings) -> Int { earnings.fiber + earnings.milk + earnings.sales }
