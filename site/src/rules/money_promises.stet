@@ -36,10 +36,12 @@ pub spec fn earns(earnings: Earnings, year: FlockYear, stock: Stock) -> Bool {
 }
 
 // Upkeep is paid for every animal that went into the winter.
-spec fn upkeep(year: FlockYear, stock: Stock) -> Int { heads(year.opening) * stock.trade.upkeep }
+pub spec fn upkeep(year: FlockYear, stock: Stock) -> Int {
+  heads(year.opening) * stock.trade.upkeep
+}
 
 // Each animal that the household goes without is bought at a grown one's price.
-spec fn meat(year: FlockYear, stock: Stock) -> Int {
+pub spec fn meat(year: FlockYear, stock: Stock) -> Int {
   (stock.household_use - heads(year.eaten)) * stock.trade.grown_price
 }
 
