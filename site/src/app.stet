@@ -14,6 +14,10 @@ import ./state
 // The page works from any folder of a host.
 const config = site.Config { base: "./" }
 
+// Neither of these can be undone, so the page always asks first.
+claim before state.replace_notebook(_) { dialog.confirm returned true }
+claim before state.clear_animals() { dialog.confirm returned true }
+
 table Screen | title: Str {
   farm       | "Your herd"
   plan       | "Plan"

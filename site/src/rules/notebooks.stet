@@ -41,19 +41,51 @@ fn example_plan(name: Str, shares: Shares, hay_bought: Int) -> SavedPlan {
 pub fn Notebook.has_unsaved_draft(self) -> Bool { not @plans.any(saved => saved.plan == @draft) }
 
 pub fn Notebook.open(edit self, name: Str) {
+  claim succeeds == (old @plans).any(saved => saved.name == name)
+  claim if fails {
+    identical(self, old self)
+  } else {
+    identical(self, Notebook { ..old self, draft: @draft, opened: @opened })
+      and @opened == name
+      and any saved in @plans { saved.name == name and saved.plan == @draft }
+  }
+
   @draft = @plans[@position_of(name)].plan
   @opened = name
 }
 
 pub fn Notebook.save_as(edit self, typed: Str) {
+  claim if fails {
+    identical(self, old self)
+  } else {
+    @keeps_figures_and_draft_of(old self)
+      and @plans.size == (old @plans).size + 1
+      and @plans[..@plans.size - 1] == old @plans
+      and @plans[@plans.size - 1].plan == @draft
+  }
+
   name = free_name(typed, @plans)
   @plans.push(SavedPlan { name, plan: @draft })
   @opened = name
 }
 
-pub fn Notebook.save_over(edit self, name: Str) { @plans[@position_of(name)].plan = @draft }
+pub fn Notebook.save_over(edit self, name: Str) {
+  claim @keeps_figures_and_draft_of(old self) and @plans.size == (old @plans).size
+  claim every at, saved in old @plans {
+    @plans[at].name == saved.name
+      and @plans[at].plan == if saved.name == name { @draft } else { saved.plan }
+  }
+
+  @plans[@position_of(name)].plan = @draft
+}
 
 pub fn Notebook.rename(edit self, name: Str, typed: Str) {
+  claim if fails { identical(self, old self) }
+  claim @keeps_figures_and_draft_of(old self) and @plans.size == (old @plans).size
+  claim every at, saved in old @plans {
+    @plans[at].plan == saved.plan and (saved.name == name or @plans[at].name == saved.name)
+  }
+
   position = @position_of(name)
   new_name = free_name(typed, @plans.filter(saved => saved.name != name))
   @plans[position].name = new_name
@@ -62,15 +94,36 @@ pub fn Notebook.rename(edit self, name: Str, typed: Str) {
 
 // Returns what `put_back` needs.
 pub fn Notebook.delete(edit self, name: Str) -> (Size, SavedPlan) {
+  claim if fails {
+    identical(self, old self)
+  } else {
+    @keeps_figures_and_draft_of(old self)
+      and result.1.name == name
+      and (old @plans).get(result.0) == result.1
+      and @plans == (old @plans).without(result.0)
+  }
+
   position = @position_of(name)
   if @opened == name { @opened = none }
   (position, @plans.remove(position))
 }
 
 pub fn Notebook.put_back(edit self, position: Size, saved: SavedPlan) {
+  claim if fails {
+    identical(self, old self)
+  } else {
+    at = min(position, (old @plans).size)
+    @keeps_figures_and_draft_of(old self)
+      and @plans == (old @plans)[..at] + [saved] + (old @plans)[at..]
+  }
+
   _ = free_name(saved.name, @plans)
   @plans.insert(min(position, @plans.size), saved)
   if @opened is none and @draft == saved.plan { @opened = saved.name }
+}
+
+spec fn Notebook.keeps_figures_and_draft_of(self, before: Notebook) -> Bool {
+  @farm == before.farm and @dzud_year == before.dzud_year and @draft == before.draft
 }
 
 // Another tab may have deleted or renamed the plan.
