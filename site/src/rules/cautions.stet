@@ -37,8 +37,9 @@ pub fn cautions(outlook: Outlook) -> List<Caution> {
 
 fn cautions_for(species: Species, outlook: Outlook) -> List<Caution> {
   stock = outlook.farm.stocks.at(species)
+  share = outlook.year(year_count).flocks.at(species).allowance
   var found = List<Caution>()
-  if years_when(outlook, year => is_over(year.flocks.at(species), stock)) is some(years) {
+  if years_when(outlook, year => is_over(year.flocks.at(species), stock, share)) is some(years) {
     found.push(:held_over_share(species, years))
   }
 
@@ -51,10 +52,10 @@ fn cautions_for(species: Species, outlook: Outlook) -> List<Caution> {
     found.push(:short_of_meat(species, years))
   }
 
-  has_share = outlook.year(year_count).flocks.at(species).allowance > 0
+  has_share = share > 0
   if has_share and stock.census.flock().heads() == 0 {
     found.push(:none_to_graze(species))
-  } else if has_share and not reaches_share(species, outlook) {
+  } else if has_share and not reaches_share(species, outlook, share) {
     found.push(:never_fills_share(species))
   }
 
@@ -67,8 +68,9 @@ fn years_when(outlook: Outlook, holds: fn(Year) -> Bool) -> List<YearNumber>? {
   if years.is_empty() { none } else { years }
 }
 
-fn is_over(flock: FlockYear, stock: Stock) -> Bool {
-  stock.grazing(flock.closing) > flock.allowance
+// On the way up to a larger share, a flock can pass the year's allowance and still fit the share.
+fn is_over(flock: FlockYear, stock: Stock, share: Int) -> Bool {
+  stock.grazing(flock.closing) > max(flock.allowance, share)
 }
 
 fn lacks_sire(flock: FlockYear, stock: Stock) -> Bool {
@@ -77,9 +79,8 @@ fn lacks_sire(flock: FlockYear, stock: Stock) -> Bool {
 }
 
 // Whether, in any year, the flock is within one grown animal of its full share.
-fn reaches_share(species: Species, outlook: Outlook) -> Bool {
+fn reaches_share(species: Species, outlook: Outlook, share: Int) -> Bool {
   stock = outlook.farm.stocks.at(species)
-  share = outlook.year(year_count).flocks.at(species).allowance
   one_more = stock.grazing_weights().grown
   outlook.years.any(year => stock.grazing(year.flocks.at(species).closing) + one_more >= share)
 }
