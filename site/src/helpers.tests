@@ -4,7 +4,8 @@ import test_tabs { BrowserTab, css, open_tab }
 import ./rules/animals { Species, by_species }
 import ./rules/fixtures { goat_farm, goat_plan, round_stock }
 import ./rules/plans { Shares }
-import ./rules/notebooks { Notebook }
+import ./rules/notebooks { Notebook, example_notebook }
+import ./rules/outlooks { Outlook, outlook_for }
 
 pub const storage_key = "goats-sheep-hay"
 
@@ -46,4 +47,10 @@ pub fn mixed_notebook() -> Notebook {
   (notebook.farm.land.pasture, notebook.farm.land.hay_cut) = (1000, 10)
   notebook.draft.shares = Shares { goats: 11, sheep: 10, cattle: 9, horses: 8 }
   notebook
+}
+
+// What a first visit has to show. Its figures are proved, and no two species or years are alike.
+pub fn example_outlook() -> Outlook {
+  notebook = example_notebook()
+  outlook_for(notebook.farm, notebook.draft, notebook.dzud_year)
 }

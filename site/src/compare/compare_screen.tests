@@ -1,5 +1,5 @@
 import test_tabs { BrowserTab, css, role }
-import ../helpers { goat_notebook, open_with, table_rows }
+import ../helpers { goat_notebook, mixed_notebook, open_with, table_rows }
 import ../rules/fixtures { goat_plan, still_farm }
 import ../rules/notebooks { Notebook, SavedPlan }
 import ../rules/plans { Plan }
@@ -96,4 +96,14 @@ test "every plan is tried against a severe winter in every year" {
   ]
   expect tab.texts(css("#any-year mark"))[..2] == ["₮147.0m", "₮123.2m"]
   expect tab.count(css("#any-year mark")) == 11
+}
+
+test "the herd's line counts all four species, or the one that's picked" {
+  tab = open_with(mixed_notebook())
+  tab.click("Compare")
+  for (choice, heads) in [("Sheep", 145), ("Cattle", 135), ("Horses", 118), ("All", 553)] {
+    tab.click(choice)
+    expect tab.attribute(css("#herd-curves .year:first-child"), "data-tip")
+      == "Year 1: On the sliders {heads}"
+  }
 }

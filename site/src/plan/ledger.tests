@@ -1,5 +1,5 @@
 import test_tabs { css, open_tab }
-import ../helpers { goat_notebook, ledger_of, numbers_in, open_with, table_rows }
+import ../helpers { example_outlook, goat_notebook, ledger_of, numbers_in, open_with, table_rows }
 import ../rules/animals { Species }
 
 with test_tabs
@@ -32,6 +32,35 @@ test "every year's count adds up on the page, and agrees with the table of sales
       expect opening == last[at] and closing == opening + born - died - eaten - sold
       expect sold == numbers_in(sales)[at + 1]
       last[at] = closing
+    }
+  }
+}
+
+test "every year's count, and each animal that it says to sell, is the forecast's" {
+  (tab, outlook) = (open_tab("/"), example_outlook())
+  ages = ["under 1", "1", "2", "3", "4", "5+"]
+  for year in outlook.years {
+    tab.click("Year {year.number}")
+    for species in Species.all {
+      (flock, stock) = (year.flocks.at(species), outlook.farm.stocks.at(species))
+      expect ledger_of(tab, species)[1..4] == [flock.born, flock.died.heads(), flock.eaten.heads()]
+
+      var to_sell = List<Text>()
+      for (sex, sold) in [("male", flock.sold.males), ("female", flock.sold.females)] {
+        for age, count in reverse sold {
+          if count > 0 {
+            to_sell.push("{count.with_noun(sex, "{sex}s")} aged {ages[age]}")
+          }
+        }
+      }
+
+      expect tab.texts(css(".sale.species-{species.name} li")) == to_sell
+
+      females = flock.closing.females[stock.breeding.age..].sum().with_noun("female", "females")
+      males = flock.closing.males[stock.breeding.age..].sum().with_noun("male", "males")
+      expect tab.texts(css(".sale.species-{species.name} small")) == [
+        "Of breeding age: {females} ({stock.protected.females} protected) and {males} ({stock.protected.males}).",
+      ]
     }
   }
 }

@@ -1,5 +1,6 @@
-import test_tabs
-import ../helpers { goat_notebook, mixed_notebook, open_with, table_rows }
+import test_tabs { open_tab }
+import ../helpers { example_outlook, goat_notebook, mixed_notebook, open_with, table_rows }
+import ../rules/animals { Species }
 
 with test_tabs
 
@@ -17,4 +18,30 @@ test "each species' sales are in its own column" {
   // 129 grown animals fetch 12.9 million, and 14 young ones 560,000.
   expect table_rows(open_with(mixed_notebook()), "sales")[0]
     == "1 | 19 | 29 | 39 | 56 | ₮13.5m | ₮65.4m"
+}
+
+test "each year's row has that year's money" {
+  (shown, outlook) = (table_rows(open_tab("/"), "sales"), example_outlook())
+  for at, cash in outlook.cash {
+    fetched = Species.all.sum(species => cash.earnings.at(species).sales)
+    expect shown[at].ends_with(" | {words.millions(fetched)} | {words.millions(cash.net())}")
+  }
+}
+
+test "every figure in the spreadsheet is the forecast's, under its own heading" {
+  (tab, outlook) = (open_tab("/"), example_outlook())
+  tab.click("Spreadsheet")
+  lines = tab.downloads()[0].text().lines()
+  expect lines[0].ends_with(
+    "Year,Winter,Species,Last autumn,Born,Died,Household,Sold,This autumn,Fiber (MNT),Milk (MNT),Sales (MNT)"
+  )
+  for at, year in outlook.years {
+    for place, species in Species.all {
+      (flock, earned) = (year.flocks.at(species), outlook.cash[at].earnings.at(species))
+      expect lines[1 + at * 4 + place].split(',').list().filter_map(cell => cell.to_int()) == [
+        at + 1, flock.opening.heads(), flock.born, flock.died.heads(), flock.eaten.heads(),
+        flock.sold.heads(), flock.closing.heads(), earned.fiber, earned.milk, earned.sales,
+      ]
+    }
+  }
 }

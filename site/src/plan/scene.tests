@@ -56,3 +56,12 @@ test "each species has its own figures, and grass grows where none graze" {
   ) == [31, 29, 27, 24]
   expect tab.count(css(".tuft")) == 124
 }
+
+test "the caption blames the hay only for the hay" {
+  var notebook = goat_notebook()
+  (notebook.farm.land.pasture, notebook.farm.land.hay_cut, notebook.dzud_year) = (84, 6, 1)
+
+  // With 80% of their grass, they lose a fifth of the way from 30% to 70%, which is 38%.
+  expect open_with(notebook)
+    .is_visible("The severe winter kills 53 of 140 animals. They have 100% of the hay they need.")
+}

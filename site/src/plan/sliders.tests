@@ -56,3 +56,26 @@ test "the bar shows each species' share" {
     expect style.replace(" ", "").contains("width:{percent}%")
   }
 }
+
+test "each species' share today is by its own grazing" {
+  // Of 660 sheep units, they graze 303.2, 135.2, 102 and 124.
+  expect open_tab("/")
+      .texts(css(".slider:has(.name) small"))
+      .map(text => Text(text.cut_text(" →").0))
+    == [
+      "Now 46% and 400 head",
+      "Now 20% and 160 head",
+      "Now 15% and 22 head",
+      "Now 19% and 22 head",
+    ]
+}
+
+test "a plan that wants more hay than is for sale shows what it gets" {
+  var notebook = goat_notebook()
+  notebook.draft.hay_bought = 50
+  tab = open_with(notebook)
+  expect tab.texts(css(".slider.hay :is(b, small)"))
+    == ["3 t", "₮0.9m a year, on top of the 2 t you cut"]
+  tab.click("Compare")
+  expect table_rows(tab, "standings")[0].contains("Buys 3 t,")
+}

@@ -1,5 +1,6 @@
 import test_tabs { css }
 import ../helpers { goat_notebook, open_with }
+import ../rules/animals { by_species }
 import ../rules/fixtures { still_farm }
 
 with test_tabs
@@ -19,4 +20,14 @@ test "the totals with no severe winter, and then with one in year 8" {
     "₮112.7m", "₮11.3m a year, after costs", "₮6.3m", "Too little to live on in years 8–10",
     "70 head", "It costs ₮27.3m in cash and herd", "70 head", "Worth ₮7.0m",
   ]
+}
+
+test "the totals count all four species" {
+  var notebook = goat_notebook()
+  notebook.farm.stocks = by_species(_ => still_farm().stocks.goats)
+  notebook.dzud_year = 8
+
+  // It's four times the farm above.
+  expect open_with(notebook).texts(css("#totals dd"))[4..]
+    == ["280 head", "It costs ₮109.2m in cash and herd", "280 head", "Worth ₮28.0m"]
 }

@@ -1,5 +1,5 @@
 import test_tabs { BrowserTab, css, open_tab }
-import ../helpers { goat_notebook, mixed_notebook, open_with }
+import ../helpers { example_outlook, goat_notebook, mixed_notebook, open_with }
 
 with test_tabs
 
@@ -96,4 +96,31 @@ test "a species that isn't kept has no part in any bar" {
   mixed = open_with(mixed_notebook())
   expect colors(mixed, "cash", 1) == ["goats", "goats-pale", "sheep", "cattle", "horses", "costs"]
   expect colors(mixed, "herd", 1) == ["goats", "sheep", "cattle", "horses"]
+}
+
+test "each year's bars and keys have that year's figures" {
+  (tab, outlook) = (open_tab("/"), example_outlook())
+  for at, year in outlook.years {
+    cash = outlook.cash[at]
+    tab.click("Year {at + 1}: {millions(cash.earned())} earned, {millions(cash.net())} after costs")
+    (earnings, hay) = (cash.earnings, year.hay)
+    expect tab.texts(css("#cash li b"))[..7]
+      == [
+        earnings.goats.fiber,
+        earnings.goats.milk + earnings.goats.sales,
+        earnings.sheep.total(),
+        earnings.cattle.total(),
+        earnings.horses.total(),
+        -(cash.upkeep + cash.hay + cash.meat),
+        cash.net(),
+      ].map(millions)
+    expect tab.texts(css("#herd li b"))
+      == Species.all.map(species => "{year.flocks.at(species).closing.heads()}")
+    expect tab.texts(css("#hay li b"))
+      == [
+        min(hay.stored, hay.needed),
+        max(0, hay.stored - hay.needed),
+        max(0, hay.needed - hay.stored),
+      ].map(tonnes)
+  }
 }
