@@ -1,8 +1,11 @@
 import test_tabs { css, open_tab, role }
-import ./helpers { goat_notebook, open_with }
+import ./helpers { goat_notebook, open_with, table_rows }
 import ./rules/farms { Farm }
+import ./rules/fixtures { goat_plan, largest_farm }
 import ./rules/notebooks { Notebook }
+import ./rules/outlooks { outlook_for }
 import ./rules/plans { Plan }
+import ./words
 
 with test_tabs
 
@@ -48,4 +51,14 @@ test "the plan and the comparison can be drawn for any figures" (farm: Farm, dra
   expect tab.count(css("#sales tbody button")) == 10
   tab.click("Compare")
   expect tab.count(css("polyline")) == 2
+}
+
+test "the largest figures can be drawn, and come to the same total on the page" {
+  set_time_limit(120s)
+  (farm, draft) = (largest_farm(1, 20.0), Plan { ..goat_plan, years_to_get_there: 10 })
+  total = words.millions(outlook_for(farm, draft, 10).total_cash())
+  tab = open_with(Notebook { farm, draft, dzud_year: 10 })
+  expect tab.texts(css("#totals dd"))[0] == total
+  tab.click("Compare")
+  expect table_rows(tab, "standings")[0].contains(total)
 }

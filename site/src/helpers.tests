@@ -21,6 +21,10 @@ pub fn open_with(notebook: Notebook) -> BrowserTab {
   tab
 }
 
+pub fn saved_notebook(tab: BrowserTab) -> Notebook {
+  json.decode<Notebook>(tab.stored(:local, storage_key) else "")
+}
+
 // Each row of the table in the element with this id, with " | " between its cells.
 pub fn table_rows(tab: BrowserTab, id: Str) -> List<Text> {
   cells = tab.texts(css("#{id} tbody :is(td, th)"))

@@ -1,5 +1,7 @@
 import test_tabs { BrowserTab, css, open_tab, role }
-import ../helpers { goat_notebook, open_with, storage_key }
+import ../helpers { goat_notebook, open_with, saved_notebook, storage_key }
+import ../rules/animals { Species }
+import ../rules/farms { Census }
 
 with test_tabs
 
@@ -21,6 +23,39 @@ test "a backup carries the farm to another browser" {
   expect summary(phone) == "604 animals, on 100% of the pasture"
   phone.click("Replace")
   expect summary(phone) == "140 animals, on 53% of the pasture"
+}
+
+test "a backup has the plans and the severe winter too, and Cancel opens none of it" {
+  var notebook = example_notebook()
+  notebook.save_as("Хоёр дахь")
+  (notebook.draft.hay_bought, notebook.dzud_year) = (17, 9)
+  home = open_with(notebook)
+  home.click("Your herd")
+  home.click("Download a backup")
+  backup = home.downloads()[0].body
+
+  home.store(:local, storage_key, json.encode(goat_notebook()))
+  open_backup(home, backup)
+  home.click("Cancel")
+  expect saved_notebook(home) == goat_notebook()
+
+  open_backup(home, backup)
+  home.click("Replace")
+  expect saved_notebook(home) == notebook
+}
+
+test "clearing takes the animals of every species, and nothing else" {
+  tab = open_tab("/")
+  tab.click("Your herd")
+  tab.click("Clear the animals")
+  tab.click("Clear")
+
+  var expected = example_notebook()
+  for species in Species.all {
+    expected.farm.stocks.at(species).census = Census { females: [0; 6], males: [0; 6] }
+  }
+
+  expect saved_notebook(tab) == expected
 }
 
 test "a file that isn't a backup, or has a part of an animal, changes nothing" {

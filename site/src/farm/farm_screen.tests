@@ -1,8 +1,8 @@
-import json
 import test_tabs { BrowserTab, css, open_tab, role }
-import ../helpers { goat_notebook, ledger_of, open_with, storage_key }
-import ../rules/farms { Farm }
-import ../rules/notebooks { Notebook }
+import ../helpers { goat_notebook, ledger_of, open_with, saved_notebook }
+import ../rules/animals { Species }
+import ../rules/example { example_farm }
+import ../rules/farms { Census, Farm }
 
 with test_tabs
 
@@ -17,9 +17,7 @@ fn enter(tab: BrowserTab, label: Str, text: Str) {
   tab.press("enter")
 }
 
-fn saved_farm(tab: BrowserTab) -> Farm {
-  json.decode<Notebook>(tab.stored(:local, storage_key) else "").farm
-}
+fn saved_farm(tab: BrowserTab) -> Farm { saved_notebook(tab).farm }
 
 test "animals that are entered are counted, and the plan uses them" {
   tab = open_figures()
@@ -86,6 +84,27 @@ test "each of a species' fields sets the figure that it names" {
     == (14, 15, 16, 17)
   expect (trade.milk_price, trade.grown_price, trade.young_price, trade.upkeep) == (18, 19, 20, 21)
   expect saved_farm(tab).stocks.goats == goat_notebook().farm.stocks.goats
+}
+
+test "each cell of the count sets its own species, age and sex" {
+  species = each(Species.all)
+  tab = open_tab("/")
+  tab.click("Your herd")
+  tab.click(role(:tab, species.title))
+  for at, age in ["under 1", "1", "2", "3", "4", "5+"] {
+    enter(tab, "Females aged {age}", "{101 + at}")
+    enter(tab, "Males aged {age}", "{201 + at}")
+  }
+
+  var expected = example_farm
+  expected.stocks.at(species).census = Census {
+    females: [101, 102, 103, 104, 105, 106],
+    males: [201, 202, 203, 204, 205, 206],
+  }
+
+  expect saved_farm(tab) == expected
+  expect tab.is_visible("Your 1,842 {species.many}")
+  expect tab.is_checked("We borrow a sire when we have none") == (species == :cattle)
 }
 
 test "each of the land's fields sets the figure that it names" {

@@ -1,4 +1,5 @@
 import test_tabs { BrowserTab, css, open_tab, role }
+import ../helpers { saved_notebook }
 
 with test_tabs
 
@@ -80,4 +81,14 @@ test "a plan that another tab deletes can't be renamed" {
   pick_from_menu(second, "Delete")
   first.click("Save")
   expect first.texts(role(:alert)) == ["That plan has been deleted or renamed."]
+}
+
+test "Undo doesn't bring a plan back over one that has since taken its name" {
+  (first, second) = (open_tab("/"), open_tab("/"))
+  pick_from_menu(first, "Delete")
+  second.type("Share for goats", "20")
+  save_as(second, "Sheep and hay")
+  first.click("Undo")
+  expect first.is_visible("Another plan has that name.")
+  expect saved_notebook(first).plans.map(saved => saved.plan.shares.goats) == [46, 62, 20]
 }

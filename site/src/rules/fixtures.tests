@@ -1,7 +1,8 @@
 // Round figures, with which a year can be worked out by hand.
-import ./animals { BySpecies }
+import ./animals { BySpecies, by_species }
 import ./births { Breeding }
-import ./farms { Census, Farm, Feeding, Land, Stock, Trade }
+import ./farms { Census, Farm, Feeding, Land, SheepUnits, Stock, Trade }
+import ./flocks { BreedingAge }
 import ./offtake { Protected }
 import ./plans { Plan, Shares }
 import ./winters { Losses }
@@ -78,4 +79,35 @@ pub fn still_farm() -> Farm {
   goats.protected = Protected { females: 100, males: 100 }
   goats.household_use = 0
   farm
+}
+
+// As many animals, births and earnings as can be entered.
+pub fn largest_farm(breeding_age: BreedingAge, grazing_young: SheepUnits) -> Farm {
+  top = 100_000_000
+  stock = Stock {
+    census: Census { females: [9999; 6], males: [9999; 6] },
+    feeding: Feeding { grazing_grown: 0.1, grazing_young, hay_kilograms: 10_000 },
+    breeding: Breeding { age: breeding_age, rate: 200, rate_after_dzud: 200, borrows_sire: true },
+    losses: Losses {
+      ordinary_fed: 0,
+      ordinary_unfed: 0,
+      dzud_fed: 0,
+      dzud_unfed: 0,
+      first_winter: 0,
+    },
+    protected: Protected { females: 9999, males: 9999 },
+    household_use: 0,
+    trade: Trade {
+      fiber_grams: 10_000,
+      fiber_price: top,
+      milk_liters: 10_000,
+      milk_price: 100_000,
+      grown_price: top,
+      young_price: top,
+      upkeep: 0,
+    },
+  }
+
+  land = Land { ..goat_farm.land, pasture: 100_000, dzud_hay_multiple: 20.0 }
+  Farm { stocks: by_species(_ => stock), land, living_costs: 0 }
 }

@@ -1,10 +1,5 @@
-import ./animals { by_species }
-import ./births { Breeding }
-import ./farms { Census, Feeding, Land, Stock, Trade }
-import ./fixtures { goat_farm, goat_plan, still_farm }
-import ./offtake { Protected }
+import ./fixtures { goat_plan, largest_farm, still_farm }
 import ./plans { Shares }
-import ./winters { Losses }
 
 test "ten years' totals, worked by hand" {
   outlook = outlook_for(still_farm(), goat_plan, 8)
@@ -35,37 +30,7 @@ test "any figures that can be entered give totals" (
 }
 
 test "the largest figures don't overflow" {
-  top = 100_000_000
-  stock = Stock {
-    census: Census { females: [9999; 6], males: [9999; 6] },
-    feeding: Feeding {
-      grazing_grown: 0.1,
-      grazing_young: if each(true, false) { 20.0 } else { 0.1 },
-      hay_kilograms: 10_000,
-    },
-    breeding: Breeding { age: each(1..=5), rate: 200, rate_after_dzud: 200, borrows_sire: true },
-    losses: Losses {
-      ordinary_fed: 0,
-      ordinary_unfed: 0,
-      dzud_fed: 0,
-      dzud_unfed: 0,
-      first_winter: 0,
-    },
-    protected: Protected { females: 9999, males: 9999 },
-    household_use: 0,
-    trade: Trade {
-      fiber_grams: 10_000,
-      fiber_price: top,
-      milk_liters: 10_000,
-      milk_price: 100_000,
-      grown_price: top,
-      young_price: top,
-      upkeep: 0,
-    },
-  }
-
-  land = Land { ..goat_farm.land, pasture: 100_000, dzud_hay_multiple: 20.0 }
-  farm = Farm { stocks: by_species(_ => stock), land, living_costs: 0 }
+  farm = largest_farm(each(1..=5), if each(true, false) { 20.0 } else { 0.1 })
   plan = Plan {
     ..goat_plan,
     shares: Shares { goats: 100, sheep: 0, cattle: 0, horses: 0 },
