@@ -81,11 +81,6 @@ pub proof fn more_hay_never_does_harm(less: Year, more: Year, farm: Farm, one: P
     }
   }
 
-  prove less.flocks.goats.opening == more.flocks.goats.opening
-    and less.flocks.sheep.opening == more.flocks.sheep.opening
-  prove less.flocks.cattle.opening == more.flocks.cattle.opening
-    and less.flocks.horses.opening == more.flocks.horses.opening
-  prove less.hay.needed == more.hay.needed
   prove percent_met(less.hay.stored, less.hay.needed)
     <= percent_met(more.hay.stored, more.hay.needed)
 }
@@ -96,10 +91,6 @@ pub proof fn costs_are_never_earnings(cash: Cash, year: Year, farm: Farm, plan: 
 
   claim cash.upkeep >= 0 and cash.meat >= 0
   claim 0 <= cash.hay <= plan.hay_bought * farm.land.hay_price
-
-  prove every species: Species {
-    money_promises.upkeep(year.flocks.at(species), farm.stocks.at(species)) >= 0
-  }
 
   prove every species: Species {
     money_promises.meat(year.flocks.at(species), farm.stocks.at(species)) >= 0

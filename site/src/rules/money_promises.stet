@@ -36,9 +36,7 @@ pub spec fn earns(earnings: Earnings, year: FlockYear, stock: Stock) -> Bool {
 }
 
 // Upkeep is paid for every animal that went into the winter.
-pub spec fn upkeep(year: FlockYear, stock: Stock) -> Int {
-  heads(year.opening) * stock.trade.upkeep
-}
+spec fn upkeep(year: FlockYear, stock: Stock) -> Int { heads(year.opening) * stock.trade.upkeep }
 
 // Each animal that the household goes without is bought at a grown one's price.
 pub spec fn meat(year: FlockYear, stock: Stock) -> Int {

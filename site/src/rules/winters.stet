@@ -72,8 +72,11 @@ pub fn deaths(
 
   rate = losses.rate(winter, fed)
   first_winter_rate = rate + (whole - rate) * losses.first_winter / 100
+
+  // These are the promised rates, which are alike at every age from 1 on.
   prove rate == promises.loss_rate(losses, winter, fed, 1)
-  prove first_winter_rate == promises.loss_rate(losses, winter, fed, 0)
+    and first_winter_rate == promises.loss_rate(losses, winter, fed, 0)
+
   females = deaths_of_sex(flock.females, rate, first_winter_rate, edit rounding)
   males = deaths_of_sex(flock.males, rate, first_winter_rate, edit rounding)
   Flock { females, males }
