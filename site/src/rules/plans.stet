@@ -41,6 +41,7 @@ pub fn Shares.slide(self, species: Species, percent: Percent) -> Shares {
   claim result.at(species) == percent
   claim every other: Species { other == species or result.at(other) <= @at(other) }
   claim result.rested() == max(0, @rested() + @at(species) - percent)
+  claim never panics
 
   var next = BySpecies<Size> { goats: @goats, sheep: @sheep, cattle: @cattle, horses: @horses }
   next.at(species) = 0
