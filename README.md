@@ -19,37 +19,68 @@ With Node 22.15 or later:
 - **Breeding age** is the age at the autumn mating, so a female of that age gives birth the next spring. Births also need a male of that age, unless the family borrows one.
 - **Protected stock** is a number of grown females and of grown males. Where there are too few, young ones are held back to make up the number. It wins over the plan's shares and over household use, and the page warns when it does. Meat that the herd can't spare is charged as a cost.
 - **Sales** take grown males, then grown females, the oldest first. Then they take young males and young females, the youngest first. Nothing is ever bought, so a species grows only by births.
-- **Winter losses** lie between the family's figures for full hay and for none. A herd that's too large for its pasture counts as that much less well fed.
+- **Winter losses** lie between the family's figures for full hay and for none. A herd that's too large for its pasture counts as that much less well fed. The dzud's figures are taken as they're entered, even if they're milder than an ordinary winter's.
 - **Rounding** carries the leftover part of an animal forward, so that a small herd still has its births and losses.
 - **A saved plan** is its shares, pace and hay. All plans use the same animals, figures and severe winter.
+- **A warning** that a species stays above its share comes only when it's above both that year's allowance and its final share.
 - **Limits.** A count is at most 9,999 for each age and sex, and a price at most ₮100 million, or ₮100,000 for a liter of milk. Rates are whole percentages.
 
 ## What's proved
 
-These hold for each species in each of the ten years, for any figures, any plan and any year of the dzud. They're stated in [promises.stet](site/src/rules/promises.stet), and claimed by `forecast` in [forecasts.stet](site/src/rules/forecasts.stet).
+These hold in each of the ten years, for any figures, any plan and any year of the dzud. `forecast` in [forecasts.stet](site/src/rules/forecasts.stet) claims them of the herd, and `outlook_for` in [outlooks.stet](site/src/rules/outlooks.stet) of the money.
 
-- Animals are whole numbers, and never fewer than none.
-- Each year's herd equals the last plus births, less deaths, sales and household use. The first year starts with the animals that were entered. No animal dies or is sold that wasn't there, and each survivor is a year older.
-- Neither sales nor household use cuts into the protected breeding stock.
+**Each species** ([promises.stet](site/src/rules/promises.stet))
+
+- Each year's herd equals the last plus births, less deaths, sales and household use. No animal dies or is sold that wasn't there, and each survivor is a year older.
+- Neither sales nor household use cuts into the protected breeding stock, and both take animals in the order given above.
 - Only females who had reached the breeding age, and lived through the winter, have young. They bear at the entered rate, to within one animal.
-- Sales bring a species within its allowance of grazing, unless only protected stock is left, and overshoot by less than one animal of the hungrier kind, grown or young. From the plan's chosen year on, that allowance is its share of the pasture.
+- At each age and sex, a winter kills at the rate that the family's figures give for that kind of winter and that much feed, to within one animal.
+- The household takes the number that was entered. It goes short only if nothing but protected stock is left, and then nothing is sold.
+- Sales bring a species within its allowance of grazing, unless only protected stock is left, and overshoot by less than one animal of the hungrier kind, grown or young.
 
-It's also proved that a slider gives its species the share that was asked for, raises no other, and never takes the total past 100%, and that better feeding never raises the rate of loss.
+**The whole herd, and one year to the next** ([herd_promises.stet](site/src/rules/herd_promises.stet))
 
-The proofs are about calculations that finish. That the largest figures don't overflow is only tested.
+- The first year starts with the animals that were entered, and each other year with those that the last one left.
+- The hay that's needed is each species' own figure for every animal that goes into the winter, times the dzud's multiple in a dzud. The stack is what's cut, what's bought up to the amount for sale, and the part of last winter's leftover that keeps.
+- How well the herd is fed is the share of its hay that there is, times the share of its grass, for that year's herd.
+- A species' allowance moves in even steps from what it grazes today. From the plan's chosen year on, it's the species' share of the pasture.
+- Rounding never builds up. Counted from the start to any year, a species' deaths and its births are each the nearest whole number to what the rates come to, and half of the young are female, to within one.
+
+**Money** ([money_promises.stet](site/src/rules/money_promises.stet))
+
+- Each year's fiber, milk, sales, upkeep, hay and bought meat are that year's amounts at the entered prices. One animal's fiber is rounded down to a whole tögrög.
+- The ten years' cash, the leanest year, the herd's final worth, and "cash and herd" follow from those.
+
+**Harms that the rules can't lead to** ([harms.stet](site/src/rules/harms.stet))
+
+- Once a plan has got there, the herd fits the pasture, unless a species is down to its protected number.
+- Past an animal's first winter, a dzud's losses stay between the family's two figures for it, to within one animal at each age and sex.
+- The same herd, in the same kind of winter, is never likelier to die for having more hay. That's about one winter, and doesn't say that hay pays.
+- No cost is ever negative, and no more hay is paid for than the plan asked for.
+
+**Plans and saved work**
+
+- A slider gives its species the share that was asked for, raises no other, and never takes the total past 100%.
+- Opening, saving, renaming, deleting or putting back a plan leaves the family's figures and the other saved plans as they were. Which names are accepted, and that a plan gets the name that was typed, are only tested.
+- Opening a backup, going back to the example and clearing the animals happen only after a yes. That covers the two functions in state.stet that do those things, and rests on Stet's experimental model of a page.
+
+### Where the proofs stop
+
+- They're about calculations that finish. That the largest figures don't overflow is only tested.
+- They end at the numbers. None says what a screen or the spreadsheet shows, or that a screen passes the right plan to the rules.
+- Animals are whole numbers and never fewer than none, by their type. Wherever the compiler can't prove that a value fits its type, it's checked as the page runs. So are the limits on whatever is typed or read from a backup, and that no two saved plans have the same name.
 
 ## What's only tested
 
-- How many animals a winter kills, how far the hay goes, and the allowance in the years before a plan gets there.
-- The order in which animals are sold, and how many the household takes.
-- All sums of money, the warnings and the spreadsheet.
-- Everything on the screen: entering figures, saving plans, backups, two tabs at once, and fitting a phone. The page tests read the tables, totals, charts and picture back, mostly against small farms that were worked out by hand. The only real browser that it has been tried in is Chromium.
+- The warnings, the years that are too lean to live on, the totals of animals lost and left, and which plan is marked as best.
+- Reading a figure from what was typed.
+- Everything on the screen: entering figures, saving plans, backups, the spreadsheet, two tabs at once, and fitting a phone. The page tests read the tables, totals, charts and picture back against small farms that were worked out by hand. For the example family, they also compare the count, the sales, the charts' keys and the spreadsheet with the proved forecast, for every species and year. The only real browser that it has been tried in is Chromium.
 
 Nothing checks the model against real herds. "How it works", on the page, lists what it leaves out.
 
 ## The code
 
-site/src/rules/ has the rules, with no vars or views. state.stet has what's saved. farm/, plan/ and compare/ are the screens, and charts/ draws their charts.
+site/src/rules/ has the rules, with no vars or views. Its promises are written apart from the code that they judge, and have to stay so, or one slip would change both. state.stet has what's saved. farm/, plan/ and compare/ are the screens, and charts/ draws their charts.
 
 The page uses Stet's look, data tables, tabs, dialogs, menus, toasts, tooltips, icons and file button. It leaves out three parts that might have fitted:
 
