@@ -107,3 +107,13 @@ test "the herd's line counts all four species, or the one that's picked" {
       == "Year 1: On the sliders {heads}"
   }
 }
+
+test "the twenty-sixth plan is in both tables" {
+  var notebook = goat_notebook()
+  for number in 1..=26 { notebook.save_as("Plan {number}") }
+  tab = open_with(notebook)
+  tab.click("Compare")
+  for table in ["standings", "any-year"] {
+    expect table_rows(tab, table).any(row => row.starts_with("Plan 26 |"))
+  }
+}
