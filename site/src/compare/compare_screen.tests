@@ -117,3 +117,24 @@ test "the twenty-sixth plan is in both tables" {
     expect table_rows(tab, table).any(row => row.starts_with("Plan 26 |"))
   }
 }
+
+test "however many plans there are, each is in both tables and both keys, and the best is marked" {
+  set_time_limit(120s)
+  var notebook = Notebook { ..goat_notebook(), farm: still_farm() }
+  notebook.draft.hay_bought = 1
+  for number in 1..=each(1, 24, 25, 110) { notebook.save_as("Plan {number}") }
+
+  // The plan that comes last is the best, since this farm has no use for more hay.
+  notebook.draft.hay_bought = 0
+  names = notebook.plans.map(saved => saved.name) + ["On the sliders"]
+  tab = open_with(notebook)
+  tab.click("Compare")
+
+  // Asking about the layout moves the test to Chromium, where a table may draw just what's in view.
+  expect not tab.overflows_horizontally(css("html"))
+  for part in ["standings", "any-year", "cash-curves", "herd-curves"] {
+    expect tab.texts(css("#{part} .name")) == names
+  }
+
+  expect tab.count(css("#any-year mark")) == 11
+}
