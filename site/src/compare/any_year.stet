@@ -6,7 +6,7 @@ import ../rules/plans { Plan, year_count }
 import ../state
 import ../words
 import ./rivals { RivalName }
-import ./standings { Score }
+import ./standings { Score, all_rows }
 
 // `totals` has the cash and herd with no dzud, and then with one in each year from 1 on.
 data Row { id: Size, totals: List<Int> }
@@ -33,7 +33,7 @@ pub view AnyYear() {
   live rows = rivals.rivals.map(rival => Row { id: rival.id, totals: totals_for(rival.plan) })
   live columns =
     [column("name", "Plan", has_data: false)] + List.filled_by(year_count + 1, year_column)
-  live table = data_table.table(@rows, row => "{row.id}", @columns)
+  live table = data_table.table(@rows, row => "{row.id}", @columns, all_rows)
 
   <section id="any-year" class="panel">
     <header>

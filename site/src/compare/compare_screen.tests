@@ -138,3 +138,13 @@ test "however many plans there are, each is in both tables and both keys, and th
 
   expect tab.count(css("#any-year mark")) == 11
 }
+
+test "a heading sorts all the plans" {
+  var notebook = goat_notebook()
+  for number in 10..40 { notebook.save_as("Plan {number}") }
+  tab = open_with(notebook)
+  tab.click("Compare")
+  tab.click(role(:button, "Plan"))
+  tab.click(role(:button, "Plan"))
+  expect tab.texts(css("#standings .name")) == notebook.plans.map(saved => saved.name).reversed()
+}

@@ -1,6 +1,6 @@
 // The plans' totals side by side, with the best of each marked.
 import fields
-import extra/data_table { column }
+import extra/data_table { Query, column }
 import ../share_bar { ShareBar }
 import ../words { millions }
 import ./rivals { Rival, RivalName }
@@ -39,7 +39,11 @@ fn is_best(row: Row, score: fn(Row) -> Int) -> Bool {
   @rows.all(other => score(other) <= score(row)) and @rows.any(other => score(other) < score(row))
 }
 
+// Plans are there to be seen side by side, so a table of them has just one page.
+pub const all_rows = Query { page_size: 0xffff_ffff }
+
 pub view Standings() {
+  var query = all_rows
   live columns = [
     column("name", "Plan", cell_class: "wrap"),
     column("shares", "Pasture, hay and pace", has_data: false),
@@ -50,7 +54,7 @@ pub view Standings() {
     column("worth", "Herd at the end"),
     column("both", "Cash and herd"),
   ]
-  live table = data_table.table(@rows, row => "{row.id}", @columns)
+  live table = data_table.table(@rows, row => "{row.id}", @columns, @query, on.query: @query = value)
 
   <data_table.Table
     id="standings"
