@@ -1,5 +1,5 @@
 import test_tabs { css }
-import ../helpers { goat_notebook, open_with }
+import ../helpers { goat_notebook, ledger_of, open_with }
 import ../rules/farms { Farm }
 import ../rules/fixtures { goat_farm, still_farm }
 import ../rules/notebooks { Notebook }
@@ -46,4 +46,16 @@ test "no sire until a young male has grown up" {
   farm.stocks.goats.census.males = [20, 0, 0, 0, 0, 0]
   expect warnings_for(farm)
     == ["Goats have no male of breeding age, so none are born in years 1 and 2."]
+}
+
+test "a herd that's too large today, though the first autumn's sales make it fit" {
+  // The goats graze 105 sheep units, and have all the hay that they need.
+  var notebook = goat_notebook()
+  (notebook.farm.land.pasture, notebook.draft.shares.goats) = (70, 100)
+  tab = open_with(notebook)
+
+  // That's 13.4% of 140, where the figure for full hay is 10%.
+  expect ledger_of(tab, :goats)[2] == 19
+  expect tab.texts(css("#warnings li"))
+    == ["Today’s herd is too large for the pasture, so it goes into the first winter thin."]
 }
