@@ -48,6 +48,25 @@ test "a pasture that's just full isn't overgrazed" {
     == [:overgrazed(every_year), :held_over_share(species, every_year)]
 }
 
+// The years whose winters the warnings say that the herd goes into thin.
+fn said_to_be_thin(found: [Caution]) -> List<Int> {
+  var winters = List<Int>()
+  for caution in found {
+    if caution is :overgrazed(years) { winters.append(years.map(year => year + 1)) }
+  }
+
+  winters.filter(year => year <= year_count)
+}
+
+test "a winter is warned of just if want of grass makes it worse" (drawn: Farm, plan: Plan) {
+  // No animal needs hay here, so only the grass can leave the herd less than fully fed.
+  var farm = drawn
+  for species in Species.all { farm.stocks.at(species).feeding.hay_kilograms = 0 }
+  outlook = outlook_for(farm, plan, none)
+  expect said_to_be_thin(cautions(outlook))
+    == outlook.years.filter(year => year.fed < 100).map(year => Int(year.number))
+}
+
 test "a flock that's sold down to its share isn't said to stay above it" {
   // It starts at 105 sheep units.
   expect alone(each(Species.all), round_stock, pasture(90)) == []
