@@ -16,6 +16,8 @@ pub view Warnings() {
 
 fn explain(caution: Caution) -> Text {
   match caution {
+    :overgrazed_today =>
+      "Today’s herd is too large for the pasture, so it goes into the first winter thin."
     :overgrazed(years) => "The herd is too large for the pasture in {words.years(years)}, so it goes into the next winter thin."
     :short_of_hay(years) => "The hay doesn’t last even an ordinary winter in {words.years(years)}."
     :held_over_share(species, years) => "{species.title} stay above their share in {words.years(years)}, because only protected stock is left."

@@ -3,12 +3,13 @@ import ./animals { Species }
 import ./farms { Stock }
 import ./seasons { FlockYear }
 import ./flocks { grown }
-import ./forecasts { Year, grazing }
+import ./forecasts { Year, counted_herd, grazing }
 import ./outlooks { Outlook }
 import ./plans { YearNumber, year_count }
 
 // A list has the years that it happens in.
 pub type Caution =
+  | overgrazed_today
   | overgrazed(List<YearNumber>)
   | short_of_hay(List<YearNumber>)
   | held_over_share(Species, List<YearNumber>)
@@ -20,6 +21,7 @@ pub type Caution =
 pub fn cautions(outlook: Outlook) -> List<Caution> {
   farm = outlook.farm
   var found = List<Caution>()
+  if grazing(farm, counted_herd(farm)) > farm.land.capacity() { found.push(:overgrazed_today) }
   if years_when(outlook, year => grazing(farm, year.closing()) > farm.land.capacity())
       is some(years) {
     found.push(:overgrazed(years))

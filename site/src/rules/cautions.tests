@@ -52,6 +52,7 @@ test "a pasture that's just full isn't overgrazed" {
 fn said_to_be_thin(found: [Caution]) -> List<Int> {
   var winters = List<Int>()
   for caution in found {
+    if caution is :overgrazed_today { winters.push(1) }
     if caution is :overgrazed(years) { winters.append(years.map(year => year + 1)) }
   }
 
@@ -69,7 +70,7 @@ test "a winter is warned of just if want of grass makes it worse" (drawn: Farm, 
 
 test "a flock that's sold down to its share isn't said to stay above it" {
   // It starts at 105 sheep units.
-  expect alone(each(Species.all), round_stock, pasture(90)) == []
+  expect alone(each(Species.all), round_stock, pasture(90)) == [:overgrazed_today]
 }
 
 test "a protected flock is above its share only once it's above the year's allowance too" {
@@ -84,7 +85,7 @@ test "a protected flock is above its share only once it's above the year's allow
 
   stock.protected.males = 20
   expect alone(:goats, stock, pasture(90), pace: 10)
-    == [:overgrazed(every_year), :held_over_share(:goats, every_year[4..])]
+    == [:overgrazed_today, :overgrazed(every_year), :held_over_share(:goats, every_year[4..])]
 }
 
 test "a share is filled if the flock ever comes within one grown animal of all of it" {
