@@ -148,3 +148,13 @@ test "a heading sorts all the plans" {
   tab.click(role(:button, "Plan"))
   expect tab.texts(css("#standings .name")) == notebook.plans.map(saved => saved.name).reversed()
 }
+
+test "on a phone, a long name leaves room for the totals by year" {
+  var notebook = goat_notebook()
+  notebook.save_as("Fewer goats, more sheep and twenty t hay")
+  tab = open_with(notebook)
+  tab.resize(360, 740)
+  tab.click("Compare")
+  total = tab.bounding_boxes(css("#any-year tbody tr > :nth-child(2)"))[0]
+  expect total.x + total.width <= 360.0
+}
