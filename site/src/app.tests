@@ -2,7 +2,7 @@ import test_tabs { css, open_tab, role }
 import ./helpers { goat_notebook, open_with, table_rows }
 import ./rules/farms { Farm }
 import ./rules/fixtures { goat_plan, largest_farm }
-import ./rules/notebooks { Notebook }
+import ./rules/notebooks { Notebook, longest_name }
 import ./rules/outlooks { outlook_for }
 import ./rules/plans { Plan }
 import ./words
@@ -25,6 +25,24 @@ test "every screen fits a phone" {
     tab.click(role(:tab, screen.title))
     expect not tab.overflows_horizontally(css("html"))
   }
+}
+
+test "the longest names fit a phone, and leave room for the figures beside them" {
+  set_time_limit(120s)
+  var notebook = goat_notebook()
+  for piece in ["W", "Ж", "Хонь өвс. ", "a b "] {
+    notebook.save_as(piece.repeat(longest_name / piece.char_count()))
+  }
+
+  tab = open_with(notebook)
+  tab.resize(360, 740)
+  for screen in [Screen.plan, Screen.compare] {
+    tab.click(role(:tab, screen.title))
+    expect not tab.overflows_horizontally(css("html"))
+  }
+
+  // The names stay put while the figures scroll, so they mustn't take more than half the screen.
+  for name in tab.bounding_boxes(css("tbody tr > :first-child")) { expect name.width <= 180.0 }
 }
 
 test "every screen can be drawn with no animals at all" {
