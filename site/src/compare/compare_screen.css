@@ -1,6 +1,9 @@
 .screen { display: grid; grid-template-columns: repeat(2, minmax(0, 1fr)); gap: 1rem }
 .whole { grid-column: 1 / -1 }
 
+/* A name can wrap anywhere, so a crowded table would otherwise squeeze it to one letter. */
+.screen :global(td .name) { min-width: 8rem }
+
 @media (width < 56rem) {
   .screen { grid-template-columns: minmax(0, 1fr) }
 }

@@ -45,7 +45,7 @@ pub const all_rows = Query { page_size: 0xffff_ffff }
 pub view Standings() {
   var query = all_rows
   live columns = [
-    column("name", "Plan", cell_class: "wrap"),
+    column("name", "Plan"),
     column("shares", "Pasture, hay and pace", has_data: false),
     column("cash", "Cash in ten years"),
     column("leanest", "Leanest year"),
