@@ -54,6 +54,25 @@ test "a mistake about goats isn't shown among the sheep" {
   expect tab.count(role(:alert)) == 0 and tab.value("Severe winter, no hay") == "70"
 }
 
+test "a figure that's refused as the person goes on to the plan is reported there" {
+  tab = open_figures()
+  tab.type("Cashmere price", "150.000")
+  tab.click("Plan")
+  expect tab.texts(css("[role=alert] span"))
+    == ["Goats, Cashmere price: “150.000” wasn’t accepted, so the plans still use 200,000."]
+}
+
+test "a mistake doesn't come back when its figure does" {
+  tab = open_tab("/")
+  tab.click("Your herd")
+  enter(tab, "Females aged 2", "2.5")
+  for button in ["Clear the animals", "Clear", "Back to the example", "Replace"] {
+    tab.click(button)
+  }
+
+  expect tab.value("Females aged 2") == "56" and tab.count(role(:alert)) == 0
+}
+
 test "each of a species' fields sets the figure that it names" {
   tab = open_figures()
   tab.click("Sheep")
