@@ -73,6 +73,44 @@ test "a mistake doesn't come back when its figure does" {
   expect tab.value("Females aged 2") == "56" and tab.count(role(:alert)) == 0
 }
 
+// Three fields on different tabs. The first two have the same label.
+table Place | topic: Str      | label: Str          | saved: Str {
+  goats     | "Goats"         | "Females aged 2"    | "20"
+  sheep     | "Sheep"         | "Females aged 2"    | "0"
+  land      | "Land and home" | "The pasture feeds" | "200"
+}
+
+data Entry { place: Place, is_number: Bool, presses_enter: Bool }
+type Entries = List<Entry> where it.size <= 6
+
+test "the last thing typed in each field is either used or reported" (entries: Entries) {
+  set_time_limit(120s)
+  tab = open_figures()
+  var typed = Map.of(Place.all, place => (place, Text(place.saved)))
+  for at, entry in entries {
+    text = if entry.is_number { "{31 + at}" } else { "{31 + at} or so" }
+    typed[entry.place] = copy text
+    tab.click(role(:tab, entry.place.topic))
+    tab.type(entry.place.label, text)
+    if entry.presses_enter { tab.press("enter") }
+  }
+
+  refused = typed.values().filter(text => text.to_int() is none)
+  for screen in ["Plan", "Compare"] {
+    tab.click(role(:tab, screen))
+    alerts = tab.texts(role(:alert))
+    expect alerts.size == refused.size
+    for text in refused { expect alerts.any(alert => alert.contains(text)) }
+  }
+
+  tab.click("Your herd")
+  for place, text in typed {
+    tab.click(role(:tab, place.topic))
+    expect tab.value(place.label) == text
+    expect tab.count(role(:alert)) == (if refused.has(text) { 1 } else { 0 })
+  }
+}
+
 test "each of a species' fields sets the figure that it names" {
   tab = open_figures()
   tab.click("Sheep")
