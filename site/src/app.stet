@@ -6,6 +6,7 @@ import widgets/toasts
 import widgets/tooltips
 import ./compare/compare_screen { CompareScreen }
 import ./farm/farm_screen { FarmScreen }
+import ./farm/mistakes { MistakeAlerts }
 import ./guide { GuideScreen }
 import ./plan/plan_screen { PlanScreen }
 import ./rules/example { example_farm }
@@ -57,6 +58,7 @@ view Page() {
           "What was saved in this browser can’t be read, so this is the example family."
         </p>
       }
+      if @current is :plan | :compare { <MistakeAlerts/> }
       <tabs.Panel id="screens">
         match @current {
           :farm => <FarmScreen/>

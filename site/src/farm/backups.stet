@@ -7,6 +7,7 @@ import widgets/dialog
 import widgets/toasts
 import ../rules/notebooks { Notebook, example_notebook }
 import ../state
+import ./mistakes
 
 pub view BackupButtons() {
   <div class="row">
@@ -49,6 +50,7 @@ fn replace_after_asking(question: Str, notebook: Notebook) {
   detail = "It replaces your animals, your figures and all your saved plans."
   if await dialog.confirm(question, detail: detail, accept: "Replace", is_destructive: true) {
     state.replace_notebook(notebook)
+    mistakes.forget_all()
   }
 }
 

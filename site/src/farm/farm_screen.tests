@@ -62,6 +62,37 @@ test "a figure that's refused as the person goes on to the plan is reported ther
     == ["Goats, Cashmere price: “150.000” wasn’t accepted, so the plans still use 200,000."]
 }
 
+test "the old figure can be kept in place of a mistake" {
+  tab = open_figures()
+  tab.click("Land and home")
+  enter(tab, "Hay price", "")
+  tab.click("Compare")
+  expect tab.is_visible("Hay price: a blank wasn’t accepted, so the plans still use 300,000.")
+  tab.click("Keep 300,000")
+  expect tab.count(role(:alert)) == 0
+  tab.click("Your herd")
+  expect tab.value("Hay price") == "300,000"
+}
+
+test "a mistake goes when another tab enters its figure, and the others stay" {
+  first = open_figures()
+  enter(first, "Females aged 2", "2.5")
+  enter(first, "Males aged 2", "many")
+  second = open_tab("/")
+  second.click("Your herd")
+  enter(second, "Females aged 2", "25")
+  expect (first.value("Females aged 2"), first.value("Males aged 2")) == ("25", "many")
+}
+
+test "going back to the example drops a mistake, even if its figure stays the same" {
+  tab = open_tab("/")
+  tab.click("Your herd")
+  enter(tab, "Upkeep", "9.000")
+  tab.click("Back to the example")
+  tab.click("Replace")
+  expect tab.value("Upkeep") == "9,000" and tab.count(role(:alert)) == 0
+}
+
 test "a mistake doesn't come back when its figure does" {
   tab = open_tab("/")
   tab.click("Your herd")

@@ -1,5 +1,6 @@
 // The fields that the family's figures are entered in.
 import ../state
+import ./mistakes { Mistake }
 
 // `name` is the figure's place in a Farm, such as "land.pasture".
 pub data Figure { key name: Text, label: Text, unit: Text }
@@ -27,20 +28,16 @@ pub view GroupPanel(group: Group, within: Str = "", children: view()) {
   </section>
 }
 
-// An entry that was turned down, and the saved figure that it failed to replace.
-data Mistake { typed: Text, reason: Text, saved: Text }
-
 // A figure is saved as the person leaves its field. A mistake stays in the field, with the reason
 // under it, until it's mended or the figure changes in some other way.
 pub view Field(name: Str, label: Str, unit: Str = "", if_blank: Str = "") {
-  var last_mistake: Mistake? = none
   live saved = state.figures.get(name) else panic("the farm has no figure with this name")
-  live mistake = if @last_mistake?.saved == @saved { @last_mistake } else { none }
+  live mistake = mistakes.pending.first_where(one => one.name == name)
 
   fn enter(typed: Str) {
-    @last_mistake = none
+    mistakes.forget(name)
     state.enter_figure(name, if typed.is_blank() { if_blank } else { typed }) catch refused {
-      @last_mistake = Mistake { typed, reason: refused.reason, saved: @saved }
+      mistakes.note(Mistake { name, label, typed, reason: refused.reason, saved: @saved })
     }
   }
 
