@@ -51,6 +51,33 @@ test "opening a plan over unsaved changes can be undone" {
   expect tab.value("Share for goats") == "20" and shelf(tab)[2] == "Sheep and hay (changed)"
 }
 
+test "undoing that doesn't lose what has been done on the sliders since" {
+  tab = open_tab("/")
+  tab.type("Share for goats", "20")
+  tab.click("Open As we are")
+  tab.type("Hay to buy each year", "17")
+  tab.click("Undo")
+  expect (tab.value("Share for goats"), tab.value("Hay to buy each year")) == ("20", "8")
+  tab.click("Undo")
+  expect (tab.value("Share for goats"), tab.value("Hay to buy each year")) == ("46", "17")
+  expect shelf(tab)[0] == "As we are (changed)"
+}
+
+test "undoing it doesn't offer to save over another plan that has since taken the name" {
+  tab = open_tab("/")
+  tab.type("Share for goats", "20")
+  for (name, new_name) in [("Sheep and hay", "Old"), ("As we are", "Sheep and hay")] {
+    tab.click("Open {name}")
+    pick_from_menu(tab, "Rename…")
+    tab.type("Name", new_name)
+    tab.click("Save")
+  }
+
+  tab.click("Undo")
+  expect tab.value("Share for goats") == "20"
+  expect shelf(tab) == ["Sheep and hay", "More cashmere", "Old"]
+}
+
 test "a name that's blank or taken is refused, and Cancel saves nothing" {
   tab = open_tab("/")
   save_as(tab, " ")
@@ -83,12 +110,12 @@ test "a plan that another tab deletes can't be renamed" {
   expect first.texts(role(:alert)) == ["That plan has been deleted or renamed."]
 }
 
-test "Undo doesn't bring a plan back over one that has since taken its name" {
+test "Undo brings a plan back beside one that has since taken its name" {
   (first, second) = (open_tab("/"), open_tab("/"))
   pick_from_menu(first, "Delete")
   second.type("Share for goats", "20")
   save_as(second, "Sheep and hay")
   first.click("Undo")
-  expect first.is_visible("Another plan has that name.")
-  expect saved_notebook(first).plans.map(saved => saved.plan.shares.goats) == [46, 62, 20]
+  expect saved_notebook(first).plans.map(saved => saved.plan.shares.goats) == [46, 62, 40, 20]
+  expect shelf(first) == ["As we are", "More cashmere", "Sheep and hay (2)", "Sheep and hay"]
 }
