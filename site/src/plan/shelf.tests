@@ -1,5 +1,7 @@
 import test_tabs { BrowserTab, css, open_tab, role }
-import ../helpers { saved_notebook }
+import ../helpers { goat_notebook, open_with, saved_notebook }
+import ../rules/notebooks { Notebook }
+import ../rules/plans { Plan }
 
 with test_tabs
 
@@ -118,4 +120,62 @@ test "Undo brings a plan back beside one that has since taken its name" {
   first.click("Undo")
   expect saved_notebook(first).plans.map(saved => saved.plan.shares.goats) == [46, 62, 40, 20]
   expect shelf(first) == ["As we are", "More cashmere", "Sheep and hay (2)", "Sheep and hay"]
+}
+
+// With just two names, one is often used again.
+type Name = north | south
+type Step = slide | open(Name) | save(Name) | delete | undo
+type Steps = List<Step> where 4 <= it.size <= 12
+
+// What one Undo button has to bring back.
+type Offer = to_sliders(Plan) | to_shelf(Plan)
+
+fn is_saved(plan: Plan, notebook: Notebook) -> Bool {
+  notebook.plans.any(saved => saved.plan == plan)
+}
+
+fn press_newest_undo(tab: BrowserTab) {
+  tab.press("f8")
+  tab.press("enter")
+}
+
+test "a plan that's replaced or deleted can always be brought back" (steps: Steps) {
+  set_time_limit(120s)
+  var start = goat_notebook()
+  start.save_as("north")
+  start.draft.shares = start.draft.shares.slide(:goats, 50)
+  tab = open_with(start)
+
+  // Whatever is still on offer at the end is tried too.
+  var offers = List<Offer>()
+  for at, step in steps + [:undo, :undo] {
+    before = saved_notebook(tab)
+    names = before.plans.map(saved => saved.name)
+    match step {
+      :slide => tab.type("Share for goats", "{at}")
+      :open(name) if names.has(name.name) => tab.click("Open {name.name}")
+      :save(name) if not names.has(name.name) => save_as(tab, name.name)
+      :delete if before.plans.first_where(saved => saved.name == before.opened) is some(saved) => {
+        pick_from_menu(tab, "Delete")
+        offers.push(:to_shelf(saved.plan))
+      }
+      :undo if offers.pop() is some(offer) => {
+        press_newest_undo(tab)
+        now = saved_notebook(tab)
+        expect before.plans.all(saved => now.plans.has(saved))
+        match offer {
+          :to_sliders(plan) => expect now.draft == plan
+          :to_shelf(plan) => expect now.plans.size == names.size + 1 and is_saved(plan, now)
+        }
+      }
+      else => continue
+    }
+
+    after = saved_notebook(tab)
+    if step != :slide and after.draft != before.draft and not is_saved(before.draft, after) {
+      offers.push(:to_sliders(before.draft))
+    }
+
+    expect tab.count("Undo") == offers.size
+  }
 }

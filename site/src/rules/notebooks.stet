@@ -109,6 +109,7 @@ pub fn Notebook.delete(edit self, name: Str) -> (Size, SavedPlan) {
 }
 
 pub fn Notebook.put_back(edit self, position: Size, saved: SavedPlan) {
+  claim succeeds
   claim if fails {
     identical(self, old self)
   } else {
