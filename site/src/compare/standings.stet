@@ -54,7 +54,8 @@ pub view Standings() {
     column("worth", "Herd at the end"),
     column("both", "Cash and herd"),
   ]
-  live table = data_table.table(@rows, row => "{row.id}", @columns, @query, on.query: @query = value)
+  live table =
+    data_table.table(@rows, row => "{row.id}", @columns, @query, on.query: @query = value)
 
   <data_table.Table
     id="standings"
