@@ -47,7 +47,7 @@ pub fn set_borrows_sire(species: Species, borrows: Bool) {
 }
 
 pub live plans = @notebook.value.plans
-pub live opened = @plans.first_where(saved => saved.name == @notebook.value.opened)
+pub live opened = @notebook.value.opened_plan()
 pub live has_unsaved_draft = @notebook.value.has_unsaved_draft()
 
 pub fn save_plan_as(name: Str) { @notebook.change(it => it.save_as(name)) }
@@ -60,14 +60,13 @@ pub fn save_plan_over(name: Str) {
 pub action open_plan(name: Text) {
   overlap if running
 
-  before = @notebook.value
-  @notebook.change(it => it.open(name)) catch refusal { return report(refusal) }
-  if before.has_unsaved_draft()
-      and await toasts.show_with_button("Opened “{name}” in place of your unsaved plan.", "Undo") {
-    @notebook.change(it => {
-      it.draft = before.draft
-      it.opened = before.opened
-    })
+  var replaced = @notebook.change(it => it.open(name)) catch refusal { return report(refusal) }
+  var message = "Opened “{name}” in place of your unsaved plan."
+
+  // The sliders may have moved again by the time of an Undo, so that can be undone in its turn.
+  while replaced is some(unsaved) and await toasts.show_with_button(message, "Undo") {
+    replaced = @notebook.change(it => it.put_on_sliders(unsaved))
+    message = "Brought back one unsaved plan in place of another."
   }
 }
 
@@ -79,7 +78,7 @@ pub action delete_plan(name: Text) {
   }
 
   if await toasts.show_with_button("Deleted “{name}”.", "Undo") {
-    @notebook.change(it => it.put_back(position, saved)) catch refusal { report(refusal) }
+    @notebook.change(it => it.put_back(position, saved))
   }
 }
 

@@ -40,18 +40,48 @@ fn example_plan(name: Str, shares: Shares, hay_bought: Int) -> SavedPlan {
 // Whether the sliders hold a plan that would be lost if another were opened.
 pub fn Notebook.has_unsaved_draft(self) -> Bool { not @plans.any(saved => saved.plan == @draft) }
 
-pub fn Notebook.open(edit self, name: Str) {
+pub fn Notebook.opened_plan(self) -> read SavedPlan? {
+  @plans.first_where(saved => saved.name == @opened)
+}
+
+// A plan for the sliders, and the saved plan that it came from.
+pub data Draft { plan: Plan, source: SavedPlan? }
+
+// Returns the draft that it replaces, if that's kept nowhere else.
+pub fn Notebook.put_on_sliders(edit self, next: Draft) -> Draft? {
+  claim identical(self, Notebook { ..old self, draft: next.plan, opened: @opened })
+  claim @accounts_for(old @draft, result)
+  claim @opened
+    == if next.source is some(source) and @plans.has(source) { some(source.name) } else { none }
+
+  is_lost = @has_unsaved_draft() and @draft != next.plan
+  replaced = Draft { plan: @draft, source: @opened_plan() }
+  @draft = next.plan
+
+  // By now the name alone might belong to some other plan.
+  @opened = @plans.first_where(saved => saved == next.source)?.name
+  if is_lost { replaced } else { none }
+}
+
+// A plan that was on the sliders is still there, or is saved, or has been handed back.
+spec fn Notebook.accounts_for(self, plan: Plan, handed_back: Draft?) -> Bool {
+  @draft == plan or (any saved in @plans { saved.plan == plan }) or handed_back?.plan == plan
+}
+
+// Returns what `put_on_sliders` does.
+pub fn Notebook.open(edit self, name: Str) -> Draft? {
   claim succeeds == (old @plans).any(saved => saved.name == name)
   claim if fails {
     identical(self, old self)
   } else {
     identical(self, Notebook { ..old self, draft: @draft, opened: @opened })
       and @opened == name
+      and @accounts_for(old @draft, result)
       and any saved in @plans { saved.name == name and saved.plan == @draft }
   }
 
-  @draft = @plans[@position_of(name)].plan
-  @opened = name
+  source = @plans[@position_of(name)]
+  @put_on_sliders(Draft { plan: source.plan, source })
 }
 
 pub fn Notebook.save_as(edit self, typed: Str) {
@@ -108,19 +138,19 @@ pub fn Notebook.delete(edit self, name: Str) -> (Size, SavedPlan) {
   (position, @plans.remove(position))
 }
 
+// If another plan has taken its name meanwhile, it gets a number after that name.
 pub fn Notebook.put_back(edit self, position: Size, saved: SavedPlan) {
+  spec at = min(position, (old @plans).size)
   claim succeeds
-  claim if fails {
-    identical(self, old self)
-  } else {
-    at = min(position, (old @plans).size)
-    @keeps_figures_and_draft_of(old self)
-      and @plans == (old @plans)[..at] + [saved] + (old @plans)[at..]
-  }
+  claim @keeps_figures_and_draft_of(old self)
+  claim @plans.size == (old @plans).size + 1
+    and @plans[at].plan == saved.plan
+    and @plans.without(at) == old @plans
+  claim @plans[at].name == saved.name or is_taken(saved.name, old @plans)
 
-  _ = free_name(saved.name, @plans)
-  @plans.insert(min(position, @plans.size), saved)
-  if @opened is none and @draft == saved.plan { @opened = saved.name }
+  name = spare_name(saved.name, @plans)
+  @plans.insert(min(position, @plans.size), SavedPlan { name, plan: saved.plan })
+  if @opened is none and @draft == saved.plan { @opened = name }
 }
 
 spec fn Notebook.keeps_figures_and_draft_of(self, before: Notebook) -> Bool {
@@ -136,9 +166,21 @@ fn free_name(typed: Str, others: [SavedPlan]) -> Text {
   name = unicode.trim(typed)
   if name.is_empty() { fail Refusal.blank_name }
   if name.char_count() > longest_name { fail Refusal.long_name }
-  if others.any(other => unicode.name_key(other.name) == unicode.name_key(name)) {
-    fail Refusal.name_taken
+  if is_taken(name, others) { fail Refusal.name_taken }
+  name
+}
+
+fn spare_name(wanted: Str, others: [SavedPlan]) -> Text {
+  var name = Text(wanted), number = 1
+  while is_taken(name, others) {
+    number += 1
+    ending = " ({number})"
+    name = "{wanted.first_chars(longest_name - ending.size)}{ending}"
   }
 
   name
+}
+
+fn is_taken(name: Str, others: [SavedPlan]) -> Bool {
+  others.any(other => unicode.name_key(other.name) == unicode.name_key(name))
 }

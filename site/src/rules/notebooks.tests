@@ -15,13 +15,21 @@ test "a plan can be renamed to another spelling of its own name, and stays open"
   expect names(notebook)[2] == "Sheep and Hay" and notebook.opened == "Sheep and Hay"
 }
 
-test "a deleted plan goes back where it was, and only once" {
+test "a deleted plan goes back where it was" {
   var notebook = example_notebook()
   (position, saved) = notebook.delete(each("As we are", "Sheep and hay"))
   expect notebook.open(saved.name) fails :plan_gone
   notebook.put_back(position, saved)
-  expect notebook.put_back(position, saved) fails :name_taken
   expect notebook == example_notebook()
+}
+
+test "a plan that goes back to a name that's in use gets a number, within the longest name" {
+  var notebook = example_notebook()
+  saved = SavedPlan { name: "я".repeat(40), plan: notebook.draft }
+  for _ in 0..3 { notebook.put_back(9, saved) }
+  notebook.put_back(9, SavedPlan { ..saved, name: "as we are" })
+  expect names(notebook)[3..]
+    == [saved.name, "я".repeat(36) + " (2)", "я".repeat(36) + " (3)", "as we are (2)"]
 }
 
 test "a notebook with two plans of one name isn't read" {
