@@ -24,6 +24,14 @@ test "a second slider starts from what the first left, and a reload keeps both" 
   expect shares(tab) == ["70%", "18%", "6%", "2%", "4%"]
 }
 
+test "lowering a share of a plan that's just been saved leaves the others alone" {
+  tab = open_tab("/")
+  tab.type("Share for goats", "70")
+  tab.click("Save changes")
+  tab.type("Share for goats", "60")
+  expect shares(tab) == ["60%", "18%", "6%", "6%", "10%"]
+}
+
 test "the sales follow the share, the pace and the hay" {
   tab = open_with(goat_notebook())
   expect table_rows(tab, "sales")[0] == "1 | 19 | 0 | 0 | 0 | ₮1.9m | ₮14.9m"
