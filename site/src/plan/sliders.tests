@@ -1,6 +1,8 @@
 import test_tabs { BrowserTab, css, open_tab }
-import ../helpers { goat_notebook, open_with, table_rows }
+import ../helpers { goat_notebook, open_with, saved_notebook, table_rows }
+import ../rules/animals { Species }
 import ../rules/fixtures { still_farm }
+import ../rules/notebooks { SavedPlan }
 
 with test_tabs
 
@@ -30,6 +32,33 @@ test "lowering a share of a plan that's just been saved leaves the others alone"
   tab.click("Save changes")
   tab.type("Share for goats", "60")
   expect shares(tab) == ["60%", "18%", "6%", "6%", "10%"]
+}
+
+type Way = save_over | save_as | open_its_twin
+
+test "a saved plan slides in the same way, however it came to be on the sliders" {
+  (species, way) = (each(Species.all), each(Way.all))
+  slider = "Share for {species.many}"
+  var notebook = goat_notebook()
+  notebook.draft.shares = Shares { goats: 10, sheep: 20, cattle: 30, horses: 40 }
+  notebook.save_as("First")
+  twin = Plan { ..notebook.draft, shares: notebook.draft.shares.slide(species, 80) }
+  notebook.plans.push(SavedPlan { name: "Twin", plan: twin })
+
+  tab = open_with(notebook)
+  tab.type(slider, "80")
+  match way {
+    :save_over => tab.click("Save changes")
+    :open_its_twin => tab.click("Open Twin")
+    :save_as => {
+      tab.click("Save as new…")
+      tab.type("Name", "Second")
+      tab.click("Save")
+    }
+  }
+
+  tab.type(slider, "50")
+  expect saved_notebook(tab).draft.shares == twin.shares.slide(species, 50)
 }
 
 test "the sales follow the share, the pace and the hay" {
