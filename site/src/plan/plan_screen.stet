@@ -14,7 +14,8 @@ pub view PlanScreen() {
   <div class="screen">
     <Shelf/>
     <aside class="panel controls" aria-label="The plan">
-      <ShareSliders/>
+      // The sliders forget how they got here whenever a plan is saved or another is opened.
+      <ShareSliders key={state.opened}/>
       <PaceAndHay/>
     </aside>
     <div class="results">

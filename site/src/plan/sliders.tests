@@ -95,7 +95,7 @@ test "the bar shows each species' share" {
 }
 
 test "each species' share today is by its own grazing" {
-  // Of 660 sheep units, they graze 303.2, 135.2, 102 and 124.
+  // Of 660 sheep units, they graze 303.2, 129, 102 and 124.
   expect open_tab("/")
       .texts(css(".slider:has(.name) small"))
       .map(text => Text(text.cut_text(" →").0))
