@@ -37,6 +37,13 @@ test "what isn't a figure is refused, with the reason" {
   }
 }
 
+test "a stray space or comma doesn't turn an entry into a far larger number" {
+  expect entered("stocks.goats.feeding.grazing_grown", "0 9") fails Refused { .. }
+  expect entered("stocks.goats.census.females.1", "20 30") fails Refused { .. }
+  expect entered("land.hay_cut", ",500") fails Refused { .. }
+  expect entered("stocks.goats.trade.upkeep", "1 200,500") fails Refused { .. }
+}
+
 test "any farm's figures can be entered again as they're shown" (farm: Farm, pick: u8) {
   texts = figure_texts(farm)
   names = texts.keys()
