@@ -44,6 +44,21 @@ test "a stray space or comma doesn't turn an entry into a far larger number" {
   expect entered("stocks.goats.trade.upkeep", "1 200,500") fails Refused { .. }
 }
 
+test "an entry with marks in it is taken only if that's how its number is written" {
+  pieces: List<Text> = ["", "0", "7", "25", "000", "500", "1200"]
+  (first, second, third) = (each(pieces), each(pieces[1..]), each("", ",500", " 500", ".5"))
+  typed = "{first}{each(",", " ")}{second}{third}".trim()
+  digits = typed.replace(",", "").replace(" ", "")
+  written = digits.to_int()?.with_commas() else ""
+
+  if typed == digits { return }
+  if typed == written or typed == written.replace(",", " ") {
+    expect entered("living_costs", typed).living_costs == digits.to_int()
+  } else {
+    expect entered("living_costs", typed) fails Refused { .. }
+  }
+}
+
 test "any farm's figures can be entered again as they're shown" (farm: Farm, pick: u8) {
   texts = figure_texts(farm)
   names = texts.keys()
