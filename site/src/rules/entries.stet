@@ -26,11 +26,13 @@ pub fn enter_figure(edit farm: Farm, name: Str, typed: Str) {
   farm = fields.read<Farm>(texts) else fail Refused { reason: reason_against(texts, name) }
 }
 
-// Commas before groups of three digits mark thousands, and any other comma is a decimal mark.
+// Commas or spaces mark thousands where they fall just as they should. Any other comma is a decimal
+// mark, and any other space is left in, to be refused.
 fn plain_number(typed: Str) -> Text {
-  parts = typed.replace(" ", "").split(',').list().map(part => Text(part))
-  are_thousands = parts[0] != "0" and parts[1..].all(part => part.size == 3)
-  parts.join(if are_thousands { "" } else { "." })
+  text = typed.trim().replace(", ", ",")
+  digits = text.replace(if text.has(',') { "," } else { " " }, "")
+  are_thousands = digits.to_int()?.with_commas() == text.replace(" ", ",")
+  if are_thousands { digits } else { text.replace(",", ".") }
 }
 
 fn reason_against(texts: Map<Text, Text>, name: Str) -> Text {
