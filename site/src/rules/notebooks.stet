@@ -100,6 +100,7 @@ pub fn Notebook.save_as(edit self, typed: Str) {
 }
 
 pub fn Notebook.save_over(edit self, name: Str) {
+  claim succeeds == (old @plans).any(saved => saved.name == name)
   claim @keeps_figures_and_draft_of(old self) and @plans.size == (old @plans).size
   claim every at, saved in old @plans {
     @plans[at].name == saved.name
@@ -124,6 +125,7 @@ pub fn Notebook.rename(edit self, name: Str, typed: Str) {
 
 // Returns what `put_back` needs.
 pub fn Notebook.delete(edit self, name: Str) -> (Size, SavedPlan) {
+  claim succeeds == (old @plans).any(saved => saved.name == name)
   claim if fails {
     identical(self, old self)
   } else {
