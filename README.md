@@ -13,15 +13,30 @@ With Node 22.15 or later:
     stet test           # a few tests need Chromium
     stet release        # writes the site to site/dist
 
+## Questions for the owner
+
+The brief doesn't settle these. Each says what the page does today.
+
+1. **Should a plan that overgrazes be able to win?** Where protected stock keeps a species above its share, the others still fill theirs. With the example family, sliding goats to 100% puts the herd on 122% of the pasture, and Compare marks that plan best for cash and herd. Only Plan warns of it. Compare could warn too, or the other species could be sold down to make room.
+2. **Should too little grass matter when there's no hay?** Losses never pass the figure for no hay. So a family with no hay loses no more on a pasture that's six times too small.
+3. **May a dzud be milder than an ordinary winter?** Its figures are taken as they're entered, with no warning, so it can kill fewer animals and show a negative cost. They could be raised to the ordinary winter's, or warned of.
+4. **Should a species that's given no hay gain from it?** The whole herd is equally well fed, so buying hay saves horses whose figure for hay is 0.
+5. **Should sales always leave a sire?** With no protected males, they can take every one. The example's goats then have kids only every other year, and Plan warns of it.
+6. **Should the example's plans and household use outlast its animals?** "As we are" keeps the made-up family's shares. A family that clears the animals and enters only goats is charged ₮4.9m a year for the other species' meat, with a warning, until it sets their household use to 0.
+7. **Is saved work safe enough?** Save changes has no Undo. A figure that's still being typed is lost on a reload. If what's saved can't be read, the next change replaces it with the example, and the page has no way to fetch the copy that's kept.
+
 ## Where the brief is silent
 
 - **A year** runs from one autumn count to the next: deaths, births, household use and then sales. Ages are those at the count, and go up to "5 or more".
 - **Breeding age** is the age at the autumn mating, so a female of that age gives birth the next spring. Births also need a male of that age, unless the family borrows one.
 - **Protected stock** is a number of grown females and of grown males. Where there are too few, young ones are held back to make up the number. It wins over the plan's shares and over household use, and the page warns when it does. Meat that the herd can't spare is charged as a cost.
 - **Sales** take grown males, then grown females, the oldest first. Then they take young males and young females, the youngest first. Nothing is ever bought, so a species grows only by births.
-- **Winter losses** lie between the family's figures for full hay and for none. A herd that's too large for its pasture counts as that much less well fed. The dzud's figures are taken as they're entered, even if they're milder than an ordinary winter's.
+- **Winter losses** lie between the family's figures for full hay and for none. A herd that's too large for its pasture counts as that much less well fed.
 - **Rounding** carries the leftover part of an animal forward, so that a small herd still has its births and losses.
-- **A saved plan** is its shares, pace and hay. All plans use the same animals, figures and severe winter.
+- **A slider** takes rested pasture first, and then takes from the other species. Sliding it back gives them what they had, until another share is moved, a plan is saved or opened, or the screen is left.
+- **A saved plan** is its shares, pace and hay. All plans use the same animals, figures and severe winter. Compare shows them all, though its lines have only six colors.
+- **Undo** is offered when a plan is deleted or an unsaved one is replaced, even by another Undo. A deleted plan whose name has since been taken comes back with a number, as in "Goats (2)".
+- **A figure** may have commas or spaces between its thousands, and a comma for its decimal point. One that's refused stays in its field, and Plan and Compare say that they still use the old one.
 - **A warning** that a species stays above its share comes only when it's above both that year's allowance and its final share.
 - **Limits.** A count is at most 9,999 for each age and sex, and a price at most ₮100 million, or ₮100,000 for a liter of milk. Rates are whole percentages.
 
@@ -60,15 +75,16 @@ These hold in each of the ten years, for any figures, any plan and any year of t
 
 **Plans and saved work**
 
-- A slider gives its species the share that was asked for, raises no other, and never takes the total past 100%.
+- A slider gives its species the share that was asked for, and never takes the total past 100%. No other share ends above where it was when that slider began to move. Keeping track of where it began is only tested.
 - Opening, saving, renaming, deleting or putting back a plan leaves the family's figures and the other saved plans as they were. Which names are accepted, and that a plan gets the name that was typed, are only tested.
+- A deleted plan can always be put back. Opening a plan, or undoing that, hands back any unsaved plan that it replaces. That the page then offers Undo is only tested.
 - Opening a backup, going back to the example and clearing the animals happen only after a yes. That covers the two functions in state.stet that do those things, and rests on Stet's experimental model of a page.
 
 ### Where the proofs stop
 
 - They're about calculations that finish. That the largest figures don't overflow is only tested.
 - They end at the numbers. None says what a screen or the spreadsheet shows, or that a screen passes the right plan to the rules.
-- Animals are whole numbers and never fewer than none, by their type. Wherever the compiler can't prove that a value fits its type, it's checked as the page runs. So are the limits on whatever is typed or read from a backup, and that no two saved plans have the same name.
+- Animals are whole numbers and never fewer than none, by their type. Wherever the compiler can't prove that a value fits its type, it's checked as the page runs. So are the limits on each figure that's typed or read from a backup, and that no two saved plans have exactly the same name. A backup's names aren't checked otherwise.
 
 ## What's only tested
 
@@ -86,4 +102,4 @@ The page uses Stet's look, data tables, tabs, dialogs, menus, toasts, tooltips, 
 
 - widgets/range_slider has two thumbs, and each share needs one.
 - extra/data_table's grid edits a cell only once it's opened. The count has just twelve cells, and plain fields match the other figures and suit a phone.
-- extra/undo steps back through a whole document. Here only deleting a plan and replacing an unsaved one need Undo, and a toast offers that without taking back later entries.
+- extra/undo steps back through a whole document. Here only deleting a plan and replacing an unsaved one need Undo, and a toast offers that without taking back figures that were entered since.
