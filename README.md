@@ -17,7 +17,7 @@ With Node 22.15 or later:
 
 The brief doesn't settle these. Each says what the page does today.
 
-1. **Should a plan that overgrazes be able to win?** Where protected stock keeps a species above its share, the others still fill theirs. With the example family, sliding goats to 100% puts the herd on 122% of the pasture, and Compare marks that plan best for cash and herd. Only Plan warns of it. Compare could warn too, or the other species could be sold down to make room.
+1. **Should a plan that overgrazes be able to win?** Where protected stock keeps a species above its share, the others still fill theirs. With the example family, sliding goats to 100% puts the herd on 123% of the pasture in year 10, and Compare marks that plan best for cash and herd. Only Plan warns of it. Compare could warn too, or the other species could be sold down to make room.
 2. **Should too little grass matter when there's no hay?** Losses never pass the figure for no hay. So a family with no hay loses no more on a pasture that's six times too small.
 3. **May a dzud be milder than an ordinary winter?** Its figures are taken as they're entered, with no warning, so it can kill fewer animals and show a negative cost. They could be raised to the ordinary winter's, or warned of.
 4. **Should a species that's given no hay gain from it?** The whole herd is equally well fed, so buying hay saves horses whose figure for hay is 0.
