@@ -1,8 +1,8 @@
-import test_tabs { BrowserTab, css, role }
+import test_tabs { BrowserTab, css, open_tab, role }
 import ../helpers { goat_notebook, mixed_notebook, open_with, table_rows }
 import ../rules/fixtures { goat_plan, still_farm }
-import ../rules/notebooks { Notebook, SavedPlan }
-import ../rules/plans { Plan }
+import ../rules/notebooks { Notebook, SavedPlan, example_notebook }
+import ../rules/plans { Plan, Shares }
 
 with test_tabs
 
@@ -157,4 +157,56 @@ test "on a phone, a long name leaves room for the totals by year" {
   tab.click("Compare")
   total = tab.bounding_boxes(css("#any-year tbody tr > :nth-child(2)"))[0]
   expect total.x + total.width <= 360.0
+}
+
+// Whether each of one plan's figures in "Whichever year it strikes" holds such an element.
+fn any_year_has(tab: BrowserTab, row: Int, selector: Str) -> List<Bool> {
+  List.filled_by(
+    11,
+    at => tab.count(css("#any-year tbody tr:nth-child({row}) > :nth-child({at + 2}) {selector}"))
+      > 0,
+  )
+}
+
+test "a plan that overgrazes keeps its figures, and the marks go to the best of the others" {
+  tab = open_tab("/")
+  tab.type("Share for goats", "100")
+  tab.click("Compare")
+  expect tab.texts(css("#standings tbody tr:nth-child(4) mark")) == []
+  expect tab.texts(css("#standings mark")) == ["₮412.4m", "₮14.6m", "1", "187", "₮89.3m", "₮496.8m"]
+  expect table_rows(tab, "standings")[3]
+    .ends_with("| ₮511.7m | ₮22.0m | 1 | 415 | ₮77.6m | ₮589.3m")
+  expect tab.texts(css("#standings .overgrazes")) == ["Overgrazes in years 3, 4 and 7–10"]
+  expect tab.count(css("#standings tbody tr:nth-child(4) .overgrazes")) == 1
+
+  expect any_year_has(tab, 4, ".flag") == [true; 11] and tab.count(css("#any-year td .flag")) == 11
+  expect any_year_has(tab, 4, "mark") == [false; 11]
+  expect tab.texts(css("#any-year tbody tr > :nth-child(2) mark")) == ["₮629.7m"]
+  expect tab.texts(css("#any-year tbody tr > :nth-child(3) mark")) == ["₮454.6m"]
+  expect tab.has_text(css("#any-year .legend"), "The plan overgrazes in those ten years")
+}
+
+test "a herd that's on its way down from too many today doesn't overgraze" {
+  var notebook = example_notebook()
+  notebook.farm.land.pasture = 500
+  tab = open_with(notebook)
+  expect tab.has_text(css("#warnings"), "too large for the pasture in years 1 and 2,")
+  tab.click("Compare")
+  expect tab.count(css("#standings .overgrazes")) == 0
+  expect tab.texts(css("#standings tbody tr:nth-child(2) > :last-child mark")) == ["₮431.9m"]
+
+  tab.click(role(:tab, "Plan"))
+  tab.type("Share for goats", "100")
+  tab.click("Compare")
+  expect tab.texts(css("#standings .overgrazes")) == ["Overgrazes in years 3, 4 and 6–10"]
+}
+
+test "each year of the severe winter is judged by its own ten years" {
+  var notebook = example_notebook()
+  shares = Shares { goats: 70, sheep: 6, cattle: 12, horses: 12 }
+  notebook.draft = Plan { shares, years_to_get_there: 10, hay_bought: 0 }
+  tab = open_with(notebook)
+  tab.click("Compare")
+  expect any_year_has(tab, 4, ".flag") == List.filled_by(11, year => year <= 6)
+  expect any_year_has(tab, 4, "mark")[..7] == [false; 7]
 }
