@@ -1,22 +1,23 @@
 // Nobody gets to choose the year of a dzud, so this tries every plan against every year.
 import fields
 import extra/data_table { Column, column }
+import ../rules/marks { Score }
 import ../rules/outlooks { outlook_for }
 import ../rules/plans { Plan, year_count }
 import ../state
 import ../words
 import ./rivals { RivalName }
-import ./standings { Score, all_rows }
+import ./standings { Total, all_rows }
 
 // `totals` has the cash and herd with no dzud, and then with one in each year from 1 on.
-data Row { id: Size, totals: List<Int> }
+data Row { id: Size, totals: List<Score> }
 Row is fields.Fields
 
-fn totals_for(plan: Plan) -> List<Int> {
-  List.filled_by(
-    year_count + 1,
-    year => outlook_for(state.farm, plan, if year == 0 { none } else { year }).cash_and_herd(),
-  )
+fn totals_for(plan: Plan) -> List<Score> {
+  List.filled_by(year_count + 1, year => {
+    outlook = outlook_for(state.farm, plan, if year == 0 { none } else { year })
+    Score { value: outlook.cash_and_herd(), overgrazes: outlook.overgrazes() }
+  })
 }
 
 // The column for each year is named by its number.
@@ -25,8 +26,7 @@ fn year_column(year: Int) -> Column {
 }
 
 fn is_best(row: Row, rows: [Row], year: Int) -> Bool {
-  rows.all(other => other.totals[year] <= row.totals[year])
-    and rows.any(other => other.totals[year] < row.totals[year])
+  marks.is_best(row.totals[year], rows.map(other => other.totals[year]))
 }
 
 pub view AnyYear() {
@@ -50,7 +50,7 @@ pub view AnyYear() {
     >
       view cell(row, field) {
         if field.to_int() is some(year) {
-          <Score text={words.millions(row.totals[year])} is_best={is_best(row, @rows, year)}/>
+          <Total text={words.millions(row.totals[year].value)} is_best={is_best(row, @rows, year)}/>
         } else if rivals.rivals.get(row.id) is some(rival) {
           <RivalName rival={rival}/>
         }

@@ -1,6 +1,7 @@
 // The plans' totals side by side, with the best of each marked.
 import fields
 import extra/data_table { Query, column }
+import ../rules/marks { Score }
 import ../share_bar { ShareBar }
 import ../words { millions }
 import ./rivals { Rival, RivalName }
@@ -14,6 +15,7 @@ data Row {
   lost: Int,
   worth: Int,
   both: Int,
+  overgrazes: Bool,
 }
 
 Row is fields.Fields
@@ -29,14 +31,15 @@ fn row_for(rival: Rival) -> Row {
     lost: outlook.dzud()?.heads_lost() else 0,
     worth: outlook.final_worth(),
     both: outlook.cash_and_herd(),
+    overgrazes: outlook.overgrazes(),
   }
 }
 
 live rows = rivals.rivals.map(row_for)
 
-// Nothing is marked in a column where all the plans tie.
-fn is_best(row: Row, score: fn(Row) -> Int) -> Bool {
-  @rows.all(other => score(other) <= score(row)) and @rows.any(other => score(other) < score(row))
+fn is_best(row: Row, figure: fn(Row) -> Int) -> Bool {
+  scores = @rows.map(other => Score { value: figure(other), overgrazes: other.overgrazes })
+  marks.is_best(Score { value: figure(row), overgrazes: row.overgrazes }, scores)
 }
 
 // Plans are there to be seen side by side, so a table of them has just one page.
@@ -69,15 +72,15 @@ pub view Standings() {
       match field {
         "name" => <RivalName rival={rival}/>
         "shares" => <Recipe rival={rival}/>
-        "cash" => <Score text={millions(row.cash)} is_best={is_best(row, it => it.cash)}/>
-        "leanest" => <Score text={millions(row.leanest)} is_best={is_best(row, it => it.leanest)}/>
-        "short_years" => <Score
+        "cash" => <Total text={millions(row.cash)} is_best={is_best(row, it => it.cash)}/>
+        "leanest" => <Total text={millions(row.leanest)} is_best={is_best(row, it => it.leanest)}/>
+        "short_years" => <Total
           text="{row.short_years}"
           is_best={is_best(row, it => -it.short_years)}
         />
-        "lost" => <Score text={row.lost.with_commas()} is_best={is_best(row, it => -it.lost)}/>
-        "worth" => <Score text={millions(row.worth)} is_best={is_best(row, it => it.worth)}/>
-        else => <Score text={millions(row.both)} is_best={is_best(row, it => it.both)}/>
+        "lost" => <Total text={row.lost.with_commas()} is_best={is_best(row, it => -it.lost)}/>
+        "worth" => <Total text={millions(row.worth)} is_best={is_best(row, it => it.worth)}/>
+        else => <Total text={millions(row.both)} is_best={is_best(row, it => it.both)}/>
       }
     }
   </data_table.Table>
@@ -92,6 +95,6 @@ view Recipe(rival: Rival) {
   </div>
 }
 
-pub view Score(text: Str, is_best: Bool) {
+pub view Total(text: Str, is_best: Bool) {
   if is_best { <mark>{text}</mark> } else { {text} }
 }

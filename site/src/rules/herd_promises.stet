@@ -1,7 +1,7 @@
 // The rules that tie the four species together, and each year to the one before. Like those in
 // promises.stet, they call none of the code that they judge.
 import ./animals { Species }
-import ./farms { Farm }
+import ./farms { Farm, Stock }
 import ./flocks { age_count }
 import ./forecasts { Herd, Year }
 import ./plans { Plan }
@@ -82,15 +82,33 @@ pub spec fn moves_in_even_steps(
   species: Species,
   number: Int,
 ) -> Bool {
-  stock = farm.stocks.at(species)
-  (census, age) = (stock.census, stock.breeding.age)
-  today = (census.females[age..].sum() + census.males[age..].sum())
-      * stock.feeding.grazing_grown.units
-    + (census.females[..age].sum() + census.males[..age].sum()) * stock.feeding.grazing_young.units
+  today = grazing_today(farm.stocks.at(species))
   share = farm.land.pasture * 10 * plan.shares.at(species) / 100
   steps = plan.years_to_get_there
   if number >= steps { return allowance == share }
   (allowance * steps - today * (steps - number) - share * number).abs() < steps
+}
+
+spec fn grazing_today(stock: Stock) -> Int {
+  (census, age) = (stock.census, stock.breeding.age)
+  (census.females[age..].sum() + census.males[age..].sum()) * stock.feeding.grazing_grown.units
+    + (census.females[..age].sum() + census.males[..age].sum()) * stock.feeding.grazing_young.units
+}
+
+// The herd that's left after the autumn's sales needs more grazing than the pasture has. One that's
+// already too large today is excused before the plan's chosen year, if it grazes no more than today.
+pub spec fn overgrazes(year: Year, farm: Farm, plan: Plan) -> Bool {
+  (flocks, stocks, pasture) = (year.flocks, farm.stocks, farm.land.pasture * 10)
+  left = grazing(flocks.goats.closing, stocks.goats)
+    + grazing(flocks.sheep.closing, stocks.sheep)
+    + grazing(flocks.cattle.closing, stocks.cattle)
+    + grazing(flocks.horses.closing, stocks.horses)
+  today = grazing_today(stocks.goats)
+    + grazing_today(stocks.sheep)
+    + grazing_today(stocks.cattle)
+    + grazing_today(stocks.horses)
+  is_excused = today > pasture and year.number < plan.years_to_get_there and left <= today
+  left > pasture and not is_excused
 }
 
 // Rounding never builds up. Over these years, a species' deaths and its births are each the nearest

@@ -1,20 +1,22 @@
 // A plan's ten years, with the totals that plans are judged by.
 import ./farms { Farm }
-import ./forecasts { Herd, Year, counted_herd, forecast }
+import ./forecasts { Herd, Year, counted_herd, forecast, grazing }
+import ./herd_promises
 import ./money { Cash, cash_for, herd_worth }
 import ./money_promises
 import ./plans { Plan, YearNumber, year_count }
 
-pub data Outlook { farm: Farm, years: List<Year>, cash: List<Cash> }
+pub data Outlook { farm: Farm, plan: Plan, years: List<Year>, cash: List<Cash> }
   where years.size == year_count and cash.size == year_count
 
 pub fn outlook_for(farm: Farm, plan: Plan, dzud_year: YearNumber?) -> Outlook {
-  claim result.farm == farm and result.years == forecast(farm, plan, dzud_year)
+  claim result.farm == farm and result.plan == plan
+  claim result.years == forecast(farm, plan, dzud_year)
   claim every at, cash in result.cash { money_promises.are_kept(cash, result.years[at], farm) }
 
   years = forecast(farm, plan, dzud_year)
   cash = years.map(year => cash_for(year, farm))
-  Outlook { farm, years, cash }
+  Outlook { farm, plan, years, cash }
 }
 
 pub fn Outlook.year(self, number: YearNumber) -> read Year { @years[number - 1] }
@@ -55,6 +57,29 @@ pub fn Outlook.leanest_year(self) -> YearNumber {
 // The years whose cash doesn't cover the family's living costs.
 pub fn Outlook.short_years(self) -> List<YearNumber> {
   @years.map(year => year.number).filter(number => @cash_in(number).net() < @farm.living_costs)
+}
+
+// The years whose autumn sales leave more animals than the pasture can feed. A herd that's too
+// large today has until the plan's chosen year to come down, so long as it grazes no more than it
+// does now.
+pub fn Outlook.overgrazing_years(self) -> List<YearNumber> {
+  claim result
+    == @years.filter(year => herd_promises.overgrazes(year, @farm, @plan)).map(year => year.number)
+
+  pasture = @farm.land.capacity()
+  on_the_way = max(pasture, grazing(@farm, counted_herd(@farm)))
+  @years
+    .filter(year => {
+      limit = if year.number < @plan.years_to_get_there { on_the_way } else { pasture }
+      grazing(@farm, year.closing()) > limit
+    })
+    .map(year => year.number)
+}
+
+pub fn Outlook.overgrazes(self) -> Bool {
+  claim result == any year in @years { herd_promises.overgrazes(year, @farm, @plan) }
+
+  not @overgrazing_years().is_empty()
 }
 
 pub fn Outlook.dzud(self) -> read Year? { @years.first_where(year => year.winter == :dzud) }

@@ -20,6 +20,24 @@ test "a year that just covers the living costs isn't short" {
   expect outlook.leanest_year() == 1
 }
 
+test "a herd that grows past the pasture overgrazes at once, but one that just fills it doesn't" {
+  // They graze 120 sheep units today, and 140 from the first autumn on.
+  var farm = still_farm()
+  plan = Plan { ..goat_plan, years_to_get_there: 10 }
+  farm.land.pasture = 140
+  expect outlook_for(farm, plan, none).overgrazing_years() == []
+  farm.land.pasture = each(139, 120, 100)
+  expect outlook_for(farm, plan, 4).overgrazing_years() == [1, 2, 3]
+}
+
+test "a herd that stays as large as it is today is excused until the plan's chosen year" {
+  var farm = still_farm()
+  farm.stocks.goats.feeding.grazing_young = 1.0
+  farm.land.pasture = 139
+  expect outlook_for(farm, Plan { ..goat_plan, years_to_get_there: 8 }, none).overgrazing_years()
+    == [8, 9, 10]
+}
+
 test "any figures that can be entered give totals" (
   farm: Farm,
   plan: Plan,
