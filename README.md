@@ -17,7 +17,6 @@ With Node 22.15 or later:
 
 The brief doesn't settle these. Each says what the page does today.
 
-1. **Should a plan that overgrazes be able to win?** Where protected stock keeps a species above its share, the others still fill theirs. With the example family, sliding goats to 100% puts the herd on 123% of the pasture in year 10, and Compare marks that plan best for cash and herd. Only Plan warns of it. Compare could warn too, or the other species could be sold down to make room.
 2. **Should too little grass matter when there's no hay?** Losses never pass the figure for no hay. So a family with no hay loses no more on a pasture that's six times too small.
 3. **May a dzud be milder than an ordinary winter?** Its figures are taken as they're entered, with no warning, so it can kill fewer animals and show a negative cost. They could be raised to the ordinary winter's, or warned of.
 4. **Should a species that's given no hay gain from it?** The whole herd is equally well fed, so buying hay saves horses whose figure for hay is 0.
@@ -35,6 +34,8 @@ The brief doesn't settle these. Each says what the page does today.
 - **Rounding** carries the leftover part of an animal forward, so that a small herd still has its births and losses.
 - **A slider** takes rested pasture first, and then takes from the other species. Sliding it back gives them what they had, until another share is moved, a plan is saved or opened, or the screen is left.
 - **A saved plan** is its shares, pace and hay. All plans use the same animals, figures and severe winter. Compare shows them all, though its lines have only six colors.
+- **A plan overgrazes** in a year if the herd that's left after that autumn's sales needs more grazing than the pasture has. That can happen where protected stock keeps a species above its share, since the others still fill theirs. A herd that's already too large today is excused before the plan's chosen year, so long as it grazes no more than today. Compare's totals name the years, and "Whichever year it strikes" flags each figure whose own ten years have one. Plan warns of every year that the herd is too large, excused or not.
+- **The best** is marked among the plans that don't overgraze. Those that tie for it are all marked, but nothing is if they all tie, or if there are fewer than two. A plan that overgrazes keeps its figures.
 - **Undo** is offered when a plan is deleted or an unsaved one is replaced, even by another Undo. A deleted plan whose name has since been taken comes back with a number, as in "Goats (2)".
 - **A figure** may have commas or spaces between its thousands, and a comma for its decimal point. One that's refused stays in its field, and Plan and Compare say that they still use the old one.
 - **A warning** that a species stays above its share comes only when it's above both that year's allowance and its final share.
@@ -73,6 +74,11 @@ These hold in each of the ten years, for any figures, any plan and any year of t
 - The same herd, in the same kind of winter, is never likelier to die for having more hay. That's about one winter, and doesn't say that hay pays.
 - No cost is ever negative, and no more hay is paid for than the plan asked for.
 
+**The comparison** ([marks.stet](site/src/rules/marks.stet), [outlooks.stet](site/src/rules/outlooks.stet))
+
+- The years in which a plan is found to overgraze are just those that the rule above gives.
+- A figure from ten years that overgraze is never picked as best. Any other is picked just if, of those that don't overgraze, it beats one and none beats it. That each table passes the right figures, and shows the marks and flags, is only tested.
+
 **Plans and saved work**
 
 - A slider gives its species the share that was asked for, and never takes the total past 100%. No other share ends above where it was when that slider began to move. Keeping track of where it began is only tested.
@@ -88,7 +94,7 @@ These hold in each of the ten years, for any figures, any plan and any year of t
 
 ## What's only tested
 
-- The warnings, the years that are too lean to live on, the totals of animals lost and left, and which plan is marked as best.
+- The warnings, the years that are too lean to live on, and the totals of animals lost and left.
 - Reading a figure from what was typed.
 - Everything on the screen: entering figures, saving plans, backups, the spreadsheet, two tabs at once, and fitting a phone. The page tests read the tables, totals, charts and picture back against small farms that were worked out by hand. For the example family, they also compare the count, the sales, the charts' keys and the spreadsheet with the proved forecast, for every species and year. The only real browser that it has been tried in is Chromium.
 

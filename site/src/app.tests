@@ -30,6 +30,7 @@ test "every screen fits a phone" {
 test "the longest names fit a phone, and leave room for the figures beside them" {
   set_time_limit(120s)
   var notebook = goat_notebook()
+  notebook.farm.land.pasture = each(200, 10)  // On the smaller pasture, each is said to overgraze.
   for piece in ["W", "Ж", "Хонь өвс. ", "a b "] {
     notebook.save_as(piece.repeat(longest_name / piece.char_count()))
   }

@@ -1,5 +1,6 @@
 // Nobody gets to choose the year of a dzud, so this tries every plan against every year.
 import fields
+import icons { Icon }
 import extra/data_table { Column, column }
 import ../rules/marks { Score }
 import ../rules/outlooks { outlook_for }
@@ -50,11 +51,22 @@ pub view AnyYear() {
     >
       view cell(row, field) {
         if field.to_int() is some(year) {
+          if row.totals[year].overgrazes { <Flag/> }
           <Total text={words.millions(row.totals[year].value)} is_best={is_best(row, @rows, year)}/>
         } else if rivals.rivals.get(row.id) is some(rival) {
           <RivalName rival={rival}/>
         }
       }
     </data_table.Table>
+    if @rows.any(row => row.totals.any(total => total.overgrazes)) {
+      <p class="legend">
+        <Flag/>
+        "The plan overgrazes in those ten years: an autumn’s sales leave more animals than the pasture can feed. Such a figure is never marked best."
+      </p>
+    }
   </section>
+}
+
+view Flag() {
+  <span class="flag" role="img" aria-label="Overgrazes"><Icon name={icons.triangle_alert}/></span>
 }

@@ -14,7 +14,7 @@ pub view CompareScreen() {
           <p>"Save two plans or more on the Plan screen, and they’ll be compared here."</p>
         } else {
           <p>
-            "The best in each column is marked. A year is short if its cash is less than your living costs."
+            "The best in each column is marked, of the plans that don’t overgraze. A year is short if its cash is less than your living costs."
           </p>
         }
       </header>

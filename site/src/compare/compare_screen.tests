@@ -96,6 +96,7 @@ test "every plan is tried against a severe winter in every year" {
   ]
   expect tab.texts(css("#any-year mark"))[..2] == ["₮147.0m", "₮123.2m"]
   expect tab.count(css("#any-year mark")) == 11
+  expect tab.count(css("#any-year :is(.flag, .legend)")) == 0
 }
 
 test "the herd's line counts all four species, or the one that's picked" {

@@ -1,5 +1,6 @@
 // The plans' totals side by side, with the best of each marked.
 import fields
+import icons { Icon }
 import extra/data_table { Query, column }
 import ../rules/marks { Score }
 import ../share_bar { ShareBar }
@@ -70,7 +71,7 @@ pub view Standings() {
     view cell(row, field) {
       rival = rivals.rivals.get(row.id) else return
       match field {
-        "name" => <RivalName rival={rival}/>
+        "name" => <NameAndOvergrazing rival={rival}/>
         "shares" => <Recipe rival={rival}/>
         "cash" => <Total text={millions(row.cash)} is_best={is_best(row, it => it.cash)}/>
         "leanest" => <Total text={millions(row.leanest)} is_best={is_best(row, it => it.leanest)}/>
@@ -84,6 +85,17 @@ pub view Standings() {
       }
     }
   </data_table.Table>
+}
+
+view NameAndOvergrazing(rival: Rival) {
+  live years = rival.outlook.overgrazing_years()
+
+  <RivalName rival={rival}/>
+  if not @years.is_empty() {
+    <small class="overgrazes">
+      <Icon name={icons.triangle_alert}/>"Overgrazes in {words.years(@years)}"
+    </small>
+  }
 }
 
 view Recipe(rival: Rival) {

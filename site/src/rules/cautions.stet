@@ -3,7 +3,7 @@ import ./animals { Species }
 import ./farms { Stock }
 import ./seasons { FlockYear }
 import ./flocks { grown }
-import ./forecasts { Year, counted_herd, grazing }
+import ./forecasts { Year, grazing, grazing_today }
 import ./outlooks { Outlook }
 import ./plans { YearNumber, year_count }
 
@@ -21,7 +21,7 @@ pub type Caution =
 pub fn cautions(outlook: Outlook) -> List<Caution> {
   farm = outlook.farm
   var found = List<Caution>()
-  if grazing(farm, counted_herd(farm)) > farm.land.capacity() { found.push(:overgrazed_today) }
+  if grazing_today(farm) > farm.land.capacity() { found.push(:overgrazed_today) }
   if years_when(outlook, year => grazing(farm, year.closing()) > farm.land.capacity())
       is some(years) {
     found.push(:overgrazed(years))

@@ -4,6 +4,7 @@ import json { Json }
 import ./animals { BySpecies, Species }
 import ./births { Breeding }
 import ./flocks { Count, Flock, age_count }
+import ./herd_promises
 import ./offtake { Protected, Weights }
 import ./plans { Tonnes }
 import ./rates { Percent }
@@ -92,6 +93,12 @@ pub fn Stock.grazing_weights(self) -> Weights {
 
 // What a flock of this species grazes, in tenths of a sheep unit.
 pub fn Stock.grazing(self, flock: Flock) -> Int { @grazing_weights().of(flock, @breeding.age) }
+
+pub fn Stock.grazing_today(self) -> Int {
+  claim result == herd_promises.grazing_today(self)
+
+  @grazing(@census.flock())
+}
 
 // What the pasture can feed, in tenths of a sheep unit.
 pub fn Land.capacity(self) -> Int { @pasture * 10 }

@@ -37,12 +37,17 @@ pub fn grazing(farm: Farm, herd: Herd) -> Int {
   Species.all.sum(species => farm.stocks.at(species).grazing(herd.at(species)))
 }
 
+pub fn grazing_today(farm: Farm) -> Int {
+  claim result == herd_promises.grass_today(farm)
+
+  farm.stocks.sum(stock => stock.grazing_today())
+}
+
 // A species' allowance moves in even steps, from what it grazes today to its share of the pasture.
 pub fn allowance(farm: Farm, plan: Plan, species: Species, year: YearNumber) -> Int {
   claim herd_promises.moves_in_even_steps(result, farm, plan, species, year)
 
-  stock = farm.stocks.at(species)
-  today = stock.grazing(stock.census.flock())
+  today = farm.stocks.at(species).grazing_today()
   goal = farm.land.capacity() * plan.shares.at(species) / 100
   years_left = max(0, plan.years_to_get_there - year)
   goal + (today - goal) * years_left / plan.years_to_get_there

@@ -89,24 +89,31 @@ pub spec fn moves_in_even_steps(
   (allowance * steps - today * (steps - number) - share * number).abs() < steps
 }
 
-spec fn grazing_today(stock: Stock) -> Int {
+pub spec fn grazing_today(stock: Stock) -> Int {
   (census, age) = (stock.census, stock.breeding.age)
   (census.females[age..].sum() + census.males[age..].sum()) * stock.feeding.grazing_grown.units
     + (census.females[..age].sum() + census.males[..age].sum()) * stock.feeding.grazing_young.units
 }
 
+pub spec fn grass_today(farm: Farm) -> Int {
+  grazing_today(farm.stocks.goats)
+    + grazing_today(farm.stocks.sheep)
+    + grazing_today(farm.stocks.cattle)
+    + grazing_today(farm.stocks.horses)
+}
+
+pub spec fn grass_after(year: Year, farm: Farm) -> Int {
+  grazing(year.flocks.goats.closing, farm.stocks.goats)
+    + grazing(year.flocks.sheep.closing, farm.stocks.sheep)
+    + grazing(year.flocks.cattle.closing, farm.stocks.cattle)
+    + grazing(year.flocks.horses.closing, farm.stocks.horses)
+}
+
 // The herd that's left after the autumn's sales needs more grazing than the pasture has. One that's
-// already too large today is excused before the plan's chosen year, if it grazes no more than today.
+// already too large today is excused before the plan's chosen year, if it grazes no more than
+// today.
 pub spec fn overgrazes(year: Year, farm: Farm, plan: Plan) -> Bool {
-  (flocks, stocks, pasture) = (year.flocks, farm.stocks, farm.land.pasture * 10)
-  left = grazing(flocks.goats.closing, stocks.goats)
-    + grazing(flocks.sheep.closing, stocks.sheep)
-    + grazing(flocks.cattle.closing, stocks.cattle)
-    + grazing(flocks.horses.closing, stocks.horses)
-  today = grazing_today(stocks.goats)
-    + grazing_today(stocks.sheep)
-    + grazing_today(stocks.cattle)
-    + grazing_today(stocks.horses)
+  (left, today, pasture) = (grass_after(year, farm), grass_today(farm), farm.land.pasture * 10)
   is_excused = today > pasture and year.number < plan.years_to_get_there and left <= today
   left > pasture and not is_excused
 }

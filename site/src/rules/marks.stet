@@ -17,5 +17,8 @@ pub fn is_best(score: Score, all: [Score]) -> Bool {
         and (any other in all { not other.overgrazes and other.value < score.value }))
   }
 
-  all.all(other => other.value <= score.value) and all.any(other => other.value < score.value)
+  values = all.filter(other => not other.overgrazes).map(other => other.value)
+  not score.overgrazes
+    and values.all(value => value <= score.value)
+    and values.any(value => value < score.value)
 }

@@ -1,6 +1,6 @@
 // A plan's ten years, with the totals that plans are judged by.
 import ./farms { Farm }
-import ./forecasts { Herd, Year, counted_herd, forecast, grazing }
+import ./forecasts { Herd, Year, counted_herd, forecast, grazing, grazing_today }
 import ./herd_promises
 import ./money { Cash, cash_for, herd_worth }
 import ./money_promises
@@ -59,21 +59,21 @@ pub fn Outlook.short_years(self) -> List<YearNumber> {
   @years.map(year => year.number).filter(number => @cash_in(number).net() < @farm.living_costs)
 }
 
-// The years whose autumn sales leave more animals than the pasture can feed. A herd that's too
-// large today has until the plan's chosen year to come down, so long as it grazes no more than it
-// does now.
+// The years whose autumn sales leave more animals than the pasture can feed.
 pub fn Outlook.overgrazing_years(self) -> List<YearNumber> {
   claim result
     == @years.filter(year => herd_promises.overgrazes(year, @farm, @plan)).map(year => year.number)
 
-  pasture = @farm.land.capacity()
-  on_the_way = max(pasture, grazing(@farm, counted_herd(@farm)))
-  @years
-    .filter(year => {
-      limit = if year.number < @plan.years_to_get_there { on_the_way } else { pasture }
-      grazing(@farm, year.closing()) > limit
-    })
-    .map(year => year.number)
+  @years.filter(year => overgrazes_in(year, @farm, @plan)).map(year => year.number)
+}
+
+// A herd that's too large today has until the plan's chosen year to come down, if it doesn't grow.
+fn overgrazes_in(year: Year, farm: Farm, plan: Plan) -> Bool {
+  claim result == herd_promises.overgrazes(year, farm, plan)
+
+  (left, today) = (grazing(farm, year.closing()), grazing_today(farm))
+  prove left == herd_promises.grass_after(year, farm)
+  left > farm.land.capacity() and (year.number >= plan.years_to_get_there or left > today)
 }
 
 pub fn Outlook.overgrazes(self) -> Bool {
