@@ -1,6 +1,7 @@
 import test_tabs { css, open_tab }
 import ../helpers { example_outlook, goat_notebook, ledger_of, numbers_in, open_with, table_rows }
 import ../rules/animals { Species }
+import ../rules/notebooks { example_notebook }
 
 with test_tabs
 
@@ -62,5 +63,16 @@ test "every year's count, and each animal that it says to sell, is the forecast'
         "Of breeding age: {females} ({stock.protected.females} protected) and {males} ({stock.protected.males}).",
       ]
     }
+  }
+}
+
+test "hay saves the goats, and not the horses that are given none" {
+  var notebook = example_notebook()
+  notebook.farm.stocks.horses.feeding.hay_kilograms = 0
+  tab = open_with(notebook)
+  tab.click("Severe winter in year 1")
+  for (tonnes, goats) in [(0, 238), (8, 201), (20, 144)] {
+    tab.type("Hay to buy each year", "{tonnes}")
+    expect (ledger_of(tab, :horses)[2], ledger_of(tab, :goats)[2]) == (5, goats)
   }
 }
