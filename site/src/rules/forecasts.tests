@@ -82,6 +82,22 @@ test "a dzud changes nothing in the years before it" {
     > calm[dzud_year - 1].flocks.goats.died.heads()
 }
 
+test "buying hay changes nothing, in any year, for a species that's given none" (
+  drawn: Farm,
+  plan: Plan,
+  dzud_year: YearNumber?,
+  species: Species,
+) {
+  // In the example family the other species are sure to want the hay.
+  for start in [drawn, example_farm] {
+    var farm = copy start
+    farm.stocks.at(species).feeding.hay_kilograms = 0
+    without = forecast(farm, Plan { ..plan, hay_bought: 0 }, dzud_year)
+    expect forecast(farm, plan, dzud_year).map(year => year.flocks.at(species))
+      == without.map(year => year.flocks.at(species))
+  }
+}
+
 test "any figures that can be entered give ten years" (
   farm: Farm,
   plan: Plan,

@@ -85,6 +85,15 @@ pub proof fn more_hay_never_does_harm(less: Year, more: Year, farm: Farm, one: P
     <= percent_met(more.hay.stored, more.hay.needed)
 }
 
+// Whatever is in the stack, a species that's given no hay dies as it would if there were none.
+pub proof fn hay_saves_none_that_get_none(year: Year, farm: Farm, plan: Plan, species: Species) {
+  require are_kept(year, farm, plan) and farm.stocks.at(species).feeding.hay_kilograms == 0
+
+  spec flock = year.flocks.at(species)
+  spec losses = farm.stocks.at(species).losses
+  claim promises.dies_at_the_entered_rate(flock.opening, flock.died, losses, year.winter, 0)
+}
+
 // No cost is ever a source of income, and no more hay is paid for than the plan asked for.
 pub proof fn costs_are_never_earnings(cash: Cash, year: Year, farm: Farm, plan: Plan) {
   require are_kept(year, farm, plan) and money_promises.are_kept(cash, year, farm)
