@@ -19,7 +19,6 @@ The brief doesn't settle these. Each says what the page does today.
 
 2. **Should too little grass matter when there's no hay?** Losses never pass the figure for no hay. So a family with no hay loses no more on a pasture that's six times too small.
 3. **May a dzud be milder than an ordinary winter?** Its figures are taken as they're entered, with no warning, so it can kill fewer animals and show a negative cost. They could be raised to the ordinary winter's, or warned of.
-4. **Should a species that's given no hay gain from it?** The whole herd is equally well fed, so buying hay saves horses whose figure for hay is 0.
 5. **Should sales always leave a sire?** With no protected males, they can take every one. The example's goats then have kids only every other year, and Plan warns of it.
 6. **Should the example's plans and household use outlast its animals?** "As we are" keeps the made-up family's shares. A family that clears the animals and enters only goats is charged ₮4.9m a year for the other species' meat, with a warning, until it sets their household use to 0.
 7. **Is saved work safe enough?** Save changes has no Undo. A figure that's still being typed is lost on a reload. If what's saved can't be read, the next change replaces it with the example, and the page has no way to fetch the copy that's kept.
@@ -30,7 +29,7 @@ The brief doesn't settle these. Each says what the page does today.
 - **Breeding age** is the age at the autumn mating, so a female of that age gives birth the next spring. Births also need a male of that age, unless the family borrows one.
 - **Protected stock** is a number of grown females and of grown males. Where there are too few, young ones are held back to make up the number. It wins over the plan's shares and over household use, and the page warns when it does. Meat that the herd can't spare is charged as a cost.
 - **Sales** take grown males, then grown females, the oldest first. Then they take young males and young females, the youngest first. Nothing is ever bought, so a species grows only by births.
-- **Winter losses** lie between the family's figures for full hay and for none. A herd that's too large for its pasture counts as that much less well fed.
+- **Winter losses** lie between the family's figures for full hay and for none. A herd that's too large for its pasture counts as that much less well fed. A species whose hay figure is 0 loses animals at its figures for no hay, whatever is in the stack.
 - **Rounding** carries the leftover part of an animal forward, so that a small herd still has its births and losses.
 - **A slider** takes rested pasture first, and then takes from the other species. Sliding it back gives them what they had, until another share is moved, a plan is saved or opened, or the screen is left.
 - **A saved plan** is its shares, pace and hay. All plans use the same animals, figures and severe winter. Compare shows them all, though its lines have only six colors.
@@ -58,7 +57,7 @@ These hold in each of the ten years, for any figures, any plan and any year of t
 
 - The first year starts with the animals that were entered, and each other year with those that the last one left.
 - The hay that's needed is each species' own figure for every animal that goes into the winter, times the dzud's multiple in a dzud. The stack is what's cut, what's bought up to the amount for sale, and the part of last winter's leftover that keeps.
-- How well the herd is fed is the share of its hay that there is, times the share of its grass, for that year's herd.
+- How well the herd is fed is the share of its hay that there is, times the share of its grass, for that year's herd. A species that's given no hay counts as unfed.
 - A species' allowance moves in even steps from what it grazes today. From the plan's chosen year on, it's the species' share of the pasture.
 - Rounding never builds up. Counted from the start to any year, a species' deaths and its births are each the nearest whole number to what the rates come to, and half of the young are female, to within one.
 
@@ -72,6 +71,7 @@ These hold in each of the ten years, for any figures, any plan and any year of t
 - Once a plan has got there, the herd fits the pasture, unless a species is down to its protected number.
 - Past an animal's first winter, a dzud's losses stay between the family's two figures for it, to within one animal at each age and sex.
 - The same herd, in the same kind of winter, is never likelier to die for having more hay. That's about one winter, and doesn't say that hay pays.
+- A species that's given no hay dies at its rate for no hay, to within one animal at each age and sex, whatever is in the stack. That its ten years are exactly the same, however much is bought, is only tested.
 - No cost is ever negative, and no more hay is paid for than the plan asked for.
 
 **The comparison** ([marks.stet](site/src/rules/marks.stet), [outlooks.stet](site/src/rules/outlooks.stet))

@@ -59,7 +59,10 @@ fn said_to_be_thin(found: [Caution]) -> List<Int> {
   winters.filter(year => year <= year_count)
 }
 
-test "a winter is warned of just if want of grass makes it worse" (drawn: Farm, plan: Plan) {
+test "a winter is warned of just if the herd goes into it short of grass" (
+  drawn: Farm,
+  plan: Plan,
+) {
   // No animal needs hay here, so only the grass can leave the herd less than fully fed.
   var farm = drawn
   for species in Species.all { farm.stocks.at(species).feeding.hay_kilograms = 0 }

@@ -11,7 +11,7 @@ import ./winters { Haystack, Kilograms, Winter, cover }
 pub type Herd = BySpecies<Flock>
 
 // `fed` is how well the herd comes through the winter, counting both its hay and last summer's
-// grass.
+// grass. It doesn't apply to a species that's given no hay.
 pub data Year {
   key number: YearNumber,
   winter: Winter,

@@ -9,7 +9,7 @@ import ./herd_promises { are_kept, percent_met }
 import ./money { Cash }
 import ./money_promises
 import ./plans { Plan }
-import ./promises { grazing, heads, loss_rate }
+import ./promises { grazing, heads, loss_rate, own_feed }
 import ./seasons { FlockYear }
 
 // Once a plan has got there the herd fits the pasture, unless a species is down to protected stock.
@@ -56,8 +56,9 @@ pub proof fn a_dzud_stays_within_the_figures(
   claim is_between(flock.died.females[age], flock.opening.females[age], losses.dzud_fed, worst)
   claim is_between(flock.died.males[age], flock.opening.males[age], losses.dzud_fed, worst)
 
-  prove promises.dies_at_the_entered_rate(flock.opening, flock.died, losses, :dzud, year.fed)
-  prove losses.dzud_fed * 100 <= loss_rate(losses, :dzud, year.fed, age) <= worst * 100
+  spec fed = own_feed(farm.stocks.at(species), year.fed)
+  prove promises.dies_at_the_entered_rate(flock.opening, flock.died, losses, :dzud, fed)
+  prove losses.dzud_fed * 100 <= loss_rate(losses, :dzud, fed, age) <= worst * 100
 }
 
 // To within one animal.
@@ -75,9 +76,10 @@ pub proof fn more_hay_never_does_harm(less: Year, more: Year, farm: Farm, one: P
 
   claim less.fed <= more.fed
   claim every species: Species {
-    losses = farm.stocks.at(species).losses
+    stock = farm.stocks.at(species)
     every age in 0..age_count {
-      loss_rate(losses, more.winter, more.fed, age) <= loss_rate(losses, less.winter, less.fed, age)
+      loss_rate(stock.losses, more.winter, own_feed(stock, more.fed), age)
+        <= loss_rate(stock.losses, less.winter, own_feed(stock, less.fed), age)
     }
   }
 

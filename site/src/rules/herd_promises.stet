@@ -136,7 +136,7 @@ pub spec fn deaths_owed(years: [Year], farm: Farm, species: Species) -> Int {
       flock.died,
       farm.stocks.at(species).losses,
       year.winter,
-      year.fed,
+      promises.own_feed(farm.stocks.at(species), year.fed),
     )
   })
 }

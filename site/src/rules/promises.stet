@@ -9,7 +9,13 @@ import ./winters { Losses, Winter }
 pub spec fn are_kept(year: FlockYear, stock: Stock, winter: Winter, fed: Int) -> Bool {
   adds_up(year)
     and adds_up_at_each_age(year)
-    and dies_at_the_entered_rate(year.opening, year.died, stock.losses, winter, fed)
+    and dies_at_the_entered_rate(
+      year.opening,
+      year.died,
+      stock.losses,
+      winter,
+      own_feed(stock, fed),
+    )
     and breeds_only_from_grown_females(year, stock, winter)
     and spares_protected_stock(year.sold, year.closing, stock)
     and spares_protected_stock(year.eaten, year.closing, stock)
@@ -58,6 +64,11 @@ spec fn ages_by_a_year(
     closing[age] + eaten[age] + sold[age]
       == opening[age - 1] - died[age - 1] + (if age == oldest_age { already_oldest } else { 0 })
   }
+}
+
+// A species that's given hay is as well fed as the herd. One that's given none counts as unfed.
+pub spec fn own_feed(stock: Stock, herd_fed: Int) -> Int {
+  if stock.feeding.hay_kilograms > 0 { herd_fed } else { 0 }
 }
 
 // The chance of dying, in ten-thousandths. It runs in a straight line from the figure for full hay

@@ -32,15 +32,21 @@ pub spec fn Remainders.carry_on_from(
   fed: Int,
 ) -> Bool {
   @deaths.carry
-      == before.deaths.carry
-        + promises.deaths_owed(year.opening, year.died, stock.losses, winter, fed)
+      == before.deaths.carry + promises.deaths_owed(
+        year.opening,
+        year.died,
+        stock.losses,
+        winter,
+        promises.own_feed(stock, fed),
+      )
     and @births.rounding.carry
       == before.births.rounding.carry + promises.births_owed(year, stock, winter) * 100
     and @births.daughters_ahead()
       == before.births.daughters_ahead() + promises.daughters_ahead(year)
 }
 
-// `allowance` is the grazing that the flock has to fit by the end of the year.
+// `fed` is how well the whole herd is fed, and `allowance` is the grazing that this flock has to
+// fit by the end of the year.
 pub fn live_a_year(
   opening: Flock,
   stock: Stock,
@@ -54,7 +60,8 @@ pub fn live_a_year(
   claim remainders.carry_on_from(old remainders, result, stock, winter, fed)
 
   breeding = stock.breeding
-  died = deaths(opening, stock.losses, winter, fed, edit remainders.deaths)
+  own_feed: Percent = if stock.feeding.hay_kilograms == 0 { 0 } else { fed }
+  died = deaths(opening, stock.losses, winter, own_feed, edit remainders.deaths)
   survivors = opening.without(died)
 
   mothers = if breeding.has_sire(opening) { grown(survivors.females, breeding.age) } else { 0 }
