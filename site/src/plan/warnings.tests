@@ -1,5 +1,5 @@
-import test_tabs { css }
-import ../helpers { goat_notebook, ledger_of, open_with }
+import test_tabs { BrowserTab, css, open_tab, role }
+import ../helpers { goat_notebook, ledger_of, open_with, saved_notebook }
 import ../rules/farms { Farm }
 import ../rules/fixtures { goat_farm, still_farm }
 import ../rules/notebooks { Notebook }
@@ -58,4 +58,34 @@ test "a herd that's too large today, though the first autumn's sales make it fit
   expect ledger_of(tab, :goats)[2] == 19
   expect tab.texts(css("#warnings li"))
     == ["Today’s herd is too large for the pasture, so it goes into the first winter thin."]
+}
+
+fn enter(tab: BrowserTab, topic: Str, label: Str, text: Str) {
+  tab.click(role(:tab, "Your herd"))
+  tab.click(role(:tab, topic))
+  tab.type(label, text)
+  tab.press("enter")
+}
+
+fn warnings_on(tab: BrowserTab, screen: Str) -> List<Text> {
+  tab.click(role(:tab, screen))
+  tab.texts(css("#warnings li"))
+}
+
+test "a severe winter that's milder than an ordinary one is taken as entered, with a warning" {
+  (tab, screen) = (open_tab("/"), each("Plan", "Compare"))
+  enter(tab, "Sheep", "Severe winter, full hay", "2")
+  expect saved_notebook(tab).farm.stocks.sheep.losses.dzud_fed == 2
+  expect warnings_on(tab, screen) == [
+    "Your figures for sheep make a severe winter milder than an ordinary one, with fewer lost or more young raised. They’re used as you entered them.",
+  ]
+
+  enter(tab, "Sheep", "Severe winter, full hay", "3")
+  expect warnings_on(tab, screen) == []
+
+  enter(tab, "Goats", "The same, after a severe winter", "66")
+  tab.click(role(:tab, screen))
+  tab.click("No severe winter")
+  expect warnings_on(tab, screen).map(text => Text(text.cut_text(" make").0))
+    == ["Your figures for goats"]
 }
