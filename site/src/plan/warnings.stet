@@ -28,5 +28,6 @@ fn explain(caution: Caution) -> Text {
       "You have no {species.many}, so their share goes ungrazed. Plans don’t buy animals."
     :never_fills_share(species) =>
       "{species.title} don’t breed fast enough to fill their share in these ten years."
+    :mild_dzud(species) => "Your figures for {species.many} make a severe winter milder than an ordinary one, with fewer lost or more young raised. They’re used as you entered them."
   }
 }

@@ -17,6 +17,7 @@ pub type Caution =
   | short_of_meat(Species, List<YearNumber>)
   | none_to_graze(Species)
   | never_fills_share(Species)
+  | mild_dzud(Species)
 
 pub fn cautions(outlook: Outlook) -> List<Caution> {
   farm = outlook.farm

@@ -126,3 +126,31 @@ test "a sire is missed only once there's a grown female, and not if one is borro
   stock.breeding.borrows_sire = true
   expect alone(species, stock, pasture(100)) == []
 }
+
+test "a kept species that gains from a severe winter is always warned of" (farm: Farm, plan: Plan) {
+  found = cautions(outlook_for(farm, plan, none))
+  for species in Species.all {
+    stock = farm.stocks.at(species)
+    if stock.census.flock().heads() == 0 or found.has(:mild_dzud(species)) { continue }
+    expect stock.breeding.rate_after(:dzud) <= stock.breeding.rate_after(:ordinary)
+    for fed in 0..=100 {
+      expect stock.losses.rate(:dzud, fed) >= stock.losses.rate(:ordinary, fed)
+    }
+  }
+}
+
+test "any one milder figure is warned of, unless the species has no animals" {
+  // Each of the severe winter's figures is one milder than the ordinary one, the same or one worse.
+  (fed, unfed, young) = (each(-1..=1), each(-1..=1), each(-1..=1))
+  (species, heads) = (each(Species.all), each(0, 1))
+  var farm = example_farm
+  edit stock = farm.stocks.at(species)
+  stock.census = Census { females: [0; 6], males: [heads, 0, 0, 0, 0, 0] }
+  stock.losses.dzud_fed = stock.losses.ordinary_fed + fed
+  stock.losses.dzud_unfed = stock.losses.ordinary_unfed + unfed
+  stock.breeding.rate_after_dzud = stock.breeding.rate - young
+
+  warned = cautions(outlook_for(farm, goat_plan, 5)).filter(caution => caution is :mild_dzud(_))
+  expect warned
+    == if heads > 0 and [fed, unfed, young].has(-1) { [:mild_dzud(species)] } else { [] }
+}
