@@ -18,7 +18,6 @@ With Node 22.15 or later:
 The brief doesn't settle these. Each says what the page does today.
 
 2. **Should too little grass matter when there's no hay?** Losses never pass the figure for no hay. So a family with no hay loses no more on a pasture that's six times too small.
-3. **May a dzud be milder than an ordinary winter?** Its figures are taken as they're entered, with no warning, so it can kill fewer animals and show a negative cost. They could be raised to the ordinary winter's, or warned of.
 5. **Should sales always leave a sire?** With no protected males, they can take every one. The example's goats then have kids only every other year, and Plan warns of it.
 6. **Should the example's plans and household use outlast its animals?** "As we are" keeps the made-up family's shares. A family that clears the animals and enters only goats is charged ₮4.9m a year for the other species' meat, with a warning, until it sets their household use to 0.
 7. **Is saved work safe enough?** Save changes has no Undo. A figure that's still being typed is lost on a reload. If what's saved can't be read, the next change replaces it with the example, and the page has no way to fetch the copy that's kept.
@@ -30,6 +29,7 @@ The brief doesn't settle these. Each says what the page does today.
 - **Protected stock** is a number of grown females and of grown males. Where there are too few, young ones are held back to make up the number. It wins over the plan's shares and over household use, and the page warns when it does. Meat that the herd can't spare is charged as a cost.
 - **Sales** take grown males, then grown females, the oldest first. Then they take young males and young females, the youngest first. Nothing is ever bought, so a species grows only by births.
 - **Winter losses** lie between the family's figures for full hay and for none. A herd that's too large for its pasture counts as that much less well fed. A species whose hay figure is 0 loses animals at its figures for no hay, whatever is in the stack.
+- **A dzud's figures** are taken as they're entered. Plan and Compare warn, naming the species, if either of its severe losses is below the matching ordinary one, or it raises more young after a dzud. Equal figures get no warning, and nor does a species with no animals.
 - **Rounding** carries the leftover part of an animal forward, so that a small herd still has its births and losses.
 - **A slider** takes rested pasture first, and then takes from the other species. Sliding it back gives them what they had, until another share is moved, a plan is saved or opened, or the screen is left.
 - **A saved plan** is its shares, pace and hay. All plans use the same animals, figures and severe winter. Compare shows them all, though its lines have only six colors.

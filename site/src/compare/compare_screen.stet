@@ -1,4 +1,6 @@
 // The screen where the saved plans go through the same ten years.
+import ../plan/warnings { Warnings }
+import ../rules/cautions { cautions_about_figures }
 import ../state
 import ../years { DzudPicker }
 import ./any_year { AnyYear }
@@ -18,6 +20,7 @@ pub view CompareScreen() {
           </p>
         }
       </header>
+      <Warnings cautions={cautions_about_figures(state.farm)}/>
       <DzudPicker on.pick={state.set_dzud_year(value)}/>
       <Standings/>
     </section>

@@ -1,4 +1,5 @@
 // The screen where a plan is made, with its controls beside what comes of it.
+import ../rules/cautions { cautions }
 import ../state
 import ../years { DzudPicker, YearPicker }
 import ./scene { Scene }
@@ -33,7 +34,7 @@ pub view PlanScreen() {
       </section>
       <section class="panel">
         <Totals/>
-        <Warnings/>
+        <Warnings cautions={cautions(state.outlook)}/>
       </section>
       <div class="pair"><CashChart/><HerdChart/></div>
       <div class="pair uneven"><SalesTable/><HayChart/></div>

@@ -1,11 +1,10 @@
-// Says where the plan on the sliders doesn't work out, and why.
+// Says where a plan doesn't work out or a figure looks wrong, and why.
 import icons { Icon }
-import ../rules/cautions { Caution, cautions }
-import ../state
+import ../rules/cautions { Caution }
 import ../words
 
-pub view Warnings() {
-  live sentences = cautions(state.outlook).map(explain)
+pub view Warnings(cautions: List<Caution>) {
+  live sentences = cautions.map(explain)
 
   if not @sentences.is_empty() {
     <ul id="warnings" aria-label="Warnings">

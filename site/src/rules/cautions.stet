@@ -1,6 +1,6 @@
 // The ways in which a plan can fail to do what the family set out to do.
 import ./animals { Species }
-import ./farms { Stock }
+import ./farms { Farm, Stock }
 import ./seasons { FlockYear }
 import ./flocks { grown }
 import ./forecasts { Year, grazing, grazing_today }
@@ -21,7 +21,7 @@ pub type Caution =
 
 pub fn cautions(outlook: Outlook) -> List<Caution> {
   farm = outlook.farm
-  var found = List<Caution>()
+  var found = cautions_about_figures(farm)
   if grazing_today(farm) > farm.land.capacity() { found.push(:overgrazed_today) }
   if years_when(outlook, year => grazing(farm, year.closing()) > farm.land.capacity())
       is some(years) {
@@ -36,6 +36,21 @@ pub fn cautions(outlook: Outlook) -> List<Caution> {
 
   for species in Species.all { found.append(cautions_for(species, outlook)) }
   found
+}
+
+// These are the same under every plan.
+pub fn cautions_about_figures(farm: Farm) -> List<Caution> {
+  Species.all
+    .filter(species => has_mild_dzud(farm.stocks.at(species)))
+    .map(species => Caution.mild_dzud(species))
+}
+
+fn has_mild_dzud(stock: Stock) -> Bool {
+  (losses, breeding) = (stock.losses, stock.breeding)
+  stock.census.flock().heads() > 0
+    and (losses.dzud_fed < losses.ordinary_fed
+      or losses.dzud_unfed < losses.ordinary_unfed
+      or breeding.rate_after_dzud > breeding.rate)
 }
 
 fn cautions_for(species: Species, outlook: Outlook) -> List<Caution> {
