@@ -44,7 +44,7 @@ test "a backup has the plans and the severe winter too, and Cancel opens none of
   expect saved_notebook(home) == notebook
 }
 
-test "clearing takes the animals of every species, and nothing else" {
+test "clearing takes the example's animals, household use and plans, and nothing else" {
   tab = open_tab("/")
   tab.click("Your herd")
   tab.click("Clear the animals")
@@ -53,9 +53,49 @@ test "clearing takes the animals of every species, and nothing else" {
   var expected = example_notebook()
   for species in Species.all {
     expected.farm.stocks.at(species).census = Census { females: [0; 6], males: [0; 6] }
+    expected.farm.stocks.at(species).household_use = 0
   }
 
-  expect saved_notebook(tab) == expected
+  expect saved_notebook(tab) == Notebook { ..expected, plans: [], opened: none }
+}
+
+test "clearing keeps the family's own plans, and charges it for no meat" {
+  tab = open_tab("/")
+  tab.click("Open More cashmere")
+  tab.type("Hay to buy each year", "5")
+  tab.click("Save changes")
+  tab.type("Hay to buy each year", "6")
+  tab.click("Save as new…")
+  tab.type("Name", "Mine")
+  tab.click("Save")
+
+  before = saved_notebook(tab)
+  tab.click("Your herd")
+  tab.click("Clear the animals")
+  expect tab.is_visible(
+    "Every count and all household use go to 0, ready for your own, and the example’s plans are removed unless you’ve changed them. Your other plans, the other figures and the sliders stay."
+  )
+  tab.click("Cancel")
+  expect saved_notebook(tab) == before
+
+  tab.click("Clear the animals")
+  tab.click("Clear")
+  for species in Species.all.reversed() {
+    tab.click(role(:tab, species.title))
+    expect tab.value("Household use each year") == "0"
+  }
+
+  tab.type("Females aged 2", "200")
+  tab.type("Males aged 2", "10")
+  tab.click(role(:tab, "Plan"))
+  expect tab.texts(css("#shelf .plans button")) == ["More cashmere", "Mine"]
+  expect tab.value("Hay to buy each year") == "6"
+  expect tab.has_text(css("#warnings"), "You have no sheep")
+  expect not tab.has_text(css("#warnings"), "household")
+
+  // The costs are 210 goats' upkeep at 9,000, and 6 tonnes at 380,000.
+  tab.click("Year 1")
+  expect tab.texts(css("#cash li")).has("Costs −₮4.2m")
 }
 
 test "a file that isn't a backup, or has a part of an animal, changes nothing" {
