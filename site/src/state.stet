@@ -97,4 +97,4 @@ pub live whole_notebook = @notebook.value
 pub live is_unreadable = @notebook.is_unreadable
 
 pub fn replace_notebook(next: Notebook) { @notebook.set(next) }
-pub fn clear_animals() { @notebook.change(it => it.farm.clear_animals()) }
+pub fn clear_animals() { @notebook.change(it => it.clear_animals()) }

@@ -106,6 +106,15 @@ pub fn Land.capacity(self) -> Int { @pasture * 10 }
 // The nearest percent of the pasture that this much grazing takes. It can be over 100.
 pub fn Land.share_of(self, grazing: Int) -> Int { (grazing * 100 + @capacity() / 2) / @capacity() }
 
+// No animal is counted or eaten, and every other figure is as it was.
+pub spec fn Farm.is_cleared_from(self, before: Farm) -> Bool {
+  @land == before.land and @living_costs == before.living_costs and every species: Species {
+    stock = @stocks.at(species)
+    stock == Stock { ..before.stocks.at(species), census: stock.census, household_use: 0 }
+      and every age in 0..age_count { stock.census.females[age] + stock.census.males[age] == 0 }
+  }
+}
+
 pub fn Farm.clear_animals(edit self) {
   for species in Species.all {
     @stocks.at(species).census = Census { females: [0; age_count], males: [0; age_count] }

@@ -24,17 +24,28 @@ fn has_distinct_names(plans: [SavedPlan]) -> Bool {
 
 pub type Refusal = blank_name | long_name | name_taken | plan_gone
 
+const example_plans: List<SavedPlan> = [
+  example_plan("As we are", Shares { goats: 46, sheep: 20, cattle: 15, horses: 19 }, 0),
+  example_plan("More cashmere", Shares { goats: 62, sheep: 12, cattle: 12, horses: 14 }, 0),
+  example_plan("Sheep and hay", Shares { goats: 40, sheep: 36, cattle: 12, horses: 12 }, 8),
+]
+
 pub fn example_notebook() -> Notebook {
-  plans: List<SavedPlan> = [
-    example_plan("As we are", Shares { goats: 46, sheep: 20, cattle: 15, horses: 19 }, 0),
-    example_plan("More cashmere", Shares { goats: 62, sheep: 12, cattle: 12, horses: 14 }, 0),
-    example_plan("Sheep and hay", Shares { goats: 40, sheep: 36, cattle: 12, horses: 12 }, 8),
-  ]
+  plans = example_plans
   Notebook { farm: example_farm, draft: plans[2].plan, dzud_year: 5, opened: plans[2].name, plans }
 }
 
 fn example_plan(name: Str, shares: Shares, hay_bought: Int) -> SavedPlan {
   SavedPlan { name, plan: Plan { shares, years_to_get_there: 3, hay_bought } }
+}
+
+// Makes room for the family's own herd. A plan that it has changed or renamed is its own.
+pub fn Notebook.clear_animals(edit self) {
+  claim @farm.is_cleared_from(old @farm)
+  claim @draft == old @draft and @dzud_year == old @dzud_year
+  claim @plans == (old @plans).filter(saved => not example_plans.has(saved))
+
+  @farm.clear_animals()
 }
 
 // Whether the sliders hold a plan that would be lost if another were opened.
