@@ -19,7 +19,6 @@ The brief doesn't settle these. Each says what the page does today.
 
 2. **Should too little grass matter when there's no hay?** Losses never pass the figure for no hay. So a family with no hay loses no more on a pasture that's six times too small.
 5. **Should sales always leave a sire?** With no protected males, they can take every one. The example's goats then have kids only every other year, and Plan warns of it.
-6. **Should the example's plans and household use outlast its animals?** "As we are" keeps the made-up family's shares. A family that clears the animals and enters only goats is charged ₮4.9m a year for the other species' meat, with a warning, until it sets their household use to 0.
 7. **Is saved work safe enough?** Save changes has no Undo. A figure that's still being typed is lost on a reload. If what's saved can't be read, the next change replaces it with the example, and the page has no way to fetch the copy that's kept.
 
 ## Where the brief is silent
@@ -36,6 +35,7 @@ The brief doesn't settle these. Each says what the page does today.
 - **A plan overgrazes** in a year if the herd that's left after that autumn's sales needs more grazing than the pasture has. That can happen where protected stock keeps a species above its share, since the others still fill theirs. A herd that's already too large today is excused before the plan's chosen year, so long as it grazes no more than today. Compare's totals name the years, and "Whichever year it strikes" flags each figure whose own ten years have one. Plan warns of every year that the herd is too large, excused or not.
 - **The best** is marked among the plans that don't overgraze. Those that tie for it are all marked, but nothing is if they all tie, or if there are fewer than two. A plan that overgrazes keeps its figures.
 - **Undo** is offered when a plan is deleted or an unsaved one is replaced, even by another Undo. A deleted plan whose name has since been taken comes back with a number, as in "Goats (2)".
+- **Clear the animals** sets every count and all household use to 0, and removes each saved plan that still has an example plan's name, shares, pace and hay. Other plans, other figures and the sliders stay.
 - **A figure** may have commas or spaces between its thousands, and a comma for its decimal point. One that's refused stays in its field, and Plan and Compare say that they still use the old one.
 - **A warning** that a species stays above its share comes only when it's above both that year's allowance and its final share.
 - **Limits.** A count is at most 9,999 for each age and sex, and a price at most ₮100 million, or ₮100,000 for a liter of milk. Rates are whole percentages.
@@ -84,6 +84,7 @@ These hold in each of the ten years, for any figures, any plan and any year of t
 - A slider gives its species the share that was asked for, and never takes the total past 100%. No other share ends above where it was when that slider began to move. Keeping track of where it began is only tested.
 - Opening, saving, renaming, deleting or putting back a plan leaves the family's figures and the other saved plans as they were. Which names are accepted, and that a plan gets the name that was typed, are only tested.
 - A deleted plan can always be put back. Opening a plan, or undoing that, hands back any unsaved plan that it replaces. That the page then offers Undo is only tested.
+- Clearing the animals takes just what the rule above says, and leaves the rest.
 - Opening a backup, going back to the example and clearing the animals happen only after a yes. That covers the two functions in state.stet that do those things, and rests on Stet's experimental model of a page.
 
 ### Where the proofs stop

@@ -117,6 +117,8 @@ pub spec fn Farm.is_cleared_from(self, before: Farm) -> Bool {
 
 pub fn Farm.clear_animals(edit self) {
   for species in Species.all {
-    @stocks.at(species).census = Census { females: [0; age_count], males: [0; age_count] }
+    edit stock = @stocks.at(species)
+    stock.census = Census { females: [0; age_count], males: [0; age_count] }
+    stock.household_use = 0
   }
 }

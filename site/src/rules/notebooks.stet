@@ -44,8 +44,11 @@ pub fn Notebook.clear_animals(edit self) {
   claim @farm.is_cleared_from(old @farm)
   claim @draft == old @draft and @dzud_year == old @dzud_year
   claim @plans == (old @plans).filter(saved => not example_plans.has(saved))
+  claim @opened == if @plans.any(saved => saved.name == old @opened) { old @opened } else { none }
 
   @farm.clear_animals()
+  @plans.retain(saved => not example_plans.has(saved))
+  if @opened_plan() is none { @opened = none }
 }
 
 // Whether the sliders hold a plan that would be lost if another were opened.

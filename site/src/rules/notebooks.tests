@@ -32,6 +32,20 @@ test "a plan that goes back to a name that's in use gets a number, within the lo
     == [saved.name, "я".repeat(36) + " (2)", "я".repeat(36) + " (3)", "as we are (2)"]
 }
 
+test "clearing keeps an example plan whose name, shares, pace or hay has changed" {
+  var notebook = example_notebook()
+  match each(0..4) {
+    0 => notebook.rename("Sheep and hay", "Sheep and Hay")
+    1 => notebook.plans[2].plan.shares = notebook.draft.shares.slide(:horses, 11)
+    2 => notebook.plans[2].plan.years_to_get_there = 4
+    else => notebook.plans[2].plan.hay_bought = 9
+  }
+
+  changed = notebook.plans[2]
+  notebook.clear_animals()
+  expect notebook.plans == [changed] and notebook.opened == changed.name
+}
+
 test "a notebook with two plans of one name isn't read" {
   text = json.encode(example_notebook())
   expect json.try_decode<Notebook>(text) == example_notebook()
