@@ -1,4 +1,4 @@
-import test_tabs { BrowserTab, css, open_tab, role }
+import test_tabs { BrowserTab, css, open_tab, role, wait }
 import ../helpers { goat_notebook, open_with, saved_notebook }
 import ../rules/notebooks { Notebook }
 import ../rules/plans { Plan }
@@ -16,6 +16,22 @@ fn save_as(tab: BrowserTab, name: Str) {
 fn pick_from_menu(tab: BrowserTab, item: Str) {
   tab.click("More for this plan")
   tab.click(item)
+}
+
+fn rename(tab: BrowserTab, name: Str) {
+  pick_from_menu(tab, "Rename…")
+  tab.type("Name", name)
+  tab.click("Save")
+}
+
+fn save_hay(tab: BrowserTab, tonnes: Int) {
+  tab.type("Hay to buy each year", "{tonnes}")
+  tab.click("Save changes")
+}
+
+// Each saved plan's name, and the hay that it buys.
+fn saved_hay(tab: BrowserTab) -> List<Text> {
+  saved_notebook(tab).plans.map(saved => "{saved.name}: {saved.plan.hay_bought}")
 }
 
 test "a new plan is kept, and the one that it came from is left alone" {
@@ -38,10 +54,25 @@ test "changes can be saved over the plan that's open" {
   expect tab.is_disabled("Save changes")
   tab.type("Years to get there", "7")
   tab.click("Save changes")
+  wait(1m)  // The save's own Undo has gone by then.
   tab.click("Open As we are")
   expect tab.value("Years to get there") == "3" and not tab.is_visible("Undo")
   tab.click("Open Sheep and hay")
   expect tab.value("Years to get there") == "7"
+}
+
+test "saving changes can be undone, even once the plan has been renamed" {
+  tab = open_tab("/")
+  save_hay(tab, 12)
+  tab.click("Undo")
+  expect saved_hay(tab) == ["As we are: 0", "More cashmere: 0", "Sheep and hay: 8"]
+  expect tab.value("Hay to buy each year") == "12" and shelf(tab)[2] == "Sheep and hay (changed)"
+
+  tab.click("Save changes")
+  rename(tab, "Winter")
+  tab.click("Undo")
+  expect saved_hay(tab) == ["As we are: 0", "More cashmere: 0", "Sheep and hay: 8", "Winter: 12"]
+  expect tab.value("Hay to buy each year") == "12" and not tab.has_text(css("#shelf"), "(changed)")
 }
 
 test "opening a plan over unsaved changes can be undone" {
@@ -70,9 +101,7 @@ test "undoing it doesn't offer to save over another plan that has since taken th
   tab.type("Share for goats", "20")
   for (name, new_name) in [("Sheep and hay", "Old"), ("As we are", "Sheep and hay")] {
     tab.click("Open {name}")
-    pick_from_menu(tab, "Rename…")
-    tab.type("Name", new_name)
-    tab.click("Save")
+    rename(tab, new_name)
   }
 
   tab.click("Undo")
