@@ -1,6 +1,6 @@
 import test_tabs { BrowserTab, css, open_tab, role, wait }
 import ../helpers { goat_notebook, open_with, saved_notebook }
-import ../rules/notebooks { Notebook }
+import ../rules/notebooks { Notebook, SavedPlan }
 import ../rules/plans { Plan }
 
 with test_tabs
@@ -151,16 +151,46 @@ test "Undo brings a plan back beside one that has since taken its name" {
   expect shelf(first) == ["As we are", "More cashmere", "Sheep and hay (2)", "Sheep and hay"]
 }
 
+// The last three leave a plan that looks just as the first save left it.
+type Touch = save_again | delete | save_twice_more | rename_and_reuse | delete_and_reuse
+
+test "an old version comes back as a plan of its own, if another tab has touched its plan" {
+  (first, second) = (open_tab("/"), open_tab("/"))
+  save_hay(first, 12)
+  way = each(Touch.all)
+  match way {
+    :save_again | :save_twice_more => save_hay(second, 15)
+    :delete | :delete_and_reuse => pick_from_menu(second, "Delete")
+    :rename_and_reuse => rename(second, "Winter")
+  }
+
+  if way == :save_twice_more { save_hay(second, 12) }
+  if way is :rename_and_reuse | :delete_and_reuse { save_as(second, "Sheep and hay") }
+
+  before = saved_notebook(first)
+  var expected = saved_hay(first)
+  expected.insert(2, if way == :delete { "Sheep and hay: 8" } else { "Sheep and hay (2): 8" })
+  first.click("Undo")
+  expect saved_hay(first) == expected and saved_notebook(first).draft == before.draft
+}
+
 // With just two names, one is often used again.
 type Name = north | south
-type Step = slide | open(Name) | save(Name) | delete | undo
+type Step = slide | open(Name) | save(Name) | save_over | rename(Name) | delete | undo
 type Steps = List<Step> where 4 <= it.size <= 12
 
-// What one Undo button has to bring back.
-type Offer = to_sliders(Plan) | to_shelf(Plan)
+// What one Undo button has to bring back. An old version goes to the shelf, as a deleted plan does,
+// once the plan that it was a version of has been touched.
+type Offer = to_sliders(Plan) | to_shelf(Plan) | in_place(SavedPlan)
 
 fn is_saved(plan: Plan, notebook: Notebook) -> Bool {
   notebook.plans.any(saved => saved.plan == plan)
+}
+
+fn touch(edit offers: List<Offer>, name: Str) {
+  for edit offer in offers {
+    if offer is :in_place(version) and version.name == name { offer = :to_shelf(version.plan) }
+  }
 }
 
 fn press_newest_undo(tab: BrowserTab) {
@@ -180,21 +210,39 @@ test "a plan that's replaced or deleted can always be brought back" (steps: Step
   for at, step in steps + [:undo, :undo] {
     before = saved_notebook(tab)
     names = before.plans.map(saved => saved.name)
+    opened = before.plans.first_where(saved => saved.name == before.opened)
     match step {
       :slide => tab.type("Share for goats", "{at}")
       :open(name) if names.has(name.name) => tab.click("Open {name.name}")
       :save(name) if not names.has(name.name) => save_as(tab, name.name)
-      :delete if before.plans.first_where(saved => saved.name == before.opened) is some(saved) => {
+      :save_over if opened is some(saved) and saved.plan != before.draft => {
+        tab.click("Save changes")
+        touch(edit offers, saved.name)
+        offers.push(:in_place(saved))
+      }
+      :rename(name) if opened is some(saved) and not names.has(name.name) => {
+        rename(tab, name.name)
+        touch(edit offers, saved.name)
+      }
+      :delete if opened is some(saved) => {
         pick_from_menu(tab, "Delete")
+        touch(edit offers, saved.name)
         offers.push(:to_shelf(saved.plan))
       }
       :undo if offers.pop() is some(offer) => {
         press_newest_undo(tab)
         now = saved_notebook(tab)
-        expect before.plans.all(saved => now.plans.has(saved))
         match offer {
-          :to_sliders(plan) => expect now.draft == plan
-          :to_shelf(plan) => expect now.plans.size == names.size + 1 and is_saved(plan, now)
+          :to_sliders(plan) => expect now.draft == plan and now.plans == before.plans
+          :to_shelf(plan) => {
+            expect now.draft == before.draft and before.plans.all(saved => now.plans.has(saved))
+            expect now.plans.size == names.size + 1 and is_saved(plan, now)
+          }
+          :in_place(version) => {
+            expect now.draft == before.draft
+            expect now.plans
+              == before.plans.map(saved => if saved.name == version.name { version } else { saved })
+          }
         }
       }
       else => continue
