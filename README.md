@@ -19,7 +19,7 @@ The brief doesn't settle these. Each says what the page does today.
 
 2. **Should too little grass matter when there's no hay?** Losses never pass the figure for no hay. So a family with no hay loses no more on a pasture that's six times too small.
 5. **Should sales always leave a sire?** With no protected males, they can take every one. The example's goats then have kids only every other year, and Plan warns of it.
-7. **Is saved work safe enough?** Save changes has no Undo. A figure that's still being typed is lost on a reload. If what's saved can't be read, the next change replaces it with the example, and the page has no way to fetch the copy that's kept.
+7. **Is saved work safe enough?** A figure that's still being typed is lost on a reload. If what's saved can't be read, the next change replaces it with the example, and the page has no way to fetch the copy that's kept.
 
 ## Where the brief is silent
 
@@ -30,11 +30,12 @@ The brief doesn't settle these. Each says what the page does today.
 - **Winter losses** lie between the family's figures for full hay and for none. A herd that's too large for its pasture counts as that much less well fed. A species whose hay figure is 0 loses animals at its figures for no hay, whatever is in the stack.
 - **A dzud's figures** are taken as they're entered. Plan and Compare warn, naming the species, if either of its severe losses is below the matching ordinary one, or it raises more young after a dzud. Equal figures get no warning, and nor does a species with no animals.
 - **Rounding** carries the leftover part of an animal forward, so that a small herd still has its births and losses.
-- **A slider** takes rested pasture first, and then takes from the other species. Sliding it back gives them what they had, until another share is moved, a plan is saved or opened, or the screen is left.
+- **A slider** takes rested pasture first, and then takes from the other species. Sliding it back gives them what they had, until another share is moved, a plan is saved or opened, the open plan is renamed, deleted or put back, or the screen is left.
 - **A saved plan** is its shares, pace and hay. All plans use the same animals, figures and severe winter. Compare shows them all, though its lines have only six colors.
 - **A plan overgrazes** in a year if the herd that's left after that autumn's sales needs more grazing than the pasture has. That can happen where protected stock keeps a species above its share, since the others still fill theirs. A herd that's already too large today is excused before the plan's chosen year, so long as it grazes no more than today. Compare's totals name the years, and "Whichever year it strikes" flags each figure whose own ten years have one. Plan warns of every year that the herd is too large, excused or not.
 - **The best** is marked among the plans that don't overgraze. Those that tie for it are all marked, but nothing is if they all tie, or if there are fewer than two. A plan that overgrazes keeps its figures.
 - **Undo** is offered when a plan is deleted or an unsaved one is replaced, even by another Undo. A deleted plan whose name has since been taken comes back with a number, as in "Goats (2)".
+- **Undoing Save changes** puts the old version back in place of the new one, and leaves the sliders alone. If that plan has since been renamed, deleted or saved over again, the old version returns as a plan of its own, named as a deleted one would be. That's so even if the later change has been undone.
 - **Clear the animals** sets every count and all household use to 0, and removes each saved plan that still has an example plan's name, shares, pace and hay. Other plans, other figures and the sliders stay.
 - **A figure** may have commas or spaces between its thousands, and a comma for its decimal point. One that's refused stays in its field, and Plan and Compare say that they still use the old one.
 - **A warning** that a species stays above its share comes only when it's above both that year's allowance and its final share.
@@ -84,6 +85,7 @@ These hold in each of the ten years, for any figures, any plan and any year of t
 - A slider gives its species the share that was asked for, and never takes the total past 100%. No other share ends above where it was when that slider began to move. Keeping track of where it began is only tested.
 - Opening, saving, renaming, deleting or putting back a plan leaves the family's figures and the other saved plans as they were. Which names are accepted, and that a plan gets the name that was typed, are only tested.
 - A deleted plan can always be put back. Opening a plan, or undoing that, hands back any unsaved plan that it replaces. That the page then offers Undo is only tested.
+- Undoing a save always brings the old version back, and leaves the sliders and the figures alone. The only saved plan that it can replace is one with the name and figures that the save wrote. Telling that plan from a later one just like it is only tested.
 - Clearing the animals takes just what the rule above says, and leaves the rest.
 - Opening a backup, going back to the example and clearing the animals happen only after a yes. That covers the two functions in state.stet that do those things, and rests on Stet's experimental model of a page.
 
@@ -109,4 +111,4 @@ The page uses Stet's look, data tables, tabs, dialogs, menus, toasts, tooltips, 
 
 - widgets/range_slider has two thumbs, and each share needs one.
 - extra/data_table's grid edits a cell only once it's opened. The count has just twelve cells, and plain fields match the other figures and suit a phone.
-- extra/undo steps back through a whole document. Here only deleting a plan and replacing an unsaved one need Undo, and a toast offers that without taking back figures that were entered since.
+- extra/undo steps back through a whole document. Here only deleting a plan, saving over one and replacing an unsaved one need Undo, and a toast offers that without taking back figures that were entered since.

@@ -4,7 +4,7 @@ import storage
 import widgets/toasts
 import ./rules/animals { Species }
 import ./rules/entries
-import ./rules/notebooks { Notebook, Refusal, example_notebook, longest_name }
+import ./rules/notebooks { Notebook, Refusal, SavedPlan, example_notebook, longest_name }
 import ./rules/outlooks { outlook_for }
 import ./rules/plans { Plan, YearNumber, year_count }
 
@@ -53,8 +53,31 @@ pub live has_unsaved_draft = @notebook.value.has_unsaved_draft()
 pub fn save_plan_as(name: Str) { @notebook.change(it => it.save_as(name)) }
 pub fn rename_plan(name: Str, new_name: Str) { @notebook.change(it => it.rename(name, new_name)) }
 
-pub fn save_plan_over(name: Str) {
-  @notebook.change(it => it.save_over(name)) catch refusal { report(refusal) }
+// What each save that can still be undone has written, by the save's number. It's forgotten once that
+// plan is renamed, deleted or saved over, since another with the same name and figures may follow.
+var untouched = Map<Int, SavedPlan>()
+var save_count = 0
+
+task forget_touched {
+  restart on @plans
+
+  now = @plans
+  @untouched.retain((_, saved) => now.has(saved))
+}
+
+pub action save_plan_over(name: Text) {
+  overlap if running
+
+  (position, older) = @notebook.change(it => it.save_over(name)) catch refusal {
+    return report(refusal)
+  }
+
+  @save_count += 1
+  number = @save_count
+  @untouched[number] = SavedPlan { name, plan: @draft }
+  is_undone = await toasts.show_with_button("Saved the changes to “{name}”.", "Undo")
+  newer = @untouched.swap_remove(number)?.plan
+  if is_undone { @notebook.change(it => it.undo_save(position, older, newer)) }
 }
 
 pub action open_plan(name: Text) {

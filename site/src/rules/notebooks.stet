@@ -113,7 +113,8 @@ pub fn Notebook.save_as(edit self, typed: Str) {
   @opened = name
 }
 
-pub fn Notebook.save_over(edit self, name: Str) {
+// Returns the old version and where it was, as `delete` does.
+pub fn Notebook.save_over(edit self, name: Str) -> (Size, SavedPlan) {
   claim succeeds == (old @plans).any(saved => saved.name == name)
   claim @keeps_figures_and_draft_of(old self) and @plans.size == (old @plans).size
   claim every at, saved in old @plans {
@@ -121,7 +122,34 @@ pub fn Notebook.save_over(edit self, name: Str) {
       and @plans[at].plan == if saved.name == name { @draft } else { saved.plan }
   }
 
-  @plans[@position_of(name)].plan = @draft
+  claim if succeeds { result.1.name == name and (old @plans).get(result.0) == result.1 }
+
+  position = @position_of(name)
+  (position, replace(edit @plans[position], SavedPlan { name, plan: @draft }))
+}
+
+// Puts an old version in place of `newer`, which was saved over it. If that's none or has gone, the
+// old version comes back as a deleted plan does.
+pub fn Notebook.undo_save(edit self, position: Size, older: SavedPlan, newer: Plan?) {
+  spec is_there = (old @plans).any(saved => saved.name == older.name and saved.plan == newer)
+  spec at = min(position, (old @plans).size)
+  claim succeeds
+  claim @keeps_figures_and_draft_of(old self)
+  claim if is_there {
+    @plans.size == (old @plans).size and every place, saved in old @plans {
+      @plans[place] == if saved.name == older.name { older } else { saved }
+    }
+  } else {
+    @plans.size == (old @plans).size + 1
+      and @plans[at].plan == older.plan
+      and @plans.without(at) == old @plans
+  }
+
+  if @plans.find_where(saved => saved.name == older.name and saved.plan == newer) is some(place) {
+    @plans[place].plan = older.plan
+  } else {
+    @put_back(position, older)
+  }
 }
 
 pub fn Notebook.rename(edit self, name: Str, typed: Str) {
