@@ -65,3 +65,20 @@ test "the caption blames the hay only for the hay" {
   expect open_with(notebook)
     .is_visible("The severe winter kills 53 of 140 animals. They have 100% of the hay they need.")
 }
+
+test "the focus stays on Play as it turns to Pause and back" {
+  tab = open_tab("/")
+  tab.focus("Year 10")
+  tab.press("tab")
+  tab.press("enter")
+  expect tab.is_focused("Pause")
+  wait(1300ms)
+  tab.press("enter")
+  wait(5s)
+  expect tab.is_focused("Play") and tab.texts(css("#scene strong")) == ["Year 2"]
+
+  // It turns back by itself after the last year.
+  tab.press("enter")
+  wait(20s)
+  expect tab.is_focused("Play") and tab.texts(css("#scene strong")) == ["Year 10"]
+}
