@@ -1,4 +1,4 @@
-import test_tabs { css, open_tab, role }
+import test_tabs { BrowserTab, css, open_tab, role }
 import ./helpers { goat_notebook, open_with, table_rows }
 import ./rules/farms { Farm }
 import ./rules/fixtures { goat_plan, largest_farm }
@@ -55,6 +55,48 @@ test "every screen can be drawn with no animals at all" {
     "The severe winter kills 0 of 0 animals. They have 100% of the hay they need."
   )
   for screen in Screen.all { tab.click(role(:tab, screen.title)) }
+}
+
+// The focus is lost if nothing has it, or if it has fallen back to the whole screen.
+fn has_kept_its_place(tab: BrowserTab) -> Bool {
+  tab.count(css(":focus:not(:disabled, [role=tabpanel])")) == 1
+}
+
+test "no button that's pressed by keyboard drops the focus" {
+  set_time_limit(120s)
+  tab = open_tab("/")
+
+  // An unsaved plan and a refused figure each bring a button of their own.
+  tab.type("Share for goats", "20")
+  tab.click("Your herd")
+  tab.type("Upkeep", "much")
+
+  // The last of a screen's buttons is pressed first, so that each is still there at its turn.
+  (screen, last) = each(
+    ("Your herd", "Back to the example"),
+    ("Plan", "Show the count for year 10"),
+    ("Compare", "Horses"),
+  )
+  tab.click(role(:tab, screen))
+  tab.focus(last)
+  while tab.count(css(".masthead :focus")) == 0 {
+    if tab.count(css("button:focus")) == 1 {
+      tab.press("enter")
+      if tab.count(role(:dialog)) + tab.count(role(:menu)) > 0 { tab.press("escape") }
+      expect has_kept_its_place(tab)
+    }
+
+    tab.press("shift+tab")
+  }
+}
+
+test "nor does a button that goes away once it's pressed" {
+  tab = open_tab("/")
+  button = each("enter your own herd", "Delete")
+  if button == "Delete" { tab.click("More for this plan") }
+  tab.focus(button)
+  tab.press("enter")
+  expect has_kept_its_place(tab)
 }
 
 test "clicking and typing at random breaks nothing" {
