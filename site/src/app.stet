@@ -28,12 +28,13 @@ table Screen | title: Str {
 
 var current = Screen.plan
 
+// An element with a tabindex takes the focus when a button inside it goes.
 view Page() {
   <div class="page">
     <header class="masthead">
       <hgroup>
         <h1>"Goats, Sheep and Winter Hay"</h1>
-        <p>
+        <p tabindex="-1">
           "One Mongolian pasture, ten years and a killing winter. "
           if state.farm == example_farm and @current != :farm {
             "This family is made up, so "
@@ -52,7 +53,7 @@ view Page() {
         view label(item) { {item.title} }
       </tabs.Tabs>
     </header>
-    <main>
+    <main tabindex="-1">
       if state.is_unreadable {
         <p class="alert warning" role="alert">
           "What was saved in this browser can’t be read, so this is the example family."

@@ -15,13 +15,17 @@ pub view YearPicker() {
         "{year}"
       </button>
     }
-    if state.play.running {
-      <button class="last" on.click={state.show_year(state.shown_year)}>
+    // Play and Pause are one button, so that it keeps the focus.
+    <button
+      class="last"
+      on.click={if state.play.running { state.show_year(state.shown_year) } else { state.play() }}
+    >
+      if state.play.running {
         <Icon name={icons.pause}/>"Pause"
-      </button>
-    } else {
-      <button class="last" on.click={state.play()}><Icon name={icons.play}/>"Play"</button>
-    }
+      } else {
+        <Icon name={icons.play}/>"Play"
+      }
+    </button>
   </div>
 }
 

@@ -27,9 +27,16 @@ pub view Shelf() {
         </button>
       }
     </div>
-    <div class="actions">
+    // This takes the focus from a button that's disabled or gone once it has been pressed.
+    <div id="plan-actions" class="actions" tabindex="-1">
       if state.opened is some(saved) {
-        <button disabled={not @is_changed} on.click={state.save_plan_over(saved.name)}>
+        <button
+          disabled={not @is_changed}
+          on.click={
+            Window.focus("plan-actions")
+            state.save_plan_over(saved.name)
+          }
+        >
           "Save changes"
         </button>
       }
