@@ -46,6 +46,19 @@ test "a mistake stays in its field with the reason, and isn't saved" {
   expect tab.count(role(:alert)) == 0
 }
 
+test "a zero after the one decimal is taken, but not a second decimal, nor any in a price" {
+  tab = open_figures()
+  enter(tab, "A grown animal grazes", each("0.90", "0,90"))
+  expect tab.texts(role(:alert)) == [] and tab.value("A grown animal grazes") == "0.9"
+
+  enter(tab, "A grown animal grazes", "0.95")
+  enter(tab, "Cashmere price", "150.000")
+  expect tab.texts(role(:alert)) == [
+    "Enter a number, with one decimal at most. It’s still 0.9.",
+    "Enter a whole number. It’s still 200,000.",
+  ]
+}
+
 test "a mistake about goats isn't shown among the sheep" {
   tab = open_figures()
   enter(tab, "Severe winter, no hay", "120")
