@@ -59,6 +59,23 @@ test "an entry with marks in it is taken only if that's how its number is writte
   }
 }
 
+test "zeros may follow the decimal of any figure that has one, and nothing else may" {
+  names = figure_texts(goat_farm).filter((_, text) => text.has('.')).keys()
+  expect names.size == 9
+
+  (name, number) = (each(names), each("1.0", "2.5", "10.0", "19.9"))
+  typed = number.replace(".", each(".", ",")) + each("0", "00", "0000")
+  expect figure_texts(entered(name, typed)).get(name) == number
+  for ending in ["5", ".0", ",000"] { expect entered(name, typed + ending) fails Refused { .. } }
+}
+
+test "no whole figure takes a decimal point, even with only zeros after it" {
+  for name, text in figure_texts(goat_farm) {
+    if text.has('.') { continue }
+    for typed in ["1.0", "1,00", "1.000"] { expect entered(name, typed) fails Refused { .. } }
+  }
+}
+
 test "any farm's figures can be entered again as they're shown" (farm: Farm, pick: u8) {
   texts = figure_texts(farm)
   names = texts.keys()
