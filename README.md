@@ -37,7 +37,7 @@ The brief doesn't settle these. Each says what the page does today.
 - **Undo** is offered when a plan is deleted or an unsaved one is replaced, even by another Undo. A deleted plan whose name has since been taken comes back with a number, as in "Goats (2)".
 - **Undoing Save changes** puts the old version back in place of the new one, and leaves the sliders alone. If that plan has since been renamed, deleted or saved over again, the old version returns as a plan of its own, named as a deleted one would be. That's so even if the later change has been undone.
 - **Clear the animals** sets every count and all household use to 0, and removes each saved plan that still has an example plan's name, shares, pace and hay. Other plans, other figures and the sliders stay.
-- **A figure** may have commas or spaces between its thousands, and a comma for its decimal point. One that's refused stays in its field, and Plan and Compare say that they still use the old one.
+- **A figure** may have commas or spaces between its thousands, and a comma for its decimal point. One that allows a decimal may have zeros after it, so there "0.90" is 0.9 and "2,500" is 2.5. A figure that's refused stays in its field, and Plan and Compare say that they still use the old one.
 - **The focus** stays on Play as it turns to Pause and back. If a button is disabled or gone once it's pressed, the part of the page around it takes the focus.
 - **A warning** that a species stays above its share comes only when it's above both that year's allowance and its final share.
 - **Limits.** A count is at most 9,999 for each age and sex, and a price at most ₮100 million, or ₮100,000 for a liter of milk. Rates are whole percentages.
