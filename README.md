@@ -13,21 +13,13 @@ With Node 22.15 or later:
     stet test           # a few tests need Chromium
     stet release        # writes the site to site/dist
 
-## Questions for the owner
-
-The brief doesn't settle these. Each says what the page does today.
-
-2. **Should too little grass matter when there's no hay?** Losses never pass the figure for no hay. So a family with no hay loses no more on a pasture that's six times too small.
-5. **Should sales always leave a sire?** With no protected males, they can take every one. The example's goats then have kids only every other year, and Plan warns of it.
-7. **Is saved work safe enough?** A figure that's still being typed is lost on a reload. If what's saved can't be read, the next change replaces it with the example, and the page has no way to fetch the copy that's kept.
-
 ## Where the brief is silent
 
 - **A year** runs from one autumn count to the next: deaths, births, household use and then sales. Ages are those at the count, and go up to "5 or more".
 - **Breeding age** is the age at the autumn mating, so a female of that age gives birth the next spring. Births also need a male of that age, unless the family borrows one.
 - **Protected stock** is a number of grown females and of grown males. Where there are too few, young ones are held back to make up the number. It wins over the plan's shares and over household use, and the page warns when it does. Meat that the herd can't spare is charged as a cost.
-- **Sales** take grown males, then grown females, the oldest first. Then they take young males and young females, the youngest first. Nothing is ever bought, so a species grows only by births.
-- **Winter losses** lie between the family's figures for full hay and for none. A herd that's too large for its pasture counts as that much less well fed. A species whose hay figure is 0 loses animals at its figures for no hay, whatever is in the stack.
+- **Sales** take grown males, then grown females, the oldest first. Then they take young males and young females, the youngest first. Nothing is ever bought, so a species grows only by births. They may take the last sire if no male is protected, and Plan then warns of it.
+- **Winter losses** lie between the family's figures for full hay and for none. A herd that's too large for its pasture counts as that much less well fed, but losses never pass the figure for no hay, however small the pasture. A first winter's further loss comes on top, and a figure for no hay that's below the one for full hay counts as equal to it. A species whose hay figure is 0 loses animals at its figures for no hay, whatever is in the stack.
 - **A dzud's figures** are taken as they're entered. Plan and Compare warn, naming the species, if either of its severe losses is below the matching ordinary one, or it raises more young after a dzud. Equal figures get no warning, and nor does a species with no animals.
 - **Rounding** carries the leftover part of an animal forward, so that a small herd still has its births and losses.
 - **A slider** takes rested pasture first, and then takes from the other species. Sliding it back gives them what they had, until another share is moved, a plan is saved or opened, the open plan is renamed, deleted or put back, or the screen is left.
@@ -38,6 +30,7 @@ The brief doesn't settle these. Each says what the page does today.
 - **Undoing Save changes** puts the old version back in place of the new one, and leaves the sliders alone. If that plan has since been renamed, deleted or saved over again, the old version returns as a plan of its own, named as a deleted one would be. That's so even if the later change has been undone.
 - **Clear the animals** sets every count and all household use to 0, and removes each saved plan that still has an example plan's name, shares, pace and hay. Other plans, other figures and the sliders stay.
 - **A figure** may have commas or spaces between its thousands, and a comma for its decimal point. One that allows a decimal may have zeros after it, so there "0.90" is 0.9 and "2,500" is 2.5. A figure that's refused stays in its field, and Plan and Compare say that they still use the old one.
+- **Saved work.** A figure that's still being typed may be lost on a reload. If what's saved can't be read, the page says so and shows the example, and the next change replaces it.
 - **The focus** stays on Play as it turns to Pause and back. If a button is disabled or gone once it's pressed, the part of the page around it takes the focus.
 - **A warning** that a species stays above its share comes only when it's above both that year's allowance and its final share.
 - **Limits.** A count is at most 9,999 for each age and sex, and a price at most ₮100 million, or ₮100,000 for a liter of milk. Rates are whole percentages.
@@ -86,7 +79,7 @@ These hold in each of the ten years, for any figures, any plan and any year of t
 - A slider gives its species the share that was asked for, and never takes the total past 100%. No other share ends above where it was when that slider began to move. Keeping track of where it began is only tested.
 - Opening, saving, renaming, deleting or putting back a plan leaves the family's figures and the other saved plans as they were. Which names are accepted, and that a plan gets the name that was typed, are only tested.
 - A deleted plan can always be put back. Opening a plan, or undoing that, hands back any unsaved plan that it replaces. That the page then offers Undo is only tested.
-- Undoing a save always brings the old version back, and leaves the sliders and the figures alone. The only saved plan that it can replace is one with the name and figures that the save wrote. Telling that plan from a later one just like it is only tested.
+- Undoing a save always brings the old version back, and leaves the sliders and the figures alone. The only saved plan that it can replace is one with the name, shares, pace and hay that the save wrote. Telling that plan from a later one just like it is only tested.
 - Clearing the animals takes just what the rule above says, and leaves the rest.
 - Opening a backup, going back to the example and clearing the animals happen only after a yes. That covers the two functions in state.stet that do those things, and rests on Stet's experimental model of a page.
 
@@ -100,7 +93,7 @@ These hold in each of the ten years, for any figures, any plan and any year of t
 
 - The warnings, the years that are too lean to live on, and the totals of animals lost and left.
 - Reading a figure from what was typed.
-- Everything on the screen: entering figures, saving plans, backups, the spreadsheet, two tabs at once, and fitting a phone. The page tests read the tables, totals, charts and picture back against small farms that were worked out by hand. For the example family, they also compare the count, the sales, the charts' keys and the spreadsheet with the proved forecast, for every species and year. The only real browser that it has been tried in is Chromium.
+- Everything on the screen: entering figures, saving plans, backups, the spreadsheet, two tabs at once, the focus, and fitting a phone. The page tests read the tables, totals, charts and picture back against small farms that were worked out by hand. For the example family, they also compare the count, the sales, the charts' keys and the spreadsheet with the proved forecast, for every species and year. The only real browser that it has been tried in is Chromium.
 
 Nothing checks the model against real herds. "How it works", on the page, lists what it leaves out.
 

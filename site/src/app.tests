@@ -17,6 +17,14 @@ test "the example says that it's made up, until a figure is changed" {
   expect tab.is_visible("How a year is worked out") and not tab.is_visible("enter your own herd")
 }
 
+test "the guide says what a species with no hay loses, and how far losses can go" {
+  tab = open_tab("/")
+  tab.click("How it works")
+  winter = tab.texts(css("article ol li"))[0]
+  expect winter.contains("A species whose hay figure is 0 loses animals at its “no hay” figures")
+  expect winter.contains("However small the pasture, losses never pass your “no hay” figure")
+}
+
 test "every screen fits a phone" {
   set_time_limit(120s)
   tab = open_tab("/")

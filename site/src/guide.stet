@@ -18,7 +18,7 @@ pub view GuideScreen() {
           "The hay is shared out by need. If there’s half enough, each species’ loss is halfway between your figures for full hay and for none. A species whose hay figure is 0 loses animals at its “no hay” figures, whatever is in the stack."
         </p>
         <p>
-          "A herd that’s too large for the pasture starts the winter thin. At twice the size, it counts as half as well fed."
+          "A herd that’s too large for the pasture starts the winter thin. At twice the size, it counts as half as well fed. However small the pasture, losses never pass your “no hay” figure, apart from the further loss in a first winter."
         </p>
       </li>
       <li>

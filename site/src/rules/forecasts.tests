@@ -36,6 +36,13 @@ test "a herd that has outgrown the pasture winters badly, though it has hay" {
   expect (year.fed, year.flocks.goats.died.heads()) == (80, 17)
 }
 
+test "however small the pasture, losses stop at the figure for no hay" {
+  var farm = goat_farm
+  (farm.land.pasture, farm.land.hay_cut) = each((1, 2), (1, 0), (200, 0))
+  expect forecast(farm, goat_plan, none)[0].heads_lost() == 140 * 20 / 100
+  expect forecast(farm, goat_plan, 1)[0].heads_lost() == 140 * 70 / 100
+}
+
 test "overgrazing is judged by the herd that goes into each winter" {
   var farm = still_farm()
   (farm.land.pasture, farm.land.hay_cut) = (70, 10)
