@@ -53,8 +53,9 @@ pub live has_unsaved_draft = @notebook.value.has_unsaved_draft()
 pub fn save_plan_as(name: Str) { @notebook.change(it => it.save_as(name)) }
 pub fn rename_plan(name: Str, new_name: Str) { @notebook.change(it => it.rename(name, new_name)) }
 
-// What each save that can still be undone has written, by the save's number. It's forgotten once that
-// plan is renamed, deleted or saved over, since another with the same name and figures may follow.
+// What each save that can still be undone has written, by the save's number. It's forgotten once
+// that plan is renamed, deleted or saved over, since another with the same name and figures may
+// follow.
 var untouched = Map<Int, SavedPlan>()
 var save_count = 0
 

@@ -102,7 +102,7 @@ pub spec fn grass_today(farm: Farm) -> Int {
     + grazing_today(farm.stocks.horses)
 }
 
-pub spec fn grass_after(year: Year, farm: Farm) -> Int {
+spec fn grass_after(year: Year, farm: Farm) -> Int {
   grazing(year.flocks.goats.closing, farm.stocks.goats)
     + grazing(year.flocks.sheep.closing, farm.stocks.sheep)
     + grazing(year.flocks.cattle.closing, farm.stocks.cattle)

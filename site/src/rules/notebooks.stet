@@ -122,7 +122,9 @@ pub fn Notebook.save_over(edit self, name: Str) -> (Size, SavedPlan) {
       and @plans[at].plan == if saved.name == name { @draft } else { saved.plan }
   }
 
-  claim if succeeds { result.1.name == name and (old @plans).get(result.0) == result.1 }
+  claim if succeeds {
+    result.1.name == name and (old @plans).get(result.0) == result.1
+  }
 
   position = @position_of(name)
   (position, replace(edit @plans[position], SavedPlan { name, plan: @draft }))

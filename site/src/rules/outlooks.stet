@@ -72,7 +72,6 @@ fn overgrazes_in(year: Year, farm: Farm, plan: Plan) -> Bool {
   claim result == herd_promises.overgrazes(year, farm, plan)
 
   (left, today) = (grazing(farm, year.closing()), grazing_today(farm))
-  prove left == herd_promises.grass_after(year, farm)
   left > farm.land.capacity() and (year.number >= plan.years_to_get_there or left > today)
 }
 
