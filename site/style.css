@@ -52,6 +52,7 @@ html, body { background: var(--felt) }
 .masthead p { margin: 0; color: var(--muted-foreground) }
 
 h2 { margin: 0; font-family: var(--font-heading); font-size: 1.25rem }
+dialog h2 { margin: revert-layer }
 
 .panel {
   --background: var(--card);
