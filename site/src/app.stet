@@ -9,7 +9,7 @@ import ./farm/farm_screen { FarmScreen }
 import ./farm/mistakes { MistakeAlerts }
 import ./guide { GuideScreen }
 import ./plan/plan_screen { PlanScreen }
-import ./rules/example { example_farm }
+import ./rules/example { is_example }
 import ./state
 
 // The page works from any folder of a host.
@@ -36,7 +36,7 @@ view Page() {
         <h1>"Goats, Sheep and Winter Hay"</h1>
         <p tabindex="-1">
           "One Mongolian pasture, ten years and a killing winter. "
-          if state.farm == example_farm and @current != :farm {
+          if is_example(state.farm) and @current != :farm {
             "This family is made up, so "
             <button class="link" on.click={@current = :farm}>"enter your own herd"</button>
             "."

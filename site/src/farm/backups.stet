@@ -57,7 +57,7 @@ fn replace_after_asking(question: Str, notebook: Notebook) {
 action clear_animals() {
   skip if running
 
-  detail = "Every count and all household use go to 0, ready for your own, and the example’s plans are removed unless you’ve changed them. Your other plans, the other figures and the sliders stay."
+  detail = "Every count, all household use, the savings and the debt go to 0, ready for your own, and the example’s plans are removed unless you’ve changed them. Your other plans, the other figures and the sliders stay."
   if await dialog.confirm(
     "Clear the animals?",
     detail: detail,

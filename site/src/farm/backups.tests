@@ -2,6 +2,7 @@ import test_tabs { BrowserTab, css, open_tab, role }
 import ../helpers { goat_notebook, open_with, saved_notebook, storage_key }
 import ../rules/animals { Species }
 import ../rules/farms { Census }
+import ../rules/finances { Finances }
 
 with test_tabs
 
@@ -44,13 +45,16 @@ test "a backup has the plans and the severe winter too, and Cancel opens none of
   expect saved_notebook(home) == notebook
 }
 
-test "clearing takes the example's animals, household use and plans, and nothing else" {
+test "clearing takes the animals, household use, savings, debt and example plans, and no more" {
   tab = open_tab("/")
   tab.click("Your herd")
+  tab.click("Land and home")
+  tab.type("Debt today", "3,000,000")
   tab.click("Clear the animals")
   tab.click("Clear")
 
   var expected = example_notebook()
+  (expected.farm.finances.savings, expected.farm.finances.debt) = (0, 0)
   for species in Species.all {
     expected.farm.stocks.at(species).census = Census { females: [0; 6], males: [0; 6] }
     expected.farm.stocks.at(species).household_use = 0
@@ -73,7 +77,7 @@ test "clearing keeps the family's own plans, and charges it for no meat" {
   tab.click("Your herd")
   tab.click("Clear the animals")
   expect tab.is_visible(
-    "Every count and all household use go to 0, ready for your own, and the example’s plans are removed unless you’ve changed them. Your other plans, the other figures and the sliders stay."
+    "Every count, all household use, the savings and the debt go to 0, ready for your own, and the example’s plans are removed unless you’ve changed them. Your other plans, the other figures and the sliders stay."
   )
   tab.click("Cancel")
   expect saved_notebook(tab) == before
@@ -130,4 +134,47 @@ test "the page says so when what it saved can't be read" {
   tab.reload()
   expect tab.texts(role(:alert))
     == ["What was saved in this browser can’t be read, so this is the example family."]
+}
+
+// The example family, as the page saved it before it had savings and debt.
+const older_work: [u8] = embed "saved_before_finances.json"
+
+fn open_older_work(is_backup: Bool) -> BrowserTab {
+  tab = open_with(goat_notebook())
+  if is_backup {
+    tab.click("Your herd")
+    open_backup(tab, older_work)
+    tab.click("Replace")
+  } else {
+    tab.store(:local, storage_key, older_work.utf8_lossy())
+  }
+
+  tab.reload()
+  tab
+}
+
+test "older work keeps every figure and plan, has no savings or credit, and is still made up" {
+  tab = open_older_work(each(true, false))
+  expect tab.count(role(:alert)) == 0 and tab.is_visible("enter your own herd")
+
+  var expected = example_notebook()
+  expected.farm.finances = Finances {
+    savings: 0,
+    debt: 0,
+    most_owed: 0,
+    interest: 0,
+    forced_price: 100,
+    sale_order: [:horses, :cattle, :sheep, :goats],
+  }
+
+  tab.click("Your herd")
+  tab.click("Download a backup")
+  expect json.decode<Notebook>(tab.downloads()[0].body) == expected
+}
+
+test "a backup whose order of forced sales doesn't have each species once isn't read" {
+  text = json.encode(example_notebook())
+  order = each(`["horses","horses","sheep","goats"]`, `["horses","cattle","sheep"]`, "[]")
+  expect json.try_decode<Notebook>(text.replace(`["horses","cattle","sheep","goats"]`, order))
+    is none
 }

@@ -225,6 +225,38 @@ test "each of the land's fields sets the figure that it names" {
     and farm.living_costs == 17
 }
 
+const money_labels: List<Text> = [
+  "Savings today",
+  "Debt today",
+  "The most you can owe",
+  "Interest a year",
+  "A forced sale fetches",
+]
+
+test "the example's savings and debt are shown, and each field sets the figure that it names" {
+  tab = open_tab("/")
+  tab.click("Your herd")
+  tab.click("Land and home")
+  expect money_labels.map(label => tab.value(label))
+    == ["10,000,000", "0", "20,000,000", "24", "70"]
+
+  for at, label in money_labels { enter(tab, label, "{at + 11}") }
+  money = saved_farm(tab).finances
+  expect (money.savings, money.debt, money.most_owed, money.interest, money.forced_price)
+    == (11, 12, 13, 14, 15)
+}
+
+test "each of those takes its largest figure, and refuses one more" {
+  tab = open_figures()
+  tab.click("Land and home")
+  for at, most in [1_000_000_000, 1_000_000_000, 1_000_000_000, 60, 100] {
+    enter(tab, money_labels[at], "{most}")
+    enter(tab, money_labels[at], "{most + 1}")
+    expect tab.texts(role(:alert))[at]
+      == "Enter a whole number from 0 to {most.with_commas()}. It’s still {most.with_commas()}."
+  }
+}
+
 test "two tabs can enter figures in turn, and neither undoes the other" {
   first = open_figures()
   second = open_tab("/")

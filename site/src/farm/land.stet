@@ -1,10 +1,12 @@
-// The figures that all four species share: the pasture, the hay and the household.
+// The figures that all four species share: the pasture, the hay, the household and its money.
 import ./inputs { Group, GroupPanel, figure }
 
 pub view LandFigures() {
   <GroupPanel group={pasture}/>
   <GroupPanel group={hay}/>
   <GroupPanel group={household}/>
+  <GroupPanel group={savings}/>
+  <GroupPanel group={forced_sales}/>
 }
 
 const pasture = Group {
@@ -29,4 +31,21 @@ const household = Group {
   title: "Household",
   note: "The cash that the family needs for flour, school, fuel and the rest. Years that fall short of it are marked.",
   figures: [figure("living_costs", "Living costs each year", "₮")],
+}
+
+const savings = Group {
+  title: "Savings and debt",
+  note: "A year that falls short spends the savings, and then borrows. Savings earn nothing.",
+  figures: [
+    figure("finances.savings", "Savings today", "₮"),
+    figure("finances.debt", "Debt today", "₮"),
+    figure("finances.most_owed", "The most you can owe", "₮"),
+    figure("finances.interest", "Interest a year", "%"),
+  ],
+}
+
+const forced_sales = Group {
+  title: "Forced sales",
+  note: "When you can borrow no more, animals are sold for a part of their usual price.",
+  figures: [figure("finances.forced_price", "A forced sale fetches", "%")],
 }

@@ -8,6 +8,8 @@ pub table Species | title: Str | one: Str | many: Str | fiber: Str | color: Lite
   horses          | "Horses"   | "horse"  | "horses"  | "Hair"     | "var(--horses)"
 }
 
+pub Species is Json
+
 // One value for each species.
 pub data BySpecies<T> { goats: T, sheep: T, cattle: T, horses: T }
 pub BySpecies<T: Json> is Json

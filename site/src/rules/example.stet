@@ -2,6 +2,7 @@
 import ./animals { BySpecies }
 import ./births { Breeding }
 import ./farms { Census, Farm, Feeding, Land, Stock, Trade }
+import ./finances { Finances }
 import ./offtake { Protected }
 import ./winters { Losses }
 
@@ -112,4 +113,10 @@ pub const example_farm = Farm {
     dzud_hay_multiple: 4.0,
   },
   living_costs: 28_000_000,
+  finances: Finances { savings: 10_000_000, most_owed: 20_000_000, interest: 24, forced_price: 70 },
+}
+
+// An example that was saved before the page had savings and debt is still made up.
+pub fn is_example(farm: Farm) -> Bool {
+  farm == example_farm or farm == Farm { ..example_farm, finances: Finances {} }
 }

@@ -3,6 +3,7 @@ import fields
 import json { Json }
 import ./animals { BySpecies, Species }
 import ./births { Breeding }
+import ./finances { Finances }
 import ./flocks { Count, Flock, age_count }
 import ./herd_promises
 import ./offtake { Protected, Weights }
@@ -70,7 +71,13 @@ pub data Land is Json {
   dzud_hay_multiple: Multiple,
 }
 
-pub data Farm is Json { stocks: BySpecies<Stock>, land: Land, living_costs: Budget }
+pub data Farm is Json {
+  stocks: BySpecies<Stock>,
+  land: Land,
+  living_costs: Budget,
+  finances: Finances = Finances {},
+}
+
 pub Farm is fields.Fields
 
 pub fn Census.flock(self) -> Flock {
@@ -106,13 +113,16 @@ pub fn Land.capacity(self) -> Int { @pasture * 10 }
 // The nearest percent of the pasture that this much grazing takes. It can be over 100.
 pub fn Land.share_of(self, grazing: Int) -> Int { (grazing * 100 + @capacity() / 2) / @capacity() }
 
-// No animal is counted or eaten, and every other figure is as it was.
+// No animal is counted or eaten, nothing is saved or owed, and every other figure is as it was.
 pub spec fn Farm.is_cleared_from(self, before: Farm) -> Bool {
-  @land == before.land and @living_costs == before.living_costs and every species: Species {
-    stock = @stocks.at(species)
-    stock == Stock { ..before.stocks.at(species), census: stock.census, household_use: 0 }
-      and every age in 0..age_count { stock.census.females[age] + stock.census.males[age] == 0 }
-  }
+  @land == before.land
+    and @living_costs == before.living_costs
+    and @finances == Finances { ..before.finances, savings: 0, debt: 0 }
+    and every species: Species {
+      stock = @stocks.at(species)
+      stock == Stock { ..before.stocks.at(species), census: stock.census, household_use: 0 }
+        and every age in 0..age_count { stock.census.females[age] + stock.census.males[age] == 0 }
+    }
 }
 
 pub fn Farm.clear_animals(edit self) {
@@ -121,4 +131,6 @@ pub fn Farm.clear_animals(edit self) {
     stock.census = Census { females: [0; age_count], males: [0; age_count] }
     stock.household_use = 0
   }
+
+  (@finances.savings, @finances.debt) = (0, 0)
 }
