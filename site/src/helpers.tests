@@ -25,6 +25,14 @@ pub fn saved_notebook(tab: BrowserTab) -> Notebook {
   json.decode<Notebook>(tab.stored(:local, storage_key) else "")
 }
 
+// Moves a species in the order of forced sales.
+pub fn move_by_keys(tab: BrowserTab, species: Str, arrows: [Str]) {
+  tab.focus("Move {species}")
+  tab.press("space")
+  for arrow in arrows { tab.press(arrow) }
+  tab.press("space")
+}
+
 // Each row of the table in the element with this id, with " | " between its cells.
 pub fn table_rows(tab: BrowserTab, id: Str) -> List<Text> {
   cells = tab.texts(css("#{id} tbody :is(td, th)"))

@@ -1,5 +1,6 @@
 // The family's notebook, which is saved in the browser, and what follows from it. Other files
 // change it only through the functions here.
+import extra/sortable { Move }
 import storage
 import widgets/toasts
 import ./rules/animals { Species }
@@ -44,6 +45,14 @@ pub fn enter_figure(name: Str, typed: Str) {
 
 pub fn set_borrows_sire(species: Species, borrows: Bool) {
   @notebook.change(it => it.farm.stocks.at(species).breeding.borrows_sire = borrows)
+}
+
+pub fn move_in_sale_order(move: Move<Species>) {
+  @notebook.change(it => {
+    var order: List<Species> = copy it.farm.finances.sale_order
+    move.apply(edit order, species => species)
+    it.farm.finances.sale_order = [order[0], order[1], order[2], order[3]]
+  })
 }
 
 pub live plans = @notebook.value.plans

@@ -1,5 +1,5 @@
 import test_tabs { BrowserTab, css, open_tab, role }
-import ../helpers { goat_notebook, open_with, saved_notebook, storage_key }
+import ../helpers { goat_notebook, move_by_keys, open_with, saved_notebook, storage_key }
 import ../rules/animals { Species }
 import ../rules/farms { Census }
 import ../rules/finances { Finances }
@@ -170,6 +170,34 @@ test "older work keeps every figure and plan, has no savings or credit, and is s
   tab.click("Your herd")
   tab.click("Download a backup")
   expect json.decode<Notebook>(tab.downloads()[0].body) == expected
+}
+
+test "all six money figures can be changed in older work, and outlast a reload and a backup" {
+  set_time_limit(120s)
+  tab = open_older_work(false)
+  labels = [
+    "Savings today",
+    "Debt today",
+    "The most you can owe",
+    "Interest a year",
+    "A forced sale fetches",
+  ]
+  for name in ["Your herd", "Land and home"] { tab.click(name) }
+  for at, label in labels { tab.type(label, "{at + 1}") }
+  move_by_keys(tab, "Sheep", ["up"])
+  tab.reload()
+  tab.click("Your herd")
+  tab.click("Download a backup")
+
+  phone = open_tab("/", browser: "phone")
+  phone.click("Your herd")
+  open_backup(phone, tab.downloads()[0].body)
+  phone.click("Replace")
+  for one in [tab, phone] {
+    one.click("Land and home")
+    expect labels.map(label => one.value(label)) == ["1", "2", "3", "4", "5"]
+    expect one.texts(css(".sale-order .species")) == ["Horses", "Sheep", "Cattle", "Goats"]
+  }
 }
 
 test "a backup whose order of forced sales doesn't have each species once isn't read" {

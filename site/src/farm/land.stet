@@ -1,4 +1,7 @@
 // The figures that all four species share: the pasture, the hay, the household and its money.
+import extra/sortable { Sortable }
+import ../silhouettes { Badge }
+import ../state
 import ./inputs { Group, GroupPanel, figure }
 
 pub view LandFigures() {
@@ -6,7 +9,26 @@ pub view LandFigures() {
   <GroupPanel group={hay}/>
   <GroupPanel group={household}/>
   <GroupPanel group={savings}/>
-  <GroupPanel group={forced_sales}/>
+  <GroupPanel group={forced_sales}><SaleOrder/></GroupPanel>
+}
+
+view SaleOrder() {
+  <h3>"Order of forced sales"</h3>
+  <small>
+    "The top one goes first. Drag a row, or tap its handle and then its new place. By keyboard, press Space on the handle, the arrows, and Space again."
+  </small>
+  <Sortable
+    class="sale-order"
+    items={state.farm.finances.sale_order}
+    id={species => species}
+    name={species => species.title}
+    label="Order of forced sales"
+    on.move={state.move_in_sale_order(value)}
+  >
+    view row(species) {
+      <span class="species"><Badge species={species}/>{species.title}</span>
+    }
+  </Sortable>
 }
 
 const pasture = Group {
