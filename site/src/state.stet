@@ -1,7 +1,7 @@
 // The family's notebook, which is saved in the browser, and what follows from it. Other files
 // change it only through the functions here.
-import extra/sortable { Move }
 import storage
+import extra/sortable { Move }
 import widgets/toasts
 import ./rules/animals { Species }
 import ./rules/entries

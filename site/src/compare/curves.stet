@@ -24,7 +24,7 @@ fn tips_for(plotted: [Line], write: fn(Int) -> Text) -> List<Text> {
 }
 
 pub view CashCurves() {
-  live plotted = lines_of(rival => rival.outlook.cash.map(cash => cash.net()))
+  live plotted = lines_of(rival => rival.outlook.years.map(year => year.cash.net()))
 
   <section id="cash-curves" class="panel">
     <header><h2>"Cash after costs"</h2></header>

@@ -50,7 +50,9 @@ pub view Field(name: Str, label: Str, unit: Str = "", if_blank: Str = "") {
       value={@mistake?.typed else @saved}
       on.change={enter(value)}
     />
-    if not unit.is_empty() { <span class="unit" class.money={unit == "₮"}>{unit}</span> }
+    if not unit.is_empty() {
+      <span class="unit" class.money={unit == "₮"}>{unit}</span>
+    }
   </span>
   if @mistake is some(shown) {
     <small class="danger" role="alert">"{shown.reason} It’s still {@saved}."</small>

@@ -22,7 +22,8 @@ test "each species' sales are in its own column" {
 
 test "each year's row has that year's money" {
   (shown, outlook) = (table_rows(open_tab("/"), "sales"), example_outlook())
-  for at, cash in outlook.cash {
+  for at, year in outlook.years {
+    cash = year.cash
     fetched = Species.all.sum(species => cash.earnings.at(species).sales)
     expect shown[at].ends_with(" | {words.millions(fetched)} | {words.millions(cash.net())}")
   }
@@ -37,7 +38,7 @@ test "every figure in the spreadsheet is the forecast's, under its own heading" 
   )
   for at, year in outlook.years {
     for place, species in Species.all {
-      (flock, earned) = (year.flocks.at(species), outlook.cash[at].earnings.at(species))
+      (flock, earned) = (year.flocks.at(species), year.cash.earnings.at(species))
       expect lines[1 + at * 4 + place].split(',').list().filter_map(cell => cell.to_int()) == [
         at + 1, flock.opening.heads(), flock.born, flock.died.heads(), flock.eaten.heads(),
         flock.sold.heads(), flock.closing.heads(), earned.fiber, earned.milk, earned.sales,

@@ -101,7 +101,7 @@ test "a species that isn't kept has no part in any bar" {
 test "each year's bars and keys have that year's figures" {
   (tab, outlook) = (open_tab("/"), example_outlook())
   for at, year in outlook.years {
-    cash = outlook.cash[at]
+    cash = year.cash
     tab.click("Year {at + 1}: {millions(cash.earned())} earned, {millions(cash.net())} after costs")
     (earnings, hay) = (cash.earnings, year.hay)
     expect tab.texts(css("#cash li b"))[..7]
@@ -111,7 +111,7 @@ test "each year's bars and keys have that year's figures" {
         earnings.sheep.total(),
         earnings.cattle.total(),
         earnings.horses.total(),
-        -(cash.upkeep + cash.hay + cash.meat),
+        -(cash.upkeep + cash.hay + cash.meat + cash.interest),
         cash.net(),
       ].map(millions)
     expect tab.texts(css("#herd li b"))

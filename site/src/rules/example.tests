@@ -7,5 +7,7 @@ test "the example family fits its pasture, and earns most of its cash from cashm
 
   shares = Shares { goats: 46, sheep: 20, cattle: 16, horses: 18 }
   outlook = outlook_for(example_farm, Plan { shares, years_to_get_there: 1, hay_bought: 0 }, none)
-  for cash in outlook.cash { expect cash.earnings.goats.fiber * 2 > cash.earned() }
+  for year in outlook.years {
+    expect year.cash.earnings.goats.fiber * 2 > year.cash.earned()
+  }
 }

@@ -20,3 +20,5 @@ pub data Finances is Json {
   forced_price: Percent = 100,
   sale_order: SaleOrder = [:horses, :cattle, :sheep, :goats],
 }
+
+pub fn Finances.balance_today(self) -> Int { @savings - @debt }

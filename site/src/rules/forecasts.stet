@@ -1,8 +1,12 @@
-// Follows the whole herd through ten years under one plan.
+// Follows the whole herd, and the family's money, through ten years under one plan.
 import ./animals { BySpecies, Species, by_species }
+import ./balance_promises
+import ./balances { Balance, settle }
 import ./farms { Farm }
 import ./flocks { Flock }
 import ./herd_promises
+import ./money { Cash, cash_for }
+import ./money_promises
 import ./plans { Plan, Tonnes, YearNumber, year_count }
 import ./rates { Percent }
 import ./seasons { FlockYear, Remainders, live_a_year }
@@ -19,6 +23,8 @@ pub data Year {
   hay_bought: Tonnes,
   fed: Percent,
   flocks: BySpecies<FlockYear>,
+  cash: Cash,
+  balance: Balance,
 }
 
 pub fn Year.opening(self) -> Herd { by_species(species => @flocks.at(species).opening) }
@@ -60,6 +66,8 @@ pub fn forecast(farm: Farm, plan: Plan, dzud_year: YearNumber?) -> List<Year> {
   }
 
   claim every year in result { herd_promises.are_kept(year, farm, plan) }
+  claim every year in result { money_promises.are_kept(year, farm) }
+  claim every year in result { balance_promises.are_kept(year, farm) }
   claim herd_promises.starts_from_the_count(result[0], farm)
   claim every at in 1..year_count { herd_promises.follows(result[at], result[at - 1], farm) }
   claim every count in 0..=year_count { herd_promises.round_fairly(result[..count], farm) }
@@ -75,8 +83,9 @@ pub fn forecast(farm: Farm, plan: Plan, dzud_year: YearNumber?) -> List<Year> {
     last = years.last()
     herd = last?.closing() else counted_herd(farm)
     old_hay = (last?.hay.left() else 0) * farm.land.hay_that_keeps / 100
+    opening = last?.balance.closing else farm.finances.balance_today()
     winter: Winter = if dzud_year == number { :dzud } else { :ordinary }
-    years.push(next_year(farm, plan, number, winter, herd, old_hay, edit remainders))
+    years.push(next_year(farm, plan, number, winter, herd, old_hay, opening, edit remainders))
     prove hold_what_is_owed(remainders, years, farm)
     prove herd_promises.round_fairly(years, farm)
   }
@@ -104,10 +113,13 @@ fn next_year(
   winter: Winter,
   herd: Herd,
   old_hay: Kilograms,
+  opening: Int,
   edit remainders: BySpecies<Remainders>,
 ) -> Year {
   claim result.number == number and result.winter == winter
   claim opens_with(result, herd) and herd_promises.are_kept(result, farm, plan)
+  claim result.balance.opening == opening
+  claim money_promises.are_kept(result, farm) and balance_promises.are_kept(result, farm)
   claim result.hay.stored == old_hay + herd_promises.new_hay(result, farm)
   claim every species: Species {
     remainders.at(species).carry_on_from(
@@ -138,7 +150,9 @@ fn next_year(
       edit remainders.at(species),
     )
   )
-  Year { number, winter, hay, hay_bought, fed, flocks }
+  cash = cash_for(flocks, hay_bought, opening, farm)
+  balance = settle(cash, opening, farm)
+  Year { number, winter, hay, hay_bought, fed, flocks, cash, balance }
 }
 
 fn hay_needed(farm: Farm, herd: Herd, winter: Winter) -> Kilograms {

@@ -6,7 +6,6 @@ import ./farms { Farm, Stock }
 import ./flocks { age_count }
 import ./forecasts { Year }
 import ./herd_promises { are_kept, percent_met }
-import ./money { Cash }
 import ./money_promises
 import ./plans { Plan }
 import ./promises { grazing, heads, loss_rate, own_feed }
@@ -97,10 +96,11 @@ pub proof fn hay_saves_none_that_get_none(year: Year, farm: Farm, plan: Plan, sp
 }
 
 // No cost is ever a source of income, and no more hay is paid for than the plan asked for.
-pub proof fn costs_are_never_earnings(cash: Cash, year: Year, farm: Farm, plan: Plan) {
-  require are_kept(year, farm, plan) and money_promises.are_kept(cash, year, farm)
+pub proof fn costs_are_never_earnings(year: Year, farm: Farm, plan: Plan) {
+  require are_kept(year, farm, plan) and money_promises.are_kept(year, farm)
 
-  claim cash.upkeep >= 0 and cash.meat >= 0
+  spec cash = year.cash
+  claim cash.upkeep >= 0 and cash.meat >= 0 and cash.interest >= 0
   claim 0 <= cash.hay <= plan.hay_bought * farm.land.hay_price
 
   prove every species: Species {

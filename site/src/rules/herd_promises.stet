@@ -18,22 +18,27 @@ pub spec fn are_kept(year: Year, farm: Farm, plan: Plan) -> Bool {
     }
 }
 
-// The first year opens with the animals that were entered, and with no old hay.
+// The first year opens with the animals that were entered, the savings less the debt, and no old
+// hay.
 pub spec fn starts_from_the_count(year: Year, farm: Farm) -> Bool {
-  year.hay.stored == new_hay(year, farm) and every species: Species {
-    (opening, census) = (year.flocks.at(species).opening, farm.stocks.at(species).census)
-    every age in 0..age_count {
-      opening.females[age] == census.females[age] and opening.males[age] == census.males[age]
+  year.balance.opening == farm.finances.savings - farm.finances.debt
+    and year.hay.stored == new_hay(year, farm)
+    and every species: Species {
+      (opening, census) = (year.flocks.at(species).opening, farm.stocks.at(species).census)
+      every age in 0..age_count {
+        opening.females[age] == census.females[age] and opening.males[age] == census.males[age]
+      }
     }
-  }
 }
 
 // Each other year opens where the last closed, with as much of its leftover hay as keeps.
 pub spec fn follows(year: Year, last: Year, farm: Farm) -> Bool {
   kept = max(0, last.hay.stored - last.hay.needed) * farm.land.hay_that_keeps / 100
-  year.hay.stored == kept + new_hay(year, farm) and every species: Species {
-    year.flocks.at(species).opening == last.flocks.at(species).closing
-  }
+  year.balance.opening == last.balance.closing
+    and year.hay.stored == kept + new_hay(year, farm)
+    and every species: Species {
+      year.flocks.at(species).opening == last.flocks.at(species).closing
+    }
 }
 
 pub spec fn new_hay(year: Year, farm: Farm) -> Int { (farm.land.hay_cut + year.hay_bought) * 1000 }

@@ -2,8 +2,9 @@
 import ./animals { BySpecies, Species, by_species }
 import ./farms { Farm, Stock }
 import ./flocks { Flock }
-import ./forecasts { Herd, Year }
+import ./forecasts { Herd }
 import ./money_promises
+import ./plans { Tonnes }
 import ./seasons { FlockYear }
 
 pub data Earnings { fiber: Int, milk: Int, sales: Int }
@@ -12,10 +13,10 @@ pub fn Earnings.total(self) -> Int { @fiber + @milk + @sales }
 
 // `meat` is the price of the animals that the household needed and couldn't take from the herd.
 // Without it, a plan that left the family hungry would look cheaper than one that fed it.
-pub data Cash { earnings: BySpecies<Earnings>, upkeep: Int, hay: Int, meat: Int }
+pub data Cash { earnings: BySpecies<Earnings>, upkeep: Int, hay: Int, meat: Int, interest: Int }
 
 pub fn Cash.earned(self) -> Int { @earnings.sum(earnings => earnings.total()) }
-pub fn Cash.spent(self) -> Int { @upkeep + @hay + @meat }
+pub fn Cash.spent(self) -> Int { @upkeep + @hay + @meat + @interest }
 
 pub fn Cash.net(self) -> Int {
   claim result == money_promises.net(self)
@@ -23,14 +24,21 @@ pub fn Cash.net(self) -> Int {
   @earned() - @spent()
 }
 
-pub fn cash_for(year: Year, farm: Farm) -> Cash {
-  claim money_promises.are_kept(result, year, farm)
+// `opening` is the balance that the year opens with.
+pub fn cash_for(
+  flocks: BySpecies<FlockYear>,
+  hay_bought: Tonnes,
+  opening: Int,
+  farm: Farm,
+) -> Cash {
+  claim money_promises.is_priced(result, flocks, hay_bought, opening, farm)
 
   Cash {
-    earnings: by_species(species => earnings(year.flocks.at(species), farm.stocks.at(species))),
-    upkeep: Species.all.sum(species => upkeep(year.flocks.at(species), farm.stocks.at(species))),
-    hay: year.hay_bought * farm.land.hay_price,
-    meat: Species.all.sum(species => meat(year.flocks.at(species), farm.stocks.at(species))),
+    earnings: by_species(species => earnings(flocks.at(species), farm.stocks.at(species))),
+    upkeep: Species.all.sum(species => upkeep(flocks.at(species), farm.stocks.at(species))),
+    hay: hay_bought * farm.land.hay_price,
+    meat: Species.all.sum(species => meat(flocks.at(species), farm.stocks.at(species))),
+    interest: max(0, -opening) * farm.finances.interest / 100,
   }
 }
 

@@ -1,8 +1,9 @@
+import ./finances { Finances }
 import ./fixtures { goat_farm, goat_plan }
 import ./forecasts { forecast }
 import ./plans { Plan }
 
-fn first_cash(farm: Farm, plan: Plan) -> Cash { cash_for(forecast(farm, plan, none)[0], farm) }
+fn first_cash(farm: Farm, plan: Plan) -> Cash { forecast(farm, plan, none)[0].cash }
 
 test "a year's cash, worked by hand" {
   cash = first_cash(goat_farm, Plan { ..goat_plan, hay_bought: 2 })
@@ -37,4 +38,11 @@ test "twins don't double the milk, and a dry mother gives none" {
 test "young animals are worth their own price" {
   stock = goat_farm.stocks.goats
   expect worth(stock.census.flock(), stock) == 70 * 100_000 + 70 * 40_000
+}
+
+test "interest is on the debt less the savings, rounded down, and savings earn none" {
+  (savings, debt, interest) = each((0, 1_000_004, 240_000), (5, 30, 6), (30, 5, 0))
+  farm = Farm { ..goat_farm, finances: Finances { savings, debt, interest: 24 } }
+  cash = first_cash(farm, goat_plan)
+  expect (cash.interest, cash.net()) == (interest, 14_880_000 - interest)
 }

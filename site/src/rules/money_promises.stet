@@ -1,6 +1,6 @@
 // What each sum of money is made of. Like the other promises, these call none of the code that they
 // judge.
-import ./animals { Species }
+import ./animals { BySpecies, Species }
 import ./farms { Farm, Stock }
 import ./flocks { Flock }
 import ./forecasts { Year }
@@ -8,9 +8,20 @@ import ./money { Cash, Earnings }
 import ./promises { heads }
 import ./seasons { FlockYear }
 
-pub spec fn are_kept(cash: Cash, year: Year, farm: Farm) -> Bool {
-  (flocks, stocks) = (year.flocks, farm.stocks)
-  cash.hay == year.hay_bought * farm.land.hay_price
+pub spec fn are_kept(year: Year, farm: Farm) -> Bool {
+  is_priced(year.cash, year.flocks, year.hay_bought, year.balance.opening, farm)
+}
+
+pub spec fn is_priced(
+  cash: Cash,
+  flocks: BySpecies<FlockYear>,
+  hay_bought: Int,
+  opening: Int,
+  farm: Farm,
+) -> Bool {
+  stocks = farm.stocks
+  cash.hay == hay_bought * farm.land.hay_price
+    and is_interest_on(cash.interest, opening, farm.finances.interest)
     and cash.upkeep
       == upkeep(flocks.goats, stocks.goats)
         + upkeep(flocks.sheep, stocks.sheep)
@@ -24,6 +35,11 @@ pub spec fn are_kept(cash: Cash, year: Year, farm: Farm) -> Bool {
     and every species: Species {
       earns(cash.earnings.at(species), flocks.at(species), stocks.at(species))
     }
+}
+
+// It's charged on the debt that the year opens with, rounded down. Savings earn nothing.
+spec fn is_interest_on(interest: Int, opening: Int, percent: Int) -> Bool {
+  if opening >= 0 { interest == 0 } else { 0 <= -opening * percent - interest * 100 < 100 }
 }
 
 // Each survivor gives fiber, each mother with young gives milk, and each sale fetches its price.
@@ -63,7 +79,7 @@ pub spec fn net(cash: Cash) -> Int {
     + total(all.sheep)
     + total(all.cattle)
     + total(all.horses)
-    - (cash.upkeep + cash.hay + cash.meat)
+    - (cash.upkeep + cash.hay + cash.meat + cash.interest)
 }
 
 spec fn total(earnings: Earnings) -> Int { earnings.fiber + earnings.milk + earnings.sales }

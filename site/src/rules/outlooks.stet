@@ -2,25 +2,21 @@
 import ./farms { Farm }
 import ./forecasts { Herd, Year, counted_herd, forecast, grazing, grazing_today }
 import ./herd_promises
-import ./money { Cash, cash_for, herd_worth }
+import ./money { Cash, herd_worth }
 import ./money_promises
 import ./plans { Plan, YearNumber, year_count }
 
-pub data Outlook { farm: Farm, plan: Plan, years: List<Year>, cash: List<Cash> }
-  where years.size == year_count and cash.size == year_count
+pub data Outlook { farm: Farm, plan: Plan, years: List<Year> } where years.size == year_count
 
 pub fn outlook_for(farm: Farm, plan: Plan, dzud_year: YearNumber?) -> Outlook {
   claim result.farm == farm and result.plan == plan
   claim result.years == forecast(farm, plan, dzud_year)
-  claim every at, cash in result.cash { money_promises.are_kept(cash, result.years[at], farm) }
 
-  years = forecast(farm, plan, dzud_year)
-  cash = years.map(year => cash_for(year, farm))
-  Outlook { farm, plan, years, cash }
+  Outlook { farm, plan, years: forecast(farm, plan, dzud_year) }
 }
 
 pub fn Outlook.year(self, number: YearNumber) -> read Year { @years[number - 1] }
-pub fn Outlook.cash_in(self, number: YearNumber) -> read Cash { @cash[number - 1] }
+pub fn Outlook.cash_in(self, number: YearNumber) -> read Cash { @years[number - 1].cash }
 
 // Today's herd, and then the herd at the end of each year.
 pub fn Outlook.herds(self) -> List<Herd> {
@@ -30,19 +26,19 @@ pub fn Outlook.herds(self) -> List<Herd> {
 }
 
 pub fn Outlook.total_cash(self) -> Int {
-  claim result == @cash.sum(money_promises.net)
+  claim result == @years.sum(year => money_promises.net(year.cash))
 
-  @cash.sum(cash => cash.net())
+  @years.sum(year => year.cash.net())
 }
 
 // Of years that are equally lean, it's the first.
 pub fn Outlook.leanest_year(self) -> YearNumber {
-  claim every at, cash in @cash {
-    least = money_promises.net(@cash[result - 1])
+  claim every at, year in @years {
+    least = money_promises.net(@years[result - 1].cash)
     if at < result - 1 {
-      money_promises.net(cash) > least
+      money_promises.net(year.cash) > least
     } else {
-      money_promises.net(cash) >= least
+      money_promises.net(year.cash) >= least
     }
   }
 
@@ -96,7 +92,8 @@ pub fn Outlook.final_worth(self) -> Int {
 // Cash alone would flatter a plan that sells off the herd, so this adds what's left of it.
 pub fn Outlook.cash_and_herd(self) -> Int {
   claim result
-    == @cash.sum(money_promises.net) + money_promises.closing_worth(@years[year_count - 1], @farm)
+    == @years.sum(year => money_promises.net(year.cash))
+      + money_promises.closing_worth(@years[year_count - 1], @farm)
 
   @total_cash() + @final_worth()
 }
