@@ -18,12 +18,12 @@ spec fn Groups.weight(self, weights: Weights) -> Int {
   (@grown_males + @grown_females) * weights.grown + (@young_males + @young_females) * weights.young
 }
 
-spec fn Groups.is_empty(self) -> Bool {
-  @grown_males + @grown_females + @young_males + @young_females == 0
-}
+spec fn Groups.grown(self) -> Int { @grown_males + @grown_females }
+spec fn Groups.young(self) -> Int { @young_males + @young_females }
 
-// What one animal counts for toward an amount that has to go, such as the grass that it eats.
-pub data Weights { grown: Int, young: Int } where grown >= 1 and young >= 1
+// What one animal counts for toward an amount that has to go, such as the grass that it eats or
+// the price that it fetches.
+pub data Weights { grown: Int, young: Int } where grown >= 0 and young >= 0
 
 pub fn Weights.of(self, flock: Flock, breeding_age: BreedingAge) -> Int {
   claim result == @total(flock, breeding_age)
@@ -58,8 +58,8 @@ pub spec fn has_none_to_spare(flock: Flock, protected: Protected) -> Bool {
   flock.females.sum() <= protected.females and flock.males.sum() <= protected.males
 }
 
-// Takes animals out of the flock until their weights come to `amount`, or until only the protected
-// stock is left, and returns them.
+// Takes animals out of the flock until their weights come to `amount`, the next would count for
+// nothing, or only the protected stock is left, and returns them.
 pub fn let_go(
   edit flock: Flock,
   amount: Int,
@@ -78,9 +78,13 @@ pub fn let_go(
   claim promises.go_in_order(result, flock, protected, age)
 
   // Enough go, and no more than it takes.
-  claim weights.total(result, age) >= amount or has_none_to_spare(flock, protected)
+  claim weights.total(result, age) >= amount
+    or promises.has_given_all(flock, protected, age, weights.grown, weights.young)
   claim result.heads() == 0
-    or weights.total(result, age) - max(weights.grown, weights.young) < amount
+    or weights.total(result, age)
+        - promises.last_counts_for(result, age, weights.grown, weights.young)
+      < amount
+  claim promises.each_counts(result, age, weights.grown, weights.young)
 
   chosen = choose(spare(flock, protected, age), amount, weights)
   gone = Flock {
@@ -111,8 +115,18 @@ fn spare_of_sex(cohorts: Cohorts, protected: Heads, age: BreedingAge) -> (Heads,
 fn choose(spare: Groups, amount: Int, weights: Weights) -> Groups {
   claim result.grown_males <= spare.grown_males and result.grown_females <= spare.grown_females
   claim result.young_males <= spare.young_males and result.young_females <= spare.young_females
-  claim result.weight(weights) >= amount or result == spare
-  claim result.is_empty() or result.weight(weights) - max(weights.grown, weights.young) < amount
+  claim result.weight(weights) >= amount
+    or (if result.grown() < spare.grown() {
+      weights.grown == 0
+    } else {
+      result == spare or weights.young == 0
+    })
+
+  claim result.grown() == 0 or weights.grown > 0
+  claim result.young() == 0 or weights.young > 0
+  claim result.grown() + result.young() == 0
+    or result.weight(weights) - (if result.young() > 0 { weights.young } else { weights.grown })
+      < amount
   claim result.grown_females == 0 or result.grown_males == spare.grown_males
   claim result.young_males + result.young_females == 0
     or (result.grown_males == spare.grown_males and result.grown_females == spare.grown_females)
@@ -126,9 +140,11 @@ fn choose(spare: Groups, amount: Int, weights: Weights) -> Groups {
   Groups { grown_males, grown_females, young_males, young_females }
 }
 
-// Counts out as many of a group as `left` calls for, and takes their weight off it.
+// Counts out as many of a group as `left` calls for, and takes their weight off it. An animal that
+// counts for nothing stays, and so do all that would have gone after it.
 fn enough(edit left: Int, available: Heads, weight: Int) -> Heads {
-  if left <= 0 { return 0 }
+  if available > 0 and weight == 0 { left = 0 }
+  if left <= 0 or available == 0 { return 0 }
   count = min(available, left.ceil_div(weight))
   left -= count * weight
   count

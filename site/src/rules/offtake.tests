@@ -32,3 +32,13 @@ test "none go when none have to" {
   expect let_go(edit flock, each(0, -5), by_head, nothing, 2) == Flock {}
   expect flock == mixed
 }
+
+test "none go once the next would count for nothing" {
+  var flock = mixed
+  expect let_go(edit flock, 1000, Weights { grown: 0, young: 5 }, nothing, 2) == Flock {}
+  expect let_go(edit flock, 1000, Weights { grown: 5, young: 0 }, nothing, 2).heads() == 10
+
+  // No grown animal is left to stand in the way of the young.
+  expect let_go(edit flock, 6, Weights { grown: 0, young: 5 }, nothing, 2)
+    == Flock { males: [2, 0, 0, 0, 0, 0] }
+}

@@ -140,6 +140,27 @@ pub spec fn goes_before(first: Int, second: Int, breeding_age: Int) -> Bool {
   breeding_age <= second < first or first < second < breeding_age
 }
 
+// In these three, a grown animal counts for `grown` toward some amount, and a young one for `young`.
+// This says that only protected stock is left, or that the next to go would count for nothing.
+pub spec fn has_given_all(left: Flock, protected: Protected, age: BreedingAge, grown: Int, young: Int) -> Bool {
+  if left.males[age..].sum() > protected.males or left.females[age..].sum() > protected.females {
+    grown == 0
+  } else {
+    young == 0 or (left.males.sum() <= protected.males and left.females.sum() <= protected.females)
+  }
+}
+
+// None of those that went counted for nothing.
+pub spec fn each_counts(gone: Flock, age: BreedingAge, grown: Int, young: Int) -> Bool {
+  (grown > 0 or gone.females[age..].sum() + gone.males[age..].sum() == 0)
+    and (young > 0 or gone.females[..age].sum() + gone.males[..age].sum() == 0)
+}
+
+// The young go last.
+pub spec fn last_counts_for(gone: Flock, age: BreedingAge, grown: Int, young: Int) -> Int {
+  if gone.females[..age].sum() + gone.males[..age].sum() > 0 { young } else { grown }
+}
+
 // The mothers are the females who had reached the breeding age by last autumn and lived through
 // the winter, if there was a sire of that age. They bear at the entered rate, to within one animal.
 spec fn breeds_only_from_grown_females(year: FlockYear, stock: Stock, winter: Winter) -> Bool {
