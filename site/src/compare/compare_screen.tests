@@ -183,7 +183,7 @@ test "a plan that overgrazes keeps its figures, and the marks go to the best of 
   expect any_year_has(tab, 4, ".flag") == [true; 11] and tab.count(css("#any-year td .flag")) == 11
   expect any_year_has(tab, 4, "mark") == [false; 11]
   expect tab.texts(css("#any-year tbody tr > :nth-child(2) mark")) == ["₮629.7m"]
-  expect tab.texts(css("#any-year tbody tr > :nth-child(3) mark")) == ["₮454.6m"]
+  expect tab.texts(css("#any-year tbody tr > :nth-child(3) mark")) == ["₮411.0m"]
   expect tab.has_text(css("#any-year .legend"), "The plan overgrazes in those ten years")
 }
 

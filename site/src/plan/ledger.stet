@@ -29,7 +29,7 @@ live rows: List<Row> = [
   row_of("+ Born", flock => flock.born),
   row_of("− Died in winter", flock => flock.died.heads()),
   row_of("− Household use", flock => flock.eaten.heads()),
-  row_of("− Sold", flock => flock.sold.heads()),
+  row_of("− Sold", flock => flock.heads_sold()),
   row_of("= This autumn", flock => flock.closing.heads()),
 ]
 
@@ -52,13 +52,13 @@ view SaleList(species: Species) {
   live stock = state.farm.stocks.at(species)
 
   <div class="sale species-{species.name}">
-    if @flock.sold.heads() == 0 {
+    if @flock.planned.heads() == 0 {
       <h3><Badge species={species}/>"Sell no {species.many}"</h3>
     } else {
-      <h3><Badge species={species}/>"Sell {words.animals(@flock.sold.heads(), species)}"</h3>
+      <h3><Badge species={species}/>"Sell {words.animals(@flock.planned.heads(), species)}"</h3>
     }
     <ul>
-      for line in sale_lines(@flock.sold) { <li>{line}</li> }
+      for line in sale_lines(@flock.planned) { <li>{line}</li> }
     </ul>
     <small>
       females = grown(@flock.closing.females, @stock.breeding.age)

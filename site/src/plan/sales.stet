@@ -24,11 +24,12 @@ Row is fields.Fields
 live rows = state.outlook.years.map(year => Row {
   year: year.number,
   is_dzud: year.winter == :dzud,
-  goats: year.flocks.goats.sold.heads(),
-  sheep: year.flocks.sheep.sold.heads(),
-  cattle: year.flocks.cattle.sold.heads(),
-  horses: year.flocks.horses.sold.heads(),
-  sales: state.outlook.cash_in(year.number).earnings.sum(earnings => earnings.sales),
+  goats: year.flocks.goats.heads_sold(),
+  sheep: year.flocks.sheep.heads_sold(),
+  cattle: year.flocks.cattle.heads_sold(),
+  horses: year.flocks.horses.heads_sold(),
+  sales: state.outlook.cash_in(year.number).earnings
+    .sum(earnings => earnings.sales + earnings.forced_sales),
   cash: state.outlook.cash_in(year.number).net(),
 })
 

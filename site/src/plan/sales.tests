@@ -41,7 +41,7 @@ test "every figure in the spreadsheet is the forecast's, under its own heading" 
       (flock, earned) = (year.flocks.at(species), year.cash.earnings.at(species))
       expect lines[1 + at * 4 + place].split(',').list().filter_map(cell => cell.to_int()) == [
         at + 1, flock.opening.heads(), flock.born, flock.died.heads(), flock.eaten.heads(),
-        flock.sold.heads(), flock.closing.heads(), earned.fiber, earned.milk, earned.sales,
+        flock.heads_sold(), flock.closing.heads(), earned.fiber, earned.milk, earned.sales,
       ]
     }
   }

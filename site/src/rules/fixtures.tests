@@ -1,7 +1,9 @@
 // Round figures, with which a year can be worked out by hand.
 import ./animals { BySpecies, by_species }
 import ./births { Breeding }
-import ./farms { Census, Farm, Feeding, Land, SheepUnits, Stock, Trade }
+import ./example { example_farm }
+import ./farms { Budget, Census, Farm, Feeding, Land, SheepUnits, Stock, Trade }
+import ./finances { Finances }
 import ./flocks { BreedingAge }
 import ./offtake { Protected }
 import ./plans { Plan, Shares }
@@ -38,6 +40,7 @@ const no_animals = Stock {
 }
 
 // 140 goats and nothing else. They graze 105 sheep units, and eat 1,400 kg in an ordinary winter.
+// The savings outlast any ten lean years, so nothing is borrowed or sold by force.
 pub const goat_farm = Farm {
   stocks: BySpecies {
     goats: round_stock,
@@ -54,6 +57,7 @@ pub const goat_farm = Farm {
     dzud_hay_multiple: 4.0,
   },
   living_costs: 12_000_000,
+  finances: Finances { savings: 1_000_000_000 },
 }
 
 // The goats get 110 sheep units, from the first year.
@@ -79,6 +83,25 @@ pub fn still_farm() -> Farm {
   goats.protected = Protected { females: 100, males: 100 }
   goats.household_use = 0
   farm
+}
+
+// 100 females aged 2, which never die. They bring 7,980,000 of cashmere and cost 900,000, and 20 of
+// them aren't protected. The family owes 1,000,000 at 24%, and can owe 2,000,000.
+pub fn indebted_farm(living_costs: Budget) -> Farm {
+  var farm = example_farm
+  farm.clear_animals()
+  edit goats = farm.stocks.goats
+  goats.census.females[2] = 100
+  goats.losses = Losses {
+    ordinary_fed: 0,
+    ordinary_unfed: 0,
+    dzud_fed: 0,
+    dzud_unfed: 0,
+    first_winter: 0,
+  }
+
+  (farm.finances.debt, farm.finances.most_owed) = (1_000_000, 2_000_000)
+  Farm { ..farm, living_costs }
 }
 
 // As many animals, births and earnings as can be entered.

@@ -67,7 +67,10 @@ pub fn forecast(farm: Farm, plan: Plan, dzud_year: YearNumber?) -> List<Year> {
 
   claim every year in result { herd_promises.are_kept(year, farm, plan) }
   claim every year in result { money_promises.are_kept(year, farm) }
-  claim every year in result { balance_promises.are_kept(year, farm) }
+  claim every year in result {
+    balance_promises.are_kept(year.balance, year.cash, year.flocks, farm)
+  }
+
   claim herd_promises.starts_from_the_count(result[0], farm)
   claim every at in 1..year_count { herd_promises.follows(result[at], result[at - 1], farm) }
   claim every count in 0..=year_count { herd_promises.round_fairly(result[..count], farm) }
@@ -119,7 +122,8 @@ fn next_year(
   claim result.number == number and result.winter == winter
   claim opens_with(result, herd) and herd_promises.are_kept(result, farm, plan)
   claim result.balance.opening == opening
-  claim money_promises.are_kept(result, farm) and balance_promises.are_kept(result, farm)
+  claim money_promises.are_kept(result, farm)
+  claim balance_promises.are_kept(result.balance, result.cash, result.flocks, farm)
   claim result.hay.stored == old_hay + herd_promises.new_hay(result, farm)
   claim every species: Species {
     remainders.at(species).carry_on_from(
@@ -140,7 +144,7 @@ fn next_year(
   // A herd that has outgrown its pasture goes into the winter thin, and hay can't make up for that.
   fed = hay.cover() * cover(farm.land.capacity(), grazing(farm, herd)) / 100
 
-  flocks = by_species(
+  var flocks = by_species(
     species => live_a_year(
       herd.at(species),
       farm.stocks.at(species),
@@ -150,8 +154,8 @@ fn next_year(
       edit remainders.at(species),
     )
   )
-  cash = cash_for(flocks, hay_bought, opening, farm)
-  balance = settle(cash, opening, farm)
+  var cash = cash_for(flocks, hay_bought, opening, farm)
+  balance = settle(edit flocks, edit cash, opening, farm)
   Year { number, winter, hay, hay_bought, fed, flocks, cash, balance }
 }
 

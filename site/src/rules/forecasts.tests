@@ -89,7 +89,7 @@ test "a dzud changes nothing in the years before it" {
     > calm[dzud_year - 1].flocks.goats.died.heads()
 }
 
-test "buying hay changes nothing, in any year, for a species that's given none" (
+test "hay changes nothing for a species that's given none, until the money changes a forced sale" (
   drawn: Farm,
   plan: Plan,
   dzud_year: YearNumber?,
@@ -99,9 +99,18 @@ test "buying hay changes nothing, in any year, for a species that's given none" 
   for start in [drawn, example_farm] {
     var farm = copy start
     farm.stocks.at(species).feeding.hay_kilograms = 0
-    without = forecast(farm, Plan { ..plan, hay_bought: 0 }, dzud_year)
-    expect forecast(farm, plan, dzud_year).map(year => year.flocks.at(species))
-      == without.map(year => year.flocks.at(species))
+
+    // At 0% nothing is sold by force, so all ten years are compared.
+    for forced_price in [start.finances.forced_price, 0] {
+      farm.finances.forced_price = forced_price
+      without = forecast(farm, Plan { ..plan, hay_bought: 0 }, dzud_year)
+      for at, year in forecast(farm, plan, dzud_year) {
+        (one, other) = (year.flocks.at(species), without[at].flocks.at(species))
+        expect FlockYear { ..one, forced: other.forced, closing: other.closing } == other
+        if forced_price > 0 and one.forced != other.forced { break }
+        expect one == other
+      }
+    }
   }
 }
 

@@ -7,9 +7,10 @@ import ./money_promises
 import ./plans { Tonnes }
 import ./seasons { FlockYear }
 
-pub data Earnings { fiber: Int, milk: Int, sales: Int }
+// `sales` are the plan's own. Forced ones are added once it's known how much the year lacks.
+pub data Earnings { fiber: Int, milk: Int, sales: Int, forced_sales: Int = 0 }
 
-pub fn Earnings.total(self) -> Int { @fiber + @milk + @sales }
+pub fn Earnings.total(self) -> Int { @fiber + @milk + @sales + @forced_sales }
 
 // `meat` is the price of the animals that the household needed and couldn't take from the herd.
 // Without it, a plan that left the family hungry would look cheaper than one that fed it.
@@ -24,7 +25,7 @@ pub fn Cash.net(self) -> Int {
   @earned() - @spent()
 }
 
-// `opening` is the balance that the year opens with.
+// The year's cash before any forced sales. `opening` is the balance that the year opens with.
 pub fn cash_for(
   flocks: BySpecies<FlockYear>,
   hay_bought: Tonnes,
@@ -32,6 +33,7 @@ pub fn cash_for(
   farm: Farm,
 ) -> Cash {
   claim money_promises.is_priced(result, flocks, hay_bought, opening, farm)
+  claim every species: Species { result.earnings.at(species).forced_sales == 0 }
 
   Cash {
     earnings: by_species(species => earnings(flocks.at(species), farm.stocks.at(species))),
@@ -45,14 +47,14 @@ pub fn cash_for(
 // Combing and shearing are in spring, so every animal that lived through the winter gives fiber.
 // Only a mother that has given birth gives milk.
 fn earnings(year: FlockYear, stock: Stock) -> Earnings {
-  claim money_promises.earns(result, year, stock)
+  claim money_promises.earns(result, year, stock) and result.forced_sales == 0
 
   trade = stock.trade
   survivors = year.opening.heads() - year.died.heads()
   Earnings {
     fiber: survivors * (trade.fiber_grams * trade.fiber_price / 1000),
     milk: min(year.mothers, year.born) * trade.milk_liters * trade.milk_price,
-    sales: worth(year.sold, stock),
+    sales: worth(year.planned, stock),
   }
 }
 

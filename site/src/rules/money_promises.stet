@@ -10,6 +10,10 @@ import ./seasons { FlockYear }
 
 pub spec fn are_kept(year: Year, farm: Farm) -> Bool {
   is_priced(year.cash, year.flocks, year.hay_bought, year.balance.opening, farm)
+    and every species: Species {
+      year.cash.earnings.at(species).forced_sales
+        == forced_worth(year.flocks.at(species).forced, farm.stocks.at(species), farm.finances.forced_price)
+    }
 }
 
 pub spec fn is_priced(
@@ -42,13 +46,13 @@ spec fn is_interest_on(interest: Int, opening: Int, percent: Int) -> Bool {
   if opening >= 0 { interest == 0 } else { 0 <= -opening * percent - interest * 100 < 100 }
 }
 
-// Each survivor gives fiber, each mother with young gives milk, and each sale fetches its price.
+// Each survivor gives fiber, each mother with young gives milk, and each planned sale fetches its price.
 pub spec fn earns(earnings: Earnings, year: FlockYear, stock: Stock) -> Bool {
   trade = stock.trade
   earnings.fiber
       == (heads(year.opening) - heads(year.died)) * (trade.fiber_grams * trade.fiber_price / 1000)
     and earnings.milk == min(year.mothers, year.born) * trade.milk_liters * trade.milk_price
-    and earnings.sales == worth(year.sold, stock)
+    and earnings.sales == worth(year.planned, stock)
 }
 
 // Upkeep is paid for every animal that went into the winter.
@@ -63,6 +67,15 @@ pub spec fn worth(flock: Flock, stock: Stock) -> Int {
   age = stock.breeding.age
   (flock.females[age..].sum() + flock.males[age..].sum()) * stock.trade.grown_price
     + (flock.females[..age].sum() + flock.males[..age].sum()) * stock.trade.young_price
+}
+
+// It's each animal's price that's rounded down, and not their total.
+pub spec fn forced_price(usual: Int, percent: Int) -> Int { usual * percent / 100 }
+
+pub spec fn forced_worth(flock: Flock, stock: Stock, percent: Int) -> Int {
+  (age, trade) = (stock.breeding.age, stock.trade)
+  (flock.females[age..].sum() + flock.males[age..].sum()) * forced_price(trade.grown_price, percent)
+    + (flock.females[..age].sum() + flock.males[..age].sum()) * forced_price(trade.young_price, percent)
 }
 
 pub spec fn closing_worth(year: Year, farm: Farm) -> Int {
@@ -82,4 +95,4 @@ pub spec fn net(cash: Cash) -> Int {
     - (cash.upkeep + cash.hay + cash.meat + cash.interest)
 }
 
-spec fn total(earnings: Earnings) -> Int { earnings.fiber + earnings.milk + earnings.sales }
+spec fn total(earnings: Earnings) -> Int { earnings.fiber + earnings.milk + earnings.sales + earnings.forced_sales }

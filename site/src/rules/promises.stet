@@ -7,7 +7,7 @@ import ./seasons { FlockYear }
 import ./winters { Losses, Winter }
 
 pub spec fn are_kept(year: FlockYear, stock: Stock, winter: Winter, fed: Int) -> Bool {
-  adds_up(year)
+  closes_the_year(year, stock)
     and adds_up_at_each_age(year)
     and dies_at_the_entered_rate(
       year.opening,
@@ -17,12 +17,23 @@ pub spec fn are_kept(year: FlockYear, stock: Stock, winter: Winter, fed: Int) ->
       own_feed(stock, fed),
     )
     and breeds_only_from_grown_females(year, stock, winter)
-    and spares_protected_stock(year.sold, year.closing, stock)
+    and go_in_order(year.planned, year.kept, stock.protected, stock.breeding.age)
+    and go_in_order(year.eaten, year.kept, stock.protected, stock.breeding.age)
+    and feeds_the_household(year.eaten, year.planned, year.kept, stock)
+    and sells_what_it_takes(year.planned, year.kept, year.allowance, stock)
+}
+
+// The promises about what's left in the end, after any forced sales.
+pub spec fn closes_the_year(year: FlockYear, stock: Stock) -> Bool {
+  adds_up(year)
+    and spares_protected_stock(year.planned, year.closing, stock)
+    and spares_protected_stock(year.forced, year.closing, stock)
     and spares_protected_stock(year.eaten, year.closing, stock)
-    and go_in_order(year.sold, year.closing, stock.protected, stock.breeding.age)
-    and go_in_order(year.eaten, year.closing, stock.protected, stock.breeding.age)
-    and feeds_the_household(year.eaten, year.sold, year.closing, stock)
-    and sells_what_it_takes(year.sold, year.closing, year.allowance, stock)
+    and go_in_order(year.forced, year.closing, stock.protected, stock.breeding.age)
+    and every age in 0..age_count {
+      year.closing.females[age] == year.kept.females[age] - year.forced.females[age]
+        and year.closing.males[age] == year.kept.males[age] - year.forced.males[age]
+    }
 }
 
 pub spec fn heads(flock: Flock) -> Int { flock.females.sum() + flock.males.sum() }
@@ -37,18 +48,18 @@ pub spec fn grazing(flock: Flock, stock: Stock) -> Int {
 
 // Each year's herd equals the last plus births, less deaths, sales and household use.
 spec fn adds_up(year: FlockYear) -> Bool {
-  heads(year.closing)
-    == heads(year.opening) + year.born - heads(year.died) - heads(year.sold) - heads(year.eaten)
+  sold = heads(year.planned) + heads(year.forced)
+  heads(year.closing) == heads(year.opening) + year.born - heads(year.died) - sold - heads(year.eaten)
 }
 
 // No animal dies or is sold that wasn't there, and none changes sex or skips a birthday.
 spec fn adds_up_at_each_age(year: FlockYear) -> Bool {
   ages_by_a_year(
-    year.opening.females, year.died.females, year.eaten.females, year.sold.females,
-    year.closing.females,
+    year.opening.females, year.died.females, year.eaten.females, year.planned.females,
+    year.kept.females,
   )
     and ages_by_a_year(
-      year.opening.males, year.died.males, year.eaten.males, year.sold.males, year.closing.males,
+      year.opening.males, year.died.males, year.eaten.males, year.planned.males, year.kept.males,
     )
 }
 
@@ -57,11 +68,11 @@ spec fn ages_by_a_year(
   died: Cohorts,
   eaten: Cohorts,
   sold: Cohorts,
-  closing: Cohorts,
+  kept: Cohorts,
 ) -> Bool {
   already_oldest = opening[oldest_age] - died[oldest_age]
   (every age in 0..age_count { died[age] <= opening[age] }) and every age in 1..age_count {
-    closing[age] + eaten[age] + sold[age]
+    kept[age] + eaten[age] + sold[age]
       == opening[age - 1] - died[age - 1] + (if age == oldest_age { already_oldest } else { 0 })
   }
 }
@@ -212,6 +223,6 @@ pub spec fn births_owed(year: FlockYear, stock: Stock, winter: Winter) -> Int {
 
 // How many more daughters than sons were born, whatever became of them in the autumn.
 pub spec fn daughters_ahead(year: FlockYear) -> Int {
-  (year.closing.females[0] + year.eaten.females[0] + year.sold.females[0])
-    - (year.closing.males[0] + year.eaten.males[0] + year.sold.males[0])
+  (year.kept.females[0] + year.eaten.females[0] + year.planned.females[0])
+    - (year.kept.males[0] + year.eaten.males[0] + year.planned.males[0])
 }

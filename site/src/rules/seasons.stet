@@ -1,23 +1,30 @@
 // One species' year: the winter's deaths, the spring's births, and the autumn's table and market.
+import ./balance_promises
 import ./births { Births }
 import ./farms { Stock }
 import ./flocks { Flock, Heads, age_count, grown }
+import ./money_promises
 import ./offtake { Weights, has_none_to_spare, keeps_stock, let_go }
 import ./promises
 import ./rates { Percent, Rounding }
 import ./winters { Winter, deaths }
 
-// `opening` and `died` have last autumn's ages, and the other flocks have this autumn's.
+// `opening` and `died` have last autumn's ages, and the other flocks have this autumn's. `kept` is
+// what the plan's own sales leave, and `closing` is what forced sales leave of that.
 pub data FlockYear {
   opening: Flock,
   died: Flock,
   mothers: Heads,
   born: Heads,
   eaten: Flock,
-  sold: Flock,
+  planned: Flock,
+  kept: Flock,
+  forced: Flock,
   closing: Flock,
   allowance: Int,
 }
+
+pub fn FlockYear.heads_sold(self) -> Heads { @planned.heads() + @forced.heads() }
 
 // The parts of an animal that rounding has left over from earlier years.
 pub data Remainders { deaths: Rounding = Rounding {}, births: Births = Births {} }
@@ -46,7 +53,7 @@ pub spec fn Remainders.carry_on_from(
 }
 
 // `fed` is how well the whole herd is fed, and `allowance` is the grazing that this flock has to
-// fit by the end of the year.
+// fit by the end of the year. Nothing is sold by force yet, since that depends on all four species.
 pub fn live_a_year(
   opening: Flock,
   stock: Stock,
@@ -56,6 +63,7 @@ pub fn live_a_year(
   edit remainders: Remainders,
 ) -> FlockYear {
   claim result.opening == opening and result.allowance == allowance
+  claim result.closing == result.kept and promises.heads(result.forced) == 0
   claim promises.are_kept(result, stock, winter, fed)
   claim remainders.carry_on_from(old remainders, result, stock, winter, fed)
 
@@ -68,8 +76,19 @@ pub fn live_a_year(
   litter = remainders.births.next(mothers, breeding.rate_after(winter))
   summer = survivors.a_year_on(litter.daughters, litter.sons)
 
-  (eaten, sold, closing) = autumn(summer, stock, allowance)
-  FlockYear { opening, died, mothers, born: litter.heads(), eaten, sold, closing, allowance }
+  (eaten, planned, kept) = autumn(summer, stock, allowance)
+  FlockYear {
+    opening,
+    died,
+    mothers,
+    born: litter.heads(),
+    eaten,
+    planned,
+    kept,
+    forced: Flock {},
+    closing: kept,
+    allowance,
+  }
 }
 
 // Returns the animals that the household eats, those that are sold, and those that are left.
@@ -107,4 +126,25 @@ fn sell(edit flock: Flock, stock: Stock, allowance: Int) -> Flock {
 
   excess = stock.grazing(flock) - allowance
   let_go(edit flock, excess, stock.grazing_weights(), stock.protected, stock.breeding.age)
+}
+
+// Sells animals at `percent` of their usual prices, to raise as much of `amount` as they can.
+// Returns what they fetch.
+pub fn FlockYear.sell_by_force(edit self, amount: Int, percent: Percent, stock: Stock) -> Int {
+  proved require promises.closes_the_year(self, stock) and promises.heads(@forced) == 0
+  claim self == FlockYear { ..old self, forced: @forced, closing: @closing }
+  claim promises.closes_the_year(self, stock)
+  claim result == money_promises.forced_worth(@forced, stock, percent) and result >= 0
+  claim balance_promises.each_fetches_something(self, stock, percent)
+  claim result >= amount or balance_promises.has_given_all(self, stock, percent)
+  claim promises.heads(@forced) == 0
+    or result - balance_promises.last_price(self, stock, percent) < amount
+
+  prices = Weights {
+    grown: stock.trade.grown_price * percent / 100,
+    young: stock.trade.young_price * percent / 100,
+  }
+
+  @forced = let_go(edit @closing, amount, prices, stock.protected, stock.breeding.age)
+  prices.of(@forced, stock.breeding.age)
 }

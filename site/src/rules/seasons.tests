@@ -15,13 +15,13 @@ test "an ordinary year, worked by hand" {
   expect year.eaten == Flock { males: [0, 0, 0, 0, 6, 0] }
 
   // 84 grown and 90 young graze 129 sheep units, which is 19 too many.
-  expect year.sold == Flock { females: [0, 0, 0, 0, 0, 9], males: [0, 0, 7, 0, 3, 0] }
+  expect year.planned == Flock { females: [0, 0, 0, 0, 0, 9], males: [0, 0, 7, 0, 3, 0] }
   expect year.closing == Flock { females: [27, 18, 18, 18, 18, 9], males: [27, 18, 2, 0, 0, 0] }
 }
 
 test "after a dzud there are fewer mothers, and fewer young for each" {
   year = first_year(round_stock, :dzud, 1100)
-  expect (year.died.heads(), year.mothers, year.born, year.sold.heads()) == (42, 42, 21, 0)
+  expect (year.died.heads(), year.mothers, year.born, year.planned.heads()) == (42, 42, 21, 0)
 }
 
 test "with no pasture at all, the protected stock is still kept" {

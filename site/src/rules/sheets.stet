@@ -25,8 +25,8 @@ pub fn spreadsheet(outlook: Outlook) -> Text {
 fn row(year: Year, species: Species, earnings: Earnings) -> List<Text> {
   flock = year.flocks.at(species)
   numbers: List<Int> = [
-    flock.opening.heads(), flock.born, flock.died.heads(), flock.eaten.heads(), flock.sold.heads(),
-    flock.closing.heads(), earnings.fiber, earnings.milk, earnings.sales,
+    flock.opening.heads(), flock.born, flock.died.heads(), flock.eaten.heads(), flock.heads_sold(),
+    flock.closing.heads(), earnings.fiber, earnings.milk, earnings.sales + earnings.forced_sales,
   ]
   names: List<Text> = [
     "{year.number}",
