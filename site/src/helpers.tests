@@ -2,8 +2,9 @@
 import json
 import test_tabs { BrowserTab, css, open_tab }
 import ./rules/animals { Species, by_species }
-import ./rules/fixtures { goat_farm, goat_plan, round_stock }
-import ./rules/plans { Shares }
+import ./rules/farms { Budget }
+import ./rules/fixtures { goat_farm, goat_plan, indebted_farm, round_stock }
+import ./rules/plans { Plan, Shares }
 import ./rules/notebooks { Notebook, example_notebook }
 import ./rules/outlooks { Outlook, outlook_for }
 
@@ -12,6 +13,12 @@ pub const storage_key = "goats-sheep-hay"
 // The farm whose first year rules/seasons.tests and rules/money.tests work out by hand.
 pub fn goat_notebook() -> Notebook {
   Notebook { farm: goat_farm, draft: goat_plan, dzud_year: none }
+}
+
+// The farm whose forced sales rules/balances.tests works out by hand.
+pub fn indebted_notebook(living_costs: Budget) -> Notebook {
+  draft = Plan { ..example_notebook().draft, hay_bought: 0 }
+  Notebook { farm: indebted_farm(living_costs), draft, dzud_year: none }
 }
 
 pub fn open_with(notebook: Notebook) -> BrowserTab {

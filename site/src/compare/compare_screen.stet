@@ -15,10 +15,11 @@ pub view CompareScreen() {
         if state.plans.size < 2 {
           <p>"Save two plans or more on the Plan screen, and they’ll be compared here."</p>
         } else {
-          <p>
-            "The best in each column is marked, of the plans that don’t overgraze. A year is short if its cash is less than your living costs."
-          </p>
+          <p>"The best in each column is marked, of the plans that don’t overgraze."</p>
         }
+        <p>
+          "A year is short if its cash is less than your living costs. “Leanest year” and “Years short” leave out what forced sales fetch."
+        </p>
       </header>
       <Warnings cautions={cautions_about_figures(state.farm)}/>
       <DzudPicker on.pick={state.set_dzud_year(value)}/>

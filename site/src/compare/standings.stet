@@ -27,7 +27,7 @@ fn row_for(rival: Rival) -> Row {
     id: rival.id,
     name: rival.name,
     cash: outlook.total_cash(),
-    leanest: outlook.cash_in(outlook.leanest_year()).net(),
+    leanest: outlook.cash_in(outlook.leanest_year()).unforced(),
     short_years: outlook.short_years().size,
     lost: outlook.dzud()?.heads_lost() else 0,
     worth: outlook.final_worth(),

@@ -16,7 +16,7 @@ pub view Totals() {
     </div>
     <div>
       <dt>"Leanest year: {@leanest}"</dt>
-      <dd>{millions(@outlook.cash_in(@leanest).net())}</dd>
+      <dd>{millions(@outlook.cash_in(@leanest).unforced())}</dd>
       if @outlook.short_years().is_empty() {
         <dd class="success">"Enough to live on every year"</dd>
       } else {
@@ -30,6 +30,9 @@ pub view Totals() {
       <dd>"Worth {millions(@outlook.final_worth())}"</dd>
     </div>
   </dl>
+  <small>
+    "The leanest year, and the years that are short, leave out what forced sales fetch."
+  </small>
 }
 
 view DzudTotal() {

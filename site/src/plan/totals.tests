@@ -1,5 +1,5 @@
 import test_tabs { css }
-import ../helpers { goat_notebook, open_with }
+import ../helpers { goat_notebook, indebted_notebook, open_with }
 import ../rules/animals { by_species }
 import ../rules/fixtures { still_farm }
 
@@ -30,4 +30,17 @@ test "the totals count all four species" {
   // It's four times the farm above.
   expect open_with(notebook).texts(css("#totals dd"))[4..]
     == ["280 head", "It costs ₮109.2m in cash and herd", "280 head", "Worth ₮28.0m"]
+}
+
+test "the leanest year and the short years leave out forced sales, and say so" {
+  // Year 1 brings 6,840,000, and selling four goats makes that up to 7,036,000. Year 2 sells ten,
+  // and year 3 the last six, so from year 4 on 80 goats bring 5,664,000 less 240,000 of interest.
+  var notebook = indebted_notebook(7_000_000)
+  notebook.farm.finances.most_owed = 0
+  tab = open_with(notebook)
+  expect tab.is_visible("Leanest year: 4")
+  expect tab.texts(css("#totals dd"))[2..4] == ["₮5.4m", "Too little to live on in years 1–10"]
+  expect tab.is_visible(
+    "The leanest year, and the years that are short, leave out what forced sales fetch."
+  )
 }

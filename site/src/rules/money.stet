@@ -25,6 +25,13 @@ pub fn Cash.net(self) -> Int {
   @earned() - @spent()
 }
 
+// What the year brings if nothing is sold by force, which is what shows how lean it is.
+pub fn Cash.unforced(self) -> Int {
+  claim result == money_promises.unforced(self)
+
+  @net() - @earnings.sum(earnings => earnings.forced_sales)
+}
+
 // The year's cash before any forced sales. `opening` is the balance that the year opens with.
 pub fn cash_for(
   flocks: BySpecies<FlockYear>,

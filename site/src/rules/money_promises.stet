@@ -95,4 +95,10 @@ pub spec fn net(cash: Cash) -> Int {
     - (cash.upkeep + cash.hay + cash.meat + cash.interest)
 }
 
+// The same, leaving out what forced sales fetch.
+pub spec fn unforced(cash: Cash) -> Int {
+  all = cash.earnings
+  net(cash) - (all.goats.forced_sales + all.sheep.forced_sales + all.cattle.forced_sales + all.horses.forced_sales)
+}
+
 spec fn total(earnings: Earnings) -> Int { earnings.fiber + earnings.milk + earnings.sales + earnings.forced_sales }

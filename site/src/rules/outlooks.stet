@@ -34,25 +34,25 @@ pub fn Outlook.total_cash(self) -> Int {
 // Of years that are equally lean, it's the first.
 pub fn Outlook.leanest_year(self) -> YearNumber {
   claim every at, year in @years {
-    least = money_promises.net(@years[result - 1].cash)
+    least = money_promises.unforced(@years[result - 1].cash)
     if at < result - 1 {
-      money_promises.net(year.cash) > least
+      money_promises.unforced(year.cash) > least
     } else {
-      money_promises.net(year.cash) >= least
+      money_promises.unforced(year.cash) >= least
     }
   }
 
   var leanest: YearNumber = 1
   for number in 2..=year_count {
-    if @cash_in(number).net() < @cash_in(leanest).net() { leanest = number }
+    if @cash_in(number).unforced() < @cash_in(leanest).unforced() { leanest = number }
   }
 
   leanest
 }
 
-// The years whose cash doesn't cover the family's living costs.
+// The years whose cash, without forced sales, doesn't cover the family's living costs.
 pub fn Outlook.short_years(self) -> List<YearNumber> {
-  @years.map(year => year.number).filter(number => @cash_in(number).net() < @farm.living_costs)
+  @years.map(year => year.number).filter(number => @cash_in(number).unforced() < @farm.living_costs)
 }
 
 // The years whose autumn sales leave more animals than the pasture can feed.

@@ -1,4 +1,4 @@
-import ./fixtures { goat_plan, largest_farm, still_farm }
+import ./fixtures { goat_plan, indebted_farm, largest_farm, still_farm }
 import ./plans { Shares }
 
 test "ten years' totals, worked by hand" {
@@ -18,6 +18,16 @@ test "a year that just covers the living costs isn't short" {
   outlook = outlook_for(Farm { ..still_farm(), living_costs: 13_300_000 }, goat_plan, none)
   expect outlook.short_years() == []
   expect outlook.leanest_year() == 1
+}
+
+test "a forced sale doesn't hide the leanest year" {
+  // The dzud leaves 90 goats, and ten of them fetch far more than any later year brings.
+  var farm = indebted_farm(16_000_000)
+  (farm.stocks.goats.losses.dzud_fed, farm.stocks.goats.trade.grown_price) = (10, 1_000_000)
+  farm.stocks.goats.trade.upkeep = 70_000
+  outlook = outlook_for(farm, goat_plan, 1)
+  expect (outlook.cash_in(1).unforced(), outlook.cash_in(1).net()) == (-58_000, 6_942_000)
+  expect (outlook.cash_in(2).net(), outlook.leanest_year()) == (304_000, 1)
 }
 
 test "a herd that grows past the pasture overgrazes at once, but one that just fills it doesn't" {
