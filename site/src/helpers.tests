@@ -21,6 +21,16 @@ pub fn indebted_notebook(living_costs: Budget) -> Notebook {
   Notebook { farm: indebted_farm(living_costs), draft, dzud_year: none }
 }
 
+// Of 9,000 goats the plan sells 3,000, and all but the 1,500 protected ones are sold by force.
+pub fn thousands_notebook() -> Notebook {
+  var notebook = indebted_notebook(1_000_000_000)
+  edit goats = notebook.farm.stocks.goats
+  (goats.census.females[2], goats.protected.females, goats.trade.fiber_price) = (9000, 1500, 0)
+  notebook.farm.land.pasture = 13_500
+  notebook.draft.years_to_get_there = 1
+  notebook
+}
+
 pub fn open_with(notebook: Notebook) -> BrowserTab {
   tab = open_tab("/")
   tab.store(:local, storage_key, json.encode(notebook))
@@ -53,8 +63,8 @@ pub fn ledger_of(tab: BrowserTab, species: Species) -> List<Int> {
 }
 
 // The cells of a row that are whole numbers.
-pub fn numbers_in(row: Str) -> List<Int> {
-  row.split('|').list().filter_map(cell => cell.trim().to_int())
+fn numbers_in(row: Str) -> List<Int> {
+  row.split('|').list().filter_map(cell => cell.trim().replace(",", "").to_int())
 }
 
 // Every species has the goats' animals and figures, so each grazes 129 sheep units by autumn. They

@@ -33,7 +33,7 @@ test "animals that are entered are counted, and the plan uses them" {
   expect saved_farm(tab).stocks.goats.breeding.age == 5
 
   // No male is five, so nothing is born.
-  expect ledger_of(tab, :goats) == [140, 0, 14, 6, 0, 120]
+  expect ledger_of(tab, :goats) == [140, 0, 14, 6, 0, 0, 120]
 }
 
 test "a mistake stays in its field with the reason, and isn't saved" {

@@ -1,5 +1,7 @@
 import test_tabs { css, open_tab }
-import ../helpers { example_outlook, goat_notebook, ledger_of, numbers_in, open_with, table_rows }
+import ../helpers {
+  example_outlook, goat_notebook, ledger_of, open_with, table_rows, thousands_notebook,
+}
 import ../rules/animals { Species }
 import ../rules/notebooks { example_notebook }
 
@@ -12,7 +14,8 @@ test "the count and the animals to sell are those that were worked by hand" {
     "+ Born | 54 | 0 | 0 | 0",
     "− Died in winter | 14 | 0 | 0 | 0",
     "− Household use | 6 | 0 | 0 | 0",
-    "− Sold | 19 | 0 | 0 | 0",
+    "− Sold as planned | 19 | 0 | 0 | 0",
+    "− Sold by force | 0 | 0 | 0 | 0",
     "= This autumn | 155 | 0 | 0 | 0",
   ]
   expect tab.texts(css(".sale h3"))
@@ -24,14 +27,16 @@ test "the count and the animals to sell are those that were worked by hand" {
 
 test "every year's count adds up on the page, and agrees with the table of sales" {
   tab = open_tab("/")
+  tab.click("Severe winter in year {each(5, 1)}")
   var last: [Int; 4] = [400, 160, 22, 22]
   for year, sales in table_rows(tab, "sales") {
     tab.click("Show the count for year {year + 1}")
     for at, species in Species.all {
-      [opening, born, died, eaten, sold, closing] =
-        ledger_of(tab, species) else panic("a count has six numbers")
-      expect opening == last[at] and closing == opening + born - died - eaten - sold
-      expect sold == numbers_in(sales)[at + 1]
+      [opening, born, died, eaten, sold, forced, closing] =
+        ledger_of(tab, species) else panic("a count has seven numbers")
+      expect opening == last[at] and closing == opening + born - died - eaten - sold - forced
+      expect sales.split_text(" | ").list()[at + 1]
+        == if forced == 0 { "{sold}" } else { "{sold} +{forced} forced" }
       last[at] = closing
     }
   }
@@ -64,6 +69,43 @@ test "every year's count, and each animal that it says to sell, is the forecast'
       ]
     }
   }
+}
+
+test "the count and its lists tell forced sales from planned ones" {
+  tab = open_tab("/")
+  tab.click("Severe winter in year 1")
+  tab.click("Year 2")
+  expect table_rows(tab, "ledger")[5] == "− Sold by force | 0 | 0 | 1 | 9"
+  expect ledger_of(tab, :horses)[4..] == [4, 9, 8]
+  expect tab.texts(css(".sale.species-horses :is(h3, h4)"))
+    == ["Sell 13 horses", "4 as planned", "9 by force"]
+  expect tab.texts(css(".sale.species-cattle :is(h3, h4, li)"))
+    == ["Sell 1 cow", "1 by force", "1 male aged 2"]
+  expect tab.texts(css(".sale.species-horses .forced li")) == [
+    "2 males aged 2",
+    "1 male aged 1",
+    "1 male aged under 1",
+    "2 females aged 2",
+    "1 female aged 1",
+    "2 females aged under 1",
+  ]
+  expect tab.texts(css(".sale.species-horses .planned li"))
+      .sum(line => line.cut(' ').0.to_int() else 0)
+    == 4
+}
+
+test "counts have commas between their thousands" {
+  tab = open_with(thousands_notebook())
+  expect table_rows(tab, "ledger").map(row => row.split_text(" | ").list()[1][..])
+    == ["9,000", "0", "0", "0", "3,000", "4,500", "1,500"]
+  expect tab.texts(css(".sale.species-goats :is(h3, h4, li, small)")) == [
+    "Sell 7,500 goats",
+    "3,000 as planned",
+    "3,000 females aged 3",
+    "4,500 by force",
+    "4,500 females aged 3",
+    "Of breeding age: 1,500 females (1,500 protected) and 0 males (8).",
+  ]
 }
 
 test "hay saves the goats, and not the horses that are given none" {

@@ -1,48 +1,31 @@
-// The sales that the plan calls for, in all ten years.
+// The sales that the plan calls for, and those that are forced, in all ten years.
 import browser
 import fields
 import icons { Icon }
-import extra/data_table { column }
+import extra/data_table { Column, column }
+import ../rules/animals { Species }
 import ../rules/plans { YearNumber }
 import ../rules/sheets { spreadsheet }
 import ../state
 import ../words
 
-data Row {
-  year: YearNumber,
-  is_dzud: Bool,
-  goats: Int,
-  sheep: Int,
-  cattle: Int,
-  horses: Int,
-  sales: Int,
-  cash: Int,
-}
-
+data Row { year: YearNumber, is_dzud: Bool, cash: Int }
 Row is fields.Fields
 
 live rows = state.outlook.years.map(year => Row {
   year: year.number,
   is_dzud: year.winter == :dzud,
-  goats: year.flocks.goats.heads_sold(),
-  sheep: year.flocks.sheep.heads_sold(),
-  cattle: year.flocks.cattle.heads_sold(),
-  horses: year.flocks.horses.heads_sold(),
-  sales: state.outlook.cash_in(year.number).earnings
-    .sum(earnings => earnings.sales + earnings.forced_sales),
-  cash: state.outlook.cash_in(year.number).net(),
+  cash: year.cash.net(),
 })
 
+fn sales_column(field: Str, label: Str) -> Column {
+  column(field, label, sortable: false, numeric: true, has_data: false)
+}
+
 pub view SalesTable() {
-  live columns = [
-    column("year", "Year", sortable: false),
-    column("goats", "Goats", sortable: false),
-    column("sheep", "Sheep", sortable: false),
-    column("cattle", "Cattle", sortable: false),
-    column("horses", "Horses", sortable: false),
-    column("sales", "They fetch", sortable: false),
-    column("cash", "Year’s cash", sortable: false),
-  ]
+  live columns = [column("year", "Year", sortable: false)]
+    + Species.all.map(species => sales_column(species.name, species.title))
+    + [sales_column("sales", "They fetch"), column("cash", "Year’s cash", sortable: false)]
   live table = data_table.table(@rows, row => "{row.year}", @columns)
 
   <section id="sales" class="panel">
@@ -57,15 +40,32 @@ pub view SalesTable() {
     </header>
     <data_table.Table table={@table} label="Sales in each year" cards={false}>
       view cell(row, field) {
+        year = state.outlook.year(row.year)
         match field {
           "year" => <YearButton row={row}/>
-          "sales" => "{words.millions(row.sales)}"
+          "sales" => <Sale
+            planned={year.cash.earnings.sum(earned => earned.sales)}
+            forced={year.cash.earnings.sum(earned => earned.forced_sales)}
+            write={words.millions}
+          />
           "cash" => "{words.millions(row.cash)}"
-          else => "{@table.cell_text(row, field)}"
+          else => if Species.from_name(field) is some(species) {
+            flock = year.flocks.at(species)
+            <Sale
+              planned={flock.planned.heads()}
+              forced={flock.forced.heads()}
+              write={count => count.with_commas()}
+            />
+          }
         }
       }
     </data_table.Table>
   </section>
+}
+
+view Sale(planned: Int, forced: Int, write: fn(Int) -> Text) {
+  {write(planned)}
+  if forced > 0 { " " <small class="forced">"+{write(forced)} forced"</small> }
 }
 
 view YearButton(row: Row) {

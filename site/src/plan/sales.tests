@@ -1,5 +1,7 @@
 import test_tabs { open_tab }
-import ../helpers { example_outlook, goat_notebook, mixed_notebook, open_with, table_rows }
+import ../helpers {
+  example_outlook, goat_notebook, mixed_notebook, open_with, table_rows, thousands_notebook,
+}
 import ../rules/animals { Species }
 
 with test_tabs
@@ -10,8 +12,8 @@ test "the spreadsheet has every species in every year" {
   tab.click("Spreadsheet")
   lines = tab.downloads()[0].text().lines()
   expect lines.size == 41
-  expect lines[1] == "1,ordinary,Goats,140,54,14,6,19,155,12600000,1080000,1900000"
-  expect lines[40] == "10,severe,Horses,0,0,0,0,0,0,0,0,0"
+  expect lines[1] == "1,ordinary,Goats,140,54,14,6,19,155,12600000,1080000,1900000,0"
+  expect lines[40] == "10,severe,Horses,0,0,0,0,0,0,0,0,0,0"
 }
 
 test "each species' sales are in its own column" {
@@ -34,15 +36,37 @@ test "every figure in the spreadsheet is the forecast's, under its own heading" 
   tab.click("Spreadsheet")
   lines = tab.downloads()[0].text().lines()
   expect lines[0].ends_with(
-    "Year,Winter,Species,Last autumn,Born,Died,Household,Sold,This autumn,Fiber (MNT),Milk (MNT),Sales (MNT)"
+    "Year,Winter,Species,Last autumn,Born,Died,Household,Sold,This autumn,Fiber (MNT),Milk (MNT),Sales (MNT),Of which forced"
   )
   for at, year in outlook.years {
     for place, species in Species.all {
       (flock, earned) = (year.flocks.at(species), year.cash.earnings.at(species))
       expect lines[1 + at * 4 + place].split(',').list().filter_map(cell => cell.to_int()) == [
         at + 1, flock.opening.heads(), flock.born, flock.died.heads(), flock.eaten.heads(),
-        flock.heads_sold(), flock.closing.heads(), earned.fiber, earned.milk, earned.sales,
+        flock.heads_sold(), flock.closing.heads(), earned.fiber, earned.milk, earned.sales, 0,
       ]
     }
   }
+}
+
+test "the table and the spreadsheet tell forced sales from planned ones" {
+  tab = open_tab("/")
+  tab.click("Severe winter in year 1")
+  expect table_rows(tab, "sales")[1]
+    == "2 | 0 | 0 | 0 +1 forced | 4 +9 forced | ₮4.1m +₮4.0m forced | ₮17.8m"
+
+  tab.click("Spreadsheet")
+  horses = tab.downloads()[0].text().lines()[8].split(',').list()
+  expect [horses[0], horses[2], horses[7], horses[12]] == ["2", "Horses", "13", "9"]
+}
+
+test "the table's counts have commas between their thousands, and the spreadsheet's don't" {
+  tab = open_with(thousands_notebook())
+
+  // A goat fetches 70,000, or 49,000 by force. Upkeep is 81 million, and interest 240,000.
+  expect table_rows(tab, "sales")[0]
+    == "1 | 3,000 +4,500 forced | 0 | 0 | 0 | ₮210.0m +₮220.5m forced | ₮349.3m"
+  tab.click("Spreadsheet")
+  expect tab.downloads()[0].text().lines()[1]
+    == "1,ordinary,Goats,9000,0,0,0,7500,1500,0,0,430500000,4500"
 }

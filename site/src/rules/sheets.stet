@@ -7,7 +7,7 @@ import ./outlooks { Outlook }
 
 const headings: List<Text> = [
   "Year", "Winter", "Species", "Last autumn", "Born", "Died", "Household", "Sold", "This autumn",
-  "Fiber (MNT)", "Milk (MNT)", "Sales (MNT)",
+  "Fiber (MNT)", "Milk (MNT)", "Sales (MNT)", "Of which forced",
 ]
 
 pub fn spreadsheet(outlook: Outlook) -> Text {
@@ -26,7 +26,7 @@ fn row(year: Year, species: Species, earnings: Earnings) -> List<Text> {
   flock = year.flocks.at(species)
   numbers: List<Int> = [
     flock.opening.heads(), flock.born, flock.died.heads(), flock.eaten.heads(), flock.heads_sold(),
-    flock.closing.heads(), earnings.fiber, earnings.milk, earnings.sales + earnings.forced_sales,
+    flock.closing.heads(), earnings.fiber, earnings.milk, earnings.sales + earnings.forced_sales, flock.forced.heads(),
   ]
   names: List<Text> = [
     "{year.number}",
