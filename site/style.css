@@ -16,6 +16,7 @@
   --goats-pale: light-dark(#edb985, #8f5e33);
   --hay-pale: light-dark(#ebdba2, #655728);
   --lacking: light-dark(#c9372c, #f0776c);
+  --savings: light-dark(#4c8a4f, #7dbb80);
   --costs: light-dark(#b3ada1, #69645b);
   --ice: light-dark(#4a9be033, #6db4f033);
 

@@ -10,6 +10,11 @@ pub fn millions(amount: Int) -> Text {
   "{sign}₮{one_decimal(tenths)}m"
 }
 
+// For a sum that matters however small it is, and so mustn't be rounded to nothing.
+pub fn shortfall(amount: Int) -> Text {
+  if 0 < amount < 50_000 { "₮{amount.with_commas()}" } else { millions(amount) }
+}
+
 pub fn tonnes(kilograms: Int) -> Text { "{one_decimal((kilograms + 50) / 100)} t" }
 
 pub fn animals(count: Int, species: Species) -> Text {
@@ -55,6 +60,7 @@ fn one_decimal(tenths: Int) -> Text { "{(tenths / 10).with_commas()}.{tenths % 1
 expect millions(1_234_550_000) == "₮1,234.6m"
 expect millions(-3_040_000) == "−₮3.0m"
 expect millions(-40_000) == "₮0.0m"
+expect [0, 1, 49_999, 50_000].map(shortfall) == ["₮0.0m", "₮1", "₮49,999", "₮0.1m"]
 expect tonnes(14_250) == "14.3 t"
 expect (animals(1, :goats), animals(1200, :cattle)) == ("1 goat", "1,200 cattle")
 expect (listed([]), listed(["a"]), listed(["a", "b", "c"])) == ("", "a", "a, b and c")

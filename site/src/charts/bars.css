@@ -30,3 +30,5 @@ small {
   text-align: center;
 }
 .shown small { background: var(--foreground); color: var(--card) }
+.today { cursor: auto }
+.today small { width: auto }

@@ -3,7 +3,7 @@ small { color: var(--muted-foreground); font-size: 0.75rem }
 .unit { display: block; margin-bottom: 0.6rem }
 
 .plot { position: relative; height: var(--chart-height, 12rem); margin-inline-start: 2.2rem }
-.tick, .living { position: absolute; inset-inline: 0; border-top: 1px solid var(--border); pointer-events: none }
+.tick, .threshold { position: absolute; inset-inline: 0; border-top: 1px solid var(--border); pointer-events: none }
 .tick.zero { border-color: var(--muted-foreground) }
 .tick small { position: absolute; right: calc(100% + 0.4rem); translate: 0 -50% }
-.living { border-top: 2px dashed var(--foreground); opacity: 0.7 }
+.threshold { border-top: 2px dashed var(--foreground); opacity: 0.7 }

@@ -8,8 +8,8 @@ pub table Unit | size: Int | caption: Str {
   hay          | 1000      | "Tonnes"
 }
 
-// `living_costs` is drawn as a dashed line.
-pub view Frame(axis: Axis, unit: Unit, living_costs: Int? = none, children: view()) {
+// `threshold`, such as the living costs, is drawn as a dashed line.
+pub view Frame(axis: Axis, unit: Unit, threshold: Int? = none, children: view()) {
   <div class="frame">
     <small class="unit">{unit.caption}</small>
     <div class="plot">
@@ -24,8 +24,8 @@ pub view Frame(axis: Axis, unit: Unit, living_costs: Int? = none, children: view
         </div>
       }
       children()
-      if living_costs is some(amount) {
-        <div class="living" style.bottom="{axis.height_of(amount)}%"></div>
+      if threshold is some(amount) {
+        <div class="threshold" style.bottom="{axis.height_of(amount)}%"></div>
       }
     </div>
   </div>

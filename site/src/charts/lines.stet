@@ -19,10 +19,10 @@ fn points(line: Line, axis: Axis) -> Text {
 }
 
 // `tips` has a sentence for each year, which gives its figures.
-pub view LineChart(lines: List<Line>, tips: List<Text>, unit: Unit, living_costs: Int? = none) {
-  live axis = axis_for(lines.flat_map(line => line.values) + [living_costs else 0], unit.size)
+pub view LineChart(lines: List<Line>, tips: List<Text>, unit: Unit, threshold: Int? = none) {
+  live axis = axis_for(lines.flat_map(line => line.values) + [threshold else 0], unit.size)
 
-  <Frame axis={@axis} unit={unit} living_costs={living_costs}>
+  <Frame axis={@axis} unit={unit} threshold={threshold}>
     <div class="years">
       for index, tip in tips key index {
         <div

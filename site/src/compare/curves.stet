@@ -32,7 +32,7 @@ pub view CashCurves() {
       lines={@plotted}
       tips={tips_for(@plotted, words.millions)}
       unit={:money}
-      living_costs={state.farm.living_costs}
+      threshold={state.farm.living_costs}
     />
     <Key><li><span class="dashes"></span>"To live on"</li></Key>
   </section>

@@ -206,3 +206,15 @@ test "a backup whose order of forced sales doesn't have each species once isn't 
   expect json.try_decode<Notebook>(text.replace(`["horses","cattle","sheep","goats"]`, order))
     is none
 }
+
+test "older work has the same cash, and a balance that starts from nothing" {
+  tab = open_older_work(each(true, false))
+  tab.click("Year 10")
+  expect tab.texts(css("#totals dd"))[0] == "₮407.5m"
+  expect tab.texts(css("#balance li"))[0] == "Balance ₮127.5m"
+
+  tab.click("Severe winter in year 1")
+  expect tab.texts(css("#sales tbody tr:first-child .forced"))
+    == ["+39 forced", "+7 forced", "+11 forced", "+₮19.1m forced"]
+  expect tab.texts(css("#balance li"))[0] == "Balance ₮0.1m"
+}

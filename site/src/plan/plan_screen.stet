@@ -6,7 +6,7 @@ import ./scene { Scene }
 import ./totals { Totals }
 import ./warnings { Warnings }
 import ./ledger { Ledger }
-import ./trends { CashChart, HayChart, HerdChart }
+import ./trends { BalanceChart, CashChart, HayChart, HerdChart }
 import ./shelf { Shelf }
 import ./sales { SalesTable }
 import ./sliders { PaceAndHay, ShareSliders }
@@ -37,6 +37,7 @@ pub view PlanScreen() {
         <Warnings cautions={cautions(state.outlook)}/>
       </section>
       <div class="pair"><CashChart/><HerdChart/></div>
+      <BalanceChart/>
       <div class="pair uneven"><SalesTable/><HayChart/></div>
       <Ledger/>
     </div>

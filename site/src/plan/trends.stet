@@ -1,10 +1,10 @@
-// The charts of cash, animals and hay. Each one's key gives the figures for the year that's shown.
+// The charts of cash, the balance, animals and hay. Their keys give the figures for the shown year.
 import ../charts/bars { Bar, BarChart, Part }
 import ../rules/animals { Species }
 import ../rules/forecasts { Year }
 import ../rules/money { Cash }
 import ../state
-import ../words { millions, tonnes }
+import ../words { millions, shortfall, tonnes }
 
 live year = state.outlook.year(state.shown_year)
 
@@ -41,7 +41,7 @@ pub view CashChart() {
 
   <section id="cash" class="panel">
     <h2>"Cash"</h2>
-    <BarChart bars={@bars} unit={:money} living_costs={state.farm.living_costs}/>
+    <BarChart bars={@bars} unit={:money} threshold={state.farm.living_costs}/>
     <Key>
       for source in cash_sources(@cash) {
         <Entry label={source.label} color={source.part.color} value={millions(source.part.amount)}/>
@@ -49,6 +49,51 @@ pub view CashChart() {
       <li><span class="swatch dot"></span>"After costs " <b>{millions(@cash.net())}</b></li>
       <li>
         <span class="swatch dashes"></span>"To live on " <b>{millions(state.farm.living_costs)}</b>
+      </li>
+    </Key>
+  </section>
+}
+
+fn balance_part(balance: Int) -> Part {
+  Part { color: if balance < 0 { "var(--lacking)" } else { "var(--savings)" }, amount: balance }
+}
+
+fn balance_bar(year: Year) -> Bar {
+  (closing, gone_without) = (year.balance.closing, year.balance.gone_without)
+  ending = if gone_without > 0 { ", after going without {shortfall(gone_without)}" } else { "" }
+  Bar {
+    year: year.number,
+    parts: [balance_part(closing)],
+    description: "Year {year.number}: a balance of {millions(closing)}{ending}",
+  }
+}
+
+pub view BalanceChart() {
+  live finances = state.farm.finances
+  live today = Bar {
+    year: 0,
+    parts: [balance_part(@finances.balance_today())],
+    description: "Today: a balance of {millions(@finances.balance_today())}",
+  }
+
+  <section id="balance" class="panel">
+    <h2>"Savings and debt"</h2>
+    <BarChart
+      bars={[@today] + state.outlook.years.map(balance_bar)}
+      unit={:money}
+      threshold={-@finances.most_owed}
+    />
+    <Key>
+      balance = @year.balance.closing
+      <Entry label="Balance" color={balance_part(balance).color} value={millions(balance)}/>
+      <li>"Interest " <b>{millions(@year.cash.interest)}</b></li>
+      <li class.danger={@year.balance.gone_without > 0}>
+        "Gone without " <b>{shortfall(@year.balance.gone_without)}</b>
+      </li>
+      <li>
+        <span class="swatch dashes"></span>
+        "The most you can owe "
+        <b>{millions(@finances.most_owed)}</b>
       </li>
     </Key>
   </section>

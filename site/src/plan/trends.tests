@@ -1,5 +1,5 @@
 import test_tabs { BrowserTab, css, open_tab }
-import ../helpers { example_outlook, goat_notebook, mixed_notebook, open_with }
+import ../helpers { example_outlook, goat_notebook, indebted_notebook, mixed_notebook, open_with }
 
 with test_tabs
 
@@ -10,9 +10,10 @@ fn part_heights(tab: BrowserTab, chart: Str) -> List<Int> {
     .map(part => (part.height * 100.0 / full).round().to_int_clamped(0, 100))
 }
 
-// How far up the cash chart the middle of a mark is, in whole percent.
-fn mark_height(tab: BrowserTab, selector: Str) -> Int {
-  (plot, mark) = (tab.bounding_box(css("#cash .plot")), tab.bounding_box(css("#cash {selector}")))
+// How far up a chart the middle of a mark is, in whole percent.
+fn mark_height(tab: BrowserTab, selector: Str, chart: Str = "cash") -> Int {
+  (plot, mark) =
+    (tab.bounding_box(css("#{chart} .plot")), tab.bounding_box(css("#{chart} {selector}")))
   (100.0 - (mark.y + mark.height / 2.0 - plot.y) * 100.0 / plot.height).round()
     .to_int_clamped(0, 100)
 }
@@ -31,7 +32,7 @@ test "the cash chart draws and lists where the money comes from" {
   expect mark_height(tab, ".year:first-child .part:nth-child(2)") == 76
   expect mark_height(tab, ".year:first-child .part:nth-child(3)") == 19
   expect mark_height(tab, ".year:first-child .dot") == 80
-  expect 68 <= mark_height(tab, ".living") <= 69
+  expect 68 <= mark_height(tab, ".threshold") <= 69
 }
 
 test "the herd chart draws the animals at the end of each year" {
@@ -123,4 +124,45 @@ test "each year's bars and keys have that year's figures" {
         max(0, hay.needed - hay.stored),
       ].map(tonnes)
   }
+}
+
+// What the balance chart says of today, for 0, or of a year.
+fn balance_tip(tab: BrowserTab, year: Int) -> Text? {
+  tab.attribute(css("#balance .year:nth-child({year + 1})"), "data-tip")
+}
+
+test "the example's balance, from today to year 10" {
+  tab = open_tab("/")
+  expect tab.texts(css("#balance .year small"))
+    == ["Today", "1", "2", "3", "4", "5", "6", "7", "8", "9", "10"]
+  expect balance_tip(tab, 0) == "Today: a balance of ₮10.0m"
+  for (year, balance) in [(1, "₮25.4m"), (4, "₮76.6m"), (5, "₮63.2m"), (10, "₮137.5m")] {
+    tab.click("Year {year}: a balance of {balance}")
+    expect tab.texts(css("#balance li")) == [
+      "Balance {balance}",
+      "Interest ₮0.0m",
+      "Gone without ₮0.0m",
+      "The most you can owe ₮20.0m",
+    ]
+  }
+
+  expect tab.texts(css("#totals dd"))[0] == "₮407.5m" and tab.count(css(".forced")) == 0
+}
+
+test "debt hangs below the line, down to the most that can be owed, and interest is a cost" {
+  set_time_limit(120s)
+  tab = open_with(indebted_notebook(10_000_000))
+  tab.click("Year 1")
+  expect tab.texts(css("#balance li b")) == ["−₮2.0m", "₮0.2m", "₮1.2m", "₮2.0m"]
+  expect tab.texts(css("#cash li b"))[..7]
+    == ["₮8.0m", "₮1.0m", "₮0.0m", "₮0.0m", "₮0.0m", "−₮1.1m", "₮7.8m"]
+  tab.click("Year 2: a balance of −₮2.0m, after going without ₮4.8m")
+  expect tab.texts(css("#balance li b")) == ["−₮2.0m", "₮0.5m", "₮4.8m", "₮2.0m"]
+
+  // The scale spans 3 million, and today's debt is 1 million.
+  expect tab.texts(css("#balance .tick small")) == ["−2", "−1", "0", "1"]
+  expect part_heights(tab, "balance") == [33] and colors(tab, "balance", 1) == ["lacking"]
+  expect mark_height(tab, ".today .part", chart: "balance") == 50
+  expect mark_height(tab, ".year:last-child .part", chart: "balance") == 33
+  expect mark_height(tab, ".threshold", chart: "balance") <= 1
 }
