@@ -15,6 +15,8 @@ pub view Warnings(cautions: List<Caution>) {
 
 fn explain(caution: Caution) -> Text {
   match caution {
+    :forced_sales(years, heads) => "The money runs out, and {heads.with_commas()} head {if heads == 1 { "is" } else { "are" }} sold by force in {words.years(years)}."
+    :goes_without(years, amount) => "The family goes without {words.shortfall(amount)} in {words.years(years)}, when it can borrow and sell no more."
     :overgrazed_today =>
       "Today’s herd is too large for the pasture, so it goes into the first winter thin."
     :overgrazed(years) => "The herd is too large for the pasture in {words.years(years)}, so it goes into the next winter thin."
@@ -27,6 +29,8 @@ fn explain(caution: Caution) -> Text {
       "You have no {species.many}, so their share goes ungrazed. Plans don’t buy animals."
     :never_fills_share(species) =>
       "{species.title} don’t breed fast enough to fill their share in these ten years."
+    :forced_below_share(species) =>
+      "{species.title} don’t fill their share in these ten years, and some are sold by force."
     :mild_dzud(species) => "Your figures for {species.many} make a severe winter milder than an ordinary one, with fewer lost or more young raised. They’re used as you entered them."
   }
 }

@@ -1,6 +1,9 @@
 import test_tabs { BrowserTab, css, open_tab, role }
-import ../helpers { goat_notebook, ledger_of, open_with, saved_notebook }
+import ../helpers {
+  goat_notebook, indebted_notebook, ledger_of, move_by_keys, open_with, saved_notebook,
+}
 import ../rules/farms { Farm }
+import ../rules/finances { Finances }
 import ../rules/fixtures { goat_farm, still_farm }
 import ../rules/notebooks { Notebook }
 
@@ -88,4 +91,61 @@ test "a severe winter that's milder than an ordinary one is taken as entered, wi
   tab.click("No severe winter")
   expect warnings_on(tab, screen).map(text => Text(text.cut_text(" make").0))
     == ["Your figures for goats"]
+}
+
+fn money_warnings(tab: BrowserTab) -> List<Text> {
+  warnings_on(tab, "Plan")
+    .filter(text => text.starts_with("The money") or text.starts_with("The family"))
+}
+
+fn open_after_early_dzud() -> BrowserTab {
+  tab = open_tab("/")
+  expect money_warnings(tab) == []
+  tab.click("Severe winter in year 1")
+  tab
+}
+
+test "forced sales are warned of, and selling the goats first leaves the family to go without" {
+  set_time_limit(120s)
+  tab = open_after_early_dzud()
+  expect money_warnings(tab)
+    == ["The money runs out, and 371 head are sold by force in years 2–10."]
+
+  for name in ["Your herd", "Land and home"] { tab.click(name) }
+  move_by_keys(tab, "Goats", ["up", "up", "up"])
+  expect money_warnings(tab)[1].ends_with(" in years 4–10, when it can borrow and sell no more.")
+}
+
+test "going without is warned of with its total" {
+  tab = open_after_early_dzud()
+  tab.click("Open As we are")
+  expect money_warnings(tab) == [
+    "The money runs out, and 803 head are sold by force in years 2–10.",
+    "The family goes without ₮69.7m in years 7–10, when it can borrow and sell no more.",
+  ]
+}
+
+test "if a forced sale fetches nothing there's none, and the family goes without" {
+  tab = open_after_early_dzud()
+  enter(tab, "Land and home", "A forced sale fetches", "0")
+  expect money_warnings(tab)
+    == ["The family goes without ₮13.1m in years 2–4, when it can borrow and sell no more."]
+}
+
+test "a small sum that's gone without isn't rounded to nothing" {
+  // The goats bring 7,080,000 a year.
+  var notebook = indebted_notebook(7_080_001)
+  notebook.farm.finances = Finances { forced_price: 0 }
+  expect money_warnings(open_with(notebook))
+    == ["The family goes without ₮10 in years 1–10, when it can borrow and sell no more."]
+}
+
+test "slow breeding isn't blamed for the share of a species that's sold by force" {
+  (living_costs, warning) = each(
+    (0, "Goats don’t breed fast enough to fill their share in these ten years."),
+    (10_000_000, "Goats don’t fill their share in these ten years, and some are sold by force."),
+  )
+  expect warnings_for(indebted_notebook(living_costs).farm)
+      .filter(text => text.contains("fill their share"))
+    == [warning]
 }

@@ -9,6 +9,8 @@ import ./plans { YearNumber, year_count }
 
 // A list has the years that it happens in.
 pub type Caution =
+  | forced_sales(List<YearNumber>, heads: Int)
+  | goes_without(List<YearNumber>, amount: Int)
   | overgrazed_today
   | overgrazed(List<YearNumber>)
   | short_of_hay(List<YearNumber>)
@@ -17,11 +19,23 @@ pub type Caution =
   | short_of_meat(Species, List<YearNumber>)
   | none_to_graze(Species)
   | never_fills_share(Species)
+  | forced_below_share(Species)
   | mild_dzud(Species)
 
 pub fn cautions(outlook: Outlook) -> List<Caution> {
   farm = outlook.farm
   var found = cautions_about_figures(farm)
+  if years_when(outlook, year => year.heads_forced() > 0) is some(years) {
+    found.push(:forced_sales(years, heads: outlook.heads_forced()))
+  }
+
+  years_without = outlook.years_without()
+  if not years_without.is_empty() {
+    found.push(
+      :goes_without(years_without, amount: outlook.years.sum(year => year.balance.gone_without))
+    )
+  }
+
   if grazing_today(farm) > farm.land.capacity() { found.push(:overgrazed_today) }
   if years_when(outlook, year => grazing(farm, year.closing()) > farm.land.capacity())
       is some(years) {
@@ -74,7 +88,9 @@ fn cautions_for(species: Species, outlook: Outlook) -> List<Caution> {
   if has_share and stock.census.flock().heads() == 0 {
     found.push(:none_to_graze(species))
   } else if has_share and not reaches_share(species, outlook, share) {
-    found.push(:never_fills_share(species))
+    // Slow breeding can't be blamed once some have been sold by force.
+    is_forced = outlook.years.any(year => year.flocks.at(species).forced.heads() > 0)
+    found.push(if is_forced { :forced_below_share(species) } else { :never_fills_share(species) })
   }
 
   found

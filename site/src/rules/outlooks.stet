@@ -77,6 +77,13 @@ pub fn Outlook.overgrazes(self) -> Bool {
   not @overgrazing_years().is_empty()
 }
 
+pub fn Outlook.heads_forced(self) -> Int { @years.sum(year => year.heads_forced()) }
+
+// The years in which the family goes without.
+pub fn Outlook.years_without(self) -> List<YearNumber> {
+  @years.filter(year => year.balance.gone_without > 0).map(year => year.number)
+}
+
 pub fn Outlook.dzud(self) -> read Year? { @years.first_where(year => year.winter == :dzud) }
 
 pub fn Outlook.final_heads(self) -> Int {
