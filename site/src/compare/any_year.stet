@@ -17,7 +17,7 @@ Row is fields.Fields
 fn totals_for(plan: Plan) -> List<Score> {
   List.filled_by(year_count + 1, year => {
     outlook = outlook_for(state.farm, plan, if year == 0 { none } else { year })
-    Score { value: outlook.cash_and_herd(), overgrazes: outlook.overgrazes() }
+    Score { value: outlook.cash_and_herd(), faults: outlook.faults() }
   })
 }
 
@@ -51,22 +51,33 @@ pub view AnyYear() {
     >
       view cell(row, field) {
         if field.to_int() is some(year) {
-          if row.totals[year].overgrazes { <Flag/> }
+          if row.totals[year].faults.overgrazes { <OvergrazingFlag/> }
+          if row.totals[year].faults.goes_without { <GoingWithoutFlag/> }
           <Total text={words.millions(row.totals[year].value)} is_best={is_best(row, @rows, year)}/>
         } else if rivals.rivals.get(row.id) is some(rival) {
           <RivalName rival={rival}/>
         }
       }
     </data_table.Table>
-    if @rows.any(row => row.totals.any(total => total.overgrazes)) {
+    if @rows.any(row => row.totals.any(total => total.faults.overgrazes)) {
       <p class="legend">
-        <Flag/>
+        <OvergrazingFlag/>
         "The plan overgrazes in those ten years: an autumn’s sales leave more animals than the pasture can feed. Such a figure is never marked best."
+      </p>
+    }
+    if @rows.any(row => row.totals.any(total => total.faults.goes_without)) {
+      <p class="legend">
+        <GoingWithoutFlag/>
+        "The family goes without in those ten years: it can’t meet its costs, and can borrow and sell no more. Such a figure is never marked best."
       </p>
     }
   </section>
 }
 
-view Flag() {
+view OvergrazingFlag() {
   <span class="flag" role="img" aria-label="Overgrazes"><Icon name={icons.triangle_alert}/></span>
+}
+
+view GoingWithoutFlag() {
+  <span class="flag without" role="img" aria-label="Goes without"><Icon name={icons.utensils_crossed}/></span>
 }

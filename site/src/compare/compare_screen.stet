@@ -15,7 +15,9 @@ pub view CompareScreen() {
         if state.plans.size < 2 {
           <p>"Save two plans or more on the Plan screen, and they’ll be compared here."</p>
         } else {
-          <p>"The best in each column is marked, of the plans that don’t overgraze."</p>
+          <p>
+            "The best in each column is marked, of the plans that neither overgraze nor leave the family to go without."
+          </p>
         }
         <p>
           "A year is short if its cash is less than your living costs. “Leanest year” and “Years short” leave out what forced sales fetch."

@@ -24,20 +24,21 @@ fn open_comparison() -> BrowserTab {
 test "with no severe winter, hay is only a cost" {
   tab = open_comparison()
   expect table_rows(tab, "standings") == [
-    "Thrift | Buys 0 t, gets there in 1 year | ₮133.0m | ₮13.3m | 0 | 0 | ₮14.0m | ₮147.0m",
-    "Hay | Buys 3 t, gets there in 1 year | ₮124.0m | ₮12.4m | 0 | 0 | ₮14.0m | ₮138.0m",
+    "Thrift | Buys 0 t, gets there in 1 year | ₮133.0m | ₮13.3m | 0 | ₮1,001.3m | 0 | 0 | ₮14.0m | ₮147.0m",
+    "Hay | Buys 3 t, gets there in 1 year | ₮124.0m | ₮12.4m | 0 | ₮1,000.4m | 0 | 0 | ₮14.0m | ₮138.0m",
   ]
-  expect tab.texts(css("#standings mark")) == ["₮133.0m", "₮13.3m", "₮147.0m"]
+  expect tab.texts(css("#standings mark")) == ["₮133.0m", "₮13.3m", "₮1,001.3m", "₮147.0m"]
 }
 
 test "with one in year 8, it pays" {
   tab = open_comparison()
   tab.click("Severe winter in year 8")
   expect table_rows(tab, "standings") == [
-    "Thrift | Buys 0 t, gets there in 1 year | ₮112.7m | ₮6.3m | 3 | 70 | ₮7.0m | ₮119.7m",
-    "Hay | Buys 3 t, gets there in 1 year | ₮119.9m | ₮11.0m | 3 | 14 | ₮12.6m | ₮132.5m",
+    "Thrift | Buys 0 t, gets there in 1 year | ₮112.7m | ₮6.3m | 3 | ₮992.7m | 0 | 70 | ₮7.0m | ₮119.7m",
+    "Hay | Buys 3 t, gets there in 1 year | ₮119.9m | ₮11.0m | 3 | ₮999.9m | 0 | 14 | ₮12.6m | ₮132.5m",
   ]
-  expect tab.texts(css("#standings mark")) == ["₮119.9m", "₮11.0m", "14", "₮12.6m", "₮132.5m"]
+  expect tab.texts(css("#standings mark"))
+    == ["₮119.9m", "₮11.0m", "₮999.9m", "14", "₮12.6m", "₮132.5m"]
 }
 
 test "fewer short years is better" {
@@ -47,7 +48,7 @@ test "fewer short years is better" {
   tab.click("Land and home")
   tab.type("Living costs each year", "10,000,000")
   tab.click("Compare")
-  expect tab.texts(css("#standings mark"))[2] == "0"
+  expect totals(tab, "Years short") == ["3", "0*"]
 }
 
 test "each plan's lines are drawn from its own years" {
@@ -160,6 +161,9 @@ test "on a phone, a long name leaves room for the totals by year" {
   expect total.x + total.width <= 360.0
 }
 
+const overgrazing_flag = ".flag[aria-label='Overgrazes']"
+const without_flag = ".flag[aria-label='Goes without']"
+
 // Whether each of one plan's figures in "Whichever year it strikes" holds such an element.
 fn any_year_has(tab: BrowserTab, row: Int, selector: Str) -> List<Bool> {
   List.filled_by(
@@ -174,17 +178,20 @@ test "a plan that overgrazes keeps its figures, and the marks go to the best of 
   tab.type("Share for goats", "100")
   tab.click("Compare")
   expect tab.texts(css("#standings tbody tr:nth-child(4) mark")) == []
-  expect tab.texts(css("#standings mark")) == ["₮412.4m", "₮14.6m", "1", "187", "₮89.3m", "₮496.8m"]
+  expect tab.texts(css("#standings mark"))
+    == ["₮412.4m", "₮34.2m", "₮14.6m", "1", "187", "₮89.3m", "₮496.8m"]
   expect table_rows(tab, "standings")[3]
-    .ends_with("| ₮511.7m | ₮22.0m | 1 | 415 | ₮77.6m | ₮589.3m")
+    .ends_with("| ₮511.7m | ₮22.0m | 1 | ₮40.3m | 0 | 415 | ₮77.6m | ₮589.3m")
   expect tab.texts(css("#standings .overgrazes")) == ["Overgrazes in years 3, 4 and 7–10"]
   expect tab.count(css("#standings tbody tr:nth-child(4) .overgrazes")) == 1
 
-  expect any_year_has(tab, 4, ".flag") == [true; 11] and tab.count(css("#any-year td .flag")) == 11
+  expect any_year_has(tab, 4, overgrazing_flag) == [true; 11]
+  expect tab.count(css("#any-year td {overgrazing_flag}")) == 11
   expect any_year_has(tab, 4, "mark") == [false; 11]
   expect tab.texts(css("#any-year tbody tr > :nth-child(2) mark")) == ["₮629.7m"]
   expect tab.texts(css("#any-year tbody tr > :nth-child(3) mark")) == ["₮411.0m"]
-  expect tab.has_text(css("#any-year .legend"), "The plan overgrazes in those ten years")
+  expect tab.texts(css("#any-year .legend"))[0]
+    .starts_with("The plan overgrazes in those ten years")
 }
 
 test "a herd that's on its way down from too many today doesn't overgraze" {
@@ -208,6 +215,71 @@ test "each year of the severe winter is judged by its own ten years" {
   notebook.draft = Plan { shares, years_to_get_there: 10, hay_bought: 0 }
   tab = open_with(notebook)
   tab.click("Compare")
-  expect any_year_has(tab, 4, ".flag") == List.filled_by(11, year => year <= 6)
+  expect any_year_has(tab, 4, overgrazing_flag) == List.filled_by(11, year => year <= 6)
   expect any_year_has(tab, 4, "mark")[..7] == [false; 7]
+}
+
+// One column of the totals, with a star after each figure that's marked.
+fn totals(tab: BrowserTab, heading: Str) -> List<Text> {
+  column = tab.texts(css("#standings thead th")).find_where(text => text == heading)
+    else panic("no such column")
+  List.filled_by(tab.count(css("#standings tbody tr")), row => {
+    cell = "#standings tbody tr:nth-child({row + 1}) > :nth-child({column + 1})"
+    tab.texts(css(cell))[0] + "*".repeat(tab.count(css("{cell} mark")))
+  })
+}
+
+test "the highest lowest balance is marked, and no forced sales are if there are none" {
+  tab = open_tab("/")
+  tab.click("Compare")
+  expect totals(tab, "Lowest balance") == ["₮30.1m", "₮34.2m*", "₮25.4m"]
+  expect totals(tab, "Forced sales") == ["0", "0", "0"]
+  expect tab.screen()
+    .contains("“Leanest year” and “Years short” leave out what forced sales fetch.")
+}
+
+test "a plan that goes without keeps its figures, with its years named and its cells flagged" {
+  tab = open_tab("/")
+  tab.click("Compare")
+  tab.click("Severe winter in year 1")
+  expect totals(tab, "Plan")
+    == ["As we are Goes without in years 7–10", "More cashmere", "Sheep and hay"]
+  expect totals(tab, "Leanest year") == ["₮2.2m", "₮8.1m", "₮9.0m*"]
+  expect totals(tab, "Years short") == ["10", "6*", "10"]
+  expect totals(tab, "Lowest balance") == ["−₮20.0m", "−₮19.7m*", "−₮20.0m"]
+  expect totals(tab, "Forced sales") == ["803", "14*", "371"]
+  expect totals(tab, "Cash and herd") == ["₮213.3m", "₮411.0m*", "₮326.0m"]
+
+  expect any_year_has(tab, 1, without_flag) == List.filled_by(11, year => year == 1)
+  expect tab.count(css("#any-year td .flag")) == 1
+  expect tab.texts(css("#any-year tbody tr:first-child > :nth-child(4)")) == ["₮464.7m"]
+  expect tab.texts(css("#any-year .legend")).map(text => Text(text.cut(':').0))
+    == ["The family goes without in those ten years"]
+}
+
+test "the plan that loses the fewest animals isn't marked if it goes without" {
+  tab = open_tab("/")
+  tab.click("Severe winter in year 1")
+  tab.type("Share for goats", "20")
+  tab.type("Hay to buy each year", "20")
+  tab.click("Compare")
+  expect totals(tab, "Severe winter kills")[2..] == ["259*", "194"]
+  expect totals(tab, "Plan")[3] == "On the sliders Goes without in years 6–10"
+}
+
+test "a plan can have both flags, and nothing is marked if every plan goes without" {
+  var notebook = example_notebook()
+  notebook.farm.living_costs = 55_000_000
+  tab = open_with(notebook)
+  tab.type("Share for goats", "100")
+  tab.click("Compare")
+  expect tab.texts(css("#standings tbody tr:nth-child(4) :is(.overgrazes, .without)"))
+    == ["Overgrazes in years 3 and 4", "Goes without in years 6–10"]
+  expect tab.texts(css("#standings .without"))[..3]
+    == List.filled(3, Text("Goes without in years 5–10"))
+  expect tab.count(css("#standings mark")) == 0
+
+  expect any_year_has(tab, 4, overgrazing_flag)[5] and any_year_has(tab, 4, without_flag)[5]
+  expect tab.count(css("#any-year .legend")) == 2
+  expect tab.count(css("#any-year td:has(.flag) mark")) == 0
 }

@@ -2,7 +2,7 @@
 import fields
 import icons { Icon }
 import extra/data_table { Query, column }
-import ../rules/marks { Score }
+import ../rules/marks { Faults, Score }
 import ../share_bar { ShareBar }
 import ../words { millions }
 import ./rivals { Rival, RivalName }
@@ -13,10 +13,12 @@ data Row {
   cash: Int,
   leanest: Int,
   short_years: Int,
+  lowest: Int,
+  forced: Int,
   lost: Int,
   worth: Int,
   both: Int,
-  overgrazes: Bool,
+  faults: Faults,
 }
 
 Row is fields.Fields
@@ -29,18 +31,20 @@ fn row_for(rival: Rival) -> Row {
     cash: outlook.total_cash(),
     leanest: outlook.cash_in(outlook.leanest_year()).unforced(),
     short_years: outlook.short_years().size,
+    lowest: outlook.lowest_balance(),
+    forced: outlook.heads_forced(),
     lost: outlook.dzud()?.heads_lost() else 0,
     worth: outlook.final_worth(),
     both: outlook.cash_and_herd(),
-    overgrazes: outlook.overgrazes(),
+    faults: outlook.faults(),
   }
 }
 
 live rows = rivals.rivals.map(row_for)
 
 fn is_best(row: Row, figure: fn(Row) -> Int) -> Bool {
-  scores = @rows.map(other => Score { value: figure(other), overgrazes: other.overgrazes })
-  marks.is_best(Score { value: figure(row), overgrazes: row.overgrazes }, scores)
+  scores = @rows.map(other => Score { value: figure(other), faults: other.faults })
+  marks.is_best(Score { value: figure(row), faults: row.faults }, scores)
 }
 
 // Plans are there to be seen side by side, so a table of them has just one page.
@@ -54,6 +58,8 @@ pub view Standings() {
     column("cash", "Cash in ten years"),
     column("leanest", "Leanest year"),
     column("short_years", "Years short"),
+    column("lowest", "Lowest balance"),
+    column("forced", "Forced sales"),
     column("lost", "Severe winter kills"),
     column("worth", "Herd at the end"),
     column("both", "Cash and herd"),
@@ -71,7 +77,7 @@ pub view Standings() {
     view cell(row, field) {
       rival = rivals.rivals.get(row.id) else return
       match field {
-        "name" => <NameAndOvergrazing rival={rival}/>
+        "name" => <NameAndFaults rival={rival}/>
         "shares" => <Recipe rival={rival}/>
         "cash" => <Total text={millions(row.cash)} is_best={is_best(row, it => it.cash)}/>
         "leanest" => <Total text={millions(row.leanest)} is_best={is_best(row, it => it.leanest)}/>
@@ -79,6 +85,8 @@ pub view Standings() {
           text="{row.short_years}"
           is_best={is_best(row, it => -it.short_years)}
         />
+        "lowest" => <Total text={millions(row.lowest)} is_best={is_best(row, it => it.lowest)}/>
+        "forced" => <Total text={row.forced.with_commas()} is_best={is_best(row, it => -it.forced)}/>
         "lost" => <Total text={row.lost.with_commas()} is_best={is_best(row, it => -it.lost)}/>
         "worth" => <Total text={millions(row.worth)} is_best={is_best(row, it => it.worth)}/>
         else => <Total text={millions(row.both)} is_best={is_best(row, it => it.both)}/>
@@ -87,13 +95,19 @@ pub view Standings() {
   </data_table.Table>
 }
 
-view NameAndOvergrazing(rival: Rival) {
-  live years = rival.outlook.overgrazing_years()
+view NameAndFaults(rival: Rival) {
+  live overgrazing = rival.outlook.overgrazing_years()
+  live without = rival.outlook.years_without()
 
   <RivalName rival={rival}/>
-  if not @years.is_empty() {
+  if not @overgrazing.is_empty() {
     <small class="overgrazes">
-      <Icon name={icons.triangle_alert}/>"Overgrazes in {words.years(@years)}"
+      <Icon name={icons.triangle_alert}/>"Overgrazes in {words.years(@overgrazing)}"
+    </small>
+  }
+  if not @without.is_empty() {
+    <small class="without">
+      <Icon name={icons.utensils_crossed}/>"Goes without in {words.years(@without)}"
     </small>
   }
 }

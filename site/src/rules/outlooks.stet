@@ -2,6 +2,7 @@
 import ./farms { Farm }
 import ./forecasts { Herd, Year, counted_herd, forecast, grazing, grazing_today }
 import ./herd_promises
+import ./marks { Faults }
 import ./money { Cash, herd_worth }
 import ./money_promises
 import ./plans { Plan, YearNumber, year_count }
@@ -71,10 +72,19 @@ fn overgrazes_in(year: Year, farm: Farm, plan: Plan) -> Bool {
   left > farm.land.capacity() and (year.number >= plan.years_to_get_there or left > today)
 }
 
-pub fn Outlook.overgrazes(self) -> Bool {
-  claim result == any year in @years { herd_promises.overgrazes(year, @farm, @plan) }
+pub fn Outlook.faults(self) -> Faults {
+  claim result.overgrazes == any year in @years { herd_promises.overgrazes(year, @farm, @plan) }
+  claim result.goes_without == any year in @years { year.balance.gone_without > 0 }
 
-  not @overgrazing_years().is_empty()
+  Faults { overgrazes: not @overgrazing_years().is_empty(), goes_without: not @years_without().is_empty() }
+}
+
+// Today's balance doesn't count, since it's the same under every plan.
+pub fn Outlook.lowest_balance(self) -> Int {
+  claim every year in @years { result <= year.balance.closing }
+  claim any year in @years { result == year.balance.closing }
+
+  @years.map(year => year.balance.closing).min() else panic("there are ten years")
 }
 
 pub fn Outlook.heads_forced(self) -> Int { @years.sum(year => year.heads_forced()) }
