@@ -119,7 +119,7 @@ test "the plan and the comparison can be drawn for any figures" (farm: Farm, dra
   tab = open_with(Notebook { farm, draft, dzud_year: draft.years_to_get_there })
   expect tab.count(css("#sales tbody button")) == 10
   tab.click("Compare")
-  expect tab.count(css("polyline")) == 2
+  expect tab.count(css("polyline")) == 3
 }
 
 test "the largest figures can be drawn, and come to the same total on the page" {

@@ -4,35 +4,40 @@ import ../state
 import ./axes { Axis, axis_for }
 import ./frames { Frame, Unit }
 
-// `values` has one for each year.
+// `values` has one for each year, and may have one for today before those.
 pub data Line { key id: Int, color: Literal, is_dashed: Bool, values: List<Int> }
 
-// The middle of a year's column, as a percentage of the width. `index` counts from 0.
-fn across(index: Int) -> F64 { (F64(index) + 0.5) * 100.0 / F64(year_count) }
+// The middle of one of `count` columns, as a percentage of the width. `index` counts from 0.
+fn across(index: Int, count: Int) -> F64 { (F64(index) + 0.5) * 100.0 / F64(count) }
+
+// The year that one of `count` columns stands for, which is 0 for today.
+pub fn year_of(index: Int, count: Int) -> Int { index + 1 - (count - year_count) }
 
 fn points(line: Line, axis: Axis) -> Text {
   List
     .filled_by(line.values.size, index => {
-      "{across(index).to_fixed(1)},{(100.0 - axis.height_of(line.values[index])).to_fixed(1)}"
+      x = across(index, line.values.size)
+      "{x.to_fixed(1)},{(100.0 - axis.height_of(line.values[index])).to_fixed(1)}"
     })
     .join(" ")
 }
 
-// `tips` has a sentence for each year, which gives its figures.
+// `tips` has a sentence for each column, which gives its figures.
 pub view LineChart(lines: List<Line>, tips: List<Text>, unit: Unit, threshold: Int? = none) {
   live axis = axis_for(lines.flat_map(line => line.values) + [threshold else 0], unit.size)
 
   <Frame axis={@axis} unit={unit} threshold={threshold}>
     <div class="years">
       for index, tip in tips key index {
+        year = year_of(index, tips.size)
         <div
           class="year"
-          class.dzud={state.dzud_year == index + 1}
+          class.dzud={state.dzud_year == year}
           role="img"
           aria-label={tip}
           data-tip={tip}
         >
-          <small>"{index + 1}"</small>
+          <small>if year == 0 { "Today" } else { "{year}" }</small>
         </div>
       }
     </div>

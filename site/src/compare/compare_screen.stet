@@ -4,7 +4,7 @@ import ../rules/cautions { cautions_about_figures }
 import ../state
 import ../years { DzudPicker }
 import ./any_year { AnyYear }
-import ./curves { CashCurves, HerdCurves }
+import ./curves { BalanceCurves, CashCurves, HerdCurves }
 import ./standings { Standings }
 
 pub view CompareScreen() {
@@ -27,6 +27,7 @@ pub view CompareScreen() {
       <DzudPicker on.pick={state.set_dzud_year(value)}/>
       <Standings/>
     </section>
+    <div class="whole"><BalanceCurves/></div>
     <CashCurves/>
     <HerdCurves/>
     <div class="whole"><AnyYear/></div>

@@ -67,6 +67,23 @@ test "each plan's lines are drawn from its own years" {
   expect tab.attribute(css("#herd-curves .dzud"), "data-tip") == "Year 8: Thrift 70 · Hay 126"
 }
 
+test "each plan's balance is drawn from today's, with the most that can be owed" {
+  tab = open_tab("/")
+  tab.click("Compare")
+  expect tab.attribute(css("#balance-curves .year:first-child"), "data-tip")
+    == "Today: As we are ₮10.0m · More cashmere ₮10.0m · Sheep and hay ₮10.0m"
+  expect (tab.attribute(css("#balance-curves .dzud"), "data-tip") else "").starts_with("Year 5: ")
+  expect (tab.attribute(css("#balance-curves .dzud"), "data-tip") else "").ends_with(
+    "Sheep and hay ₮63.2m"
+  )
+
+  // The scale runs from −50 to 150 million, and "Sheep and hay" from 10 to 25.4 and on to 137.5.
+  expect tab.texts(css("#balance-curves .tick small")) == ["−50", "0", "50", "100", "150"]
+  expect line(tab, "balance-curves", 3).starts_with("4.5,70.0 13.6,62.3 ")
+  expect line(tab, "balance-curves", 3).ends_with(" 95.5,6.3")
+  expect tab.count(css("#balance-curves .threshold")) == 1
+}
+
 fn line(tab: BrowserTab, chart: Str, number: Int) -> Text {
   tab.attribute(css("#{chart} polyline:nth-of-type({number})"), "points") else panic("no such line")
 }
@@ -120,7 +137,7 @@ test "the twenty-sixth plan is in both tables" {
   }
 }
 
-test "however many plans there are, each is in both tables and both keys, and the best is marked" {
+test "however many plans there are, each is in both tables and every key, and the best is marked" {
   set_time_limit(120s)
   var notebook = Notebook { ..goat_notebook(), farm: still_farm() }
   notebook.draft.hay_bought = 1
@@ -134,7 +151,7 @@ test "however many plans there are, each is in both tables and both keys, and th
 
   // Asking about the layout moves the test to Chromium, where a table may draw just what's in view.
   expect not tab.overflows_horizontally(css("html"))
-  for part in ["standings", "any-year", "cash-curves", "herd-curves"] {
+  for part in ["standings", "any-year", "balance-curves", "cash-curves", "herd-curves"] {
     expect tab.texts(css("#{part} .name")) == names
   }
 

@@ -1,8 +1,7 @@
-// The plans' cash and herds, year by year.
-import ../charts/lines { Line, LineChart }
+// The plans' cash, balances and herds, year by year.
+import ../charts/lines { Line, LineChart, year_of }
 import ../rules/animals { Species }
 import ../rules/forecasts { Year }
-import ../rules/plans { year_count }
 import ../state
 import ../words
 import ./rivals { Rival, RivalName }
@@ -17,9 +16,11 @@ fn lines_of(values: fn(Rival) -> List<Int>) -> List<Line> {
 }
 
 fn tips_for(plotted: [Line], write: fn(Int) -> Text) -> List<Text> {
-  List.filled_by(year_count, index => {
+  count = plotted[0].values.size
+  List.filled_by(count, index => {
     figures = rivals.rivals.map(rival => "{rival.name} {write(plotted[rival.id].values[index])}")
-    "Year {index + 1}: {figures.join(" · ")}"
+    year = year_of(index, count)
+    "{if year == 0 { "Today" } else { "Year {year}" }}: {figures.join(" · ")}"
   })
 }
 
@@ -35,6 +36,24 @@ pub view CashCurves() {
       threshold={state.farm.living_costs}
     />
     <Key><li><span class="dashes"></span>"To live on"</li></Key>
+  </section>
+}
+
+pub view BalanceCurves() {
+  live finances = state.farm.finances
+  live plotted = lines_of(
+    rival => [@finances.balance_today()] + rival.outlook.years.map(year => year.balance.closing)
+  )
+
+  <section id="balance-curves" class="panel">
+    <header><h2>"Savings and debt"</h2></header>
+    <LineChart
+      lines={@plotted}
+      tips={tips_for(@plotted, words.millions)}
+      unit={:money}
+      threshold={-@finances.most_owed}
+    />
+    <Key><li><span class="dashes"></span>"The most you can owe"</li></Key>
   </section>
 }
 
