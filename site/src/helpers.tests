@@ -63,7 +63,7 @@ pub fn ledger_of(tab: BrowserTab, species: Species) -> List<Int> {
 }
 
 // The cells of a row that are whole numbers.
-fn numbers_in(row: Str) -> List<Int> {
+pub fn numbers_in(row: Str) -> List<Int> {
   row.split('|').list().filter_map(cell => cell.trim().replace(",", "").to_int())
 }
 

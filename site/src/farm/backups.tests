@@ -1,5 +1,7 @@
 import test_tabs { BrowserTab, css, open_tab, role }
-import ../helpers { goat_notebook, move_by_keys, open_with, saved_notebook, storage_key }
+import ../helpers {
+  goat_notebook, move_by_keys, open_with, saved_notebook, storage_key, table_rows,
+}
 import ../rules/animals { Species }
 import ../rules/farms { Census }
 import ../rules/finances { Finances }
@@ -214,7 +216,6 @@ test "older work has the same cash, and a balance that starts from nothing" {
   expect tab.texts(css("#balance li"))[0] == "Balance ₮127.5m"
 
   tab.click("Severe winter in year 1")
-  expect tab.texts(css("#sales tbody tr:first-child .forced"))
-    == ["+39 forced", "+7 forced", "+11 forced", "+₮19.1m forced"]
+  expect table_rows(tab, "sales")[1] == "Forced | 0 | 39 | 7 | 11 | ₮19.1m | "
   expect tab.texts(css("#balance li"))[0] == "Balance ₮0.1m"
 }

@@ -1,6 +1,6 @@
 import test_tabs { css, open_tab }
 import ../helpers {
-  example_outlook, goat_notebook, ledger_of, open_with, table_rows, thousands_notebook,
+  example_outlook, goat_notebook, ledger_of, numbers_in, open_with, table_rows, thousands_notebook,
 }
 import ../rules/animals { Species }
 import ../rules/notebooks { example_notebook }
@@ -29,14 +29,21 @@ test "every year's count adds up on the page, and agrees with the table of sales
   tab = open_tab("/")
   tab.click("Severe winter in year {each(5, 1)}")
   var last: [Int; 4] = [400, 160, 22, 22]
-  for year, sales in table_rows(tab, "sales") {
-    tab.click("Show the count for year {year + 1}")
+  shown = table_rows(tab, "sales")
+  for place, sales in shown {
+    if sales.starts_with("Forced") { continue }
+    forced_heads: List<Int> = if shown.get(place + 1) is some(next) and next.starts_with("Forced") {
+      numbers_in(next)
+    } else {
+      [0, 0, 0, 0]
+    }
+
+    tab.click("Show the count for year {numbers_in(sales)[0]}")
     for at, species in Species.all {
       [opening, born, died, eaten, sold, forced, closing] =
         ledger_of(tab, species) else panic("a count has seven numbers")
       expect opening == last[at] and closing == opening + born - died - eaten - sold - forced
-      expect sales.split_text(" | ").list()[at + 1]
-        == if forced == 0 { "{sold}" } else { "{sold} +{forced} forced" }
+      expect (sold, forced) == (numbers_in(sales)[at + 1], forced_heads[at])
       last[at] = closing
     }
   }

@@ -52,8 +52,8 @@ test "every figure in the spreadsheet is the forecast's, under its own heading" 
 test "the table and the spreadsheet tell forced sales from planned ones" {
   tab = open_tab("/")
   tab.click("Severe winter in year 1")
-  expect table_rows(tab, "sales")[1]
-    == "2 | 0 | 0 | 0 +1 forced | 4 +9 forced | ₮4.1m +₮4.0m forced | ₮17.8m"
+  expect table_rows(tab, "sales")[1..3]
+    == ["2 | 0 | 0 | 0 | 4 | ₮4.1m | ₮17.8m", "Forced | 0 | 0 | 1 | 9 | ₮4.0m | "]
 
   tab.click("Spreadsheet")
   horses = tab.downloads()[0].text().lines()[8].split(',').list()
@@ -64,8 +64,8 @@ test "the table's counts have commas between their thousands, and the spreadshee
   tab = open_with(thousands_notebook())
 
   // A goat fetches 70,000, or 49,000 by force. Upkeep is 81 million, and interest 240,000.
-  expect table_rows(tab, "sales")[0]
-    == "1 | 3,000 +4,500 forced | 0 | 0 | 0 | ₮210.0m +₮220.5m forced | ₮349.3m"
+  expect table_rows(tab, "sales")[..2]
+    == ["1 | 3,000 | 0 | 0 | 0 | ₮210.0m | ₮349.3m", "Forced | 4,500 | 0 | 0 | 0 | ₮220.5m | "]
   tab.click("Spreadsheet")
   expect tab.downloads()[0].text().lines()[1]
     == "1,ordinary,Goats,9000,0,0,0,7500,1500,0,0,430500000,4500"
