@@ -32,3 +32,7 @@ small {
 .shown small { background: var(--foreground); color: var(--card) }
 .today { cursor: auto }
 .today small { width: auto }
+
+@media (width < 44rem) {
+  .today small { translate: -70% }
+}

@@ -8,3 +8,7 @@ small { position: absolute; inset: calc(100% + 0.3rem) 0 auto; color: var(--mute
 svg { overflow: visible; pointer-events: none }
 polyline { fill: none; stroke-width: 2.5; stroke-linejoin: round; stroke-linecap: round; vector-effect: non-scaling-stroke }
 .dashed { stroke-dasharray: 1 6 }
+
+@media (width < 44rem) {
+  .today small { translate: -0.7rem }
+}

@@ -32,6 +32,7 @@ pub view LineChart(lines: List<Line>, tips: List<Text>, unit: Unit, threshold: I
         year = year_of(index, tips.size)
         <div
           class="year"
+          class.today={year == 0}
           class.dzud={state.dzud_year == year}
           role="img"
           aria-label={tip}

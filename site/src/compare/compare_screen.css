@@ -4,6 +4,9 @@
 /* A name can wrap anywhere, so a crowded table would otherwise squeeze it to one letter. */
 .screen :global(td .name) { min-width: 8rem }
 
+/* The totals have ten columns, which fit a laptop only if their headings wrap. */
+.screen :global(#standings th button) { height: auto; white-space: normal; text-align: inherit }
+
 @media (width < 56rem) {
   .screen { grid-template-columns: minmax(0, 1fr) }
 }

@@ -8,4 +8,4 @@ b { margin-inline-start: auto; font-variant-numeric: tabular-nums }
 .dashes { height: 0; border-top: 2px dashed var(--foreground); border-radius: 0 }
 
 #hay { --chart-height: 15.5rem }
-#balance ul { grid-template-columns: repeat(auto-fit, minmax(13rem, 1fr)); column-gap: 2rem }
+#balance ul { grid-template-columns: repeat(auto-fit, minmax(min(20rem, 100%), 1fr)); column-gap: 2rem }
