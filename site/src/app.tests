@@ -1,7 +1,7 @@
 import test_tabs { BrowserTab, css, open_tab, role }
 import ./helpers { goat_notebook, open_with, table_rows }
 import ./rules/farms { Farm }
-import ./rules/fixtures { goat_plan, largest_farm }
+import ./rules/fixtures { goat_plan, largest_farm, ruined_farm }
 import ./rules/notebooks { Notebook, longest_name }
 import ./rules/outlooks { outlook_for }
 import ./rules/plans { Plan }
@@ -25,9 +25,24 @@ test "the guide says what a species with no hay loses, and how far losses can go
   expect winter.contains("However small the pasture, losses never pass your “no hay” figure")
 }
 
+test "the guide explains the balance, forced sales and going without" {
+  tab = open_tab("/")
+  tab.click("How it works")
+  for words_used in [
+    "one balance",
+    "Interest is charged",
+    "sold by force",
+    "goes without",
+    "never marked best",
+  ] {
+    expect tab.has_text(css("#money"), words_used)
+  }
+}
+
 test "every screen fits a phone" {
   set_time_limit(120s)
   tab = open_tab("/")
+  tab.click("Severe winter in year {each(5, 1)}")  // The early one brings forced sales.
   tab.resize(360, 740)
   for screen in Screen.all {
     tab.click(role(:tab, screen.title))
@@ -124,7 +139,8 @@ test "the plan and the comparison can be drawn for any figures" (farm: Farm, dra
 
 test "the largest figures can be drawn, and come to the same total on the page" {
   set_time_limit(120s)
-  (farm, draft) = (largest_farm(1, 20.0), Plan { ..goat_plan, years_to_get_there: 10 })
+  farm = if each(true, false) { largest_farm(1, 20.0) } else { ruined_farm(1, 20.0) }
+  draft = Plan { ..goat_plan, years_to_get_there: 10 }
   total = words.millions(outlook_for(farm, draft, 10).total_cash())
   tab = open_with(Notebook { farm, draft, dzud_year: 10 })
   expect tab.texts(css("#totals dd"))[0] == total

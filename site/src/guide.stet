@@ -45,6 +45,35 @@ pub view GuideScreen() {
         </p>
       </li>
     </ol>
+    <section id="money">
+      <h2>"When the money runs short"</h2>
+      <ul>
+        <li>
+          "There’s one balance, which starts at your savings less your debt. After the plan’s own sales, it gains the year’s cash and pays your living costs."
+        </li>
+        <li>
+          "Interest is charged on the debt that the year opens with, rounded down to a tögrög, and is one of that year’s costs. Savings earn nothing."
+        </li>
+        <li>
+          "Debt may reach the most you can owe, or what the year opened with if that’s more. If it would pass that, animals are sold by force, one at a time, just until it doesn’t."
+        </li>
+        <li>
+          "Each species, in the order that you chose, gives all that it can before the next begins. Ages and sexes go in the usual order, and protected stock stays."
+        </li>
+        <li>
+          "Each animal fetches your percentage of its usual price, rounded down to a tögrög. A species is passed over once its next animal would fetch nothing."
+        </li>
+        <li>
+          "Whatever is still lacking, the family goes without. That amount isn’t carried forward."
+        </li>
+        <li>
+          "Forced sales count as sales, in the herd and in the year’s cash. Next winter’s herd and overgrazing are reckoned after them, and allowances don’t change. “Leanest year” and “Years short” leave out what they fetch."
+        </li>
+        <li>
+          "In Compare, “Lowest balance” is the lowest of the ten year-ends, and “Forced sales” counts head. A plan that goes without or overgrazes is flagged and keeps its figures, but is never marked best."
+        </li>
+      </ul>
+    </section>
     <div class="columns">
       <div>
         <h2>"What always holds"</h2>
@@ -58,6 +87,9 @@ pub view GuideScreen() {
           <li>
             "Protected stock is never sold or eaten. If a winter leaves too few grown animals, young ones are kept to make up the number."
           </li>
+          <li>
+            "Each year’s balance is the last one plus the year’s cash, less living costs, plus what was gone without."
+          </li>
           <li>"No animal has young before its breeding age."</li>
         </ul>
       </div>
@@ -67,6 +99,7 @@ pub view GuideScreen() {
           <li>
             "Prices never change, though real ones swing, and fall when everyone sells at once."
           </li>
+          <li>"Going without does no lasting harm here, though it would to a real family."</li>
           <li>"Herds grow only by births. No animals are bought."</li>
           <li>
             "The pasture is the same every year, with no drought and no lasting harm from overgrazing."

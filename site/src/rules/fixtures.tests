@@ -1,5 +1,5 @@
 // Round figures, with which a year can be worked out by hand.
-import ./animals { BySpecies, by_species }
+import ./animals { BySpecies, Species, by_species }
 import ./births { Breeding }
 import ./example { example_farm }
 import ./farms { Budget, Census, Farm, Feeding, Land, SheepUnits, Stock, Trade }
@@ -132,5 +132,18 @@ pub fn largest_farm(breeding_age: BreedingAge, grazing_young: SheepUnits) -> Far
   }
 
   land = Land { ..goat_farm.land, pasture: 100_000, dzud_hay_multiple: 20.0 }
-  Farm { stocks: by_species(_ => stock), land, living_costs: 0 }
+  Farm { stocks: by_species(_ => stock), land, living_costs: 0, finances: Finances { savings: 1_000_000_000 } }
+}
+
+// The same animals with the largest costs and debt, and no earnings but a tögrög for each.
+pub fn ruined_farm(breeding_age: BreedingAge, grazing_young: SheepUnits) -> Farm {
+  var farm = largest_farm(breeding_age, grazing_young)
+  for species in Species.all {
+    edit trade = farm.stocks.at(species).trade
+    (trade.fiber_price, trade.milk_price, trade.upkeep) = (0, 0, 100_000_000)
+    (trade.grown_price, trade.young_price) = (1, 1)
+  }
+
+  most = 1_000_000_000
+  Farm { ..farm, living_costs: most, finances: Finances { debt: most, most_owed: most, interest: 60 } }
 }

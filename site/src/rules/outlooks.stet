@@ -76,7 +76,10 @@ pub fn Outlook.faults(self) -> Faults {
   claim result.overgrazes == any year in @years { herd_promises.overgrazes(year, @farm, @plan) }
   claim result.goes_without == any year in @years { year.balance.gone_without > 0 }
 
-  Faults { overgrazes: not @overgrazing_years().is_empty(), goes_without: not @years_without().is_empty() }
+  Faults {
+    overgrazes: not @overgrazing_years().is_empty(),
+    goes_without: not @years_without().is_empty(),
+  }
 }
 
 // Today's balance doesn't count, since it's the same under every plan.

@@ -1,4 +1,4 @@
-import ./fixtures { goat_plan, indebted_farm, largest_farm, still_farm }
+import ./fixtures { goat_plan, indebted_farm, largest_farm, ruined_farm, still_farm }
 import ./plans { Shares }
 
 test "ten years' totals, worked by hand" {
@@ -66,4 +66,13 @@ test "the largest figures don't overflow" {
   }
 
   expect outlook_for(farm, plan, 10).cash_and_herd() > 0
+}
+
+test "nor do the largest costs and debt" {
+  var farm = ruined_farm(each(1..=5), 0.1)
+  farm.finances.forced_price = each(0, 100)
+  outlook = outlook_for(farm, Plan { ..goat_plan, years_to_get_there: 10 }, 10)
+  expect outlook.lowest_balance() == -1_000_000_000 and outlook.years_without().size == 10
+  expect outlook.years.sum(year => year.balance.gone_without)
+    == 10_000_000_000 - outlook.total_cash()
 }
