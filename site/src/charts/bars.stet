@@ -39,7 +39,12 @@ pub view BarChart(bars: List<Bar>, unit: Unit, threshold: Int? = none) {
         if YearNumber.of(bar.year) is some(year) {
           <Column year={year} bar={bar} axis={@axis}/>
         } else {
-          <div class="year today" role="img" aria-label={bar.description} data-tip={bar.description}>
+          <div
+            class="year today"
+            role="img"
+            aria-label={bar.description}
+            data-tip={bar.description}
+          >
             <Parts bar={bar} axis={@axis}/>
             <small>"Today"</small>
           </div>

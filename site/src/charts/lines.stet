@@ -38,7 +38,9 @@ pub view LineChart(lines: List<Line>, tips: List<Text>, unit: Unit, threshold: I
           aria-label={tip}
           data-tip={tip}
         >
-          <small>if year == 0 { "Today" } else { "{year}" }</small>
+          <small>
+            if year == 0 { "Today" } else { "{year}" }
+          </small>
         </div>
       }
     </div>

@@ -79,5 +79,7 @@ view OvergrazingFlag() {
 }
 
 view GoingWithoutFlag() {
-  <span class="flag without" role="img" aria-label="Goes without"><Icon name={icons.utensils_crossed}/></span>
+  <span class="flag without" role="img" aria-label="Goes without">
+    <Icon name={icons.utensils_crossed}/>
+  </span>
 }

@@ -86,7 +86,10 @@ pub view Standings() {
           is_best={is_best(row, it => -it.short_years)}
         />
         "lowest" => <Total text={millions(row.lowest)} is_best={is_best(row, it => it.lowest)}/>
-        "forced" => <Total text={row.forced.with_commas()} is_best={is_best(row, it => -it.forced)}/>
+        "forced" => <Total
+          text={row.forced.with_commas()}
+          is_best={is_best(row, it => -it.forced)}
+        />
         "lost" => <Total text={row.lost.with_commas()} is_best={is_best(row, it => -it.lost)}/>
         "worth" => <Total text={millions(row.worth)} is_best={is_best(row, it => it.worth)}/>
         else => <Total text={millions(row.both)} is_best={is_best(row, it => it.both)}/>

@@ -8,14 +8,23 @@ import ./money_promises { forced_price, net }
 import ./promises { heads }
 import ./seasons { FlockYear }
 
-pub spec fn are_kept(balance: Balance, cash: Cash, flocks: BySpecies<FlockYear>, farm: Farm) -> Bool {
+pub spec fn are_kept(
+  balance: Balance,
+  cash: Cash,
+  flocks: BySpecies<FlockYear>,
+  farm: Farm,
+) -> Bool {
   adds_up(balance, cash, farm)
     and room_to_borrow(balance, farm) >= 0
     and sell_in_turn(flocks, farm)
     and stop_at_enough(flocks, room_to_borrow(balance, farm) - balance.gone_without, farm)
     and goes_without_last(balance, flocks, farm)
     and every species: Species {
-      each_fetches_something(flocks.at(species), farm.stocks.at(species), farm.finances.forced_price)
+      each_fetches_something(
+        flocks.at(species),
+        farm.stocks.at(species),
+        farm.finances.forced_price,
+      )
     }
 }
 

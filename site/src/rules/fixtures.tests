@@ -132,7 +132,12 @@ pub fn largest_farm(breeding_age: BreedingAge, grazing_young: SheepUnits) -> Far
   }
 
   land = Land { ..goat_farm.land, pasture: 100_000, dzud_hay_multiple: 20.0 }
-  Farm { stocks: by_species(_ => stock), land, living_costs: 0, finances: Finances { savings: 1_000_000_000 } }
+  Farm {
+    stocks: by_species(_ => stock),
+    land,
+    living_costs: 0,
+    finances: Finances { savings: 1_000_000_000 },
+  }
 }
 
 // The same animals with the largest costs and debt, and no earnings but a tögrög for each.
@@ -145,5 +150,9 @@ pub fn ruined_farm(breeding_age: BreedingAge, grazing_young: SheepUnits) -> Farm
   }
 
   most = 1_000_000_000
-  Farm { ..farm, living_costs: most, finances: Finances { debt: most, most_owed: most, interest: 60 } }
+  Farm {
+    ..farm,
+    living_costs: most,
+    finances: Finances { debt: most, most_owed: most, interest: 60 },
+  }
 }

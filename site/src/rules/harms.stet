@@ -2,13 +2,17 @@
 // rules, so they would show up a rule that's wrong, though the code keeps it. They hold of any year
 // that keeps the promises, which `forecast` claims of all ten.
 import ./animals { Species }
+import ./balance_promises
 import ./farms { Farm, Stock }
 import ./flocks { age_count }
-import ./forecasts { Year }
+import ./forecasts { Year, forecast }
 import ./herd_promises { are_kept, percent_met }
+import ./marks { Score, is_best }
 import ./money_promises
-import ./plans { Plan }
+import ./outlooks { Outlook }
+import ./plans { Plan, YearNumber, year_count }
 import ./promises { grazing, heads, loss_rate, own_feed }
+import ./rates { Percent }
 import ./seasons { FlockYear }
 
 // Once a plan has got there the herd fits the pasture, unless a species is down to protected stock.
@@ -24,9 +28,28 @@ pub proof fn a_plan_never_overgrazes(year: Year, farm: Farm, plan: Plan) {
       + grazing(year.flocks.horses.closing, farm.stocks.horses)
     <= farm.land.pasture * 10
 
-  prove every species: Species { fits_its_share(year, farm, plan, species) }
+  prove every species: Species { fits_its_share(year, farm, plan, species) } by {
+    fits_its_allowance(year.flocks.at(species), farm.stocks.at(species))
+  }
+
   prove fits_its_share(year, farm, plan, :goats) and fits_its_share(year, farm, plan, :sheep)
   prove fits_its_share(year, farm, plan, :cattle) and fits_its_share(year, farm, plan, :horses)
+}
+
+// Forced sales only make a flock smaller.
+proof fn fits_its_allowance(year: FlockYear, stock: Stock) {
+  require promises.closes_the_year(year, stock) and not is_down_to_protected(year, stock)
+  require promises.sells_what_it_takes(year.planned, year.kept, year.allowance, stock)
+
+  claim grazing(year.closing, stock) <= max(0, year.allowance)
+
+  spec age = stock.breeding.age
+  prove year.closing.females[age..].sum() + year.closing.males[age..].sum()
+    <= year.kept.females[age..].sum() + year.kept.males[age..].sum()
+  prove year.closing.females[..age].sum() + year.closing.males[..age].sum()
+    <= year.kept.females[..age].sum() + year.kept.males[..age].sum()
+  prove grazing(year.closing, stock) <= grazing(year.kept, stock)
+  prove heads(year.closing) > 0 or grazing(year.closing, stock) == 0
 }
 
 spec fn is_down_to_protected(year: FlockYear, stock: Stock) -> Bool {
@@ -106,4 +129,67 @@ pub proof fn costs_are_never_earnings(year: Year, farm: Farm, plan: Plan) {
   prove every species: Species {
     money_promises.meat(year.flocks.at(species), farm.stocks.at(species)) >= 0
   }
+
+  prove every species: Species {
+    money_promises.upkeep(year.flocks.at(species), farm.stocks.at(species)) >= 0
+  }
+}
+
+// No animal is sold by force in a year that the family could have got through by borrowing.
+pub proof fn borrowing_comes_before_selling(year: Year, farm: Farm, species: Species) {
+  require money_promises.are_kept(year, farm)
+  require balance_promises.are_kept(year.balance, year.cash, year.flocks, farm)
+
+  spec debt_if_none_sold =
+    farm.living_costs - money_promises.unforced(year.cash) - year.balance.opening
+  claim if heads(year.flocks.at(species).forced) > 0 {
+    debt_if_none_sold > farm.finances.most_owed and debt_if_none_sold > -year.balance.opening
+  }
+
+  proof the_last_is_among_them(year.flocks.goats, farm.stocks.goats, farm.finances.forced_price)
+  proof the_last_is_among_them(year.flocks.sheep, farm.stocks.sheep, farm.finances.forced_price)
+  proof the_last_is_among_them(year.flocks.cattle, farm.stocks.cattle, farm.finances.forced_price)
+  proof the_last_is_among_them(year.flocks.horses, farm.stocks.horses, farm.finances.forced_price)
+}
+
+// A species' forced sales fetch at least what the last of them does.
+proof fn the_last_is_among_them(year: FlockYear, stock: Stock, percent: Percent) {
+  claim money_promises.forced_worth(year.forced, stock, percent)
+    >= if heads(year.forced) == 0 { 0 } else { balance_promises.last_price(year, stock, percent) }
+  claim balance_promises.last_price(year, stock, percent) >= 0
+}
+
+// The family never goes without while it has savings or credit, or an unprotected animal of a
+// species that fetches something at any age.
+pub proof fn going_without_comes_last(year: Year, farm: Farm, species: Species) {
+  require balance_promises.are_kept(year.balance, year.cash, year.flocks, farm)
+  require year.balance.gone_without != 0
+
+  spec stock = farm.stocks.at(species)
+  spec left = year.flocks.at(species).closing
+  claim -year.balance.closing >= farm.finances.most_owed
+  claim if min(stock.trade.grown_price, stock.trade.young_price) * farm.finances.forced_price
+      >= 100 {
+    left.females.sum() <= stock.protected.females and left.males.sum() <= stock.protected.males
+  }
+}
+
+// Interest never makes a debt run away. No year ends owing more than the most that the family can
+// owe, or than it owes today.
+pub proof fn debt_never_runs_away(farm: Farm, plan: Plan, dzud_year: YearNumber?, at: Int) {
+  require 0 <= at < year_count
+
+  spec figures = farm.finances
+  claim -forecast(farm, plan, dzud_year)[at].balance.closing
+    <= max(figures.most_owed, figures.debt - figures.savings)
+
+  if at > 0 { debt_never_runs_away(farm, plan, dzud_year, at - 1) }
+}
+
+// Whatever the figure and the other plans, ten years that are marked best are never gone without
+// in.
+pub proof fn the_best_can_be_lived_through(outlook: Outlook, value: Int, all: [Score]) {
+  require is_best(Score { value, faults: outlook.faults() }, all)
+
+  claim every year in outlook.years { year.balance.gone_without <= 0 }
 }

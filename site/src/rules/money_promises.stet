@@ -11,8 +11,11 @@ import ./seasons { FlockYear }
 pub spec fn are_kept(year: Year, farm: Farm) -> Bool {
   is_priced(year.cash, year.flocks, year.hay_bought, year.balance.opening, farm)
     and every species: Species {
-      year.cash.earnings.at(species).forced_sales
-        == forced_worth(year.flocks.at(species).forced, farm.stocks.at(species), farm.finances.forced_price)
+      year.cash.earnings.at(species).forced_sales == forced_worth(
+        year.flocks.at(species).forced,
+        farm.stocks.at(species),
+        farm.finances.forced_price,
+      )
     }
 }
 
@@ -46,7 +49,8 @@ spec fn is_interest_on(interest: Int, opening: Int, percent: Int) -> Bool {
   if opening >= 0 { interest == 0 } else { 0 <= -opening * percent - interest * 100 < 100 }
 }
 
-// Each survivor gives fiber, each mother with young gives milk, and each planned sale fetches its price.
+// Each survivor gives fiber, each mother with young gives milk, and each planned sale fetches its
+// price.
 pub spec fn earns(earnings: Earnings, year: FlockYear, stock: Stock) -> Bool {
   trade = stock.trade
   earnings.fiber
@@ -56,7 +60,9 @@ pub spec fn earns(earnings: Earnings, year: FlockYear, stock: Stock) -> Bool {
 }
 
 // Upkeep is paid for every animal that went into the winter.
-spec fn upkeep(year: FlockYear, stock: Stock) -> Int { heads(year.opening) * stock.trade.upkeep }
+pub spec fn upkeep(year: FlockYear, stock: Stock) -> Int {
+  heads(year.opening) * stock.trade.upkeep
+}
 
 // Each animal that the household goes without is bought at a grown one's price.
 pub spec fn meat(year: FlockYear, stock: Stock) -> Int {
@@ -75,7 +81,9 @@ pub spec fn forced_price(usual: Int, percent: Int) -> Int { usual * percent / 10
 pub spec fn forced_worth(flock: Flock, stock: Stock, percent: Int) -> Int {
   (age, trade) = (stock.breeding.age, stock.trade)
   (flock.females[age..].sum() + flock.males[age..].sum()) * forced_price(trade.grown_price, percent)
-    + (flock.females[..age].sum() + flock.males[..age].sum()) * forced_price(trade.young_price, percent)
+    + (flock.females[..age].sum() + flock.males[..age].sum()) * forced_price(
+      trade.young_price, percent,
+    )
 }
 
 pub spec fn closing_worth(year: Year, farm: Farm) -> Int {
@@ -98,7 +106,12 @@ pub spec fn net(cash: Cash) -> Int {
 // The same, leaving out what forced sales fetch.
 pub spec fn unforced(cash: Cash) -> Int {
   all = cash.earnings
-  net(cash) - (all.goats.forced_sales + all.sheep.forced_sales + all.cattle.forced_sales + all.horses.forced_sales)
+  net(cash) - (
+    all.goats.forced_sales + all.sheep.forced_sales + all.cattle.forced_sales
+      + all.horses.forced_sales
+  )
 }
 
-spec fn total(earnings: Earnings) -> Int { earnings.fiber + earnings.milk + earnings.sales + earnings.forced_sales }
+spec fn total(earnings: Earnings) -> Int {
+  earnings.fiber + earnings.milk + earnings.sales + earnings.forced_sales
+}

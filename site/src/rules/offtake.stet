@@ -80,7 +80,7 @@ pub fn let_go(
   // Enough go, and no more than it takes.
   claim weights.total(result, age) >= amount
     or promises.has_given_all(flock, protected, age, weights.grown, weights.young)
-  claim result.heads() == 0
+  claim promises.heads(result) == 0
     or weights.total(result, age)
         - promises.last_counts_for(result, age, weights.grown, weights.young)
       < amount

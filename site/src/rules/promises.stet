@@ -49,7 +49,8 @@ pub spec fn grazing(flock: Flock, stock: Stock) -> Int {
 // Each year's herd equals the last plus births, less deaths, sales and household use.
 spec fn adds_up(year: FlockYear) -> Bool {
   sold = heads(year.planned) + heads(year.forced)
-  heads(year.closing) == heads(year.opening) + year.born - heads(year.died) - sold - heads(year.eaten)
+  heads(year.closing)
+    == heads(year.opening) + year.born - heads(year.died) - sold - heads(year.eaten)
 }
 
 // No animal dies or is sold that wasn't there, and none changes sex or skips a birthday.
@@ -151,9 +152,16 @@ pub spec fn goes_before(first: Int, second: Int, breeding_age: Int) -> Bool {
   breeding_age <= second < first or first < second < breeding_age
 }
 
-// In these three, a grown animal counts for `grown` toward some amount, and a young one for `young`.
-// This says that only protected stock is left, or that the next to go would count for nothing.
-pub spec fn has_given_all(left: Flock, protected: Protected, age: BreedingAge, grown: Int, young: Int) -> Bool {
+// In these three, a grown animal counts for `grown` toward some amount, and a young one for
+// `young`. This says that only protected stock is left, or that the next to go would count for
+// nothing.
+pub spec fn has_given_all(
+  left: Flock,
+  protected: Protected,
+  age: BreedingAge,
+  grown: Int,
+  young: Int,
+) -> Bool {
   if left.males[age..].sum() > protected.males or left.females[age..].sum() > protected.females {
     grown == 0
   } else {

@@ -137,8 +137,11 @@ pub fn FlockYear.sell_by_force(edit self, amount: Int, percent: Percent, stock: 
   claim result == money_promises.forced_worth(@forced, stock, percent) and result >= 0
   claim balance_promises.each_fetches_something(self, stock, percent)
   claim result >= amount or balance_promises.has_given_all(self, stock, percent)
-  claim promises.heads(@forced) == 0
-    or result - balance_promises.last_price(self, stock, percent) < amount
+  claim if promises.heads(@forced) == 0 {
+    result == 0
+  } else {
+    result - balance_promises.last_price(self, stock, percent) < amount
+  }
 
   prices = Weights {
     grown: stock.trade.grown_price * percent / 100,

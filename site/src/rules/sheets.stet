@@ -25,8 +25,16 @@ pub fn spreadsheet(outlook: Outlook) -> Text {
 fn row(year: Year, species: Species, earnings: Earnings) -> List<Text> {
   flock = year.flocks.at(species)
   numbers: List<Int> = [
-    flock.opening.heads(), flock.born, flock.died.heads(), flock.eaten.heads(), flock.heads_sold(),
-    flock.closing.heads(), earnings.fiber, earnings.milk, earnings.sales + earnings.forced_sales, flock.forced.heads(),
+    flock.opening.heads(),
+    flock.born,
+    flock.died.heads(),
+    flock.eaten.heads(),
+    flock.heads_sold(),
+    flock.closing.heads(),
+    earnings.fiber,
+    earnings.milk,
+    earnings.sales + earnings.forced_sales,
+    flock.forced.heads(),
   ]
   names: List<Text> = [
     "{year.number}",
