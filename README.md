@@ -1,10 +1,10 @@
 # Goats, Sheep and Winter Hay
 
-A web page for a Mongolian herding family. It trades cashmere goats against sheep, cattle and horses on one pasture, and follows the cash and the herd through ten years and a *dzud*, the killing winter. It has no server, and keeps everything in the browser. It's written in Stet, whose pages are experimental.
+A web page for a Mongolian herding family. It trades cashmere goats against sheep, cattle and horses on one pasture, and follows the cash, the debt and the herd through ten years and a *dzud*, the killing winter. It has no server, and keeps everything in the browser. It's written in Stet, whose pages are experimental.
 
-1. In **Your herd**, enter the animals by age and sex, and your figures for grazing, hay, births, losses and prices. The page starts with a made-up family, whose figures aren't from a survey.
-2. In **Plan**, slide each species' share of the pasture, how soon to get there and how much hay to buy. The page says how many animals to sell each autumn, and which. Drop the severe winter into any year, and save the plans that you like.
-3. In **Compare**, see the saved plans go through the same ten years, and which does best whichever year the winter strikes.
+1. In **Your herd**, enter the animals by age and sex, and your figures for grazing, hay, births, losses, prices, savings and debt. The page starts with a made-up family, whose figures aren't from a survey.
+2. In **Plan**, slide each species' share of the pasture, how soon to get there and how much hay to buy. The page says how many animals to sell each autumn, and which, and what happens when the money runs out. Drop the severe winter into any year, and save the plans that you like.
+3. In **Compare**, see the saved plans go through the same ten years, which of them the family could live through, and which does best whichever year the winter strikes.
 
 With Node 22.15 or later:
 
@@ -23,6 +23,7 @@ With Node 22.15 or later:
 - **Debt** may reach the most you can owe, or what the year opened with if that's more.
 - **Forced sales** take animals one at a time, just until the debt is within that limit. Each species, in the family's order, gives all that it can before the next begins, in the usual order of ages and sexes, and never protected stock. An animal fetches the entered percentage of its usual price, rounded down to a tögrög, and a species is passed over once its next animal would fetch nothing. They count as sales in the herd and in the year's cash, and change no allowance. "Leanest year" and "Years short" leave out what they fetch.
 - **Going without** makes up whatever is still lacking. It isn't carried forward.
+- **Forced sales are shown** in a row of their own under the year's planned ones, and in their own line of the count. The spreadsheet's "Sold" and "Sales (MNT)" include them. A sum that's gone without is given in tögrög if it would round to ₮0.0m.
 - **Winter losses** lie between the family's figures for full hay and for none. A herd that's too large for its pasture counts as that much less well fed, but losses never pass the figure for no hay, however small the pasture. A first winter's further loss comes on top, and a figure for no hay that's below the one for full hay counts as equal to it. A species whose hay figure is 0 loses animals at its figures for no hay, whatever is in the stack.
 - **A dzud's figures** are taken as they're entered. Plan and Compare warn, naming the species, if either of its severe losses is below the matching ordinary one, or it raises more young after a dzud. Equal figures get no warning, and nor does a species with no animals.
 - **Rounding** carries the leftover part of an animal forward, so that a small herd still has its births and losses.
@@ -36,21 +37,21 @@ With Node 22.15 or later:
 - **A figure** may have commas or spaces between its thousands, and a comma for its decimal point. One that allows a decimal may have zeros after it, so there "0.90" is 0.9 and "2,500" is 2.5. A figure that's refused stays in its field, and Plan and Compare say that they still use the old one.
 - **Saved work.** A figure that's still being typed may be lost on a reload. If what's saved can't be read, the page says so and shows the example, and the next change replaces it. Work or a backup from before there was a balance opens with no savings, debt, credit or interest, and with forced sales at the full price, in the example's order.
 - **The focus** stays on Play as it turns to Pause and back. If a button is disabled or gone once it's pressed, the part of the page around it takes the focus.
-- **A warning** that a species stays above its share comes only when it's above both that year's allowance and its final share.
+- **A warning** that a species stays above its share comes only when it's above both that year's allowance and its final share. One that never fills its share isn't said to breed too slowly if any of it is sold by force.
 - **Limits.** A count is at most 9,999 for each age and sex, and a price at most ₮100 million, or ₮100,000 for a liter of milk. Savings, debt and the most you can owe are each at most ₮1,000 million. Rates are whole percentages, and interest is at most 60%.
 
 ## What's proved
 
-These hold in each of the ten years, for any figures, any plan and any year of the dzud. `forecast` in [forecasts.stet](site/src/rules/forecasts.stet) claims them of the herd, and `outlook_for` in [outlooks.stet](site/src/rules/outlooks.stet) of the money.
+These hold in each of the ten years, for any figures, any plan and any year of the dzud. `forecast` in [forecasts.stet](site/src/rules/forecasts.stet) claims them of the herd and the money, and [outlooks.stet](site/src/rules/outlooks.stet) of the totals.
 
 **Each species** ([promises.stet](site/src/rules/promises.stet))
 
 - Each year's herd equals the last plus births, less deaths, sales and household use. No animal dies or is sold that wasn't there, and each survivor is a year older.
-- Neither sales nor household use cuts into the protected breeding stock, and both take animals in the order given above.
+- Neither sales, planned or forced, nor household use cuts into the protected breeding stock, and each takes animals in the order given above.
 - Only females who had reached the breeding age, and lived through the winter, have young. They bear at the entered rate, to within one animal.
 - At each age and sex, a winter kills at the rate that the family's figures give for that kind of winter and that much feed, to within one animal.
 - The household takes the number that was entered. It goes short only if nothing but protected stock is left, and then nothing is sold.
-- Sales bring a species within its allowance of grazing, unless only protected stock is left, and overshoot by less than one animal of the hungrier kind, grown or young.
+- The plan's sales bring a species within its allowance of grazing, unless only protected stock is left, and overshoot by less than one animal of the hungrier kind, grown or young.
 
 **The whole herd, and one year to the next** ([herd_promises.stet](site/src/rules/herd_promises.stet))
 
@@ -62,21 +63,32 @@ These hold in each of the ten years, for any figures, any plan and any year of t
 
 **Money** ([money_promises.stet](site/src/rules/money_promises.stet))
 
-- Each year's fiber, milk, sales, upkeep, hay and bought meat are that year's amounts at the entered prices. One animal's fiber is rounded down to a whole tögrög.
-- The ten years' cash, the leanest year, the herd's final worth, and "cash and herd" follow from those.
+- Each year's fiber, milk, sales, upkeep, hay and bought meat are that year's amounts at the entered prices. One animal's fiber is rounded down to a whole tögrög, and so are its price in a forced sale and the interest on the year's opening debt.
+- The ten years' cash, the leanest year, the herd's final worth, and "cash and herd" follow from those. The leanest year leaves out forced sales.
+
+**Savings and debt** ([balance_promises.stet](site/src/rules/balance_promises.stet))
+
+- The balance starts at savings less debt. Each year's is the last one plus the year's cash, less living costs, plus what was gone without, to the tögrög.
+- Debt never passes the most you can owe, or what the year opened with if that's more.
+- No species is sold by force until each before it in the order is down to protected stock, or to an animal that would fetch nothing. No animal is sold by force for nothing.
+- Forced sales stop at enough: without the last animal, the debt would have passed its limit.
+- The family goes without only if its debt is at that limit, and these rules can sell no animal of any species.
+- The lowest balance is the lowest of the ten year-ends.
 
 **Harms that the rules can't lead to** ([harms.stet](site/src/rules/harms.stet))
 
 - Once a plan has got there, the herd fits the pasture, unless a species is down to its protected number.
 - Past an animal's first winter, a dzud's losses stay between the family's two figures for it, to within one animal at each age and sex.
 - The same herd, in the same kind of winter, is never likelier to die for having more hay. That's about one winter, and doesn't say that hay pays.
-- A species that's given no hay dies at its rate for no hay, to within one animal at each age and sex, whatever is in the stack. That its ten years are exactly the same, however much is bought, is only tested.
+- A species that's given no hay dies at its rate for no hay, to within one animal at each age and sex, whatever is in the stack. That its years are exactly the same however much is bought, until the money changes how many of it are sold by force, is only tested.
 - No cost is ever negative, and no more hay is paid for than the plan asked for.
+- No animal is sold by force in a year that borrowing could have covered.
+- Interest never makes a debt run away. No year ends owing more than the most you can owe, or than today's debt less savings if that's more.
 
 **The comparison** ([marks.stet](site/src/rules/marks.stet), [outlooks.stet](site/src/rules/outlooks.stet))
 
 - The years in which a plan is found to overgraze are just those that the rule above gives.
-- A figure from ten years that overgraze is never picked as best. Any other is picked just if, of those that don't overgraze, it beats one and none beats it. That each table passes the right figures, and shows the marks and flags, is only tested.
+- A figure from ten years that overgraze, or in which the family goes without, is never picked as best. Any other is picked just if, of those with neither fault, it beats one and none beats it. That each table passes the right figures, and shows the marks and flags, is only tested.
 
 **Plans and saved work**
 
@@ -91,13 +103,15 @@ These hold in each of the ten years, for any figures, any plan and any year of t
 
 - They're about calculations that finish. That the largest figures don't overflow is only tested.
 - They end at the numbers. None says what a screen or the spreadsheet shows, or that a screen passes the right plan to the rules.
-- Animals are whole numbers and never fewer than none, by their type. Wherever the compiler can't prove that a value fits its type, it's checked as the page runs. So are the limits on each figure that's typed or read from a backup, and that no two saved plans have exactly the same name. A backup's names aren't checked otherwise.
+- Animals are whole numbers and never fewer than none, by their type. Wherever the compiler can't prove that a value fits its type, it's checked as the page runs. So are the limits on each figure that's typed or read from a backup, that the order of forced sales has each species once, and that no two saved plans have exactly the same name. A backup's names aren't checked otherwise.
 
 ## What's only tested
 
-- The warnings, the years that are too lean to live on, and the totals of animals lost and left.
-- Reading a figure from what was typed.
-- Everything on the screen: entering figures, saving plans, backups, the spreadsheet, two tabs at once, the focus, and fitting a phone. The page tests read the tables, totals, charts and picture back against small farms that were worked out by hand. For the example family, they also compare the count, the sales, the charts' keys and the spreadsheet with the proved forecast, for every species and year. The only real browser that it has been tried in is Chromium.
+- The warnings, the years that are too lean to live on, which years are named as going without, and the totals of animals lost, left and sold by force.
+- Reading a figure from what was typed, and opening work that was saved before there was a balance.
+- Everything on the screen: entering figures, ordering the forced sales, saving plans, backups, the spreadsheet, two tabs at once, the focus, and fitting a phone. The page tests read the tables, totals, charts and picture back against small farms that were worked out by hand. For the example family, they also compare the count, the sales, the charts' keys and the spreadsheet with the proved forecast, for every species and year. The only real browser that it has been tried in is Chromium.
+
+Beside the proofs, a slow model that sells one animal at a time checks the balance and the forced sales, on drawn farms.
 
 Nothing checks the model against real herds. "How it works", on the page, lists what it leaves out.
 
@@ -105,7 +119,7 @@ Nothing checks the model against real herds. "How it works", on the page, lists 
 
 site/src/rules/ has the rules, with no vars or views. Its promises are written apart from the code that they judge, and have to stay so, or one slip would change both. state.stet has what's saved. farm/, plan/ and compare/ are the screens, and charts/ draws their charts.
 
-The page uses Stet's look, data tables, tabs, dialogs, menus, toasts, tooltips, icons and file button. It leaves out three parts that might have fitted:
+The page uses Stet's look, data tables, sortable list, tabs, dialogs, menus, toasts, tooltips, icons and file button. It leaves out three parts that might have fitted:
 
 - widgets/range_slider has two thumbs, and each share needs one.
 - extra/data_table's grid edits a cell only once it's opened. The count has just twelve cells, and plain fields match the other figures and suit a phone.
