@@ -3,7 +3,7 @@
 A web page for a Mongolian herding family. It trades cashmere goats against sheep, cattle and horses on one pasture, and follows the cash, the debt and the herd through ten years and a *dzud*, the killing winter. It has no server, and keeps everything in the browser. It's written in Stet, whose pages are experimental.
 
 1. In **Your herd**, enter the animals by age and sex, and your figures for grazing, hay, births, losses, prices, savings and debt. The page starts with a made-up family, whose figures aren't from a survey.
-2. In **Plan**, slide each species' share of the pasture, how soon to get there and how much hay to buy. The page says how many animals to sell each autumn, and which, and what happens when the money runs out. Drop the severe winter into any year, and save the plans that you like.
+2. In **Plan**, slide each species' share of the pasture, how soon to get there, how much hay to buy and how much to sell before a severe winter. The page says how many animals to sell each autumn, and which, and what happens when the money runs out. Drop the severe winter into any year, and save the plans that you like.
 3. In **Compare**, see the saved plans go through the same ten years, which of them the family could live through, and which does best whichever year the winter strikes.
 
 With Node 22.15 or later:
@@ -15,10 +15,13 @@ With Node 22.15 or later:
 
 ## Where the brief is silent
 
-- **A year** runs from one autumn count to the next: deaths, births, household use, the plan's sales and then any forced ones. Ages are those at the count, and go up to "5 or more".
+- **A year** runs from one autumn count to the next: deaths, births, household use, the plan's usual sales, any thinning and then any forced sales. Ages are those at the count, and go up to "5 or more".
 - **Breeding age** is the age at the autumn mating, so a female of that age gives birth the next spring. Births also need a male of that age, unless the family borrows one.
-- **Protected stock** is a number of grown females and of grown males. Where there are too few, young ones are held back to make up the number. It wins over the plan's shares and over household use, and the page warns when it does. Meat that the herd can't spare is charged as a cost.
+- **Protected stock** is a number of grown females and of grown males. Where there are too few, young ones are held back to make up the number. It wins over the plan's shares, over thinning and over household use, and the page says when it does. Meat that the herd can't spare is charged as a cost.
 - **Sales** take grown males, then grown females, the oldest first. Then they take young males and young females, the youngest first. Nothing is ever bought, so a species grows only by births. They may take the last sire if no male is protected, and Plan then warns of it.
+- **Thinning** is what "Sell before a severe winter" does, in the autumn of the year before that winter. It sells the plan's percentage of each species' head that household use and the usual sales leave, rounded down, however well the species fits its allowance. The animals go in the usual order and at the usual prices, count as planned sales everywhere, and change no allowance. Their money is in before any forced sale is reckoned. Nothing is thinned with no severe winter, or for one in year 1, since today's count comes after this autumn's sales.
+- **Thinning stops at protected stock**, even at 100%, since the brief lets no suggested sale cut into it. The line under the slider counts the head that are really sold, and says when protected stock holds some back.
+- **What the severe winter costs**, in Plan's totals, includes the thinning, since it's measured against ten years with neither.
 - **The balance** starts at savings less debt, which like the other money figures are shared by all plans. Each year it gains the year's cash and pays the living costs. Interest is charged on the debt that the year opens with, rounded down to a tögrög, and is one of that year's costs. Savings earn nothing.
 - **Debt** may reach the most you can owe, or what the year opened with if that's more.
 - **Forced sales** take animals one at a time, just until the debt is within that limit. Each species, in the family's order, gives all that it can before the next begins, in the usual order of ages and sexes, and never protected stock. An animal fetches the entered percentage of its usual price, rounded down to a tögrög, and a species is passed over once its next animal would fetch nothing. They count as sales in the herd and in the year's cash, and change no allowance. "Leanest year" and "Years short" leave out what they fetch.
@@ -28,16 +31,16 @@ With Node 22.15 or later:
 - **A dzud's figures** are taken as they're entered. Plan and Compare warn, naming the species, if either of its severe losses is below the matching ordinary one, or it raises more young after a dzud. Equal figures get no warning, and nor does a species with no animals.
 - **Rounding** carries the leftover part of an animal forward, so that a small herd still has its births and losses.
 - **A slider** takes rested pasture first, and then takes from the other species. Sliding it back gives them what they had, until another share is moved, a plan is saved or opened, the open plan is renamed, deleted or put back, or the screen is left.
-- **A saved plan** is its shares, pace and hay. All plans use the same animals, figures and severe winter. Compare shows them all, though its lines have only six colors.
+- **A saved plan** is its shares, pace, hay and thinning. All plans use the same animals, figures and severe winter, and in "Whichever year it strikes" each column thins before its own. Compare shows them all, though its lines have only six colors.
 - **A plan overgrazes** in a year if the herd that's left after that autumn's sales, forced ones included, needs more grazing than the pasture has. That can happen where protected stock keeps a species above its share, since the others still fill theirs. A herd that's already too large today is excused before the plan's chosen year, so long as it grazes no more than today. Compare's totals name the years, and "Whichever year it strikes" flags each figure whose own ten years have one. Plan warns of every year that the herd is too large, excused or not.
 - **The best** is marked among the plans that neither overgraze nor go without. Those that tie for it are all marked, but nothing is if they all tie, or if there are fewer than two. A plan that does either keeps its figures, with its years named and a flag for each fault.
 - **Undo** is offered when a plan is deleted or an unsaved one is replaced, even by another Undo. A deleted plan whose name has since been taken comes back with a number, as in "Goats (2)".
 - **Undoing Save changes** puts the old version back in place of the new one, and leaves the sliders alone. If that plan has since been renamed, deleted or saved over again, the old version returns as a plan of its own, named as a deleted one would be. That's so even if the later change has been undone.
-- **Clear the animals** sets every count, all household use, the savings and the debt to 0, and removes each saved plan that still has an example plan's name, shares, pace and hay. Other plans, other figures and the sliders stay.
+- **Clear the animals** sets every count, all household use, the savings and the debt to 0, and removes each saved plan that still has an example plan's name, shares, pace, hay and thinning. Other plans, other figures and the sliders stay.
 - **A figure** may have commas or spaces between its thousands, and a comma for its decimal point. One that allows a decimal may have zeros after it, so there "0.90" is 0.9 and "2,500" is 2.5. A figure that's refused stays in its field, and Plan and Compare say that they still use the old one.
-- **Saved work.** A figure that's still being typed may be lost on a reload. If what's saved can't be read, the page says so and shows the example, and the next change replaces it. Work or a backup from before there was a balance opens with no savings, debt, credit or interest, and with forced sales at the full price, in the example's order.
+- **Saved work.** A figure that's still being typed may be lost on a reload. If what's saved can't be read, the page says so and shows the example, and the next change replaces it. Work or a backup from before there was a balance opens with no savings, debt, credit or interest, and with forced sales at the full price, in the example's order. A plan from before there was thinning has 0%.
 - **The focus** stays on Play as it turns to Pause and back. If a button is disabled or gone once it's pressed, the part of the page around it takes the focus.
-- **A warning** that a species stays above its share comes only when it's above both that year's allowance and its final share. One that never fills its share isn't said to breed too slowly if any of it is sold by force.
+- **A warning** that a species stays above its share comes only when it's above both that year's allowance and its final share. One that never fills its share isn't said to breed too slowly if any of it is sold by force or thinned.
 - **Limits.** A count is at most 9,999 for each age and sex, and a price at most ₮100 million, or ₮100,000 for a liter of milk. Savings, debt and the most you can owe are each at most ₮1,000 million. Rates are whole percentages, and interest is at most 60%.
 
 ## What's proved
