@@ -22,7 +22,7 @@ live rows: List<Row> = [
   row_of("+ Born", flock => flock.born),
   row_of("− Died in winter", flock => flock.died.heads()),
   row_of("− Household use", flock => flock.eaten.heads()),
-  row_of("− Sold as planned", flock => flock.planned.heads()),
+  row_of("− Sold as planned", flock => flock.planned().heads()),
   row_of("− Sold by force", flock => flock.forced.heads()),
   row_of("= This autumn", flock => flock.closing.heads()),
 ]
@@ -60,10 +60,10 @@ view SaleList(species: Species) {
     } else {
       <h3><Badge species={species}/>"Sell {words.animals(@flock.heads_sold(), species)}"</h3>
     }
-    (planned, forced) = (@flock.planned.heads(), @flock.forced.heads())
+    (planned, forced) = (@flock.planned().heads(), @flock.forced.heads())
     if planned > 0 and forced > 0 { <h4>"{planned.with_commas()} as planned"</h4> }
     <ul class="planned">
-      for line in sale_lines(@flock.planned) { <li>{line}</li> }
+      for line in sale_lines(@flock.planned()) { <li>{line}</li> }
     </ul>
     if forced > 0 {
       <h4 class="danger">"{forced.with_commas()} by force"</h4>

@@ -59,7 +59,7 @@ test "every year's count, and each animal that it says to sell, is the forecast'
       expect ledger_of(tab, species)[1..4] == [flock.born, flock.died.heads(), flock.eaten.heads()]
 
       var to_sell = List<Text>()
-      for (sex, sold) in [("male", flock.planned.males), ("female", flock.planned.females)] {
+      for (sex, sold) in [("male", flock.planned().males), ("female", flock.planned().females)] {
         for age, count in reverse sold {
           if count > 0 {
             to_sell.push("{count.with_noun(sex, "{sex}s")} aged {ages[age]}")

@@ -33,7 +33,7 @@ live rows = state.outlook.years.flat_map(year => {
 fn row_for(year: Year, is_forced: Bool) -> Row {
   heads = by_species(species => {
     flock = year.flocks.at(species)
-    if is_forced { flock.forced.heads() } else { flock.planned.heads() }
+    if is_forced { flock.forced.heads() } else { flock.planned().heads() }
   })
 
   Row {

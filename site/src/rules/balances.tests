@@ -54,7 +54,7 @@ test "after a dzud in year 1 the example family borrows, and then sells its youn
   year = years[1]
   horses = year.flocks.horses
   expect forced(year) == ([0, 0, 1, 9], 3_990_000)
-  expect (horses.planned.heads(), horses.forced.young(3), horses.closing.heads()) == (4, 9, 8)
+  expect (horses.planned().heads(), horses.forced.young(3), horses.closing.heads()) == (4, 9, 8)
   expect year.flocks.cattle.forced == Flock { males: [0, 0, 1, 0, 0, 0] }
   expect (year.cash.interest, year.cash.net(), year.balance.closing)
     == (2_168_652, 17_796_948, -19_239_102)

@@ -104,6 +104,15 @@ pub fn indebted_farm(living_costs: Budget) -> Farm {
   Farm { ..farm, living_costs }
 }
 
+// 199 such females, with no debt and no credit. They bring 14,089,200, and it takes 15,200,000 to
+// live.
+pub fn pinched_farm() -> Farm {
+  var farm = indebted_farm(15_200_000)
+  farm.stocks.goats.census.females[2] = 199
+  (farm.finances.debt, farm.finances.most_owed) = (0, 0)
+  farm
+}
+
 // As many animals, births and earnings as can be entered.
 pub fn largest_farm(breeding_age: BreedingAge, grazing_young: SheepUnits) -> Farm {
   top = 100_000_000

@@ -39,6 +39,16 @@ pub spec fn Flock.includes(self, part: Flock) -> Bool {
   }
 }
 
+pub fn Flock.plus(self, more: Flock) -> Flock {
+  var all = self
+  for age in 0..age_count {
+    all.females[age] += more.females[age]
+    all.males[age] += more.males[age]
+  }
+
+  all
+}
+
 pub fn Flock.without(self, part: Flock) -> Flock {
   proved require @includes(part)
   claim every age in 0..age_count {

@@ -89,7 +89,10 @@ pub fn forecast(farm: Farm, plan: Plan, dzud_year: YearNumber?) -> List<Year> {
     old_hay = (last?.hay.left() else 0) * farm.land.hay_that_keeps / 100
     opening = last?.balance.closing else farm.finances.balance_today()
     winter: Winter = if dzud_year == number { :dzud } else { :ordinary }
-    years.push(next_year(farm, plan, number, winter, herd, old_hay, opening, edit remainders))
+    thinning: Percent = if dzud_year == number + 1 { plan.thinning } else { 0 }
+    years.push(
+      next_year(farm, plan, number, winter, thinning, herd, old_hay, opening, edit remainders)
+    )
     prove hold_what_is_owed(remainders, years, farm)
     prove herd_promises.round_fairly(years, farm)
   }
@@ -115,6 +118,7 @@ fn next_year(
   plan: Plan,
   number: YearNumber,
   winter: Winter,
+  thinning: Percent,
   herd: Herd,
   old_hay: Kilograms,
   opening: Int,
@@ -152,6 +156,7 @@ fn next_year(
       winter,
       fed,
       allowance(farm, plan, species, number),
+      thinning,
       edit remainders.at(species),
     )
   )

@@ -36,19 +36,19 @@ pub proof fn a_plan_never_overgrazes(year: Year, farm: Farm, plan: Plan) {
   prove fits_its_share(year, farm, plan, :cattle) and fits_its_share(year, farm, plan, :horses)
 }
 
-// Forced sales only make a flock smaller.
+// Thinning and forced sales only make a flock smaller.
 proof fn fits_its_allowance(year: FlockYear, stock: Stock) {
   require promises.closes_the_year(year, stock) and not is_down_to_protected(year, stock)
-  require promises.sells_what_it_takes(year.planned, year.kept, year.allowance, stock)
+  require promises.sells_what_it_takes(year.usual, year.remaining, year.allowance, stock)
 
   claim grazing(year.closing, stock) <= max(0, year.allowance)
 
   spec age = stock.breeding.age
   prove year.closing.females[age..].sum() + year.closing.males[age..].sum()
-    <= year.kept.females[age..].sum() + year.kept.males[age..].sum()
+    <= year.remaining.females[age..].sum() + year.remaining.males[age..].sum()
   prove year.closing.females[..age].sum() + year.closing.males[..age].sum()
-    <= year.kept.females[..age].sum() + year.kept.males[..age].sum()
-  prove grazing(year.closing, stock) <= grazing(year.kept, stock)
+    <= year.remaining.females[..age].sum() + year.remaining.males[..age].sum()
+  prove grazing(year.closing, stock) <= grazing(year.remaining, stock)
   prove heads(year.closing) > 0 or grazing(year.closing, stock) == 0
 }
 

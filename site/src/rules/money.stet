@@ -61,7 +61,7 @@ fn earnings(year: FlockYear, stock: Stock) -> Earnings {
   Earnings {
     fiber: survivors * (trade.fiber_grams * trade.fiber_price / 1000),
     milk: min(year.mothers, year.born) * trade.milk_liters * trade.milk_price,
-    sales: worth(year.planned, stock),
+    sales: worth(year.planned(), stock),
   }
 }
 

@@ -56,7 +56,7 @@ pub spec fn earns(earnings: Earnings, year: FlockYear, stock: Stock) -> Bool {
   earnings.fiber
       == (heads(year.opening) - heads(year.died)) * (trade.fiber_grams * trade.fiber_price / 1000)
     and earnings.milk == min(year.mothers, year.born) * trade.milk_liters * trade.milk_price
-    and earnings.sales == worth(year.planned, stock)
+    and earnings.sales == worth(year.usual, stock) + worth(year.thinned, stock)
 }
 
 // Upkeep is paid for every animal that went into the winter.

@@ -1,4 +1,5 @@
-// What the family means to do: how to share the pasture, how soon, and how much hay to buy.
+// What the family means to do: how to share the pasture, how soon, how much hay to buy, and how
+// much to sell before a dzud.
 import json { Json }
 import ./animals { BySpecies, Species }
 import ./rates { Percent }
@@ -15,7 +16,14 @@ pub type Tonnes = Int where 0 <= it <= 1000, "Enter a whole number from 0 to 1,0
 pub data Shares is Json { goats: Percent, sheep: Percent, cattle: Percent, horses: Percent }
   where goats + sheep + cattle + horses <= 100
 
-pub data Plan is Json { shares: Shares, years_to_get_there: YearNumber, hay_bought: Tonnes }
+// `thinning` is how much of each species is sold, on top of the usual sales, in the autumn before a
+// dzud.
+pub data Plan is Json {
+  shares: Shares,
+  years_to_get_there: YearNumber,
+  hay_bought: Tonnes,
+  thinning: Percent = 0,
+}
 
 pub fn Shares.at(self, species: Species) -> Percent {
   match species {

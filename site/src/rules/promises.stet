@@ -17,23 +17,30 @@ pub spec fn are_kept(year: FlockYear, stock: Stock, winter: Winter, fed: Int) ->
       own_feed(stock, fed),
     )
     and breeds_only_from_grown_females(year, stock, winter)
-    and go_in_order(year.planned, year.kept, stock.protected, stock.breeding.age)
-    and go_in_order(year.eaten, year.kept, stock.protected, stock.breeding.age)
-    and feeds_the_household(year.eaten, year.planned, year.kept, stock)
-    and sells_what_it_takes(year.planned, year.kept, year.allowance, stock)
+    and go_in_order(year.eaten, year.remaining, stock.protected, stock.breeding.age)
+    and go_in_order(year.usual, year.remaining, stock.protected, stock.breeding.age)
+    and go_in_order(year.thinned, year.kept, stock.protected, stock.breeding.age)
+    and feeds_the_household(year.eaten, year.usual, year.remaining, stock)
+    and sells_what_it_takes(year.usual, year.remaining, year.allowance, stock)
 }
 
 // The promises about what's left in the end, after any forced sales.
 pub spec fn closes_the_year(year: FlockYear, stock: Stock) -> Bool {
   adds_up(year)
-    and spares_protected_stock(year.planned, year.closing, stock)
+    and spares_protected_stock(year.usual, year.closing, stock)
+    and spares_protected_stock(year.thinned, year.closing, stock)
     and spares_protected_stock(year.forced, year.closing, stock)
     and spares_protected_stock(year.eaten, year.closing, stock)
     and go_in_order(year.forced, year.closing, stock.protected, stock.breeding.age)
-    and every age in 0..age_count {
-      year.closing.females[age] == year.kept.females[age] - year.forced.females[age]
-        and year.closing.males[age] == year.kept.males[age] - year.forced.males[age]
-    }
+    and leaves(year.remaining, year.thinned, year.kept)
+    and leaves(year.kept, year.forced, year.closing)
+}
+
+pub spec fn leaves(before: Flock, gone: Flock, left: Flock) -> Bool {
+  every age in 0..age_count {
+    left.females[age] == before.females[age] - gone.females[age]
+      and left.males[age] == before.males[age] - gone.males[age]
+  }
 }
 
 pub spec fn heads(flock: Flock) -> Int { flock.females.sum() + flock.males.sum() }
@@ -48,7 +55,7 @@ pub spec fn grazing(flock: Flock, stock: Stock) -> Int {
 
 // Each year's herd equals the last plus births, less deaths, sales and household use.
 spec fn adds_up(year: FlockYear) -> Bool {
-  sold = heads(year.planned) + heads(year.forced)
+  sold = heads(year.usual) + heads(year.thinned) + heads(year.forced)
   heads(year.closing)
     == heads(year.opening) + year.born - heads(year.died) - sold - heads(year.eaten)
 }
@@ -56,11 +63,11 @@ spec fn adds_up(year: FlockYear) -> Bool {
 // No animal dies or is sold that wasn't there, and none changes sex or skips a birthday.
 spec fn adds_up_at_each_age(year: FlockYear) -> Bool {
   ages_by_a_year(
-    year.opening.females, year.died.females, year.eaten.females, year.planned.females,
-    year.kept.females,
+    year.opening.females, year.died.females, year.eaten.females, year.usual.females,
+    year.remaining.females,
   )
     and ages_by_a_year(
-      year.opening.males, year.died.males, year.eaten.males, year.planned.males, year.kept.males,
+      year.opening.males, year.died.males, year.eaten.males, year.usual.males, year.remaining.males,
     )
 }
 
@@ -231,6 +238,6 @@ pub spec fn births_owed(year: FlockYear, stock: Stock, winter: Winter) -> Int {
 
 // How many more daughters than sons were born, whatever became of them in the autumn.
 pub spec fn daughters_ahead(year: FlockYear) -> Int {
-  (year.kept.females[0] + year.eaten.females[0] + year.planned.females[0])
-    - (year.kept.males[0] + year.eaten.males[0] + year.planned.males[0])
+  (year.remaining.females[0] + year.eaten.females[0] + year.usual.females[0])
+    - (year.remaining.males[0] + year.eaten.males[0] + year.usual.males[0])
 }

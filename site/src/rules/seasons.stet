@@ -9,22 +9,26 @@ import ./promises
 import ./rates { Percent, Rounding }
 import ./winters { Winter, deaths }
 
-// `opening` and `died` have last autumn's ages, and the other flocks have this autumn's. `kept` is
-// what the plan's own sales leave, and `closing` is what forced sales leave of that.
+// `opening` and `died` have last autumn's ages, and the other flocks have this autumn's. There are
+// three rounds of sales, and each is followed by what it leaves: the `usual` ones, those that are
+// `thinned` before a dzud, and those that are `forced`.
 pub data FlockYear {
   opening: Flock,
   died: Flock,
   mothers: Heads,
   born: Heads,
   eaten: Flock,
-  planned: Flock,
+  usual: Flock,
+  remaining: Flock,
+  thinned: Flock,
   kept: Flock,
   forced: Flock,
   closing: Flock,
   allowance: Int,
 }
 
-pub fn FlockYear.heads_sold(self) -> Heads { @planned.heads() + @forced.heads() }
+pub fn FlockYear.planned(self) -> Flock { @usual.plus(@thinned) }
+pub fn FlockYear.heads_sold(self) -> Heads { @planned().heads() + @forced.heads() }
 
 // The parts of an animal that rounding has left over from earlier years.
 pub data Remainders { deaths: Rounding = Rounding {}, births: Births = Births {} }
@@ -60,6 +64,7 @@ pub fn live_a_year(
   winter: Winter,
   fed: Percent,
   allowance: Int,
+  thinning: Percent,
   edit remainders: Remainders,
 ) -> FlockYear {
   claim result.opening == opening and result.allowance == allowance
@@ -76,20 +81,26 @@ pub fn live_a_year(
   litter = remainders.births.next(mothers, breeding.rate_after(winter))
   summer = survivors.a_year_on(litter.daughters, litter.sons)
 
-  (eaten, planned, kept) = autumn(summer, stock, allowance)
+  (eaten, usual, remaining) = autumn(summer, stock, allowance)
+  var kept = remaining
+  thinned = thin(edit kept, stock, thinning)
   FlockYear {
     opening,
     died,
     mothers,
     born: litter.heads(),
     eaten,
-    planned,
+    usual,
+    remaining,
+    thinned,
     kept,
     forced: Flock {},
     closing: kept,
     allowance,
   }
 }
+
+const by_head = Weights { grown: 1, young: 1 }
 
 // Returns the animals that the household eats, those that are sold, and those that are left.
 fn autumn(summer: Flock, stock: Stock, allowance: Int) -> (Flock, Flock, Flock) {
@@ -106,7 +117,6 @@ fn autumn(summer: Flock, stock: Stock, allowance: Int) -> (Flock, Flock, Flock) 
   claim promises.sells_what_it_takes(result.1, result.2, allowance, stock)
 
   var flock = summer
-  by_head = Weights { grown: 1, young: 1 }
   eaten = let_go(edit flock, stock.household_use, by_head, stock.protected, stock.breeding.age)
   prove promises.heads(eaten) == stock.household_use
     or (promises.heads(eaten) < stock.household_use and has_none_to_spare(flock, stock.protected))
@@ -126,6 +136,12 @@ fn sell(edit flock: Flock, stock: Stock, allowance: Int) -> Flock {
 
   excess = stock.grazing(flock) - allowance
   let_go(edit flock, excess, stock.grazing_weights(), stock.protected, stock.breeding.age)
+}
+
+// Sells `percent` of the flock, or as much of that as isn't protected.
+fn thin(edit flock: Flock, stock: Stock, percent: Percent) -> Flock {
+  if percent == 0 { return Flock {} }
+  let_go(edit flock, flock.heads() * percent / 100, by_head, stock.protected, stock.breeding.age)
 }
 
 // Sells animals at `percent` of their usual prices, to raise as much of `amount` as they can.
