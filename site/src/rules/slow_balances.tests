@@ -1,6 +1,6 @@
-// Checks the balance against a slow model, which is written from the ticket's words and sells one
-// animal at a time. It must share no code with the rules.
-import ./animals { BySpecies, Species }
+// Checks thinning and the balance against a slow model, which is written from the tickets' words
+// and sells one animal at a time. It must share no code with the rules.
+import ./animals { BySpecies, Species, by_species }
 import ./balances { Balance }
 import ./example { example_farm }
 import ./farms { Farm, Stock }
@@ -32,6 +32,24 @@ fn next_to_go(flock: Flock, stock: Stock) -> (Bool, Int)? {
   none
 }
 
+fn usual_price(age: Int, stock: Stock) -> Int {
+  if age < stock.breeding.age { stock.trade.young_price } else { stock.trade.grown_price }
+}
+
+// Sells animals for as long as one more wouldn't pass the percentage. Returns what they fetch.
+fn sell_early(edit flock: Flock, stock: Stock, percent: Int) -> Int {
+  remaining = flock.females.sum() + flock.males.sum()
+  var sold = 0, fetched = 0
+  while (sold + 1) * 100 <= remaining * percent
+      and next_to_go(flock, stock) is some((is_male, age)) {
+    if is_male { flock.males[age] -= 1 } else { flock.females[age] -= 1 }
+    sold += 1
+    fetched += usual_price(age, stock)
+  }
+
+  fetched
+}
+
 fn check_against_the_model(farm: Farm, plan: Plan, dzud_year: YearNumber?) {
   figures = farm.finances
   var balance = figures.savings - figures.debt
@@ -40,20 +58,31 @@ fn check_against_the_model(farm: Farm, plan: Plan, dzud_year: YearNumber?) {
     debt = if opening < 0 { -opening } else { 0 }
     interest = debt * figures.interest / 100
     limit = if debt > figures.most_owed { debt } else { figures.most_owed }
-    balance += cash.earnings.sum(earned => earned.fiber + earned.milk + earned.sales)
+    balance += cash.earnings.sum(earned => earned.fiber + earned.milk)
     balance -= cash.upkeep + cash.hay + cash.meat + interest + farm.living_costs
+
+    var herd = by_species(species => year.flocks.at(species).remaining)
+    for species in Species.all {
+      (stock, usual) = (farm.stocks.at(species), year.flocks.at(species).usual)
+      var sales = 0
+      for age in 0..6 {
+        sales += (usual.females[age] + usual.males[age]) * usual_price(age, stock)
+      }
+
+      if dzud_year is some(number) and year.number == number - 1 {
+        sales += sell_early(edit herd.at(species), stock, plan.thinning)
+      }
+
+      expect year.flocks.at(species).kept == herd.at(species)
+      expect cash.earnings.at(species).sales == sales
+      balance += sales
+    }
 
     for species in figures.sale_order {
       stock = farm.stocks.at(species)
-      var flock = copy year.flocks.at(species).kept, fetched = 0
+      var flock = copy herd.at(species), fetched = 0
       while -balance > limit and next_to_go(flock, stock) is some((is_male, age)) {
-        usual = if age < stock.breeding.age {
-          stock.trade.young_price
-        } else {
-          stock.trade.grown_price
-        }
-
-        price = usual * figures.forced_price / 100
+        price = usual_price(age, stock) * figures.forced_price / 100
         if price == 0 { break }
         if is_male { flock.males[age] -= 1 } else { flock.females[age] -= 1 }
         fetched += price
@@ -71,7 +100,7 @@ fn check_against_the_model(farm: Farm, plan: Plan, dzud_year: YearNumber?) {
   }
 }
 
-test "any farm's balance and forced sales are the model's" (
+test "any farm's thinning, balance and forced sales are the model's" (
   farm: Farm,
   plan: Plan,
   dzud_year: YearNumber?,
