@@ -9,6 +9,7 @@ import ./rules/notebooks { Notebook, example_notebook }
 import ./rules/outlooks { Outlook, outlook_for }
 
 pub const storage_key = "goats-sheep-hay"
+pub const thinning_slider = "Sell before a severe winter"
 
 // The farm whose first year rules/seasons.tests and rules/money.tests work out by hand.
 pub fn goat_notebook() -> Notebook {
@@ -35,6 +36,13 @@ pub fn open_with(notebook: Notebook) -> BrowserTab {
   tab = open_tab("/")
   tab.store(:local, storage_key, json.encode(notebook))
   tab.reload()
+  tab
+}
+
+// The example family, with "Sheep and hay" on the sliders and then changed.
+pub fn open_thinned_by(percent: Int) -> BrowserTab {
+  tab = open_tab("/")
+  tab.type(thinning_slider, "{percent}")
   tab
 }
 

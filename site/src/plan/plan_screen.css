@@ -1,5 +1,6 @@
 .screen { display: grid; grid-template-columns: 20rem minmax(0, 1fr); gap: 1rem; align-items: start }
-.controls { position: sticky; top: 1rem }
+/* In a low window the heading slides off the top, so that the last slider stays in reach. */
+.controls { position: sticky; top: min(1rem, 100dvh - 42rem) }
 .pickers { display: grid; gap: 0.35rem }
 .results { display: grid; grid-template-columns: minmax(0, 1fr); gap: 1rem }
 .pair { display: grid; grid-template-columns: repeat(2, minmax(0, 1fr)); gap: 1rem }

@@ -9,7 +9,7 @@ import ./ledger { Ledger }
 import ./trends { BalanceChart, CashChart, HayChart, HerdChart }
 import ./shelf { Shelf }
 import ./sales { SalesTable }
-import ./sliders { PaceAndHay, ShareSliders }
+import ./sliders { PaceHayAndThinning, ShareSliders }
 
 pub view PlanScreen() {
   <div class="screen">
@@ -17,7 +17,7 @@ pub view PlanScreen() {
     <aside class="panel controls" aria-label="The plan">
       // The sliders forget how they got here whenever a plan is saved or another is opened.
       <ShareSliders key={state.opened}/>
-      <PaceAndHay/>
+      <PaceHayAndThinning/>
     </aside>
     <div class="results">
       <section class="panel picture">

@@ -1,6 +1,7 @@
-// The controls that make a plan: the shares of the pasture, the pace and the hay.
+// The controls that make a plan: the shares of the pasture, the pace, the hay and the thinning.
 import ../rules/animals { Species }
 import ../rules/forecasts { counted_herd }
+import ../rules/outlooks { Outlook }
 import ../rules/plans { Plan, Shares, year_count }
 import ../rules/rates { Percent }
 import ../share_bar { ShareBar }
@@ -58,10 +59,11 @@ view ShareSlider(species: Species, on.slide: Percent) {
   </div>
 }
 
-pub view PaceAndHay() {
+pub view PaceHayAndThinning() {
   live years = state.draft.years_to_get_there
   live land = state.farm.land
   live hay = min(state.draft.hay_bought, @land.hay_for_sale)
+  live thinning = state.draft.thinning
 
   <section>
     <div class="slider pace">
@@ -90,5 +92,29 @@ pub view PaceAndHay() {
         "{words.millions(@hay * @land.hay_price)} a year, on top of the {@land.hay_cut} t you cut"
       </small>
     </div>
+    <div class="slider thinning">
+      <p><span>"Sell before a severe winter"</span><b>"{@thinning}%"</b></p>
+      <input
+        type="range"
+        min="0"
+        max="100"
+        aria-label="Sell before a severe winter"
+        value={@thinning}
+        on.input={state.set_draft(Plan { ..state.draft, thinning: value })}
+      />
+      if @thinning > 0 { <small>{describe_thinning(state.outlook)}</small> }
+    </div>
   </section>
+}
+
+fn describe_thinning(outlook: Outlook) -> Text {
+  dzud = outlook.dzud() else return "Nothing is sold, since there’s no severe winter."
+  if dzud.number == 1 {
+    return "Nothing is sold for year 1’s winter, since today’s count comes after this autumn’s sales."
+  }
+
+  year = outlook.year(dzud.number - 1)
+  sold = "Sells {year.heads_thinned().with_commas()} more head in the autumn of year {year.number}."
+  wanted = year.flocks.sum(flock => flock.remaining.percent_of_heads(outlook.plan.thinning))
+  if year.heads_thinned() < wanted { "{sold} Protected stock holds some back." } else { sold }
 }

@@ -1,4 +1,5 @@
 // The animals of one species, by age and sex.
+import ./rates { Percent }
 
 // Ages are whole years at the autumn count, so last spring's young are 0. The oldest age stands
 // for itself and all above it, as it does in Mongolian, which has names for just six.
@@ -24,6 +25,9 @@ pub fn grown(cohorts: Cohorts, breeding_age: BreedingAge) -> Heads { cohorts[bre
 pub fn young(cohorts: Cohorts, breeding_age: BreedingAge) -> Heads { cohorts[..breeding_age].sum() }
 
 pub fn Flock.heads(self) -> Heads { @females.sum() + @males.sum() }
+
+// Rounded down.
+pub fn Flock.percent_of_heads(self, percent: Percent) -> Heads { @heads() * percent / 100 }
 
 pub fn Flock.grown(self, breeding_age: BreedingAge) -> Heads {
   grown(@females, breeding_age) + grown(@males, breeding_age)

@@ -31,6 +31,7 @@ pub fn Year.opening(self) -> Herd { by_species(species => @flocks.at(species).op
 pub fn Year.closing(self) -> Herd { by_species(species => @flocks.at(species).closing) }
 
 pub fn Year.heads_lost(self) -> Int { @flocks.sum(flock => flock.died.heads()) }
+pub fn Year.heads_thinned(self) -> Int { @flocks.sum(flock => flock.thinned.heads()) }
 pub fn Year.heads_forced(self) -> Int { @flocks.sum(flock => flock.forced.heads()) }
 
 pub fn counted_herd(farm: Farm) -> Herd {

@@ -141,7 +141,7 @@ fn sell(edit flock: Flock, stock: Stock, allowance: Int) -> Flock {
 // Sells `percent` of the flock, or as much of that as isn't protected.
 fn thin(edit flock: Flock, stock: Stock, percent: Percent) -> Flock {
   if percent == 0 { return Flock {} }
-  let_go(edit flock, flock.heads() * percent / 100, by_head, stock.protected, stock.breeding.age)
+  let_go(edit flock, flock.percent_of_heads(percent), by_head, stock.protected, stock.breeding.age)
 }
 
 // Sells animals at `percent` of their usual prices, to raise as much of `amount` as they can.
