@@ -1,6 +1,7 @@
 import test_tabs { BrowserTab, css, open_tab, role }
 import ../helpers {
-  goat_notebook, move_by_keys, open_with, saved_notebook, storage_key, table_rows,
+  goat_notebook, move_by_keys, open_thinned_by, open_with, saved_notebook, storage_key, table_rows,
+  thinning_slider,
 }
 import ../rules/animals { Species }
 import ../rules/farms { Census }
@@ -138,10 +139,11 @@ test "the page says so when what it saved can't be read" {
     == ["What was saved in this browser can’t be read, so this is the example family."]
 }
 
-// The example family, as the page saved it before it had savings and debt.
-const older_work: [u8] = embed "saved_before_finances.json"
+// The example family, as the page saved it before it had savings and debt, and before thinning.
+const before_finances: [u8] = embed "saved_before_finances.json"
+const before_thinning: [u8] = embed "saved_before_thinning.json"
 
-fn open_older_work(is_backup: Bool) -> BrowserTab {
+fn open_older_work(older_work: [u8], is_backup: Bool) -> BrowserTab {
   tab = open_with(goat_notebook())
   if is_backup {
     tab.click("Your herd")
@@ -156,7 +158,7 @@ fn open_older_work(is_backup: Bool) -> BrowserTab {
 }
 
 test "older work keeps every figure and plan, has no savings or credit, and is still made up" {
-  tab = open_older_work(each(true, false))
+  tab = open_older_work(before_finances, each(true, false))
   expect tab.count(role(:alert)) == 0 and tab.is_visible("enter your own herd")
 
   var expected = example_notebook()
@@ -176,7 +178,7 @@ test "older work keeps every figure and plan, has no savings or credit, and is s
 
 test "all six money figures can be changed in older work, and outlast a reload and a backup" {
   set_time_limit(120s)
-  tab = open_older_work(false)
+  tab = open_older_work(before_finances, false)
   labels = [
     "Savings today",
     "Debt today",
@@ -210,7 +212,7 @@ test "a backup whose order of forced sales doesn't have each species once isn't 
 }
 
 test "older work has the same cash, and a balance that starts from nothing" {
-  tab = open_older_work(each(true, false))
+  tab = open_older_work(before_finances, each(true, false))
   tab.click("Year 10")
   expect tab.texts(css("#totals dd"))[0] == "₮407.5m"
   expect tab.texts(css("#balance li"))[0] == "Balance ₮127.5m"
@@ -218,4 +220,52 @@ test "older work has the same cash, and a balance that starts from nothing" {
   tab.click("Severe winter in year 1")
   expect table_rows(tab, "sales")[1] == "Forced | 0 | 39 | 7 | 11 | ₮19.1m | "
   expect tab.texts(css("#balance li"))[0] == "Balance ₮0.1m"
+}
+
+test "work from before thinning keeps every figure and plan, and each plan is at 0%" {
+  tab = open_older_work(before_thinning, each(true, false))
+  expect tab.count(role(:alert)) == 0 and tab.is_visible("enter your own herd")
+  expect tab.value(thinning_slider) == "0" and tab.texts(css("#totals dd"))[0] == "₮407.5m"
+
+  tab.click("Your herd")
+  tab.click("Download a backup")
+  notebook = json.decode<Notebook>(tab.downloads()[0].body)
+  expect notebook == example_notebook()
+  expect notebook.plans.map(saved => Int(saved.plan.thinning)) == [0, 0, 0]
+}
+
+fn saved_thinning(tab: BrowserTab) -> List<Int> {
+  saved_notebook(tab).plans.map(saved => Int(saved.plan.thinning))
+}
+
+test "thinning is saved, undone and backed up with its plan, and makes it the family's own" {
+  tab = open_thinned_by(20)
+  tab.click("Save changes")
+  expect saved_thinning(tab) == [0, 0, 20] and tab.is_disabled("Save changes")
+  tab.click("Undo")
+  expect saved_thinning(tab) == [0, 0, 0] and tab.value(thinning_slider) == "20"
+
+  tab.click("Save changes")
+  tab.reload()
+  expect saved_thinning(tab) == [0, 0, 20] and tab.value(thinning_slider) == "20"
+  tab.click("Your herd")
+  tab.click("Download a backup")
+
+  phone = open_tab("/", browser: "phone")
+  phone.click("Your herd")
+  open_backup(phone, tab.downloads()[0].body)
+  phone.click("Replace")
+  expect saved_notebook(phone) == saved_notebook(tab)
+
+  tab.click("Clear the animals")
+  tab.click("Clear")
+  tab.click(role(:tab, "Plan"))
+  expect tab.texts(css("#shelf .plans button")) == ["Sheep and hay"] and saved_thinning(tab) == [20]
+}
+
+test "a backup whose thinning isn't a whole percentage isn't read" {
+  var notebook = example_notebook()
+  notebook.draft.thinning = 20
+  text = json.encode(notebook).replace(`"thinning":20`, `"thinning":` + each("-1", "101", "20.5"))
+  expect json.try_decode<Notebook>(text) is none
 }

@@ -115,3 +115,11 @@ test "in a laptop's window, every slider and the line stay in view as the page s
     expect 0.0 <= part.y and part.y + part.height <= F64(height)
   }
 }
+
+test "opening another plan sets the slider, and Undo brings the percentage back" {
+  tab = open_thinned_by(20)
+  tab.click("Open As we are")
+  expect reading(tab) == ["0%"] and tab.value(thinning_slider) == "0"
+  tab.click("Undo")
+  expect tab.value(thinning_slider) == "20"
+}
