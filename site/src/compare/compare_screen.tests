@@ -1,5 +1,5 @@
 import test_tabs { BrowserTab, css, open_tab, role }
-import ../helpers { goat_notebook, mixed_notebook, open_with, table_rows }
+import ../helpers { goat_notebook, mixed_notebook, open_thinned_by, open_with, table_rows }
 import ../rules/fixtures { goat_plan, still_farm }
 import ../rules/notebooks { Notebook, SavedPlan, example_notebook }
 import ../rules/plans { Plan, Shares }
@@ -299,4 +299,35 @@ test "a plan can have both flags, and nothing is marked if every plan goes witho
   expect any_year_has(tab, 4, overgrazing_flag)[5] and any_year_has(tab, 4, without_flag)[5]
   expect tab.count(css("#any-year .legend")) == 2
   expect tab.count(css("#any-year td:has(.flag) mark")) == 0
+}
+
+test "only a plan that sells early names a percentage, and each column sells before its own winter" {
+  untouched = open_tab("/", browser: "phone")
+  untouched.click("Compare")
+  tab = open_thinned_by(20)
+  tab.click("Save as new…")
+  tab.type("Name", "Sell early")
+  tab.click("Save")
+  tab.click("Compare")
+
+  expect totals(tab, "Pasture, hay and pace")[3]
+    == "Buys 8 t, gets there in 3 years Sells 20% before a severe winter"
+  expect table_rows(tab, "standings").count(row => row.contains("%")) == 1
+  expect totals(tab, "Severe winter kills")[2..] == ["187", "114*"]
+  expect totals(tab, "Herd at the end")[2..] == ["₮89.3m", "₮90.0m*"]
+  expect totals(tab, "Cash and herd")[2..] == ["₮496.8m*", "₮486.8m"]
+
+  by_year = table_rows(tab, "any-year")[3].split_text(" | ").list()[1..]
+  expect [0, 1, 2, 5, 10].map(year => by_year[year])
+    == ["₮552.8m", "₮326.0m", "₮466.6m", "₮486.8m", "₮522.8m"]
+  for table in ["standings", "any-year"] {
+    expect table_rows(tab, table)[..3] == table_rows(untouched, table)
+  }
+}
+
+test "selling early raises the lowest balance after a severe winter in year 2" {
+  tab = open_thinned_by(20)
+  tab.click("Compare")
+  tab.click("Severe winter in year 2")
+  expect totals(tab, "Lowest balance")[2..].map(text => text.replace("*", "")) == ["₮1.2m", "₮5.0m"]
 }

@@ -121,6 +121,9 @@ view Recipe(rival: Rival) {
     <small>
       "Buys {rival.outlook.year(1).hay_bought} t, gets there in {rival.plan.years_to_get_there.with_noun("year", "years")}"
     </small>
+    if rival.plan.thinning > 0 {
+      <small>"Sells {rival.plan.thinning}% before a severe winter"</small>
+    }
   </div>
 }
 
