@@ -149,3 +149,20 @@ test "slow breeding isn't blamed for the share of a species that's sold by force
       .filter(text => text.contains("fill their share"))
     == [warning]
 }
+
+test "nor for that of one that's sold before a severe winter" {
+  // One percent of the 100 goats is sold, unless the winter is too soon for that.
+  (dzud_year, warning) = each(
+    (1, "Goats don’t breed fast enough to fill their share in these ten years."),
+    (
+      2,
+      "Goats don’t fill their share in these ten years, and some are sold before the severe winter.",
+    ),
+  )
+  var notebook = indebted_notebook(0)
+  (notebook.draft.thinning, notebook.dzud_year) = (1, dzud_year)
+  expect open_with(notebook)
+      .texts(css("#warnings li"))
+      .filter(text => text.contains("fill their share"))
+    == [warning]
+}

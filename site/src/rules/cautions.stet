@@ -20,6 +20,7 @@ pub type Caution =
   | none_to_graze(Species)
   | never_fills_share(Species)
   | forced_below_share(Species)
+  | thinned_below_share(Species)
   | mild_dzud(Species)
 
 pub fn cautions(outlook: Outlook) -> List<Caution> {
@@ -88,12 +89,21 @@ fn cautions_for(species: Species, outlook: Outlook) -> List<Caution> {
   if has_share and stock.census.flock().heads() == 0 {
     found.push(:none_to_graze(species))
   } else if has_share and not reaches_share(species, outlook, share) {
-    // Slow breeding can't be blamed once some have been sold by force.
-    is_forced = outlook.years.any(year => year.flocks.at(species).forced.heads() > 0)
-    found.push(if is_forced { :forced_below_share(species) } else { :never_fills_share(species) })
+    found.push(why_below_share(species, outlook))
   }
 
   found
+}
+
+// Slow breeding can't be blamed once some have been sold that the allowance had room for.
+fn why_below_share(species: Species, outlook: Outlook) -> Caution {
+  if outlook.years.any(year => year.flocks.at(species).forced.heads() > 0) {
+    :forced_below_share(species)
+  } else if outlook.years.any(year => year.flocks.at(species).thinned.heads() > 0) {
+    :thinned_below_share(species)
+  } else {
+    :never_fills_share(species)
+  }
 }
 
 // The years that a test holds in, or none if there aren't any.
