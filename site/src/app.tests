@@ -39,6 +39,14 @@ test "the guide explains the balance, forced sales and going without" {
   }
 }
 
+test "the guide explains selling before a severe winter, and that it trusts the forecast" {
+  tab = open_tab("/")
+  tab.click("How it works")
+  for words_used in ["remaining head", "Protected stock stays", "takes the forecast to be right"] {
+    expect tab.has_text(css("#thinning"), words_used)
+  }
+}
+
 test "every screen fits a phone" {
   set_time_limit(120s)
   tab = open_tab("/")
@@ -140,7 +148,7 @@ test "the plan and the comparison can be drawn for any figures" (farm: Farm, dra
 test "the largest figures can be drawn, and come to the same total on the page" {
   set_time_limit(120s)
   farm = if each(true, false) { largest_farm(1, 20.0) } else { ruined_farm(1, 20.0) }
-  draft = Plan { ..goat_plan, years_to_get_there: 10 }
+  draft = Plan { ..goat_plan, years_to_get_there: 10, thinning: each(0, 100) }
   total = words.millions(outlook_for(farm, draft, 10).total_cash())
   tab = open_with(Notebook { farm, draft, dzud_year: 10 })
   expect tab.texts(css("#totals dd"))[0] == total

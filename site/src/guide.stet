@@ -45,6 +45,29 @@ pub view GuideScreen() {
         </p>
       </li>
     </ol>
+    <section id="thinning">
+      <h2>"Selling before a severe winter"</h2>
+      <ul>
+        <li>
+          "When a dzud is forecast, selling that autumn makes the hay go further. “Sell before a severe winter” sets how much a plan sells, in the autumn of the year before."
+        </li>
+        <li>
+          "Household use and the usual sales come first. Then that percentage of each species’ remaining head, rounded down, is sold too, however well the species fits its allowance."
+        </li>
+        <li>
+          "They go in the usual order of ages and sexes, at the usual prices. Protected stock stays, even if that means selling less than your percentage."
+        </li>
+        <li>
+          "They count as planned sales, and their money is in before any forced sale is reckoned. Allowances don’t change."
+        </li>
+        <li>
+          "Nothing is sold with no severe winter, or for one in year 1, since today’s count comes after this autumn’s sales. In “Whichever year it strikes”, each column sells before its own winter."
+        </li>
+        <li>
+          "The page takes the forecast to be right. The severe winter is always foreseen, and you never sell for one that doesn’t come."
+        </li>
+      </ul>
+    </section>
     <section id="money">
       <h2>"When the money runs short"</h2>
       <ul>

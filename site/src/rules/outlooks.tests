@@ -63,6 +63,7 @@ test "the largest figures don't overflow" {
     ..goat_plan,
     shares: Shares { goats: 100, sheep: 0, cattle: 0, horses: 0 },
     years_to_get_there: 10,
+    thinning: each(0, 100),
   }
 
   expect outlook_for(farm, plan, 10).cash_and_herd() > 0
