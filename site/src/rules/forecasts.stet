@@ -8,6 +8,7 @@ import ./herd_promises
 import ./money { Cash, cash_for }
 import ./money_promises
 import ./plans { Plan, Tonnes, YearNumber, year_count }
+import ./promises
 import ./rates { Percent }
 import ./seasons { FlockYear, Remainders, live_a_year }
 import ./winters { Haystack, Kilograms, Winter, cover }
@@ -68,6 +69,10 @@ pub fn forecast(farm: Farm, plan: Plan, dzud_year: YearNumber?) -> List<Year> {
   }
 
   claim every year in result { herd_promises.are_kept(year, farm, plan) }
+  claim every year in result {
+    herd_promises.thins_before_the_dzud(year, farm, plan, dzud_year)
+  }
+
   claim every year in result { money_promises.are_kept(year, farm) }
   claim every year in result {
     balance_promises.are_kept(year.balance, year.cash, year.flocks, farm)
@@ -127,6 +132,7 @@ fn next_year(
 ) -> Year {
   claim result.number == number and result.winter == winter
   claim opens_with(result, herd) and herd_promises.are_kept(result, farm, plan)
+  claim herd_promises.is_thinned_by(result, farm, thinning)
   claim result.balance.opening == opening
   claim money_promises.are_kept(result, farm)
   claim balance_promises.are_kept(result.balance, result.cash, result.flocks, farm)
@@ -161,8 +167,25 @@ fn next_year(
       edit remainders.at(species),
     )
   )
+  spec unforced = flocks
+  prove every species: Species {
+    promises.are_kept(flocks.at(species), farm.stocks.at(species), winter, fed)
+  }
+
   var cash = cash_for(flocks, hay_bought, opening, farm)
   balance = settle(edit flocks, edit cash, opening, farm)
+  prove every species: Species {
+    promises.are_kept(flocks.at(species), farm.stocks.at(species), winter, fed)
+  } by {
+    cases species
+  }
+
+  prove every species: Species {
+    promises.daughters_ahead(flocks.at(species)) == promises.daughters_ahead(unforced.at(species))
+  } by {
+    cases species
+  }
+
   Year { number, winter, hay, hay_bought, fed, flocks, cash, balance }
 }
 

@@ -4,11 +4,12 @@
 import ./animals { Species }
 import ./balance_promises
 import ./farms { Farm, Stock }
-import ./flocks { age_count }
+import ./flocks { BreedingAge, Flock, age_count }
 import ./forecasts { Year, forecast }
 import ./herd_promises { are_kept, percent_met }
 import ./marks { Score, is_best }
 import ./money_promises
+import ./offtake { keeps_stock }
 import ./outlooks { Outlook }
 import ./plans { Plan, YearNumber, year_count }
 import ./promises { grazing, heads, loss_rate, own_feed }
@@ -116,6 +117,57 @@ pub proof fn hay_saves_none_that_get_none(year: Year, farm: Farm, plan: Plan, sp
   spec flock = year.flocks.at(species)
   spec losses = farm.stocks.at(species).losses
   claim promises.dies_at_the_entered_rate(flock.opening, flock.died, losses, year.winter, 0)
+}
+
+// No animal is sold early unless the very next winter is severe, and never more of a species than
+// the family chose.
+pub proof fn thinning_sells_no_more_than_was_chosen(
+  farm: Farm,
+  plan: Plan,
+  dzud_year: YearNumber?,
+  at: Int,
+  species: Species,
+) {
+  require 0 <= at < year_count
+
+  spec years = forecast(farm, plan, dzud_year)
+  spec flock = years[at].flocks.at(species)
+  claim heads(flock.thinned) == 0 or (at + 1 < year_count and years[at + 1].winter == :dzud)
+  claim heads(flock.thinned) * 100 <= (heads(flock.thinned) + heads(flock.kept)) * plan.thinning
+
+  spec stock = farm.stocks.at(species)
+  prove promises.closes_the_year(flock, stock)
+  prove heads(flock.remaining) == heads(flock.thinned) + heads(flock.kept)
+  prove promises.is_thinned_by(flock, stock, if dzud_year == at + 2 { plan.thinning } else { 0 })
+}
+
+// Even at 100%, the family goes into the dzud with the breeding stock that it protected, or with
+// all that it had of it.
+pub proof fn thinning_leaves_a_herd_to_breed_from(
+  year: Year,
+  farm: Farm,
+  plan: Plan,
+  species: Species,
+) {
+  require are_kept(year, farm, plan)
+
+  spec flock = year.flocks.at(species)
+  spec stock = farm.stocks.at(species)
+  claim keeps_stock(flock.remaining, flock.closing, stock.protected, stock.breeding.age)
+
+  spec age = stock.breeding.age
+  prove promises.closes_the_year(flock, stock)
+  proof sums_follow(flock.remaining, flock.thinned, flock.kept, age)
+  proof sums_follow(flock.kept, flock.forced, flock.closing, age)
+}
+
+proof fn sums_follow(before: Flock, gone: Flock, left: Flock, age: BreedingAge) {
+  require promises.leaves(before, gone, left)
+
+  claim left.females[age..].sum() == before.females[age..].sum() - gone.females[age..].sum()
+  claim left.males[age..].sum() == before.males[age..].sum() - gone.males[age..].sum()
+  claim left.females.sum() == before.females.sum() - gone.females.sum()
+  claim left.males.sum() == before.males.sum() - gone.males.sum()
 }
 
 // No cost is ever a source of income, and no more hay is paid for than the plan asked for.

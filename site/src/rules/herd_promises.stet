@@ -4,7 +4,7 @@ import ./animals { Species }
 import ./farms { Farm, Stock }
 import ./flocks { age_count }
 import ./forecasts { Herd, Year }
-import ./plans { Plan }
+import ./plans { Plan, YearNumber }
 import ./promises { grazing, heads }
 import ./winters { Winter }
 
@@ -16,6 +16,22 @@ pub spec fn are_kept(year: Year, farm: Farm, plan: Plan) -> Bool {
       promises.are_kept(flock, farm.stocks.at(species), year.winter, year.fed)
         and moves_in_even_steps(flock.allowance, farm, plan, species, year.number)
     }
+}
+
+// Every species is thinned by the plan's percentage in the year before the dzud, and in no other.
+pub spec fn thins_before_the_dzud(
+  year: Year,
+  farm: Farm,
+  plan: Plan,
+  dzud_year: YearNumber?,
+) -> Bool {
+  is_thinned_by(year, farm, if dzud_year == year.number + 1 { plan.thinning } else { 0 })
+}
+
+pub spec fn is_thinned_by(year: Year, farm: Farm, percent: Int) -> Bool {
+  every species: Species {
+    promises.is_thinned_by(year.flocks.at(species), farm.stocks.at(species), percent)
+  }
 }
 
 // The first year opens with the animals that were entered, the savings less the debt, and no old

@@ -216,6 +216,17 @@ pub spec fn sells_what_it_takes(sold: Flock, left: Flock, allowance: Int, stock:
     and (heads(sold) == 0 or grazing(left, stock) + hungrier > allowance)
 }
 
+// Thinning takes this percentage of the head that the usual sales leave, rounded down. It takes
+// fewer only if nothing but protected stock is left.
+pub spec fn is_thinned_by(year: FlockYear, stock: Stock, percent: Int) -> Bool {
+  thins_by(percent, year.remaining, year.thinned, year.kept, stock)
+}
+
+pub spec fn thins_by(percent: Int, before: Flock, gone: Flock, left: Flock, stock: Stock) -> Bool {
+  short_by = heads(before) * percent - heads(gone) * 100
+  short_by >= 0 and (short_by < 100 or is_all_protected(left, stock))
+}
+
 // What a year's rounding leaves over of a death, in ten-thousandths. It's negative if it rounded
 // up.
 pub spec fn deaths_owed(

@@ -70,6 +70,7 @@ pub fn live_a_year(
   claim result.opening == opening and result.allowance == allowance
   claim result.closing == result.kept and promises.heads(result.forced) == 0
   claim promises.are_kept(result, stock, winter, fed)
+  claim promises.is_thinned_by(result, stock, thinning)
   claim remainders.carry_on_from(old remainders, result, stock, winter, fed)
 
   breeding = stock.breeding
@@ -140,6 +141,11 @@ fn sell(edit flock: Flock, stock: Stock, allowance: Int) -> Flock {
 
 // Sells `percent` of the flock, or as much of that as isn't protected.
 fn thin(edit flock: Flock, stock: Stock, percent: Percent) -> Flock {
+  claim promises.leaves(old flock, result, flock)
+  claim keeps_stock(old flock, flock, stock.protected, stock.breeding.age)
+  claim promises.go_in_order(result, flock, stock.protected, stock.breeding.age)
+  claim promises.thins_by(percent, old flock, result, flock, stock)
+
   if percent == 0 { return Flock {} }
   let_go(edit flock, flock.percent_of_heads(percent), by_head, stock.protected, stock.breeding.age)
 }
