@@ -16,7 +16,7 @@ import ./winters { Haystack, Kilograms, Winter, cover }
 pub type Herd = BySpecies<Flock>
 
 // `fed` is how well the herd comes through the winter, counting both its hay and last summer's
-// grass. It doesn't apply to a species that's given no hay.
+// grass. It doesn't apply to a species that's given no hay. `remainders` go on to the next year.
 pub data Year {
   key number: YearNumber,
   winter: Winter,
@@ -26,6 +26,7 @@ pub data Year {
   flocks: BySpecies<FlockYear>,
   cash: Cash,
   balance: Balance,
+  remainders: BySpecies<Remainders>,
 }
 
 pub fn Year.opening(self) -> Herd { by_species(species => @flocks.at(species).opening) }
@@ -81,29 +82,114 @@ pub fn forecast(farm: Farm, plan: Plan, dzud_year: YearNumber?) -> List<Year> {
   claim herd_promises.starts_from_the_count(result[0], farm)
   claim every at in 1..year_count { herd_promises.follows(result[at], result[at - 1], farm) }
   claim every count in 0..=year_count { herd_promises.round_fairly(result[..count], farm) }
+  claim is_worked_out_in_turn(result, farm, plan, dzud_year)
 
   var years = List<Year>()
-  var remainders = by_species(_ => Remainders {})
   for number in 1..=year_count {
     invariant years.is_empty() or herd_promises.starts_from_the_count(years[0], farm)
     invariant every at in 1..years.size { herd_promises.follows(years[at], years[at - 1], farm) }
-    invariant hold_what_is_owed(remainders, years, farm)
+    invariant years.is_empty() or hold_what_is_owed(years[years.size - 1].remainders, years, farm)
     invariant every count in 0..=years.size { herd_promises.round_fairly(years[..count], farm) }
+    invariant is_worked_out_in_turn(years, farm, plan, dzud_year)
 
-    last = years.last()
-    herd = last?.closing() else counted_herd(farm)
-    old_hay = (last?.hay.left() else 0) * farm.land.hay_that_keeps / 100
-    opening = last?.balance.closing else farm.finances.balance_today()
-    winter: Winter = if dzud_year == number { :dzud } else { :ordinary }
-    thinning: Percent = if dzud_year == number + 1 { plan.thinning } else { 0 }
-    years.push(
-      next_year(farm, plan, number, winter, thinning, herd, old_hay, opening, edit remainders)
-    )
-    prove hold_what_is_owed(remainders, years, farm)
+    years.push(year_after(years.last(), number, farm, plan, dzud_year))
+    prove hold_what_is_owed(years[years.size - 1].remainders, years, farm)
     prove herd_promises.round_fairly(years, farm)
   }
 
   years
+}
+
+fn year_after(
+  last: Year?,
+  number: YearNumber,
+  farm: Farm,
+  plan: Plan,
+  dzud_year: YearNumber?,
+) -> Year {
+  claim result.number == number and (result.winter == :dzud) == (dzud_year == number)
+  claim herd_promises.are_kept(result, farm, plan) and money_promises.are_kept(result, farm)
+  claim herd_promises.thins_before_the_dzud(result, farm, plan, dzud_year)
+  claim balance_promises.are_kept(result.balance, result.cash, result.flocks, farm)
+  claim if last is some(before) {
+    herd_promises.follows(result, before, farm)
+  } else {
+    herd_promises.starts_from_the_count(result, farm)
+  }
+
+  claim every species: Species {
+    result.remainders.at(species).carry_on_from(
+      if last is some(before) { before.remainders.at(species) } else { Remainders {} },
+      result.flocks.at(species),
+      farm.stocks.at(species),
+      result.winter,
+      result.fed,
+    )
+  }
+
+  var remainders = last?.remainders else by_species(_ => Remainders {})
+  herd = last?.closing() else counted_herd(farm)
+  old_hay = (last?.hay.left() else 0) * farm.land.hay_that_keeps / 100
+  opening = last?.balance.closing else farm.finances.balance_today()
+  winter: Winter = if dzud_year == number { :dzud } else { :ordinary }
+  thinning: Percent = if dzud_year == number + 1 { plan.thinning } else { 0 }
+  next_year(farm, plan, number, winter, thinning, herd, old_hay, opening, edit remainders)
+}
+
+// This lets a proof compare two forecasts, a year at a time.
+spec fn is_worked_out_in_turn(
+  years: [Year],
+  farm: Farm,
+  plan: Plan,
+  dzud_year: YearNumber?,
+) -> Bool {
+  every at, year in years {
+    year_after(years.get(at - 1), year.number, farm, plan, dzud_year) returns _
+      and year_after(years.get(at - 1), year.number, farm, plan, dzud_year) == year
+  }
+}
+
+// Until the autumn before the dzud, every year is just what it is at 0%. With no dzud, or one in
+// year 1, that's all ten.
+pub proof fn thinning_changes_no_earlier_year(
+  farm: Farm,
+  plan: Plan,
+  dzud_year: YearNumber?,
+  number: YearNumber,
+) {
+  require if dzud_year is some(dzud) { dzud == 1 or number < dzud - 1 }
+
+  spec thinned = forecast(farm, plan, dzud_year)
+  spec unthinned = forecast(farm, Plan { ..plan, thinning: 0 }, dzud_year)
+  claim thinned[number - 1] == unthinned[number - 1]
+
+  if number > 1 {
+    thinning_changes_no_earlier_year(farm, plan, dzud_year, number - 1)
+  }
+
+  spec last = thinned.get(number - 2)
+  prove unthinned.get(number - 2) == last
+  prove year_after(last, number, farm, plan, dzud_year) returns _
+  prove year_after(last, number, farm, plan, dzud_year) == thinned[number - 1]
+  prove year_after(last, number, farm, Plan { ..plan, thinning: 0 }, dzud_year) returns _
+  prove year_after(last, number, farm, Plan { ..plan, thinning: 0 }, dzud_year)
+    == unthinned[number - 1]
+  steps_the_same(last, number, farm, plan, dzud_year)
+}
+
+proof fn steps_the_same(
+  last: Year?,
+  number: YearNumber,
+  farm: Farm,
+  plan: Plan,
+  dzud_year: YearNumber?,
+) {
+  require dzud_year != number + 1
+
+  claim if year_after(last, number, farm, plan, dzud_year) returns one
+      and year_after(last, number, farm, Plan { ..plan, thinning: 0 }, dzud_year) returns other {
+    one == other
+  }
 }
 
 spec fn hold_what_is_owed(remainders: BySpecies<Remainders>, years: [Year], farm: Farm) -> Bool {
@@ -133,7 +219,7 @@ fn next_year(
   claim result.number == number and result.winter == winter
   claim opens_with(result, herd) and herd_promises.are_kept(result, farm, plan)
   claim herd_promises.is_thinned_by(result, farm, thinning)
-  claim result.balance.opening == opening
+  claim result.balance.opening == opening and result.remainders == remainders
   claim money_promises.are_kept(result, farm)
   claim balance_promises.are_kept(result.balance, result.cash, result.flocks, farm)
   claim result.hay.stored == old_hay + herd_promises.new_hay(result, farm)
@@ -186,7 +272,7 @@ fn next_year(
     cases species
   }
 
-  Year { number, winter, hay, hay_bought, fed, flocks, cash, balance }
+  Year { number, winter, hay, hay_bought, fed, flocks, cash, balance, remainders }
 }
 
 fn hay_needed(farm: Farm, herd: Herd, winter: Winter) -> Kilograms {
