@@ -168,12 +168,6 @@ pub proof fn thinning_changes_no_earlier_year(
   }
 
   spec last = thinned.get(number - 2)
-  prove unthinned.get(number - 2) == last
-  prove year_after(last, number, farm, plan, dzud_year) returns _
-  prove year_after(last, number, farm, plan, dzud_year) == thinned[number - 1]
-  prove year_after(last, number, farm, Plan { ..plan, thinning: 0 }, dzud_year) returns _
-  prove year_after(last, number, farm, Plan { ..plan, thinning: 0 }, dzud_year)
-    == unthinned[number - 1]
   steps_the_same(last, number, farm, plan, dzud_year)
 }
 
@@ -260,16 +254,14 @@ fn next_year(
 
   var cash = cash_for(flocks, hay_bought, opening, farm)
   balance = settle(edit flocks, edit cash, opening, farm)
+
+  // Forced sales leave the rest of each species' year as it was.
   prove every species: Species {
     promises.are_kept(flocks.at(species), farm.stocks.at(species), winter, fed)
-  } by {
-    cases species
   }
 
   prove every species: Species {
     promises.daughters_ahead(flocks.at(species)) == promises.daughters_ahead(unforced.at(species))
-  } by {
-    cases species
   }
 
   Year { number, winter, hay, hay_bought, fed, flocks, cash, balance, remainders }
