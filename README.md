@@ -50,11 +50,11 @@ These hold in each of the ten years, for any figures, any plan and any year of t
 **Each species** ([promises.stet](site/src/rules/promises.stet))
 
 - Each year's herd equals the last plus births, less deaths, sales and household use. No animal dies or is sold that wasn't there, and each survivor is a year older.
-- Neither sales, planned or forced, nor household use cuts into the protected breeding stock, and each takes animals in the order given above.
+- Neither sales, whether usual, thinning or forced, nor household use cuts into the protected breeding stock, and each takes animals in the order given above.
 - Only females who had reached the breeding age, and lived through the winter, have young. They bear at the entered rate, to within one animal.
 - At each age and sex, a winter kills at the rate that the family's figures give for that kind of winter and that much feed, to within one animal.
 - The household takes the number that was entered. It goes short only if nothing but protected stock is left, and then nothing is sold.
-- The plan's sales bring a species within its allowance of grazing, unless only protected stock is left, and overshoot by less than one animal of the hungrier kind, grown or young.
+- The plan's usual sales bring a species within its allowance of grazing, unless only protected stock is left, and overshoot by less than one animal of the hungrier kind, grown or young.
 
 **The whole herd, and one year to the next** ([herd_promises.stet](site/src/rules/herd_promises.stet))
 
@@ -62,11 +62,13 @@ These hold in each of the ten years, for any figures, any plan and any year of t
 - The hay that's needed is each species' own figure for every animal that goes into the winter, times the dzud's multiple in a dzud. The stack is what's cut, what's bought up to the amount for sale, and the part of last winter's leftover that keeps.
 - How well the herd is fed is the share of its hay that there is, times the share of its grass, for that year's herd. A species that's given no hay counts as unfed.
 - A species' allowance moves in even steps from what it grazes today. From the plan's chosen year on, it's the species' share of the pasture.
+- In the year before the dzud, thinning sells the plan's percentage of what each species' usual sales leave, rounded down, and fewer only if nothing but protected stock is left. It sells none in any other year, or at 0%.
+- Each year before that one is exactly what it is at 0%, in its herd and its money. With no dzud, or one in year 1, all ten are. That 0% gives the figures that the page gave before it had the slider is only tested.
 - Rounding never builds up. Counted from the start to any year, a species' deaths and its births are each the nearest whole number to what the rates come to, and half of the young are female, to within one.
 
 **Money** ([money_promises.stet](site/src/rules/money_promises.stet))
 
-- Each year's fiber, milk, sales, upkeep, hay and bought meat are that year's amounts at the entered prices. One animal's fiber is rounded down to a whole tögrög, and so are its price in a forced sale and the interest on the year's opening debt.
+- Each year's fiber, milk, sales, upkeep, hay and bought meat are that year's amounts at the entered prices, and thinning counts among the planned sales. One animal's fiber is rounded down to a whole tögrög, and so are its price in a forced sale and the interest on the year's opening debt.
 - The ten years' cash, the leanest year, the herd's final worth, and "cash and herd" follow from those. The leanest year leaves out forced sales.
 
 **Savings and debt** ([balance_promises.stet](site/src/rules/balance_promises.stet))
@@ -84,6 +86,8 @@ These hold in each of the ten years, for any figures, any plan and any year of t
 - Past an animal's first winter, a dzud's losses stay between the family's two figures for it, to within one animal at each age and sex.
 - The same herd, in the same kind of winter, is never likelier to die for having more hay. That's about one winter, and doesn't say that hay pays.
 - A species that's given no hay dies at its rate for no hay, to within one animal at each age and sex, whatever is in the stack. That its years are exactly the same however much is bought, until the money changes how many of it are sold by force, is only tested.
+- No animal is sold by thinning unless the very next winter is the dzud, and never more of a species than the chosen percentage.
+- Even at 100%, thinning leaves the protected breeding stock, or all that there was of it.
 - No cost is ever negative, and no more hay is paid for than the plan asked for.
 - No animal is sold by force in a year that borrowing could have covered.
 - Interest never makes a debt run away. No year ends owing more than the most you can owe, or than today's debt less savings if that's more.
@@ -98,7 +102,7 @@ These hold in each of the ten years, for any figures, any plan and any year of t
 - A slider gives its species the share that was asked for, and never takes the total past 100%. No other share ends above where it was when that slider began to move. Keeping track of where it began is only tested.
 - Opening, saving, renaming, deleting or putting back a plan leaves the family's figures and the other saved plans as they were. Which names are accepted, and that a plan gets the name that was typed, are only tested.
 - A deleted plan can always be put back. Opening a plan, or undoing that, hands back any unsaved plan that it replaces. That the page then offers Undo is only tested.
-- Undoing a save always brings the old version back, and leaves the sliders and the figures alone. The only saved plan that it can replace is one with the name, shares, pace and hay that the save wrote. Telling that plan from a later one just like it is only tested.
+- Undoing a save always brings the old version back, and leaves the sliders and the figures alone. The only saved plan that it can replace is one with the name, shares, pace, hay and thinning that the save wrote. Telling that plan from a later one just like it is only tested.
 - Clearing the animals takes just what the rule above says, and leaves the rest.
 - Opening a backup, going back to the example and clearing the animals happen only after a yes. That covers the two functions in state.stet that do those things, and rests on Stet's experimental model of a page.
 
@@ -110,11 +114,11 @@ These hold in each of the ten years, for any figures, any plan and any year of t
 
 ## What's only tested
 
-- The warnings, the years that are too lean to live on, which years are named as going without, and the totals of animals lost, left and sold by force.
-- Reading a figure from what was typed, and opening work that was saved before there was a balance.
+- The warnings, the years that are too lean to live on, which years are named as going without, and the totals of animals lost, left, thinned and sold by force.
+- Reading a figure from what was typed, and opening work that was saved before there was a balance or thinning.
 - Everything on the screen: entering figures, ordering the forced sales, saving plans, backups, the spreadsheet, two tabs at once, the focus, and fitting a phone. The page tests read the tables, totals, charts and picture back against small farms that were worked out by hand. For the example family, they also compare the count, the sales, the charts' keys and the spreadsheet with the proved forecast, for every species and year. The only real browser that it has been tried in is Chromium.
 
-Beside the proofs, a slow model that sells one animal at a time checks the balance and the forced sales, on drawn farms.
+Beside the proofs, a slow model that sells one animal at a time checks the thinning, the balance and the forced sales, on drawn farms.
 
 Nothing checks the model against real herds. "How it works", on the page, lists what it leaves out.
 
