@@ -45,16 +45,17 @@ With Node 22.15 or later:
 
 ## What's proved
 
-These hold in each of the ten years, for any figures, any plan and any year of the dzud. `forecast` in [forecasts.stet](site/src/rules/forecasts.stet) claims them of the herd and the money, and [outlooks.stet](site/src/rules/outlooks.stet) of the totals.
+The rules about the herd and the money hold in each of the ten years, for any figures, any plan and any year of the dzud. `forecast` in [forecasts.stet](site/src/rules/forecasts.stet) claims them of each year, and [outlooks.stet](site/src/rules/outlooks.stet) of the totals.
 
 **Each species** ([promises.stet](site/src/rules/promises.stet))
 
 - Each year's herd equals the last plus births, less deaths, sales and household use. No animal dies or is sold that wasn't there, and each survivor is a year older.
-- Neither sales, whether usual, thinning or forced, nor household use cuts into the protected breeding stock, and each takes animals in the order given above.
-- Only females who had reached the breeding age, and lived through the winter, have young. They bear at the entered rate, to within one animal.
+- No sale cuts into the protected breeding stock, whether it's usual, thinning or forced. Nor does household use.
+- Sales and household use take ages and sexes in the order given under "Sales". That the household picks its animals before the usual sales do is only tested.
+- Only females who had reached the breeding age, and lived through the winter, have young. They bear at the entered rate, to within one animal, if there was a male of that age or one is borrowed. Otherwise none are born.
 - At each age and sex, a winter kills at the rate that the family's figures give for that kind of winter and that much feed, to within one animal.
 - The household takes the number that was entered. It goes short only if nothing but protected stock is left, and then nothing is sold.
-- The plan's usual sales bring a species within its allowance of grazing, unless only protected stock is left, and overshoot by less than one animal of the hungrier kind, grown or young.
+- The plan's usual sales bring a species within its allowance of grazing, unless only protected stock is left. They sell no more than that takes, to within one animal's grazing.
 
 **The whole herd, and one year to the next** ([herd_promises.stet](site/src/rules/herd_promises.stet))
 
@@ -63,7 +64,7 @@ These hold in each of the ten years, for any figures, any plan and any year of t
 - How well the herd is fed is the share of its hay that there is, times the share of its grass, for that year's herd. A species that's given no hay counts as unfed.
 - A species' allowance moves in even steps from what it grazes today. From the plan's chosen year on, it's the species' share of the pasture.
 - In the year before the dzud, thinning sells the plan's percentage of what each species' usual sales leave, rounded down, and fewer only if nothing but protected stock is left. It sells none in any other year, or at 0%.
-- Each year before that one is exactly what it is at 0%, in its herd and its money. With no dzud, or one in year 1, all ten are. That 0% gives the figures that the page gave before it had the slider is only tested.
+- Thinning changes neither the herd nor the money in any earlier year. With no dzud, or one in year 1, it changes nothing. That 0% gives the same figures as the page did before it had thinning is only tested.
 - Rounding never builds up. Counted from the start to any year, a species' deaths and its births are each the nearest whole number to what the rates come to, and half of the young are female, to within one.
 
 **Money** ([money_promises.stet](site/src/rules/money_promises.stet))
@@ -77,7 +78,7 @@ These hold in each of the ten years, for any figures, any plan and any year of t
 - Debt never passes the most you can owe, or what the year opened with if that's more.
 - No species is sold by force until each before it in the order is down to protected stock, or to an animal that would fetch nothing. No animal is sold by force for nothing.
 - Forced sales stop at enough: without the last animal, the debt would have passed its limit.
-- The family goes without only if its debt is at that limit, and these rules can sell no animal of any species.
+- The family goes without only if its debt is at that limit, and every species is down to protected stock or to an animal that would fetch nothing.
 - The lowest balance is the lowest of the ten year-ends.
 
 **Harms that the rules can't lead to** ([harms.stet](site/src/rules/harms.stet))
@@ -85,31 +86,32 @@ These hold in each of the ten years, for any figures, any plan and any year of t
 - Once a plan has got there, the herd fits the pasture, unless a species is down to its protected number.
 - Past an animal's first winter, a dzud's losses stay between the family's two figures for it, to within one animal at each age and sex.
 - The same herd, in the same kind of winter, is never likelier to die for having more hay. That's about one winter, and doesn't say that hay pays.
-- A species that's given no hay dies at its rate for no hay, to within one animal at each age and sex, whatever is in the stack. That its years are exactly the same however much is bought, until the money changes how many of it are sold by force, is only tested.
+- A species that's given no hay dies at its rate for no hay, to within one animal at each age and sex, whatever is in the stack. It's only tested that buying hay changes nothing else for that species, until the money changes how many are sold by force.
 - No animal is sold by thinning unless the very next winter is the dzud, and never more of a species than the chosen percentage.
 - Even at 100%, thinning leaves the protected breeding stock, or all that there was of it.
-- No cost is ever negative, and no more hay is paid for than the plan asked for.
+- No cost is ever negative, and no more hay is paid for than the plan asked for. A plan can ask for more than its slider shows, since the slider stops at the most you can buy.
 - No animal is sold by force in a year that borrowing could have covered.
-- Interest never makes a debt run away. No year ends owing more than the most you can owe, or than today's debt less savings if that's more.
+- No year ends owing more than the most you can owe, or than today's debt less savings if that's more. That doesn't mean the family can pay its interest: what it can't pay counts as going without, and isn't added to the debt.
 
 **The comparison** ([marks.stet](site/src/rules/marks.stet), [outlooks.stet](site/src/rules/outlooks.stet))
 
-- The years in which a plan is found to overgraze are just those that the rule above gives.
-- A figure from ten years that overgraze, or in which the family goes without, is never picked as best. Any other is picked just if, of those with neither fault, it beats one and none beats it. That each table passes the right figures, and shows the marks and flags, is only tested.
+- The years in which a plan is found to overgraze are just those that "A plan overgrazes" describes.
+- A figure from ten years that overgraze, or in which the family goes without, is never picked as best. Of the rest, the best figures are picked, unless they all tie or there's only one. That each table passes the right figures, and shows the marks and flags, is only tested.
 
 **Plans and saved work**
 
 - A slider gives its species the share that was asked for, and never takes the total past 100%. No other share ends above where it was when that slider began to move. Keeping track of where it began is only tested.
 - Opening, saving, renaming, deleting or putting back a plan leaves the family's figures and the other saved plans as they were. Which names are accepted, and that a plan gets the name that was typed, are only tested.
-- A deleted plan can always be put back. Opening a plan, or undoing that, hands back any unsaved plan that it replaces. That the page then offers Undo is only tested.
-- Undoing a save always brings the old version back, and leaves the sliders and the figures alone. The only saved plan that it can replace is one with the name, shares, pace, hay and thinning that the save wrote. Telling that plan from a later one just like it is only tested.
-- Clearing the animals takes just what the rule above says, and leaves the rest.
+- Undoing a deletion brings the plan back. Opening a plan, or undoing that, keeps any unsaved plan that it replaces for Undo.
+- Undoing a save brings the old version back, and leaves the sliders and the figures alone. The only saved plan that it can replace is one with the name, shares, pace, hay and thinning that the save wrote. Telling that plan from a later one just like it is only tested.
+- Clearing the animals takes just what "Clear the animals" says, and leaves the rest.
 - Opening a backup, going back to the example and clearing the animals happen only after a yes. That covers the two functions in state.stet that do those things, and rests on Stet's experimental model of a page.
 
 ### Where the proofs stop
 
 - They're about calculations that finish. That the largest figures don't overflow is only tested.
 - They end at the numbers. None says what a screen or the spreadsheet shows, or that a screen passes the right plan to the rules.
+- They say what Undo does once it's pressed. That it's offered is only tested, and the offer ends after about ten seconds, or with a reload.
 - Animals are whole numbers and never fewer than none, by their type. Wherever the compiler can't prove that a value fits its type, it's checked as the page runs. So are the limits on each figure that's typed or read from a backup, that the order of forced sales has each species once, and that no two saved plans have exactly the same name. A backup's names aren't checked otherwise.
 
 ## What's only tested
