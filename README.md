@@ -31,6 +31,7 @@ With Node 22.15 or later:
 - **A dzud's figures** are taken as they're entered. Plan and Compare warn, naming the species, if either of its severe losses is below the matching ordinary one, or it raises more young after a dzud. Equal figures get no warning, and nor does a species with no animals.
 - **Rounding** carries the leftover part of an animal forward, so that a small herd still has its births and losses.
 - **A slider** takes rested pasture first, and then takes from the other species. Sliding it back gives them what they had, until another share is moved, a plan is saved or opened, the open plan is renamed, deleted or put back, or the screen is left.
+- **A finger on a slider** sets it by a tap, or by setting off sideways. One that sets off up or down scrolls the page and changes nothing. Nor does a pinch, or a tap that stops the page moving.
 - **A saved plan** is its shares, pace, hay and thinning. All plans use the same animals, figures and severe winter, and in "Whichever year it strikes" each column thins before its own. Compare shows them all, though its lines have only six colors.
 - **A plan overgrazes** in a year if the herd that's left after that autumn's sales, forced ones included, needs more grazing than the pasture has. That can happen where protected stock keeps a species above its share, since the others still fill theirs. A herd that's already too large today is excused before the plan's chosen year, so long as it grazes no more than today. Compare's totals name the years, and "Whichever year it strikes" flags each figure whose own ten years have one. Plan warns of every year that the herd is too large, excused or not.
 - **The best** is marked among the plans that neither overgraze nor go without. Those that tie for it are all marked, but nothing is if they all tie, or if there are fewer than two. A plan that does either keeps its figures, with its years named and a flag for each fault.
@@ -118,7 +119,7 @@ The rules about the herd and the money hold in each of the ten years, for any fi
 
 - The warnings, the years that are too lean to live on, which years are named as going without, and the totals of animals lost, left, thinned and sold by force.
 - Reading a figure from what was typed, and opening work that was saved before there was a balance or thinning.
-- Everything on the screen: entering figures, ordering the forced sales, saving plans, backups, the spreadsheet, two tabs at once, the focus, and fitting a phone. The page tests read the tables, totals, charts and picture back against small farms that were worked out by hand. For the example family, they also compare the count, the sales, the charts' keys and the spreadsheet with the proved forecast, for every species and year. The only real browser that it has been tried in is Chromium.
+- Everything on the screen: entering figures, ordering the forced sales, saving plans, backups, the spreadsheet, two tabs at once, the focus, fitting a phone, and telling a swipe from a drag or a tap, which has been tried with emulated touch alone. The page tests read the tables, totals, charts and picture back against small farms that were worked out by hand. For the example family, they also compare the count, the sales, the charts' keys and the spreadsheet with the proved forecast, for every species and year. The only real browser that it has been tried in is Chromium.
 
 Beside the proofs, a slow model that sells one animal at a time checks the thinning, the balance and the forced sales, on drawn farms.
 

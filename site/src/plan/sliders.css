@@ -5,7 +5,6 @@ b { font-variant-numeric: tabular-nums }
 small { color: var(--muted-foreground) }
 
 .slider { display: grid; gap: 0.1rem }
-.slider input { --primary: var(--hue); --ring: var(--hue); width: 100%; margin: 0; accent-color: var(--hue) }
 .pace, .thinning { --hue: var(--foreground) }
 .name { display: flex; align-items: center; gap: 0.4rem; font-weight: 600 }
 .hay { --hue: var(--hay) }

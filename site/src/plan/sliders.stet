@@ -8,6 +8,7 @@ import ../share_bar { ShareBar }
 import ../silhouettes { Badge }
 import ../state
 import ../words
+import ./touch_slider { TouchSlider }
 
 pub view ShareSliders() {
   // The shares as they were before the current slider began to move.
@@ -45,13 +46,12 @@ view ShareSlider(species: Species, on.slide: Percent) {
 
   <div class="slider species-{species.name}">
     <p><span class="name"><Badge species={species}/>{species.title}</span><b>"{@share}%"</b></p>
-    <input
-      type="range"
+    <TouchSlider
       min="0"
       max="100"
       aria-label="Share for {species.many}"
-      value={@share}
-      on.input={on.slide(value)}
+      setting={@share}
+      on.slide={on.slide(value)}
     />
     <small>
       "Now {@share_today}% and {@today.heads().with_commas()} head → {@heads_at_end.with_commas()} in year {year_count}"
@@ -68,25 +68,23 @@ pub view PaceHayAndThinning() {
   <section>
     <div class="slider pace">
       <p><span>"Get there in"</span><b>{@years.with_noun("year", "years")}</b></p>
-      <input
-        type="range"
+      <TouchSlider
         min="1"
         max={year_count}
         aria-label="Years to get there"
-        value={@years}
-        on.input={state.set_draft(Plan { ..state.draft, years_to_get_there: value })}
+        setting={@years}
+        on.slide={state.set_draft(Plan { ..state.draft, years_to_get_there: value })}
       />
     </div>
     <div class="slider hay">
       <p><span>"Buy hay each year"</span><b>"{@hay} t"</b></p>
-      <input
-        type="range"
+      <TouchSlider
         min="0"
         max={@land.hay_for_sale}
         disabled={@land.hay_for_sale == 0}
         aria-label="Hay to buy each year"
-        value={@hay}
-        on.input={state.set_draft(Plan { ..state.draft, hay_bought: value })}
+        setting={@hay}
+        on.slide={state.set_draft(Plan { ..state.draft, hay_bought: value })}
       />
       <small>
         "{words.millions(@hay * @land.hay_price)} a year, on top of the {@land.hay_cut} t you cut"
@@ -94,13 +92,12 @@ pub view PaceHayAndThinning() {
     </div>
     <div class="slider thinning">
       <p><span>"Sell before a severe winter"</span><b>"{@thinning}%"</b></p>
-      <input
-        type="range"
+      <TouchSlider
         min="0"
         max="100"
         aria-label="Sell before a severe winter"
-        value={@thinning}
-        on.input={state.set_draft(Plan { ..state.draft, thinning: value })}
+        setting={@thinning}
+        on.slide={state.set_draft(Plan { ..state.draft, thinning: value })}
       />
       if @thinning > 0 { <small>{describe_thinning(state.outlook)}</small> }
     </div>
