@@ -1,6 +1,6 @@
 // What the page tests share.
 import json
-import test_tabs { BrowserTab, css, open_tab }
+import test_tabs { BrowserTab, css, open_tab, role }
 import ./rules/animals { Species, by_species }
 import ./rules/farms { Budget }
 import ./rules/fixtures { goat_farm, goat_plan, indebted_farm, round_stock }
@@ -10,6 +10,11 @@ import ./rules/outlooks { Outlook, outlook_for }
 
 pub const storage_key = "goats-sheep-hay"
 pub const thinning_slider = "Sell before a severe winter"
+
+pub const sliders: List<Text> = [
+  "Share for goats", "Share for sheep", "Share for cattle", "Share for horses",
+  "Years to get there", "Hay to buy each year", thinning_slider,
+]
 
 // The farm whose first year rules/seasons.tests and rules/money.tests work out by hand.
 pub fn goat_notebook() -> Notebook {
@@ -48,6 +53,20 @@ pub fn open_thinned_by(percent: Int) -> BrowserTab {
 
 pub fn saved_notebook(tab: BrowserTab) -> Notebook {
   json.decode<Notebook>(tab.stored(:local, storage_key) else "")
+}
+
+pub fn save_as(tab: BrowserTab, name: Str) {
+  tab.click("Save as new…")
+  tab.type("Name", name)
+  tab.click("Save")
+}
+
+// Enters a figure under one of the topics in Your herd.
+pub fn enter(tab: BrowserTab, topic: Str, label: Str, text: Str) {
+  tab.click(role(:tab, "Your herd"))
+  tab.click(role(:tab, topic))
+  tab.type(label, text)
+  tab.press("enter")
 }
 
 // Moves a species in the order of forced sales.

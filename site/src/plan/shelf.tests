@@ -1,17 +1,11 @@
 import test_tabs { BrowserTab, css, open_tab, role, wait }
-import ../helpers { goat_notebook, open_with, saved_notebook }
+import ../helpers { goat_notebook, open_with, save_as, saved_notebook }
 import ../rules/notebooks { Notebook, SavedPlan }
 import ../rules/plans { Plan }
 
 with test_tabs
 
 fn shelf(tab: BrowserTab) -> List<Text> { tab.texts(css("#shelf .plans button")) }
-
-fn save_as(tab: BrowserTab, name: Str) {
-  tab.click("Save as new…")
-  tab.type("Name", name)
-  tab.click("Save")
-}
 
 fn pick_from_menu(tab: BrowserTab, item: Str) {
   tab.click("More for this plan")

@@ -1,13 +1,8 @@
 // The sliders on a phone, where they span the screen and a swipe can hardly miss them.
 import test_tabs { BrowserTab, css, open_blank_tab, role }
-import ../helpers { saved_notebook, storage_key, thinning_slider }
+import ../helpers { saved_notebook, sliders, storage_key }
 
 with test_tabs
-
-const sliders: List<Text> = [
-  "Share for goats", "Share for sheep", "Share for cattle", "Share for horses",
-  "Years to get there", "Hay to buy each year", thinning_slider,
-]
 
 fn open_on_a_phone() -> BrowserTab {
   tab = open_blank_tab()

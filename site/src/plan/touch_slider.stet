@@ -45,13 +45,11 @@ pub view TouchSlider(setting: Int, on.slide: Int, ...input) {
     type="range"
     ...
     value={setting}
-    on.input={
-      match @finger {
-        :off | :dragging => on.slide(value)
-        :landed(landing) => @finger = :landed(Landing { ..landing, held: value })
-        :scrolling => {}
-      }
-    }
+    on.input={match @finger {
+      :off | :dragging => on.slide(value)
+      :landed(landing) => @finger = :landed(Landing { ..landing, held: value })
+      :scrolling => {}
+    }}
     on.touchstart={land(event.handle)}
     on.touchmove={follow(event.handle)}
     on.pointercancel={if @finger != :off { @finger = :scrolling }}

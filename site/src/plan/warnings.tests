@@ -1,6 +1,6 @@
 import test_tabs { BrowserTab, css, open_tab, role }
 import ../helpers {
-  goat_notebook, indebted_notebook, ledger_of, move_by_keys, open_with, saved_notebook,
+  enter, goat_notebook, indebted_notebook, ledger_of, move_by_keys, open_with, saved_notebook,
 }
 import ../rules/farms { Farm }
 import ../rules/finances { Finances }
@@ -61,13 +61,6 @@ test "a herd that's too large today, though the first autumn's sales make it fit
   expect ledger_of(tab, :goats)[2] == 19
   expect tab.texts(css("#warnings li"))
     == ["Today’s herd is too large for the pasture, so it goes into the first winter thin."]
-}
-
-fn enter(tab: BrowserTab, topic: Str, label: Str, text: Str) {
-  tab.click(role(:tab, "Your herd"))
-  tab.click(role(:tab, topic))
-  tab.type(label, text)
-  tab.press("enter")
 }
 
 fn warnings_on(tab: BrowserTab, screen: Str) -> List<Text> {
