@@ -1,6 +1,8 @@
 // What's saved when a plan wants more hay than is for sale, so that its slider shows less.
 import test_tabs { BrowserTab, css, open_tab, role }
-import ../helpers { enter, save_as, saved_notebook }
+import ../helpers { enter, open_with, save_as, saved_notebook, sliders }
+import ../rules/notebooks { example_notebook }
+import ../rules/plans { Plan, Shares }
 
 with test_tabs
 
@@ -40,4 +42,30 @@ test "a lower limit changes no plan, until changes are saved under it" {
   limit_hay(tab, 20)
   expect saved_notebook(tab).plans[2].plan.hay_bought == 5
   expect open_plan(tab) == "Sheep and hay" and outcome(tab)[0] == "5 t"
+}
+
+test "any plan is saved just as its sliders read, and they read the same under a higher limit" {
+  var notebook = example_notebook()
+  notebook.farm.land.hay_for_sale = each(0, 12, 13, 14)
+  notebook.draft = Plan {
+    shares: Shares { goats: 31, sheep: 27, cattle: 22, horses: 17 },
+    years_to_get_there: 6,
+    hay_bought: 13,
+    thinning: 45,
+  }
+
+  tab = open_with(notebook)
+  shown = sliders.map(slider => tab.value(slider))
+  if each(true, false) { save_as(tab, "New") } else { tab.click("Save changes") }
+  after = saved_notebook(tab)
+  plan = after.opened_plan()?.plan else panic("the saved plan is open")
+  figures: List<Int> = [
+    plan.shares.goats, plan.shares.sheep, plan.shares.cattle, plan.shares.horses,
+    plan.years_to_get_there, plan.hay_bought, plan.thinning,
+  ]
+  expect figures.map(figure => "{figure}") == shown and after.draft == plan
+
+  limit_hay(tab, 1000)
+  expect sliders.map(slider => tab.value(slider)) == shown and tab.is_disabled("Save changes")
+  expect saved_notebook(tab).plans == after.plans
 }

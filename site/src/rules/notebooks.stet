@@ -102,7 +102,7 @@ pub fn Notebook.save_as(edit self, typed: Str) {
   claim if fails {
     identical(self, old self)
   } else {
-    @keeps_figures_and_draft_of(old self)
+    @holds_what_was_shown_by(old self)
       and @plans.size == (old @plans).size + 1
       and @plans[..@plans.size - 1] == old @plans
       and @plans[@plans.size - 1].plan == @draft
@@ -116,7 +116,8 @@ pub fn Notebook.save_as(edit self, typed: Str) {
 // Returns the old version and where it was, as `delete` does.
 pub fn Notebook.save_over(edit self, name: Str) -> (Size, SavedPlan) {
   claim succeeds == (old @plans).any(saved => saved.name == name)
-  claim @keeps_figures_and_draft_of(old self) and @plans.size == (old @plans).size
+  claim if fails { identical(self, old self) } else { @holds_what_was_shown_by(old self) }
+  claim @plans.size == (old @plans).size
   claim every at, saved in old @plans {
     @plans[at].name == saved.name
       and @plans[at].plan == if saved.name == name { @draft } else { saved.plan }
@@ -128,6 +129,13 @@ pub fn Notebook.save_over(edit self, name: Str) -> (Size, SavedPlan) {
 
   position = @position_of(name)
   (position, replace(edit @plans[position], SavedPlan { name, plan: @draft }))
+}
+
+// The figures are as they were, and the draft is just what the sliders showed. They show no more hay
+// than is for sale.
+spec fn Notebook.holds_what_was_shown_by(self, before: Notebook) -> Bool {
+  hay_shown = min(before.draft.hay_bought, before.farm.land.hay_for_sale)
+  @farm == before.farm and @dzud_year == before.dzud_year and @draft == Plan { ..before.draft, hay_bought: hay_shown }
 }
 
 // Puts an old version in place of `newer`, which was saved over it. If that's none or has gone, the
