@@ -32,7 +32,8 @@ With Node 22.15 or later:
 - **Rounding** carries the leftover part of an animal forward, so that a small herd still has its births and losses.
 - **A slider** takes rested pasture first, and then takes from the other species. Sliding it back gives them what they had, until another share is moved, a plan is saved or opened, the open plan is renamed, deleted or put back, or the screen is left.
 - **A finger on a slider** sets it by a tap, or by setting off sideways. One that sets off up or down scrolls the page and changes nothing. Nor does a pinch, or a tap that stops the page moving.
-- **A saved plan** is its shares, pace, hay and thinning. All plans use the same animals, figures and severe winter, and in "Whichever year it strikes" each column thins before its own. Compare shows them all, though its lines have only six colors.
+- **The hay's slider** stops at the most you can buy. Changing that limit alters no plan, so one that wants more buys it again once the limit is raised.
+- **A saved plan** is its shares, pace, hay and thinning, just as the sliders showed them. So one that's saved under a low limit keeps the lower hay, on the sliders too. All plans use the same animals, figures and severe winter, and in "Whichever year it strikes" each column thins before its own. Compare shows them all, though its lines have only six colors.
 - **A plan overgrazes** in a year if the herd that's left after that autumn's sales, forced ones included, needs more grazing than the pasture has. That can happen where protected stock keeps a species above its share, since the others still fill theirs. A herd that's already too large today is excused before the plan's chosen year, so long as it grazes no more than today. Compare's totals name the years, and "Whichever year it strikes" flags each figure whose own ten years have one. Plan warns of every year that the herd is too large, excused or not.
 - **The best** is marked among the plans that neither overgraze nor go without. Those that tie for it are all marked, but nothing is if they all tie, or if there are fewer than two. A plan that does either keeps its figures, with its years named and a flag for each fault.
 - **Undo** is offered when a plan is deleted or an unsaved one is replaced, even by another Undo. A deleted plan whose name has since been taken comes back with a number, as in "Goats (2)".
@@ -103,6 +104,7 @@ The rules about the herd and the money hold in each of the ten years, for any fi
 
 - A slider gives its species the share that was asked for, and never takes the total past 100%. No other share ends above where it was when that slider began to move. Keeping track of where it began is only tested.
 - Opening, saving, renaming, deleting or putting back a plan leaves the family's figures and the other saved plans as they were. Which names are accepted, and that a plan gets the name that was typed, are only tested.
+- Saving, as new or over a plan, keeps the shares, pace and thinning that are on the sliders, and their hay up to the most you can buy. The sliders then hold just what was saved. That the page shows those figures is only tested.
 - Undoing a deletion brings the plan back. Opening a plan, or undoing that, keeps any unsaved plan that it replaces for Undo.
 - Undoing a save brings the old version back, and leaves the sliders and the figures alone. The only saved plan that it can replace is one with the name, shares, pace, hay and thinning that the save wrote. Telling that plan from a later one just like it is only tested.
 - Clearing the animals takes just what "Clear the animals" says, and leaves the rest.

@@ -13,6 +13,7 @@ live notebook = storage.slot("goats-sheep-hay", example_notebook())
 
 pub live farm = @notebook.value.farm
 pub live draft = @notebook.value.draft
+pub live hay_shown = @notebook.value.hay_shown()
 pub live dzud_year = @notebook.value.dzud_year
 pub live outlook = outlook_for(@farm, @draft, @dzud_year)
 

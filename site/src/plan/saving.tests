@@ -69,3 +69,12 @@ test "any plan is saved just as its sliders read, and they read the same under a
   expect sliders.map(slider => tab.value(slider)) == shown and tab.is_disabled("Save changes")
   expect saved_notebook(tab).plans == after.plans
 }
+
+test "undoing such a save brings back the hay that the plan had" {
+  tab = open_tab("/")
+  limit_hay(tab, 5)
+  tab.type("Years to get there", "4")
+  tab.click("Save changes")
+  tab.click("Undo")
+  expect saved_notebook(tab).plans == example_notebook().plans
+}

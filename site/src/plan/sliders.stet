@@ -62,7 +62,7 @@ view ShareSlider(species: Species, on.slide: Percent) {
 pub view PaceHayAndThinning() {
   live years = state.draft.years_to_get_there
   live land = state.farm.land
-  live hay = min(state.draft.hay_bought, @land.hay_for_sale)
+  live hay = state.hay_shown
   live thinning = state.draft.thinning
 
   <section>

@@ -3,7 +3,7 @@ import json { Json }
 import unicode
 import ./example { example_farm }
 import ./farms { Farm }
-import ./plans { Plan, Shares, YearNumber }
+import ./plans { Plan, Shares, Tonnes, YearNumber }
 
 pub const longest_name = 40
 
@@ -58,6 +58,10 @@ pub fn Notebook.opened_plan(self) -> read SavedPlan? {
   @plans.first_where(saved => saved.name == @opened)
 }
 
+// The draft may want more than is for sale, so that a limit can be lowered and raised again without
+// changing it.
+pub fn Notebook.hay_shown(self) -> Tonnes { min(@draft.hay_bought, @farm.land.hay_for_sale) }
+
 // A plan for the sliders, and the saved plan that it came from.
 pub data Draft { plan: Plan, source: SavedPlan? }
 
@@ -109,6 +113,7 @@ pub fn Notebook.save_as(edit self, typed: Str) {
   }
 
   name = free_name(typed, @plans)
+  @draft.hay_bought = @hay_shown()
   @plans.push(SavedPlan { name, plan: @draft })
   @opened = name
 }
@@ -128,14 +133,17 @@ pub fn Notebook.save_over(edit self, name: Str) -> (Size, SavedPlan) {
   }
 
   position = @position_of(name)
+  @draft.hay_bought = @hay_shown()
   (position, replace(edit @plans[position], SavedPlan { name, plan: @draft }))
 }
 
-// The figures are as they were, and the draft is just what the sliders showed. They show no more hay
-// than is for sale.
+// The figures are as they were, and the draft is just what the sliders showed. They show no more
+// hay than is for sale.
 spec fn Notebook.holds_what_was_shown_by(self, before: Notebook) -> Bool {
   hay_shown = min(before.draft.hay_bought, before.farm.land.hay_for_sale)
-  @farm == before.farm and @dzud_year == before.dzud_year and @draft == Plan { ..before.draft, hay_bought: hay_shown }
+  @farm == before.farm
+    and @dzud_year == before.dzud_year
+    and @draft == Plan { ..before.draft, hay_bought: hay_shown }
 }
 
 // Puts an old version in place of `newer`, which was saved over it. If that's none or has gone, the
