@@ -1,6 +1,7 @@
 import test_tabs { BrowserTab, css, open_tab, role }
 import ../helpers {
-  enter, goat_notebook, indebted_notebook, ledger_of, move_by_keys, open_with, saved_notebook,
+  enter, goat_notebook, indebted_notebook, ledger_of, move_by_keys, numbers_in, open_with,
+  saved_notebook, table_rows,
 }
 import ../rules/farms { Farm }
 import ../rules/finances { Finances }
@@ -158,4 +159,28 @@ test "nor for that of one that's sold before a severe winter" {
       .texts(css("#warnings li"))
       .filter(text => text.contains("fill their share"))
     == [warning]
+}
+
+fn share_warnings(tab: BrowserTab, species: Str) -> List<Text> {
+  warnings_on(tab, "Plan").filter(text => text.starts_with(species) and text.contains("fill their"))
+}
+
+test "nor for that of one that's sold to keep to the pace" {
+  tab = open_tab("/")
+  tab.click("Open More cashmere")
+  tab.type("Years to get there", "10")
+  for year in [10, 9] {
+    tab.click("Severe winter in year {year}")
+    expect share_warnings(tab, "Goats")
+      == ["Goats don’t fill their share in these ten years, and some are sold to keep to the pace."]
+  }
+
+  enter(tab, "Land and home", "Living costs each year", "0")
+  tab.click(role(:tab, "Plan"))
+  tab.type("Share for horses", "100")
+  tab.type("Years to get there", "1")
+  tab.click("No severe winter")
+  expect table_rows(tab, "sales").map(row => numbers_in(row)[4]) == List.filled(10, 0)
+  expect share_warnings(tab, "Horses")
+    == ["Horses don’t breed fast enough to fill their share in these ten years."]
 }
