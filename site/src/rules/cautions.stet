@@ -6,6 +6,7 @@ import ./flocks { grown }
 import ./forecasts { Year, grazing, grazing_today }
 import ./outlooks { Outlook }
 import ./plans { YearNumber, year_count }
+import ./promises { heads }
 
 // A list has the years that it happens in.
 pub type Caution =
@@ -24,6 +25,10 @@ pub type Caution =
   | mild_dzud(Species)
 
 pub fn cautions(outlook: Outlook) -> List<Caution> {
+  claim every species: Species {
+    not result.has(:never_fills_share(species)) or is_never_sold(species, outlook)
+  }
+
   farm = outlook.farm
   var found = cautions_about_figures(farm)
   if years_when(outlook, year => year.heads_forced() > 0) is some(years) {
@@ -51,6 +56,14 @@ pub fn cautions(outlook: Outlook) -> List<Caution> {
 
   for species in Species.all { found.append(cautions_for(species, outlook)) }
   found
+}
+
+// Slow breeding is blamed only for such a species.
+spec fn is_never_sold(species: Species, outlook: Outlook) -> Bool {
+  every year in outlook.years {
+    flock = year.flocks.at(species)
+    heads(flock.usual) + heads(flock.thinned) + heads(flock.forced) == 0
+  }
 }
 
 // These are the same under every plan.

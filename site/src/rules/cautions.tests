@@ -2,6 +2,7 @@ import ./animals { by_species }
 import ./example { example_farm }
 import ./farms { Census, Farm, Land }
 import ./fixtures { goat_farm, goat_plan, round_stock, still_farm }
+import ./notebooks { example_notebook }
 import ./outlooks { outlook_for }
 import ./plans { Plan }
 
@@ -153,4 +154,17 @@ test "any one milder figure is warned of, unless the species has no animals" {
   warned = cautions(outlook_for(farm, goat_plan, 5)).filter(caution => caution is :mild_dzud(_))
   expect warned
     == if heads > 0 and [fed, unfed, young].has(-1) { [:mild_dzud(species)] } else { [] }
+}
+
+// Drawn farms seldom sell a species that never fills its share, but the example family often does.
+test "slow breeding is never blamed for a species that the plan sells" {
+  plan = Plan { ..each(example_notebook().plans).plan, years_to_get_there: each(1..=year_count) }
+  for dzud_year in 1..=year_count {
+    outlook = outlook_for(example_farm, plan, dzud_year)
+    for caution in cautions(outlook) {
+      if caution is :never_fills_share(species) {
+        expect outlook.years.sum(year => year.flocks.at(species).heads_sold()) == 0
+      }
+    }
+  }
 }
