@@ -42,7 +42,7 @@ With Node 22.15 or later:
 - **A figure** may have commas or spaces between its thousands, and a comma for its decimal point. One that allows a decimal may have zeros after it, so there "0.90" is 0.9 and "2,500" is 2.5. A figure that's refused stays in its field, and Plan and Compare say that they still use the old one.
 - **Saved work.** A figure that's still being typed may be lost on a reload. If what's saved can't be read, the page says so and shows the example, and the next change replaces it. Work or a backup from before there was a balance opens with no savings, debt, credit or interest, and with forced sales at the full price, in the example's order. A plan from before there was thinning has 0%.
 - **The focus** stays on Play as it turns to Pause and back. If a button is disabled or gone once it's pressed, the part of the page around it takes the focus.
-- **A warning** that a species stays above its share comes only when it's above both that year's allowance and its final share. One that never fills its share isn't said to breed too slowly if any of it is sold by force or thinned.
+- **A warning** that a species stays above its share comes only when it's above both that year's allowance and its final share. One that never fills its share is said to breed too slowly only if none of it is ever sold. Otherwise Plan names the first of these that takes any: forced sales, thinning, or the usual sales, which "keep to the pace".
 - **Limits.** A count is at most 9,999 for each age and sex, and a price at most ₮100 million, or ₮100,000 for a liter of milk. Savings, debt and the most you can owe are each at most ₮1,000 million. Rates are whole percentages, and interest is at most 60%.
 
 ## What's proved
@@ -100,6 +100,10 @@ The rules about the herd and the money hold in each of the ten years, for any fi
 - The years in which a plan is found to overgraze are just those that "A plan overgrazes" describes.
 - A figure from ten years that overgraze, or in which the family goes without, is never picked as best. Of the rest, the best figures are picked, unless they all tie or there's only one. That each table passes the right figures, and shows the marks and flags, is only tested.
 
+**The warnings** ([cautions.stet](site/src/rules/cautions.stet))
+
+- Slow breeding is never blamed for a species that the plan sells, in any way or any year. Which warning comes in its place, and that slow breeding is blamed when it should be, are only tested.
+
 **Plans and saved work**
 
 - A slider gives its species the share that was asked for, and never takes the total past 100%. No other share ends above where it was when that slider began to move. Keeping track of where it began is only tested.
@@ -119,7 +123,7 @@ The rules about the herd and the money hold in each of the ten years, for any fi
 
 ## What's only tested
 
-- The warnings, the years that are too lean to live on, which years are named as going without, and the totals of animals lost, left, thinned and sold by force.
+- The rest of the warnings, the years that are too lean to live on, which years are named as going without, and the totals of animals lost, left, thinned and sold by force.
 - Reading a figure from what was typed, and opening work that was saved before there was a balance or thinning.
 - Everything on the screen: entering figures, ordering the forced sales, saving plans, backups, the spreadsheet, two tabs at once, the focus, fitting a phone, and telling a swipe from a drag or a tap, which has been tried with emulated touch alone. The page tests read the tables, totals, charts and picture back against small farms that were worked out by hand. For the example family, they also compare the count, the sales, the charts' keys and the spreadsheet with the proved forecast, for every species and year. The only real browser that it has been tried in is Chromium.
 

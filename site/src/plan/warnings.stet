@@ -32,6 +32,7 @@ fn explain(caution: Caution) -> Text {
     :forced_below_share(species) =>
       "{species.title} don’t fill their share in these ten years, and some are sold by force."
     :thinned_below_share(species) => "{species.title} don’t fill their share in these ten years, and some are sold before the severe winter."
+    :paced_below_share(species) => "{species.title} don’t fill their share in these ten years, and some are sold to keep to the pace."
     :mild_dzud(species) => "Your figures for {species.many} make a severe winter milder than an ordinary one, with fewer lost or more young raised. They’re used as you entered them."
   }
 }

@@ -6,7 +6,7 @@ import ../helpers {
 import ../rules/farms { Farm }
 import ../rules/finances { Finances }
 import ../rules/fixtures { goat_farm, still_farm }
-import ../rules/notebooks { Notebook }
+import ../rules/notebooks { Notebook, example_notebook }
 
 with test_tabs
 
@@ -183,4 +183,19 @@ test "nor for that of one that's sold to keep to the pace" {
   expect table_rows(tab, "sales").map(row => numbers_in(row)[4]) == List.filled(10, 0)
   expect share_warnings(tab, "Horses")
     == ["Horses don’t breed fast enough to fill their share in these ten years."]
+}
+
+test "a forced or an early sale is named ahead of the pace" {
+  var notebook = example_notebook()
+  _ = notebook.open("More cashmere")
+  (notebook.draft.years_to_get_there, notebook.dzud_year) = (10, 10)
+  (thinning, living_costs, ending) = each(
+    (5, 0, "some are sold before the severe winter."),
+    (5, 70_000_000, "some are sold by force."),
+  )
+  (notebook.draft.thinning, notebook.farm.living_costs) = (thinning, living_costs)
+  tab = open_with(notebook)
+  expect numbers_in(table_rows(tab, "sales")[0])[1] > 0
+  expect share_warnings(tab, "Goats")
+    == ["Goats don’t fill their share in these ten years, and {ending}"]
 }

@@ -22,12 +22,11 @@ pub type Caution =
   | never_fills_share(Species)
   | forced_below_share(Species)
   | thinned_below_share(Species)
+  | paced_below_share(Species)
   | mild_dzud(Species)
 
 pub fn cautions(outlook: Outlook) -> List<Caution> {
-  claim every species: Species {
-    not result.has(:never_fills_share(species)) or is_never_sold(species, outlook)
-  }
+  claim blame_breeding_fairly(result, outlook)
 
   farm = outlook.farm
   var found = cautions_about_figures(farm)
@@ -54,15 +53,24 @@ pub fn cautions(outlook: Outlook) -> List<Caution> {
     found.push(:short_of_hay(years))
   }
 
-  for species in Species.all { found.append(cautions_for(species, outlook)) }
+  for species in Species.all {
+    invariant blame_breeding_fairly(found, outlook)
+
+    found.append(cautions_for(species, outlook))
+  }
+
   found
 }
 
-// Slow breeding is blamed only for such a species.
-spec fn is_never_sold(species: Species, outlook: Outlook) -> Bool {
-  every year in outlook.years {
-    flock = year.flocks.at(species)
-    heads(flock.usual) + heads(flock.thinned) + heads(flock.forced) == 0
+// Slow breeding is never blamed for a species that the plan sells, in any way or any year.
+spec fn blame_breeding_fairly(found: [Caution], outlook: Outlook) -> Bool {
+  every caution in found {
+    if caution is :never_fills_share(species) {
+      every year in outlook.years {
+        flock = year.flocks.at(species)
+        heads(flock.usual) + heads(flock.thinned) + heads(flock.forced) == 0
+      }
+    }
   }
 }
 
@@ -82,6 +90,8 @@ fn has_mild_dzud(stock: Stock) -> Bool {
 }
 
 fn cautions_for(species: Species, outlook: Outlook) -> List<Caution> {
+  claim blame_breeding_fairly(result, outlook)
+
   stock = outlook.farm.stocks.at(species)
   share = outlook.year(year_count).flocks.at(species).allowance
   var found = List<Caution>()
@@ -108,12 +118,14 @@ fn cautions_for(species: Species, outlook: Outlook) -> List<Caution> {
   found
 }
 
-// Slow breeding can't be blamed once some have been sold that the allowance had room for.
+// Slow breeding can't be blamed once any have been sold.
 fn why_below_share(species: Species, outlook: Outlook) -> Caution {
   if outlook.years.any(year => year.flocks.at(species).forced.heads() > 0) {
     :forced_below_share(species)
   } else if outlook.years.any(year => year.flocks.at(species).thinned.heads() > 0) {
     :thinned_below_share(species)
+  } else if outlook.years.any(year => year.flocks.at(species).usual.heads() > 0) {
+    :paced_below_share(species)
   } else {
     :never_fills_share(species)
   }

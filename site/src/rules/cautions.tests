@@ -157,14 +157,16 @@ test "any one milder figure is warned of, unless the species has no animals" {
 }
 
 // Drawn farms seldom sell a species that never fills its share, but the example family often does.
-test "slow breeding is never blamed for a species that the plan sells" {
+test "slow breeding is never blamed for a species that's sold, nor the pace for any other sale" {
   plan = Plan { ..each(example_notebook().plans).plan, years_to_get_there: each(1..=year_count) }
   for dzud_year in 1..=year_count {
     outlook = outlook_for(example_farm, plan, dzud_year)
-    for caution in cautions(outlook) {
-      if caution is :never_fills_share(species) {
-        expect outlook.years.sum(year => year.flocks.at(species).heads_sold()) == 0
-      }
+    found = cautions(outlook)
+    for species in Species.all {
+      sold = outlook.years.sum(year => year.flocks.at(species).heads_sold())
+      usual = outlook.years.sum(year => year.flocks.at(species).usual.heads())
+      expect sold == 0 or not found.has(:never_fills_share(species))
+      expect (usual > 0 and usual == sold) or not found.has(:paced_below_share(species))
     }
   }
 }
