@@ -1,5 +1,5 @@
 import test_tabs { BrowserTab, css, open_tab }
-import ../helpers { goat_notebook, open_with, saved_notebook, table_rows }
+import ../helpers { goat_notebook, open_with, save_as, saved_notebook, table_rows }
 import ../rules/animals { Species }
 import ../rules/fixtures { still_farm }
 import ../rules/notebooks { SavedPlan }
@@ -34,6 +34,27 @@ test "lowering a share of a plan that's just been saved leaves the others alone"
   expect shares(tab) == ["60%", "18%", "6%", "6%", "10%"]
 }
 
+fn slide(tab: BrowserTab, moves: [(Species, Int)]) {
+  for (species, percent) in moves { tab.type("Share for {species.many}", "{percent}") }
+}
+
+test "once the open plan is opened again, lowering a share gives back nothing from before" {
+  tab = open_tab("/")
+  slide(tab, [(:cattle, 0), (:horses, 0), (:goats, 60), (:sheep, 40)])
+  save_as(tab, "Two")
+  slide(tab, [(:sheep, 60), (:goats, 35)])
+  tab.click("Open Two")
+  slide(tab, [(:goats, 40)])
+  expect shares(tab) == ["40%", "40%", "0%", "0%", "20%"]
+  expect tab.texts(css("#totals dd"))[0] == "₮419.5m"
+
+  tab.click("Open Sheep and hay")
+  slide(tab, [(:sheep, 37), (:horses, 11)])
+  tab.click("Open Sheep and hay")
+  slide(tab, [(:goats, 30)])
+  expect shares(tab) == ["30%", "36%", "12%", "12%", "10%"]
+}
+
 type Way = save_over | save_as | open_its_twin
 
 test "a saved plan slides in the same way, however it came to be on the sliders" {
@@ -50,11 +71,7 @@ test "a saved plan slides in the same way, however it came to be on the sliders"
   match way {
     :save_over => tab.click("Save changes")
     :open_its_twin => tab.click("Open Twin")
-    :save_as => {
-      tab.click("Save as new…")
-      tab.type("Name", "Second")
-      tab.click("Save")
-    }
+    :save_as => save_as(tab, "Second")
   }
 
   tab.type(slider, "50")
