@@ -78,6 +78,46 @@ test "a saved plan slides in the same way, however it came to be on the sliders"
   expect saved_notebook(tab).draft.shares == twin.shares.slide(species, 50)
 }
 
+type Restart = open_again | open_in_another_tab | undo_an_opening | save_the_same
+
+// However the shares have wandered, the next slide is just what it would be after a reload.
+test "a plan that's put on the sliders starts afresh, even if they had it already" {
+  set_time_limit(120s)
+  restart = each(Restart.all)
+  var notebook = goat_notebook()
+  notebook.draft.shares = Shares { goats: 60, sheep: 40, cattle: 0, horses: 0 }
+  notebook.farm.land.hay_for_sale = 0
+  notebook.save_as("Two")
+
+  // With more hay than is for sale the draft is unsaved, though saving it changes no plan.
+  notebook.draft.hay_bought = 1
+  tab = open_with(notebook)
+  if restart == :undo_an_opening { tab.click("Open Two") }
+
+  // Each second move either stops short of the plan's shares, or ends just on them.
+  (one, other) = each((Species.goats, Species.sheep), (:sheep, :goats))
+  slide(tab, [(other, 80), (one, notebook.draft.shares.at(one) - each(0, 5))])
+  match restart {
+    :open_again => tab.click("Open Two")
+    :open_in_another_tab => open_tab("/").click("Open Two")
+    :undo_an_opening => tab.click("Undo")
+    :save_the_same => tab.click("Save changes")
+  }
+
+  start = saved_notebook(tab).draft.shares
+  slide(tab, [(one, 10)])
+  expect saved_notebook(tab).draft.shares == start.slide(one, 10)
+}
+
+test "the pace, the hay and the severe winter don't stop a slider giving back" {
+  tab = open_tab("/")
+  slide(tab, [(:goats, 100)])
+  for slider in ["Years to get there", "Hay to buy each year"] { tab.type(slider, "5") }
+  tab.click("No severe winter")
+  slide(tab, [(:goats, 40)])
+  expect shares(tab) == ["40%", "36%", "12%", "12%", "0%"]
+}
+
 test "the sales follow the share, the pace and the hay" {
   tab = open_with(goat_notebook())
   expect table_rows(tab, "sales")[0] == "1 | 19 | 0 | 0 | 0 | ₮1.9m | ₮14.9m"
