@@ -30,7 +30,7 @@ With Node 22.15 or later:
 - **Winter losses** lie between the family's figures for full hay and for none. A herd that's too large for its pasture counts as that much less well fed, but losses never pass the figure for no hay, however small the pasture. A first winter's further loss comes on top, and a figure for no hay that's below the one for full hay counts as equal to it. A species whose hay figure is 0 loses animals at its figures for no hay, whatever is in the stack.
 - **A dzud's figures** are taken as they're entered. Plan and Compare warn, naming the species, if either of its severe losses is below the matching ordinary one, or it raises more young after a dzud. Equal figures get no warning, and nor does a species with no animals.
 - **Rounding** carries the leftover part of an animal forward, so that a small herd still has its births and losses.
-- **A slider** takes rested pasture first, and then takes from the other species. Sliding it back gives them what they had, until another share is moved, a plan is saved or opened, the open plan is renamed, deleted or put back, or the screen is left.
+- **A slider** takes rested pasture first, and then takes from the other species. Sliding it back gives them what they had, until another share is moved, a plan is saved or opened, even the one that's already open, an opening is undone, the open plan is renamed, deleted or put back, another tab changes anything, or the screen is left.
 - **A finger on a slider** sets it by a tap, or by setting off sideways. One that sets off up or down scrolls the page and changes nothing. Nor does a pinch, or a tap that stops the page moving.
 - **The hay's slider** stops at the most you can buy. Changing that limit alters no plan, so one that wants more buys it again once the limit is raised.
 - **A saved plan** is its shares, pace, hay and thinning, just as the sliders showed them. So one that's saved under a low limit keeps the lower hay, on the sliders too. All plans use the same animals, figures and severe winter, and in "Whichever year it strikes" each column thins before its own. Compare shows them all, though its lines have only six colors.

@@ -9,7 +9,11 @@ import ./rules/notebooks { Notebook, Refusal, SavedPlan, example_notebook, longe
 import ./rules/outlooks { outlook_for }
 import ./rules/plans { Plan, YearNumber, year_count }
 
-live notebook = storage.slot("goats-sheep-hay", example_notebook())
+live notebook = storage.slot("goats-sheep-hay", example_notebook(), on.outside_change: @fresh_starts += 1)
+
+// Goes up when a plan is put on the sliders or saved over, which may leave the notebook just as it
+// was. Any change from another tab counts, since it may have been one of those.
+pub var fresh_starts = 0
 
 pub live farm = @notebook.value.farm
 pub live draft = @notebook.value.draft
@@ -83,6 +87,7 @@ pub action save_plan_over(name: Text) {
     return report(refusal)
   }
 
+  @fresh_starts += 1
   @save_count += 1
   number = @save_count
   @untouched[number] = SavedPlan { name, plan: @draft }
@@ -95,11 +100,13 @@ pub action open_plan(name: Text) {
   overlap if running
 
   var replaced = @notebook.change(it => it.open(name)) catch refusal { return report(refusal) }
+  @fresh_starts += 1
   var message = "Opened “{name}” in place of your unsaved plan."
 
   // The sliders may have moved again by the time of an Undo, so that can be undone in its turn.
   while replaced is some(unsaved) and await toasts.show_with_button(message, "Undo") {
     replaced = @notebook.change(it => it.put_on_sliders(unsaved))
+    @fresh_starts += 1
     message = "Brought back one unsaved plan in place of another."
   }
 }

@@ -15,8 +15,7 @@ pub view PlanScreen() {
   <div class="screen">
     <Shelf/>
     <aside class="panel controls" aria-label="The plan">
-      // The sliders forget how they got here whenever a plan is saved or another is opened.
-      <ShareSliders key={state.opened}/>
+      <ShareSliders/>
       <PaceHayAndThinning/>
     </aside>
     <div class="results">

@@ -14,8 +14,14 @@ pub view ShareSliders() {
   // The shares as they were before the current slider began to move.
   var before: Shares? = none
 
+  task forget {
+    restart on state.opened, state.fresh_starts
+
+    @before = none
+  }
+
   // Every step of one slider starts from the same shares, so sliding too far and back again gives
-  // the other species what they had. Any other change makes those shares stale.
+  // the other species what they had. Moving another share makes those shares stale.
   fn slide(species: Species, percent: Percent) {
     now = state.draft.shares
     start = if @before is some(shares) and shares.slide(species, now.at(species)) == now {
