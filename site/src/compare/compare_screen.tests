@@ -1,5 +1,6 @@
 import test_tabs { BrowserTab, css, open_tab, role }
 import ../helpers { goat_notebook, mixed_notebook, open_thinned_by, open_with, table_rows }
+import ../rules/farms { Census }
 import ../rules/fixtures { goat_plan, still_farm }
 import ../rules/notebooks { Notebook, SavedPlan, example_notebook }
 import ../rules/plans { Plan, Shares }
@@ -224,6 +225,33 @@ test "a herd that's on its way down from too many today doesn't overgraze" {
   tab.type("Share for goats", "100")
   tab.click("Compare")
   expect tab.texts(css("#standings .overgrazes")) == ["Overgrazes in years 3, 4 and 6–10"]
+}
+
+test "a herd that just fills the pasture isn't sold into overgrazing it on the way to its shares" {
+  set_time_limit(120s)
+  var notebook = example_notebook()
+  edit stocks = notebook.farm.stocks
+  (stocks.goats.census.females[5], stocks.horses.household_use) = (26, 0)
+  stocks.horses.census = Census { females: [0; 6], males: [0; 6] }
+  notebook.farm.land.pasture = 536
+  notebook.draft.shares = Shares { goats: 57, sheep: 29, cattle: 14, horses: 0 }
+  notebook.plans = []
+  for pace in 8..=10 {
+    notebook.draft.years_to_get_there = pace
+    notebook.save_as("In {pace}")
+  }
+
+  tab = open_with(notebook)
+  for pace in 8..=10 {
+    tab.click("Open In {pace}")
+    expect not tab.screen().contains("too large for the pasture")
+  }
+
+  tab.click("Compare")
+  expect tab.count(css("#standings .overgrazes")) == 0
+  for row in 1..=3 {
+    expect any_year_has(tab, row, overgrazing_flag) == [false; 11]
+  }
 }
 
 test "each year of the severe winter is judged by its own ten years" {
