@@ -10,6 +10,18 @@ test "the allowance moves in even steps, and then stays" {
   expect years.map(year => allowance(goat_farm, plan, :sheep, year)) == [100, 200, 300, 300]
 }
 
+test "if today's herd fits the pasture, so do each year's allowances" (drawn: Plan, rest: Species) {
+  // The herd and the shares both just fill the pasture, which leaves no room for rounding.
+  var farm = example_farm
+  farm.stocks.goats.census.females[5] = 26
+  expect grazing_today(farm) == farm.land.capacity()
+  shares = drawn.shares.slide(rest, drawn.shares.at(rest) + drawn.shares.rested())
+  for year in 1..=year_count {
+    expect Species.all.sum(species => allowance(farm, Plan { ..drawn, shares }, species, year))
+      <= farm.land.capacity()
+  }
+}
+
 test "half of the hay that's left keeps until the next winter" {
   years = forecast(goat_farm, goat_plan, none)
   expect years[0].hay == Haystack { stored: 2000, needed: 1400 }

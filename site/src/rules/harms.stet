@@ -9,7 +9,7 @@ import ./forecasts { Year, forecast }
 import ./herd_promises { are_kept, percent_met }
 import ./marks { Score, is_best }
 import ./money_promises
-import ./offtake { keeps_stock }
+import ./offtake { has_none_to_spare, keeps_stock }
 import ./outlooks { Outlook }
 import ./plans { Plan, YearNumber, year_count }
 import ./promises { grazing, heads, loss_rate, own_feed }
@@ -35,6 +35,18 @@ pub proof fn a_plan_never_overgrazes(year: Year, farm: Farm, plan: Plan) {
 
   prove fits_its_share(year, farm, plan, :goats) and fits_its_share(year, farm, plan, :sheep)
   prove fits_its_share(year, farm, plan, :cattle) and fits_its_share(year, farm, plan, :horses)
+}
+
+// Following the page's sales is never what overgrazes, in any year. It takes a species that's above
+// its allowance, and has nothing left to sell but protected stock.
+pub proof fn only_protected_stock_overgrazes(year: Year, farm: Farm, plan: Plan) {
+  require are_kept(year, farm, plan) and herd_promises.overgrazes(year, farm, plan)
+
+  claim any species: Species { is_held_over(year.flocks.at(species), farm.stocks.at(species)) }
+}
+
+spec fn is_held_over(year: FlockYear, stock: Stock) -> Bool {
+  grazing(year.closing, stock) > year.allowance and has_none_to_spare(year.closing, stock.protected)
 }
 
 // Thinning and forced sales only make a flock smaller.
