@@ -29,12 +29,12 @@ With Node 22.15 or later:
 - **Forced sales are shown** in a row of their own under the year's planned ones, and in their own line of the count. The spreadsheet's "Sold" and "Sales (MNT)" include them. A sum that's gone without is given in tögrög if it would round to ₮0.0m.
 - **Winter losses** lie between the family's figures for full hay and for none. A herd that's too large for its pasture counts as that much less well fed, but losses never pass the figure for no hay, however small the pasture. A first winter's further loss comes on top, and a figure for no hay that's below the one for full hay counts as equal to it. A species whose hay figure is 0 loses animals at its figures for no hay, whatever is in the stack.
 - **A dzud's figures** are taken as they're entered. Plan and Compare warn, naming the species, if either of its severe losses is below the matching ordinary one, or it raises more young after a dzud. Equal figures get no warning, and nor does a species with no animals.
-- **Rounding** carries the leftover part of an animal forward, so that a small herd still has its births and losses.
+- **Rounding** carries the leftover part of an animal forward, so that a small herd still has its births and losses. An allowance of grazing is rounded down, to a tenth of a sheep unit.
 - **A slider** takes rested pasture first, and then takes from the other species. Sliding it back gives them what they had, until another share is moved, a plan is saved or opened, even the one that's already open, an opening is undone, the open plan is renamed, deleted or put back, another tab changes anything, or the screen is left.
 - **A finger on a slider** sets it by a tap, or by setting off sideways. One that sets off up or down scrolls the page and changes nothing. Nor does a pinch, or a tap that stops the page moving.
 - **The hay's slider** stops at the most you can buy. Changing that limit alters no plan, so one that wants more buys it again once the limit is raised.
 - **A saved plan** is its shares, pace, hay and thinning, just as the sliders showed them. So one that's saved under a low limit keeps the lower hay, on the sliders too. All plans use the same animals, figures and severe winter, and in "Whichever year it strikes" each column thins before its own. Compare shows them all, though its lines have only six colors.
-- **A plan overgrazes** in a year if the herd that's left after that autumn's sales, forced ones included, needs more grazing than the pasture has. That can happen where protected stock keeps a species above its share, since the others still fill theirs. A herd that's already too large today is excused before the plan's chosen year, so long as it grazes no more than today. Compare's totals name the years, and "Whichever year it strikes" flags each figure whose own ten years have one. Plan warns of every year that the herd is too large, excused or not.
+- **A plan overgrazes** in a year if the herd that's left after that autumn's sales, forced ones included, needs more grazing than the pasture has. That happens only where protected stock keeps a species above its allowance, since the others still fill theirs. A herd that's already too large today is excused before the plan's chosen year, so long as it grazes no more than today. Compare's totals name the years, and "Whichever year it strikes" flags each figure whose own ten years have one. Plan warns of every year that the herd is too large, excused or not.
 - **The best** is marked among the plans that neither overgraze nor go without. Those that tie for it are all marked, but nothing is if they all tie, or if there are fewer than two. A plan that does either keeps its figures, with its years named and a flag for each fault.
 - **Undo** is offered when a plan is deleted or an unsaved one is replaced, even by another Undo. A deleted plan whose name has since been taken comes back with a number, as in "Goats (2)".
 - **Undoing Save changes** puts the old version back in place of the new one, and leaves the sliders alone. If that plan has since been renamed, deleted or saved over again, the old version returns as a plan of its own, named as a deleted one would be. That's so even if the later change has been undone.
@@ -64,7 +64,7 @@ The rules about the herd and the money hold in each of the ten years, for any fi
 - The first year starts with the animals that were entered, and each other year with those that the last one left.
 - The hay that's needed is each species' own figure for every animal that goes into the winter, times the dzud's multiple in a dzud. The stack is what's cut, what's bought up to the amount for sale, and the part of last winter's leftover that keeps.
 - How well the herd is fed is the share of its hay that there is, times the share of its grass, for that year's herd. A species that's given no hay counts as unfed.
-- A species' allowance moves in even steps from what it grazes today. From the plan's chosen year on, it's the species' share of the pasture.
+- A species' allowance moves in even steps from what it grazes today, rounded down to a tenth of a sheep unit. From the plan's chosen year on, it's the species' share of the pasture.
 - In the year before the dzud, thinning sells the plan's percentage of what each species' usual sales leave, rounded down, and fewer only if nothing but protected stock is left. It sells none in any other year, or at 0%.
 - Thinning changes neither the herd nor the money in any earlier year. With no dzud, or one in year 1, it changes nothing. That 0% gives the same figures as the page did before it had thinning is only tested.
 - Rounding never builds up. Counted from the start to any year, a species' deaths and its births are each the nearest whole number to what the rates come to, and half of the young are female, to within one.
@@ -86,6 +86,7 @@ The rules about the herd and the money hold in each of the ten years, for any fi
 **Harms that the rules can't lead to** ([harms.stet](site/src/rules/harms.stet))
 
 - Once a plan has got there, the herd fits the pasture, unless a species is down to its protected number.
+- A plan is found to overgraze only in a year when some species is above its allowance, with nothing left but protected stock. That covers the years before it has got there too.
 - Past an animal's first winter, a dzud's losses stay between the family's two figures for it, to within one animal at each age and sex.
 - The same herd, in the same kind of winter, is never likelier to die for having more hay. That's about one winter, and doesn't say that hay pays.
 - A species that's given no hay dies at its rate for no hay, to within one animal at each age and sex, whatever is in the stack. It's only tested that buying hay changes nothing else for that species, until the money changes how many are sold by force.

@@ -9,7 +9,8 @@ import ./rules/notebooks { Notebook, Refusal, SavedPlan, example_notebook, longe
 import ./rules/outlooks { outlook_for }
 import ./rules/plans { Plan, YearNumber, year_count }
 
-live notebook = storage.slot("goats-sheep-hay", example_notebook(), on.outside_change: @fresh_starts += 1)
+live notebook =
+  storage.slot("goats-sheep-hay", example_notebook(), on.outside_change: @fresh_starts += 1)
 
 // Goes up when a plan is put on the sliders or saved over, which may leave the notebook just as it
 // was. Any change from another tab counts, since it may have been one of those.

@@ -54,13 +54,14 @@ pub fn grazing_today(farm: Farm) -> Int {
 }
 
 // A species' allowance moves in even steps, from what it grazes today to its share of the pasture.
+// A rising one is rounded down too, or together they could come to more than the pasture.
 pub fn allowance(farm: Farm, plan: Plan, species: Species, year: YearNumber) -> Int {
   claim herd_promises.moves_in_even_steps(result, farm, plan, species, year)
 
   today = farm.stocks.at(species).grazing_today()
   goal = farm.land.capacity() * plan.shares.at(species) / 100
   years_left = max(0, plan.years_to_get_there - year)
-  goal + (today - goal) * years_left / plan.years_to_get_there
+  goal + ((today - goal) * years_left).floor_div(plan.years_to_get_there)
 }
 
 pub fn forecast(farm: Farm, plan: Plan, dzud_year: YearNumber?) -> List<Year> {

@@ -42,26 +42,77 @@ pub proof fn a_plan_never_overgrazes(year: Year, farm: Farm, plan: Plan) {
 pub proof fn only_protected_stock_overgrazes(year: Year, farm: Farm, plan: Plan) {
   require are_kept(year, farm, plan) and herd_promises.overgrazes(year, farm, plan)
 
-  claim any species: Species { is_held_over(year.flocks.at(species), farm.stocks.at(species)) }
+  claim any species: Species {
+    is_held_over(year.flocks.at(species), farm.stocks.at(species))
+  }
+
+  allowances_fit(year, farm, plan)
+  fits_unless_held_over(year.flocks.goats, farm.stocks.goats)
+  fits_unless_held_over(year.flocks.sheep, farm.stocks.sheep)
+  fits_unless_held_over(year.flocks.cattle, farm.stocks.cattle)
+  fits_unless_held_over(year.flocks.horses, farm.stocks.horses)
+}
+
+// Together the allowances fit the pasture, or on the way there they're no more than today's herd.
+proof fn allowances_fit(year: Year, farm: Farm, plan: Plan) {
+  require every species: Species {
+    herd_promises.moves_in_even_steps(
+      year.flocks.at(species).allowance,
+      farm,
+      plan,
+      species,
+      year.number,
+    )
+  }
+
+  spec total = year.flocks.goats.allowance
+    + year.flocks.sheep.allowance
+    + year.flocks.cattle.allowance
+    + year.flocks.horses.allowance
+  claim total <= farm.land.pasture * 10
+    or (year.number < plan.years_to_get_there and total <= herd_promises.grass_today(farm))
+
+  spec (steps, pasture, today) =
+    (plan.years_to_get_there, farm.land.pasture * 10, herd_promises.grass_today(farm))
+  spec shared = pasture * plan.shares.goats / 100
+    + pasture * plan.shares.sheep / 100
+    + pasture * plan.shares.cattle / 100
+    + pasture * plan.shares.horses / 100
+  prove shared <= pasture
+  if year.number < steps {
+    prove total * steps <= today * (steps - year.number) + shared * year.number
+    prove total * steps <= max(today, pasture) * steps
+  }
+}
+
+// Thinning and forced sales only make a flock smaller.
+proof fn fits_unless_held_over(year: FlockYear, stock: Stock) {
+  require promises.closes_the_year(year, stock)
+  require promises.sells_what_it_takes(year.usual, year.remaining, year.allowance, stock)
+
+  claim grazing(year.closing, stock) <= year.allowance or is_held_over(year, stock)
+
+  spec age = stock.breeding.age
+  sums_follow(year.remaining, year.thinned, year.kept, age)
+  sums_follow(year.kept, year.forced, year.closing, age)
+  prove year.closing.females[age..].sum() + year.closing.males[age..].sum()
+    <= year.remaining.females[age..].sum() + year.remaining.males[age..].sum()
+  prove year.closing.females[..age].sum() + year.closing.males[..age].sum()
+    <= year.remaining.females[..age].sum() + year.remaining.males[..age].sum()
+  prove grazing(year.closing, stock) <= grazing(year.remaining, stock)
 }
 
 spec fn is_held_over(year: FlockYear, stock: Stock) -> Bool {
   grazing(year.closing, stock) > year.allowance and has_none_to_spare(year.closing, stock.protected)
 }
 
-// Thinning and forced sales only make a flock smaller.
 proof fn fits_its_allowance(year: FlockYear, stock: Stock) {
   require promises.closes_the_year(year, stock) and not is_down_to_protected(year, stock)
   require promises.sells_what_it_takes(year.usual, year.remaining, year.allowance, stock)
 
   claim grazing(year.closing, stock) <= max(0, year.allowance)
 
-  spec age = stock.breeding.age
-  prove year.closing.females[age..].sum() + year.closing.males[age..].sum()
-    <= year.remaining.females[age..].sum() + year.remaining.males[age..].sum()
-  prove year.closing.females[..age].sum() + year.closing.males[..age].sum()
-    <= year.remaining.females[..age].sum() + year.remaining.males[..age].sum()
-  prove grazing(year.closing, stock) <= grazing(year.remaining, stock)
+  fits_unless_held_over(year, stock)
   prove heads(year.closing) > 0 or grazing(year.closing, stock) == 0
 }
 

@@ -95,7 +95,8 @@ pub spec fn percent_met(available: Int, needed: Int) -> Int {
 }
 
 // A species' allowance lies on a straight line from what it grazes today to its share of the
-// pasture, to within a tenth of a sheep unit. From the plan's chosen year on, it is that share.
+// pasture, rounded down to a tenth of a sheep unit. From the plan's chosen year on, it is that
+// share.
 pub spec fn moves_in_even_steps(
   allowance: Int,
   farm: Farm,
@@ -107,7 +108,7 @@ pub spec fn moves_in_even_steps(
   share = farm.land.pasture * 10 * plan.shares.at(species) / 100
   steps = plan.years_to_get_there
   if number >= steps { return allowance == share }
-  (allowance * steps - today * (steps - number) - share * number).abs() < steps
+  0 <= today * (steps - number) + share * number - allowance * steps < steps
 }
 
 pub spec fn grazing_today(stock: Stock) -> Int {
