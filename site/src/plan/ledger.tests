@@ -87,7 +87,7 @@ test "the count and its lists tell forced sales from planned ones" {
   expect tab.texts(css(".sale.species-horses :is(h3, h4)"))
     == ["Sell 13 horses", "4 as planned", "9 by force"]
   expect tab.texts(css(".sale.species-cattle :is(h3, h4, li)"))
-    == ["Sell 1 cow", "1 by force", "1 male aged 2"]
+    == ["Sell 1 head of cattle", "1 by force", "1 male aged 2"]
   expect tab.texts(css(".sale.species-horses .forced li")) == [
     "2 males aged 2",
     "1 male aged 1",
