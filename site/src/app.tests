@@ -1,7 +1,8 @@
 import test_tabs { BrowserTab, css, open_tab, role }
 import ./helpers { goat_notebook, open_with, table_rows }
-import ./rules/farms { Farm }
-import ./rules/fixtures { goat_plan, largest_farm, ruined_farm }
+import ./rules/animals { Species }
+import ./rules/farms { Census, Farm }
+import ./rules/fixtures { goat_plan, largest_farm, ruined_farm, still_farm }
 import ./rules/notebooks { Notebook, longest_name }
 import ./rules/outlooks { outlook_for }
 import ./rules/plans { Plan }
@@ -154,4 +155,31 @@ test "the largest figures can be drawn, and come to the same total on the page" 
   expect tab.texts(css("#totals dd"))[0] == total
   tab.click("Compare")
   expect table_rows(tab, "standings")[0].contains(total)
+}
+
+test "wherever one animal is counted, it's by a name that fits either sex" {
+  (species, one) = each(
+    (Species.goats, "1 goat"),
+    (:sheep, "1 sheep"),
+    (:cattle, "1 head of cattle"),
+    (:horses, "1 horse"),
+  )
+
+  // There's just one male, who's kept for as long as his species has a share.
+  var notebook = Notebook { ..goat_notebook(), farm: still_farm() }
+  var stock = notebook.farm.stocks.goats
+  (stock.census, stock.protected.males) = (Census { females: [0; 6], males: [0, 0, 1, 0, 0, 0] }, 0)
+  notebook.farm.clear_animals()
+  (notebook.farm.stocks.at(species), notebook.farm.living_costs) = (stock, 0)
+  notebook.draft.shares = notebook.draft.shares.slide(species, 100)
+
+  tab = open_with(notebook)
+  expect tab.has_text(css("figcaption"), one)
+  expect tab.count(css("[aria-label^='Year 1: '][aria-label*='{one}']")) == 1
+  tab.type("Share for {species.many}", "0")
+  expect tab.texts(css(".sale.species-{species.name} :is(h3, li)"))
+    == ["Sell {one}", "1 male aged 3"]
+  tab.click("Your herd")
+  tab.click(role(:tab, species.title))
+  expect tab.texts(css("#census h2")) == ["Your {one}"]
 }
