@@ -1,10 +1,11 @@
 // The four kinds of animal that share the pasture.
 import json { Json }
 
+// `one` has to fit an animal of either sex.
 pub table Species | title: Str | one: Str | many: Str | fiber: Str | color: Literal {
   goats           | "Goats"    | "goat"   | "goats"   | "Cashmere" | "var(--goats)"
   sheep           | "Sheep"    | "sheep"  | "sheep"   | "Wool"     | "var(--sheep)"
-  cattle          | "Cattle"   | "cow"    | "cattle"  | "Hair"     | "var(--cattle)"
+  cattle          | "Cattle"   | "head of cattle" | "cattle"  | "Hair"     | "var(--cattle)"
   horses          | "Horses"   | "horse"  | "horses"  | "Hair"     | "var(--horses)"
 }
 
