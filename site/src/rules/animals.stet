@@ -2,11 +2,11 @@
 import json { Json }
 
 // `one` has to fit an animal of either sex.
-pub table Species | title: Str | one: Str | many: Str | fiber: Str | color: Literal {
-  goats           | "Goats"    | "goat"   | "goats"   | "Cashmere" | "var(--goats)"
-  sheep           | "Sheep"    | "sheep"  | "sheep"   | "Wool"     | "var(--sheep)"
+pub table Species | title: Str | one: Str         | many: Str | fiber: Str | color: Literal {
+  goats           | "Goats"    | "goat"           | "goats"   | "Cashmere" | "var(--goats)"
+  sheep           | "Sheep"    | "sheep"          | "sheep"   | "Wool"     | "var(--sheep)"
   cattle          | "Cattle"   | "head of cattle" | "cattle"  | "Hair"     | "var(--cattle)"
-  horses          | "Horses"   | "horse"  | "horses"  | "Hair"     | "var(--horses)"
+  horses          | "Horses"   | "horse"          | "horses"  | "Hair"     | "var(--horses)"
 }
 
 pub Species is Json

@@ -53,12 +53,7 @@ pub fn cautions(outlook: Outlook) -> List<Caution> {
     found.push(:short_of_hay(years))
   }
 
-  for species in Species.all {
-    invariant blame_breeding_fairly(found, outlook)
-
-    found.append(cautions_for(species, outlook))
-  }
-
+  for species in Species.all { found.append(cautions_for(species, outlook)) }
   found
 }
 

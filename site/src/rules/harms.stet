@@ -33,6 +33,7 @@ pub proof fn a_plan_never_overgrazes(year: Year, farm: Farm, plan: Plan) {
     fits_its_allowance(year.flocks.at(species), farm.stocks.at(species))
   }
 
+  // The prover takes the four shares one by one, to add them up.
   prove fits_its_share(year, farm, plan, :goats) and fits_its_share(year, farm, plan, :sheep)
   prove fits_its_share(year, farm, plan, :cattle) and fits_its_share(year, farm, plan, :horses)
 }
@@ -81,7 +82,6 @@ proof fn allowances_fit(year: Year, farm: Farm, plan: Plan) {
   prove shared <= pasture
   if year.number < steps {
     prove total * steps <= today * (steps - year.number) + shared * year.number
-    prove total * steps <= max(today, pasture) * steps
   }
 }
 
@@ -113,7 +113,6 @@ proof fn fits_its_allowance(year: FlockYear, stock: Stock) {
   claim grazing(year.closing, stock) <= max(0, year.allowance)
 
   fits_unless_held_over(year, stock)
-  prove heads(year.closing) > 0 or grazing(year.closing, stock) == 0
 }
 
 spec fn is_down_to_protected(year: FlockYear, stock: Stock) -> Bool {
