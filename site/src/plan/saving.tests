@@ -78,3 +78,14 @@ test "undoing such a save brings back the hay that the plan had" {
   tab.click("Undo")
   expect saved_notebook(tab).plans == example_notebook().plans
 }
+
+test "the hay's thumb follows a limit that another tab changes, up to the largest" {
+  var notebook = example_notebook()
+  (notebook.draft.hay_bought, notebook.farm.land.hay_for_sale) = (1000, 1000)
+  (first, second) = (open_with(notebook), open_tab("/"))
+  expect first.value("Hay to buy each year") == "1000"
+  for limit in [5, 0, 1000] {
+    limit_hay(second, limit)
+    expect first.value("Hay to buy each year") == "{limit}"
+  }
+}

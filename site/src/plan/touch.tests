@@ -149,3 +149,17 @@ test "after a swipe, a sideways drag, a tap, the mouse and the keys each set any
     if way == :drag { tab.finger_up() }
   }
 }
+
+test "a slider that was swiped over still follows the plan" {
+  set_time_limit(120s)
+  tab = open_on_a_phone()
+  for slider in sliders {
+    (x, y) = along(tab, slider, 0.85)
+    tab.finger_down(slider, x, y)
+    tab.finger_move(slider, x, y - 40.0)
+    tab.finger_up()
+  }
+
+  tab.tap("Open More cashmere")
+  expect sliders.map(slider => tab.value(slider)) == ["62", "12", "12", "14", "3", "0", "0"]
+}
