@@ -21,7 +21,7 @@ With Node 22.15 or later:
 - **Sales** take grown males, then grown females, the oldest first. Then they take young males and young females, the youngest first. Nothing is ever bought, so a species grows only by births. They may take the last sire if no male is protected, and Plan then warns of it.
 - **Thinning** is what "Sell before a severe winter" does, in the autumn of the year before that winter. It sells the plan's percentage of each species' head that household use and the usual sales leave, rounded down, however well the species fits its allowance. The animals go in the usual order and at the usual prices, count as planned sales everywhere, and change no allowance. Their money is in before any forced sale is reckoned. Nothing is thinned with no severe winter, or for one in year 1, since today's count comes after this autumn's sales.
 - **Thinning stops at protected stock**, even at 100%, since the brief lets no suggested sale cut into it. The line under the slider counts the head that are really sold, and says when protected stock holds some back.
-- **What the severe winter costs**, in Plan's totals, includes the thinning, since it's measured against ten years with neither.
+- **What the severe winter costs**, in Plan's totals, includes the thinning, since it's measured against ten years with neither. It may be below 0.
 - **The balance** starts at savings less debt, which like the other money figures are shared by all plans. Each year it gains the year's cash and pays the living costs. Interest is charged on the debt that the year opens with, rounded down to a tögrög, and is one of that year's costs. Savings earn nothing.
 - **Debt** may reach the most you can owe, or what the year opened with if that's more.
 - **Forced sales** take animals one at a time, just until the debt is within that limit. Each species, in the family's order, gives all that it can before the next begins, in the usual order of ages and sexes, and never protected stock. An animal fetches the entered percentage of its usual price, rounded down to a tögrög, and a species is passed over once its next animal would fetch nothing. They count as sales in the herd and in the year's cash, and change no allowance. "Leanest year" and "Years short" leave out what they fetch.
@@ -107,9 +107,9 @@ The rules about the herd and the money hold in each of the ten years, for any fi
 
 **Plans and saved work**
 
-- A slider gives its species the share that was asked for, and never takes the total past 100%. No other share ends above where it was when that slider began to move. Keeping track of where it began is only tested.
+- A slider gives its species the share that was asked for, and never takes the total past 100%. No other share ends above where it was when that slider began to move. Keeping track of where it began, and forgetting that when a plan is opened, are only tested.
 - Opening, saving, renaming, deleting or putting back a plan leaves the family's figures and the other saved plans as they were. Which names are accepted, and that a plan gets the name that was typed, are only tested.
-- Saving, as new or over a plan, keeps the shares, pace and thinning that are on the sliders, and their hay up to the most you can buy. The sliders then hold just what was saved. That the page shows those figures is only tested.
+- Saving, as new or over a plan, keeps the shares, pace and thinning that are on the sliders, and their hay up to the most you can buy. The sliders then hold just what was saved. That the page shows those figures, and that changing the limit alters no plan, are only tested.
 - Undoing a deletion brings the plan back. Opening a plan, or undoing that, keeps any unsaved plan that it replaces for Undo.
 - Undoing a save brings the old version back, and leaves the sliders and the figures alone. The only saved plan that it can replace is one with the name, shares, pace, hay and thinning that the save wrote. Telling that plan from a later one just like it is only tested.
 - Clearing the animals takes just what "Clear the animals" says, and leaves the rest.
