@@ -31,7 +31,7 @@ With Node 22.15 or later:
 - **A dzud's figures** are taken as they're entered. Plan and Compare warn, naming the species, if either of its severe losses is below the matching ordinary one, or it raises more young after a dzud. Equal figures get no warning, and nor does a species with no animals.
 - **Rounding** carries the leftover part of an animal forward, so that a small herd still has its births and losses. An allowance of grazing is rounded down, to a tenth of a sheep unit.
 - **A slider** takes rested pasture first, and then takes from the other species. Sliding it back gives them what they had, until another share is moved, a plan is saved or opened, even the one that's already open, an opening is undone, the open plan is renamed, deleted or put back, another tab changes anything, or the screen is left.
-- **A finger on a slider** sets it by a tap, or by setting off sideways. One that sets off up or down scrolls the page and changes nothing. Nor does a pinch, or a tap that stops the page moving.
+- **A finger on a slider** sets it by a tap, or by setting off sideways. One that sets off up or down scrolls the page and changes nothing. A pinch, or a tap that stops the page moving, changes nothing either.
 - **The hay's slider** stops at the most you can buy. Changing that limit alters no plan, so one that wants more buys it again once the limit is raised.
 - **A saved plan** is its shares, pace, hay and thinning, just as the sliders showed them. So one that's saved under a low limit keeps the lower hay, on the sliders too. All plans use the same animals, figures and severe winter, and in "Whichever year it strikes" each column thins before its own. Compare shows them all, though its lines have only six colors.
 - **A plan overgrazes** in a year if the herd that's left after that autumn's sales, forced ones included, needs more grazing than the pasture has. That happens only where protected stock keeps a species above its allowance, since the others still fill theirs. A herd that's already too large today is excused before the plan's chosen year, so long as it grazes no more than today. Compare's totals name the years, and "Whichever year it strikes" flags each figure whose own ten years have one. Plan warns of every year that the herd is too large, excused or not.
