@@ -44,6 +44,7 @@ With Node 22.15 or later:
 - **The focus** stays on Play as it turns to Pause and back. If a button is disabled or gone once it's pressed, the part of the page around it takes the focus.
 - **A warning** that a species stays above its share comes only when it's above both that year's allowance and its final share. One that never fills its share is said to breed too slowly only if none of it is ever sold. Otherwise Plan names the first of these that takes any: forced sales, thinning, or the usual sales, which "keep to the pace".
 - **Limits.** A count is at most 9,999 for each age and sex, and a price at most ₮100 million, or ₮100,000 for a liter of milk. Savings, debt and the most you can owe are each at most ₮1,000 million. Rates are whole percentages, and interest is at most 60%.
+- **A warning that can be wrong.** The warning of a mild severe winter goes by the figures as typed, so it can come for a no-hay figure that really counts as the full-hay one. With the goats' "Severe winter, no hay" at 10, Plan warns, though the 10 counts as 16, and at 16 it doesn't.
 
 ## What's proved
 
