@@ -1,5 +1,5 @@
 import test_tabs { BrowserTab, css, open_tab, role }
-import ./helpers { goat_notebook, open_with, table_rows }
+import ./helpers { goat_notebook, open_with, table_rows, ten_years_cash }
 import ./rules/animals { Species }
 import ./rules/farms { Census, Farm }
 import ./rules/fixtures { goat_plan, largest_farm, ruined_farm, still_farm }
@@ -152,7 +152,7 @@ test "the largest figures can be drawn, and come to the same total on the page" 
   draft = Plan { ..goat_plan, years_to_get_there: 10, thinning: each(0, 100) }
   total = words.millions(outlook_for(farm, draft, 10).total_cash())
   tab = open_with(Notebook { farm, draft, dzud_year: 10 })
-  expect tab.texts(css("#totals dd"))[0] == total
+  expect ten_years_cash(tab) == total
   tab.click("Compare")
   expect table_rows(tab, "standings")[0].contains(total)
 }

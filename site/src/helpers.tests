@@ -84,9 +84,32 @@ pub fn table_rows(tab: BrowserTab, id: Str) -> List<Text> {
   cells.chunks(width).map(row => row.join(" | "))
 }
 
+// One of Plan's totals, and the line under it. It's found by how its heading begins.
+pub fn total(tab: BrowserTab, heading: Str) -> List<Text> {
+  at = tab.texts(css("#totals dt")).find_where(text => text.starts_with(heading))
+    else panic("no such total")
+  tab.texts(css("#totals > :nth-child({at + 1}) dd"))
+}
+
+pub fn ten_years_cash(tab: BrowserTab) -> Text { total(tab, "Cash in ten years")[0] }
+pub fn winter_kills(tab: BrowserTab) -> Text { total(tab, "The severe winter kills")[0] }
+
 // One species' column of the count, from last autumn's animals down to this autumn's.
-pub fn ledger_of(tab: BrowserTab, species: Species) -> List<Int> {
-  table_rows(tab, "ledger").map(row => numbers_in(row)[Int(species)])
+pub data LedgerColumn {
+  opening: Int,
+  born: Int,
+  died: Int,
+  eaten: Int,
+  planned: Int,
+  forced: Int,
+  closing: Int,
+}
+
+pub fn ledger_of(tab: BrowserTab, species: Species) -> LedgerColumn {
+  [opening, born, died, eaten, planned, forced, closing] = table_rows(tab, "ledger")
+      .map(row => numbers_in(row)[Int(species)])
+    else panic("a count has seven numbers")
+  LedgerColumn { opening, born, died, eaten, planned, forced, closing }
 }
 
 // The cells of a row that are whole numbers.

@@ -1,7 +1,7 @@
 import test_tabs { BrowserTab, css, open_tab, role }
 import ../helpers {
   goat_notebook, move_by_keys, open_thinned_by, open_with, saved_notebook, storage_key, table_rows,
-  thinning_slider,
+  ten_years_cash, thinning_slider,
 }
 import ../rules/animals { Species }
 import ../rules/farms { Census }
@@ -214,7 +214,7 @@ test "a backup whose order of forced sales doesn't have each species once isn't 
 test "older work has the same cash, and a balance that starts from nothing" {
   tab = open_older_work(before_finances, each(true, false))
   tab.click("Year 10")
-  expect tab.texts(css("#totals dd"))[0] == "₮407.5m"
+  expect ten_years_cash(tab) == "₮407.5m"
   expect tab.texts(css("#balance li"))[0] == "Balance ₮127.5m"
 
   tab.click("Severe winter in year 1")
@@ -225,7 +225,7 @@ test "older work has the same cash, and a balance that starts from nothing" {
 test "work from before thinning keeps every figure and plan, and each plan is at 0%" {
   tab = open_older_work(before_thinning, each(true, false))
   expect tab.count(role(:alert)) == 0 and tab.is_visible("enter your own herd")
-  expect tab.value(thinning_slider) == "0" and tab.texts(css("#totals dd"))[0] == "₮407.5m"
+  expect tab.value(thinning_slider) == "0" and ten_years_cash(tab) == "₮407.5m"
 
   tab.click("Your herd")
   tab.click("Download a backup")

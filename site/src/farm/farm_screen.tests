@@ -1,5 +1,5 @@
 import test_tabs { BrowserTab, css, open_tab, role }
-import ../helpers { goat_notebook, ledger_of, open_with, saved_notebook }
+import ../helpers { LedgerColumn, goat_notebook, ledger_of, open_with, saved_notebook }
 import ../rules/animals { Species }
 import ../rules/example { example_farm }
 import ../rules/farms { Census, Farm }
@@ -33,7 +33,15 @@ test "animals that are entered are counted, and the plan uses them" {
   expect saved_farm(tab).stocks.goats.breeding.age == 5
 
   // No male is five, so nothing is born.
-  expect ledger_of(tab, :goats) == [140, 0, 14, 6, 0, 0, 120]
+  expect ledger_of(tab, :goats) == LedgerColumn {
+    opening: 140,
+    born: 0,
+    died: 14,
+    eaten: 6,
+    planned: 0,
+    forced: 0,
+    closing: 120,
+  }
 }
 
 test "a mistake stays in its field with the reason, and isn't saved" {

@@ -1,6 +1,7 @@
 import test_tabs { css, open_tab }
 import ../helpers {
-  example_outlook, goat_notebook, ledger_of, numbers_in, open_with, table_rows, thousands_notebook,
+  LedgerColumn, example_outlook, goat_notebook, ledger_of, numbers_in, open_with, table_rows,
+  thousands_notebook,
 }
 import ../rules/animals { Species }
 import ../rules/notebooks { example_notebook }
@@ -40,10 +41,10 @@ test "every year's count adds up on the page, and agrees with the table of sales
 
     tab.click("Show the count for year {numbers_in(sales)[0]}")
     for at, species in Species.all {
-      [opening, born, died, eaten, sold, forced, closing] =
-        ledger_of(tab, species) else panic("a count has seven numbers")
-      expect opening == last[at] and closing == opening + born - died - eaten - sold - forced
-      expect (sold, forced) == (numbers_in(sales)[at + 1], forced_heads[at])
+      LedgerColumn { opening, born, died, eaten, planned, forced, closing } =
+        ledger_of(tab, species)
+      expect opening == last[at] and closing == opening + born - died - eaten - planned - forced
+      expect (planned, forced) == (numbers_in(sales)[at + 1], forced_heads[at])
       last[at] = closing
     }
   }
@@ -56,7 +57,9 @@ test "every year's count, and each animal that it says to sell, is the forecast'
     tab.click("Year {year.number}")
     for species in Species.all {
       (flock, stock) = (year.flocks.at(species), outlook.farm.stocks.at(species))
-      expect ledger_of(tab, species)[1..4] == [flock.born, flock.died.heads(), flock.eaten.heads()]
+      column = ledger_of(tab, species)
+      expect [column.born, column.died, column.eaten]
+        == [flock.born, flock.died.heads(), flock.eaten.heads()]
 
       var to_sell = List<Text>()
       for (sex, sold) in [("male", flock.planned().males), ("female", flock.planned().females)] {
@@ -83,7 +86,8 @@ test "the count and its lists tell forced sales from planned ones" {
   tab.click("Severe winter in year 1")
   tab.click("Year 2")
   expect table_rows(tab, "ledger")[5] == "− Sold by force | 0 | 0 | 1 | 9"
-  expect ledger_of(tab, :horses)[4..] == [4, 9, 8]
+  horses = ledger_of(tab, :horses)
+  expect (horses.planned, horses.forced, horses.closing) == (4, 9, 8)
   expect tab.texts(css(".sale.species-horses :is(h3, h4)"))
     == ["Sell 13 horses", "4 as planned", "9 by force"]
   expect tab.texts(css(".sale.species-cattle :is(h3, h4, li)"))
@@ -122,6 +126,6 @@ test "hay saves the goats, and not the horses that are given none" {
   tab.click("Severe winter in year 1")
   for (tonnes, goats) in [(0, 238), (8, 201), (20, 144)] {
     tab.type("Hay to buy each year", "{tonnes}")
-    expect (ledger_of(tab, :horses)[2], ledger_of(tab, :goats)[2]) == (5, goats)
+    expect (ledger_of(tab, :horses).died, ledger_of(tab, :goats).died) == (5, goats)
   }
 }

@@ -1,6 +1,8 @@
 // What's saved when a plan wants more hay than is for sale, so that its slider shows less.
 import test_tabs { BrowserTab, css, open_tab, role }
-import ../helpers { enter, open_with, save_as, saved_notebook, sliders }
+import ../helpers {
+  enter, open_with, save_as, saved_notebook, sliders, ten_years_cash, winter_kills,
+}
 import ../rules/notebooks { example_notebook }
 import ../rules/plans { Plan, Shares }
 
@@ -11,11 +13,7 @@ fn limit_hay(tab: BrowserTab, tonnes: Int) {
   tab.click(role(:tab, "Plan"))
 }
 
-// The hay on the slider, the ten years' cash and what the severe winter kills.
-fn outcome(tab: BrowserTab) -> List<Text> {
-  totals = tab.texts(css("#totals dt + dd"))
-  [tab.texts(css(".slider.hay b"))[0], totals[0], totals[2]]
-}
+fn hay_shown(tab: BrowserTab) -> Text { tab.texts(css(".slider.hay b"))[0] }
 
 fn open_plan(tab: BrowserTab) -> Text { tab.texts(css("#shelf [aria-pressed=true]"))[0] }
 
@@ -24,24 +22,27 @@ test "a plan that's saved while no hay is for sale buys none once there is some"
   limit_hay(tab, 0)
   save_as(tab, "No hay")
   limit_hay(tab, 20)
-  expect open_plan(tab) == "No hay" and outcome(tab) == ["0 t", "₮380.1m", "296 head"]
+  expect open_plan(tab) == "No hay"
+  expect (hay_shown(tab), ten_years_cash(tab), winter_kills(tab)) == ("0 t", "₮380.1m", "296 head")
   tab.click("Open Sheep and hay")
-  expect outcome(tab) == ["8 t", "₮407.5m", "187 head"]
+  expect (hay_shown(tab), ten_years_cash(tab), winter_kills(tab)) == ("8 t", "₮407.5m", "187 head")
 }
 
 test "a lower limit changes no plan, until changes are saved under it" {
   tab = open_tab("/")
   limit_hay(tab, 5)
-  expect open_plan(tab) == "Sheep and hay" and outcome(tab)[..2] == ["5 t", "₮401.3m"]
+  expect open_plan(tab) == "Sheep and hay"
+  expect (hay_shown(tab), ten_years_cash(tab)) == ("5 t", "₮401.3m")
   limit_hay(tab, 20)
-  expect open_plan(tab) == "Sheep and hay" and outcome(tab)[..2] == ["8 t", "₮407.5m"]
+  expect open_plan(tab) == "Sheep and hay"
+  expect (hay_shown(tab), ten_years_cash(tab)) == ("8 t", "₮407.5m")
 
   limit_hay(tab, 5)
   tab.type("Years to get there", "4")
   tab.click("Save changes")
   limit_hay(tab, 20)
   expect saved_notebook(tab).plans[2].plan.hay_bought == 5
-  expect open_plan(tab) == "Sheep and hay" and outcome(tab)[0] == "5 t"
+  expect open_plan(tab) == "Sheep and hay" and hay_shown(tab) == "5 t"
 }
 
 test "any plan is saved just as its sliders read, and they read the same under a higher limit" {

@@ -1,5 +1,5 @@
 import test_tabs { BrowserTab, css, open_tab }
-import ../helpers { goat_notebook, open_with, save_as, saved_notebook, table_rows }
+import ../helpers { goat_notebook, open_with, save_as, saved_notebook, table_rows, ten_years_cash }
 import ../rules/animals { Species }
 import ../rules/fixtures { still_farm }
 import ../rules/notebooks { SavedPlan }
@@ -46,7 +46,7 @@ test "once the open plan is opened again, lowering a share gives back nothing fr
   tab.click("Open Two")
   slide(tab, [(:goats, 40)])
   expect shares(tab) == ["40%", "40%", "0%", "0%", "20%"]
-  expect tab.texts(css("#totals dd"))[0] == "₮419.5m"
+  expect ten_years_cash(tab) == "₮419.5m"
 
   tab.click("Open Sheep and hay")
   slide(tab, [(:sheep, 37), (:horses, 11)])

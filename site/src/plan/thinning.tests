@@ -1,8 +1,8 @@
 // The slider that sells before a severe winter, and what Plan then shows.
 import test_tabs { BrowserTab, css, open_tab, wait }
 import ../helpers {
-  indebted_notebook, ledger_of, numbers_in, open_thinned_by, open_with, table_rows, thinning_slider,
-  thousands_notebook,
+  indebted_notebook, ledger_of, numbers_in, open_thinned_by, open_with, table_rows, ten_years_cash,
+  thinning_slider, thousands_notebook, winter_kills,
 }
 import ../rules/animals { Species }
 import ../rules/fixtures { pinched_farm }
@@ -13,19 +13,16 @@ with test_tabs
 // The percentage, and the line under the slider if there is one.
 fn reading(tab: BrowserTab) -> List<Text> { tab.texts(css(".slider.thinning :is(b, small)")) }
 
-fn cash_and_deaths(tab: BrowserTab) -> (Text, Text) {
-  totals = tab.texts(css("#totals dd"))
-  (totals[0], totals[4])
-}
-
 test "20% sells 135 more head in year 4, which count as planned everywhere" {
   tab = open_tab("/")
-  expect reading(tab) == ["0%"] and cash_and_deaths(tab) == ("₮407.5m", "187 head")
+  expect reading(tab) == ["0%"]
+    and ten_years_cash(tab) == "₮407.5m"
+    and winter_kills(tab) == "187 head"
   before = table_rows(tab, "sales")
 
   tab.type(thinning_slider, "20")
   expect reading(tab) == ["20%", "Sells 135 more head in the autumn of year 4."]
-  expect cash_and_deaths(tab) == ("₮396.8m", "114 head")
+  expect ten_years_cash(tab) == "₮396.8m" and winter_kills(tab) == "114 head"
   sales = table_rows(tab, "sales")
   expect sales[..3] == before[..3] and sales.size == 10
   expect sales[3] == "4 | 166 | 143 | 6 | 4 | ₮46.0m | ₮65.5m"
@@ -52,10 +49,10 @@ test "the sale moves with the severe winter" {
   tab.click("Severe winter in year 2")
   expect reading(tab)[1] == "Sells 124 more head in the autumn of year 1."
   expect numbers_in(table_rows(tab, "sales")[0]) == [1, 194, 42, 9, 8]
-  expect cash_and_deaths(tab).1 == "152 head"
+  expect winter_kills(tab) == "152 head"
 
   tab.type(thinning_slider, "0")
-  expect reading(tab) == ["0%"] and cash_and_deaths(tab).1 == "227 head"
+  expect reading(tab) == ["0%"] and winter_kills(tab) == "227 head"
 }
 
 test "nothing is sold for a severe winter in year 1, or for none, and the line says why" {
@@ -69,7 +66,7 @@ test "nothing is sold for a severe winter in year 1, or for none, and the line s
   )
   tab = open_thinned_by(20)
   tab.click(button)
-  expect reading(tab)[1] == line and cash_and_deaths(tab).0 == cash
+  expect reading(tab)[1] == line and ten_years_cash(tab) == cash
   expect tab.screen().contains("371 head are sold by force") == (button != "No severe winter")
 
   sales = table_rows(tab, "sales")
@@ -82,7 +79,8 @@ test "selling early takes the place of forced sales" {
   tab.click("Year 1")
   for (percent, planned, forced) in [(0, 0, 23), (5, 9, 10), (10, 19, 0)] {
     tab.type(thinning_slider, "{percent}")
-    expect ledger_of(tab, :goats)[4..6] == [planned, forced]
+    goats = ledger_of(tab, :goats)
+    expect (goats.planned, goats.forced) == (planned, forced)
   }
 }
 
@@ -94,13 +92,14 @@ test "the line counts what's really sold, and says when protected stock holds so
   expect reading(tab)[1] == sold
   tab.type(thinning_slider, "{each(76, 100)}")
   expect reading(tab)[1] == "{sold} Protected stock holds some back."
-  expect ledger_of(tab, :goats)[4..] == [7500, 0, 1500]
+  goats = ledger_of(tab, :goats)
+  expect (goats.planned, goats.forced, goats.closing) == (7500, 0, 1500)
 }
 
 test "100% leaves just the protected stock of every species" {
   tab = open_thinned_by(100)
   tab.click("Year 4")
-  expect Species.all.map(species => ledger_of(tab, species)[6]) == [88, 54, 7, 8]
+  expect Species.all.map(species => ledger_of(tab, species).closing) == [88, 54, 7, 8]
   expect reading(tab)[1].starts_with("Sells {681 - 157} more head")
 }
 

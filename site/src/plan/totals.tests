@@ -1,5 +1,5 @@
 import test_tabs { css }
-import ../helpers { goat_notebook, indebted_notebook, open_with }
+import ../helpers { goat_notebook, indebted_notebook, open_with, total }
 import ../rules/animals { by_species }
 import ../rules/fixtures { still_farm }
 
@@ -28,8 +28,9 @@ test "the totals count all four species" {
   notebook.dzud_year = 8
 
   // It's four times the farm above.
-  expect open_with(notebook).texts(css("#totals dd"))[4..]
-    == ["280 head", "It costs ₮109.2m in cash and herd", "280 head", "Worth ₮28.0m"]
+  tab = open_with(notebook)
+  expect total(tab, "The severe winter kills") == ["280 head", "It costs ₮109.2m in cash and herd"]
+  expect total(tab, "Herd after ten years") == ["280 head", "Worth ₮28.0m"]
 }
 
 test "the leanest year and the short years leave out forced sales, and say so" {
@@ -39,7 +40,7 @@ test "the leanest year and the short years leave out forced sales, and say so" {
   notebook.farm.finances.most_owed = 0
   tab = open_with(notebook)
   expect tab.is_visible("Leanest year: 4")
-  expect tab.texts(css("#totals dd"))[2..4] == ["₮5.4m", "Too little to live on in years 1–10"]
+  expect total(tab, "Leanest year") == ["₮5.4m", "Too little to live on in years 1–10"]
   expect tab.is_visible(
     "The leanest year, and the years that are short, leave out what forced sales fetch."
   )

@@ -1,6 +1,6 @@
 // The sliders on a phone, where they span the screen and a swipe can hardly miss them.
 import test_tabs { BrowserTab, css, open_blank_tab, role }
-import ../helpers { saved_notebook, sliders, storage_key }
+import ../helpers { saved_notebook, sliders, storage_key, ten_years_cash }
 
 with test_tabs
 
@@ -21,7 +21,7 @@ fn along(tab: BrowserTab, slider: Str, part: F64) -> (F64, F64) {
 fn expect_sheep_and_hay(tab: BrowserTab) {
   expect tab.texts(css(".slider b")) == ["40%", "36%", "12%", "12%", "3 years", "8 t", "0%"]
   expect sliders.map(slider => tab.value(slider)) == ["40", "36", "12", "12", "3", "8", "0"]
-  expect tab.texts(css("#totals dd"))[0] == "₮407.5m"
+  expect ten_years_cash(tab) == "₮407.5m"
   expect tab.is_disabled("Save changes")
 }
 

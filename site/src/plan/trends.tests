@@ -1,5 +1,7 @@
 import test_tabs { BrowserTab, css, open_tab }
-import ../helpers { example_outlook, goat_notebook, indebted_notebook, mixed_notebook, open_with }
+import ../helpers {
+  example_outlook, goat_notebook, indebted_notebook, mixed_notebook, open_with, ten_years_cash,
+}
 
 with test_tabs
 
@@ -146,7 +148,7 @@ test "the example's balance, from today to year 10" {
     ]
   }
 
-  expect tab.texts(css("#totals dd"))[0] == "₮407.5m" and tab.count(css(".forced")) == 0
+  expect ten_years_cash(tab) == "₮407.5m" and tab.count(css(".forced")) == 0
 }
 
 test "debt hangs below the line, down to the most that can be owed, and interest is a cost" {

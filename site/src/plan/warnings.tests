@@ -59,7 +59,7 @@ test "a herd that's too large today, though the first autumn's sales make it fit
   tab = open_with(notebook)
 
   // That's 13.4% of 140, where the figure for full hay is 10%.
-  expect ledger_of(tab, :goats)[2] == 19
+  expect ledger_of(tab, :goats).died == 19
   expect tab.texts(css("#warnings li"))
     == ["Today’s herd is too large for the pasture, so it goes into the first winter thin."]
 }
