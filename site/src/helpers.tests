@@ -61,6 +61,20 @@ pub fn save_as(tab: BrowserTab, name: Str) {
   tab.click("Save")
 }
 
+// The names on the row of saved plans.
+pub fn shelf(tab: BrowserTab) -> List<Text> { tab.texts(css("#shelf .plans button")) }
+
+pub fn pick_from_menu(tab: BrowserTab, item: Str) {
+  tab.click("More for this plan")
+  tab.click(item)
+}
+
+pub fn rename(tab: BrowserTab, name: Str) {
+  pick_from_menu(tab, "Rename…")
+  tab.type("Name", name)
+  tab.click("Save")
+}
+
 // Enters a figure under one of the topics in Your herd.
 pub fn enter(tab: BrowserTab, topic: Str, label: Str, text: Str) {
   tab.click(role(:tab, "Your herd"))

@@ -169,6 +169,25 @@ test "a heading sorts all the plans" {
   expect tab.texts(css("#standings .name")) == notebook.plans.map(saved => saved.name).reversed()
 }
 
+test "a figure's heading sorts by that figure, and the mark stays on the best" {
+  tab = open_tab("/")
+  tab.click("Compare")
+  tab.click(role(:button, "Cash in ten years"))
+  expect totals(tab, "Plan") == ["As we are", "Sheep and hay", "More cashmere"]
+  expect totals(tab, "Cash in ten years") == ["₮380.5m", "₮407.5m", "₮412.4m*"]
+  tab.click(role(:button, "Cash in ten years"))
+  expect totals(tab, "Plan") == ["More cashmere", "Sheep and hay", "As we are"]
+  expect totals(tab, "Cash in ten years") == ["₮412.4m*", "₮407.5m", "₮380.5m"]
+}
+
+test "a figure of which fewer is better still sorts from the smallest" {
+  tab = open_tab("/")
+  tab.click("Compare")
+  tab.click("Severe winter in year 1")
+  tab.click(role(:button, "Forced sales"))
+  expect totals(tab, "Forced sales") == ["14*", "371", "803"]
+}
+
 test "on a phone, a long name leaves room for the totals by year" {
   var notebook = goat_notebook()
   notebook.save_as("Fewer goats, more sheep and twenty t hay")

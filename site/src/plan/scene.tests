@@ -1,5 +1,5 @@
-import test_tabs { css, open_tab, wait }
-import ../helpers { goat_notebook, mixed_notebook, open_with }
+import test_tabs { css, open_tab, role, wait }
+import ../helpers { goat_notebook, mixed_notebook, open_with, ten_years_cash, winter_kills }
 
 with test_tabs
 
@@ -26,6 +26,16 @@ test "a dzud shows its dead, and can be taken away again" {
 
   tab.click("No severe winter")
   expect not tab.is_visible("Year 1: the dzud") and tab.count(css(".grazer.lost")) == 0
+}
+
+test "moving the severe winter in Compare leaves the year that's looked at" {
+  tab = open_tab("/")
+  tab.click("Year 1")
+  tab.click("Compare")
+  tab.click("Severe winter in year 8")
+  tab.click(role(:tab, "Plan"))
+  expect tab.texts(css("#scene strong")) == ["Year 1"]
+  expect (ten_years_cash(tab), winter_kills(tab)) == ("₮413.1m", "175 head")
 }
 
 test "Play goes through the years, until another year is picked" {

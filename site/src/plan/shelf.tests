@@ -1,22 +1,11 @@
 import test_tabs { BrowserTab, css, open_tab, role, wait }
-import ../helpers { goat_notebook, open_with, save_as, saved_notebook }
+import ../helpers {
+  goat_notebook, open_with, pick_from_menu, rename, save_as, saved_notebook, shelf,
+}
 import ../rules/notebooks { Notebook, SavedPlan }
 import ../rules/plans { Plan }
 
 with test_tabs
-
-fn shelf(tab: BrowserTab) -> List<Text> { tab.texts(css("#shelf .plans button")) }
-
-fn pick_from_menu(tab: BrowserTab, item: Str) {
-  tab.click("More for this plan")
-  tab.click(item)
-}
-
-fn rename(tab: BrowserTab, name: Str) {
-  pick_from_menu(tab, "Rename…")
-  tab.type("Name", name)
-  tab.click("Save")
-}
 
 fn save_hay(tab: BrowserTab, tonnes: Int) {
   tab.type("Hay to buy each year", "{tonnes}")
@@ -112,6 +101,16 @@ test "a name that's blank or taken is refused, and Cancel saves nothing" {
   expect tab.texts(role(:alert)) == ["Another plan has that name."]
   tab.click("Cancel")
   expect shelf(tab).size == 3
+}
+
+test "a name may have 40 characters, not counting the spaces around it" {
+  (tab, name) = (open_tab("/"), "a".repeat(40))
+  save_as(tab, "{name}a")
+  expect tab.texts(role(:alert)) == ["Keep the name to 40 characters."]
+  tab.type("Name", "  {name}  ")
+  tab.click("Save")
+  expect saved_notebook(tab).plans.map(saved => saved.name)
+    == ["As we are", "More cashmere", "Sheep and hay", name]
 }
 
 test "a plan can be renamed, deleted and brought back" {

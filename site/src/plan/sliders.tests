@@ -1,8 +1,11 @@
-import test_tabs { BrowserTab, css, open_tab }
-import ../helpers { goat_notebook, open_with, save_as, saved_notebook, table_rows, ten_years_cash }
+import test_tabs { BrowserTab, css, open_tab, role }
+import ../helpers {
+  goat_notebook, open_with, pick_from_menu, rename, save_as, saved_notebook, table_rows,
+  ten_years_cash,
+}
 import ../rules/animals { Species }
 import ../rules/fixtures { still_farm }
-import ../rules/notebooks { SavedPlan }
+import ../rules/notebooks { SavedPlan, example_notebook }
 
 with test_tabs
 
@@ -109,13 +112,68 @@ test "a plan that's put on the sliders starts afresh, even if they had it alread
   expect saved_notebook(tab).draft.shares == start.slide(one, 10)
 }
 
+// What's shown once the goats have gone from 40% to 70% and back.
+const given_back: List<Text> = ["40%", "36%", "12%", "12%", "0%"]
+const forgotten: List<Text> = ["40%", "18%", "6%", "6%", "30%"]
+
+type Interruption = rename | delete | compare
+
+test "a slider forgets when the open plan is renamed or deleted, or the screen is left" {
+  tab = open_tab("/")
+  slide(tab, [(:goats, 70)])
+  match each(Interruption.all) {
+    :rename => rename(tab, "Winter")
+    :delete => pick_from_menu(tab, "Delete")
+    :compare => for screen in ["Compare", "Plan"] { tab.click(role(:tab, screen)) }
+  }
+
+  slide(tab, [(:goats, 40)])
+  expect shares(tab) == forgotten
+}
+
+test "a slider still gives back after a rename that's refused, or that keeps the name" {
+  tab = open_tab("/")
+  slide(tab, [(:goats, 70)])
+  name = each("As we are", "Sheep and hay")
+  rename(tab, name)
+  if name == "As we are" { tab.click("Cancel") }
+  slide(tab, [(:goats, 40)])
+  expect shares(tab) == given_back
+}
+
+test "undoing a save makes a slider forget only if that plan is still open" {
+  is_still_open = each(true, false)
+  tab = open_tab("/")
+  if not is_still_open { tab.click("Open As we are") }
+  tab.type("Years to get there", "4")
+  tab.click("Save changes")
+  if not is_still_open { tab.click("Open Sheep and hay") }
+  slide(tab, [(:goats, 70)])
+  tab.click("Undo")
+  slide(tab, [(:goats, 40)])
+  expect shares(tab) == if is_still_open { forgotten } else { given_back }
+}
+
+test "undoing a deletion makes a slider forget only if that opens the plan again" {
+  // The deleted plan is opened again if the sliders hold it.
+  (goats_in_deleted, expected) = each((70, forgotten), (60, given_back))
+  var notebook = example_notebook()
+  notebook.plans[2].plan.shares = notebook.draft.shares.slide(:goats, goats_in_deleted)
+  tab = open_with(notebook)
+  pick_from_menu(tab, "Delete")
+  slide(tab, [(:goats, 70)])
+  tab.click("Undo")
+  slide(tab, [(:goats, 40)])
+  expect shares(tab) == expected
+}
+
 test "the pace, the hay and the severe winter don't stop a slider giving back" {
   tab = open_tab("/")
   slide(tab, [(:goats, 100)])
   for slider in ["Years to get there", "Hay to buy each year"] { tab.type(slider, "5") }
   tab.click("No severe winter")
   slide(tab, [(:goats, 40)])
-  expect shares(tab) == ["40%", "36%", "12%", "12%", "0%"]
+  expect shares(tab) == given_back
 }
 
 test "the sales follow the share, the pace and the hay" {

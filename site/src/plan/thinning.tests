@@ -1,8 +1,8 @@
 // The slider that sells before a severe winter, and what Plan then shows.
-import test_tabs { BrowserTab, css, open_tab, wait }
+import test_tabs { BrowserTab, css, open_tab, role, wait }
 import ../helpers {
-  indebted_notebook, ledger_of, numbers_in, open_thinned_by, open_with, table_rows, ten_years_cash,
-  thinning_slider, thousands_notebook, winter_kills,
+  enter, indebted_notebook, ledger_of, numbers_in, open_thinned_by, open_with, table_rows,
+  ten_years_cash, thinning_slider, thousands_notebook, winter_kills,
 }
 import ../rules/animals { Species }
 import ../rules/fixtures { pinched_farm }
@@ -82,6 +82,22 @@ test "selling early takes the place of forced sales" {
     goats = ledger_of(tab, :goats)
     expect (goats.planned, goats.forced) == (planned, forced)
   }
+}
+
+test "one autumn can have usual sales, thinning and forced sales" {
+  tab = open_thinned_by(10)
+  enter(tab, "Land and home", "Living costs each year", "90,000,000")
+  tab.click(role(:tab, "Plan"))
+  tab.click("Severe winter in year 2")
+  tab.click("Year 1")
+  expect reading(tab)[1] == "Sells 61 more head in the autumn of year 1."
+
+  counts = Species.all.map(species => ledger_of(tab, species))
+  expect counts.map(count => count.planned) == [155, 22, 7, 6]
+  expect counts.map(count => count.forced) == [0, 0, 7, 10]
+  expect counts.map(count => count.closing) == [347, 178, 12, 8]
+  balance = tab.texts(css("#balance li"))
+  expect balance.has("Balance −₮19.8m") and balance.has("Gone without ₮0.0m")
 }
 
 test "the line counts what's really sold, and says when protected stock holds some back" {

@@ -1,7 +1,7 @@
 import test_tabs { BrowserTab, css, open_tab, role }
 import ../helpers {
   enter, goat_notebook, indebted_notebook, ledger_of, move_by_keys, numbers_in, open_with,
-  saved_notebook, table_rows,
+  saved_notebook, table_rows, ten_years_cash, winter_kills,
 }
 import ../rules/farms { Farm }
 import ../rules/finances { Finances }
@@ -85,6 +85,16 @@ test "a severe winter that's milder than an ordinary one is taken as entered, wi
   tab.click("No severe winter")
   expect warnings_on(tab, screen).map(text => Text(text.cut_text(" make").0))
     == ["Your figures for goats"]
+}
+
+// README.md gives this as a limit.
+test "a mild severe winter is judged as typed, though the figure counts as the one for full hay" {
+  tab = open_tab("/")
+  for (typed, is_warned) in [("10", true), ("16", false)] {
+    enter(tab, "Goats", "Severe winter, no hay", typed)
+    expect warnings_on(tab, "Plan").any(text => text.contains("severe winter milder")) == is_warned
+    expect (ten_years_cash(tab), winter_kills(tab)) == ("₮423.9m", "129 head")
+  }
 }
 
 fn money_warnings(tab: BrowserTab) -> List<Text> {
