@@ -75,12 +75,17 @@ pub fn rename(tab: BrowserTab, name: Str) {
   tab.click("Save")
 }
 
-// Enters a figure under one of the topics in Your herd.
-pub fn enter(tab: BrowserTab, topic: Str, label: Str, text: Str) {
-  tab.click(role(:tab, "Your herd"))
-  tab.click(role(:tab, topic))
+// Enters a figure in a field that's on the screen.
+pub fn enter(tab: BrowserTab, label: Str, text: Str) {
   tab.type(label, text)
   tab.press("enter")
+}
+
+// Goes to one of the topics in Your herd first.
+pub fn enter_under(tab: BrowserTab, topic: Str, label: Str, text: Str) {
+  tab.click(role(:tab, "Your herd"))
+  tab.click(role(:tab, topic))
+  enter(tab, label, text)
 }
 
 // Moves a species in the order of forced sales.
@@ -89,6 +94,27 @@ pub fn move_by_keys(tab: BrowserTab, species: Str, arrows: [Str]) {
   tab.press("space")
   for arrow in arrows { tab.press(arrow) }
   tab.press("space")
+}
+
+pub fn download_backup(tab: BrowserTab) -> List<u8> {
+  tab.click(role(:tab, "Your herd"))
+  tab.click("Download a backup")
+  tab.downloads().last()?.body else panic("nothing was downloaded")
+}
+
+// The page then asks before it replaces anything.
+pub fn open_backup(tab: BrowserTab, bytes: [u8]) {
+  tab.click(role(:tab, "Your herd"))
+  tab.add_file("backup.json", "application/json", bytes)
+  tab.type(css("input[type=file]"), "backup.json")
+}
+
+// Opens this tab's backup in another browser, which is left asking whether to replace its work.
+pub fn offer_to_a_phone(tab: BrowserTab) -> BrowserTab {
+  backup = download_backup(tab)
+  phone = open_tab("/", browser: "phone")
+  open_backup(phone, backup)
+  phone
 }
 
 // Each row of the table in the element with this id, with " | " between its cells.

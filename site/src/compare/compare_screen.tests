@@ -1,5 +1,5 @@
 import test_tabs { BrowserTab, css, open_tab, role }
-import ../helpers { goat_notebook, mixed_notebook, open_thinned_by, open_with, table_rows }
+import ../helpers { goat_notebook, mixed_notebook, open_thinned_by, open_with, save_as, table_rows }
 import ../rules/farms { Census }
 import ../rules/fixtures { goat_plan, still_farm }
 import ../rules/notebooks { Notebook, SavedPlan, example_notebook }
@@ -49,7 +49,7 @@ test "fewer short years is better" {
   tab.click("Land and home")
   tab.type("Living costs each year", "10,000,000")
   tab.click("Compare")
-  expect totals(tab, "Years short") == ["3", "0*"]
+  expect column_of(tab, "Years short") == ["3", "0*"]
 }
 
 test "each plan's lines are drawn from its own years" {
@@ -173,11 +173,11 @@ test "a figure's heading sorts by that figure, and the mark stays on the best" {
   tab = open_tab("/")
   tab.click("Compare")
   tab.click(role(:button, "Cash in ten years"))
-  expect totals(tab, "Plan") == ["As we are", "Sheep and hay", "More cashmere"]
-  expect totals(tab, "Cash in ten years") == ["₮380.5m", "₮407.5m", "₮412.4m*"]
+  expect column_of(tab, "Plan") == ["As we are", "Sheep and hay", "More cashmere"]
+  expect column_of(tab, "Cash in ten years") == ["₮380.5m", "₮407.5m", "₮412.4m*"]
   tab.click(role(:button, "Cash in ten years"))
-  expect totals(tab, "Plan") == ["More cashmere", "Sheep and hay", "As we are"]
-  expect totals(tab, "Cash in ten years") == ["₮412.4m*", "₮407.5m", "₮380.5m"]
+  expect column_of(tab, "Plan") == ["More cashmere", "Sheep and hay", "As we are"]
+  expect column_of(tab, "Cash in ten years") == ["₮412.4m*", "₮407.5m", "₮380.5m"]
 }
 
 test "a figure of which fewer is better still sorts from the smallest" {
@@ -185,7 +185,7 @@ test "a figure of which fewer is better still sorts from the smallest" {
   tab.click("Compare")
   tab.click("Severe winter in year 1")
   tab.click(role(:button, "Forced sales"))
-  expect totals(tab, "Forced sales") == ["14*", "371", "803"]
+  expect column_of(tab, "Forced sales") == ["14*", "371", "803"]
 }
 
 test "on a phone, a long name leaves room for the totals by year" {
@@ -284,7 +284,7 @@ test "each year of the severe winter is judged by its own ten years" {
 }
 
 // One column of the totals, with a star after each figure that's marked.
-fn totals(tab: BrowserTab, heading: Str) -> List<Text> {
+fn column_of(tab: BrowserTab, heading: Str) -> List<Text> {
   column = tab.texts(css("#standings thead th")).find_where(text => text == heading)
     else panic("no such column")
   List.filled_by(tab.count(css("#standings tbody tr")), row => {
@@ -296,8 +296,8 @@ fn totals(tab: BrowserTab, heading: Str) -> List<Text> {
 test "the highest lowest balance is marked, and no forced sales are if there are none" {
   tab = open_tab("/")
   tab.click("Compare")
-  expect totals(tab, "Lowest balance") == ["₮30.1m", "₮34.2m*", "₮25.4m"]
-  expect totals(tab, "Forced sales") == ["0", "0", "0"]
+  expect column_of(tab, "Lowest balance") == ["₮30.1m", "₮34.2m*", "₮25.4m"]
+  expect column_of(tab, "Forced sales") == ["0", "0", "0"]
   expect tab.screen()
     .contains("“Leanest year” and “Years short” leave out what forced sales fetch.")
 }
@@ -306,13 +306,13 @@ test "a plan that goes without keeps its figures, with its years named and its c
   tab = open_tab("/")
   tab.click("Compare")
   tab.click("Severe winter in year 1")
-  expect totals(tab, "Plan")
+  expect column_of(tab, "Plan")
     == ["As we are Goes without in years 7–10", "More cashmere", "Sheep and hay"]
-  expect totals(tab, "Leanest year") == ["₮2.2m", "₮8.1m", "₮9.0m*"]
-  expect totals(tab, "Years short") == ["10", "6*", "10"]
-  expect totals(tab, "Lowest balance") == ["−₮20.0m", "−₮19.7m*", "−₮20.0m"]
-  expect totals(tab, "Forced sales") == ["803", "14*", "371"]
-  expect totals(tab, "Cash and herd") == ["₮213.3m", "₮411.0m*", "₮326.0m"]
+  expect column_of(tab, "Leanest year") == ["₮2.2m", "₮8.1m", "₮9.0m*"]
+  expect column_of(tab, "Years short") == ["10", "6*", "10"]
+  expect column_of(tab, "Lowest balance") == ["−₮20.0m", "−₮19.7m*", "−₮20.0m"]
+  expect column_of(tab, "Forced sales") == ["803", "14*", "371"]
+  expect column_of(tab, "Cash and herd") == ["₮213.3m", "₮411.0m*", "₮326.0m"]
 
   expect any_year_has(tab, 1, without_flag) == List.filled_by(11, year => year == 1)
   expect tab.count(css("#any-year td .flag")) == 1
@@ -327,8 +327,8 @@ test "the plan that loses the fewest animals isn't marked if it goes without" {
   tab.type("Share for goats", "20")
   tab.type("Hay to buy each year", "20")
   tab.click("Compare")
-  expect totals(tab, "Severe winter kills")[2..] == ["259*", "194"]
-  expect totals(tab, "Plan")[3] == "On the sliders Goes without in years 6–10"
+  expect column_of(tab, "Severe winter kills")[2..] == ["259*", "194"]
+  expect column_of(tab, "Plan")[3] == "On the sliders Goes without in years 6–10"
 }
 
 test "a plan can have both flags, and nothing is marked if every plan goes without" {
@@ -352,17 +352,15 @@ test "only a plan that sells early names a percentage, and each column sells bef
   untouched = open_tab("/", browser: "phone")
   untouched.click("Compare")
   tab = open_thinned_by(20)
-  tab.click("Save as new…")
-  tab.type("Name", "Sell early")
-  tab.click("Save")
+  save_as(tab, "Sell early")
   tab.click("Compare")
 
-  expect totals(tab, "Pasture, hay and pace")[3]
+  expect column_of(tab, "Pasture, hay and pace")[3]
     == "Buys 8 t, gets there in 3 years Sells 20% before a severe winter"
   expect table_rows(tab, "standings").count(row => row.contains("%")) == 1
-  expect totals(tab, "Severe winter kills")[2..] == ["187", "114*"]
-  expect totals(tab, "Herd at the end")[2..] == ["₮89.3m", "₮90.0m*"]
-  expect totals(tab, "Cash and herd")[2..] == ["₮496.8m*", "₮486.8m"]
+  expect column_of(tab, "Severe winter kills")[2..] == ["187", "114*"]
+  expect column_of(tab, "Herd at the end")[2..] == ["₮89.3m", "₮90.0m*"]
+  expect column_of(tab, "Cash and herd")[2..] == ["₮496.8m*", "₮486.8m"]
 
   by_year = table_rows(tab, "any-year")[3].split_text(" | ").list()[1..]
   expect [0, 1, 2, 5, 10].map(year => by_year[year])
@@ -376,5 +374,6 @@ test "selling early raises the lowest balance after a severe winter in year 2" {
   tab = open_thinned_by(20)
   tab.click("Compare")
   tab.click("Severe winter in year 2")
-  expect totals(tab, "Lowest balance")[2..].map(text => text.replace("*", "")) == ["₮1.2m", "₮5.0m"]
+  expect column_of(tab, "Lowest balance")[2..].map(text => text.replace("*", ""))
+    == ["₮1.2m", "₮5.0m"]
 }

@@ -1,7 +1,7 @@
 import test_tabs { BrowserTab, css, open_tab, role }
 import ../helpers {
-  goat_notebook, move_by_keys, open_thinned_by, open_with, saved_notebook, storage_key, table_rows,
-  ten_years_cash, thinning_slider,
+  download_backup, goat_notebook, move_by_keys, offer_to_a_phone, open_backup, open_thinned_by,
+  open_with, save_as, saved_notebook, storage_key, table_rows, ten_years_cash, thinning_slider,
 }
 import ../rules/animals { Species }
 import ../rules/farms { Census }
@@ -11,19 +11,8 @@ with test_tabs
 
 fn summary(tab: BrowserTab) -> Text { tab.texts(css("#summary h2"))[0] }
 
-fn open_backup(tab: BrowserTab, bytes: [u8]) {
-  tab.add_file("backup.json", "application/json", bytes)
-  tab.type(css("input[type=file]"), "backup.json")
-}
-
 test "a backup carries the farm to another browser" {
-  home = open_with(goat_notebook())
-  home.click("Your herd")
-  home.click("Download a backup")
-
-  phone = open_tab("/", browser: "phone")
-  phone.click("Your herd")
-  open_backup(phone, home.downloads()[0].body)
+  phone = offer_to_a_phone(open_with(goat_notebook()))
   expect summary(phone) == "604 animals, on 100% of the pasture"
   phone.click("Replace")
   expect summary(phone) == "140 animals, on 53% of the pasture"
@@ -34,9 +23,7 @@ test "a backup has the plans and the severe winter too, and Cancel opens none of
   notebook.save_as("Хоёр дахь")
   (notebook.draft.hay_bought, notebook.dzud_year) = (17, 9)
   home = open_with(notebook)
-  home.click("Your herd")
-  home.click("Download a backup")
-  backup = home.downloads()[0].body
+  backup = download_backup(home)
 
   home.store(:local, storage_key, json.encode(goat_notebook()))
   open_backup(home, backup)
@@ -72,9 +59,7 @@ test "clearing keeps the family's own plans, and charges it for no meat" {
   tab.type("Hay to buy each year", "5")
   tab.click("Save changes")
   tab.type("Hay to buy each year", "6")
-  tab.click("Save as new…")
-  tab.type("Name", "Mine")
-  tab.click("Save")
+  save_as(tab, "Mine")
 
   before = saved_notebook(tab)
   tab.click("Your herd")
@@ -108,7 +93,6 @@ test "clearing keeps the family's own plans, and charges it for no meat" {
 test "a file that isn't a backup, or has a part of an animal, changes nothing" {
   tab = open_with(goat_notebook())
   saved = tab.stored(:local, storage_key) else ""
-  tab.click("Your herd")
   open_backup(tab, each("hello", saved.replace("[20,20,", "[20.5,20,")).bytes)
   expect tab.is_visible("That file isn’t a backup from this page, so nothing was changed.")
   expect tab.stored(:local, storage_key) == saved
@@ -146,7 +130,6 @@ const before_thinning: [u8] = embed "saved_before_thinning.json"
 fn open_older_work(older_work: [u8], is_backup: Bool) -> BrowserTab {
   tab = open_with(goat_notebook())
   if is_backup {
-    tab.click("Your herd")
     open_backup(tab, older_work)
     tab.click("Replace")
   } else {
@@ -171,9 +154,7 @@ test "older work keeps every figure and plan, has no savings or credit, and is s
     sale_order: [:horses, :cattle, :sheep, :goats],
   }
 
-  tab.click("Your herd")
-  tab.click("Download a backup")
-  expect json.decode<Notebook>(tab.downloads()[0].body) == expected
+  expect json.decode<Notebook>(download_backup(tab)) == expected
 }
 
 test "all six money figures can be changed in older work, and outlast a reload and a backup" {
@@ -190,12 +171,8 @@ test "all six money figures can be changed in older work, and outlast a reload a
   for at, label in labels { tab.type(label, "{at + 1}") }
   move_by_keys(tab, "Sheep", ["up"])
   tab.reload()
-  tab.click("Your herd")
-  tab.click("Download a backup")
 
-  phone = open_tab("/", browser: "phone")
-  phone.click("Your herd")
-  open_backup(phone, tab.downloads()[0].body)
+  phone = offer_to_a_phone(tab)
   phone.click("Replace")
   for one in [tab, phone] {
     one.click("Land and home")
@@ -227,9 +204,7 @@ test "work from before thinning keeps every figure and plan, and each plan is at
   expect tab.count(role(:alert)) == 0 and tab.is_visible("enter your own herd")
   expect tab.value(thinning_slider) == "0" and ten_years_cash(tab) == "₮407.5m"
 
-  tab.click("Your herd")
-  tab.click("Download a backup")
-  notebook = json.decode<Notebook>(tab.downloads()[0].body)
+  notebook = json.decode<Notebook>(download_backup(tab))
   expect notebook == example_notebook()
   expect notebook.plans.map(saved => Int(saved.plan.thinning)) == [0, 0, 0]
 }
@@ -248,12 +223,8 @@ test "thinning is saved, undone and backed up with its plan, and makes it the fa
   tab.click("Save changes")
   tab.reload()
   expect saved_thinning(tab) == [0, 0, 20] and tab.value(thinning_slider) == "20"
-  tab.click("Your herd")
-  tab.click("Download a backup")
 
-  phone = open_tab("/", browser: "phone")
-  phone.click("Your herd")
-  open_backup(phone, tab.downloads()[0].body)
+  phone = offer_to_a_phone(tab)
   phone.click("Replace")
   expect saved_notebook(phone) == saved_notebook(tab)
 

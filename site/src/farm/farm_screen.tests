@@ -1,5 +1,5 @@
 import test_tabs { BrowserTab, css, open_tab, role }
-import ../helpers { LedgerColumn, goat_notebook, ledger_of, open_with, saved_notebook }
+import ../helpers { LedgerColumn, enter, goat_notebook, ledger_of, open_with, saved_notebook }
 import ../rules/animals { Species }
 import ../rules/example { example_farm }
 import ../rules/farms { Census, Farm }
@@ -10,11 +10,6 @@ fn open_figures() -> BrowserTab {
   tab = open_with(goat_notebook())
   tab.click("Your herd")
   tab
-}
-
-fn enter(tab: BrowserTab, label: Str, text: Str) {
-  tab.type(label, text)
-  tab.press("enter")
 }
 
 fn saved_farm(tab: BrowserTab) -> Farm { saved_notebook(tab).farm }

@@ -1,7 +1,7 @@
 // What's saved when a plan wants more hay than is for sale, so that its slider shows less.
 import test_tabs { BrowserTab, css, open_tab, role }
 import ../helpers {
-  enter, open_with, save_as, saved_notebook, sliders, ten_years_cash, winter_kills,
+  enter_under, open_with, save_as, saved_notebook, sliders, ten_years_cash, winter_kills,
 }
 import ../rules/notebooks { example_notebook }
 import ../rules/plans { Plan, Shares }
@@ -9,7 +9,7 @@ import ../rules/plans { Plan, Shares }
 with test_tabs
 
 fn limit_hay(tab: BrowserTab, tonnes: Int) {
-  enter(tab, "Land and home", "The most you can buy", "{tonnes}")
+  enter_under(tab, "Land and home", "The most you can buy", "{tonnes}")
   tab.click(role(:tab, "Plan"))
 }
 

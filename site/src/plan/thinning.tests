@@ -1,7 +1,7 @@
 // The slider that sells before a severe winter, and what Plan then shows.
 import test_tabs { BrowserTab, css, open_tab, role, wait }
 import ../helpers {
-  enter, indebted_notebook, ledger_of, numbers_in, open_thinned_by, open_with, table_rows,
+  enter_under, indebted_notebook, ledger_of, numbers_in, open_thinned_by, open_with, table_rows,
   ten_years_cash, thinning_slider, thousands_notebook, winter_kills,
 }
 import ../rules/animals { Species }
@@ -86,7 +86,7 @@ test "selling early takes the place of forced sales" {
 
 test "one autumn can have usual sales, thinning and forced sales" {
   tab = open_thinned_by(10)
-  enter(tab, "Land and home", "Living costs each year", "90,000,000")
+  enter_under(tab, "Land and home", "Living costs each year", "90,000,000")
   tab.click(role(:tab, "Plan"))
   tab.click("Severe winter in year 2")
   tab.click("Year 1")

@@ -1,6 +1,6 @@
 import test_tabs { BrowserTab, css, open_tab, role }
 import ../helpers {
-  enter, goat_notebook, indebted_notebook, ledger_of, move_by_keys, numbers_in, open_with,
+  enter_under, goat_notebook, indebted_notebook, ledger_of, move_by_keys, numbers_in, open_with,
   saved_notebook, table_rows, ten_years_cash, winter_kills,
 }
 import ../rules/farms { Farm }
@@ -71,16 +71,16 @@ fn warnings_on(tab: BrowserTab, screen: Str) -> List<Text> {
 
 test "a severe winter that's milder than an ordinary one is taken as entered, with a warning" {
   (tab, screen) = (open_tab("/"), each("Plan", "Compare"))
-  enter(tab, "Sheep", "Severe winter, full hay", "2")
+  enter_under(tab, "Sheep", "Severe winter, full hay", "2")
   expect saved_notebook(tab).farm.stocks.sheep.losses.dzud_fed == 2
   expect warnings_on(tab, screen) == [
     "Your figures for sheep make a severe winter milder than an ordinary one, with fewer lost or more young raised. They’re used as you entered them.",
   ]
 
-  enter(tab, "Sheep", "Severe winter, full hay", "3")
+  enter_under(tab, "Sheep", "Severe winter, full hay", "3")
   expect warnings_on(tab, screen) == []
 
-  enter(tab, "Goats", "The same, after a severe winter", "66")
+  enter_under(tab, "Goats", "The same, after a severe winter", "66")
   tab.click(role(:tab, screen))
   tab.click("No severe winter")
   expect warnings_on(tab, screen).map(text => Text(text.cut_text(" make").0))
@@ -91,7 +91,7 @@ test "a severe winter that's milder than an ordinary one is taken as entered, wi
 test "a mild severe winter is judged as typed, though the figure counts as the one for full hay" {
   tab = open_tab("/")
   for (typed, is_warned) in [("10", true), ("16", false)] {
-    enter(tab, "Goats", "Severe winter, no hay", typed)
+    enter_under(tab, "Goats", "Severe winter, no hay", typed)
     expect warnings_on(tab, "Plan").any(text => text.contains("severe winter milder")) == is_warned
     expect (ten_years_cash(tab), winter_kills(tab)) == ("₮423.9m", "129 head")
   }
@@ -131,7 +131,7 @@ test "going without is warned of with its total" {
 
 test "if a forced sale fetches nothing there's none, and the family goes without" {
   tab = open_after_early_dzud()
-  enter(tab, "Land and home", "A forced sale fetches", "0")
+  enter_under(tab, "Land and home", "A forced sale fetches", "0")
   expect money_warnings(tab)
     == ["The family goes without ₮13.1m in years 2–4, when it can borrow and sell no more."]
 }
@@ -144,14 +144,17 @@ test "a small sum that's gone without isn't rounded to nothing" {
     == ["The family goes without ₮10 in years 1–10, when it can borrow and sell no more."]
 }
 
+// The warnings that a species doesn't fill its share.
+fn share_warnings(tab: BrowserTab) -> List<Text> {
+  warnings_on(tab, "Plan").filter(text => text.contains("fill their share"))
+}
+
 test "slow breeding isn't blamed for the share of a species that's sold by force" {
   (living_costs, warning) = each(
     (0, "Goats don’t breed fast enough to fill their share in these ten years."),
     (10_000_000, "Goats don’t fill their share in these ten years, and some are sold by force."),
   )
-  expect warnings_for(indebted_notebook(living_costs).farm)
-      .filter(text => text.contains("fill their share"))
-    == [warning]
+  expect share_warnings(open_with(indebted_notebook(living_costs))) == [warning]
 }
 
 test "nor for that of one that's sold before a severe winter" {
@@ -165,14 +168,7 @@ test "nor for that of one that's sold before a severe winter" {
   )
   var notebook = indebted_notebook(0)
   (notebook.draft.thinning, notebook.dzud_year) = (1, dzud_year)
-  expect open_with(notebook)
-      .texts(css("#warnings li"))
-      .filter(text => text.contains("fill their share"))
-    == [warning]
-}
-
-fn share_warnings(tab: BrowserTab, species: Str) -> List<Text> {
-  warnings_on(tab, "Plan").filter(text => text.starts_with(species) and text.contains("fill their"))
+  expect share_warnings(open_with(notebook)) == [warning]
 }
 
 test "nor for that of one that's sold to keep to the pace" {
@@ -181,17 +177,17 @@ test "nor for that of one that's sold to keep to the pace" {
   tab.type("Years to get there", "10")
   for year in [10, 9] {
     tab.click("Severe winter in year {year}")
-    expect share_warnings(tab, "Goats")
+    expect share_warnings(tab)
       == ["Goats don’t fill their share in these ten years, and some are sold to keep to the pace."]
   }
 
-  enter(tab, "Land and home", "Living costs each year", "0")
+  enter_under(tab, "Land and home", "Living costs each year", "0")
   tab.click(role(:tab, "Plan"))
   tab.type("Share for horses", "100")
   tab.type("Years to get there", "1")
   tab.click("No severe winter")
   expect table_rows(tab, "sales").map(row => numbers_in(row)[4]) == List.filled(10, 0)
-  expect share_warnings(tab, "Horses")
+  expect share_warnings(tab)
     == ["Horses don’t breed fast enough to fill their share in these ten years."]
 }
 
@@ -206,6 +202,5 @@ test "a forced or an early sale is named ahead of the pace" {
   (notebook.draft.thinning, notebook.farm.living_costs) = (thinning, living_costs)
   tab = open_with(notebook)
   expect numbers_in(table_rows(tab, "sales")[0])[1] > 0
-  expect share_warnings(tab, "Goats")
-    == ["Goats don’t fill their share in these ten years, and {ending}"]
+  expect share_warnings(tab) == ["Goats don’t fill their share in these ten years, and {ending}"]
 }

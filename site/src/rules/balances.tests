@@ -1,16 +1,11 @@
 import ./animals { Species }
 import ./example { example_farm }
 import ./finances { Finances }
-import ./fixtures { goat_plan, indebted_farm, still_farm }
+import ./fixtures { example_years, goat_plan, indebted_farm, still_farm }
 import ./flocks { Flock }
 import ./forecasts { Year, forecast }
 import ./notebooks { example_notebook }
 import ./plans { Plan, YearNumber }
-
-// The example family's ten years under "Sheep and hay".
-fn example_years(finances: Finances, dzud_year: YearNumber?) -> List<Year> {
-  forecast(Farm { ..example_farm, finances }, example_notebook().draft, dzud_year)
-}
 
 test "a family with nothing to sell spends its savings, borrows, and then goes without" {
   // The goats bring 13.3 million a year, which is 3 million too little.
@@ -29,7 +24,7 @@ test "a family with nothing to sell spends its savings, borrows, and then goes w
 }
 
 test "a debt that's past the limit today is paid off as the cash comes" {
-  years = example_years(Finances { ..example_farm.finances, debt: 40_000_000 }, none)
+  years = example_years(none, finances: Finances { ..example_farm.finances, debt: 40_000_000 })
   expect years[0].cash.interest == 7_200_000
   expect years[0].balance == Balance { opening: -30_000_000, gone_without: 0, closing: -21_832_500 }
   expect years[2].balance.closing == 3_310_630
@@ -48,7 +43,7 @@ fn hungry_years(years: [Year]) -> List<YearNumber> {
 }
 
 test "after a dzud in year 1 the example family borrows, and then sells its young horses" {
-  years = example_years(example_farm.finances, 1)
+  years = example_years(1)
   expect years[0].balance.closing == -9_036_050 and forced(years[0]) == ([0, 0, 0, 0], 0)
 
   year = years[1]
@@ -63,24 +58,24 @@ test "after a dzud in year 1 the example family borrows, and then sells its youn
 
 test "if it sells its goats first, it goes without" {
   sale_order: [Species; 4] = [:goats, :horses, :cattle, :sheep]
-  years = example_years(Finances { ..example_farm.finances, sale_order }, 1)
+  years = example_years(1, finances: Finances { ..example_farm.finances, sale_order })
   expect forced(years[1]) == ([66, 0, 0, 0], 3_234_000)
   expect hungry_years(years) == [4, 5, 6, 7, 8, 9, 10]
 }
 
 test "a debt that's past the limit today doesn't grow in a dzud" {
-  year = example_years(Finances { ..example_farm.finances, debt: 40_000_000 }, 1)[0]
+  year = example_years(1, finances: Finances { ..example_farm.finances, debt: 40_000_000 })[0]
   expect forced(year).0 == [125, 81, 7, 11]
   expect (year.balance.closing, year.balance.gone_without) == (-30_000_000, 4_035_550)
 }
 
 test "with no credit, the last animal that's sold can leave savings" {
-  year = example_years(Finances {}, 1)[0]
+  year = example_years(1, finances: Finances {})[0]
   expect forced(year) == ([0, 39, 7, 11], 19_120_000) and year.balance.closing == 83_950
 }
 
 test "nothing is sold for nothing" {
-  years = example_years(Finances { ..example_farm.finances, forced_price: 0 }, 1)
+  years = example_years(1, finances: Finances { ..example_farm.finances, forced_price: 0 })
   for year in years { expect forced(year) == ([0, 0, 0, 0], 0) }
   expect hungry_years(years) == [2, 3, 4]
 }

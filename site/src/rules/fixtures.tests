@@ -1,12 +1,15 @@
-// Round figures, with which a year can be worked out by hand.
+// What the rules' tests share. Most are round figures, with which a year can be worked out by hand.
 import ./animals { BySpecies, Species, by_species }
 import ./births { Breeding }
 import ./example { example_farm }
 import ./farms { Budget, Census, Farm, Feeding, Land, SheepUnits, Stock, Trade }
 import ./finances { Finances }
 import ./flocks { BreedingAge }
+import ./forecasts { Year, forecast }
+import ./notebooks { example_notebook }
 import ./offtake { Protected }
-import ./plans { Plan, Shares }
+import ./plans { Plan, Shares, YearNumber }
+import ./rates { Percent }
 import ./winters { Losses }
 
 pub const round_stock = Stock {
@@ -164,4 +167,14 @@ pub fn ruined_farm(breeding_age: BreedingAge, grazing_young: SheepUnits) -> Farm
     living_costs: most,
     finances: Finances { debt: most, most_owed: most, interest: 60 },
   }
+}
+
+// The example family's ten years under "Sheep and hay".
+pub fn example_years(
+  dzud_year: YearNumber?,
+  thinning: Percent = 0,
+  finances: Finances = example_farm.finances,
+) -> List<Year> {
+  plan = Plan { ..example_notebook().draft, thinning }
+  forecast(Farm { ..example_farm, finances }, plan, dzud_year)
 }

@@ -2,18 +2,12 @@
 import ./animals { Species }
 import ./example { example_farm }
 import ./farms { Farm }
-import ./fixtures { pinched_farm }
+import ./fixtures { example_years, pinched_farm }
 import ./flocks { Flock }
 import ./forecasts { Year, forecast }
 import ./notebooks { example_notebook }
 import ./plans { Plan, YearNumber, year_count }
-import ./rates { Percent }
 import ./seasons { FlockYear }
-
-// The example family's ten years under "Sheep and hay".
-fn example_years(thinning: Percent, dzud_year: YearNumber?) -> List<Year> {
-  forecast(example_farm, Plan { ..example_notebook().draft, thinning }, dzud_year)
-}
 
 // How many goats, sheep, cattle and horses there are in one part of a year's record.
 fn heads(year: Year, part: fn(FlockYear) -> Flock) -> List<Int> {
@@ -21,7 +15,7 @@ fn heads(year: Year, part: fn(FlockYear) -> Flock) -> List<Int> {
 }
 
 test "a fifth of the example's herd is sold in year 4, and year 5's dzud kills fewer" {
-  (years, unthinned) = (example_years(20, 5), example_years(0, 5))
+  (years, unthinned) = (example_years(5, thinning: 20), example_years(5))
   expect years[..3] == unthinned[..3]
   expect heads(years[3], flock => flock.remaining) == [351, 300, 17, 13]
   expect heads(years[3], flock => flock.thinned) == [70, 60, 3, 2]
