@@ -1,5 +1,5 @@
 import test_tabs { BrowserTab, css, open_tab, role }
-import ./helpers { goat_notebook, open_with, table_rows, ten_years_cash }
+import ./helpers { goat_notebook, open_with, storage_key, table_rows, ten_years_cash }
 import ./rules/animals { Species }
 import ./rules/farms { Census, Farm }
 import ./rules/fixtures { goat_plan, largest_farm, ruined_farm, still_farm }
@@ -16,6 +16,15 @@ test "the example says that it's made up, until a figure is changed" {
   tab.type("Females aged 1", "5")
   tab.click("How it works")
   expect tab.is_visible("How a year is worked out") and not tab.is_visible("enter your own herd")
+}
+
+test "the page says so when what it saved can't be read" {
+  tab = open_tab("/")
+  expect tab.count(role(:alert)) == 0
+  tab.store(:local, storage_key, "damaged")
+  tab.reload()
+  expect tab.texts(role(:alert))
+    == ["What was saved in this browser can’t be read, so this is the example family."]
 }
 
 test "the guide says what a species with no hay loses, and how far losses can go" {

@@ -96,6 +96,9 @@ pub fn move_by_keys(tab: BrowserTab, species: Str, arrows: [Str]) {
   tab.press("space")
 }
 
+// The heading of Your herd, which counts the animals.
+pub fn herd_summary(tab: BrowserTab) -> Text { tab.texts(css("#summary h2"))[0] }
+
 pub fn download_backup(tab: BrowserTab) -> List<u8> {
   tab.click(role(:tab, "Your herd"))
   tab.click("Download a backup")

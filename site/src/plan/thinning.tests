@@ -1,8 +1,9 @@
-// The slider that sells before a severe winter, and what Plan then shows.
+// The slider that sells before a severe winter, what Plan then shows, and how it's kept.
 import test_tabs { BrowserTab, css, open_tab, role, wait }
 import ../helpers {
-  enter_under, indebted_notebook, ledger_of, numbers_in, open_thinned_by, open_with, table_rows,
-  ten_years_cash, thinning_slider, thousands_notebook, winter_kills,
+  enter_under, indebted_notebook, ledger_of, numbers_in, offer_to_a_phone, open_thinned_by,
+  open_with, saved_notebook, shelf, table_rows, ten_years_cash, thinning_slider, thousands_notebook,
+  winter_kills,
 }
 import ../rules/animals { Species }
 import ../rules/fixtures { pinched_farm }
@@ -137,4 +138,29 @@ test "opening another plan sets the slider, and Undo brings the percentage back"
   expect reading(tab) == ["0%"] and tab.value(thinning_slider) == "0"
   tab.click("Undo")
   expect tab.value(thinning_slider) == "20"
+}
+
+fn saved_thinning(tab: BrowserTab) -> List<Int> {
+  saved_notebook(tab).plans.map(saved => Int(saved.plan.thinning))
+}
+
+test "thinning is saved, undone and backed up with its plan, and makes it the family's own" {
+  tab = open_thinned_by(20)
+  tab.click("Save changes")
+  expect saved_thinning(tab) == [0, 0, 20] and tab.is_disabled("Save changes")
+  tab.click("Undo")
+  expect saved_thinning(tab) == [0, 0, 0] and tab.value(thinning_slider) == "20"
+
+  tab.click("Save changes")
+  tab.reload()
+  expect saved_thinning(tab) == [0, 0, 20] and tab.value(thinning_slider) == "20"
+
+  phone = offer_to_a_phone(tab)
+  phone.click("Replace")
+  expect saved_notebook(phone) == saved_notebook(tab)
+
+  tab.click("Clear the animals")
+  tab.click("Clear")
+  tab.click(role(:tab, "Plan"))
+  expect shelf(tab) == ["Sheep and hay"] and saved_thinning(tab) == [20]
 }

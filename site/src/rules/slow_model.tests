@@ -1,5 +1,5 @@
-// Checks thinning and the balance against a slow model, which is written from the tickets' words
-// and sells one animal at a time. It must share no code with the rules.
+// Checks thinning, the balance and forced sales against a slow model, which is written from the
+// rules in README.md and sells one animal at a time. It must share no code with what it checks.
 import ./animals { BySpecies, Species, by_species }
 import ./balances { Balance }
 import ./example { example_farm }
