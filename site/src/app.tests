@@ -131,7 +131,7 @@ test "no button that's pressed by keyboard drops the focus" {
   }
 }
 
-test "nor does a button that goes away once it's pressed" {
+test "a button that goes away once it's pressed doesn't drop the focus" {
   tab = open_tab("/")
   button = each("enter your own herd", "Delete")
   if button == "Delete" { tab.click("More for this plan") }

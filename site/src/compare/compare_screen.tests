@@ -31,7 +31,7 @@ test "with no severe winter, hay is only a cost" {
   expect tab.texts(css("#standings mark")) == ["₮133.0m", "₮13.3m", "₮1,001.3m", "₮147.0m"]
 }
 
-test "with one in year 8, it pays" {
+test "with a severe winter in year 8, hay pays" {
   tab = open_comparison()
   tab.click("Severe winter in year 8")
   expect table_rows(tab, "standings") == [

@@ -249,7 +249,7 @@ test "the example's savings and debt are shown, and each field sets the figure t
     == (11, 12, 13, 14, 15)
 }
 
-test "each of those takes its largest figure, and refuses one more" {
+test "each field for savings and debt takes its largest figure, and refuses one more" {
   tab = open_figures()
   tab.click("Land and home")
   for at, most in [1_000_000_000, 1_000_000_000, 1_000_000_000, 60, 100] {

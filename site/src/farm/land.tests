@@ -22,7 +22,7 @@ test "the order of forced sales can be changed by keyboard, which keeps the focu
   expect tab.is_focused("Move Goats")
 }
 
-test "on a phone it's changed by tapping a handle and then its new place" {
+test "on a phone the order of forced sales is changed by tapping a handle and then its new place" {
   set_time_limit(120s)
   tab = open_blank_tab()
   tab.add_touch_screen()

@@ -71,7 +71,7 @@ test "any plan is saved just as its sliders read, and they read the same under a
   expect saved_notebook(tab).plans == after.plans
 }
 
-test "undoing such a save brings back the hay that the plan had" {
+test "undoing a save that was made under a low limit brings back the hay that the plan had" {
   tab = open_tab("/")
   limit_hay(tab, 5)
   tab.type("Years to get there", "4")

@@ -67,7 +67,7 @@ test "opening a plan over unsaved changes can be undone" {
   expect tab.value("Share for goats") == "20" and shelf(tab)[2] == "Sheep and hay (changed)"
 }
 
-test "undoing that doesn't lose what has been done on the sliders since" {
+test "undoing an opening doesn't lose what has been done on the sliders since" {
   tab = open_tab("/")
   tab.type("Share for goats", "20")
   tab.click("Open As we are")
@@ -79,7 +79,7 @@ test "undoing that doesn't lose what has been done on the sliders since" {
   expect shelf(tab)[0] == "As we are (changed)"
 }
 
-test "undoing it doesn't offer to save over another plan that has since taken the name" {
+test "undoing an opening doesn't offer to save over another plan that has since taken the name" {
   tab = open_tab("/")
   tab.type("Share for goats", "20")
   for (name, new_name) in [("Sheep and hay", "Old"), ("As we are", "Sheep and hay")] {

@@ -91,7 +91,7 @@ test "no swipe that sets off up or down changes the plan, even while the finger 
 
 type Accident = interrupted | pinching | during_a_scroll
 
-test "nor does a touch that's interrupted, or is part of a pinch, or lands on a moving page" {
+test "a touch changes no plan if it's interrupted, is part of a pinch or lands on a moving page" {
   set_time_limit(120s)
   (tab, slider) = (open_on_a_phone(), sliders[0])
   (before, (x, y)) = (plan_in(tab), along(tab, slider, 0.7))

@@ -157,7 +157,7 @@ test "slow breeding isn't blamed for the share of a species that's sold by force
   expect share_warnings(open_with(indebted_notebook(living_costs))) == [warning]
 }
 
-test "nor for that of one that's sold before a severe winter" {
+test "slow breeding isn't blamed for the share of a species that's sold before a severe winter" {
   // One percent of the 100 goats is sold, unless the winter is too soon for that.
   (dzud_year, warning) = each(
     (1, "Goats don’t breed fast enough to fill their share in these ten years."),
@@ -171,7 +171,7 @@ test "nor for that of one that's sold before a severe winter" {
   expect share_warnings(open_with(notebook)) == [warning]
 }
 
-test "nor for that of one that's sold to keep to the pace" {
+test "slow breeding isn't blamed for the share of a species that's sold to keep to the pace" {
   tab = open_tab("/")
   tab.click("Open More cashmere")
   tab.type("Years to get there", "10")

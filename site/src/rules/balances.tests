@@ -56,7 +56,7 @@ test "after a dzud in year 1 the example family borrows, and then sells its youn
   expect hungry_years(years) == []
 }
 
-test "if it sells its goats first, it goes without" {
+test "after a dzud in year 1 the example family goes without if it sells its goats first" {
   sale_order: [Species; 4] = [:goats, :horses, :cattle, :sheep]
   years = example_years(1, finances: Finances { ..example_farm.finances, sale_order })
   expect forced(years[1]) == ([66, 0, 0, 0], 3_234_000)

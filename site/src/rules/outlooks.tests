@@ -69,7 +69,7 @@ test "the largest figures don't overflow" {
   expect outlook_for(farm, plan, 10).cash_and_herd() > 0
 }
 
-test "nor do the largest costs and debt" {
+test "the largest costs and debt don't overflow" {
   var farm = ruined_farm(each(1..=5), 0.1)
   farm.finances.forced_price = each(0, 100)
   outlook = outlook_for(farm, Plan { ..goat_plan, years_to_get_there: 10 }, 10)

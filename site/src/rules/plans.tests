@@ -9,7 +9,7 @@ test "a larger share takes rested pasture first" {
   expect shares.slide(:horses, 20) == Shares { ..shares, horses: 20 }
 }
 
-test "after that it takes from the others in proportion" {
+test "once none is resting, a larger share takes from the others in proportion" {
   expect shares.slide(:goats, 75) == Shares { goats: 75, sheep: 15, cattle: 5, horses: 5 }
   expect shares.slide(:cattle, 100) == Shares { goats: 0, sheep: 0, cattle: 100, horses: 0 }
 }

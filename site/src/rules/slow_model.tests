@@ -131,7 +131,7 @@ data Troubles {
   prices: BySpecies<(Pricing, Pricing)?>,
 }
 
-test "so are the example family's, in any trouble" (
+test "in any trouble, the example family's thinning, balance and forced sales are the model's" (
   drawn: Troubles,
   plan: Plan,
   dzud_year: YearNumber?,

@@ -24,7 +24,7 @@ test "a fifth of the example's herd is sold in year 4, and year 5's dzud kills f
   expect (years[4].heads_lost(), unthinned[4].heads_lost()) == (114, 187)
 }
 
-test "the money is in before any forced sale is reckoned" {
+test "thinning's money is in before any forced sale is reckoned" {
   (thinning, planned, forced, closing) =
     each((0, 0, 23, 16_200), (5, 9, 10, 9200), (10, 19, 0, 219_200))
   plan = Plan { ..example_notebook().draft, hay_bought: 0, thinning }
@@ -33,7 +33,7 @@ test "the money is in before any forced sale is reckoned" {
   expect year.balance.closing == closing
 }
 
-test "nothing changes before that autumn, nor at all with no dzud or with one in year 1" (
+test "thinning changes no earlier year, and none at all with no dzud or with one in year 1" (
   drawn: Farm,
   plan: Plan,
   dzud_year: YearNumber?,
