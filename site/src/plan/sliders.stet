@@ -118,6 +118,6 @@ fn describe_thinning(outlook: Outlook) -> Text {
 
   year = outlook.year(dzud.number - 1)
   sold = "Sells {year.heads_thinned().with_commas()} more head in the autumn of year {year.number}."
-  wanted = year.flocks.sum(flock => flock.remaining.percent_of_heads(outlook.plan.thinning))
+  wanted = year.flocks.sum(flock => flock.after_usual.percent_of_heads(outlook.plan.thinning))
   if year.heads_thinned() < wanted { "{sold} Protected stock holds some back." } else { sold }
 }

@@ -88,18 +88,18 @@ proof fn allowances_fit(year: Year, farm: Farm, plan: Plan) {
 // Thinning and forced sales only make a flock smaller.
 proof fn fits_unless_held_over(year: FlockYear, stock: Stock) {
   require promises.closes_the_year(year, stock)
-  require promises.sells_what_it_takes(year.usual, year.remaining, year.allowance, stock)
+  require promises.sells_what_it_takes(year.usual, year.after_usual, year.allowance, stock)
 
   claim grazing(year.closing, stock) <= year.allowance or is_held_over(year, stock)
 
   spec age = stock.breeding.age
-  sums_follow(year.remaining, year.thinned, year.kept, age)
-  sums_follow(year.kept, year.forced, year.closing, age)
+  sums_follow(year.after_usual, year.thinned, year.after_thinning, age)
+  sums_follow(year.after_thinning, year.forced, year.closing, age)
   prove year.closing.females[age..].sum() + year.closing.males[age..].sum()
-    <= year.remaining.females[age..].sum() + year.remaining.males[age..].sum()
+    <= year.after_usual.females[age..].sum() + year.after_usual.males[age..].sum()
   prove year.closing.females[..age].sum() + year.closing.males[..age].sum()
-    <= year.remaining.females[..age].sum() + year.remaining.males[..age].sum()
-  prove grazing(year.closing, stock) <= grazing(year.remaining, stock)
+    <= year.after_usual.females[..age].sum() + year.after_usual.males[..age].sum()
+  prove grazing(year.closing, stock) <= grazing(year.after_usual, stock)
 }
 
 spec fn is_held_over(year: FlockYear, stock: Stock) -> Bool {
@@ -108,7 +108,7 @@ spec fn is_held_over(year: FlockYear, stock: Stock) -> Bool {
 
 proof fn fits_its_allowance(year: FlockYear, stock: Stock) {
   require promises.closes_the_year(year, stock) and not is_down_to_protected(year, stock)
-  require promises.sells_what_it_takes(year.usual, year.remaining, year.allowance, stock)
+  require promises.sells_what_it_takes(year.usual, year.after_usual, year.allowance, stock)
 
   claim grazing(year.closing, stock) <= max(0, year.allowance)
 
@@ -195,11 +195,12 @@ pub proof fn thinning_sells_no_more_than_was_chosen(
   spec years = forecast(farm, plan, dzud_year)
   spec flock = years[at].flocks.at(species)
   claim heads(flock.thinned) == 0 or (at + 1 < year_count and years[at + 1].winter == :dzud)
-  claim heads(flock.thinned) * 100 <= (heads(flock.thinned) + heads(flock.kept)) * plan.thinning
+  claim heads(flock.thinned) * 100
+    <= (heads(flock.thinned) + heads(flock.after_thinning)) * plan.thinning
 
   spec stock = farm.stocks.at(species)
   prove promises.closes_the_year(flock, stock)
-  prove heads(flock.remaining) == heads(flock.thinned) + heads(flock.kept)
+  prove heads(flock.after_usual) == heads(flock.thinned) + heads(flock.after_thinning)
   prove promises.is_thinned_by(flock, stock, if dzud_year == at + 2 { plan.thinning } else { 0 })
 }
 
@@ -215,12 +216,12 @@ pub proof fn thinning_leaves_a_herd_to_breed_from(
 
   spec flock = year.flocks.at(species)
   spec stock = farm.stocks.at(species)
-  claim keeps_stock(flock.remaining, flock.closing, stock.protected, stock.breeding.age)
+  claim keeps_stock(flock.after_usual, flock.closing, stock.protected, stock.breeding.age)
 
   spec age = stock.breeding.age
   prove promises.closes_the_year(flock, stock)
-  proof sums_follow(flock.remaining, flock.thinned, flock.kept, age)
-  proof sums_follow(flock.kept, flock.forced, flock.closing, age)
+  proof sums_follow(flock.after_usual, flock.thinned, flock.after_thinning, age)
+  proof sums_follow(flock.after_thinning, flock.forced, flock.closing, age)
 }
 
 proof fn sums_follow(before: Flock, gone: Flock, left: Flock, age: BreedingAge) {

@@ -17,11 +17,11 @@ pub spec fn are_kept(year: FlockYear, stock: Stock, winter: Winter, fed: Int) ->
       own_feed(stock, fed),
     )
     and breeds_only_from_grown_females(year, stock, winter)
-    and go_in_order(year.eaten, year.remaining, stock.protected, stock.breeding.age)
-    and go_in_order(year.usual, year.remaining, stock.protected, stock.breeding.age)
-    and go_in_order(year.thinned, year.kept, stock.protected, stock.breeding.age)
-    and feeds_the_household(year.eaten, year.usual, year.remaining, stock)
-    and sells_what_it_takes(year.usual, year.remaining, year.allowance, stock)
+    and go_in_order(year.eaten, year.after_usual, stock.protected, stock.breeding.age)
+    and go_in_order(year.usual, year.after_usual, stock.protected, stock.breeding.age)
+    and go_in_order(year.thinned, year.after_thinning, stock.protected, stock.breeding.age)
+    and feeds_the_household(year.eaten, year.usual, year.after_usual, stock)
+    and sells_what_it_takes(year.usual, year.after_usual, year.allowance, stock)
 }
 
 // The promises about what's left in the end, after any forced sales.
@@ -32,8 +32,8 @@ pub spec fn closes_the_year(year: FlockYear, stock: Stock) -> Bool {
     and spares_protected_stock(year.forced, year.closing, stock)
     and spares_protected_stock(year.eaten, year.closing, stock)
     and go_in_order(year.forced, year.closing, stock.protected, stock.breeding.age)
-    and leaves(year.remaining, year.thinned, year.kept)
-    and leaves(year.kept, year.forced, year.closing)
+    and leaves(year.after_usual, year.thinned, year.after_thinning)
+    and leaves(year.after_thinning, year.forced, year.closing)
 }
 
 pub spec fn leaves(before: Flock, gone: Flock, left: Flock) -> Bool {
@@ -64,10 +64,11 @@ spec fn adds_up(year: FlockYear) -> Bool {
 spec fn adds_up_at_each_age(year: FlockYear) -> Bool {
   ages_by_a_year(
     year.opening.females, year.died.females, year.eaten.females, year.usual.females,
-    year.remaining.females,
+    year.after_usual.females,
   )
     and ages_by_a_year(
-      year.opening.males, year.died.males, year.eaten.males, year.usual.males, year.remaining.males,
+      year.opening.males, year.died.males, year.eaten.males, year.usual.males,
+      year.after_usual.males,
     )
 }
 
@@ -75,12 +76,12 @@ spec fn ages_by_a_year(
   opening: Cohorts,
   died: Cohorts,
   eaten: Cohorts,
-  sold: Cohorts,
-  kept: Cohorts,
+  usual: Cohorts,
+  after_usual: Cohorts,
 ) -> Bool {
   already_oldest = opening[oldest_age] - died[oldest_age]
   (every age in 0..age_count { died[age] <= opening[age] }) and every age in 1..age_count {
-    kept[age] + eaten[age] + sold[age]
+    after_usual[age] + eaten[age] + usual[age]
       == opening[age - 1] - died[age - 1] + (if age == oldest_age { already_oldest } else { 0 })
   }
 }
@@ -219,7 +220,7 @@ pub spec fn sells_what_it_takes(sold: Flock, left: Flock, allowance: Int, stock:
 // Thinning takes this percentage of the head that the usual sales leave, rounded down. It takes
 // fewer only if nothing but protected stock is left.
 pub spec fn is_thinned_by(year: FlockYear, stock: Stock, percent: Int) -> Bool {
-  thins_by(percent, year.remaining, year.thinned, year.kept, stock)
+  thins_by(percent, year.after_usual, year.thinned, year.after_thinning, stock)
 }
 
 pub spec fn thins_by(percent: Int, before: Flock, gone: Flock, left: Flock, stock: Stock) -> Bool {
@@ -249,6 +250,6 @@ pub spec fn births_owed(year: FlockYear, stock: Stock, winter: Winter) -> Int {
 
 // How many more daughters than sons were born, whatever became of them in the autumn.
 pub spec fn daughters_ahead(year: FlockYear) -> Int {
-  (year.remaining.females[0] + year.eaten.females[0] + year.usual.females[0])
-    - (year.remaining.males[0] + year.eaten.males[0] + year.usual.males[0])
+  (year.after_usual.females[0] + year.eaten.females[0] + year.usual.females[0])
+    - (year.after_usual.males[0] + year.eaten.males[0] + year.usual.males[0])
 }

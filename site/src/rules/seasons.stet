@@ -9,21 +9,23 @@ import ./promises
 import ./rates { Percent, Rounding }
 import ./winters { Winter, deaths }
 
-// `opening` and `died` have last autumn's ages, and the other flocks have this autumn's. There are
-// three rounds of sales, and each is followed by what it leaves: the `usual` ones, those that are
-// `thinned` before a dzud, and those that are `forced`.
+// `opening` and `died` have last autumn's ages, and the other flocks have this autumn's.
 pub data FlockYear {
   opening: Flock,
   died: Flock,
   mothers: Heads,
   born: Heads,
   eaten: Flock,
+
+  // Three rounds of sales, each followed by the flock that it leaves. The usual ones bring the
+  // flock within its allowance, thinning comes only before a dzud, and forced ones raise money.
   usual: Flock,
-  remaining: Flock,
+  after_usual: Flock,
   thinned: Flock,
-  kept: Flock,
+  after_thinning: Flock,
   forced: Flock,
   closing: Flock,
+
   allowance: Int,
 }
 
@@ -68,7 +70,7 @@ pub fn live_a_year(
   edit remainders: Remainders,
 ) -> FlockYear {
   claim result.opening == opening and result.allowance == allowance
-  claim result.closing == result.kept and promises.heads(result.forced) == 0
+  claim result.closing == result.after_thinning and promises.heads(result.forced) == 0
   claim promises.are_kept(result, stock, winter, fed)
   claim promises.is_thinned_by(result, stock, thinning)
   claim remainders.carry_on_from(old remainders, result, stock, winter, fed)
@@ -82,9 +84,8 @@ pub fn live_a_year(
   litter = remainders.births.next(mothers, breeding.rate_after(winter))
   summer = survivors.a_year_on(litter.daughters, litter.sons)
 
-  (eaten, usual, remaining) = autumn(summer, stock, allowance)
-  var kept = remaining
-  thinned = thin(edit kept, stock, thinning)
+  Autumn { eaten, usual, after_usual, thinned, after_thinning } =
+    autumn(summer, stock, allowance, thinning)
   FlockYear {
     opening,
     died,
@@ -92,37 +93,58 @@ pub fn live_a_year(
     born: litter.heads(),
     eaten,
     usual,
-    remaining,
+    after_usual,
     thinned,
-    kept,
+    after_thinning,
     forced: Flock {},
-    closing: kept,
+    closing: after_thinning,
     allowance,
   }
 }
 
 const by_head = Weights { grown: 1, young: 1 }
 
-// Returns the animals that the household eats, those that are sold, and those that are left.
-fn autumn(summer: Flock, stock: Stock, allowance: Int) -> (Flock, Flock, Flock) {
+// The part of a FlockYear that the household and the plan decide.
+data Autumn {
+  eaten: Flock,
+  usual: Flock,
+  after_usual: Flock,
+  thinned: Flock,
+  after_thinning: Flock,
+}
+
+fn autumn(summer: Flock, stock: Stock, allowance: Int, thinning: Percent) -> Autumn {
   claim every age in 0..age_count {
-    summer.females[age] == result.0.females[age] + result.1.females[age] + result.2.females[age]
-      and summer.males[age] == result.0.males[age] + result.1.males[age] + result.2.males[age]
+    summer.females[age]
+        == result.eaten.females[age] + result.usual.females[age] + result.after_usual.females[age]
+      and summer.males[age]
+        == result.eaten.males[age] + result.usual.males[age] + result.after_usual.males[age]
   }
 
-  claim promises.spares_protected_stock(result.0, result.2, stock)
-  claim promises.spares_protected_stock(result.1, result.2, stock)
-  claim promises.go_in_order(result.0, result.2, stock.protected, stock.breeding.age)
-  claim promises.go_in_order(result.1, result.2, stock.protected, stock.breeding.age)
-  claim promises.feeds_the_household(result.0, result.1, result.2, stock)
-  claim promises.sells_what_it_takes(result.1, result.2, allowance, stock)
+  claim promises.spares_protected_stock(result.eaten, result.after_usual, stock)
+  claim promises.spares_protected_stock(result.usual, result.after_usual, stock)
+  claim promises.go_in_order(result.eaten, result.after_usual, stock.protected, stock.breeding.age)
+  claim promises.go_in_order(result.usual, result.after_usual, stock.protected, stock.breeding.age)
+  claim promises.feeds_the_household(result.eaten, result.usual, result.after_usual, stock)
+  claim promises.sells_what_it_takes(result.usual, result.after_usual, allowance, stock)
+
+  claim promises.leaves(result.after_usual, result.thinned, result.after_thinning)
+  claim keeps_stock(result.after_usual, result.after_thinning, stock.protected, stock.breeding.age)
+  claim promises.go_in_order(
+    result.thinned, result.after_thinning, stock.protected, stock.breeding.age,
+  )
+  claim promises.thins_by(
+    thinning, result.after_usual, result.thinned, result.after_thinning, stock,
+  )
 
   var flock = summer
   eaten = let_go(edit flock, stock.household_use, by_head, stock.protected, stock.breeding.age)
   prove promises.heads(eaten) == stock.household_use
     or (promises.heads(eaten) < stock.household_use and has_none_to_spare(flock, stock.protected))
-  sold = sell(edit flock, stock, allowance)
-  (eaten, sold, flock)
+  usual = sell(edit flock, stock, allowance)
+  after_usual = flock
+  thinned = thin(edit flock, stock, thinning)
+  Autumn { eaten, usual, after_usual, thinned, after_thinning: flock }
 }
 
 fn sell(edit flock: Flock, stock: Stock, allowance: Int) -> Flock {

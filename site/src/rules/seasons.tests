@@ -53,7 +53,7 @@ test "thinning takes its part of what the usual sales leave, rounded down and in
   // They leave the 155 of the ordinary year above. 23 of the 63 grown females aren't protected, and
   // both of the grown males are.
   year = first_year(round_stock, :ordinary, 1100, thinning: 25)
-  expect year.remaining == first_year(round_stock, :ordinary, 1100).closing
+  expect year.after_usual == first_year(round_stock, :ordinary, 1100).closing
   expect year.thinned == Flock { females: [0, 0, 0, 0, 14, 9], males: [15, 0, 0, 0, 0, 0] }
   expect year.planned() == Flock { females: [0, 0, 0, 0, 14, 18], males: [15, 0, 7, 0, 3, 0] }
   expect (year.closing.heads(), year.allowance) == (155 - 38, 1100)

@@ -61,7 +61,7 @@ fn check_against_the_model(farm: Farm, plan: Plan, dzud_year: YearNumber?) {
     balance += cash.earnings.sum(earned => earned.fiber + earned.milk)
     balance -= cash.upkeep + cash.hay + cash.meat + interest + farm.living_costs
 
-    var herd = by_species(species => year.flocks.at(species).remaining)
+    var herd = by_species(species => year.flocks.at(species).after_usual)
     for species in Species.all {
       (stock, usual) = (farm.stocks.at(species), year.flocks.at(species).usual)
       var sales = 0
@@ -73,7 +73,7 @@ fn check_against_the_model(farm: Farm, plan: Plan, dzud_year: YearNumber?) {
         sales += sell_early(edit herd.at(species), stock, plan.thinning)
       }
 
-      expect year.flocks.at(species).kept == herd.at(species)
+      expect year.flocks.at(species).after_thinning == herd.at(species)
       expect cash.earnings.at(species).sales == sales
       balance += sales
     }

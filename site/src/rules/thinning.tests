@@ -17,7 +17,7 @@ fn heads(year: Year, part: fn(FlockYear) -> Flock) -> List<Int> {
 test "a fifth of the example's herd is sold in year 4, and year 5's dzud kills fewer" {
   (years, unthinned) = (example_years(5, thinning: 20), example_years(5))
   expect years[..3] == unthinned[..3]
-  expect heads(years[3], flock => flock.remaining) == [351, 300, 17, 13]
+  expect heads(years[3], flock => flock.after_usual) == [351, 300, 17, 13]
   expect heads(years[3], flock => flock.thinned) == [70, 60, 3, 2]
   expect heads(years[3], flock => flock.planned()) == [166, 143, 6, 4]
   expect years[3].cash.net() == 65_471_550
