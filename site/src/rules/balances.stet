@@ -15,11 +15,11 @@ pub data Balance { opening: Int, gone_without: Int, closing: Int }
 pub fn settle(
   edit flocks: BySpecies<FlockYear>,
   edit cash: Cash,
-  opening: Int,
+  opening_balance: Int,
   farm: Farm,
 ) -> Balance {
   proved require every species: Species { is_unforced(flocks, cash, farm, species) }
-  claim result.opening == opening and balance_promises.are_kept(result, cash, flocks, farm)
+  claim result.opening == opening_balance and balance_promises.are_kept(result, cash, flocks, farm)
   claim cash == Cash { ..old cash, earnings: cash.earnings }
   claim every species: Species {
     is_settled(flocks, cash, old flocks, old cash, farm, species)
@@ -28,10 +28,10 @@ pub fn settle(
   finances = farm.finances
 
   // A debt that's already past the limit isn't called in, but it can't grow.
-  lowest = min(opening, -finances.most_owed)
-  var balance = opening + cash.net() - farm.living_costs
+  lowest = min(opening_balance, -finances.most_owed)
+  var balance = opening_balance + cash.net() - farm.living_costs
   for place, species in finances.sale_order {
-    invariant balance == opening + money_promises.net(cash) - farm.living_costs
+    invariant balance == opening_balance + money_promises.net(cash) - farm.living_costs
     invariant cash == Cash { ..old cash, earnings: cash.earnings }
     invariant every one: Species { is_settled(flocks, cash, old flocks, old cash, farm, one) }
     invariant has_got_to(place, balance >= lowest, flocks, cash, farm)
@@ -45,7 +45,7 @@ pub fn settle(
   }
 
   gone_without = max(0, lowest - balance)
-  Balance { opening, gone_without, closing: balance + gone_without }
+  Balance { opening: opening_balance, gone_without, closing: balance + gone_without }
 }
 
 spec fn is_unforced(

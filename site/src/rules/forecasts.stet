@@ -9,7 +9,7 @@ import ./money { Cash, cash_for }
 import ./money_promises
 import ./plans { Plan, Tonnes, YearNumber, year_count }
 import ./promises
-import ./rates { Percent }
+import ./rates { Percent, half }
 import ./seasons { FlockYear, Remainders, live_a_year }
 import ./winters { Haystack, Kilograms, Winter, cover }
 
@@ -89,38 +89,49 @@ pub fn forecast(farm: Farm, plan: Plan, dzud_year: YearNumber?) -> List<Year> {
   for number in 1..=year_count {
     invariant years.is_empty() or herd_promises.starts_from_the_count(years[0], farm)
     invariant every at in 1..years.size { herd_promises.follows(years[at], years[at - 1], farm) }
-    invariant years.is_empty() or hold_what_is_owed(years[years.size - 1].remainders, years, farm)
+    invariant years.is_empty() or carry_what_is_owed(years[years.size - 1].remainders, years, farm)
     invariant every count in 0..=years.size { herd_promises.round_fairly(years[..count], farm) }
     invariant is_worked_out_in_turn(years, farm, plan, dzud_year)
 
-    years.push(year_after(years.last(), number, farm, plan, dzud_year))
-    prove hold_what_is_owed(years[years.size - 1].remainders, years, farm)
+    years.push(work_out_year(start_after(years.last(), farm), number, farm, plan, dzud_year))
+    prove carry_what_is_owed(years[years.size - 1].remainders, years, farm)
     prove herd_promises.round_fairly(years, farm)
   }
 
   years
 }
 
-fn year_after(
-  last: Year?,
+// All that a year takes over from the one before. `old_hay` is the leftover hay that has kept.
+data Start { herd: Herd, old_hay: Kilograms, balance: Int, remainders: BySpecies<Remainders> }
+
+// With no last year, it's what the family entered.
+fn start_after(last: Year?, farm: Farm) -> Start {
+  Start {
+    herd: last?.closing() else counted_herd(farm),
+    old_hay: (last?.hay.left() else 0) * farm.land.hay_that_keeps / 100,
+    balance: last?.balance.closing else farm.finances.balance_today(),
+    remainders: last?.remainders else by_species(_ => Remainders {}),
+  }
+}
+
+// Feeds the herd, lets each species live its year, and then settles the money.
+fn work_out_year(
+  start: Start,
   number: YearNumber,
   farm: Farm,
   plan: Plan,
   dzud_year: YearNumber?,
 ) -> Year {
   claim result.number == number and (result.winter == :dzud) == (dzud_year == number)
-  claim herd_promises.are_kept(result, farm, plan) and money_promises.are_kept(result, farm)
+  claim opens_with(result, start.herd) and result.balance.opening == start.balance
+  claim result.hay.stored == start.old_hay + herd_promises.new_hay(result, farm)
+  claim herd_promises.are_kept(result, farm, plan)
   claim herd_promises.thins_before_the_dzud(result, farm, plan, dzud_year)
+  claim money_promises.are_kept(result, farm)
   claim balance_promises.are_kept(result.balance, result.cash, result.flocks, farm)
-  claim if last is some(before) {
-    herd_promises.follows(result, before, farm)
-  } else {
-    herd_promises.starts_from_the_count(result, farm)
-  }
-
   claim every species: Species {
     result.remainders.at(species).carry_on_from(
-      if last is some(before) { before.remainders.at(species) } else { Remainders {} },
+      start.remainders.at(species),
       result.flocks.at(species),
       farm.stocks.at(species),
       result.winter,
@@ -128,118 +139,21 @@ fn year_after(
     )
   }
 
-  var remainders = last?.remainders else by_species(_ => Remainders {})
-  herd = last?.closing() else counted_herd(farm)
-  old_hay = (last?.hay.left() else 0) * farm.land.hay_that_keeps / 100
-  opening = last?.balance.closing else farm.finances.balance_today()
   winter: Winter = if dzud_year == number { :dzud } else { :ordinary }
   thinning: Percent = if dzud_year == number + 1 { plan.thinning } else { 0 }
-  next_year(farm, plan, number, winter, thinning, herd, old_hay, opening, edit remainders)
-}
-
-// This lets a proof compare two forecasts, a year at a time.
-spec fn is_worked_out_in_turn(
-  years: [Year],
-  farm: Farm,
-  plan: Plan,
-  dzud_year: YearNumber?,
-) -> Bool {
-  every at, year in years {
-    year_after(years.get(at - 1), year.number, farm, plan, dzud_year) returns _
-      and year_after(years.get(at - 1), year.number, farm, plan, dzud_year) == year
-  }
-}
-
-// Until the autumn before the dzud, every year is just what it is at 0%. With no dzud, or one in
-// year 1, that's all ten.
-pub proof fn thinning_changes_no_earlier_year(
-  farm: Farm,
-  plan: Plan,
-  dzud_year: YearNumber?,
-  number: YearNumber,
-) {
-  require if dzud_year is some(dzud) { dzud == 1 or number < dzud - 1 }
-
-  spec thinned = forecast(farm, plan, dzud_year)
-  spec unthinned = forecast(farm, Plan { ..plan, thinning: 0 }, dzud_year)
-  claim thinned[number - 1] == unthinned[number - 1]
-
-  if number > 1 {
-    thinning_changes_no_earlier_year(farm, plan, dzud_year, number - 1)
-  }
-
-  spec last = thinned.get(number - 2)
-  steps_the_same(last, number, farm, plan, dzud_year)
-}
-
-proof fn steps_the_same(
-  last: Year?,
-  number: YearNumber,
-  farm: Farm,
-  plan: Plan,
-  dzud_year: YearNumber?,
-) {
-  require dzud_year != number + 1
-
-  claim if year_after(last, number, farm, plan, dzud_year) returns one
-      and year_after(last, number, farm, Plan { ..plan, thinning: 0 }, dzud_year) returns other {
-    one == other
-  }
-}
-
-spec fn hold_what_is_owed(remainders: BySpecies<Remainders>, years: [Year], farm: Farm) -> Bool {
-  every species: Species {
-    held = remainders.at(species)
-    held.deaths.carry == 5000 + herd_promises.deaths_owed(years, farm, species)
-      and held.births.rounding.carry == 5000 + herd_promises.births_owed(years, farm, species) * 100
-      and held.births.daughters_ahead() == herd_promises.daughters_ahead(years, species)
-  }
-}
-
-spec fn opens_with(year: Year, herd: Herd) -> Bool {
-  every species: Species { year.flocks.at(species).opening == herd.at(species) }
-}
-
-fn next_year(
-  farm: Farm,
-  plan: Plan,
-  number: YearNumber,
-  winter: Winter,
-  thinning: Percent,
-  herd: Herd,
-  old_hay: Kilograms,
-  opening: Int,
-  edit remainders: BySpecies<Remainders>,
-) -> Year {
-  claim result.number == number and result.winter == winter
-  claim opens_with(result, herd) and herd_promises.are_kept(result, farm, plan)
-  claim herd_promises.is_thinned_by(result, farm, thinning)
-  claim result.balance.opening == opening and result.remainders == remainders
-  claim money_promises.are_kept(result, farm)
-  claim balance_promises.are_kept(result.balance, result.cash, result.flocks, farm)
-  claim result.hay.stored == old_hay + herd_promises.new_hay(result, farm)
-  claim every species: Species {
-    remainders.at(species).carry_on_from(
-      (old remainders).at(species),
-      result.flocks.at(species),
-      farm.stocks.at(species),
-      winter,
-      result.fed,
-    )
-  }
-
   hay_bought = min(plan.hay_bought, farm.land.hay_for_sale)
   hay = Haystack {
-    stored: old_hay + (farm.land.hay_cut + hay_bought) * 1000,
-    needed: hay_needed(farm, herd, winter),
+    stored: start.old_hay + (farm.land.hay_cut + hay_bought) * 1000,
+    needed: hay_needed(farm, start.herd, winter),
   }
 
   // A herd that has outgrown its pasture goes into the winter thin, and hay can't make up for that.
-  fed = hay.cover() * cover(farm.land.capacity(), grazing(farm, herd)) / 100
+  fed = hay.cover() * cover(farm.land.capacity(), grazing(farm, start.herd)) / 100
 
+  var remainders = start.remainders
   var flocks = by_species(
     species => live_a_year(
-      herd.at(species),
+      start.herd.at(species),
       farm.stocks.at(species),
       winter,
       fed,
@@ -253,8 +167,8 @@ fn next_year(
     promises.are_kept(flocks.at(species), farm.stocks.at(species), winter, fed)
   }
 
-  var cash = cash_for(flocks, hay_bought, opening, farm)
-  balance = settle(edit flocks, edit cash, opening, farm)
+  var cash = cash_for(flocks, hay_bought, start.balance, farm)
+  balance = settle(edit flocks, edit cash, start.balance, farm)
 
   // Forced sales leave the rest of each species' year as it was.
   prove every species: Species {
@@ -277,5 +191,84 @@ fn hay_needed(farm: Farm, herd: Herd, winter: Winter) -> Kilograms {
   match winter {
     :ordinary => ordinary
     :dzud => ordinary * farm.land.dzud_hay_multiple.units / 10
+  }
+}
+
+// The rest of this file is for the prover.
+
+spec fn opens_with(year: Year, herd: Herd) -> Bool {
+  every species: Species { year.flocks.at(species).opening == herd.at(species) }
+}
+
+// Each carry starts at half an animal, and has gained all that rounding has left over in these
+// years. Carries and deaths are in ten-thousandths of an animal, and births in hundredths.
+spec fn carry_what_is_owed(remainders: BySpecies<Remainders>, years: [Year], farm: Farm) -> Bool {
+  every species: Species {
+    held = remainders.at(species)
+    held.deaths.carry == half + herd_promises.deaths_owed(years, farm, species)
+      and held.births.rounding.carry == half + herd_promises.births_owed(years, farm, species) * 100
+      and held.births.daughters_ahead() == herd_promises.daughters_ahead(years, species)
+  }
+}
+
+// This lets a proof compare two forecasts, a year at a time.
+spec fn is_worked_out_in_turn(
+  years: [Year],
+  farm: Farm,
+  plan: Plan,
+  dzud_year: YearNumber?,
+) -> Bool {
+  every at, year in years {
+    start = start_after(years.get(at - 1), farm)
+    work_out_year(start, year.number, farm, plan, dzud_year) returns _
+      and work_out_year(start, year.number, farm, plan, dzud_year) == year
+  }
+}
+
+// Until the autumn before the dzud, every year is just what it is at 0%. With no dzud, or one in
+// year 1, that's all ten.
+pub proof fn thinning_changes_no_earlier_year(
+  farm: Farm,
+  plan: Plan,
+  dzud_year: YearNumber?,
+  number: YearNumber,
+) {
+  require if dzud_year is some(dzud) { dzud == 1 or number < dzud - 1 }
+
+  spec thinned = forecast(farm, plan, dzud_year)
+  spec unthinned = forecast(farm, Plan { ..plan, thinning: 0 }, dzud_year)
+  claim thinned[number - 1] == unthinned[number - 1]
+
+  if number > 1 {
+    thinning_changes_no_earlier_year(farm, plan, dzud_year, number - 1)
+  }
+
+  thinning_changes_no_other_autumn(
+    start_after(thinned.get(number - 2), farm),
+    number,
+    farm,
+    plan,
+    dzud_year,
+  )
+}
+
+proof fn thinning_changes_no_other_autumn(
+  start: Start,
+  number: YearNumber,
+  farm: Farm,
+  plan: Plan,
+  dzud_year: YearNumber?,
+) {
+  require dzud_year != number + 1
+
+  claim if work_out_year(start, number, farm, plan, dzud_year) returns one
+      and work_out_year(
+        start,
+        number,
+        farm,
+        Plan { ..plan, thinning: 0 },
+        dzud_year,
+      ) returns other {
+    one == other
   }
 }

@@ -32,14 +32,14 @@ pub fn Cash.unforced(self) -> Int {
   @net() - @earnings.sum(earnings => earnings.forced_sales)
 }
 
-// The year's cash before any forced sales. `opening` is the balance that the year opens with.
+// The year's cash before any forced sales.
 pub fn cash_for(
   flocks: BySpecies<FlockYear>,
   hay_bought: Tonnes,
-  opening: Int,
+  opening_balance: Int,
   farm: Farm,
 ) -> Cash {
-  claim money_promises.is_priced(result, flocks, hay_bought, opening, farm)
+  claim money_promises.is_priced(result, flocks, hay_bought, opening_balance, farm)
   claim every species: Species { result.earnings.at(species).forced_sales == 0 }
 
   Cash {
@@ -47,7 +47,7 @@ pub fn cash_for(
     upkeep: Species.all.sum(species => upkeep(flocks.at(species), farm.stocks.at(species))),
     hay: hay_bought * farm.land.hay_price,
     meat: Species.all.sum(species => meat(flocks.at(species), farm.stocks.at(species))),
-    interest: max(0, -opening) * farm.finances.interest / 100,
+    interest: max(0, -opening_balance) * farm.finances.interest / 100,
   }
 }
 

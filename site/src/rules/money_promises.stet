@@ -23,12 +23,12 @@ pub spec fn is_priced(
   cash: Cash,
   flocks: BySpecies<FlockYear>,
   hay_bought: Int,
-  opening: Int,
+  opening_balance: Int,
   farm: Farm,
 ) -> Bool {
   stocks = farm.stocks
   cash.hay == hay_bought * farm.land.hay_price
-    and is_interest_on(cash.interest, opening, farm.finances.interest)
+    and is_interest_on(cash.interest, opening_balance, farm.finances.interest)
     and cash.upkeep
       == upkeep(flocks.goats, stocks.goats)
         + upkeep(flocks.sheep, stocks.sheep)
@@ -45,8 +45,12 @@ pub spec fn is_priced(
 }
 
 // It's charged on the debt that the year opens with, rounded down. Savings earn nothing.
-spec fn is_interest_on(interest: Int, opening: Int, percent: Int) -> Bool {
-  if opening >= 0 { interest == 0 } else { 0 <= -opening * percent - interest * 100 < 100 }
+spec fn is_interest_on(interest: Int, opening_balance: Int, percent: Int) -> Bool {
+  if opening_balance >= 0 {
+    interest == 0
+  } else {
+    0 <= -opening_balance * percent - interest * 100 < 100
+  }
 }
 
 // Each survivor gives fiber, each mother with young gives milk, and each planned sale fetches its

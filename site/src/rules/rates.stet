@@ -5,13 +5,14 @@ pub type Percent = Int where 0 <= it <= 100, "Enter a whole number from 0 to 100
 
 // Rates are kept in hundredths of a percent, so this is a rate of 100%.
 pub const whole = 10_000
+pub const half = whole / 2
 
 pub type Rate = Int where it >= 0
 
 // Rounding each year by itself would make a small herd immortal, since 2% of 20 is nearer to none
 // than to one. So the part of an animal that's left over is carried into the next count. It starts
 // at a half, which keeps the running total at the nearest whole number to the exact one.
-pub data Rounding { carry: Int = whole / 2 } where 0 <= carry < whole
+pub data Rounding { carry: Int = half } where 0 <= carry < whole
 
 pub fn Rounding.count(edit self, among: Heads, rate: Rate) -> Heads {
   claim result * whole + @carry == among * rate + old @carry
