@@ -86,7 +86,6 @@ The rules about the herd and the money hold in each of the ten years, for any fi
 
 **Harms that the rules can't lead to** ([harms.stet](site/src/rules/harms.stet))
 
-- Once a plan has got there, the herd fits the pasture, unless a species is down to its protected number.
 - A plan is found to overgraze only in a year when some species is above its allowance, with nothing left but protected stock. That covers the years before it has got there too.
 - Past an animal's first winter, a dzud's losses stay between the family's two figures for it, to within one animal at each age and sex.
 - The same herd, in the same kind of winter, is never likelier to die for having more hay. That's about one winter, and doesn't say that hay pays.

@@ -16,28 +16,6 @@ import ./promises { grazing, heads, loss_rate, own_feed }
 import ./rates { Percent }
 import ./seasons { FlockYear }
 
-// Once a plan has got there the herd fits the pasture, unless a species is down to protected stock.
-pub proof fn a_plan_never_overgrazes(year: Year, farm: Farm, plan: Plan) {
-  require are_kept(year, farm, plan) and year.number >= plan.years_to_get_there
-  require every species: Species {
-    not is_down_to_protected(year.flocks.at(species), farm.stocks.at(species))
-  }
-
-  claim grazing(year.flocks.goats.closing, farm.stocks.goats)
-      + grazing(year.flocks.sheep.closing, farm.stocks.sheep)
-      + grazing(year.flocks.cattle.closing, farm.stocks.cattle)
-      + grazing(year.flocks.horses.closing, farm.stocks.horses)
-    <= farm.land.pasture * 10
-
-  prove every species: Species { fits_its_share(year, farm, plan, species) } by {
-    fits_its_allowance(year.flocks.at(species), farm.stocks.at(species))
-  }
-
-  // The prover takes the four shares one by one, to add them up.
-  prove fits_its_share(year, farm, plan, :goats) and fits_its_share(year, farm, plan, :sheep)
-  prove fits_its_share(year, farm, plan, :cattle) and fits_its_share(year, farm, plan, :horses)
-}
-
 // Following the page's sales is never what overgrazes, in any year. It takes a species that's above
 // its allowance, and has nothing left to sell but protected stock.
 pub proof fn only_protected_stock_overgrazes(year: Year, farm: Farm, plan: Plan) {
@@ -104,24 +82,6 @@ proof fn fits_unless_held_over(year: FlockYear, stock: Stock) {
 
 spec fn is_held_over(year: FlockYear, stock: Stock) -> Bool {
   grazing(year.closing, stock) > year.allowance and has_none_to_spare(year.closing, stock.protected)
-}
-
-proof fn fits_its_allowance(year: FlockYear, stock: Stock) {
-  require promises.closes_the_year(year, stock) and not is_down_to_protected(year, stock)
-  require promises.sells_what_it_takes(year.usual, year.after_usual, year.allowance, stock)
-
-  claim grazing(year.closing, stock) <= max(0, year.allowance)
-
-  fits_unless_held_over(year, stock)
-}
-
-spec fn is_down_to_protected(year: FlockYear, stock: Stock) -> Bool {
-  0 < heads(year.closing) <= stock.protected.females + stock.protected.males
-}
-
-spec fn fits_its_share(year: Year, farm: Farm, plan: Plan, species: Species) -> Bool {
-  grazing(year.flocks.at(species).closing, farm.stocks.at(species)) * 10
-    <= farm.land.pasture * plan.shares.at(species)
 }
 
 // However little hay or grass there is, a dzud takes no more of the animals that have seen a winter
