@@ -1,19 +1,20 @@
 // What would mislead a family that followed a plan. These are worded from its side and not from the
 // rules, so they would show up a rule that's wrong, though the code keeps it. They hold of any year
-// that keeps the promises, which `forecast` claims of all ten.
+// that keeps the promises, which `forecast` claims of all ten. Their lemmas are in
+// harm_lemmas.stet.
 import ./animals { Species }
 import ./balance_promises
 import ./farms { Farm, Stock }
-import ./flocks { BreedingAge, Flock, age_count }
+import ./flocks { age_count }
 import ./forecasts { Year, forecast }
+import ./harm_lemmas { allowances_fit, fits_unless_held_over, sums_follow, the_last_is_among_them }
 import ./herd_promises { are_kept, percent_met }
 import ./marks { Score, is_best }
 import ./money_promises
-import ./offtake { has_none_to_spare, keeps_stock }
+import ./offtake { keeps_stock }
 import ./outlooks { Outlook }
 import ./plans { Plan, YearNumber, year_count }
-import ./promises { grazing, heads, loss_rate, own_feed }
-import ./rates { Percent }
+import ./promises { grazing, heads, is_all_protected, loss_rate, own_feed }
 import ./seasons { FlockYear }
 
 // Following the page's sales is never what overgrazes, in any year. It takes a species that's above
@@ -32,56 +33,8 @@ pub proof fn only_protected_stock_overgrazes(year: Year, farm: Farm, plan: Plan)
   fits_unless_held_over(year.flocks.horses, farm.stocks.horses)
 }
 
-// Together the allowances fit the pasture, or on the way there they're no more than today's herd.
-proof fn allowances_fit(year: Year, farm: Farm, plan: Plan) {
-  require every species: Species {
-    herd_promises.moves_in_even_steps(
-      year.flocks.at(species).allowance,
-      farm,
-      plan,
-      species,
-      year.number,
-    )
-  }
-
-  spec total = year.flocks.goats.allowance
-    + year.flocks.sheep.allowance
-    + year.flocks.cattle.allowance
-    + year.flocks.horses.allowance
-  claim total <= farm.land.pasture * 10
-    or (year.number < plan.years_to_get_there and total <= herd_promises.grass_today(farm))
-
-  spec (steps, pasture, today) =
-    (plan.years_to_get_there, farm.land.pasture * 10, herd_promises.grass_today(farm))
-  spec shared = pasture * plan.shares.goats / 100
-    + pasture * plan.shares.sheep / 100
-    + pasture * plan.shares.cattle / 100
-    + pasture * plan.shares.horses / 100
-  prove shared <= pasture
-  if year.number < steps {
-    prove total * steps <= today * (steps - year.number) + shared * year.number
-  }
-}
-
-// Thinning and forced sales only make a flock smaller.
-proof fn fits_unless_held_over(year: FlockYear, stock: Stock) {
-  require promises.closes_the_year(year, stock)
-  require promises.sells_what_it_takes(year.usual, year.after_usual, year.allowance, stock)
-
-  claim grazing(year.closing, stock) <= year.allowance or is_held_over(year, stock)
-
-  spec age = stock.breeding.age
-  sums_follow(year.after_usual, year.thinned, year.after_thinning, age)
-  sums_follow(year.after_thinning, year.forced, year.closing, age)
-  prove year.closing.females[age..].sum() + year.closing.males[age..].sum()
-    <= year.after_usual.females[age..].sum() + year.after_usual.males[age..].sum()
-  prove year.closing.females[..age].sum() + year.closing.males[..age].sum()
-    <= year.after_usual.females[..age].sum() + year.after_usual.males[..age].sum()
-  prove grazing(year.closing, stock) <= grazing(year.after_usual, stock)
-}
-
-spec fn is_held_over(year: FlockYear, stock: Stock) -> Bool {
-  grazing(year.closing, stock) > year.allowance and has_none_to_spare(year.closing, stock.protected)
+pub spec fn is_held_over(year: FlockYear, stock: Stock) -> Bool {
+  grazing(year.closing, stock) > year.allowance and is_all_protected(year.closing, stock)
 }
 
 // However little hay or grass there is, a dzud takes no more of the animals that have seen a winter
@@ -184,15 +137,6 @@ pub proof fn thinning_leaves_a_herd_to_breed_from(
   proof sums_follow(flock.after_thinning, flock.forced, flock.closing, age)
 }
 
-proof fn sums_follow(before: Flock, gone: Flock, left: Flock, age: BreedingAge) {
-  require promises.leaves(before, gone, left)
-
-  claim left.females[age..].sum() == before.females[age..].sum() - gone.females[age..].sum()
-  claim left.males[age..].sum() == before.males[age..].sum() - gone.males[age..].sum()
-  claim left.females.sum() == before.females.sum() - gone.females.sum()
-  claim left.males.sum() == before.males.sum() - gone.males.sum()
-}
-
 // No cost is ever a source of income, and no more hay is paid for than the plan asked for.
 pub proof fn costs_are_never_earnings(year: Year, farm: Farm, plan: Plan) {
   require are_kept(year, farm, plan) and money_promises.are_kept(year, farm)
@@ -225,13 +169,6 @@ pub proof fn borrowing_comes_before_selling(year: Year, farm: Farm, species: Spe
   proof the_last_is_among_them(year.flocks.sheep, farm.stocks.sheep, farm.finances.forced_price)
   proof the_last_is_among_them(year.flocks.cattle, farm.stocks.cattle, farm.finances.forced_price)
   proof the_last_is_among_them(year.flocks.horses, farm.stocks.horses, farm.finances.forced_price)
-}
-
-// A species' forced sales fetch at least what the last of them does.
-proof fn the_last_is_among_them(year: FlockYear, stock: Stock, percent: Percent) {
-  claim money_promises.forced_worth(year.forced, stock, percent)
-    >= if heads(year.forced) == 0 { 0 } else { balance_promises.last_price(year, stock, percent) }
-  claim balance_promises.last_price(year, stock, percent) >= 0
 }
 
 // The family never goes without while it has savings or credit, or an unprotected animal of a

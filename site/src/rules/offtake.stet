@@ -53,11 +53,6 @@ spec fn keeps(before: Cohorts, after: Cohorts, protected: Int, age: BreedingAge)
     and after.sum() >= min(protected, before.sum())
 }
 
-// Nothing is left but the protected stock.
-pub spec fn has_none_to_spare(flock: Flock, protected: Protected) -> Bool {
-  flock.females.sum() <= protected.females and flock.males.sum() <= protected.males
-}
-
 // Takes animals out of the flock until their weights come to `amount`, the next would count for
 // nothing, or only the protected stock is left, and returns them.
 pub fn let_go(

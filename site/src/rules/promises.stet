@@ -198,7 +198,8 @@ spec fn breeds_only_from_grown_females(year: FlockYear, stock: Stock, winter: Wi
     and births_owed(year, stock, winter).abs() < 100
 }
 
-spec fn is_all_protected(flock: Flock, stock: Stock) -> Bool {
+// Nothing is left but protected stock.
+pub spec fn is_all_protected(flock: Flock, stock: Stock) -> Bool {
   flock.females.sum() <= stock.protected.females and flock.males.sum() <= stock.protected.males
 }
 

@@ -4,7 +4,7 @@ import ./births { Births }
 import ./farms { Stock }
 import ./flocks { Flock, Heads, age_count, grown }
 import ./money_promises
-import ./offtake { Weights, has_none_to_spare, keeps_stock, let_go }
+import ./offtake { Weights, keeps_stock, let_go }
 import ./promises
 import ./rates { Percent, Rounding }
 import ./winters { Winter, deaths }
@@ -140,7 +140,7 @@ fn autumn(summer: Flock, stock: Stock, allowance: Int, thinning: Percent) -> Aut
   var flock = summer
   eaten = let_go(edit flock, stock.household_use, by_head, stock.protected, stock.breeding.age)
   prove promises.heads(eaten) == stock.household_use
-    or (promises.heads(eaten) < stock.household_use and has_none_to_spare(flock, stock.protected))
+    or (promises.heads(eaten) < stock.household_use and promises.is_all_protected(flock, stock))
   usual = sell(edit flock, stock, allowance)
   after_usual = flock
   thinned = thin(edit flock, stock, thinning)
