@@ -8,22 +8,25 @@ import ./outlooks { Outlook }
 import ./plans { YearNumber, year_count }
 import ./promises { heads }
 
-// A list has the years that it happens in.
+// A list has the years that it happens in. `too_large` has every year that ends with more animals
+// than the pasture can feed, even those that `Outlook.overgrazing_years` excuses.
 pub type Caution =
   | forced_sales(List<YearNumber>, heads: Int)
   | goes_without(List<YearNumber>, amount: Int)
-  | overgrazed_today
-  | overgrazed(List<YearNumber>)
+  | too_large_today
+  | too_large(List<YearNumber>)
   | short_of_hay(List<YearNumber>)
   | held_over_share(Species, List<YearNumber>)
   | without_sire(Species, List<YearNumber>)
   | short_of_meat(Species, List<YearNumber>)
   | none_to_graze(Species)
-  | never_fills_share(Species)
-  | forced_below_share(Species)
-  | thinned_below_share(Species)
-  | paced_below_share(Species)
+  | below_share(Species, Cause)
   | mild_dzud(Species)
+
+// Why a species never fills its share.
+pub type Cause = slow_breeding | sold(Sale)
+
+pub type Sale = forced | thinning | usual
 
 pub fn cautions(outlook: Outlook) -> List<Caution> {
   claim blame_breeding_fairly(result, outlook)
@@ -41,10 +44,10 @@ pub fn cautions(outlook: Outlook) -> List<Caution> {
     )
   }
 
-  if grazing_today(farm) > farm.land.capacity() { found.push(:overgrazed_today) }
+  if grazing_today(farm) > farm.land.capacity() { found.push(:too_large_today) }
   if years_when(outlook, year => grazing(farm, year.closing()) > farm.land.capacity())
       is some(years) {
-    found.push(:overgrazed(years))
+    found.push(:too_large(years))
   }
 
   // Few families have hay for a dzud, and the chart of hay already shows that.
@@ -60,7 +63,7 @@ pub fn cautions(outlook: Outlook) -> List<Caution> {
 // Slow breeding is never blamed for a species that the plan sells, in any way or any year.
 spec fn blame_breeding_fairly(found: [Caution], outlook: Outlook) -> Bool {
   every caution in found {
-    if caution is :never_fills_share(species) {
+    if caution is :below_share(species, :slow_breeding) {
       every year in outlook.years {
         flock = year.flocks.at(species)
         heads(flock.usual) + heads(flock.thinned) + heads(flock.forced) == 0
@@ -107,22 +110,22 @@ fn cautions_for(species: Species, outlook: Outlook) -> List<Caution> {
   if has_share and stock.census.flock().heads() == 0 {
     found.push(:none_to_graze(species))
   } else if has_share and not reaches_share(species, outlook, share) {
-    found.push(why_below_share(species, outlook))
+    found.push(:below_share(species, why_below_share(species, outlook)))
   }
 
   found
 }
 
 // Slow breeding can't be blamed once any have been sold.
-fn why_below_share(species: Species, outlook: Outlook) -> Caution {
+fn why_below_share(species: Species, outlook: Outlook) -> Cause {
   if outlook.years.any(year => year.flocks.at(species).forced.heads() > 0) {
-    :forced_below_share(species)
+    :sold(:forced)
   } else if outlook.years.any(year => year.flocks.at(species).thinned.heads() > 0) {
-    :thinned_below_share(species)
+    :sold(:thinning)
   } else if outlook.years.any(year => year.flocks.at(species).usual.heads() > 0) {
-    :paced_below_share(species)
+    :sold(:usual)
   } else {
-    :never_fills_share(species)
+    :slow_breeding
   }
 }
 

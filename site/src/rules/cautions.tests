@@ -42,19 +42,19 @@ const still = still_farm().stocks.goats
 
 fn pasture(units: Int) -> Land { Land { ..goat_farm.land, pasture: units } }
 
-test "a pasture that's just full isn't overgrazed" {
+test "a pasture that's just full isn't said to be too small" {
   species = each(Species.all)
   expect alone(species, still, pasture(140)) == []
   expect alone(species, still, pasture(139))
-    == [:overgrazed(every_year), :held_over_share(species, every_year)]
+    == [:too_large(every_year), :held_over_share(species, every_year)]
 }
 
 // The years whose winters the warnings say that the herd goes into thin.
 fn said_to_be_thin(found: [Caution]) -> List<Int> {
   var winters = List<Int>()
   for caution in found {
-    if caution is :overgrazed_today { winters.push(1) }
-    if caution is :overgrazed(years) { winters.append(years.map(year => year + 1)) }
+    if caution is :too_large_today { winters.push(1) }
+    if caution is :too_large(years) { winters.append(years.map(year => year + 1)) }
   }
 
   winters.filter(year => year <= year_count)
@@ -74,7 +74,7 @@ test "a winter is warned of just if the herd goes into it short of grass" (
 
 test "a flock that's sold down to its share isn't said to stay above it" {
   // It starts at 105 sheep units.
-  expect alone(each(Species.all), round_stock, pasture(90)) == [:overgrazed_today]
+  expect alone(each(Species.all), round_stock, pasture(90)) == [:too_large_today]
 }
 
 test "a protected flock is above its share only once it's above the year's allowance too" {
@@ -89,13 +89,14 @@ test "a protected flock is above its share only once it's above the year's allow
 
   stock.protected.males = 20
   expect alone(:goats, stock, pasture(90), pace: 10)
-    == [:overgrazed_today, :overgrazed(every_year), :held_over_share(:goats, every_year[4..])]
+    == [:too_large_today, :too_large(every_year), :held_over_share(:goats, every_year[4..])]
 }
 
 test "a share is filled if the flock ever comes within one grown animal of all of it" {
   species = each(Species.all)
   expect alone(species, still, pasture(141), dzud: 5) == []
-  expect alone(species, still, pasture(142), pace: each(1, 10)) == [:never_fills_share(species)]
+  expect alone(species, still, pasture(142), pace: each(1, 10))
+    == [:below_share(species, :slow_breeding)]
 }
 
 test "a share with no animals to graze it" {
@@ -165,8 +166,8 @@ test "slow breeding is never blamed for a species that's sold, nor the pace for 
     for species in Species.all {
       sold = outlook.years.sum(year => year.flocks.at(species).heads_sold())
       usual = outlook.years.sum(year => year.flocks.at(species).usual.heads())
-      expect sold == 0 or not found.has(:never_fills_share(species))
-      expect (usual > 0 and usual == sold) or not found.has(:paced_below_share(species))
+      expect sold == 0 or not found.has(:below_share(species, :slow_breeding))
+      expect (usual > 0 and usual == sold) or not found.has(:below_share(species, :sold(:usual)))
     }
   }
 }

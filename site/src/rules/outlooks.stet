@@ -56,7 +56,8 @@ pub fn Outlook.short_years(self) -> List<YearNumber> {
   @years.map(year => year.number).filter(number => @cash_in(number).unforced() < @farm.living_costs)
 }
 
-// The years whose autumn sales leave more animals than the pasture can feed.
+// The years that count against a plan for leaving more animals than the pasture can feed. A herd
+// that's too large today is excused before the plan's chosen year, if it doesn't grow.
 pub fn Outlook.overgrazing_years(self) -> List<YearNumber> {
   claim result
     == @years.filter(year => herd_promises.overgrazes(year, @farm, @plan)).map(year => year.number)
@@ -64,7 +65,6 @@ pub fn Outlook.overgrazing_years(self) -> List<YearNumber> {
   @years.filter(year => overgrazes_in(year, @farm, @plan)).map(year => year.number)
 }
 
-// A herd that's too large today has until the plan's chosen year to come down, if it doesn't grow.
 fn overgrazes_in(year: Year, farm: Farm, plan: Plan) -> Bool {
   claim result == herd_promises.overgrazes(year, farm, plan)
 
