@@ -84,9 +84,7 @@ task forget_touched {
 pub action save_plan_over(name: Text) {
   overlap if running
 
-  (position, older) = @notebook.change(it => it.save_over(name)) catch refusal {
-    return report(refusal)
-  }
+  older = @notebook.change(it => it.save_over(name)) catch refusal { return report(refusal) }
 
   @fresh_starts += 1
   @save_count += 1
@@ -94,7 +92,7 @@ pub action save_plan_over(name: Text) {
   @untouched[number] = SavedPlan { name, plan: @draft }
   is_undone = await toasts.show_with_button("Saved the changes to “{name}”.", "Undo")
   newer = @untouched.swap_remove(number)?.plan
-  if is_undone { @notebook.change(it => it.undo_save(position, older, newer)) }
+  if is_undone { @notebook.change(it => it.undo_save(older, newer)) }
 }
 
 pub action open_plan(name: Text) {
@@ -115,12 +113,10 @@ pub action open_plan(name: Text) {
 pub action delete_plan(name: Text) {
   overlap if running
 
-  (position, saved) = @notebook.change(it => it.delete(name)) catch refusal {
-    return report(refusal)
-  }
+  removed = @notebook.change(it => it.delete(name)) catch refusal { return report(refusal) }
 
   if await toasts.show_with_button("Deleted “{name}”.", "Undo") {
-    @notebook.change(it => it.put_back(position, saved))
+    @notebook.change(it => it.put_back(removed))
   }
 }
 

@@ -62,18 +62,18 @@ pub fn Notebook.opened_plan(self) -> read SavedPlan? {
 // changing it.
 pub fn Notebook.hay_shown(self) -> Tonnes { min(@draft.hay_bought, @farm.land.hay_for_sale) }
 
-// A plan for the sliders, and the saved plan that it came from.
-pub data Draft { plan: Plan, source: SavedPlan? }
+// A plan on its way to or from the sliders, and the saved plan that it came from.
+pub data PlanWithSource { plan: Plan, source: SavedPlan? }
 
 // Returns the draft that it replaces, if that's kept nowhere else.
-pub fn Notebook.put_on_sliders(edit self, next: Draft) -> Draft? {
+pub fn Notebook.put_on_sliders(edit self, next: PlanWithSource) -> PlanWithSource? {
   claim identical(self, Notebook { ..old self, draft: next.plan, opened: @opened })
   claim @accounts_for(old @draft, result)
   claim @opened
     == if next.source is some(source) and @plans.has(source) { some(source.name) } else { none }
 
   is_lost = @has_unsaved_draft() and @draft != next.plan
-  replaced = Draft { plan: @draft, source: @opened_plan() }
+  replaced = PlanWithSource { plan: @draft, source: @opened_plan() }
   @draft = next.plan
 
   // By now the name alone might belong to some other plan.
@@ -82,12 +82,12 @@ pub fn Notebook.put_on_sliders(edit self, next: Draft) -> Draft? {
 }
 
 // A plan that was on the sliders is still there, or is saved, or has been handed back.
-spec fn Notebook.accounts_for(self, plan: Plan, handed_back: Draft?) -> Bool {
+spec fn Notebook.accounts_for(self, plan: Plan, handed_back: PlanWithSource?) -> Bool {
   @draft == plan or (any saved in @plans { saved.plan == plan }) or handed_back?.plan == plan
 }
 
 // Returns what `put_on_sliders` does.
-pub fn Notebook.open(edit self, name: Str) -> Draft? {
+pub fn Notebook.open(edit self, name: Str) -> PlanWithSource? {
   claim succeeds == (old @plans).any(saved => saved.name == name)
   claim if fails {
     identical(self, old self)
@@ -99,7 +99,7 @@ pub fn Notebook.open(edit self, name: Str) -> Draft? {
   }
 
   source = @plans[@position_of(name)]
-  @put_on_sliders(Draft { plan: source.plan, source })
+  @put_on_sliders(PlanWithSource { plan: source.plan, source })
 }
 
 pub fn Notebook.save_as(edit self, typed: Str) {
@@ -118,8 +118,11 @@ pub fn Notebook.save_as(edit self, typed: Str) {
   @opened = name
 }
 
-// Returns the old version and where it was, as `delete` does.
-pub fn Notebook.save_over(edit self, name: Str) -> (Size, SavedPlan) {
+// A plan that has been deleted or saved over, and where it was. It's what Undo needs.
+pub data Removed { position: Size, saved: SavedPlan }
+
+// Returns the old version.
+pub fn Notebook.save_over(edit self, name: Str) -> Removed {
   claim succeeds == (old @plans).any(saved => saved.name == name)
   claim if fails { identical(self, old self) } else { @holds_what_was_shown_by(old self) }
   claim @plans.size == (old @plans).size
@@ -129,12 +132,12 @@ pub fn Notebook.save_over(edit self, name: Str) -> (Size, SavedPlan) {
   }
 
   claim if succeeds {
-    result.1.name == name and (old @plans).get(result.0) == result.1
+    result.saved.name == name and (old @plans).get(result.position) == result.saved
   }
 
   position = @position_of(name)
   @draft.hay_bought = @hay_shown()
-  (position, replace(edit @plans[position], SavedPlan { name, plan: @draft }))
+  Removed { position, saved: replace(edit @plans[position], SavedPlan { name, plan: @draft }) }
 }
 
 // The figures are as they were, and the draft is just what the sliders showed. They show no more
@@ -148,25 +151,26 @@ spec fn Notebook.holds_what_was_shown_by(self, before: Notebook) -> Bool {
 
 // Puts an old version in place of `newer`, which was saved over it. If that's none or has gone, the
 // old version comes back as a deleted plan does.
-pub fn Notebook.undo_save(edit self, position: Size, older: SavedPlan, newer: Plan?) {
-  spec is_there = (old @plans).any(saved => saved.name == older.name and saved.plan == newer)
-  spec at = min(position, (old @plans).size)
+pub fn Notebook.undo_save(edit self, older: Removed, newer: Plan?) {
+  spec is_there = (old @plans).any(saved => saved.name == older.saved.name and saved.plan == newer)
+  spec at = min(older.position, (old @plans).size)
   claim succeeds
   claim @keeps_figures_and_draft_of(old self)
   claim if is_there {
     @plans.size == (old @plans).size and every place, saved in old @plans {
-      @plans[place] == if saved.name == older.name { older } else { saved }
+      @plans[place] == if saved.name == older.saved.name { older.saved } else { saved }
     }
   } else {
     @plans.size == (old @plans).size + 1
-      and @plans[at].plan == older.plan
+      and @plans[at].plan == older.saved.plan
       and @plans.without(at) == old @plans
   }
 
-  if @plans.find_where(saved => saved.name == older.name and saved.plan == newer) is some(place) {
-    @plans[place].plan = older.plan
+  if @plans.find_where(saved => saved.name == older.saved.name and saved.plan == newer)
+      is some(place) {
+    @plans[place].plan = older.saved.plan
   } else {
-    @put_back(position, older)
+    @put_back(older)
   }
 }
 
@@ -183,36 +187,35 @@ pub fn Notebook.rename(edit self, name: Str, typed: Str) {
   if @opened == name { @opened = new_name }
 }
 
-// Returns what `put_back` needs.
-pub fn Notebook.delete(edit self, name: Str) -> (Size, SavedPlan) {
+pub fn Notebook.delete(edit self, name: Str) -> Removed {
   claim succeeds == (old @plans).any(saved => saved.name == name)
   claim if fails {
     identical(self, old self)
   } else {
     @keeps_figures_and_draft_of(old self)
-      and result.1.name == name
-      and (old @plans).get(result.0) == result.1
-      and @plans == (old @plans).without(result.0)
+      and result.saved.name == name
+      and (old @plans).get(result.position) == result.saved
+      and @plans == (old @plans).without(result.position)
   }
 
   position = @position_of(name)
   if @opened == name { @opened = none }
-  (position, @plans.remove(position))
+  Removed { position, saved: @plans.remove(position) }
 }
 
 // If another plan has taken its name meanwhile, it gets a number after that name.
-pub fn Notebook.put_back(edit self, position: Size, saved: SavedPlan) {
-  spec at = min(position, (old @plans).size)
+pub fn Notebook.put_back(edit self, removed: Removed) {
+  spec at = min(removed.position, (old @plans).size)
   claim succeeds
   claim @keeps_figures_and_draft_of(old self)
   claim @plans.size == (old @plans).size + 1
-    and @plans[at].plan == saved.plan
+    and @plans[at].plan == removed.saved.plan
     and @plans.without(at) == old @plans
-  claim @plans[at].name == saved.name or is_taken(saved.name, old @plans)
+  claim @plans[at].name == removed.saved.name or is_taken(removed.saved.name, old @plans)
 
-  name = spare_name(saved.name, @plans)
-  @plans.insert(min(position, @plans.size), SavedPlan { name, plan: saved.plan })
-  if @opened is none and @draft == saved.plan { @opened = name }
+  name = spare_name(removed.saved.name, @plans)
+  @plans.insert(min(removed.position, @plans.size), SavedPlan { name, plan: removed.saved.plan })
+  if @opened is none and @draft == removed.saved.plan { @opened = name }
 }
 
 spec fn Notebook.keeps_figures_and_draft_of(self, before: Notebook) -> Bool {

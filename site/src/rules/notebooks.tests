@@ -17,17 +17,17 @@ test "a plan can be renamed to another spelling of its own name, and stays open"
 
 test "a deleted plan goes back where it was" {
   var notebook = example_notebook()
-  (position, saved) = notebook.delete(each("As we are", "Sheep and hay"))
-  expect notebook.open(saved.name) fails :plan_gone
-  notebook.put_back(position, saved)
+  removed = notebook.delete(each("As we are", "Sheep and hay"))
+  expect notebook.open(removed.saved.name) fails :plan_gone
+  notebook.put_back(removed)
   expect notebook == example_notebook()
 }
 
 test "a plan that goes back to a name that's in use gets a number, within the longest name" {
   var notebook = example_notebook()
   saved = SavedPlan { name: "я".repeat(40), plan: notebook.draft }
-  for _ in 0..3 { notebook.put_back(9, saved) }
-  notebook.put_back(9, SavedPlan { ..saved, name: "as we are" })
+  for _ in 0..3 { notebook.put_back(Removed { position: 9, saved }) }
+  notebook.put_back(Removed { position: 9, saved: SavedPlan { ..saved, name: "as we are" } })
   expect names(notebook)[3..]
     == [saved.name, "я".repeat(36) + " (2)", "я".repeat(36) + " (3)", "as we are (2)"]
 }
