@@ -7,7 +7,7 @@ import ./rules/animals { Species }
 import ./rules/entries
 import ./rules/notebooks { Notebook, Refusal, SavedPlan, example_notebook, longest_name }
 import ./rules/outlooks { outlook_for }
-import ./rules/plans { Plan, YearNumber, year_count }
+import ./rules/plans { Plan, YearNumber }
 
 live notebook =
   storage.slot("goats-sheep-hay", example_notebook(), on.outside_change: @fresh_starts += 1)
@@ -24,23 +24,6 @@ pub live outlook = outlook_for(@farm, @draft, @dzud_year)
 
 pub fn set_draft(plan: Plan) { @notebook.change(it => it.draft = plan) }
 pub fn set_dzud_year(year: YearNumber?) { @notebook.change(it => it.dzud_year = year) }
-
-// The year that the picture and the ledger show. At first it's the one when the plan gets there.
-pub var shown_year: YearNumber = @draft.years_to_get_there
-
-pub fn show_year(year: YearNumber) {
-  play.stop()
-  @shown_year = year
-}
-
-pub action play() {
-  skip if running
-
-  for year in 1..=year_count {
-    @shown_year = year
-    await sleep(if @dzud_year == year { 2400ms } else { 1200ms })
-  }
-}
 
 pub live figures = entries.figure_texts(@farm)
 

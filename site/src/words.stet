@@ -1,6 +1,7 @@
 // How numbers are written on the page.
 import ./rules/animals { Species }
 import ./rules/flocks { oldest_age }
+import ./rules/forecasts { Herd }
 import ./rules/plans { YearNumber }
 
 // Sums of money are in millions of tögrög, to one decimal.
@@ -19,6 +20,11 @@ pub fn tonnes(kilograms: Int) -> Text { "{one_decimal((kilograms + 50) / 100)} t
 
 pub fn animals(count: Int, species: Species) -> Text {
   "{count.with_commas()} {if count == 1 { species.one } else { species.many }}"
+}
+
+// Such as "155 goats, 0 sheep, 1 head of cattle and 8 horses".
+pub fn herd(flocks: Herd) -> Text {
+  listed(Species.all.map(species => animals(flocks.at(species).heads(), species)))
 }
 
 // Joins items as a sentence does: "a, b and c".

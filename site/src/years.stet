@@ -1,6 +1,7 @@
 // Two rows of ten buttons: one picks the year to look at, and the other the year of the dzud.
 import icons { Icon }
 import ./rules/plans { YearNumber, year_count }
+import ./shown
 import ./state
 
 pub view YearPicker() {
@@ -9,8 +10,8 @@ pub view YearPicker() {
     for year in 1..=year_count {
       <button
         aria-label="Year {year}"
-        aria-pressed={state.shown_year == year}
-        on.click={state.show_year(year)}
+        aria-pressed={shown.number == year}
+        on.click={shown.look_at(year)}
       >
         "{year}"
       </button>
@@ -18,9 +19,9 @@ pub view YearPicker() {
     // Play and Pause are one button, so that it keeps the focus.
     <button
       class="last"
-      on.click={if state.play.running { state.show_year(state.shown_year) } else { state.play() }}
+      on.click={if shown.play.running { shown.look_at(shown.number) } else { shown.play() }}
     >
-      if state.play.running {
+      if shown.play.running {
         <Icon name={icons.pause}/>"Pause"
       } else {
         <Icon name={icons.play}/>"Play"

@@ -1,5 +1,6 @@
 // A chart with a stacked bar for each year. Clicking a bar looks at its year.
 import ../rules/plans { YearNumber, year_count }
+import ../shown
 import ../state
 import ./axes { Axis, axis_for }
 import ./frames { Frame, Unit }
@@ -59,11 +60,11 @@ view Column(year: YearNumber, bar: Bar, axis: Axis) {
   <button
     class="plain year"
     class.dzud={state.dzud_year == year}
-    class.shown={state.shown_year == year}
+    class.shown={shown.number == year}
     tabindex="-1"
     aria-label={bar.description}
     data-tip={bar.description}
-    on.click={state.show_year(year)}
+    on.click={shown.look_at(year)}
   >
     <Parts bar={bar} axis={axis}/>
     <small>"{year}"</small>

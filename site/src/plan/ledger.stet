@@ -4,6 +4,7 @@ import extra/data_table { column }
 import ../rules/animals { BySpecies, Species, by_species }
 import ../rules/flocks { Cohorts, Flock, age_count, grown }
 import ../rules/seasons { FlockYear }
+import ../shown
 import ../silhouettes { Badge }
 import ../state
 import ../words
@@ -11,10 +12,8 @@ import ../words
 data Row { label: Text, heads: BySpecies<Int> }
 Row is fields.Fields
 
-live year = state.outlook.year(state.shown_year)
-
 fn row_of(label: Str, heads: fn(FlockYear) -> Int) -> Row {
-  Row { label, heads: by_species(species => heads(@year.flocks.at(species))) }
+  Row { label, heads: by_species(species => heads(shown.year.flocks.at(species))) }
 }
 
 live rows: List<Row> = [
@@ -34,7 +33,7 @@ pub view Ledger() {
   live table = data_table.table(@rows, row => row.label, @columns)
 
   <section id="ledger" class="panel">
-    <h2>"The count for year {@year.number}"</h2>
+    <h2>"The count for year {shown.year.number}"</h2>
     <data_table.Table table={@table} label="The count" cards={false}>
       view cell(row, field) {
         if Species.from_name(field) is some(species) {
@@ -51,7 +50,7 @@ pub view Ledger() {
 }
 
 view SaleList(species: Species) {
-  live flock = @year.flocks.at(species)
+  live flock = shown.year.flocks.at(species)
   live stock = state.farm.stocks.at(species)
 
   <div class="sale species-{species.name}">

@@ -1,5 +1,6 @@
 // The screen where a plan is made, with its controls beside what comes of it.
 import ../rules/cautions { cautions }
+import ../shown
 import ../state
 import ../years { DzudPicker, YearPicker }
 import ./scene { Scene }
@@ -26,7 +27,7 @@ pub view PlanScreen() {
           <DzudPicker
             on.pick={
               state.set_dzud_year(value)
-              if value is some(year) { state.show_year(year) }
+              if value is some(year) { shown.look_at(year) }
             }
           />
         </div>

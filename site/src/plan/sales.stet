@@ -7,6 +7,7 @@ import ../rules/animals { by_species }
 import ../rules/forecasts { Year }
 import ../rules/plans { YearNumber }
 import ../rules/sheets { spreadsheet }
+import ../shown
 import ../state
 import ../words
 
@@ -105,9 +106,9 @@ view YearButton(row: Row) {
     class="link"
     class.dzud={row.is_dzud}
     aria-label="Show the count for year {row.year}"
-    aria-current={if row.year == state.shown_year { "true" }}
+    aria-current={if row.year == shown.number { "true" }}
     on.click={
-      state.show_year(row.year)
+      shown.look_at(row.year)
       Window.scroll_into_view("ledger")
     }
   >

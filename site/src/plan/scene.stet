@@ -1,27 +1,28 @@
 // A picture of the pasture in the year that's being looked at.
-import ../rules/animals { Species }
 import ../rules/forecasts { Year, grazing }
+import ../shown
 import ../silhouettes { Silhouette }
 import ../state
 import ../words
 import ./grazers { Grazer, heads_per_figure, lay_out, scatter }
 
-live year = state.outlook.year(state.shown_year)
 live per_figure = heads_per_figure(state.outlook)
-live layout = lay_out(@year, state.farm, @per_figure)
+live layout = lay_out(shown.year, state.farm, @per_figure)
 
 pub view Scene() {
-  <figure id="scene" class.dzud={@year.winter == :dzud}>
+  <figure id="scene" class.dzud={shown.year.winter == :dzud}>
     <figcaption>
-      <strong>"Year {@year.number}{if @year.winter == :dzud { ": the dzud" } else { "" }}"</strong>
-      <span>{caption(@year)}</span>
+      <strong>
+        "Year {shown.year.number}{if shown.year.winter == :dzud { ": the dzud" } else { "" }}"
+      </strong>
+      <span>{caption(shown.year)}</span>
     </figcaption>
     <svg viewBox="0 0 1000 290" role="img" aria-label="The herd on its pasture">
       <Landscape/>
-      <Camp hay={@year.hay.left()}/>
+      <Camp hay={shown.year.hay.left()}/>
       <LongGrass from={@layout.grazed}/>
       for grazer in @layout.grazers { <Animal grazer={grazer}/> }
-      if @year.winter == :dzud { <Snowfall/> }
+      if shown.year.winter == :dzud { <Snowfall/> }
     </svg>
     <small>
       "One figure is {if @per_figure == 1 { "" } else { "about " }}{@per_figure.with_noun("animal", "animals")}"
@@ -35,8 +36,7 @@ fn caption(year: Year) -> Text {
     "The severe winter kills {year.heads_lost().with_commas()} of {before.with_commas()} animals. They have {year.hay.cover()}% of the hay they need."
   } else {
     herd = year.closing()
-    counts = Species.all.map(species => words.animals(herd.at(species).heads(), species))
-    "{words.listed(counts)}, on {state.farm.land.share_of(grazing(state.farm, herd))}% of the pasture"
+    "{words.herd(herd)}, on {state.farm.land.share_of(grazing(state.farm, herd))}% of the pasture"
   }
 }
 

@@ -3,10 +3,9 @@ import ../charts/bars { Bar, BarChart, Part }
 import ../rules/animals { Species }
 import ../rules/forecasts { Year }
 import ../rules/money { Cash }
+import ../shown
 import ../state
 import ../words { millions, shortfall, tonnes }
-
-live year = state.outlook.year(state.shown_year)
 
 data Source { key label: Text, part: Part }
 
@@ -26,7 +25,8 @@ fn cash_sources(cash: Cash) -> List<Source> {
   ]
 }
 
-fn cash_bar(year: Year, cash: Cash) -> Bar {
+fn cash_bar(year: Year) -> Bar {
+  cash = year.cash
   Bar {
     year: year.number,
     parts: cash_sources(cash).map(source => source.part),
@@ -36,8 +36,8 @@ fn cash_bar(year: Year, cash: Cash) -> Bar {
 }
 
 pub view CashChart() {
-  live bars = state.outlook.years.map(year => cash_bar(year, state.outlook.cash_in(year.number)))
-  live cash = state.outlook.cash_in(state.shown_year)
+  live bars = state.outlook.years.map(cash_bar)
+  live cash = shown.year.cash
 
   <section id="cash" class="panel">
     <h2>"Cash"</h2>
@@ -84,11 +84,11 @@ pub view BalanceChart() {
       threshold={-@finances.most_owed}
     />
     <Key>
-      balance = @year.balance.closing
+      balance = shown.year.balance.closing
       <Entry label="Balance" color={balance_part(balance).color} value={millions(balance)}/>
-      <li>"Interest " <b>{millions(@year.cash.interest)}</b></li>
-      <li class.danger={@year.balance.gone_without > 0}>
-        "Gone without " <b>{shortfall(@year.balance.gone_without)}</b>
+      <li>"Interest " <b>{millions(shown.year.cash.interest)}</b></li>
+      <li class.danger={shown.year.balance.gone_without > 0}>
+        "Gone without " <b>{shortfall(shown.year.balance.gone_without)}</b>
       </li>
       <li>
         <span class="swatch dashes"></span>
@@ -101,14 +101,13 @@ pub view BalanceChart() {
 
 fn herd_bar(year: Year) -> Bar {
   herd = year.closing()
-  counts = Species.all.map(species => words.animals(herd.at(species).heads(), species))
   Bar {
     year: year.number,
     parts: Species.all.map(species => Part {
       color: species.color,
       amount: herd.at(species).heads(),
     }),
-    description: "Year {year.number}: {words.listed(counts)}",
+    description: "Year {year.number}: {words.herd(herd)}",
   }
 }
 
@@ -118,7 +117,7 @@ pub view HerdChart() {
     <BarChart bars={state.outlook.years.map(herd_bar)} unit={:heads}/>
     <Key>
       for species in Species.all {
-        heads = @year.flocks.at(species).closing.heads()
+        heads = shown.year.flocks.at(species).closing.heads()
         <Entry label={species.title} color={species.color} value={heads.with_commas()}/>
       }
     </Key>
@@ -142,16 +141,16 @@ pub view HayChart() {
     <h2>"Winter hay"</h2>
     <BarChart bars={state.outlook.years.map(hay_bar)} unit={:hay}/>
     <Key>
-      <Entry label="Eaten" color="var(--hay)" value={tonnes(@year.hay.eaten())}/>
-      <Entry label="Left over" color="var(--hay-pale)" value={tonnes(@year.hay.left())}/>
-      <Entry label="Lacking" color="var(--lacking)" value={tonnes(@year.hay.lacking())}/>
+      <Entry label="Eaten" color="var(--hay)" value={tonnes(shown.year.hay.eaten())}/>
+      <Entry label="Left over" color="var(--hay-pale)" value={tonnes(shown.year.hay.left())}/>
+      <Entry label="Lacking" color="var(--lacking)" value={tonnes(shown.year.hay.lacking())}/>
     </Key>
   </section>
 }
 
 view Key(children: view()) {
   <div class="key">
-    <h3>"In year {state.shown_year}"</h3>
+    <h3>"In year {shown.number}"</h3>
     <ul>children()</ul>
   </div>
 }

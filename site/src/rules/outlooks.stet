@@ -53,7 +53,7 @@ pub fn Outlook.leanest_year(self) -> YearNumber {
 
 // The years whose cash, without forced sales, doesn't cover the family's living costs.
 pub fn Outlook.short_years(self) -> List<YearNumber> {
-  @years.map(year => year.number).filter(number => @cash_in(number).unforced() < @farm.living_costs)
+  @years.filter(year => year.cash.unforced() < @farm.living_costs).map(year => year.number)
 }
 
 // The years that count against a plan for leaving more animals than the pasture can feed. A herd

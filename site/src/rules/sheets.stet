@@ -2,7 +2,6 @@
 import csv
 import ./animals { Species }
 import ./forecasts { Year }
-import ./money { Earnings }
 import ./outlooks { Outlook }
 
 const headings: List<Text> = [
@@ -14,16 +13,14 @@ pub fn spreadsheet(outlook: Outlook) -> Text {
   var sheet = csv.Writer.for_people(',')
   sheet.write_row(headings)
   for year in outlook.years {
-    for species in Species.all {
-      sheet.write_row(row(year, species, outlook.cash_in(year.number).earnings.at(species)))
-    }
+    for species in Species.all { sheet.write_row(row(year, species)) }
   }
 
   sheet.take_text()
 }
 
-fn row(year: Year, species: Species, earnings: Earnings) -> List<Text> {
-  flock = year.flocks.at(species)
+fn row(year: Year, species: Species) -> List<Text> {
+  (flock, earnings) = (year.flocks.at(species), year.cash.earnings.at(species))
   numbers: List<Int> = [
     flock.opening.heads(),
     flock.born,
