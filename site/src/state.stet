@@ -2,10 +2,9 @@
 // change it only through the functions here.
 import storage
 import extra/sortable { Move }
-import widgets/toasts
 import ./rules/animals { Species }
 import ./rules/entries
-import ./rules/notebooks { Notebook, Refusal, SavedPlan, example_notebook, longest_name }
+import ./rules/notebooks { Notebook, PlanWithSource, Removed, example_notebook }
 import ./rules/outlooks { outlook_for }
 import ./rules/plans { Plan, YearNumber }
 
@@ -50,68 +49,29 @@ pub live has_unsaved_draft = @notebook.value.has_unsaved_draft()
 
 pub fn save_plan_as(name: Str) { @notebook.change(it => it.save_as(name)) }
 pub fn rename_plan(name: Str, new_name: Str) { @notebook.change(it => it.rename(name, new_name)) }
+pub fn delete_plan(name: Str) -> Removed { @notebook.change(it => it.delete(name)) }
+pub fn put_back(removed: Removed) { @notebook.change(it => it.put_back(removed)) }
 
-// What each save that can still be undone has written, by the save's number. It's forgotten once
-// that plan is renamed, deleted or saved over, since another with the same name and figures may
-// follow.
-var untouched = Map<Int, SavedPlan>()
-var save_count = 0
-
-task forget_touched {
-  restart on @plans
-
-  now = @plans
-  @untouched.retain((_, saved) => now.has(saved))
+pub fn undo_save(older: Removed, newer: Plan?) {
+  @notebook.change(it => it.undo_save(older, newer))
 }
 
-pub action save_plan_over(name: Text) {
-  overlap if running
-
-  older = @notebook.change(it => it.save_over(name)) catch refusal { return report(refusal) }
-
+pub fn save_plan_over(name: Str) -> Removed {
+  older = @notebook.change(it => it.save_over(name))
   @fresh_starts += 1
-  @save_count += 1
-  number = @save_count
-  @untouched[number] = SavedPlan { name, plan: @draft }
-  is_undone = await toasts.show_with_button("Saved the changes to “{name}”.", "Undo")
-  newer = @untouched.swap_remove(number)?.plan
-  if is_undone { @notebook.change(it => it.undo_save(older, newer)) }
+  older
 }
 
-pub action open_plan(name: Text) {
-  overlap if running
-
-  var replaced = @notebook.change(it => it.open(name)) catch refusal { return report(refusal) }
+pub fn open_plan(name: Str) -> PlanWithSource? {
+  replaced = @notebook.change(it => it.open(name))
   @fresh_starts += 1
-  var message = "Opened “{name}” in place of your unsaved plan."
-
-  // The sliders may have moved again by the time of an Undo, so that can be undone in its turn.
-  while replaced is some(unsaved) and await toasts.show_with_button(message, "Undo") {
-    replaced = @notebook.change(it => it.put_on_sliders(unsaved))
-    @fresh_starts += 1
-    message = "Brought back one unsaved plan in place of another."
-  }
+  replaced
 }
 
-pub action delete_plan(name: Text) {
-  overlap if running
-
-  removed = @notebook.change(it => it.delete(name)) catch refusal { return report(refusal) }
-
-  if await toasts.show_with_button("Deleted “{name}”.", "Undo") {
-    @notebook.change(it => it.put_back(removed))
-  }
-}
-
-fn report(refusal: Refusal) { toasts.show(explain(refusal), kind: :error) }
-
-pub fn explain(refusal: Refusal) -> Text {
-  match refusal {
-    :blank_name => "Give the plan a name."
-    :long_name => "Keep the name to {longest_name} characters."
-    :name_taken => "Another plan has that name."
-    :plan_gone => "That plan has been deleted or renamed."
-  }
+pub fn put_on_sliders(next: PlanWithSource) -> PlanWithSource? {
+  replaced = @notebook.change(it => it.put_on_sliders(next))
+  @fresh_starts += 1
+  replaced
 }
 
 pub live whole_notebook = @notebook.value

@@ -3,6 +3,8 @@ import icons { Icon }
 import widgets/dialog
 import widgets/menus
 import ../state
+import ./refusals
+import ./undo
 
 type Naming = new | again(Text)
 
@@ -20,7 +22,7 @@ pub view Shelf() {
         <button
           aria-label="Open {saved.name}"
           aria-pressed={is_open}
-          on.click={state.open_plan(saved.name)}
+          on.click={undo.open_plan(saved.name)}
         >
           {saved.name}
           if is_open and @is_changed { <small>" (changed)"</small> }
@@ -34,7 +36,7 @@ pub view Shelf() {
           disabled={not @is_changed}
           on.click={
             Window.focus("plan-actions")
-            state.save_plan_over(saved.name)
+            undo.save_plan_over(saved.name)
           }
         >
           "Save changes"
@@ -45,7 +47,7 @@ pub view Shelf() {
         <menus.Menu class="icon ghost" aria-label="More for this plan">
           view label() { <Icon name={icons.ellipsis}/> }
           <menus.MenuItem on.click={@naming = :again(saved.name)}>"Rename…"</menus.MenuItem>
-          <menus.MenuItem on.click={state.delete_plan(saved.name)}>"Delete"</menus.MenuItem>
+          <menus.MenuItem on.click={undo.delete_plan(saved.name)}>"Delete"</menus.MenuItem>
         </menus.Menu>
       }
     </div>
@@ -67,7 +69,7 @@ view NameDialog(purpose: Naming, on.close) {
         :again(current) => state.rename_plan(current, @name)
       }
     } catch refusal {
-      @problem = state.explain(refusal)
+      @problem = refusals.explain(refusal)
       return
     }
 
