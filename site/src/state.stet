@@ -4,16 +4,12 @@ import storage
 import extra/sortable { Move }
 import ./rules/animals { Species }
 import ./rules/entries
-import ./rules/notebooks { Notebook, PlanWithSource, Removed, example_notebook }
+import ./rules/notebooks { Notebook, PlanWithSource, Removed, SavedPlan, example_notebook }
 import ./rules/outlooks { outlook_for }
 import ./rules/plans { Plan, YearNumber }
 
 live notebook =
-  storage.slot("goats-sheep-hay", example_notebook(), on.outside_change: @fresh_starts += 1)
-
-// Goes up when a plan is put on the sliders or saved over, which may leave the notebook just as it
-// was. Any change from another tab counts, since it may have been one of those.
-pub var fresh_starts = 0
+  storage.slot("goats-sheep-hay", example_notebook(), on.outside_change: start_afresh())
 
 pub live farm = @notebook.value.farm
 pub live draft = @notebook.value.draft
@@ -47,32 +43,43 @@ pub live plans = @notebook.value.plans
 pub live opened = @notebook.value.opened_plan()
 pub live has_unsaved_draft = @notebook.value.has_unsaved_draft()
 
-pub fn save_plan_as(name: Str) { @notebook.change(it => it.save_as(name)) }
-pub fn rename_plan(name: Str, new_name: Str) { @notebook.change(it => it.rename(name, new_name)) }
-pub fn delete_plan(name: Str) -> Removed { @notebook.change(it => it.delete(name)) }
-pub fn put_back(removed: Removed) { @notebook.change(it => it.put_back(removed)) }
+// Each time that this goes up, the share sliders forget what they had taken from one another. Any
+// change from another tab counts, since it may have been the opening of a plan.
+pub var fresh_starts = 0
 
-pub fn undo_save(older: Removed, newer: Plan?) {
-  @notebook.change(it => it.undo_save(older, newer))
+fn start_afresh() { @fresh_starts += 1 }
+
+// Saving, opening, renaming, deleting and their Undos all come through here. Any that alters the
+// open plan is a fresh start. So is one that `sets_sliders`, though it may leave everything as it
+// was.
+fn change_plans<R: Owned, E>(
+  make_change: pure fn(edit Notebook) -> R fails E,
+  sets_sliders: Bool = false,
+) -> R fails E {
+  was_open: SavedPlan? = copy @opened
+  answer = @notebook.change(make_change)
+  if sets_sliders or @opened != was_open { start_afresh() }
+  answer
 }
 
+pub fn save_plan_as(name: Str) { change_plans(it => it.save_as(name), sets_sliders: true) }
+
 pub fn save_plan_over(name: Str) -> Removed {
-  older = @notebook.change(it => it.save_over(name))
-  @fresh_starts += 1
-  older
+  change_plans(it => it.save_over(name), sets_sliders: true)
 }
 
 pub fn open_plan(name: Str) -> PlanWithSource? {
-  replaced = @notebook.change(it => it.open(name))
-  @fresh_starts += 1
-  replaced
+  change_plans(it => it.open(name), sets_sliders: true)
 }
 
 pub fn put_on_sliders(next: PlanWithSource) -> PlanWithSource? {
-  replaced = @notebook.change(it => it.put_on_sliders(next))
-  @fresh_starts += 1
-  replaced
+  change_plans(it => it.put_on_sliders(next), sets_sliders: true)
 }
+
+pub fn rename_plan(name: Str, new_name: Str) { change_plans(it => it.rename(name, new_name)) }
+pub fn delete_plan(name: Str) -> Removed { change_plans(it => it.delete(name)) }
+pub fn put_back(removed: Removed) { change_plans(it => it.put_back(removed)) }
+pub fn undo_save(older: Removed, newer: Plan?) { change_plans(it => it.undo_save(older, newer)) }
 
 pub live whole_notebook = @notebook.value
 pub live is_unreadable = @notebook.is_unreadable

@@ -15,7 +15,7 @@ pub view ShareSliders() {
   var before: Shares? = none
 
   task forget {
-    restart on state.opened, state.fresh_starts
+    restart on state.fresh_starts
 
     @before = none
   }
