@@ -8,7 +8,7 @@ import ../rules/plans { Plan, year_count }
 import ../state
 import ../words
 import ./rivals { RivalName }
-import ./standings { Total, all_rows }
+import ./tables { Total, all_rows }
 
 // `totals` has the cash and herd with no dzud, and then with one in each year from 1 on.
 data Row { id: Size, totals: List<Score> }

@@ -1,15 +1,41 @@
 // The plans' totals side by side, with the best of each marked.
 import fields
 import icons { Icon }
-import extra/data_table { Query, column }
+import extra/data_table { column }
 import ../rules/marks { Faults, Score }
+import ../rules/outlooks { Outlook }
 import ../share_bar { ShareBar }
 import ../words { millions }
 import ./rivals { Rival, RivalName }
+import ./tables { Total, all_rows }
 
-data Row {
-  id: Size,
-  name: Text,
+type Measure = fn(Outlook) -> Int
+type Writer = fn(Int) -> Text
+type Better = more | fewer
+
+// One of the totals that plans are compared by.
+table Figure  | heading: Str          | value_in: Measure      | write: Writer | better: Better {
+  cash        | "Cash in ten years"   | Outlook.total_cash     | millions      | :more
+  leanest     | "Leanest year"        | leanest_cash           | millions      | :more
+  short_years | "Years short"         | years_short            | count         | :fewer
+  lowest      | "Lowest balance"      | Outlook.lowest_balance | millions      | :more
+  forced      | "Forced sales"        | Outlook.heads_forced   | count         | :fewer
+  lost        | "Severe winter kills" | heads_killed           | count         | :fewer
+  worth       | "Herd at the end"     | Outlook.final_worth    | millions      | :more
+  both        | "Cash and herd"       | Outlook.cash_and_herd  | millions      | :more
+}
+
+fn leanest_cash(outlook: Outlook) -> Int { outlook.cash_in(outlook.leanest_year()).unforced() }
+fn years_short(outlook: Outlook) -> Int { outlook.short_years().size }
+fn heads_killed(outlook: Outlook) -> Int { outlook.dzud()?.heads_lost() else 0 }
+fn count(number: Int) -> Text { number.with_commas() }
+
+// `values` are in the order of the figures.
+data Row { id: Size, name: Text, values: List<Int>, sort_keys: SortKeys, faults: Faults }
+Row is fields.Fields
+
+// The same values under their figures' names, since a table can sort only by a named field.
+data SortKeys {
   cash: Int,
   leanest: Int,
   short_years: Int,
@@ -18,52 +44,35 @@ data Row {
   lost: Int,
   worth: Int,
   both: Int,
-  faults: Faults,
 }
 
-Row is fields.Fields
+SortKeys is fields.Fields
 
 fn row_for(rival: Rival) -> Row {
-  outlook = rival.outlook
-  Row {
-    id: rival.id,
-    name: rival.name,
-    cash: outlook.total_cash(),
-    leanest: outlook.cash_in(outlook.leanest_year()).unforced(),
-    short_years: outlook.short_years().size,
-    lowest: outlook.lowest_balance(),
-    forced: outlook.heads_forced(),
-    lost: outlook.dzud()?.heads_lost() else 0,
-    worth: outlook.final_worth(),
-    both: outlook.cash_and_herd(),
-    faults: outlook.faults(),
-  }
+  values = Figure.all.map(figure => figure.value_in(rival.outlook))
+  by_name = Map.of(Figure.all, figure => (Text(figure.name), "{values[Int(figure)]}"))
+  sort_keys = fields.read<SortKeys>(by_name) else panic("each sort key is a figure")
+  Row { id: rival.id, name: rival.name, values, sort_keys, faults: rival.outlook.faults() }
 }
 
 live rows = rivals.rivals.map(row_for)
 
-fn is_best(row: Row, figure: fn(Row) -> Int) -> Bool {
-  scores = @rows.map(other => Score { value: figure(other), faults: other.faults })
-  marks.is_best(Score { value: figure(row), faults: row.faults }, scores)
+// A higher score is always the better.
+fn Row.score(self, figure: Figure) -> Score {
+  value = @values[Int(figure)]
+  Score { value: if figure.better == :more { value } else { -value }, faults: @faults }
 }
 
-// Plans are there to be seen side by side, so a table of them has just one page.
-pub const all_rows = Query { page_size: 0xffff_ffff }
+fn is_best(row: Row, figure: Figure) -> Bool {
+  marks.is_best(row.score(figure), @rows.map(other => other.score(figure)))
+}
 
 pub view Standings() {
   var query = all_rows
   live columns = [
     column("name", "Plan"),
     column("shares", "Pasture, hay and pace", has_data: false),
-    column("cash", "Cash in ten years"),
-    column("leanest", "Leanest year"),
-    column("short_years", "Years short"),
-    column("lowest", "Lowest balance"),
-    column("forced", "Forced sales"),
-    column("lost", "Severe winter kills"),
-    column("worth", "Herd at the end"),
-    column("both", "Cash and herd"),
-  ]
+  ] + Figure.all.map(figure => column("sort_keys.{figure.name}", figure.heading))
   live table =
     data_table.table(@rows, row => "{row.id}", @columns, @query, on.query: @query = value)
 
@@ -76,23 +85,12 @@ pub view Standings() {
   >
     view cell(row, field) {
       rival = rivals.rivals.get(row.id) else return
-      match field {
-        "name" => <NameAndFaults rival={rival}/>
-        "shares" => <Recipe rival={rival}/>
-        "cash" => <Total text={millions(row.cash)} is_best={is_best(row, it => it.cash)}/>
-        "leanest" => <Total text={millions(row.leanest)} is_best={is_best(row, it => it.leanest)}/>
-        "short_years" => <Total
-          text="{row.short_years}"
-          is_best={is_best(row, it => -it.short_years)}
-        />
-        "lowest" => <Total text={millions(row.lowest)} is_best={is_best(row, it => it.lowest)}/>
-        "forced" => <Total
-          text={row.forced.with_commas()}
-          is_best={is_best(row, it => -it.forced)}
-        />
-        "lost" => <Total text={row.lost.with_commas()} is_best={is_best(row, it => -it.lost)}/>
-        "worth" => <Total text={millions(row.worth)} is_best={is_best(row, it => it.worth)}/>
-        else => <Total text={millions(row.both)} is_best={is_best(row, it => it.both)}/>
+      if field.strip_prefix("sort_keys.") is some(name) and Figure.from_name(name) is some(figure) {
+        <Total text={figure.write(row.values[Int(figure)])} is_best={is_best(row, figure)}/>
+      } else if field == "name" {
+        <NameAndFaults rival={rival}/>
+      } else {
+        <Recipe rival={rival}/>
       }
     }
   </data_table.Table>
@@ -125,8 +123,4 @@ view Recipe(rival: Rival) {
       <small>"Sells {rival.plan.thinning}% before a severe winter"</small>
     }
   </div>
-}
-
-pub view Total(text: Str, is_best: Bool) {
-  if is_best { <mark>{text}</mark> } else { {text} }
 }
