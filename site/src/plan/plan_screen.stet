@@ -10,15 +10,12 @@ import ./ledger { Ledger }
 import ./trends { BalanceChart, CashChart, HayChart, HerdChart }
 import ./shelf { Shelf }
 import ./sales { SalesTable }
-import ./sliders { PaceHayAndThinning, ShareSliders }
+import ./sliders { Sliders }
 
 pub view PlanScreen() {
   <div class="screen">
     <Shelf/>
-    <aside class="panel controls" aria-label="The plan">
-      <ShareSliders/>
-      <PaceHayAndThinning/>
-    </aside>
+    <aside class="panel controls" aria-label="The plan"><Sliders/></aside>
     <div class="results">
       <section class="panel picture">
         <Scene/>

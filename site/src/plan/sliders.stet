@@ -10,7 +10,12 @@ import ../state
 import ../words
 import ./touch_slider { TouchSlider }
 
-pub view ShareSliders() {
+pub view Sliders() {
+  <ShareSliders/>
+  <section><PaceSlider/><HaySlider/><ThinningSlider/></section>
+}
+
+view ShareSliders() {
   // The shares as they were before the current slider began to move.
   var before: Shares? = none
 
@@ -65,49 +70,55 @@ view ShareSlider(species: Species, on.slide: Percent) {
   </div>
 }
 
-pub view PaceHayAndThinning() {
+view PaceSlider() {
   live years = state.draft.years_to_get_there
+
+  <div class="slider pace">
+    <p><span>"Get there in"</span><b>{@years.with_noun("year", "years")}</b></p>
+    <TouchSlider
+      min="1"
+      max={year_count}
+      aria-label="Years to get there"
+      setting={@years}
+      on.slide={state.set_draft(Plan { ..state.draft, years_to_get_there: value })}
+    />
+  </div>
+}
+
+view HaySlider() {
   live land = state.farm.land
   live hay = state.hay_shown
+
+  <div class="slider hay">
+    <p><span>"Buy hay each year"</span><b>"{@hay} t"</b></p>
+    <TouchSlider
+      min="0"
+      max={@land.hay_for_sale}
+      disabled={@land.hay_for_sale == 0}
+      aria-label="Hay to buy each year"
+      setting={@hay}
+      on.slide={state.set_draft(Plan { ..state.draft, hay_bought: value })}
+    />
+    <small>
+      "{words.millions(@hay * @land.hay_price)} a year, on top of the {@land.hay_cut} t you cut"
+    </small>
+  </div>
+}
+
+view ThinningSlider() {
   live thinning = state.draft.thinning
 
-  <section>
-    <div class="slider pace">
-      <p><span>"Get there in"</span><b>{@years.with_noun("year", "years")}</b></p>
-      <TouchSlider
-        min="1"
-        max={year_count}
-        aria-label="Years to get there"
-        setting={@years}
-        on.slide={state.set_draft(Plan { ..state.draft, years_to_get_there: value })}
-      />
-    </div>
-    <div class="slider hay">
-      <p><span>"Buy hay each year"</span><b>"{@hay} t"</b></p>
-      <TouchSlider
-        min="0"
-        max={@land.hay_for_sale}
-        disabled={@land.hay_for_sale == 0}
-        aria-label="Hay to buy each year"
-        setting={@hay}
-        on.slide={state.set_draft(Plan { ..state.draft, hay_bought: value })}
-      />
-      <small>
-        "{words.millions(@hay * @land.hay_price)} a year, on top of the {@land.hay_cut} t you cut"
-      </small>
-    </div>
-    <div class="slider thinning">
-      <p><span>"Sell before a severe winter"</span><b>"{@thinning}%"</b></p>
-      <TouchSlider
-        min="0"
-        max="100"
-        aria-label="Sell before a severe winter"
-        setting={@thinning}
-        on.slide={state.set_draft(Plan { ..state.draft, thinning: value })}
-      />
-      if @thinning > 0 { <small>{describe_thinning(state.outlook)}</small> }
-    </div>
-  </section>
+  <div class="slider thinning">
+    <p><span>"Sell before a severe winter"</span><b>"{@thinning}%"</b></p>
+    <TouchSlider
+      min="0"
+      max="100"
+      aria-label="Sell before a severe winter"
+      setting={@thinning}
+      on.slide={state.set_draft(Plan { ..state.draft, thinning: value })}
+    />
+    if @thinning > 0 { <small>{describe_thinning(state.outlook)}</small> }
+  </div>
 }
 
 fn describe_thinning(outlook: Outlook) -> Text {
