@@ -63,8 +63,11 @@ fn Row.score(self, figure: Figure) -> Score {
   Score { value: if figure.better == :more { value } else { -value }, faults: @faults }
 }
 
+// Every plan's score, for each figure in turn.
+live scores = Figure.all.map(figure => @rows.map(row => row.score(figure)))
+
 fn is_best(row: Row, figure: Figure) -> Bool {
-  marks.is_best(row.score(figure), @rows.map(other => other.score(figure)))
+  marks.is_best(row.score(figure), @scores[Int(figure)])
 }
 
 pub view Standings() {
