@@ -1,5 +1,7 @@
 import test_tabs { BrowserTab, css, open_tab, role }
-import ./helpers { goat_notebook, open_with, storage_key, table_rows, ten_years_cash }
+import ./helpers {
+  column_of, goat_notebook, ledger_of, open_with, save_as, storage_key, table_rows, ten_years_cash,
+}
 import ./rules/animals { Species }
 import ./rules/farms { Census, Farm }
 import ./rules/fixtures { goat_plan, largest_farm, ruined_farm, still_farm }
@@ -16,6 +18,29 @@ test "the example says that it's made up, until a figure is changed" {
   tab.type("Females aged 1", "5")
   tab.click("How it works")
   expect tab.is_visible("How a year is worked out") and not tab.is_visible("enter your own herd")
+}
+
+test "the example in README.md runs as it's shown" {
+  tab = open_tab("/")
+  tab.type("Share for goats", "30")
+  tab.type("Share for sheep", "46")
+  tab.click("Year 1")
+  expect Species.all.map(species => ledger_of(tab, species).opening) == [400, 160, 22, 22]
+  expect tab.texts(css(".sale h3"))
+    == ["Sell 141 goats", "Sell no sheep", "Sell 5 cattle", "Sell 4 horses"]
+  expect tab.texts(css(".sale.species-horses li")) == ["1 male aged 5+", "3 females aged 5+"]
+
+  save_as(tab, "More sheep")
+  tab.click("Compare")
+  for (heading, old_plan, new_plan) in [
+    ("Plan", "Sheep and hay", "More sheep"),
+    ("Cash in ten years", "₮407.5m", "₮372.8m"),
+    ("Severe winter kills", "187", "149*"),
+    ("Herd at the end", "₮89.3m", "₮96.9m*"),
+    ("Cash and herd", "₮496.8m*", "₮469.7m"),
+  ] {
+    expect column_of(tab, heading)[2..] == [old_plan, new_plan]
+  }
 }
 
 test "the page says so when what it saved can't be read" {

@@ -127,6 +127,16 @@ pub fn table_rows(tab: BrowserTab, id: Str) -> List<Text> {
   cells.chunks(width).map(row => row.join(" | "))
 }
 
+// One column of Compare's totals, with a star after each figure that's marked.
+pub fn column_of(tab: BrowserTab, heading: Str) -> List<Text> {
+  column = tab.texts(css("#standings thead th")).find_where(text => text == heading)
+    else panic("no such column")
+  List.filled_by(tab.count(css("#standings tbody tr")), row => {
+    cell = "#standings tbody tr:nth-child({row + 1}) > :nth-child({column + 1})"
+    tab.texts(css(cell))[0] + "*".repeat(tab.count(css("{cell} mark")))
+  })
+}
+
 // One of Plan's totals, and the line under it. It's found by how its heading begins.
 pub fn total(tab: BrowserTab, heading: Str) -> List<Text> {
   at = tab.texts(css("#totals dt")).find_where(text => text.starts_with(heading))

@@ -1,5 +1,7 @@
 import test_tabs { BrowserTab, css, open_tab, role }
-import ../helpers { goat_notebook, mixed_notebook, open_thinned_by, open_with, save_as, table_rows }
+import ../helpers {
+  column_of, goat_notebook, mixed_notebook, open_thinned_by, open_with, save_as, table_rows,
+}
 import ../rules/farms { Census }
 import ../rules/fixtures { goat_plan, still_farm }
 import ../rules/notebooks { Notebook, SavedPlan, example_notebook }
@@ -281,16 +283,6 @@ test "each year of the severe winter is judged by its own ten years" {
   tab.click("Compare")
   expect any_year_has(tab, 4, overgrazing_flag) == List.filled_by(11, year => year <= 6)
   expect any_year_has(tab, 4, "mark")[..7] == [false; 7]
-}
-
-// One column of the totals, with a star after each figure that's marked.
-fn column_of(tab: BrowserTab, heading: Str) -> List<Text> {
-  column = tab.texts(css("#standings thead th")).find_where(text => text == heading)
-    else panic("no such column")
-  List.filled_by(tab.count(css("#standings tbody tr")), row => {
-    cell = "#standings tbody tr:nth-child({row + 1}) > :nth-child({column + 1})"
-    tab.texts(css(cell))[0] + "*".repeat(tab.count(css("{cell} mark")))
-  })
 }
 
 test "the highest lowest balance is marked, and no forced sales are if there are none" {
